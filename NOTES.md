@@ -1,0 +1,44 @@
+# Notes
+
+## Open questions
+- **Whose entry is it once a second person has edited it?** The spec doesn't say. We take the safe
+  reading: it's both of theirs, for good, so it takes a third tester to confirm it. A unit with only
+  two testers should object to each other's entries rather than edit them.
+- **What makes a chain shortest?** We count conversions, and not time or effort.
+- **May people outside the library read the reference?** We assume not, so accounts are by invitation.
+- **Should the screens be in Dutch?** They're in English, as the spec is. Notes can be in any language.
+
+## Rules that must always hold
+1. A feature that's lost or untested at any step is never reported as preserved at the end.
+2. Nobody confirms an entry that she wrote or has edited, and nobody confirms in another's name.
+3. An entry that has been edited is out of every recommended chain until someone else confirms it.
+4. A recommended chain has only confirmed entries, and each keeps every feature that was asked for.
+5. No such chain is shorter than the one that's recommended, and if there is one, it's found.
+6. A tester confirms only the version of an entry that she was shown.
+7. A kind, program or feature that an entry uses is never renamed or removed, since that would
+   change what the entry says without anyone's confirming it.
+8. No entry is deleted. Each change to one is in its history, which is never rewritten.
+9. Each person may see and do only this:
+
+| | Visitor | Curator | Tester | Admin |
+|-|-|-|-|-|
+| Read entries and the catalogue, and find chains | no | yes | yes | yes |
+| Save plans, which only their owner sees | no | yes | yes | yes |
+| Write, edit and confirm entries, object to them, and keep the catalogue | no | no | yes | yes |
+| Withdraw or restore an entry | no | no | her own | any |
+| See email addresses, invite people and give roles | no | no | no | yes |
+
+## Other rules
+- A feature is kept, lost or untested. One that only partly survives is recorded as lost, with a remark.
+- A feature that an entry doesn't mention is untested, including one that's added to the catalogue later.
+- An entry converts between two different kinds, and says how it was done, so that it can be repeated.
+- Saving an entry without changing it isn't an edit, and it stays confirmed.
+- A tester who can't reproduce someone else's entry objects, with a reason. That takes it out of
+  chains, even if it was confirmed, until any tester who isn't one of its authors confirms it.
+- A withdrawn entry can't be edited or confirmed. Once restored, it needs a new confirmation.
+- A confirmation stands if the tester who gave it later leaves or changes role.
+- Of equally short chains, the one that preserves the most features comes first. Up to 500 are
+  compared, and the best five are shown.
+- Two entries for the same conversion count separately. If they disagree, each one's page says so.
+- Names in the catalogue are unique within kinds, programs or features, whatever their capitals.
+- A plan remembers the chain as it was saved, and says so if any of its entries has changed since.
