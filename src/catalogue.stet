@@ -1,0 +1,38 @@
+// The kinds of document, the programs and the features that entries can name.
+import calls
+import extra/text_order
+import server/backend { Tx, User }
+import ./access
+import ./state { State }
+import ./term { Category, Term, Wording }
+
+pub data ListedTerm { key id: Text, wording: Wording }
+
+// Gives one category's terms, in the order of their names.
+export query list(_: User, db: State, category: Category) -> List<ListedTerm> {
+  var listed = List<ListedTerm>()
+  for row in db.terms.all() {
+    saved = row.value()
+    if saved.category == category {
+      listed.push(ListedTerm { id: row.key(), wording: saved.wording })
+    }
+  }
+
+  text_order.sort_by(edit listed, it => it.wording.name)
+  listed
+}
+
+export mutation add(edit db: State, edit tx: Tx, category: Category, wording: Wording) -> Text {
+  access.check_tester(tx.role)
+  (id, added) = (tx.new_id(), Term { category, wording })
+  check_name_is_free(db, id, added)
+  db.terms.insert(id, added)
+  id
+}
+
+fn check_name_is_free(db: State, id: Str, wanted: Term) {
+  (other_id, other) = db.terms.find(it => it.name, wanted.name_key()) else return
+  if other_id != id {
+    fail calls.invalid("The catalogue already has “{other.wording.name}”.", field: "name")
+  }
+}

@@ -1,0 +1,25 @@
+// The catalogue's terms are the words that entries are written in. Everyone picks from the same
+// ones, so that one entry's result can be the next one's starting point.
+import unicode
+
+pub type Category = kind | program | feature
+
+// A form shows the message that follows each `where`.
+pub type Name = Text
+  where not unicode.trim(it).is_empty() and it.char_count() <= 80,
+    "Enter a name of up to 80 characters."
+
+pub type Detail = Text where it.char_count() <= 80, "Keep this to 80 characters."
+pub type Description = Text where it.char_count() <= 1_000, "Keep this to 1,000 characters."
+
+// `detail` is a kind's file extensions, what a program runs on, or a feature's group.
+pub data Wording { name: Name, detail: Detail = "", description: Description = "" }
+
+pub data Term { category: Category, wording: Wording }
+
+// Two terms that have the same key would be taken for each other. A page draws a run of spaces as
+// one, so those don't tell names apart.
+pub fn Term.name_key(self) -> Text {
+  words = @wording.name.words().list().join(" ")
+  "{@category.name} {unicode.name_key(words)}"
+}
