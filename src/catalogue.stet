@@ -1,5 +1,6 @@
 // The kinds of document, the programs and the features that entries can name.
-import calls
+import calls { Edit, Seen }
+import fields
 import extra/text_order
 import server/backend { Tx, User }
 import ./access
@@ -7,6 +8,8 @@ import ./state { State }
 import ./term { Category, Term, Wording }
 
 pub data ListedTerm { key id: Text, wording: Wording }
+
+pub ListedTerm is fields.Fields
 
 // Gives one category's terms, in the order of their names.
 export query list(_: User, db: State, category: Category) -> List<ListedTerm> {
@@ -28,6 +31,20 @@ export mutation add(edit db: State, edit tx: Tx, category: Category, wording: Wo
   check_name_is_free(db, id, added)
   db.terms.insert(id, added)
   id
+}
+
+export mutation update(edit db: State, edit tx: Tx, id: Text, change: Edit<Wording>) -> Wording {
+  saved = access.term_to_change(db, tx.role, id)
+  edited = Term { ..saved, wording: change.over(saved.wording) }
+  check_name_is_free(db, id, edited)
+  db.terms.put(id, edited)
+  edited.wording
+}
+
+export mutation remove(edit db: State, edit tx: Tx, id: Text, seen: Seen<Wording>) {
+  saved = access.term_to_change(db, tx.role, id)
+  seen.check_unchanged(saved.wording)
+  db.terms.remove(id)
 }
 
 fn check_name_is_free(db: State, id: Str, wanted: Term) {

@@ -6,15 +6,64 @@ import ./people { invited }
 
 with scenarios, test_tabs
 
-test "a tester adds kinds, and a curator sees them in order" {
+test "a tester adds, edits and removes a kind" {
   play(() => {
-    (ann, _) = invited("ann", :tester)
+    tab = invited("ann", :tester).0.open_tab("/catalogue")
+    expect tab.is_visible("No kinds of document yet.")
+    tab.click("Add a kind")
+    tab.type("Name", " ")
+    tab.click("Add")
+    expect tab.is_visible("Enter a name of up to 80 characters.")
+    tab.type("Name", "WordPerfect 5")
+    tab.type("File extensions", ".wp5")
+    tab.click("Add")
+    expect tab.texts(css("tbody strong")) == ["WordPerfect 5"] and tab.is_visible(".wp5")
+
+    tab.click("Edit WordPerfect 5")
+    tab.type("Name", "WordPerfect 5.1")
+    tab.click("Save")
+    expect tab.texts(css("tbody strong")) == ["WordPerfect 5.1"]
+
+    tab.click("Remove WordPerfect 5.1")
+    tab.click("Remove")
+    expect tab.is_visible("No kinds of document yet.")
+  })
+}
+
+test "a curator sees each category in order, and can change nothing" {
+  play(() => {
+    ((ann, _), cy) = (invited("ann", :tester), joined("cy"))
     for name in ["Word 97", "Word 6.0", "ami Pro"] {
       _ = ann.send(Server.catalogue.add(:kind, Wording { name }))
     }
 
-    _ = ann.send(Server.catalogue.add(:feature, Wording { name: "Footnotes" }))
-    expect joined("cy").open_tab("/").texts(css("main li")) == ["ami Pro", "Word 6.0", "Word 97"]
+    wording = Wording { name: "Footnotes" }
+    id = ann.send(Server.catalogue.add(:feature, wording))
+    tab = cy.open_tab("/catalogue")
+    expect tab.texts(css("tbody strong")) == ["ami Pro", "Word 6.0", "Word 97"]
+    expect not tab.is_visible("Add a kind") and not tab.is_visible("Edit Word 97")
+    tab.click("Features")
+    expect tab.texts(css("tbody strong")) == ["Footnotes"]
+
+    expect cy.send(Server.catalogue.add(:kind, wording)) fails e and e.kind is :forbidden
+    expect cy.send(Server.catalogue.update(id, Edit.of(wording, Wording { name: "Notes" }))) fails e
+      and e.kind is :forbidden
+    expect cy.send(Server.catalogue.remove(id, Seen.of(wording))) fails e and e.kind is :forbidden
+  })
+}
+
+test "a term isn't edited or removed from a screen that's out of date" {
+  play(() => {
+    (ann, _) = invited("ann", :tester)
+    (first, second) = (Wording { name: "Notes" }, Wording { name: "Footnotes" })
+    id = ann.send(Server.catalogue.add(:feature, first))
+    _ = ann.send(Server.catalogue.update(id, Edit.of(first, second)))
+    expect ann.send(Server.catalogue.update(id, Edit.of(first, Wording {
+      name: "Endnotes",
+    }))) fails e and e.code == "changed_elsewhere"
+
+    expect ann.send(Server.catalogue.remove(id, Seen.of(first))) fails e
+      and e.code == "changed_elsewhere"
   })
 }
 

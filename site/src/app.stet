@@ -2,7 +2,7 @@
 // import that file here.
 import calls { CallError }
 import site
-import ./layout { Outside }
+import ./layout { Outside, Shell }
 import ./account_screen
 import ./catalogue_screen
 import ./people_screen
@@ -11,6 +11,8 @@ import ./sign_in { SignInForm }
 
 // The page's settings, which an ordinary app leaves as they are.
 const config = site.Config {}
+
+view Home() at "/" in Shell { <h1>"Ways to Open Old Work"</h1> }
 
 // This takes a screen's place if there's no such address, or if a query that the screen awaits is
 // refused.

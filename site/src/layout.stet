@@ -36,7 +36,9 @@ pub view Shell(children: view()) in Layout {
     <header>
       <a class="brand" href="/"><Icon name={icons.save}/>"Ways to Open Old Work"</a>
       <nav>
-        <a href="/" aria-current={current_if("")}><Icon name={icons.library}/>"Catalogue"</a>
+        <a href="/catalogue" aria-current={current_if("catalogue")}>
+          <Icon name={icons.library}/>"Catalogue"
+        </a>
         if @me.is_admin {
           <a href="/people" aria-current={current_if("people")}>
             <Icon name={icons.users}/>"People"
