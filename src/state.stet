@@ -3,8 +3,10 @@
 import server/members
 import server/saved_state
 import server/store
+import ./entry { Entry, Event, Notes }
 import ./roles { Role }
-import ./term { Term }
+import ./rules
+import ./term { Category, Term }
 
 pub type UserName = Text
   where not it.is_blank() and it.char_count() <= 100, "Enter a name of up to 100 characters."
@@ -13,6 +15,8 @@ pub type State {
   // By user id. Show these to others, and not email addresses.
   pub names: store.Table<Text, UserName> = store.Table(),
   pub terms: store.Table<Text, Term, store.InMemory, TermIndexes> = store.Table(),  // by id
+  pub entries: store.Table<Text, Entry, store.InMemory, EntryIndexes> = store.Table(),  // by id
+  pub history: store.Table<(Text, Int), Event> = store.Table(),  // by entry id and version
 }
 
 pub State is store.Tables
@@ -21,6 +25,28 @@ pub data TermIndexes { name: store.Index<Text> }
 
 pub TermIndexes is store.Indexes<Text, Term> {
   fn add_keys(edit self, _id: Text, saved: Term) { @name.add_unique(saved.name_key()) }
+}
+
+pub data EntryIndexes { term: store.Index<Text> }
+
+pub EntryIndexes is store.Indexes<Text, Entry> {
+  fn add_keys(edit self, _id: Text, saved: Entry) {
+    for term_id in saved.notes.term_ids() { @term.add(term_id) }
+  }
+}
+
+// How many entries name this term, including those that are withdrawn.
+pub fn State.uses_of(self, term_id: Str) -> Int { @entries.count_by(it => it.term, term_id) }
+
+pub fn State.has_term(self, category: Category, id: Str) -> Bool {
+  @terms.get(id)?.category == category
+}
+
+pub fn State.has_terms_of(self, notes: Notes) -> Bool {
+  @has_term(:program, notes.program_id)
+    and @has_term(:kind, notes.from_id)
+    and @has_term(:kind, notes.to_id)
+    and notes.findings.all((feature_id, _) => @has_term(:feature, feature_id))
 }
 
 pub const database = saved_state.Database<State>.new()
@@ -42,7 +68,7 @@ pub State is saved_state.Stored {
   // This runs after every change, whichever mutation, job or sign-up made it. If a rule is broken,
   // nothing is saved. `proved require` has `stet prove` show that no mutation breaks that rule.
   fn rules(before: State, after: State, edit tx: saved_state.Tx) {
-    State { names, terms } = after
+    State { names, terms, entries, history } = after
 
     only_own_name = names.all_changes(before.names, (member_id, _, _) => member_id == tx.user_id)
     tx.guard_rule(
@@ -51,10 +77,71 @@ pub State is saved_state.Stored {
     )
 
     is_only_reading = terms.all_changes(before.terms, (_, _, _) => false)
+      and entries.all_changes(before.entries, (_, _, _) => false)
     kept_to_testers = tx.keeps_rule(
       "only a tester can change the reference",
       is_only_reading or tx.role >= Role.tester.rank(),
     )
     proved require kept_to_testers
+
+    kept_authors = tx.keeps_rule(
+      "whoever writes or edits an entry is one of its authors for good",
+      entries.all_changes(
+        before.entries,
+        (_, was, now) => rules.names_its_authors(was, now, tx.user_id),
+      ),
+    )
+    proved require kept_authors
+
+    kept_second_tester = tx.keeps_rule(
+      "nobody confirms her own entry, or in another's name",
+      entries.all_changes(
+        before.entries,
+        (_, was, now) => rules.is_confirmed_by_another(was, now, tx.user_id),
+      ),
+    )
+    proved require kept_second_tester
+
+    kept_edits_unconfirmed = tx.keeps_rule(
+      "an entry that's written or edited isn't confirmed",
+      entries.all_changes(
+        before.entries,
+        (_, was, now) => rules.is_unconfirmed_if_edited(was, now),
+      ),
+    )
+    proved require kept_edits_unconfirmed
+
+    kept_withdrawals = tx.keeps_rule(
+      "only an author or an admin withdraws or restores an entry",
+      entries.all_changes(
+        before.entries,
+        (_, was, now) => rules.is_withdrawn_by_an_author(was, now, tx.user_id, tx.role),
+      ),
+    )
+    proved require kept_withdrawals
+
+    is_recorded = entries.all_changes(before.entries, (id, was, now) => {
+      rules.is_next_version(was, now)
+        and history.get((id, now?.version else 0))?.user_id == tx.user_id
+    })
+
+    kept_record =
+      tx.keeps_rule("no entry is deleted, and each change is in its history", is_recorded)
+    proved require kept_record
+
+    kept_history =
+      tx.keeps_rule("history is never rewritten", history.all_old_rows(before.history, _ => false))
+    proved require kept_history
+
+    keeps_meaning = terms.all_changes(before.terms, (id, was, now) => {
+      before.uses_of(id) == 0
+        or (was?.wording.name == now?.wording.name and was?.category == now?.category)
+    })
+
+    tx.guard_rule("a term that an entry uses isn't renamed or removed", keeps_meaning)
+
+    has_terms =
+      entries.all_new_values(before.entries, it => it.notes, notes => after.has_terms_of(notes))
+    tx.guard_rule("an entry names only what's in the catalogue", has_terms)
   }
 }

@@ -1,17 +1,56 @@
 // These tests break each rule on purpose. The mutations never do, so nothing else would notice if a
 // rule were weakened or removed.
+import ./entry { Finding, Status }
 import ./term { Wording }
 
-fn named(name: term.Name) -> Term { Term { category: :feature, wording: Wording { name } } }
+fn named(name: term.Name, category: Category = :feature) -> Term {
+  Term { category, wording: Wording { name } }
+}
+
+fn notes_that(outcome: entry.Outcome) -> Notes {
+  var findings = Map<Text, Finding>()
+  findings["footnotes"] = Finding { outcome }
+  Notes { program_id: "word", from_id: "wp5", to_id: "doc", findings, method: "Save as." }
+}
+
+// Ann wrote both entries, and Bo has confirmed the one that's called "confirmed".
+fn starting_state() -> State {
+  var db = State {}
+  db.terms.insert("word", named("Word 97", :program))
+  db.terms.insert("wp5", named("WordPerfect 5.1", :kind))
+  db.terms.insert("doc", named("Word document", :kind))
+  db.terms.insert("footnotes", named("Footnotes"))
+  db.terms.insert("unused", named("Macros"))
+  waiting = Entry { notes: notes_that(:lost), authors: ["ann"] }
+  db.entries.insert("waiting", waiting)
+  db.entries.insert("confirmed", Entry { ..waiting, status: :confirmed("bo") })
+  db.history.insert(("waiting", 1), Event { user_id: "ann", at: Moment.epoch(), action: :wrote })
+  db
+}
 
 // Returns the name of the rule that stops this edit, or "" if none does.
 fn broken_by(user_id: Str, role: Role = :tester, make_edit: fn(edit State)) -> Text {
-  var before = State {}
-  before.terms.insert("footnotes", named("Footnotes"))
+  before = starting_state()
   var after = copy before, tx = saved_state.fake_tx(user_id, Moment.epoch(), role.rank())
   make_edit(edit after)
   saved_state.run_rules(before, after, edit tx)
   if tx.broken_rule is some(rule) { "{rule.text()}" } else { "" }
+}
+
+// The same for saving an entry's next version, along with its line of history.
+fn broken_by_saving(
+  user_id: Str,
+  id: Str,
+  footnotes: entry.Outcome,
+  authors: List<Text>,
+  status: Status,
+  role: Role = :tester,
+) -> Text {
+  broken_by(user_id, role, db => {
+    version = (db.entries.get(id)?.version else 0) + 1
+    db.entries.put(id, Entry { notes: notes_that(footnotes), authors, status, version })
+    db.history.insert((id, version), Event { user_id, at: Moment.epoch(), action: :wrote })
+  })
 }
 
 test "only an admin can set someone else's name" {
@@ -24,5 +63,60 @@ test "a curator can't change the catalogue" {
   expect broken_by("ann", db => db.terms.put("tables", named("Tables"))) == ""
   expect broken_by("ann", :curator, db => db.terms.put("tables", named("Tables")))
     .contains("only a tester")
-  expect broken_by("ann", :curator, db => db.terms.remove("footnotes")).contains("only a tester")
+  expect broken_by("ann", :curator, db => db.terms.remove("unused")).contains("only a tester")
+}
+
+test "a curator can't write or confirm an entry" {
+  expect broken_by_saving("cy", "new", :kept, ["cy"], :waiting) == ""
+  expect broken_by_saving("cy", "new", :kept, ["cy"], :waiting, :curator).contains("only a tester")
+  expect broken_by_saving("cy", "waiting", :lost, ["ann"], :confirmed("cy"), :curator)
+    .contains("only a tester")
+}
+
+test "nobody writes or edits an entry without becoming an author, or stops being one" {
+  expect broken_by_saving("bo", "waiting", :kept, ["ann", "bo"], :waiting) == ""
+  expect broken_by_saving("bo", each("new", "waiting"), :kept, ["ann"], :waiting)
+    .contains("one of its authors")
+  expect broken_by_saving("ann", "waiting", :lost, ["bo"], :waiting).contains("one of its authors")
+}
+
+test "an author can't confirm an entry by using someone else's name" {
+  expect broken_by_saving("bo", "waiting", :lost, ["ann"], :confirmed("bo")) == ""
+  expect broken_by_saving(each("ann", "cy"), "waiting", :lost, ["ann"], :confirmed("bo"))
+    .contains("nobody confirms")
+}
+
+test "an entry can't stay confirmed through an edit" {
+  expect broken_by_saving("ann", "confirmed", :kept, ["ann"], :waiting) == ""
+  expect broken_by_saving("ann", "confirmed", :kept, ["ann"], :confirmed("bo"))
+    .contains("written or edited")
+}
+
+test "only an author or an admin withdraws an entry" {
+  expect broken_by_saving("ann", "confirmed", :lost, ["ann"], :withdrawn) == ""
+  expect broken_by_saving("cy", "confirmed", :lost, ["ann"], :withdrawn, :admin) == ""
+  expect broken_by_saving("cy", "confirmed", :lost, ["ann"], :withdrawn).contains("only an author")
+}
+
+test "nothing is deleted, changed off the record or rewritten" {
+  expect broken_by("ann", db => db.entries.remove("waiting")).contains("no entry is deleted")
+  unrecorded = Entry { notes: notes_that(:kept), authors: ["ann"], version: each(1, 2) }
+  expect broken_by("ann", db => db.entries.put("waiting", unrecorded)).contains("in its history")
+  expect broken_by("ann", db => db.history.remove(("waiting", 1))).contains("never rewritten")
+}
+
+test "an entry's terms exist, and keep their names" {
+  expect broken_by("ann", db => db.terms.put("unused", named("Formulas"))) == ""
+  expect broken_by("ann", db => db.terms.put("footnotes", named("Formulas")))
+    .contains("isn't renamed")
+  used = each("footnotes", "word", "wp5", "doc")
+  expect broken_by("ann", db => db.terms.remove(used)).contains("isn't renamed")
+  expect broken_by("ann", db => {
+    db.entries.put("new", Entry {
+      notes: Notes { ..notes_that(:kept), to_id: "unused" },
+      authors: ["ann"],
+    })
+
+    db.history.insert(("new", 1), Event { user_id: "ann", at: Moment.epoch(), action: :wrote })
+  }).contains("only what's in the catalogue")
 }

@@ -1,0 +1,62 @@
+// An entry records one test: a program turned one kind of document into another, and these features
+// survived. These are its saved types.
+import unicode
+
+pub type Outcome = kept | lost | untested
+
+pub type Remark = Text where it.char_count() <= 200, "Keep a remark to 200 characters."
+pub type Comment = Text where it.char_count() <= 1_000, "Keep this to 1,000 characters."
+
+pub type Method = Text
+  where not unicode.trim(it).is_empty() and it.char_count() <= 4_000,
+    "Say how you did it, in up to 4,000 characters, so that a colleague can repeat it."
+
+pub data Finding { outcome: Outcome, remark: Remark = "" }
+
+// All that an entry says. A change to any of it is an edit.
+pub data Notes {
+  program_id: Text,
+  from_id: Text,
+  to_id: Text,
+  findings: Map<Text, Finding>,  // by the feature's id
+  method: Method,
+  test_file: Remark = "",
+} where from_id != to_id
+
+pub fn Notes.outcome(self, feature_id: Str) -> Outcome {
+  // Silence about a feature never counts as keeping it.
+  claim if @findings.get(feature_id) is some(finding) {
+    result == finding.outcome
+  } else {
+    result == :untested
+  }
+
+  @findings.get(feature_id)?.outcome else :untested
+}
+
+pub fn Notes.term_ids(self) -> List<Text> { @findings.keys() + [@program_id, @from_id, @to_id] }
+
+pub type Status = waiting | confirmed(by: Text) | objected | withdrawn
+
+pub data Entry {
+  notes: Notes,
+  authors: List<Text>,  // The ids of whoever wrote it, and of everyone who has edited it since.
+  status: Status = :waiting,
+  version: Int = 1,  // This goes up with each change, to its notes or its status.
+} where not is_self_confirmed(status, authors)
+
+fn is_self_confirmed(status: Status, authors: [Text]) -> Bool {
+  status is :confirmed(tester_id) and authors.has(tester_id)
+}
+
+// An edit keeps the notes as they read then, since a term that it dropped may be removed later.
+pub type Action =
+  | wrote
+  | edited(before: Text, after: Text)
+  | confirmed(comment: Text)
+  | objected(reason: Text)
+  | withdrew(reason: Text)
+  | restored
+
+// What made one version of an entry.
+pub data Event { user_id: Text, at: Moment, action: Action }

@@ -1,0 +1,38 @@
+// How an entry may change. `State.rules` asks these about each entry that a change touches, where
+// `was` is none for one that's added, and `now` for one that's removed.
+import ./entry { Entry }
+import ./roles { Role }
+
+// Whoever writes or edits an entry becomes one of its authors, and stays one.
+pub fn names_its_authors(was: Entry?, now: Entry?, user_id: Str) -> Bool {
+  current = now else return true
+  previous = was else return current.authors.has(user_id)
+  previous.authors.all(id => current.authors.has(id))
+    and (current.notes == previous.notes or current.authors.has(user_id))
+}
+
+// A confirmation is given by the person whom it names, and not by an author.
+pub fn is_confirmed_by_another(was: Entry?, now: Entry?, user_id: Str) -> Bool {
+  current = now else return true
+  :confirmed(tester_id) = current.status else return true
+  if was is some(previous) and previous.status == current.status { return true }
+  tester_id == user_id and not current.authors.has(user_id)
+}
+
+// No change leaves an entry confirmed if it has touched the notes.
+pub fn is_unconfirmed_if_edited(was: Entry?, now: Entry?) -> Bool {
+  current = now else return true
+  current.status is not :confirmed(_) or (was is some(previous) and previous.notes == current.notes)
+}
+
+pub fn is_withdrawn_by_an_author(was: Entry?, now: Entry?, user_id: Str, rank: Int) -> Bool {
+  (some(previous), some(current)) = (was, now) else return true
+  (previous.status is :withdrawn) == (current.status is :withdrawn)
+    or previous.authors.has(user_id)
+    or rank >= Role.admin.rank()
+}
+
+pub fn is_next_version(was: Entry?, now: Entry?) -> Bool {
+  current = now else return false
+  current.version - 1 == (was?.version else 0)
+}
