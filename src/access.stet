@@ -1,6 +1,7 @@
 // Who may do what. Everyone who is signed in may read the whole reference, so these functions are
 // about changing it. Mutations don't test the user themselves.
 import calls
+import ./entry { Entry, Status }
 import ./roles { Role }
 import ./state { State }
 import ./term { Term }
@@ -16,4 +17,49 @@ pub fn check_tester(rank: Int) {
 pub fn term_to_change(db: State, rank: Int, id: Str) -> Term {
   check_tester(rank)
   db.terms.get(id) else fail calls.not_found("That has been removed from the catalogue.")
+}
+
+pub type EntryAction = revise | confirm | object | withdraw | restore
+
+// Returns why this person may not do `action` to an entry, or none if they may. The screens ask
+// this too, so they offer only what the server would allow.
+pub fn entry_refusal(user_id: Str, rank: Int, saved: Entry, action: EntryAction) -> Str? {
+  // The rules would all hold if nobody could confirm anything, so this says exactly who can.
+  claim if action is :confirm {
+    (result is none)
+      == (rank >= Role.tester.rank()
+        and not saved.authors.has(user_id)
+        and saved.status is :waiting | :objected)
+  }
+
+  if rank < Role.tester.rank() { return only_testers }
+  entry_rules(
+    action,
+    saved.status,
+    is_author: saved.authors.has(user_id),
+    is_admin: rank >= Role.admin.rank(),
+  )
+}
+
+// The first row that matches wins.
+table entry_rules(action: EntryAction, status: Status, is_author: Bool, is_admin: Bool) -> Str? {
+  :withdraw or :restore | _             | false | false => "Only its authors or an admin can do that."
+  :restore              | :withdrawn    | _     | _     => none
+  :restore              | _             | _     | _     => "This entry isn't withdrawn."
+  _                     | :withdrawn    | _     | _     => "This entry has been withdrawn."
+  :confirm              | _             | true  | _     => "You wrote or edited this entry, so another tester has to confirm it."
+  :confirm              | :confirmed(_) | _     | _     => "This entry is already confirmed."
+  :object               | _             | true  | _     => "This is your own entry, so edit it or withdraw it instead."
+  :object               | :objected     | _     | _     => "Someone has already objected to this entry."
+  _                     | _             | _     | _     => none
+}
+
+pub fn entry_to_read(db: State, id: Str) -> Entry {
+  db.entries.get(id) else fail calls.not_found("There's no such entry.")
+}
+
+pub fn entry_to_change(db: State, user_id: Str, rank: Int, id: Str, action: EntryAction) -> Entry {
+  saved = entry_to_read(db, id)
+  if entry_refusal(user_id, rank, saved, action) is some(reason) { fail calls.forbidden(reason) }
+  saved
 }

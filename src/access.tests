@@ -13,6 +13,7 @@ test "each route keeps users apart" with scenarios {
     :shared("/_calls/account/join"),
     :shared("/_calls/reset/*"),
     :shared("/_calls/catalogue/*"),
+    :shared("/_calls/writing/*"),
   ])
 }
 
@@ -34,7 +35,7 @@ test "only an admin can tell what a member's email address is" with scenarios {
 // What a curator may use is listed after `except`, so that a route that's added later is refused
 // too.
 const not_for_curators = """
-  /_calls/catalogue/* except /_calls/catalogue/list
+  /_calls/catalogue/* /_calls/writing/* except /_calls/catalogue/list /_calls/writing/form
   """
 
 // This is called for each of two users, on one server. If the test can't make an export work, it

@@ -7,7 +7,7 @@ import ./access
 import ./state { State }
 import ./term { Category, Term, Wording }
 
-pub data ListedTerm { key id: Text, wording: Wording }
+pub data ListedTerm { key id: Text, wording: Wording, uses: Int }
 
 pub ListedTerm is fields.Fields
 
@@ -17,7 +17,7 @@ export query list(_: User, db: State, category: Category) -> List<ListedTerm> {
   for row in db.terms.all() {
     saved = row.value()
     if saved.category == category {
-      listed.push(ListedTerm { id: row.key(), wording: saved.wording })
+      listed.push(ListedTerm { id: row.key(), wording: saved.wording, uses: db.uses_of(row.key()) })
     }
   }
 
@@ -36,6 +36,7 @@ export mutation add(edit db: State, edit tx: Tx, category: Category, wording: Wo
 export mutation update(edit db: State, edit tx: Tx, id: Text, change: Edit<Wording>) -> Wording {
   saved = access.term_to_change(db, tx.role, id)
   edited = Term { ..saved, wording: change.over(saved.wording) }
+  if edited.wording.name != saved.wording.name { check_unused(db, id) }
   check_name_is_free(db, id, edited)
   db.terms.put(id, edited)
   edited.wording
@@ -44,7 +45,16 @@ export mutation update(edit db: State, edit tx: Tx, id: Text, change: Edit<Wordi
 export mutation remove(edit db: State, edit tx: Tx, id: Text, seen: Seen<Wording>) {
   saved = access.term_to_change(db, tx.role, id)
   seen.check_unchanged(saved.wording)
+  check_unused(db, id)
   db.terms.remove(id)
+}
+
+// Renaming Footnotes to Formulas would change what confirmed entries say, with nobody confirming
+// it.
+fn check_unused(db: State, id: Str) {
+  if db.uses_of(id) > 0 {
+    fail calls.invalid("An entry uses this, so it can't be renamed or removed.")
+  }
 }
 
 fn check_name_is_free(db: State, id: Str, wanted: Term) {

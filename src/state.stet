@@ -3,7 +3,7 @@
 import server/members
 import server/saved_state
 import server/store
-import ./entry { Entry, Event, Notes }
+import ./entry { Action, Entry, Event, Notes }
 import ./roles { Role }
 import ./rules
 import ./term { Category, Term }
@@ -38,6 +38,10 @@ pub EntryIndexes is store.Indexes<Text, Entry> {
 // How many entries name this term, including those that are withdrawn.
 pub fn State.uses_of(self, term_id: Str) -> Int { @entries.count_by(it => it.term, term_id) }
 
+pub fn State.term_name(self, id: Str) -> Text {
+  @terms.get(id)?.wording.name else "(no longer in the catalogue)"
+}
+
 pub fn State.has_term(self, category: Category, id: Str) -> Bool {
   @terms.get(id)?.category == category
 }
@@ -47,6 +51,18 @@ pub fn State.has_terms_of(self, notes: Notes) -> Bool {
     and @has_term(:kind, notes.from_id)
     and @has_term(:kind, notes.to_id)
     and notes.findings.all((feature_id, _) => @has_term(:feature, feature_id))
+}
+
+// Saves a version of an entry, and the line of its history that says how that came about.
+pub fn State.save_version(
+  edit self,
+  tx: saved_state.Tx,
+  id: Str,
+  take next: Entry,
+  take action: Action,
+) {
+  @history.insert((id, next.version), Event { user_id: tx.user_id, at: tx.now, action })
+  @entries.put(id, next)
 }
 
 pub const database = saved_state.Database<State>.new()

@@ -50,6 +50,7 @@ view TermTable(category: Category, terms: List<ListedTerm>, may_change: Bool) {
     data_table.column("wording.name", "Name"),
     data_table.column("wording.detail", @words.detail),
     data_table.column("wording.description", "Description", cell_class: "wrap"),
+    data_table.column("uses", "Entries"),
     data_table.actions_column("Actions", width: 150),
   ]
   live table = data_table.table(terms, it => it.id, @columns)
@@ -59,7 +60,7 @@ view TermTable(category: Category, terms: List<ListedTerm>, may_change: Bool) {
     view cell(listed, field) {
       match field {
         "wording.name" => <strong>{listed.wording.name}</strong>
-        "wording.detail" | "wording.description" => "{@table.cell_text(listed, field)}"
+        "wording.detail" | "wording.description" | "uses" => "{@table.cell_text(listed, field)}"
         else => if may_change {
           <TermButtons listed={listed} on.edit={@edited_id = listed.id}/>
         }
@@ -76,15 +77,17 @@ view TermButtons(listed: ListedTerm, on.edit) {
   live decision = calls.deciding_on(listed.wording)
 
   <button class="ghost small" aria-label="Edit {@name}" on.click={on.edit()}>"Edit"</button>
-  <button
-    class="ghost small"
-    aria-label="Remove {@name}"
-    on.click={
-      if await dialog.confirm("Remove “{@name}”?", accept: "Remove", is_destructive: true) {
-        await Server.catalogue.remove(listed.id, @decision.seen)
+  if listed.uses == 0 {
+    <button
+      class="ghost small"
+      aria-label="Remove {@name}"
+      on.click={
+        if await dialog.confirm("Remove “{@name}”?", accept: "Remove", is_destructive: true) {
+          await Server.catalogue.remove(listed.id, @decision.seen)
+        }
       }
-    }
-  >
-    "Remove"
-  </button>
+    >
+      "Remove"
+    </button>
+  }
 }

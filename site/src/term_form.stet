@@ -68,7 +68,10 @@ pub view EditTermDialog(category: Category, listed: ListedTerm, on.close) {
       }
     >
       <h2>"Edit a {category.name}"</h2>
-      <TermFields category={category} wording={edit @draft}/>
+      if listed.uses > 0 {
+        <p class="muted">"Entries use this name, so it stays as it is."</p>
+      }
+      <TermFields category={category} wording={edit @draft} is_name_fixed={listed.uses > 0}/>
       <footer>
         <button type="button" on.click={on.close()}>"Cancel"</button>
         <button class="primary">"Save"</button>
@@ -77,13 +80,14 @@ pub view EditTermDialog(category: Category, listed: ListedTerm, on.close) {
   </dialog.Dialog>
 }
 
-view TermFields(category: Category, edit wording: Draft<Wording>) {
+view TermFields(category: Category, edit wording: Draft<Wording>, is_name_fixed: Bool = false) {
   live words = labels(category)
 
   <Field
     label="Name"
     value={edit @wording.name}
     placeholder="Such as {@words.name_example}"
+    readonly={is_name_fixed}
     required
     autofocus
   />

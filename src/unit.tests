@@ -1,0 +1,44 @@
+// A small preservation unit for scenes to start from. Ann and Bo are testers, and Cy is a curator.
+import calls { Edit }
+import server/scenarios { TestClient }
+import ./entry_form { EntryForm, FormFinding }
+import ./people { invited }
+import ./term { Category, Wording }
+import ./catalogue
+import ./writing
+
+pub data Unit { ann: TestClient, bo: TestClient, cy: TestClient }
+
+pub fn new_unit() -> Unit {
+  Unit { ann: invited("Ann", :tester).0, bo: invited("Bo", :tester).0, cy: invited("Cy").0 }
+}
+
+// Returns a term's id, and adds it to the catalogue if it isn't there.
+pub fn Unit.term(self, category: Category, name: Str) -> Text {
+  listed = @ann.send(Server.catalogue.list(category))
+  if listed.first_where(it => it.wording.name == name) is some(found) { return copy found.id }
+  @ann.send(Server.catalogue.add(category, Wording { name }))
+}
+
+// Fills in the form for a conversion such as "WordStar > Word 6 > RTF".
+pub fn Unit.form(self, conversion: Str, kept: [Str] = [], lost: [Str] = []) -> EntryForm {
+  [from, program, to] = conversion.split_text(" > ").list() else panic("that needs three names")
+  EntryForm {
+    from_id: @term(:kind, from),
+    program_id: @term(:program, program),
+    to_id: @term(:kind, to),
+    findings: kept.map(name => FormFinding { feature_id: @term(:feature, name), outcome: :kept })
+      + lost.map(name => FormFinding { feature_id: @term(:feature, name), outcome: :lost }),
+    method: "Open it in {program}, and save it as {to}.",
+  }
+}
+
+// Ann writes an entry. This returns its id.
+pub fn Unit.written(self, conversion: Str, kept: [Str] = [], lost: [Str] = []) -> Text {
+  @ann.send(Server.writing.add(@form(conversion, kept, lost)))
+}
+
+pub fn change_method(tester: TestClient, id: Str, method: Str) {
+  was = tester.send(Server.writing.form(id))
+  _ = tester.send(Server.writing.update(id, Edit.of(was, EntryForm { ..was, method })))
+}
