@@ -4,6 +4,8 @@ import server/two_worlds
 import ./account { joined, signed_in }
 import ./main { play }
 import ./people { invited }
+import ./unit { Unit, change_method, seen_by }
+import ./reviews
 
 // This fails if a user can see or change what's another's, or use what's only for admins. It finds
 // each export by itself. The reference is the whole unit's, so that's listed as shared.
@@ -13,6 +15,8 @@ test "each route keeps users apart" with scenarios {
     :shared("/_calls/account/join"),
     :shared("/_calls/reset/*"),
     :shared("/_calls/catalogue/*"),
+    :shared("/_calls/entries/*"),
+    :shared("/_calls/reviews/*"),
     :shared("/_calls/writing/*"),
   ])
 }
@@ -35,7 +39,8 @@ test "only an admin can tell what a member's email address is" with scenarios {
 // What a curator may use is listed after `except`, so that a route that's added later is refused
 // too.
 const not_for_curators = """
-  /_calls/catalogue/* /_calls/writing/* except /_calls/catalogue/list /_calls/writing/form
+  /_calls/catalogue/* /_calls/reviews/* /_calls/writing/*
+  except /_calls/catalogue/list /_calls/writing/form
   """
 
 // This is called for each of two users, on one server. If the test can't make an export work, it
@@ -45,6 +50,7 @@ fn set_up_users(name: Str) -> Customer {
   (signed_out, admin) = (joined("old-{name}"), signed_in("admin"))
   expect signed_out.post("/_calls/sign_out", "").status() == 204
   (leaver, leaver_id) = invited("left-{name}", :tester)
+  use_every_route(Unit { ann: copy tester, bo: copy leaver, cy: copy curator }, name)
   Customer {
     people: [tester],
     staff: [copy admin],
@@ -52,4 +58,13 @@ fn set_up_users(name: Str) -> Customer {
     refused: [(signed_out, "/_calls/account/me"), (curator, not_for_curators)],
     leavers: [(leaver, admin.new_call(Server.people.set_disabled(leaver_id, true)))],
   }
+}
+
+// The test can't guess an entry's version, so this shows it a call of each route that works.
+fn use_every_route(lab: Unit, name: Str) {
+  id = lab.confirmed("{name} 1 > {name} > {name} 2", kept: [name])
+  lab.bo.send(Server.reviews.object(seen_by(lab.bo, id), "It hangs."))
+  change_method(lab.ann, id, "Another way.")
+  lab.ann.send(Server.reviews.withdraw(seen_by(lab.ann, id), "It still hangs."))
+  lab.ann.send(Server.reviews.restore(seen_by(lab.ann, id)))
 }

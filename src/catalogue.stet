@@ -11,8 +11,12 @@ pub data ListedTerm { key id: Text, wording: Wording, uses: Int }
 
 pub ListedTerm is fields.Fields
 
-// Gives one category's terms, in the order of their names.
 export query list(_: User, db: State, category: Category) -> List<ListedTerm> {
+  terms_in(db, category)
+}
+
+// Gives one category's terms, in the order of their names.
+pub fn terms_in(db: State, category: Category) -> List<ListedTerm> {
   var listed = List<ListedTerm>()
   for row in db.terms.all() {
     saved = row.value()

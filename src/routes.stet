@@ -4,8 +4,10 @@ import server/http
 import ./account
 import ./account_mail
 import ./catalogue
+import ./entries
 import ./people
 import ./reset
+import ./reviews
 import ./state { database }
 import ./writing
 
@@ -20,8 +22,10 @@ pub fn config() -> http.Config {
 pub fn add(edit router: backend.Router) {
   account.add_routes(edit router)
   catalogue.add_routes(edit router)
+  entries.add_routes(edit router)
   people.add_routes(edit router)
   reset.add_routes(edit router)
+  reviews.add_routes(edit router)
   writing.add_routes(edit router)
   backend.add_sign_out(edit router, database)
   router.background(() => account_mail.send_codes(database))

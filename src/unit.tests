@@ -1,8 +1,10 @@
 // A small preservation unit for scenes to start from. Ann and Bo are testers, and Cy is a curator.
-import calls { Edit }
+import calls { Edit, Seen }
 import server/scenarios { TestClient }
+import ./entries { Standing }
 import ./entry_form { EntryForm, FormFinding }
 import ./people { invited }
+import ./reviews { Version }
 import ./term { Category, Wording }
 import ./catalogue
 import ./writing
@@ -36,6 +38,25 @@ pub fn Unit.form(self, conversion: Str, kept: [Str] = [], lost: [Str] = []) -> E
 // Ann writes an entry. This returns its id.
 pub fn Unit.written(self, conversion: Str, kept: [Str] = [], lost: [Str] = []) -> Text {
   @ann.send(Server.writing.add(@form(conversion, kept, lost)))
+}
+
+// The same, and Bo confirms it.
+pub fn Unit.confirmed(self, conversion: Str, kept: [Str] = [], lost: [Str] = []) -> Text {
+  id = @written(conversion, kept, lost)
+  confirm_as(@bo, id)
+  id
+}
+
+pub fn Unit.standing(self, id: Str) -> Standing {
+  @cy.send(Server.entries.one(id)).summary.standing
+}
+
+pub fn seen_by(person: TestClient, id: Str) -> Seen<Version> {
+  Seen.of(person.send(Server.entries.one(id)).version)
+}
+
+pub fn confirm_as(tester: TestClient, id: Str) {
+  tester.send(Server.reviews.confirm(seen_by(tester, id), ""))
 }
 
 pub fn change_method(tester: TestClient, id: Str, method: Str) {

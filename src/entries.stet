@@ -1,0 +1,122 @@
+// Reading entries: the list of them all, and one in full.
+import fields
+import server/backend { User }
+import ./access { EntryAction }
+import ./account
+import ./catalogue
+import ./entry { Action, Entry, Notes, Outcome, Status }
+import ./reviews { Version }
+import ./state { State }
+
+pub type Standing = confirmed | waiting | objected | withdrawn
+
+// An entry as a list shows it.
+pub data Summary {
+  key id: Text,
+  from: Text,
+  program: Text,
+  to: Text,
+  standing: Standing,
+  kept: Int,
+  lost: Int,
+  authors: Text,
+  changed: Moment,
+}
+
+pub Summary is fields.Fields
+
+pub data FeatureResult { key id: Text, name: Text, outcome: Outcome, remark: Text }
+pub data Happening { key version: Int, who: Text, at: Moment, action: Action }
+
+// Another entry for the same conversion, and the features that one keeps and the other loses.
+pub data Rival { summary: Summary, disputed: List<Text> }
+
+pub data FullEntry {
+  version: Version,
+  summary: Summary,
+  runs_on: Text,
+  method: Text,
+  test_file: Text,
+  results: List<FeatureResult>,  // for every feature in the catalogue
+  history: List<Happening>,      // newest first
+  rivals: List<Rival>,
+  is_mine: Bool,
+  allowed: List<EntryAction>,
+}
+
+export query list(_: User, db: State) -> List<Summary> {
+  db.entries.all().map(row => summary_of(db, row.key(), row.value()))
+}
+
+export query one(user: User, db: State, id: Text) -> FullEntry {
+  saved = access.entry_to_read(db, id)
+  FullEntry {
+    version: Version { id, number: saved.version },
+    summary: summary_of(db, id, saved),
+    runs_on: db.terms.get(saved.notes.program_id)?.wording.detail else "",
+    method: saved.notes.method,
+    test_file: saved.notes.test_file,
+    results: results_of(db, saved.notes),
+    history: db.history.all().under(id).reversed().map(row => happening(db, id, row.key().1)),
+    rivals: rivals_of(db, id, saved.notes),
+    is_mine: saved.authors.has(user.id),
+    allowed: EntryAction.all.filter(
+      it => access.entry_refusal(user.id, user.role, saved, it) is none
+    ),
+  }
+}
+
+pub fn summary_of(db: State, id: Str, saved: Entry) -> Summary {
+  notes = saved.notes
+  Summary {
+    id,
+    from: db.term_name(notes.from_id),
+    program: db.term_name(notes.program_id),
+    to: db.term_name(notes.to_id),
+    standing: standing_of(saved.status),
+    kept: notes.findings.count((_, it) => it.outcome == :kept),
+    lost: notes.findings.count((_, it) => it.outcome == :lost),
+    authors: saved.authors.map(author_id => account.name_of(db, author_id)).join(", "),
+    changed: happening(db, id, saved.version).at,
+  }
+}
+
+table standing_of(status: Status) -> Standing {
+  :confirmed(_) => :confirmed
+  :waiting      => :waiting
+  :objected     => :objected
+  :withdrawn    => :withdrawn
+}
+
+// What made this version of an entry.
+pub fn happening(db: State, id: Str, version: Int) -> Happening {
+  event = db.history.get((id, version)) else panic("every version is in the history")
+  Happening { version, who: account.name_of(db, event.user_id), at: event.at, action: event.action }
+}
+
+fn results_of(db: State, notes: Notes) -> List<FeatureResult> {
+  catalogue.terms_in(db, :feature).map(feature => FeatureResult {
+    id: feature.id,
+    name: feature.wording.name,
+    outcome: notes.outcome(feature.id),
+    remark: notes.findings.get(feature.id)?.remark else "",
+  })
+}
+
+fn rivals_of(db: State, id: Str, notes: Notes) -> List<Rival> {
+  var rivals = List<Rival>()
+  for row in db.entries.all_with_key(it => it.term, notes.program_id) {
+    (other_id, other) = (row.key(), row.value())
+    is_same_conversion = other.notes.from_id == notes.from_id and other.notes.to_id == notes.to_id
+    if other_id == id or other.status is :withdrawn or not is_same_conversion { continue }
+    disputed = notes.findings.keys().filter(feature_id => {
+      theirs = other.notes.outcome(feature_id)
+      theirs != :untested and theirs != notes.outcome(feature_id)
+    })
+
+    names = disputed.map(feature_id => db.term_name(feature_id))
+    rivals.push(Rival { summary: summary_of(db, other_id, other), disputed: names.sorted() })
+  }
+
+  rivals
+}
