@@ -1,0 +1,48 @@
+// Follows one feature along a chain, given what each step's test found.
+import ./entry { Outcome }
+
+// Where a feature stands after a step.
+pub type Mark =
+  | intact  // Every step so far has kept it.
+  | lost_here
+  | untested_here
+  | in_doubt  // This step keeps it, but an earlier one wasn't tested for it.
+  | gone      // An earlier step lost it, and no later one can bring it back.
+
+// Where it stands at the end.
+pub type Fate = preserved | unknown | lost
+
+pub fn fate(outcomes: [Outcome]) -> Fate {
+  claim (result == :preserved) == (every outcome in outcomes { outcome == :kept })
+  claim (result == :lost) == (any outcome in outcomes { outcome == :lost })
+
+  if outcomes.has(:lost) { :lost } else if outcomes.has(:untested) { :unknown } else { :preserved }
+}
+
+pub fn marks(outcomes: [Outcome]) -> List<Mark> {
+  claim result.size == outcomes.size
+  claim every step in 0..outcomes.size {
+    (result[step] == :intact) == (every i in 0..=step { outcomes[i] == :kept })
+  }
+
+  // A loss is put down to the first step that loses the feature.
+  claim every step in 0..outcomes.size {
+    (result[step] == :lost_here)
+      == (outcomes[step] == :lost and every i in 0..step { outcomes[i] != :lost })
+  }
+
+  List.filled_by(outcomes.size, step => mark(fate(outcomes[..step]), outcomes[step]))
+}
+
+table mark(so_far: Fate, outcome: Outcome) -> Mark {
+  :lost      | _         => :gone
+  _          | :lost     => :lost_here
+  _          | :untested => :untested_here
+  :unknown   | :kept     => :in_doubt
+  :preserved | :kept     => :intact
+}
+
+expect marks([:kept, :lost, :kept, :lost]) == [:intact, :lost_here, :gone, :gone]
+expect marks([:untested, :kept, :lost]) == [:untested_here, :in_doubt, :lost_here]
+expect fate([:untested, :kept]) == :unknown
+expect fate([:untested, :lost, :kept]) == :lost
