@@ -16,6 +16,7 @@ test "each route keeps users apart" with scenarios {
     :shared("/_calls/reset/*"),
     :shared("/_calls/catalogue/*"),
     :shared("/_calls/entries/*"),
+    :shared("/_calls/finder/*"),
     :shared("/_calls/reviews/*"),
     :shared("/_calls/writing/*"),
   ])

@@ -5,6 +5,7 @@ import ./account
 import ./account_mail
 import ./catalogue
 import ./entries
+import ./finder
 import ./people
 import ./reset
 import ./reviews
@@ -23,6 +24,7 @@ pub fn add(edit router: backend.Router) {
   account.add_routes(edit router)
   catalogue.add_routes(edit router)
   entries.add_routes(edit router)
+  finder.add_routes(edit router)
   people.add_routes(edit router)
   reset.add_routes(edit router)
   reviews.add_routes(edit router)

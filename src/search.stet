@@ -4,15 +4,15 @@
 // `id` is that of the entry which converts the one kind to the other.
 pub data Link { id: Text, from: Text, to: Text }
 
-// Whether `chain` leads from one kind to the other by these links, each starting where the one
-// before it ends.
-pub spec fn is_chain(chain: [Link], links: [Link], from: Str, to: Str) -> Bool {
-  claim if result {
-    every link in chain { links.has(link) }
-  }
-
+// Whether `chain` leads from one kind to the other, with each link starting where the last one
+// ends.
+pub spec fn joins(chain: [Link], from: Str, to: Str) -> Bool {
   last = chain.last() else return from == to
-  links.has(last) and last.to == to and is_chain(chain[..chain.size - 1], links, from, last.from)
+  last.to == to and joins(chain[..chain.size - 1], from, last.from)
+}
+
+pub spec fn is_chain(chain: [Link], links: [Link], from: Str, to: Str) -> Bool {
+  joins(chain, from, to) and every link in chain { links.has(link) }
 }
 
 // Returns the shortest chains, but no more than `limit` of them.
@@ -75,6 +75,8 @@ fn chains_to(
   limit: Int,
 ) -> List<List<Link>> {
   proved require limit > 0 and steps.has(to) and are_real_steps(steps, links, from)
+  decreases steps.get(to) else 0
+  claim terminates
   claim not result.is_empty()
   claim every chain in result {
     is_chain(chain, links, from, to) and steps.get(to) == chain.size
@@ -88,6 +90,8 @@ fn chains_to(
     invariant i == 0 or not found.is_empty()
 
     if found.size >= limit { break }
+
+    // allow(deep-input): it goes as deep as the chain is long, and two testers vouch for each step.
     beginnings = chains_to(links, from, last.from, steps, limit - found.size)
     found.append(beginnings.map(chain => chain + [last]))
   }

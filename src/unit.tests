@@ -1,13 +1,16 @@
 // A small preservation unit for scenes to start from. Ann and Bo are testers, and Cy is a curator.
 import calls { Edit, Seen }
 import server/scenarios { TestClient }
+import ./advice { Question }
 import ./entries { Standing }
 import ./entry_form { EntryForm, FormFinding }
 import ./people { invited }
+import ./report { Report }
 import ./reviews { Version }
 import ./term { Category, Wording }
 import ./catalogue
 import ./writing
+import ./finder
 
 pub data Unit { ann: TestClient, bo: TestClient, cy: TestClient }
 
@@ -49,6 +52,20 @@ pub fn Unit.confirmed(self, conversion: Str, kept: [Str] = [], lost: [Str] = [])
 
 pub fn Unit.standing(self, id: Str) -> Standing {
   @cy.send(Server.entries.one(id)).summary.standing
+}
+
+pub fn Unit.question(self, from: Str, to: Str, must_keep: [Str] = []) -> Question {
+  Question {
+    from_id: @term(:kind, from),
+    to_id: @term(:kind, to),
+    must_keep: must_keep.map(name => @term(:feature, name)),
+  }
+}
+
+// The chains that Cy is recommended.
+pub fn Unit.reports(self, from: Str, to: Str, must_keep: [Str] = []) -> List<Report> {
+  answer = @cy.send(Server.finder.ask(@question(from, to, must_keep)))
+  if answer is :found(best, _) { copy best } else { [] }
 }
 
 pub fn seen_by(person: TestClient, id: Str) -> Seen<Version> {

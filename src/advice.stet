@@ -1,0 +1,80 @@
+// Decides which chains to recommend. The claims here are the app's promises to a curator.
+import ./entry { Entry, Notes }
+import ./search { Link }
+import ./survival { Fate }
+
+// Every entry, by its id.
+pub type Entries = Map<Text, Entry>
+
+pub data Question { from_id: Text, to_id: Text, must_keep: List<Text> }
+
+// There can be astronomically many equally short chains, so only this many are compared.
+pub const most_compared = 500
+
+// Returns the shortest chains that answer the question, with those that preserve the most first.
+pub fn recommended(entries: Entries, question: Question) -> List<List<Link>> {
+  claim every chain in result { answers(chain, entries, question) }
+  claim every other: List<Link> {
+    if answers(other, entries, question) {
+      not result.is_empty() and every chain in result { chain.size <= other.size }
+    }
+  }
+
+  links = usable_links(entries, question.must_keep)
+  var chains = search.shortest_chains(links, question.from_id, question.to_id, most_compared)
+  chains.sort_by(chain => -count_preserved(entries, chain))
+  chains
+}
+
+// A chain answers a question if it joins the two kinds, and each of its steps is safe.
+pub spec fn answers(chain: [Link], entries: Entries, question: Question) -> Bool {
+  search.joins(chain, question.from_id, question.to_id)
+    and every link in chain { is_safe(link, entries, question.must_keep) }
+}
+
+// A step is safe if a confirmed entry says so, and has found each of the features to be kept.
+pub spec fn is_safe(link: Link, entries: Entries, must_keep: [Text]) -> Bool {
+  entries.get(link.id) is some(saved)
+    and saved.status is :confirmed(_)
+    and saved.notes.from_id == link.from
+    and saved.notes.to_id == link.to
+    and every feature_id in must_keep { saved.notes.findings.get(feature_id)?.outcome == :kept }
+}
+
+pub fn usable_links(entries: Entries, must_keep: [Text]) -> List<Link> {
+  claim every link: Link { result.has(link) == is_safe(link, entries, must_keep) }
+
+  var links = List<Link>()
+  for id, saved in entries {
+    invariant every link: Link {
+      links.has(link) == (not _rest.has(link.id) and is_safe(link, entries, must_keep))
+    }
+
+    if saved.status is :confirmed(_) and keeps_all(saved.notes, must_keep) {
+      links.push(link_of(id, saved.notes))
+    }
+  }
+
+  links
+}
+
+pub fn keeps_all(notes: Notes, feature_ids: [Text]) -> Bool {
+  feature_ids.all(id => notes.outcome(id) == :kept)
+}
+
+pub fn link_of(id: Str, notes: Notes) -> Link { Link { id, from: notes.from_id, to: notes.to_id } }
+
+// What each step's test found for this feature.
+pub fn outcomes(entries: Entries, chain: [Link], feature_id: Str) -> List<entry.Outcome> {
+  claim result.size == chain.size
+  claim every i, link in chain {
+    result[i] == (entries.get(link.id)?.notes.findings.get(feature_id)?.outcome else :untested)
+  }
+
+  chain.map(link => entries.get(link.id)?.notes.outcome(feature_id) else :untested)
+}
+
+fn count_preserved(entries: Entries, chain: [Link]) -> Int {
+  first = entries.get(chain.first()?.id else "") else return 0
+  first.notes.findings.count((id, _) => survival.fate(outcomes(entries, chain, id)) == :preserved)
+}

@@ -1,0 +1,85 @@
+// Describes a recommended chain for a curator: its steps, and what becomes of every feature.
+import ./advice { Entries }
+import ./catalogue { ListedTerm }
+import ./entries
+import ./reviews { Version }
+import ./search { Link }
+import ./state { State }
+import ./survival { Fate, Mark }
+
+pub data Step {
+  version: Version,
+  from: Text,
+  program: Text,
+  runs_on: Text,
+  to: Text,
+  method: Text,
+  tested_by: Text,
+  confirmed_by: Text,
+  confirmed_at: Moment,
+}
+
+// One feature's way along the chain. There's a mark and a remark for each step.
+pub data Trail {
+  key feature_id: Text,
+  name: Text,
+  marks: List<Mark>,
+  remarks: List<Text>,
+  fate: Fate,
+  is_tested_anywhere: Bool,
+}
+
+pub data Report { steps: List<Step>, trails: List<Trail> }
+
+pub fn describe(db: State, saved: Entries, chain: [Link]) -> Report {
+  // A feature that's lost or untested at any step is never reported as preserved at the end.
+  claim if succeeds {
+    every it in result.trails {
+      (it.fate == :preserved) == is_always_kept(saved, chain, it.feature_id)
+    }
+  }
+
+  Report {
+    steps: chain.map(link => step(db, link.id)),
+    trails: catalogue.terms_in(db, :feature).map(feature => trail(saved, chain, feature)),
+  }
+}
+
+spec fn is_always_kept(saved: Entries, chain: [Link], feature_id: Str) -> Bool {
+  every link in chain {
+    saved.get(link.id)?.notes.findings.get(feature_id)?.outcome == :kept
+  }
+}
+
+fn trail(saved: Entries, chain: [Link], feature: ListedTerm) -> Trail {
+  claim (result.fate == :preserved) == is_always_kept(saved, chain, result.feature_id)
+
+  outcomes = advice.outcomes(saved, chain, feature.id)
+  Trail {
+    feature_id: feature.id,
+    name: feature.wording.name,
+    marks: survival.marks(outcomes),
+    remarks: chain.map(link => saved.get(link.id)?.notes.findings.get(feature.id)?.remark else ""),
+    fate: survival.fate(outcomes),
+    is_tested_anywhere: outcomes.any(it => it != :untested),
+  }
+}
+
+fn step(db: State, id: Str) -> Step {
+  saved = db.entries.get(id) else panic("a chain is made of saved entries")
+  summary = entries.summary_of(db, id, saved)
+
+  // Any later change would have ended the confirmation, so that's the entry's latest event.
+  confirmation = entries.happening(db, id, saved.version)
+  Step {
+    version: Version { id, number: saved.version },
+    from: summary.from,
+    program: summary.program,
+    runs_on: db.terms.get(saved.notes.program_id)?.wording.detail else "",
+    to: summary.to,
+    method: saved.notes.method,
+    tested_by: summary.authors,
+    confirmed_by: confirmation.who,
+    confirmed_at: confirmation.at,
+  }
+}
