@@ -6,6 +6,9 @@
 :root {
   --font-heading: "Iowan Old Style", "Palatino Linotype", Palatino, Charter, Georgia, serif;
   --radius: 6px;
+  --kept: light-dark(#1c7345, #62c992);
+  --lost: light-dark(#b3261e, #f2897f);
+  --unknown: light-dark(#8f5d00, #e5b451);
 }
 
 .brand { font-family: var(--font-heading) }
@@ -18,3 +21,6 @@
 .sign-in-again > .row { order: -1 }
 .sign-in-again::backdrop { background: var(--background) }
 fieldset[name=code] { display: contents }
+.roomy { --gap: 2rem }
+.roomy > * { --gap: 0.75rem }
+.method { white-space: pre-wrap; overflow-wrap: anywhere; max-width: 70ch }

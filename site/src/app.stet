@@ -5,6 +5,8 @@ import site
 import ./layout { Outside, Shell }
 import ./account_screen
 import ./catalogue_screen
+import ./entries_screen
+import ./entry_screen
 import ./people_screen
 import ./reset_screens
 import ./sign_in { SignInForm }

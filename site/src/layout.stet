@@ -36,6 +36,9 @@ pub view Shell(children: view()) in Layout {
     <header>
       <a class="brand" href="/"><Icon name={icons.save}/>"Ways to Open Old Work"</a>
       <nav>
+        <a href="/entries" aria-current={current_if("entries")}>
+          <Icon name={icons.notebook_text}/>"Entries"
+        </a>
         <a href="/catalogue" aria-current={current_if("catalogue")}>
           <Icon name={icons.library}/>"Catalogue"
         </a>
