@@ -24,3 +24,13 @@ fieldset[name=code] { display: contents }
 .roomy { --gap: 2rem }
 .roomy > * { --gap: 0.75rem }
 .method { white-space: pre-wrap; overflow-wrap: anywhere; max-width: 70ch }
+.pickers { --column-width: 13rem; --gap: 1rem }
+.pickers input { width: 100% }
+
+.eyebrow {
+  margin-block: 0.5rem;
+  color: var(--muted-foreground);
+  font: 600 0.75rem var(--font-sans);
+  letter-spacing: 0.06em;
+  text-transform: uppercase;
+}

@@ -41,7 +41,7 @@ test "only an admin can tell what a member's email address is" with scenarios {
 // too.
 const not_for_curators = """
   /_calls/catalogue/* /_calls/reviews/* /_calls/writing/*
-  except /_calls/catalogue/list /_calls/writing/form
+  except /_calls/catalogue/list /_calls/catalogue/everything /_calls/writing/form
   """
 
 // This is called for each of two users, on one server. If the test can't make an export work, it

@@ -15,6 +15,20 @@ export query list(_: User, db: State, category: Category) -> List<ListedTerm> {
   terms_in(db, category)
 }
 
+pub data Catalogue {
+  kinds: List<ListedTerm>,
+  programs: List<ListedTerm>,
+  features: List<ListedTerm>,
+}
+
+export query everything(_: User, db: State) -> Catalogue {
+  Catalogue {
+    kinds: terms_in(db, :kind),
+    programs: terms_in(db, :program),
+    features: terms_in(db, :feature),
+  }
+}
+
 // Gives one category's terms, in the order of their names.
 pub fn terms_in(db: State, category: Category) -> List<ListedTerm> {
   var listed = List<ListedTerm>()

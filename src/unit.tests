@@ -1,5 +1,6 @@
 // A small preservation unit for scenes to start from. Ann and Bo are testers, and Cy is a curator.
 import calls { Edit, Seen }
+import test_tabs { BrowserTab }
 import server/scenarios { TestClient }
 import ./advice { Question }
 import ./entries { Standing }
@@ -79,4 +80,10 @@ pub fn confirm_as(tester: TestClient, id: Str) {
 pub fn change_method(tester: TestClient, id: Str, method: Str) {
   was = tester.send(Server.writing.form(id))
   _ = tester.send(Server.writing.update(id, Edit.of(was, EntryForm { ..was, method })))
+}
+
+// Chooses a term in one of the page's pickers.
+pub fn pick(tab: BrowserTab, field: Str, name: Str) {
+  tab.type(field, name)
+  tab.press_in(field, "enter")
 }

@@ -1,10 +1,12 @@
 import calls { Seen }
+import test_tabs { BrowserTab, css, wait }
 import server/scenarios { anonymous, kill, start }
 import ./entry_form { FormFinding }
 import ./main { play }
 import ./term { Wording }
-import ./unit { change_method, new_unit }
+import ./unit { Unit, change_method, new_unit, pick }
 import ./catalogue
+import ./entries
 
 with scenarios
 
@@ -77,5 +79,88 @@ test "a term that an entry uses can be described, but not renamed or removed" {
     expect lab.bo.send(Server.catalogue.remove(id, Seen.of(was))) fails e
       and e.message.contains("An entry uses this")
     _ = lab.bo.send(Server.catalogue.update(id, Edit.of(was, Wording { ..was, detail: "Text" })))
+  })
+}
+
+// ## Through the page
+
+// Opens the form for Ann, and fills it in.
+fn filled_in(lab: Unit) -> BrowserTab {
+  _ = lab.form("WordStar > Word 6 > RTF", kept: ["Bold", "Footnotes", "Index", "Tables"])
+  tab = lab.ann.open_tab("/entries")
+  tab.click("Write an entry")
+  pick(tab, "Starting kind", "WordStar")
+  pick(tab, "Program", "Word 6")
+  pick(tab, "Resulting kind", "RTF")
+  tab.type("How you did it", "File, Save As.")
+  for mark in ["Index: Kept", "Bold: Kept", "Tables: Kept", "Tables: Lost"] { tab.click(mark) }
+  tab.type("Remark on Tables", "They become tabs.")
+  tab.click("Index: Not tested")
+  tab
+}
+
+test "a tester writes an entry once, whatever the network does" with test_tabs {
+  play(() => {
+    lab = new_unit()
+    tab = filled_in(lab)
+    tab.set_network(each(:ok, :lost_request(1), :lost_reply(1)))
+    tab.click("Save entry")
+    wait(45s)
+    expect tab.texts(css("h1")) == ["WordStar → RTF"] and tab.is_visible("File, Save As.")
+    expect tab.texts(css(".kept li")) == ["Bold"]
+    expect tab.texts(css(".lost li")) == ["Tables They become tabs."]
+    expect tab.is_visible("Not tested: Footnotes, Index")
+    expect lab.cy.send(Server.entries.list()).size == 1
+  })
+}
+
+test "a mistake is explained, and what was entered lasts through a reload" with test_tabs {
+  play(() => {
+    tab = filled_in(new_unit())
+    pick(tab, "Resulting kind", "WordStar")
+    tab.click("Save entry")
+    expect tab.is_visible("Choose a different kind from the one that you started with.")
+    wait(5s)
+    tab.reload()
+    expect tab.value("Program") == "Word 6" and tab.value("Remark on Tables") == "They become tabs."
+    expect tab.attribute("Tables: Lost", "aria-pressed") == "true"
+  })
+}
+
+test "a tester is warned what an edit will cost, and then makes it" with test_tabs {
+  play(() => {
+    lab = new_unit()
+    id = lab.confirmed("WordStar > Word 6 > RTF", kept: ["Bold", "Tables"])
+    tab = lab.bo.open_tab("/entries/{id}/edit")
+    expect tab.has_text(css("main"), "takes it out of chains")
+    expect tab.has_text(css("main"), "never be able to confirm it")
+    expect tab.value("Starting kind") == "WordStar"
+    tab.click("Bold: Lost")
+    tab.click("Save changes")
+    expect tab.texts(css(".kept li")) == ["Tables"] and tab.is_visible("Unconfirmed")
+  })
+}
+
+test "two testers edit different parts at once, and neither's change is lost" with test_tabs {
+  play(() => {
+    lab = new_unit()
+    id = lab.written("WordStar > Word 6 > RTF", kept: ["Bold"])
+    tab = lab.ann.open_tab("/entries/{id}/edit")
+    tab.click("Bold: Lost")
+    change_method(lab.bo, id, "Bo's way.")
+    wait(15s)
+    tab.click("Save changes")
+    expect tab.address().ends_with("/edit") and tab.value("How you did it") == "Bo's way."
+    tab.click("Save changes")
+    expect tab.texts(css(".lost li")) == ["Bold"] and tab.texts(css(".method")) == ["Bo's way."]
+  })
+}
+
+test "Cancel throws away what was entered" with test_tabs {
+  play(() => {
+    tab = filled_in(new_unit())
+    tab.click("Cancel")
+    tab.click("Write an entry")
+    expect tab.value("How you did it") == "" and not tab.is_visible("Remark on Tables")
   })
 }

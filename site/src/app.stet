@@ -6,6 +6,7 @@ import ./layout { Outside, Shell }
 import ./account_screen
 import ./catalogue_screen
 import ./entries_screen
+import ./entry_editor
 import ./entry_screen
 import ./people_screen
 import ./reset_screens
