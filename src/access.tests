@@ -17,6 +17,7 @@ test "each route keeps users apart" with scenarios {
     :shared("/_calls/catalogue/*"),
     :shared("/_calls/entries/*"),
     :shared("/_calls/finder/*"),
+    :shared("/_calls/queue/*"),
     :shared("/_calls/reviews/*"),
     :shared("/_calls/writing/*"),
   ])

@@ -7,6 +7,7 @@ import ./catalogue
 import ./entries
 import ./finder
 import ./people
+import ./queue
 import ./reset
 import ./reviews
 import ./state { database }
@@ -26,6 +27,7 @@ pub fn add(edit router: backend.Router) {
   entries.add_routes(edit router)
   finder.add_routes(edit router)
   people.add_routes(edit router)
+  queue.add_routes(edit router)
   reset.add_routes(edit router)
   reviews.add_routes(edit router)
   writing.add_routes(edit router)

@@ -9,6 +9,7 @@ import ./entries_screen
 import ./entry_editor
 import ./entry_screen
 import ./people_screen
+import ./queue_screen
 import ./reset_screens
 import ./sign_in { SignInForm }
 

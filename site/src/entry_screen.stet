@@ -5,6 +5,7 @@ import ../../src/entry { Outcome }
 import ./history { History }
 import ./layout { Shell }
 import ./parts { EntryRow, StandingBadge }
+import ./verdict { Verdict }
 
 view EntryScreen(id: Text) at "/entries/{id}" in Shell {
   live shown = await Server.entries.one(id)
@@ -21,6 +22,7 @@ view EntryScreen(id: Text) at "/entries/{id}" in Shell {
     </hgroup>
     <StandingBadge standing={@summary.standing}/>
   </header>
+  <Verdict shown={@shown}/>
   <div class="columns">
     <div class="wide stack roomy">
       <Results results={@shown.results}/>

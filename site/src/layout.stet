@@ -7,6 +7,7 @@ import widgets/dialog
 import widgets/menus
 import widgets/toasts
 import ../../src/account { Me }
+import ../../src/queue
 import ./sign_in { SignInAgain }
 
 // Goes around every screen.
@@ -29,6 +30,7 @@ pub view Outside(children: view()) in Layout { <main class="flow narrow">childre
 // Goes around the screens that need an account.
 pub view Shell(children: view()) in Layout {
   live me = await Server.account.me()
+  live waiting = await Server.queue.count()
 
   // Shows what colleagues have done meanwhile.
   task live { await Server.follow_changes() }
@@ -40,6 +42,13 @@ pub view Shell(children: view()) in Layout {
         <a href="/entries" aria-current={current_if("entries")}>
           <Icon name={icons.notebook_text}/>"Entries"
         </a>
+        if @me.is_tester {
+          <a href="/to-confirm" aria-current={current_if("to-confirm")}>
+            <Icon name={icons.stamp}/>
+            "To confirm"
+            if @waiting > 0 { <span class="badge warning">"{@waiting}"</span> }
+          </a>
+        }
         <a href="/catalogue" aria-current={current_if("catalogue")}>
           <Icon name={icons.library}/>"Catalogue"
         </a>

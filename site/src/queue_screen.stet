@@ -1,0 +1,39 @@
+// A tester's work: the entries to confirm, and the objections to answer.
+import widgets/relative_time { RelativeTime }
+import ../../src/queue { Pile }
+import ./layout { Shell }
+import ./parts { EntryRow }
+
+table heading(pile: Pile) -> Str {
+  :to_confirm      => "Waiting for you to repeat"
+  :to_answer       => "Objections to your entries"
+  :disputed        => "Objections to colleagues' entries"
+  :with_colleagues => "Yours, waiting for a colleague"
+}
+
+view QueueScreen() at "/to-confirm" in Shell {
+  live queued = await Server.queue.list()
+
+  <title>"To confirm"</title>
+  <hgroup>
+    <h1>"To confirm"</h1>
+    <p>
+      "No curator can use these until a second tester has repeated them. The oldest come first."
+    </p>
+  </hgroup>
+  if @queued.is_empty() { <p class="empty">"Nothing is waiting for you."</p> }
+  for pile in Pile.all {
+    listed = @queued.filter(it => it.pile == pile)
+    if listed.is_empty() { continue }
+    <section class="pile-{pile.name}">
+      <h2>{heading(pile)}</h2>
+      <ul class="list">
+        for item in listed key item.summary.id {
+          <EntryRow summary={item.summary}>
+            <RelativeTime class="muted" at={item.summary.changed} is_past={true}/>
+          </EntryRow>
+        }
+      </ul>
+    </section>
+  }
+}

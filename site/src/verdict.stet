@@ -1,0 +1,101 @@
+// Says where an entry stands, and offers what this person may do about it.
+import calls { Seen }
+import icons { Icon }
+import widgets/dialog
+import widgets/toasts
+import ../../src/entries { FullEntry }
+import ../../src/entry { Comment }
+import ../../src/reviews { Reason, Version }
+import ./parts { standing_tone }
+
+// The decisions that come with a few words.
+table Decision | title: Str             | advice: Str | field: Str | button: Str {
+  confirm      | "Confirm this entry"   | "Confirm only if you repeated the conversion and got the same results." | "Comment (optional)" | "I got the same results"
+  object       | "Object to this entry" | "It stays out of chains until a tester who isn't an author confirms it." | "What went differently?" | "Send objection"
+  withdraw     | "Withdraw this entry"  | "It leaves every chain, but stays on record and can be restored." | "Why withdraw it?" | "Withdraw it"
+}
+
+pub view Verdict(shown: FullEntry) {
+  live deciding = calls.deciding_on(shown.version)
+  var open: Decision? = none
+
+  action send(decision: Decision, words: Text) {
+    skip if running
+
+    await save(decision, @deciding.seen, words) catch refusal {
+      // If the entry has changed, the dialog gets out of the way so that it can be read again.
+      if refusal.code != "changed_elsewhere" { fail refusal }
+      toasts.show(changed_meanwhile, kind: :warning, duration: 0s)
+    }
+
+    @open = none
+  }
+
+  <div class="verdict {standing_tone(shown.summary.standing)}-edge">
+    <p role="status">{explanation(shown)}</p>
+    <div class="row">
+      for action in shown.allowed {
+        match action {
+          :revise => <a class="button" href="/entries/{shown.version.id}/edit">
+            <Icon name={icons.pencil}/>"Edit"
+          </a>
+          :confirm => <button class="primary" on.click={@open = :confirm}>
+            <Icon name={icons.check}/>"Confirm"
+          </button>
+          :object => <button on.click={@open = :object}><Icon name={icons.flag}/>"Object"</button>
+          :withdraw => <button on.click={@open = :withdraw}>"Withdraw"</button>
+          :restore => <button on.click={await Server.reviews.restore(@deciding.seen)}>
+            "Restore"
+          </button>
+        }
+      }
+    </div>
+  </div>
+  if @open is some(decision) {
+    <dialog.Dialog aria-label={decision.title} on.close={@open = none}>
+      <form key={decision} on.submit={send(decision, form)}>
+        <h2>{decision.title}</h2>
+        <p>{decision.advice}</p>
+        <div>
+          <label>
+            {decision.field}
+            <textarea name="words" maxlength="1000" required={decision != :confirm}></textarea>
+          </label>
+        </div>
+        <footer>
+          <button type="button" on.click={@open = none}>"Cancel"</button>
+          <button class="primary">{decision.button}</button>
+        </footer>
+      </form>
+    </dialog.Dialog>
+  }
+}
+
+const changed_meanwhile =
+  "Nothing was saved, as this entry has changed since you opened it. Please read it again."
+
+fn save(decision: Decision, seen: Seen<Version>, words: Str) {
+  if decision == :confirm {
+    comment = Comment.of(words) else fail calls.invalid("Keep this to 1,000 characters.")
+    return await Server.reviews.confirm(seen, comment)
+  }
+
+  reason = Reason.of(words) else fail calls.invalid("Give a reason, in up to 1,000 characters.")
+  if decision == :object {
+    await Server.reviews.object(seen, reason)
+  } else {
+    await Server.reviews.withdraw(seen, reason)
+  }
+}
+
+fn explanation(shown: FullEntry) -> Text {
+  latest = shown.history.first() else return ""
+  match latest.action {
+    :confirmed(_) => "{latest.who} confirmed this entry, so it can be used in chains."
+    :objected(reason) => "{latest.who} objected, so this entry is out of chains: “{reason}”"
+    :withdrew(reason) => "{latest.who} withdrew this entry: “{reason}”"
+    :wrote | :edited(_, _) | :restored if shown.is_mine =>
+      "You wrote or edited this entry. It's out of chains until another tester confirms it."
+    else => "This entry is out of chains until a tester who hasn't worked on it confirms it."
+  }
+}
