@@ -34,3 +34,9 @@ fieldset[name=code] { display: contents }
   letter-spacing: 0.06em;
   text-transform: uppercase;
 }
+
+.feature-picker { display: grid; gap: calc(var(--spacing) * 1.5); align-content: start }
+
+@media print {
+  .screen-only { display: none }
+}

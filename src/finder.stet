@@ -10,7 +10,7 @@ pub type Answer =
   | incomplete
   | outdated  // The question names something that isn't in the catalogue.
   | same_kind
-  | found(best: List<Report>, equally_short: Int)
+  | found(question: Question, best: List<Report>, equally_short: Int)
   | dead_end
 
 export query ask(_: User, db: State, question: Question) -> Answer {
@@ -22,7 +22,7 @@ export query ask(_: User, db: State, question: Question) -> Answer {
   chains = advice.recommended(saved, question)
   if chains.is_empty() { return :dead_end }
   best = chains[..min(chains.size, most_shown)]
-  :found(best.map(chain => report.describe(db, saved, chain)), chains.size)
+  :found(question, best.map(chain => report.describe(db, saved, chain)), chains.size)
 }
 
 fn is_in_catalogue(db: State, question: Question) -> Bool {

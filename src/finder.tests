@@ -1,6 +1,7 @@
+import test_tabs { BrowserTab, css, wait }
 import server/scenarios
 import ./main { play }
-import ./unit { Unit, change_method, confirm_as, new_unit, seen_by }
+import ./unit { Unit, change_method, confirm_as, new_unit, pick, seen_by }
 import ./reviews
 
 with scenarios
@@ -76,5 +77,83 @@ test "a question that makes no sense gets no chain" {
     expect lab.cy.send(Server.finder.ask(Question { ..good, to_id: good.from_id })) is :same_kind
     expect lab.cy.send(Server.finder.ask(Question { ..good, must_keep: ["gone"] })) is :outdated
     expect lab.cy.send(Server.finder.ask(Question { ..good, to_id: "gone" })) is :outdated
+  })
+}
+
+// ## Through the page
+
+// Each row of the drawing, as its name, its marks and its fate.
+fn drawing(tab: BrowserTab) -> List<Text> {
+  width = tab.count(css(".trails thead th"))
+  cells = tab.texts(css(".trails tbody th, .trails .sr-only, .trails .fate"))
+  cells.chunks(width).map(row => row.join(" | "))
+}
+
+test "a curator sees what's lost at each step, and what's left at the end" with test_tabs {
+  play(() => {
+    lab = new_unit()
+    _ = lab.confirmed("WordStar > Direct > PDF", lost: ["Footnotes"])
+    _ = lab.confirmed(
+      "WordStar > Word 6 > RTF",
+      kept: ["Bold", "Footnotes", "Images", "Styles"],
+      lost: ["Index", "Tabs"],
+    )
+    _ = lab.confirmed("RTF > Writer > PDF", kept: ["Bold", "Footnotes", "Index", "Tables"], lost: [
+      "Links", "Styles", "Tabs",
+    ])
+    _ = lab.term(:feature, "Macros")
+    tab = lab.cy.open_tab("/")
+    pick(tab, "I have", "words")
+    pick(tab, "I want", "PDF")
+    expect tab.is_visible("A chain of 1 step")
+    pick(tab, "It must keep", "Footnotes")
+    if each(false, true) { tab.reload() }
+
+    expect tab.is_visible("A chain of 2 steps that keeps Footnotes")
+    expect tab.texts(css(".route > *")) == ["WordStar", "Word 6", "RTF", "Writer", "PDF"]
+    expect drawing(tab) == [
+      "Footnotes Required | Kept | Kept | Preserved",
+      "Bold | Kept | Kept | Preserved",
+      "Images | Kept | Not tested here | Unknown",
+      "Tables | Not tested here | Kept here, if it got this far | Unknown",
+      "Index | Lost here | Already lost | Lost",
+      "Links | Not tested here | Lost here | Lost",
+      "Styles | Kept | Lost here | Lost",
+      "Tabs | Lost here | Already lost | Lost",
+    ]
+    expect tab.is_visible("Unknown, as no step was tested for them: Macros.")
+    expect tab.texts(css(".step:nth-child(1) .lost-here li")) == ["Index", "Tabs"]
+    expect tab.texts(css(".step:nth-child(1) .untested-here li")) == ["Links", "Tables"]
+    expect tab.texts(css(".step:nth-child(2) .lost-here li")) == ["Links", "Styles"]
+    expect tab.texts(css(".step:nth-child(2) .untested-here li")) == ["Images"]
+    expect tab.texts(css(".method"))[1] == "Open it in Writer, and save it as PDF."
+    expect tab.texts(css(".signatures"))
+      .all(it => it.starts_with("Tested by Ann. Confirmed by Bo,"))
+  })
+}
+
+test "a chain leaves a curator's open screen when one of its entries is edited" with test_tabs {
+  play(() => {
+    lab = new_unit()
+    _ = lab.confirmed("WordStar > Word 6 > RTF", kept: ["Bold"])
+    id = lab.confirmed("WordStar > Word 97 > RTF")
+    tab = lab.cy.open_tab(lab.address("WordStar", "RTF"))
+    expect tab.has_text(css("main"), "2 chains are this short")
+    tab.click("Alternative 1")
+    expect tab.texts(css(".leg")) == ["Word 97"]
+    change_method(lab.ann, id, "Another way.")
+    wait(15s)
+    expect tab.texts(css(".leg")) == ["Word 6"] and not tab.is_visible("Alternative 1")
+  })
+}
+
+test "of many equally short chains, the best five are offered" with test_tabs {
+  play(() => {
+    lab = new_unit()
+    for i in 1..=6 { _ = lab.confirmed("WordStar > Word {i} > RTF") }
+    _ = lab.confirmed("WordStar > Word 7 > RTF", kept: ["Bold"])
+    tab = lab.cy.open_tab(lab.address("WordStar", "RTF"))
+    expect tab.has_text(css("main"), "These 5 preserve the most of the 7")
+    expect tab.count(css("[role=tab]")) == 5 and tab.texts(css(".leg")) == ["Word 7"]
   })
 }

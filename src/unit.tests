@@ -1,6 +1,6 @@
 // A small preservation unit for scenes to start from. Ann and Bo are testers, and Cy is a curator.
 import calls { Edit, Seen }
-import test_tabs { BrowserTab }
+import test_tabs { BrowserTab, css }
 import server/scenarios { TestClient }
 import ./advice { Question }
 import ./entries { Standing }
@@ -63,10 +63,16 @@ pub fn Unit.question(self, from: Str, to: Str, must_keep: [Str] = []) -> Questio
   }
 }
 
+// Where the page asks that question.
+pub fn Unit.address(self, from: Str, to: Str, must_keep: [Str] = []) -> Text {
+  Question { from_id, to_id, must_keep: ids } = @question(from, to, must_keep)
+  "/?from={from_id}&to={to_id}{ids.map(id => "&keep={id}").join("")}"
+}
+
 // The chains that Cy is recommended.
 pub fn Unit.reports(self, from: Str, to: Str, must_keep: [Str] = []) -> List<Report> {
   answer = @cy.send(Server.finder.ask(@question(from, to, must_keep)))
-  if answer is :found(best, _) { copy best } else { [] }
+  if answer is :found(_, best, _) { copy best } else { [] }
 }
 
 pub fn seen_by(person: TestClient, id: Str) -> Seen<Version> {
@@ -82,8 +88,8 @@ pub fn change_method(tester: TestClient, id: Str, method: Str) {
   _ = tester.send(Server.writing.update(id, Edit.of(was, EntryForm { ..was, method })))
 }
 
-// Chooses a term in one of the page's pickers.
+// Chooses the one term that matches, in one of the page's pickers.
 pub fn pick(tab: BrowserTab, field: Str, name: Str) {
   tab.type(field, name)
-  tab.press_in(field, "enter")
+  tab.click(css("[role=option]"))
 }

@@ -2,12 +2,13 @@
 // import that file here.
 import calls { CallError }
 import site
-import ./layout { Outside, Shell }
+import ./layout { Outside }
 import ./account_screen
 import ./catalogue_screen
 import ./entries_screen
 import ./entry_editor
 import ./entry_screen
+import ./finder_screen
 import ./people_screen
 import ./queue_screen
 import ./reset_screens
@@ -15,8 +16,6 @@ import ./sign_in { SignInForm }
 
 // The page's settings, which an ordinary app leaves as they are.
 const config = site.Config {}
-
-view Home() at "/" in Shell { <h1>"Ways to Open Old Work"</h1> }
 
 // This takes a screen's place if there's no such address, or if a query that the screen awaits is
 // refused.

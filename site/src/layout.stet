@@ -6,6 +6,7 @@ import router
 import widgets/dialog
 import widgets/menus
 import widgets/toasts
+import widgets/tooltips
 import ../../src/account { Me }
 import ../../src/queue
 import ./sign_in { SignInAgain }
@@ -19,6 +20,7 @@ pub view Layout(children: view()) {
   <div class.signed-out={Server.session_ended}>children()</div>
   <dialog.ConfirmDialog/>
   <toasts.ToastList/>
+  <tooltips.Tooltips/>
 
   // The last title wins, and the screen's may be private.
   if Server.session_ended { <title>"Sign in again"</title> }
@@ -39,6 +41,7 @@ pub view Shell(children: view()) in Layout {
     <header>
       <a class="brand" href="/"><Icon name={icons.save}/>"Ways to Open Old Work"</a>
       <nav>
+        <a href="/" aria-current={current_if("")}><Icon name={icons.route}/>"Find"</a>
         <a href="/entries" aria-current={current_if("entries")}>
           <Icon name={icons.notebook_text}/>"Entries"
         </a>

@@ -1,0 +1,52 @@
+.headline { font-size: 1.35rem }
+
+.route { display: flex; align-items: center; gap: 0.4rem }
+
+.stop {
+  display: flex;
+  gap: 0.5rem;
+  align-items: center;
+  padding: 0.7rem 0.9rem;
+  border: 1px solid var(--border);
+  border-radius: var(--radius);
+  background: var(--card);
+  font-weight: 600;
+}
+
+.stop:first-child, .stop:last-child {
+  border-color: var(--primary);
+  background: var(--primary);
+  color: var(--primary-foreground);
+}
+
+/* A program's name sits above an arrow, which is drawn by the two pseudo-elements. */
+.leg {
+  position: relative;
+  flex: 1;
+  padding: 0 0.75rem 1.9em;
+  color: var(--primary-text);
+  font-size: 0.85rem;
+  text-align: center;
+}
+
+.leg::before, .leg::after { content: ""; position: absolute; border: 0 solid }
+.leg::before { inset: auto 1px 1.55em 0; border-top-width: 2px }
+.leg::after { inset: auto 1px calc(1.55em - 3px) auto; width: 8px; height: 8px; border-width: 2px 2px 0 0; rotate: 45deg }
+
+.steps { display: grid; gap: 0.75rem; margin: 0; padding: 0; list-style: none }
+.step { display: grid; grid-template-columns: 3fr 2fr; gap: 1.5rem; margin: 0; break-inside: avoid }
+.step h4 { font-size: 1.1rem }
+.costs { display: grid; gap: 0.75rem; align-content: start; padding-inline-start: 1.5rem; border-inline-start: 1px solid var(--border) }
+.costs h5 { font: 600 0.85rem var(--font-sans) }
+.costs ul { margin: 0.2rem 0 0; padding-inline-start: 1.1rem }
+.lost-here h5 { color: var(--lost) }
+.untested-here h5 { color: var(--unknown) }
+
+@media screen and (width < 44rem) {
+  .route { flex-direction: column; align-items: stretch }
+  .leg { margin-inline-start: 1.35rem; padding: 0.6rem 0.9rem; text-align: start }
+  .leg::before { inset: 0 auto 1px 0; border-width: 0 0 0 2px }
+  .leg::after { inset: auto auto 1px -3px; rotate: 135deg }
+  .step { grid-template-columns: 1fr; gap: 1rem }
+  .costs { padding: 1rem 0 0; border-inline-start: 0; border-top: 1px solid var(--border) }
+}

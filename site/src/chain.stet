@@ -1,0 +1,157 @@
+// A recommended chain, laid out so that it can be printed and followed at the old machine.
+import icons { Icon }
+import locale
+import widgets/tabs
+import ../../src/advice { Question }
+import ../../src/report { Report, Step, Trail }
+import ./trails { Trails }
+
+pub view Chains(question: Question, best: List<Report>, equally_short: Int) {
+  var picked = 0
+
+  // A colleague's change can shorten the list while she's looking at it.
+  live position = if @picked < best.size { @picked } else { 0 }
+
+  chain = best.get(@position) else return
+
+  <header>
+    <hgroup>
+      <h2 class="headline">{headline(question, chain)}</h2>
+      if equally_short > 1 {
+        <p class="screen-only">{about_others(best.size, equally_short)}</p>
+      }
+    </hgroup>
+    <button class="screen-only" on.click={Window.print()}>
+      <Icon name={icons.printer}/>"Print"
+    </button>
+  </header>
+  if best.size == 1 {
+    <Chain chain={chain} must_keep={question.must_keep}/>
+  } else {
+    <tabs.Tabs
+      id="chains"
+      class="screen-only"
+      aria-label="Equally short chains"
+      items={List.filled_by(best.size, i => Int(i))}
+      selected={@position}
+      on.select={@picked = value}
+    >
+      view label(i) {
+        if i == 0 { "Recommended" } else { "Alternative {i}" }
+      }
+    </tabs.Tabs>
+    <tabs.Panel id="chains"><Chain chain={chain} must_keep={question.must_keep}/></tabs.Panel>
+  }
+}
+
+fn headline(question: Question, chain: Report) -> Text {
+  steps = chain.steps.size.with_noun("step", "steps")
+  kept = chain.trails.filter(it => question.must_keep.has(it.feature_id)).map(it => copy it.name)
+  if kept.is_empty() {
+    "A chain of {steps}"
+  } else {
+    "A chain of {steps} that keeps {kept.join(", ")}"
+  }
+}
+
+fn about_others(shown: Int, found: Int) -> Text {
+  if shown < found {
+    "More chains are just as short. These {shown} preserve the most of the {found} that were compared."
+  } else {
+    "{found} chains are this short. The first preserves at least as much as the others."
+  }
+}
+
+view Chain(chain: Report, must_keep: List<Text>) {
+  <div class="stack roomy">
+    <Route steps={chain.steps}/>
+    <Trails chain={chain} must_keep={must_keep}/>
+    <div class="stack">
+      <h3 class="eyebrow">"Step by step"</h3>
+      <ol class="steps">
+        for i, step in chain.steps key step.version.id {
+          <StepCard position={i} step={step} trails={chain.trails}/>
+        }
+      </ol>
+    </div>
+  </div>
+}
+
+view Route(steps: List<Step>) {
+  <div class="route">
+    for i, step in steps key step.version.id {
+      if i == 0 { <Stop name={step.from}/> }
+      <span class="leg">{step.program}</span>
+      <Stop name={step.to}/>
+    }
+  </div>
+}
+
+view Stop(name: Str) {
+  <span class="stop"><Icon name={icons.file_text}/>{name}</span>
+}
+
+view StepCard(position: Int, step: Step, trails: List<Trail>) {
+  live lost = trails.filter(it => it.marks[position] == :lost_here)
+  live untested =
+    trails.filter(it => it.marks[position] == :untested_here and it.is_tested_anywhere)
+  live remarked = trails.filter(
+    it => it.marks[position] is :intact | :in_doubt and not it.remarks[position].is_blank()
+  )
+
+  <li class="card step">
+    <div class="stack">
+      <hgroup>
+        <h4>"{position + 1}. {step.program}"</h4>
+        <p>
+          "{step.from} → {step.to}"
+          if not step.runs_on.is_blank() { ", on {step.runs_on}" }
+        </p>
+      </hgroup>
+      <p class="method">{step.method}</p>
+      <small class="muted signatures">
+        "Tested by {step.tested_by}. Confirmed by {step.confirmed_by}, {locale.date_time(step.confirmed_at)}. "
+        <a
+          class="screen-only"
+          href="/entries/{step.version.id}"
+          aria-label="Entry for step {position + 1}"
+        >
+          "See the entry"
+        </a>
+      </small>
+    </div>
+    <div class="costs">
+      if @lost.is_empty() { <p class="muted">"No new loss is recorded here."</p> }
+      <FeatureList class="lost-here" title="Lost here" trails={@lost} position={position}/>
+      <FeatureList
+        class="untested-here"
+        title="Not tested here"
+        trails={@untested}
+        position={position}
+      />
+      <FeatureList
+        class="remarked"
+        title="Testers' remarks"
+        trails={@remarked}
+        position={position}
+      />
+    </div>
+  </li>
+}
+
+view FeatureList(title: Str, trails: List<Trail>, position: Int, ...div) {
+  if trails.is_empty() { return }
+  <div ...>
+    <h5>{title}</h5>
+    <ul>
+      for trail in trails {
+        <li>
+          {trail.name}
+          if not trail.remarks[position].is_blank() {
+            <span class="muted">": {trail.remarks[position]}"</span>
+          }
+        </li>
+      }
+    </ul>
+  </div>
+}

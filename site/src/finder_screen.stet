@@ -1,0 +1,47 @@
+// The first screen, where a curator asks for a chain. Her question is kept in the address, so it
+// can be sent to a colleague.
+import ../../src/advice { Question }
+import ../../src/catalogue
+import ../../src/finder
+import ./chain { Chains }
+import ./layout { Shell }
+import ./question_fields { FeaturePicker, KindPicker }
+
+view FinderScreen(
+  edit from: Text = "",
+  edit to: Text = "",
+  edit keep: List<Text> = [],
+) at "/" in Shell {
+  live terms = await Server.catalogue.everything()
+  live answer = await Server.finder.ask(Question { from_id: @from, to_id: @to, must_keep: @keep })
+
+  <title>"Find a chain"</title>
+  <hgroup class="screen-only">
+    <h1>"Find a way to open it"</h1>
+    <p>"The shortest chain of confirmed conversions that keeps what you care about."</p>
+  </hgroup>
+  <div class="card columns pickers screen-only">
+    <KindPicker label="I have" kinds={@terms.kinds} id={edit @from}/>
+    <KindPicker label="I want" kinds={@terms.kinds} id={edit @to}/>
+    <FeaturePicker features={@terms.features} ids={edit @keep}/>
+  </div>
+  match @answer {
+    :found(question, best, equally_short) => <Chains
+      key={question}
+      question={question}
+      best={best}
+      equally_short={equally_short}
+    />
+    :dead_end => <p class="empty">"No confirmed chain does that."</p>
+    :incomplete => <p class="empty">
+      "Choose the kind of document that you have, and the kind that you want."
+    </p>
+    :same_kind => <p class="empty">"Those are the same kind, so there's nothing to convert."</p>
+    :outdated => {
+      <p class="empty">
+        "This question names something that's no longer in the catalogue. "
+        <a href="/">"Start again"</a>
+      </p>
+    }
+  }
+}

@@ -1,0 +1,50 @@
+.scroller { position: relative; overflow-x: auto }
+.trails { width: 100%; print-color-adjust: exact }
+.trails tbody :is(th, td) { height: 2.3rem; padding-block: 0; border: 0 }
+.trails tbody th { width: 15rem; color: inherit; font-size: inherit; font-weight: 500 }
+.step { text-align: center }
+
+/* A cell draws the line that comes in to its dot, and the line that goes out. */
+.mark { position: relative; min-width: 3rem; padding: 0; text-align: center }
+
+.mark::before, .mark::after {
+  content: "";
+  position: absolute;
+  top: calc(50% - 1px);
+  width: 50%;
+  border-top: 2px solid var(--kept);
+}
+
+.mark::before { left: 0 }
+.mark::after { right: 0 }
+
+:is(.untested_here, .in_doubt)::after, :is(.untested_here, .in_doubt) + .mark::before {
+  border-top: 2px dashed var(--unknown);
+}
+
+.lost_here::after, .gone::before, .gone::after, .gone .dot { display: none }
+
+.dot {
+  position: relative;
+  z-index: 1;
+  display: grid;
+  place-content: center;
+  width: 1.35rem;
+  height: 1.35rem;
+  margin: auto;
+  border-radius: 50%;
+  background: var(--kept);
+  color: var(--background);
+  font-size: 0.8rem;
+  font-weight: 700;
+}
+
+.dot :global(svg) { width: 0.85rem; height: 0.85rem; stroke-width: 3 }
+.lost_here .dot { background: var(--lost) }
+.untested_here .dot { background: var(--unknown) }
+.in_doubt .dot { border: 1px solid; background: var(--background); color: var(--unknown) }
+
+.fate { width: 7rem; font-weight: 600 }
+.preserved { color: var(--kept) }
+.unknown { color: var(--unknown) }
+.lost { color: var(--lost) }

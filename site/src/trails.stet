@@ -1,0 +1,78 @@
+// Draws each feature as a line along the chain, which breaks where it's lost and is dashed from
+// where it wasn't tested.
+import icons { Icon }
+import ../../src/report { Report }
+import ../../src/survival { Fate, Mark }
+
+pub view Trails(chain: Report, must_keep: List<Text>) {
+  live drawn = chain.trails
+    .filter(it => it.is_tested_anywhere)
+    .sorted_by(it => (not must_keep.has(it.feature_id), Int(it.fate)))
+  live never_tested = chain.trails.filter(it => not it.is_tested_anywhere).map(it => copy it.name)
+
+  <div class="stack">
+    <h3 class="eyebrow">"What survives"</h3>
+    if not @drawn.is_empty() {
+      <div class="scroller">
+        <table class="trails">
+          <thead>
+            <tr>
+              <th scope="col">"Feature"</th>
+              for i, step in chain.steps key i {
+                <th scope="col" class="step">"{i + 1}. {step.program}"</th>
+              }
+              <th scope="col">"At the end"</th>
+            </tr>
+          </thead>
+          <tbody>
+            for trail in @drawn {
+              <tr>
+                <th scope="row">
+                  {trail.name}
+                  if must_keep.has(trail.feature_id) {
+                    " " <span class="badge primary">"Required"</span>
+                  }
+                </th>
+                for i, mark in trail.marks key i { <MarkCell mark={mark}/> }
+                <td class="fate {trail.fate.name}">{fate_label(trail.fate)}</td>
+              </tr>
+            }
+          </tbody>
+        </table>
+      </div>
+    }
+    if not @never_tested.is_empty() {
+      <p class="muted never-tested">
+        "Unknown, as no step was tested for them: {@never_tested.join(", ")}."
+      </p>
+    }
+  </div>
+}
+
+view MarkCell(mark: Mark) {
+  <td class="mark {mark.name}" data-tip={mark_label(mark)}>
+    <span class="dot">
+      match mark {
+        :intact | :in_doubt => <Icon name={icons.check}/>
+        :lost_here => <Icon name={icons.x}/>
+        :untested_here => <span aria-hidden="true">"?"</span>
+        :gone => ""
+      }
+    </span>
+    <span class="sr-only">{mark_label(mark)}</span>
+  </td>
+}
+
+table mark_label(mark: Mark) -> Str {
+  :intact        => "Kept"
+  :lost_here     => "Lost here"
+  :untested_here => "Not tested here"
+  :in_doubt      => "Kept here, if it got this far"
+  :gone          => "Already lost"
+}
+
+table fate_label(fate: Fate) -> Str {
+  :preserved => "Preserved"
+  :unknown   => "Unknown"
+  :lost      => "Lost"
+}
