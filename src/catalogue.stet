@@ -4,6 +4,7 @@ import fields
 import extra/text_order
 import server/backend { Tx, User }
 import ./access
+import ./common_terms
 import ./state { State }
 import ./term { Category, Term, Wording }
 
@@ -49,6 +50,16 @@ export mutation add(edit db: State, edit tx: Tx, category: Category, wording: Wo
   check_name_is_free(db, id, added)
   db.terms.insert(id, added)
   id
+}
+
+// Adds those of the well-known names that the catalogue doesn't have yet.
+export mutation add_common(edit db: State, edit tx: Tx) {
+  access.check_tester(tx.role)
+  for common in common_terms.all() {
+    if db.terms.find(it => it.name, common.name_key()) is none {
+      db.terms.insert(tx.new_id(), common)
+    }
+  }
 }
 
 export mutation update(edit db: State, edit tx: Tx, id: Text, change: Edit<Wording>) -> Wording {

@@ -76,3 +76,19 @@ test "a name is taken once in each category, however it's typed" {
     _ = ann.send(Server.catalogue.add(:program, Wording { name: "WordStar 4" }))
   })
 }
+
+test "a tester starts a new server off with common names, which are added once" {
+  play(() => {
+    ((ann, _), cy) = (invited("ann", :tester), joined("cy"))
+    expect not cy.open_tab("/").is_visible("Add common names")
+    expect cy.send(Server.catalogue.add_common()) fails e and e.kind is :forbidden
+
+    _ = ann.send(Server.catalogue.add(:feature, Wording { name: "footnotes" }))
+    tab = ann.open_tab("/")
+    tab.click("Add common names")
+    expect tab.is_visible("I have")
+    ann.send(Server.catalogue.add_common())
+    terms = cy.send(Server.catalogue.everything())
+    expect (terms.kinds.size, terms.programs.size, terms.features.size) == (14, 8, 14)
+  })
+}

@@ -1,9 +1,11 @@
 // The first screen, where a curator asks for a chain. Her question is kept in the address, so it
 // can be sent to a colleague.
+import ../../src/account
 import ../../src/advice { Question }
 import ../../src/catalogue
 import ../../src/finder
 import ./chain { Chains }
+import ./getting_started { GettingStarted }
 import ./layout { Shell }
 import ./question_fields { FeaturePicker, KindPicker }
 
@@ -12,6 +14,7 @@ view FinderScreen(
   edit to: Text = "",
   edit keep: List<Text> = [],
 ) at "/" in Shell {
+  live me = await Server.account.me()
   live terms = await Server.catalogue.everything()
   live answer = await Server.finder.ask(Question { from_id: @from, to_id: @to, must_keep: @keep })
 
@@ -20,6 +23,10 @@ view FinderScreen(
     <h1>"Find a way to open it"</h1>
     <p>"The shortest chain of confirmed conversions that keeps what you care about."</p>
   </hgroup>
+  if @terms.kinds.is_empty() {
+    <GettingStarted is_tester={@me.is_tester}/>
+    return
+  }
   <div class="card columns pickers screen-only">
     <KindPicker label="I have" kinds={@terms.kinds} id={edit @from}/>
     <KindPicker label="I want" kinds={@terms.kinds} id={edit @to}/>
