@@ -12,6 +12,8 @@
 }
 
 .brand { font-family: var(--font-heading) }
+nav .badge { padding-inline: 0.45em; border-radius: 1em; background: var(--primary); color: var(--primary-foreground) }
+.entry-form { max-width: none }
 .short-form { max-width: 30rem }
 
 .sign-in { width: 100%; max-width: 24rem; margin-inline: auto }
@@ -35,7 +37,7 @@ fieldset[name=code] { display: contents }
   text-transform: uppercase;
 }
 
-.feature-picker { display: grid; gap: calc(var(--spacing) * 1.5); align-content: start }
+.feature-picker { flex: 1.6 1 18rem; display: grid; gap: calc(var(--spacing) * 1.5); align-content: start }
 
 @media print {
   .screen-only { display: none }

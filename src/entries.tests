@@ -40,6 +40,7 @@ test "an entry shows what was kept, lost and untested, and what an edit changed"
     expect tab.texts(css(".lost li")) == ["Index", "Tables"]
     expect tab.is_visible("Not tested: Macros")
     expect tab.texts(css(".deed")) == ["Ann edited it", "Bo confirmed it", "Ann wrote it"]
+    tab.click("See what changed")
     expect tab.has_text(css(".history del"), "kept") and tab.has_text(css(".history ins"), "lost")
   })
 }

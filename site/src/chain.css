@@ -1,6 +1,7 @@
-.headline { font-size: 1.35rem }
+header { margin-top: 2rem }
+.headline { font: 600 1.4rem / 1.25 var(--font-heading) }
 
-.route { display: flex; align-items: center; gap: 0.4rem }
+.route { display: flex; flex-wrap: wrap; align-items: center; gap: 0.6rem 0.4rem }
 
 .stop {
   display: flex;
@@ -22,8 +23,9 @@
 /* A program's name sits above an arrow, which is drawn by the two pseudo-elements. */
 .leg {
   position: relative;
-  flex: 1;
-  padding: 0 0.75rem 1.9em;
+  flex: 1 0 auto;
+  max-width: 100%;
+  padding: 0 0.5rem 1.9em;
   color: var(--primary-text);
   font-size: 0.85rem;
   text-align: center;
@@ -37,13 +39,15 @@
 .step { display: grid; grid-template-columns: 3fr 2fr; gap: 1.5rem; margin: 0; break-inside: avoid }
 .step h4 { font-size: 1.1rem }
 .costs { display: grid; gap: 0.75rem; align-content: start; padding-inline-start: 1.5rem; border-inline-start: 1px solid var(--border) }
+.costs :is(p, h5) { margin: 0 }
 .costs h5 { font: 600 0.85rem var(--font-sans) }
-.costs ul { margin: 0.2rem 0 0; padding-inline-start: 1.1rem }
+.costs ul { margin: 0.2rem 0 0; padding-inline-start: 1.1rem; list-style: disc }
+.untested-here ul { display: flex; flex-wrap: wrap; column-gap: 1.75rem }
 .lost-here h5 { color: var(--lost) }
 .untested-here h5 { color: var(--unknown) }
 
 @media screen and (width < 44rem) {
-  .route { flex-direction: column; align-items: stretch }
+  .route { flex-flow: column; align-items: stretch }
   .leg { margin-inline-start: 1.35rem; padding: 0.6rem 0.9rem; text-align: start }
   .leg::before { inset: 0 auto 1px 0; border-width: 0 0 0 2px }
   .leg::after { inset: auto auto 1px -3px; rotate: 135deg }

@@ -26,6 +26,7 @@ view NewEntryScreen() at "/new-entry" in Shell {
     return
   }
   <form
+    class="entry-form"
     edits={edit @draft}
     key={1}
     on.submit={
@@ -59,7 +60,10 @@ view EditEntryScreen(id: Text) at "/entries/{id}/edit" in Shell {
   var draft = Draft.of(@saved)
 
   <title>"Edit an entry"</title>
-  <h1>"Edit an entry"</h1>
+  <hgroup>
+    <h1>"Edit an entry"</h1>
+    <p>"Written by {@shown.summary.authors}"</p>
+  </hgroup>
   if not @shown.allowed.has(:revise) {
     <p class="alert">"Only a tester can edit an entry, and only if it hasn't been withdrawn."</p>
     return
@@ -75,6 +79,7 @@ view EditEntryScreen(id: Text) at "/entries/{id}/edit" in Shell {
     </p>
   }
   <form
+    class="entry-form"
     edits={edit @draft}
     key={id}
     on.submit={

@@ -5,3 +5,9 @@
 .results small { display: block; color: var(--muted-foreground) }
 .kept :global(svg) { color: var(--kept) }
 .lost :global(svg) { color: var(--lost) }
+.results h3 { margin: 0 }
+.entry { display: grid; grid-template-columns: minmax(0, 1fr) 18rem; gap: 3rem; align-items: start; margin-top: 2rem }
+
+@media (width < 56rem) {
+  .entry { grid-template-columns: minmax(0, 1fr); gap: 2rem }
+}

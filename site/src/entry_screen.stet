@@ -23,8 +23,8 @@ view EntryScreen(id: Text) at "/entries/{id}" in Shell {
     <StandingBadge standing={@summary.standing}/>
   </header>
   <Verdict shown={@shown}/>
-  <div class="columns">
-    <div class="wide stack roomy">
+  <div class="entry">
+    <div class="stack roomy">
       <Results results={@shown.results}/>
       <section class="stack">
         <h2>"How it was done"</h2>

@@ -22,5 +22,8 @@ li::before {
   background: var(--muted-foreground);
 }
 
+.deed { margin: 0 }
+button { justify-self: start }
+.changes { width: min(44rem, 100vw - 2rem) }
 small { color: var(--muted-foreground) }
 blockquote { margin: 0.25rem 0 0; white-space: pre-wrap }

@@ -2,6 +2,7 @@
 import locale
 import extra/diff_view
 import extra/prose_diff
+import widgets/dialog
 import ../../src/entries { Happening }
 import ../../src/entry { Action }
 
@@ -35,5 +36,20 @@ table deed(action: Action) -> Str {
 }
 
 view Changes(before: Str, after: Str) {
-  <diff_view.Prose before={prose_diff.from_text(before)} after={prose_diff.from_text(after)}/>
+  var is_open = false
+
+  <button class="link" on.click={@is_open = true}>"See what changed"</button>
+  if @is_open {
+    <dialog.Dialog class="changes" aria-label="What changed" on.close={@is_open = false}>
+      <div class="stack">
+        <h2>"What changed"</h2>
+        <diff_view.Prose
+          before={prose_diff.from_text(before)}
+          after={prose_diff.from_text(after)}
+          whole_text={true}
+        />
+        <button on.click={@is_open = false}>"Close"</button>
+      </div>
+    </dialog.Dialog>
+  }
 }

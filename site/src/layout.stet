@@ -49,7 +49,7 @@ pub view Shell(children: view()) in Layout {
           <a href="/to-confirm" aria-current={current_if("to-confirm")}>
             <Icon name={icons.stamp}/>
             "To confirm"
-            if @waiting > 0 { <span class="badge warning">"{@waiting}"</span> }
+            if @waiting > 0 { <span class="badge">"{@waiting}"</span> }
           </a>
         }
         <a href="/catalogue" aria-current={current_if("catalogue")}>

@@ -30,7 +30,7 @@ pub view KindPicker(label: Str, kinds: List<ListedTerm>, edit id: Text) {
 pub view FeaturePicker(features: List<ListedTerm>, edit ids: List<Text>) {
   var typed = ""
 
-  <div class="wide feature-picker">
+  <div class="feature-picker">
     <label for="must-keep">"It must keep"</label>
     <combobox.MultiSelect
       id="must-keep"

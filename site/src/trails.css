@@ -48,3 +48,12 @@
 .preserved { color: var(--kept) }
 .unknown { color: var(--unknown) }
 .lost { color: var(--lost) }
+
+@media screen and (width < 44rem) {
+  .trails { font-size: 0.8rem }
+  .trails :is(th, .fate) { padding-inline: 0.3rem }
+  .trails tbody th { width: auto; height: 2.75rem; line-height: 1.15 }
+  .program { display: none }
+  .mark { min-width: 2.25rem }
+  .fate { width: 4.5rem }
+}

@@ -19,7 +19,9 @@ pub view Trails(chain: Report, must_keep: List<Text>) {
             <tr>
               <th scope="col">"Feature"</th>
               for i, step in chain.steps key i {
-                <th scope="col" class="step">"{i + 1}. {step.program}"</th>
+                <th scope="col" class="step">
+                  "{i + 1}" <span class="program">". {step.program}"</span>
+                </th>
               }
               <th scope="col">"At the end"</th>
             </tr>

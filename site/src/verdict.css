@@ -10,7 +10,7 @@
   background: var(--card);
 }
 
-.verdict > p { flex: 1 1 20rem; overflow-wrap: anywhere }
+.verdict > p { flex: 1 1 20rem; max-width: none; margin: 0; overflow-wrap: anywhere }
 .success-edge { --edge: var(--kept) }
 .warning-edge { --edge: var(--unknown) }
 .danger-edge { --edge: var(--lost) }
