@@ -15,8 +15,8 @@
 4. A recommended chain has only confirmed entries, and each keeps every feature that was asked for.
 5. No such chain is shorter than the one that's recommended, and if there is one, it's found.
 6. A tester confirms only the version of an entry that she was shown.
-7. A kind, program or feature that an entry uses is never renamed or removed, since that would
-   change what the entry says without anyone's confirming it.
+7. A kind, program or feature that an entry uses is never renamed or removed, and such a program
+   keeps what it runs on. Otherwise an entry could say something that nobody has confirmed.
 8. No entry is deleted. Each change to one is in its history, which is never rewritten.
 9. Each person may see and do only this:
 

@@ -65,7 +65,7 @@ export mutation add_common(edit db: State, edit tx: Tx) {
 export mutation update(edit db: State, edit tx: Tx, id: Text, change: Edit<Wording>) -> Wording {
   saved = access.term_to_change(db, tx.role, id)
   edited = Term { ..saved, wording: change.over(saved.wording) }
-  if edited.wording.name != saved.wording.name { check_unused(db, id) }
+  if edited.meaning() != saved.meaning() { check_unused(db, id) }
   check_name_is_free(db, id, edited)
   db.terms.put(id, edited)
   edited.wording
@@ -82,7 +82,7 @@ export mutation remove(edit db: State, edit tx: Tx, id: Text, seen: Seen<Wording
 // it.
 fn check_unused(db: State, id: Str) {
   if db.uses_of(id) > 0 {
-    fail calls.invalid("An entry uses this, so it can't be renamed or removed.")
+    fail calls.invalid("An entry uses this, so it can't be removed or made into something else.")
   }
 }
 

@@ -150,8 +150,7 @@ pub State is saved_state.Stored {
     proved require kept_history
 
     keeps_meaning = terms.all_changes(before.terms, (id, was, now) => {
-      before.uses_of(id) == 0
-        or (was?.wording.name == now?.wording.name and was?.category == now?.category)
+      before.uses_of(id) == 0 or was?.meaning() == now?.meaning()
     })
 
     tx.guard_rule("a term that an entry uses isn't renamed or removed", keeps_meaning)

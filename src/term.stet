@@ -23,3 +23,9 @@ pub fn Term.name_key(self) -> Text {
   words = @wording.name.words().list().join(" ")
   "{@category.name} {unicode.name_key(words)}"
 }
+
+// What an entry says by naming this term. Word 6.0 on a Macintosh isn't the program that was tested
+// on Windows, so what a program runs on is part of that.
+pub fn Term.meaning(self) -> (Category, Text, Text) {
+  (@category, @wording.name, if @category == :program { @wording.detail } else { "" })
+}

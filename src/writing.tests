@@ -79,6 +79,11 @@ test "a term that an entry uses can be described, but not renamed or removed" {
     expect lab.bo.send(Server.catalogue.remove(id, Seen.of(was))) fails e
       and e.message.contains("An entry uses this")
     _ = lab.bo.send(Server.catalogue.update(id, Edit.of(was, Wording { ..was, detail: "Text" })))
+
+    program = Wording { name: "Word 6" }
+    moving = Edit.of(program, Wording { ..program, detail: "Macintosh" })
+    expect lab.bo.send(Server.catalogue.update(lab.term(:program, "Word 6"), moving)) fails e
+      and e.message.contains("An entry uses this")
   })
 }
 

@@ -69,9 +69,13 @@ pub view EditTermDialog(category: Category, listed: ListedTerm, on.close) {
     >
       <h2>"Edit a {category.name}"</h2>
       if listed.uses > 0 {
-        <p class="muted">"Entries use this name, so it stays as it is."</p>
+        <p class="muted">
+          "Entries rely on its name"
+          if category == :program { " and on what it runs on" }
+          ", so that can't change."
+        </p>
       }
-      <TermFields category={category} wording={edit @draft} is_name_fixed={listed.uses > 0}/>
+      <TermFields category={category} wording={edit @draft} is_used={listed.uses > 0}/>
       <footer>
         <button type="button" on.click={on.close()}>"Cancel"</button>
         <button class="primary">"Save"</button>
@@ -80,20 +84,21 @@ pub view EditTermDialog(category: Category, listed: ListedTerm, on.close) {
   </dialog.Dialog>
 }
 
-view TermFields(category: Category, edit wording: Draft<Wording>, is_name_fixed: Bool = false) {
+view TermFields(category: Category, edit wording: Draft<Wording>, is_used: Bool = false) {
   live words = labels(category)
 
   <Field
     label="Name"
     value={edit @wording.name}
     placeholder="Such as {@words.name_example}"
-    readonly={is_name_fixed}
+    readonly={is_used}
     required
     autofocus
   />
   <Field
     label={@words.detail}
     value={edit @wording.detail}
+    readonly={is_used and category == :program}
     placeholder="Such as {@words.detail_example}"
   />
   <div><label>"Description" <textarea value={edit @wording.description}></textarea></label></div>
