@@ -1,32 +1,41 @@
 // Answers a curator's question, from the entries as they are now.
 import server/backend { User }
-import ./advice { Entries, Question }
+import ./advice { Question }
+import ./leads { DeadEnd, Lead }
 import ./report { Report }
 import ./state { State }
 
 const most_shown = 5
 
 pub type Answer =
-  | incomplete
   | outdated  // The question names something that isn't in the catalogue.
+  | needs_start(starts: List<Lead>)
+  | needs_target(destinations: List<Lead>)
   | same_kind
   | found(question: Question, best: List<Report>, equally_short: Int)
-  | dead_end
+  | dead_end(DeadEnd)
 
+// An id is empty if she hasn't chosen that kind yet.
 export query ask(_: User, db: State, question: Question) -> Answer {
-  if question.from_id.is_empty() or question.to_id.is_empty() { return :incomplete }
   if not is_in_catalogue(db, question) { return :outdated }
+  saved = db.entries.all().to_map()
+  if question.from_id.is_empty() {
+    return :needs_start(leads.starts(db, saved, question.must_keep))
+  }
+
+  if question.to_id.is_empty() {
+    return :needs_target(leads.destinations(db, saved, question))
+  }
+
   if question.from_id == question.to_id { return :same_kind }
 
-  saved = db.entries.all().to_map()
   chains = advice.recommended(saved, question)
-  if chains.is_empty() { return :dead_end }
+  if chains.is_empty() { return :dead_end(leads.dead_end(db, saved, question)) }
   best = chains[..min(chains.size, most_shown)]
   :found(question, best.map(chain => report.describe(db, saved, chain)), chains.size)
 }
 
 fn is_in_catalogue(db: State, question: Question) -> Bool {
-  db.has_term(:kind, question.from_id)
-    and db.has_term(:kind, question.to_id)
+  [question.from_id, question.to_id].all(id => id.is_empty() or db.has_term(:kind, id))
     and question.must_keep.all(id => db.has_term(:feature, id))
 }

@@ -7,6 +7,7 @@ import ../../src/finder
 import ./chain { Chains }
 import ./getting_started { GettingStarted }
 import ./layout { Shell }
+import ./no_chain { Destinations, NoChain, Starts }
 import ./question_fields { FeaturePicker, KindPicker }
 
 view FinderScreen(
@@ -39,10 +40,12 @@ view FinderScreen(
       best={best}
       equally_short={equally_short}
     />
-    :dead_end => <p class="empty">"No confirmed chain does that."</p>
-    :incomplete => <p class="empty">
-      "Choose the kind of document that you have, and the kind that you want."
-    </p>
+    :dead_end(dead_end) => <NoChain dead_end={dead_end} to={edit @to} keep={edit @keep}/>
+    :needs_start(starts) => <Starts starts={starts} on.choose={@from = value}/>
+    :needs_target(destinations) => <Destinations
+      destinations={destinations}
+      on.choose={@to = value}
+    />
     :same_kind => <p class="empty">"Those are the same kind, so there's nothing to convert."</p>
     :outdated => {
       <p class="empty">
