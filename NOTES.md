@@ -4,6 +4,8 @@
 - **Whose entry is it once a second person has edited it?** The spec doesn't say. We take the safe
   reading: it's both of theirs, for good, so it takes a third tester to confirm it. A unit with only
   two testers should object to each other's entries rather than edit them.
+- **What if two confirmed entries for the same conversion disagree?** They may have used different
+  settings, so each counts separately. A chain that uses one carries a warning about the other.
 - **What makes a chain shortest?** We count conversions, and not time or effort.
 - **May people outside the library read the reference?** We assume not, so accounts are by invitation.
 - **Should the screens be in Dutch?** They're in English, as the spec is. Notes can be in any language.
@@ -39,6 +41,5 @@
 - A confirmation stands if the tester who gave it later leaves or changes role.
 - Of equally short chains, the one that preserves the most features comes first. Up to 500 are
   compared, and the best five are shown.
-- Two entries for the same conversion count separately. If they disagree, each one's page says so.
 - Names in the catalogue are unique within kinds, programs or features, whatever their capitals.
 - A plan remembers the chain as it was saved, and says so if any of its entries has changed since.

@@ -103,7 +103,7 @@ fn results_of(db: State, notes: Notes) -> List<FeatureResult> {
   })
 }
 
-fn rivals_of(db: State, id: Str, notes: Notes) -> List<Rival> {
+pub fn rivals_of(db: State, id: Str, notes: Notes) -> List<Rival> {
   var rivals = List<Rival>()
   for row in db.entries.all_with_key(it => it.term, notes.program_id) {
     (other_id, other) = (row.key(), row.value())

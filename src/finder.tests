@@ -157,3 +157,17 @@ test "of many equally short chains, the best five are offered" with test_tabs {
     expect tab.count(css("[role=tab]")) == 5 and tab.texts(css(".leg")) == ["Word 7"]
   })
 }
+
+test "a curator is warned if another confirmed test of a step disagrees" with test_tabs {
+  play(() => {
+    lab = new_unit()
+    _ = lab.confirmed("WordStar > Word 6 > RTF", kept: ["Bold"])
+    _ = lab.confirmed("RTF > Writer > PDF", kept: ["Bold", "Tables"])
+    _ = lab.written("RTF > Writer > PDF", lost: ["Tables"])
+    tab = lab.cy.open_tab(lab.address("WordStar", "PDF", ["Bold"]))
+    expect tab.count(css(".alert")) == 0
+    for _ in 0..2 { _ = lab.confirmed("RTF > Writer > PDF", lost: ["Bold"]) }
+    wait(15s)
+    expect tab.has_text(css(".alert"), "Another confirmed test of step 2 disagrees about Bold.")
+  })
+}

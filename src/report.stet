@@ -2,6 +2,7 @@
 import ./advice { Entries }
 import ./catalogue { ListedTerm }
 import ./entries
+import ./entry { Notes }
 import ./reviews { Version }
 import ./search { Link }
 import ./state { State }
@@ -17,6 +18,7 @@ pub data Step {
   tested_by: Text,
   confirmed_by: Text,
   confirmed_at: Moment,
+  disputed: List<Text>,  // The features about which another confirmed entry disagrees.
 }
 
 // One feature's way along the chain. There's a mark and a remark for each step.
@@ -81,5 +83,16 @@ fn step(db: State, id: Str) -> Step {
     tested_by: summary.authors,
     confirmed_by: confirmation.who,
     confirmed_at: confirmation.at,
+    disputed: disputed_features(db, id, saved.notes),
   }
+}
+
+fn disputed_features(db: State, id: Str, notes: Notes) -> List<Text> {
+  var names = List<Text>()
+  for rival in entries.rivals_of(db, id, notes) {
+    if rival.summary.standing != :confirmed { continue }
+    names.append(rival.disputed.filter(name => not names.has(name)))
+  }
+
+  names
 }

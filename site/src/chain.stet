@@ -65,6 +65,12 @@ fn about_others(shown: Int, found: Int) -> Text {
 view Chain(chain: Report, must_keep: List<Text>) {
   <div class="stack roomy">
     <Route steps={chain.steps}/>
+    for i, step in chain.steps if not step.disputed.is_empty() key step.version.id {
+      <p class="alert warning">
+        "Another confirmed test of step {i + 1} disagrees about {step.disputed.join(", ")}. "
+        <a class="screen-only" href="/entries/{step.version.id}">"Compare their methods"</a>
+      </p>
+    }
     <Trails chain={chain} must_keep={must_keep}/>
     <div class="stack">
       <h3 class="eyebrow">"Step by step"</h3>
