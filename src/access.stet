@@ -1,9 +1,11 @@
-// Who may do what. Everyone who is signed in may read the whole reference, so these functions are
-// about changing it. Mutations don't test the user themselves.
+// Who may do what. Everyone who is signed in may read the whole reference, only testers may change
+// it, and a plan is its owner's alone. Queries and mutations don't test the user themselves.
 import calls
+import server/backend { User }
+import server/private_rows { Private }
 import ./entry { Entry, Status }
 import ./roles { Role }
-import ./state { State }
+import ./state { Plan, State }
 import ./term { Term }
 
 const only_testers = "Only testers can change the reference. An admin can make you one."
@@ -62,4 +64,24 @@ pub fn entry_to_change(db: State, user_id: Str, rank: Int, id: Str, action: Entr
   saved = entry_to_read(db, id)
   if entry_refusal(user_id, rank, saved, action) is some(reason) { fail calls.forbidden(reason) }
   saved
+}
+
+// Returns none if the row is someone else's.
+pub fn own<T>(user: User, stored: Private<T>) -> read T? {
+  from stored
+
+  claim if result is not none { stored.owner == user.id }
+
+  stored.read(private_rows.read_as(user.id))
+}
+
+// Gives each with its id, newest first.
+pub fn own_plans(db: State, user: User) -> List<(Text, Plan)> {
+  var plans = List<(Text, Plan)>()
+  for row in db.plans.all().under(user.id).reversed() {
+    stored = row.value()
+    if own(user, stored) is some(plan) { plans.push((row.key().1, plan)) }
+  }
+
+  plans
 }

@@ -4,7 +4,8 @@ import server/two_worlds
 import ./account { joined, signed_in }
 import ./main { play }
 import ./people { invited }
-import ./unit { Unit, change_method, seen_by }
+import ./plans { save_plan }
+import ./unit { Unit, change_method, new_unit, seen_by }
 import ./reviews
 
 // This fails if a user can see or change what's another's, or use what's only for admins. It finds
@@ -20,6 +21,11 @@ test "each route keeps users apart" with scenarios {
     :shared("/_calls/queue/*"),
     :shared("/_calls/reviews/*"),
     :shared("/_calls/writing/*"),
+    // A plan is private, but it's made of the terms and entries that everyone shares.
+    :shared_input("POST /_calls/plans/save", "from_id"),
+    :shared_input("POST /_calls/plans/save", "to_id"),
+    :shared_input("POST /_calls/plans/save", "must_keep"),
+    :shared_input("POST /_calls/plans/save", "id"),
   ])
 }
 
@@ -31,9 +37,25 @@ test "only an admin can tell what a member's email address is" with scenarios {
     (admin, (bo, _)) = (signed_in("admin"), invited("bo", :tester))
     _ = worlds.secretly_either(
       owner: admin,
-      outsiders: [bo, anonymous()],
+      outsiders: [copy bo, anonymous()],
       () => admin.post_call(Server.people.invite("Ann", "ann@example.com", :curator)),
       () => admin.post_call(Server.people.invite("Ann", "amy@example.com", :curator)),
+    )
+    use_every_route(Unit { ann: copy bo, bo: copy admin, cy: copy bo }, "bo")
+  })
+}
+
+test "nobody can tell that a curator has a plan" with scenarios {
+  set_time_limit(5m)
+  two_worlds.run(play, worlds => {
+    lab = new_unit()
+    _ = lab.confirmed("WordStar > Word 6 > RTF")
+    steps = lab.reports("WordStar", "RTF")[0].steps.map(it => copy it.version)
+    saving = Server.plans.save(lab.question("WordStar", "RTF"), steps, "The Mulder bequest")
+    _ = worlds.secretly(
+      owner: lab.cy,
+      outsiders: [copy lab.ann, anonymous()],
+      () => lab.cy.post_call(saving),
     )
   })
 }
@@ -52,7 +74,7 @@ fn set_up_users(name: Str) -> Customer {
   (signed_out, admin) = (joined("old-{name}"), signed_in("admin"))
   expect signed_out.post("/_calls/sign_out", "").status() == 204
   (leaver, leaver_id) = invited("left-{name}", :tester)
-  use_every_route(Unit { ann: copy tester, bo: copy leaver, cy: copy curator }, name)
+  use_every_route(Unit { ann: copy tester, bo: copy leaver, cy: copy tester }, name)
   Customer {
     people: [tester],
     staff: [copy admin],
@@ -65,6 +87,7 @@ fn set_up_users(name: Str) -> Customer {
 // The test can't guess an entry's version, so this shows it a call of each route that works.
 fn use_every_route(lab: Unit, name: Str) {
   id = lab.confirmed("{name} 1 > {name} > {name} 2", kept: [name])
+  save_plan(lab, "{name} 1", "{name} 2", "{name}'s letters")
   lab.bo.send(Server.reviews.object(seen_by(lab.bo, id), "It hangs."))
   change_method(lab.ann, id, "Another way.")
   lab.ann.send(Server.reviews.withdraw(seen_by(lab.ann, id), "It still hangs."))

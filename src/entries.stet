@@ -4,8 +4,7 @@ import server/backend { User }
 import ./access { EntryAction }
 import ./account
 import ./catalogue
-import ./entry { Action, Entry, Notes, Outcome, Status }
-import ./reviews { Version }
+import ./entry { Action, Entry, Notes, Outcome, Status, Version }
 import ./state { State }
 
 pub type Standing = confirmed | waiting | objected | withdrawn

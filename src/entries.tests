@@ -4,6 +4,7 @@ import server/scenarios
 import ./main { play }
 import ./unit { new_unit, seen_by }
 import ./writing
+import ./reviews
 
 with scenarios, test_tabs
 

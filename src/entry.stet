@@ -49,6 +49,9 @@ fn is_self_confirmed(status: Status, authors: [Text]) -> Bool {
   status is :confirmed(tester_id) and authors.has(tester_id)
 }
 
+// An entry as it was at some time.
+pub data Version { id: Text, number: Int }
+
 // An edit keeps the notes as they read then, since a term that it dropped may be removed later.
 pub type Action =
   | wrote

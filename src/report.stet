@@ -2,8 +2,7 @@
 import ./advice { Entries }
 import ./catalogue { ListedTerm }
 import ./entries
-import ./entry { Notes }
-import ./reviews { Version }
+import ./entry { Notes, Version }
 import ./search { Link }
 import ./state { State }
 import ./survival { Fate, Mark }

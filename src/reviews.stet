@@ -1,14 +1,12 @@
-// Deciding about an entry: confirming it, objecting to it, withdrawing it and restoring it.
+// Deciding about an entry: confirming it, objecting to it, withdrawing it and restoring it. Each
+// takes the version that was shown in place of an id, so nobody vouches for notes that she hasn't
+// read.
 import calls { Seen }
 import unicode
 import server/backend { Tx }
 import ./access { EntryAction }
-import ./entry { Comment, Entry }
+import ./entry { Comment, Entry, Version }
 import ./state { State }
-
-// The version of an entry that someone was looking at. The page passes this back in place of an id,
-// so that nobody vouches for notes that she hasn't read.
-pub data Version { id: Text, number: Int }
 
 pub type Reason = Text
   where not unicode.trim(it).is_empty() and it.char_count() <= 1_000,

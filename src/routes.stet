@@ -7,6 +7,7 @@ import ./catalogue
 import ./entries
 import ./finder
 import ./people
+import ./plans
 import ./queue
 import ./reset
 import ./reviews
@@ -27,6 +28,7 @@ pub fn add(edit router: backend.Router) {
   entries.add_routes(edit router)
   finder.add_routes(edit router)
   people.add_routes(edit router)
+  plans.add_routes(edit router)
   queue.add_routes(edit router)
   reset.add_routes(edit router)
   reviews.add_routes(edit router)

@@ -1,9 +1,11 @@
 // What the server saves, and the rules that it follows. Rows are held in memory, and each change is
 // synced to a log on disk before the reply is sent.
 import server/members
+import server/private_rows { Private }
 import server/saved_state
 import server/store
-import ./entry { Action, Entry, Event, Notes }
+import ./advice { Question }
+import ./entry { Action, Entry, Event, Notes, Version }
 import ./roles { Role }
 import ./rules
 import ./term { Category, Term }
@@ -11,12 +13,18 @@ import ./term { Category, Term }
 pub type UserName = Text
   where not it.is_blank() and it.char_count() <= 100, "Enter a name of up to 100 characters."
 
+pub type PlanTitle = Text
+  where not it.is_blank() and it.char_count() <= 120, "Enter a title of up to 120 characters."
+
+pub data Plan { title: PlanTitle, question: Question, steps: List<Version>, saved_at: Moment }
+
 pub type State {
   // By user id. Show these to others, and not email addresses.
   pub names: store.Table<Text, UserName> = store.Table(),
   pub terms: store.Table<Text, Term, store.InMemory, TermIndexes> = store.Table(),  // by id
   pub entries: store.Table<Text, Entry, store.InMemory, EntryIndexes> = store.Table(),  // by id
   pub history: store.Table<(Text, Int), Event> = store.Table(),  // by entry id and version
+  pub plans: store.Table<(Text, Text), Private<Plan>> = store.Table(),  // by owner and id
 }
 
 pub State is store.Tables
@@ -84,13 +92,19 @@ pub State is saved_state.Stored {
   // This runs after every change, whichever mutation, job or sign-up made it. If a rule is broken,
   // nothing is saved. `proved require` has `stet prove` show that no mutation breaks that rule.
   fn rules(before: State, after: State, edit tx: saved_state.Tx) {
-    State { names, terms, entries, history } = after
+    State { names, terms, entries, history, plans } = after
 
     only_own_name = names.all_changes(before.names, (member_id, _, _) => member_id == tx.user_id)
     tx.guard_rule(
       "only an admin can set someone else's name",
       only_own_name or tx.role >= Role.admin.rank(),
     )
+
+    only_own_plans = plans.all_changes(before.plans, (key, _, now) => {
+      key.0 == tx.user_id and (now is none or now?.owner == tx.user_id)
+    })
+
+    tx.guard_rule("only its owner can save or delete a plan", only_own_plans)
 
     is_only_reading = terms.all_changes(before.terms, (_, _, _) => false)
       and entries.all_changes(before.entries, (_, _, _) => false)

@@ -120,3 +120,12 @@ test "an entry's terms exist, and keep their names" {
     db.history.insert(("new", 1), Event { user_id: "ann", at: Moment.epoch(), action: :wrote })
   }).contains("only what's in the catalogue")
 }
+
+test "nobody saves a plan for someone else" {
+  question = Question { from_id: "wp5", to_id: "doc", must_keep: [] }
+  plan = Plan { title: "Letters", question, steps: [], saved_at: Moment.epoch() }
+  expect broken_by("cy", :curator, db => db.plans.put(("cy", "1"), Private("cy", plan))) == ""
+  (key_owner, row_owner) = each(("ann", "cy"), ("cy", "ann"), ("ann", "ann"))
+  expect broken_by("cy", :admin, db => db.plans.put((key_owner, "1"), Private(row_owner, plan)))
+    .contains("only its owner")
+}

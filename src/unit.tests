@@ -4,10 +4,11 @@ import test_tabs { BrowserTab, css }
 import server/scenarios { TestClient }
 import ./advice { Question }
 import ./entries { Standing }
+import ./entry { Version }
 import ./entry_form { EntryForm, FormFinding }
 import ./people { invited }
 import ./report { Report }
-import ./reviews { Version }
+import ./reviews
 import ./term { Category, Wording }
 import ./catalogue
 import ./writing

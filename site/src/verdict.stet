@@ -4,8 +4,8 @@ import icons { Icon }
 import widgets/dialog
 import widgets/toasts
 import ../../src/entries { FullEntry }
-import ../../src/entry { Comment }
-import ../../src/reviews { Reason, Version }
+import ../../src/entry { Comment, Version }
+import ../../src/reviews { Reason }
 import ./parts { standing_tone }
 
 // The decisions that come with a few words.
