@@ -42,4 +42,5 @@
 - Of equally short chains, the one that preserves the most features comes first. Up to 500 are
   compared, and the best five are shown.
 - Names in the catalogue are unique within kinds, programs or features, whatever their capitals.
-- A plan remembers the chain as it was saved, and says so if any of its entries has changed since.
+- A plan shows its chain only while that's still among the shortest, and none of its entries has
+  changed. Each person can keep 200 plans.

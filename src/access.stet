@@ -75,6 +75,11 @@ pub fn own<T>(user: User, stored: Private<T>) -> read T? {
   stored.read(private_rows.read_as(user.id))
 }
 
+pub fn own_plan(db: State, user: User, id: Str) -> Plan {
+  stored = db.plans.get((user.id, id)) else fail calls.not_found("You have no such plan.")
+  own(user, stored) else panic("a plan is saved under its owner's id")
+}
+
 // Gives each with its id, newest first.
 pub fn own_plans(db: State, user: User) -> List<(Text, Plan)> {
   var plans = List<(Text, Plan)>()

@@ -6,6 +6,7 @@ import server/private_rows { Private }
 import ./access
 import ./advice { Entries, Question }
 import ./entry { Version }
+import ./report { Report }
 import ./search { Link }
 import ./state { Plan, PlanTitle, State }
 
@@ -18,7 +19,6 @@ pub data ListedPlan {
   key id: Text,
   title: Text,
   question: Question,
-  steps: List<Version>,
   from: Text,
   to: Text,
   must_keep: List<Text>,
@@ -26,20 +26,23 @@ pub data ListedPlan {
   health: Health,
 }
 
+// A chain that's no longer recommended isn't shown, so that nobody follows it by mistake.
+pub data FullPlan { plan: ListedPlan, chain: Report? }
+
 // Gives the newest first.
 export query list(user: User, db: State) -> List<ListedPlan> {
   saved = db.entries.all().to_map()
-  access.own_plans(db, user).map(((id, plan)) => ListedPlan {
-    id,
-    title: plan.title,
-    question: plan.question,
-    steps: plan.steps,
-    from: db.term_name(plan.question.from_id),
-    to: db.term_name(plan.question.to_id),
-    must_keep: plan.question.must_keep.map(feature_id => db.term_name(feature_id)),
-    saved_at: plan.saved_at,
-    health: health_of(saved, plan),
-  })
+  access.own_plans(db, user).map(((id, plan)) => listed(db, id, plan, look_up(saved, plan).health))
+}
+
+export query one(user: User, db: State, id: Text) -> FullPlan {
+  plan = access.own_plan(db, user, id)
+  saved = db.entries.all().to_map()
+  Checked { health, chain } = look_up(saved, plan)
+  FullPlan {
+    plan: listed(db, id, plan, health),
+    chain: chain.map(it => report.describe(db, saved, it)),
+  }
 }
 
 // `steps` are the entries as she was shown them, which may be out of date by now.
@@ -55,7 +58,7 @@ export mutation save(
   }
 
   plan = Plan { title, question, steps, saved_at: tx.now }
-  if steps.is_empty() or health_of(db.entries.all().to_map(), plan) != :holds {
+  if steps.is_empty() or look_up(db.entries.all().to_map(), plan).health != :holds {
     fail calls.invalid(
       "That chain is no longer recommended, as an entry has changed. Close this and look again."
     )
@@ -70,10 +73,30 @@ export mutation delete(edit db: State, edit tx: Tx, id: Text) {
   db.plans.remove((tx.user_id, id))
 }
 
-fn health_of(saved: Entries, plan: Plan) -> Health {
+fn listed(db: State, id: Str, plan: Plan, health: Health) -> ListedPlan {
+  ListedPlan {
+    id,
+    title: plan.title,
+    question: plan.question,
+    from: db.term_name(plan.question.from_id),
+    to: db.term_name(plan.question.to_id),
+    must_keep: plan.question.must_keep.map(feature_id => db.term_name(feature_id)),
+    saved_at: plan.saved_at,
+    health,
+  }
+}
+
+data Checked { health: Health, chain: List<Link>? = none }
+
+// Looks for the plan's chain among those that are recommended today.
+fn look_up(saved: Entries, plan: Plan) -> Checked {
+  claim if result.chain is some(chain) { advice.answers(chain, saved, plan.question) }
+
   chains = advice.recommended(saved, plan.question)
-  if chains.is_empty() { return :broken }
-  if chains.any(chain => versions_of(saved, chain) == plan.steps) { :holds } else { :replaced }
+  if chains.is_empty() { return Checked { health: :broken } }
+  same = chains.first_where(chain => versions_of(saved, chain) == plan.steps)
+    else return Checked { health: :replaced }
+  Checked { health: :holds, chain: same }
 }
 
 fn versions_of(saved: Entries, chain: [Link]) -> List<Version> {

@@ -1,3 +1,4 @@
+import test_tabs { css, wait }
 import server/scenarios { kill, start }
 import ./account { signed_in }
 import ./main { play }
@@ -75,13 +76,78 @@ test "nobody else can see or delete a plan, not even an admin" {
     lab = new_unit()
     _ = lab.confirmed("WordStar > Word 6 > RTF")
     save_plan(lab, "WordStar", "RTF", "Letters")
-    deleting = Server.plans.delete(lab.cy.send(Server.plans.list())[0].id)
+    id = copy lab.cy.send(Server.plans.list())[0].id
+    deleting = Server.plans.delete(id)
     for other in [copy lab.ann, signed_in("admin")] {
       expect other.send(Server.plans.list()).is_empty()
+      expect other.send(Server.plans.one(id)) fails e and e.kind is :not_found
       expect other.send(deleting) fails e and e.kind is :not_found
     }
 
     lab.cy.send(deleting)
+    expect lab.cy.send(Server.plans.list()).is_empty()
+  })
+}
+
+test "nobody keeps more than 200 plans" {
+  play(() => {
+    lab = new_unit()
+    _ = lab.confirmed("WordStar > Word 6 > RTF")
+    saving = Server.plans.save(
+      lab.question("WordStar", "RTF"),
+      steps_of(lab, "WordStar", "RTF"),
+      "Letters",
+    )
+    for _ in 0..200 { lab.cy.send(saving) }
+    expect lab.cy.send(saving) fails e and e.message.contains("Delete one to make room")
+    lab.ann.send(saving)
+  })
+}
+
+// ## Through the page
+
+test "a curator saves the alternative that she chose, and is told when it stops holding"
+    with test_tabs {
+  play(() => {
+    lab = new_unit()
+    _ = lab.confirmed("WordStar > Word 6 > RTF", kept: ["Bold", "Index", "Tables"])
+    id = lab.confirmed("WordStar > Word 97 > RTF", kept: ["Bold", "Index"])
+    tab = lab.cy.open_tab(lab.address("WordStar", "RTF", ["Bold", "Index"]))
+    tab.click("Alternative 1")
+    tab.click("Save as a plan")
+    tab.type("Title", "Letters")
+    tab.click("Save")
+    tab.click("Plans")
+    expect tab.is_visible("WordStar → RTF, keeping Bold, Index") and tab.is_visible("Still holds")
+    tab.click("Letters")
+    expect tab.texts(css(".leg")) == ["Word 97"]
+
+    change_method(lab.ann, id, "Another way.")
+    wait(15s)
+    expect tab.is_visible("Chain has changed") and tab.count(css(".leg")) == 0
+    tab.click("See today's answer")
+    expect tab.is_visible("A chain of 1 step that keeps Bold, Index")
+    expect tab.texts(css(".leg")) == ["Word 6"]
+
+    tab.back()
+    tab.click("Delete")
+    tab.click("Delete it")
+    expect tab.has_text(css("main"), "You have no plans yet.")
+  })
+}
+
+test "a chain that changes while she's naming her plan isn't saved" with test_tabs {
+  play(() => {
+    lab = new_unit()
+    id = lab.confirmed("WordStar > Word 6 > RTF", kept: ["Bold"])
+    _ = lab.confirmed("WordStar > Word 97 > RTF")
+    tab = lab.cy.open_tab(lab.address("WordStar", "RTF"))
+    tab.click("Save as a plan")
+    tab.type("Title", "Letters")
+    change_method(lab.ann, id, "Another way.")
+    wait(each(0s, 15s))
+    tab.click("Save")
+    expect tab.has_text(css("dialog"), "no longer recommended")
     expect lab.cy.send(Server.plans.list()).is_empty()
   })
 }

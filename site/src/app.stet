@@ -10,6 +10,7 @@ import ./entry_editor
 import ./entry_screen
 import ./finder_screen
 import ./people_screen
+import ./plans_screen
 import ./queue_screen
 import ./reset_screens
 import ./sign_in { SignInForm }

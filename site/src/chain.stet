@@ -4,6 +4,7 @@ import locale
 import widgets/tabs
 import ../../src/advice { Question }
 import ../../src/report { Report, Step, Trail }
+import ./save_plan { SavePlan }
 import ./trails { Trails }
 
 pub view Chains(question: Question, best: List<Report>, equally_short: Int) {
@@ -21,9 +22,10 @@ pub view Chains(question: Question, best: List<Report>, equally_short: Int) {
         <p class="screen-only">{about_others(best.size, equally_short)}</p>
       }
     </hgroup>
-    <button class="screen-only" on.click={Window.print()}>
-      <Icon name={icons.printer}/>"Print"
-    </button>
+    <div class="row screen-only">
+      <button on.click={Window.print()}><Icon name={icons.printer}/>"Print"</button>
+      <SavePlan question={question} chain={chain}/>
+    </div>
   </header>
   if best.size == 1 {
     <Chain chain={chain} must_keep={question.must_keep}/>
@@ -62,7 +64,7 @@ fn about_others(shown: Int, found: Int) -> Text {
   }
 }
 
-view Chain(chain: Report, must_keep: List<Text>) {
+pub view Chain(chain: Report, must_keep: List<Text>) {
   <div class="stack roomy">
     <Route steps={chain.steps}/>
     for i, step in chain.steps if not step.disputed.is_empty() key step.version.id {

@@ -42,6 +42,7 @@ pub view Shell(children: view()) in Layout {
       <a class="brand" href="/"><Icon name={icons.save}/>"Ways to Open Old Work"</a>
       <nav>
         <a href="/" aria-current={current_if("")}><Icon name={icons.route}/>"Find"</a>
+        <a href="/plans" aria-current={current_if("plans")}><Icon name={icons.bookmark}/>"Plans"</a>
         <a href="/entries" aria-current={current_if("entries")}>
           <Icon name={icons.notebook_text}/>"Entries"
         </a>
