@@ -21,6 +21,7 @@ test "each route keeps users apart" with scenarios {
     :shared("/_calls/queue/*"),
     :shared("/_calls/reviews/*"),
     :shared("/_calls/writing/*"),
+    :shared("/entries.csv"),
     // A plan is private, but it's made of the terms and entries that everyone shares.
     :shared_input("POST /_calls/plans/save", "from_id"),
     :shared_input("POST /_calls/plans/save", "to_id"),

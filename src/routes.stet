@@ -4,6 +4,7 @@ import server/http
 import ./account
 import ./account_mail
 import ./catalogue
+import ./download
 import ./entries
 import ./finder
 import ./people
@@ -33,6 +34,7 @@ pub fn add(edit router: backend.Router) {
   reset.add_routes(edit router)
   reviews.add_routes(edit router)
   writing.add_routes(edit router)
+  download.add_route(edit router)
   backend.add_sign_out(edit router, database)
   router.background(() => account_mail.send_codes(database))
   router.background(() => account_mail.send_links(database))

@@ -44,6 +44,11 @@ view EntriesScreen(
     }
   </header>
   <DataTable table={@table} label="Entries" empty="Nobody has written an entry yet.">
+    view buttons() {
+      <a class="button" href="/entries.csv" rel="external" download="">
+        <Icon name={icons.download}/>"Download all"
+      </a>
+    }
     view cell(summary, field) {
       match field {
         "from" => <a class="row-link" href="/entries/{summary.id}">{summary.from}</a>
