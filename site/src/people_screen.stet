@@ -1,72 +1,104 @@
 // The admins' list of accounts. For anyone else the query is refused, and they get the error page.
+import icons { Icon }
+import extra/data_table { DataTable }
+import widgets/dialog
+import widgets/menus
+import widgets/toasts
 import ../../src/people { Person }
 import ../../src/roles { Role }
 import ./layout { Field, Shell }
 
 view PeopleScreen() at "/people" in Shell {
   live everyone = await Server.people.list()
+  live columns = [
+    data_table.column("name", "Name"),
+    data_table.column("email", "Email"),
+    data_table.column("role", "Role", filter: true),
+    data_table.column("status", "Status", has_data: false),
+    data_table.actions_column("Actions"),
+  ]
+  live table = data_table.table(@everyone, it => it.id, @columns, default_sort: "name")
+  var is_inviting = false
 
   <title>"People"</title>
-  <h1>"People"</h1>
-  <ul class="list">
-    for person in @everyone { <PersonRow person={person}/> }
-  </ul>
-  <h2>"Invite someone"</h2>
-  <form
-    class="card"
-    on.submit={
-      await Server.people.invite(form)
-      form.reset()
+  <header>
+    <hgroup>
+      <h1>"People"</h1>
+      <p>"Give each person just one account, or she could confirm her own entries from another."</p>
+    </hgroup>
+    <button class="primary" on.click={@is_inviting = true}>
+      <Icon name={icons.plus}/>"Invite someone"
+    </button>
+  </header>
+  <DataTable table={@table} label="People">
+    view cell(person, field) {
+      match field {
+        "status" => <AccountStatus person={person}/>
+        "actions" => if person.may_change { <PersonMenu person={person}/> }
+        else => "{@table.cell_text(person, field)}"
+      }
     }
-  >
-    <Field label="Their name" name="name" required autocomplete="off"/>
-    <Field label="Their email" name="email" type="email" required autocomplete="off"/>
-    <label>
-      "Their role"
-      <select name="role">
-        for role in Role.all key role {
-          <option value={role}>{role.name}</option>
-        }
-      </select>
-    </label>
-    <p class="muted">"An admin can demote or disable any other admin, including you."</p>
-    <button class="primary">"Invite"</button>
-  </form>
+  </DataTable>
+  if @is_inviting { <InviteDialog on.close={@is_inviting = false}/> }
 }
 
-view PersonRow(person: Person) {
-  <li tabindex="-1">
-    <div>
-      "{person.name} ({person.email})"
-      <small>
-        {person.role.name}
-        if person.is_invited { ", invited" }
-      </small>
-    </div>
-    if person.may_change {
-      for role in Role.all.filter(it => it != person.role) key role {
-        <button
-          aria-label="Make {person.email} {role.name}"
-          on.click={await Server.people.set_role(person.id, role)}
-        >
-          "Make {role.name}"
-        </button>
-      }
-      verb = if person.is_disabled { "Enable" } else { "Disable" }
-      <button
-        aria-label="{verb} {person.email}"
-        on.click={await Server.people.set_disabled(person.id, not person.is_disabled)}
-      >
-        {verb}
-      </button>
-      if person.is_invited {
-        <button
-          aria-label="Delete {person.email}"
-          on.click={await Server.people.withdraw(person.id)}
-        >
-          "Delete"
-        </button>
-      }
+view AccountStatus(person: Person) {
+  if person.is_disabled {
+    <span class="badge danger">"Disabled"</span>
+  } else if person.is_invited {
+    <span class="badge warning">"Invited"</span>
+  } else {
+    <span class="badge success">"Active"</span>
+  }
+}
+
+view PersonMenu(person: Person) {
+  <menus.Menu class="ghost icon small" aria-label="Change {person.email}">
+    view label() { <Icon name={icons.ellipsis}/> }
+    for role in Role.all if role != person.role {
+      <menus.MenuItem on.click={Server.people.set_role(person.id, role)}>
+        "Make {role.name}"
+      </menus.MenuItem>
     }
-  </li>
+    <menus.MenuItem on.click={Server.people.set_disabled(person.id, not person.is_disabled)}>
+      if person.is_disabled { "Enable" } else { "Disable" }
+    </menus.MenuItem>
+    if person.is_invited {
+      <menus.MenuItem on.click={Server.people.withdraw(person.id)}>
+        "Withdraw the invitation"
+      </menus.MenuItem>
+    }
+  </menus.Menu>
+}
+
+table duties(role: Role) -> Str {
+  :curator => "Curator: finds chains and saves plans"
+  :tester  => "Tester: also writes and confirms entries"
+  :admin   => "Admin: also manages accounts, including yours"
+}
+
+view InviteDialog(on.close) {
+  <dialog.Dialog aria-label="Invitation" on.close={on.close()}>
+    <form
+      on.submit={
+        await Server.people.invite(form)
+        toasts.show("A link to choose a password is on its way.", kind: :success)
+        await on.close()
+      }
+    >
+      <h2>"Invite a colleague"</h2>
+      <Field label="Their name" name="name" required autocomplete="off" autofocus/>
+      <Field label="Their email" name="email" type="email" required autocomplete="off"/>
+      <label>
+        "Their role"
+        <select name="role">
+          for role in Role.all { <option value={role}>{duties(role)}</option> }
+        </select>
+      </label>
+      <footer>
+        <button type="button" on.click={on.close()}>"Cancel"</button>
+        <button class="primary">"Invite"</button>
+      </footer>
+    </form>
+  </dialog.Dialog>
 }
