@@ -11,13 +11,13 @@
   --unknown: light-dark(#8f5d00, #e5b451);
 }
 
-.brand { font-family: var(--font-heading) }
+.brand { font-family: var(--font-heading); white-space: nowrap }
 nav .badge { padding-inline: 0.45em; border-radius: 1em; background: var(--primary); color: var(--primary-foreground) }
-.entry-form { max-width: none }
+.entry-form, .alert { max-width: none }
 .short-form { max-width: 30rem }
 
 .sign-in { width: 100%; max-width: 24rem; margin-inline: auto }
-main > .sign-in { margin-top: 10vh }
+.outside { padding-top: 10vh }
 .emblem { width: 2.5rem; height: 2.5rem; color: var(--primary-text) }
 .signed-out { visibility: hidden }
 .sign-in-again { width: 26rem; border: 0; background: none; box-shadow: none }
@@ -28,7 +28,8 @@ fieldset[name=code] { display: contents }
 .roomy { --gap: 2rem }
 .roomy > * { --gap: 0.75rem }
 .method { white-space: pre-wrap; overflow-wrap: anywhere; max-width: 70ch }
-.pickers { --column-width: 13rem; --gap: 1rem }
+.pickers { --gap: 1rem }
+.pickers > * { flex: 1 1 14rem; min-width: 0 }
 .pickers input { width: 100% }
 
 .eyebrow {
@@ -39,7 +40,16 @@ fieldset[name=code] { display: contents }
   text-transform: uppercase;
 }
 
-.feature-picker { flex: 1.6 1 18rem; display: grid; gap: calc(var(--spacing) * 1.5); align-content: start }
+.pickers > .feature-picker { flex: 2 1 18rem; display: grid; gap: calc(var(--spacing) * 1.5); align-content: start }
+
+/* An admin's six links leave little room in the top bar, until they move to the bottom on a phone. */
+@media (width < 72rem) {
+  .own-name { display: none }
+}
+
+@media screen and (46rem <= width < 60rem) {
+  .app-name { position: absolute; clip-path: inset(50%) }
+}
 
 @media print {
   .screen-only { display: none }

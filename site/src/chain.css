@@ -1,7 +1,7 @@
 header { margin-top: 2rem }
 .headline { font: 600 1.4rem / 1.25 var(--font-heading) }
 
-.route { display: flex; flex-wrap: wrap; align-items: center; gap: 0.6rem 0.4rem }
+.route { display: flex; flex-wrap: wrap; align-items: center; gap: 0.6rem 0.4rem; print-color-adjust: exact }
 
 .stop {
   display: flex;

@@ -27,7 +27,7 @@ pub view Layout(children: view()) {
 }
 
 // Goes around the screens that a visitor can see.
-pub view Outside(children: view()) in Layout { <main class="flow narrow">children()</main> }
+pub view Outside(children: view()) in Layout { <main class="flow narrow outside">children()</main> }
 
 // Goes around the screens that need an account.
 pub view Shell(children: view()) in Layout {
@@ -39,7 +39,9 @@ pub view Shell(children: view()) in Layout {
 
   <div class="shell">
     <header>
-      <a class="brand" href="/"><Icon name={icons.save}/>"Ways to Open Old Work"</a>
+      <a class="brand" href="/">
+        <Icon name={icons.save}/><span class="app-name">"Ways to Open Old Work"</span>
+      </a>
       <nav>
         <a href="/" aria-current={current_if("")}><Icon name={icons.route}/>"Find"</a>
         <a href="/plans" aria-current={current_if("plans")}><Icon name={icons.bookmark}/>"Plans"</a>
@@ -80,7 +82,7 @@ view AccountMenu(me: Me) {
     <menus.Menu class="ghost" aria-label="Account">
       view label() {
         <Avatar name={me.name}/>
-        <span class="wide-only">{me.name} <span class="muted">" · {me.role.name}"</span></span>
+        <span class="own-name">{me.name} <span class="muted">" · {me.role.name}"</span></span>
       }
       <menus.MenuLink href="/account">"Your account"</menus.MenuLink>
       <menus.MenuItem on.click={Server.sign_out("/")}>"Sign out"</menus.MenuItem>

@@ -4,6 +4,7 @@
   display: flex;
   gap: 0.75rem;
   align-items: center;
+  justify-content: start;
   padding: 0.8rem 1rem;
   border: 1px solid var(--border);
   border-radius: var(--radius);

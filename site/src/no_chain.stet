@@ -87,5 +87,7 @@ pub view NoChain(dead_end: DeadEnd, edit to: Text, edit keep: List<Text>) {
       </ul>
     </section>
   }
-  <Destinations destinations={dead_end.destinations} on.choose={@to = value}/>
+  if not dead_end.destinations.is_empty() {
+    <Destinations destinations={dead_end.destinations} on.choose={@to = value}/>
+  }
 }

@@ -22,7 +22,7 @@
   border-top: 2px dashed var(--unknown);
 }
 
-.lost_here::after, .gone::before, .gone::after, .gone .dot { display: none }
+.lost_here::after, .gone::before, .gone::after, .dot.dot-gone { display: none }
 
 .dot {
   position: relative;
@@ -40,9 +40,13 @@
 }
 
 .dot :global(svg) { width: 0.85rem; height: 0.85rem; stroke-width: 3 }
-.lost_here .dot { background: var(--lost) }
-.untested_here .dot { background: var(--unknown) }
-.in_doubt .dot { border: 1px solid; background: var(--background); color: var(--unknown) }
+.dot-lost_here { background: var(--lost) }
+.dot-untested_here { background: var(--unknown) }
+.dot-in_doubt { border: 1px solid; background: var(--background); color: var(--unknown) }
+
+.legend { display: flex; flex-wrap: wrap; gap: 0.4rem 1.25rem; print-color-adjust: exact }
+.legend small { display: flex; gap: 0.35rem; align-items: center }
+.legend .dot { scale: 0.8 }
 
 .fate { width: 7rem; font-weight: 600 }
 .preserved { color: var(--kept) }

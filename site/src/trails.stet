@@ -42,6 +42,7 @@ pub view Trails(chain: Report, must_keep: List<Text>) {
           </tbody>
         </table>
       </div>
+      <Legend/>
     }
     if not @never_tested.is_empty() {
       <p class="muted never-tested">
@@ -53,16 +54,28 @@ pub view Trails(chain: Report, must_keep: List<Text>) {
 
 view MarkCell(mark: Mark) {
   <td class="mark {mark.name}" data-tip={mark_label(mark)}>
-    <span class="dot">
-      match mark {
-        :intact | :in_doubt => <Icon name={icons.check}/>
-        :lost_here => <Icon name={icons.x}/>
-        :untested_here => <span aria-hidden="true">"?"</span>
-        :gone => ""
-      }
-    </span>
+    <Dot mark={mark}/>
     <span class="sr-only">{mark_label(mark)}</span>
   </td>
+}
+
+view Legend() {
+  <div class="legend muted" aria-hidden="true">
+    for mark in Mark.all if mark != :gone {
+      <small><Dot mark={mark}/>{mark_label(mark)}</small>
+    }
+  </div>
+}
+
+view Dot(mark: Mark) {
+  <span class="dot dot-{mark.name}" aria-hidden="true">
+    match mark {
+      :intact | :in_doubt => <Icon name={icons.check}/>
+      :lost_here => <Icon name={icons.x}/>
+      :untested_here => "?"
+      :gone => ""
+    }
+  </span>
 }
 
 table mark_label(mark: Mark) -> Str {
