@@ -50,10 +50,8 @@ fn chosen(db: State, category: Category, choice: Text?, field: Str) -> Text {
 fn findings_of(db: State, rows: [FormFinding]) -> Map<Text, Finding> {
   var findings = Map<Text, Finding>()
   for FormFinding { feature_id, outcome, remark } in rows {
-    if not db.has_term(:feature, feature_id) {
-      fail calls.invalid("A feature that you marked has been removed from the catalogue.")
-    }
-
+    // The form no longer shows a feature that has been removed, so she couldn't unmark it.
+    if not db.has_term(:feature, feature_id) { continue }
     if findings.has(feature_id) { fail calls.invalid("Give each feature just one result.") }
     findings[feature_id] = Finding { outcome, remark }
   }

@@ -41,14 +41,12 @@ test "a form that makes no sense is refused, and says why" {
     lab = new_unit()
     good = lab.form("WordStar > Word 6 > RTF", kept: ["Footnotes"])
     also_lost = FormFinding { ..good.findings[0], outcome: :lost }
-    unknown = FormFinding { feature_id: "nothing", outcome: :kept }
     mistakes = [
       (EntryForm { ..good, to_id: good.from_id }, "Choose a different kind"),
       (EntryForm { ..good, from_id: none }, "Choose a kind"),
       (EntryForm { ..good, to_id: good.program_id }, "Choose a kind"),
       (EntryForm { ..good, program_id: good.to_id }, "Choose a program"),
       (EntryForm { ..good, findings: good.findings + [also_lost] }, "just one result"),
-      (EntryForm { ..good, findings: [unknown] }, "removed from the catalogue"),
     ]
 
     for (filled, message) in mistakes {
@@ -167,5 +165,18 @@ test "Cancel throws away what was entered" with test_tabs {
     tab.click("Cancel")
     tab.click("Write an entry")
     expect tab.value("How you did it") == "" and not tab.is_visible("Remark on Tables")
+  })
+}
+
+test "a feature that's removed while she writes doesn't keep her from saving" with test_tabs {
+  play(() => {
+    lab = new_unit()
+    tab = filled_in(lab)
+    bold = Seen.of(Wording { name: "Bold" })
+    lab.bo.send(Server.catalogue.remove(lab.term(:feature, "Bold"), bold))
+    wait(15s)
+    tab.click("Save entry")
+    expect tab.texts(css("h1")) == ["WordStar → RTF"]
+    expect lab.cy.send(Server.entries.list()).map(it => (it.kept, it.lost)) == [(0, 1)]
   })
 }
