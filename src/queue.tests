@@ -55,6 +55,7 @@ test "an entry that's edited while a tester is confirming it stays unconfirmed" 
     id = lab.written("WordStar > Word 6 > RTF")
     tab = lab.bo.open_tab("/entries/{id}")
     tab.click("Confirm")
+    tab.type("Comment (optional)", "Tried twice.")
     change_method(lab.ann, id, "Another way.")
     wait(each(0s, 15s))
     tab.click("I got the same results")
@@ -62,6 +63,9 @@ test "an entry that's edited while a tester is confirming it stays unconfirmed" 
 
     // The dialog has closed, so that she reads the entry again.
     expect tab.count(css("dialog")) == 0
+    wait(15s)
+    tab.click("Confirm")
+    expect tab.value("Comment (optional)") == "Tried twice."
   })
 }
 

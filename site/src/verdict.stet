@@ -9,25 +9,37 @@ import ../../src/reviews { Reason }
 import ./parts { standing_tone }
 
 // The decisions that come with a few words.
-table Decision | title: Str             | advice: Str | field: Str | button: Str {
-  confirm      | "Confirm this entry"   | "Confirm only if you repeated the conversion and got the same results." | "Comment (optional)" | "I got the same results"
-  object       | "Object to this entry" | "It stays out of chains until a tester who isn't an author confirms it." | "What went differently?" | "Send objection"
-  withdraw     | "Withdraw this entry"  | "It leaves every chain, but stays on record and can be restored." | "Why withdraw it?" | "Withdraw it"
+table Decision | title: Str             | field: Str               | button: Str {
+  confirm      | "Confirm this entry"   | "Comment (optional)"     | "I got the same results"
+  object       | "Object to this entry" | "What went differently?" | "Send objection"
+  withdraw     | "Withdraw this entry"  | "Why withdraw it?"       | "Withdraw it"
+}
+
+table Decision.advice(self) -> Str {
+  :confirm  => "Confirm only if you repeated the conversion and got the same results."
+  :object   => "It stays out of chains until a tester who isn't an author confirms it."
+  :withdraw => "It leaves every chain, but stays on record and can be restored."
 }
 
 pub view Verdict(shown: FullEntry) {
   live deciding = calls.deciding_on(shown.version)
   var open: Decision? = none
+  var unsent = Map<Decision, Text>()
 
   action send(decision: Decision, words: Text) {
     skip if running
 
     await save(decision, @deciding.seen, words) catch refusal {
-      // If the entry has changed, the dialog gets out of the way so that it can be read again.
       if refusal.code != "changed_elsewhere" { fail refusal }
-      toasts.show(changed_meanwhile, kind: :warning, duration: 0s)
+
+      // The dialog gets out of the way so that she can read the entry again, and keeps her words.
+      @unsent[decision] = words
+      toasts.show(changed_meanwhile, kind: :warning, duration: 15s)
+      @open = none
+      return
     }
 
+    @unsent.clear()
     @open = none
   }
 
@@ -55,11 +67,16 @@ pub view Verdict(shown: FullEntry) {
     <dialog.Dialog aria-label={decision.title} on.close={@open = none}>
       <form key={decision} on.submit={send(decision, form)}>
         <h2>{decision.title}</h2>
-        <p>{decision.advice}</p>
+        <p>{decision.advice()}</p>
         <div>
           <label>
             {decision.field}
-            <textarea name="words" maxlength="1000" required={decision != :confirm}></textarea>
+            <textarea
+              name="words"
+              value={@unsent.get(decision) else ""}
+              maxlength="1000"
+              required={decision != :confirm}
+            ></textarea>
           </label>
         </div>
         <footer>
