@@ -17,6 +17,10 @@ pub type Answer =
 
 // An id is empty if she hasn't chosen that kind yet.
 export query ask(_: User, db: State, question: Question) -> Answer {
+  claim if succeeds and result is :found(_, best, _) {
+    every shown in best { cannot_mislead(db, question, shown) }
+  }
+
   if not is_in_catalogue(db, question) { return :outdated }
   saved = db.entries.all().to_map()
   if question.from_id.is_empty() {
@@ -33,6 +37,20 @@ export query ask(_: User, db: State, question: Question) -> Answer {
   if chains.is_empty() { return :dead_end(leads.dead_end(db, saved, question)) }
   best = chains[..min(chains.size, most_shown)]
   :found(question, best.map(chain => report.describe(db, saved, chain)), chains.size)
+}
+
+// The harm that must never happen, from the saved rows to what's sent: a curator follows a step
+// that no second person vouches for, or counts on a feature that some step wasn't found to keep.
+spec fn cannot_mislead(db: State, question: Question, shown: Report) -> Bool {
+  every step in shown.steps {
+    db.entries.row(step.version.id) is some(saved)
+      and saved.status is :confirmed(tester_id)
+      and not saved.authors.has(tester_id)
+      and (every id in question.must_keep { saved.notes.findings.get(id)?.outcome == :kept })
+      and every trail in shown.trails {
+        trail.fate != :preserved or saved.notes.findings.get(trail.feature_id)?.outcome == :kept
+      }
+  }
 }
 
 fn is_in_catalogue(db: State, question: Question) -> Bool {

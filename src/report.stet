@@ -33,6 +33,11 @@ pub data Trail {
 pub data Report { steps: List<Step>, trails: List<Trail> }
 
 pub fn describe(db: State, saved: Entries, chain: [Link]) -> Report {
+  claim if succeeds {
+    result.steps.size == chain.size
+      and every i, link in chain { result.steps[i].version.id == link.id }
+  }
+
   // A feature that's lost or untested at any step is never reported as preserved at the end.
   claim if succeeds {
     every it in result.trails {
@@ -67,6 +72,8 @@ fn trail(saved: Entries, chain: [Link], feature: ListedTerm) -> Trail {
 }
 
 fn step(db: State, id: Str) -> Step {
+  claim if succeeds { result.version.id == id }
+
   saved = db.entries.get(id) else panic("a chain is made of saved entries")
   summary = entries.summary_of(db, id, saved)
 
