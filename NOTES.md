@@ -28,7 +28,7 @@
 | Save plans, which only their owner sees | no | yes | yes | yes |
 | Write, edit and confirm entries, object to them, and keep the catalogue | no | no | yes | yes |
 | Withdraw or restore an entry | no | no | her own | any |
-| See email addresses, invite people and give roles | no | no | no | yes |
+| See email addresses, invite and rename people, and give roles | no | no | no | yes |
 
 ## Other rules
 - A feature is kept, lost or untested. One that only partly survives is recorded as lost, with a remark.

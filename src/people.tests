@@ -64,3 +64,20 @@ test "an admin can disable another, even the first, but not themselves" with sce
     expect ann.send(Server.people.set_disabled(ann_id, true)) fails e and e.kind is :forbidden
   })
 }
+
+test "the first admin gives herself a real name, which a tester can't do"
+    with scenarios, test_tabs {
+  play(() => {
+    tab = signed_in("admin").open_tab("/people")
+    tab.click("Change admin@example.com")
+    expect not tab.is_visible("Disable")
+    tab.click("Rename")
+    tab.type("Name on entries", "Dorien Smit")
+    tab.click("Save")
+    expect tab.has_text(css("tbody"), "Dorien Smit")
+
+    (ann, ann_id) = invited("Ann", :tester)
+    expect ann.send(Server.people.rename(ann_id, Edit.of("Ann", "Bo"))) fails e
+      and e.kind is :forbidden
+  })
+}

@@ -1,4 +1,5 @@
 // The admins' list of accounts. For anyone else the query is refused, and they get the error page.
+import editing { Draft }
 import icons { Icon }
 import extra/data_table { DataTable }
 import widgets/dialog
@@ -19,6 +20,7 @@ view PeopleScreen() at "/people" in Shell {
   ]
   live table = data_table.table(@everyone, it => it.id, @columns, default_sort: "name")
   var is_inviting = false
+  var renamed_id: Text? = none
 
   <title>"People"</title>
   <header>
@@ -34,11 +36,14 @@ view PeopleScreen() at "/people" in Shell {
     view cell(person, field) {
       match field {
         "status" => <AccountStatus person={person}/>
-        "actions" => if person.may_change { <PersonMenu person={person}/> }
+        "actions" => <PersonMenu person={person} on.rename={@renamed_id = person.id}/>
         else => "{@table.cell_text(person, field)}"
       }
     }
   </DataTable>
+  if @everyone.first_where(it => it.id == @renamed_id) is some(person) {
+    <RenameDialog person={person} on.close={@renamed_id = none}/>
+  }
   if @is_inviting { <InviteDialog on.close={@is_inviting = false}/> }
 }
 
@@ -52,23 +57,50 @@ view AccountStatus(person: Person) {
   }
 }
 
-view PersonMenu(person: Person) {
+view PersonMenu(person: Person, on.rename) {
   <menus.Menu class="ghost icon small" aria-label="Change {person.email}">
     view label() { <Icon name={icons.ellipsis}/> }
-    for role in Role.all if role != person.role {
-      <menus.MenuItem on.click={Server.people.set_role(person.id, role)}>
-        "Make {role.name}"
-      </menus.MenuItem>
-    }
-    <menus.MenuItem on.click={Server.people.set_disabled(person.id, not person.is_disabled)}>
-      if person.is_disabled { "Enable" } else { "Disable" }
-    </menus.MenuItem>
-    if person.is_invited {
-      <menus.MenuItem on.click={Server.people.withdraw(person.id)}>
-        "Withdraw the invitation"
-      </menus.MenuItem>
-    }
+    <menus.MenuItem on.click={on.rename()}>"Rename"</menus.MenuItem>
+    if person.may_change { <AccessItems person={person}/> }
   </menus.Menu>
+}
+
+view AccessItems(person: Person) {
+  for role in Role.all if role != person.role {
+    <menus.MenuItem on.click={Server.people.set_role(person.id, role)}>
+      "Make {role.name}"
+    </menus.MenuItem>
+  }
+  <menus.MenuItem on.click={Server.people.set_disabled(person.id, not person.is_disabled)}>
+    if person.is_disabled { "Enable" } else { "Disable" }
+  </menus.MenuItem>
+  if person.is_invited {
+    <menus.MenuItem on.click={Server.people.withdraw(person.id)}>
+      "Withdraw the invitation"
+    </menus.MenuItem>
+  }
+}
+
+view RenameDialog(person: Person, on.close) {
+  var draft = Draft.of(person.name)
+
+  <dialog.Dialog aria-label="Renaming" on.close={on.close()}>
+    <form
+      edits={edit @draft}
+      key={person.id}
+      on.submit={
+        await Server.people.rename(person.id, form)
+        await on.close()
+      }
+    >
+      <h2>"Rename {person.email}"</h2>
+      <Field label="Name on entries" value={edit @draft} required autofocus/>
+      <footer>
+        <button type="button" on.click={on.close()}>"Cancel"</button>
+        <button class="primary">"Save"</button>
+      </footer>
+    </form>
+  </dialog.Dialog>
 }
 
 table duties(role: Role) -> Str {
