@@ -1,0 +1,104 @@
+#!/usr/bin/env python3
+"""Fills the built server with a reference far larger than a unit's, and checks and times its answers.
+
+There are 13 generations of 10 kinds, and each kind converts to every kind of the next generation.
+That makes 1,200 confirmed entries with 40 findings each, and 10^11 shortest chains.
+"""
+import http.client, json, os, re, subprocess, time, uuid
+from concurrent.futures import ThreadPoolExecutor
+
+PORT, PASSWORD = int(os.environ["PORT"]), "a-long-password"
+
+
+def call(cookie, export, **arguments):
+    """Returns the export's result, and any cookies that it sets."""
+    connection = http.client.HTTPConnection("127.0.0.1", PORT, timeout=60)
+    headers = {"content-type": "application/json", "cookie": cookie,
+               "origin": f"http://127.0.0.1:{PORT}", "idempotency-key": str(uuid.uuid4())}
+    connection.request("POST", f"/_calls/{export}", json.dumps(arguments), headers)
+    reply = connection.getresponse()
+    body = reply.read()
+    assert reply.status == 200, (export, reply.status, body)
+    cookies = [value.split(";")[0] for value in reply.headers.get_all("set-cookie") or []]
+    return json.loads(body), "; ".join(cookies)
+
+
+def eventually(attempt):
+    for _ in range(300):
+        try:
+            return attempt()
+        except (OSError, IndexError):
+            time.sleep(0.1)
+    return attempt()
+
+
+def sign_in(name):
+    return call("", "account/sign_in", email=f"{name}@example.com", password=PASSWORD)[1]
+
+
+def two_testers():
+    admin = eventually(lambda: sign_in("admin"))
+    call(admin, "people/invite", name="Bo", email="bo@example.com", role="tester")
+    code = eventually(lambda: re.findall(r"/reset#([\w.-]+)", open("server.log").read())[0])
+    call("", "reset/set_password", code=code, password=PASSWORD)
+    return admin, sign_in("bo")
+
+
+def fill(ann, bo):
+    def term(category, name):
+        return call(ann, "catalogue/add", category=category, wording={"name": name})[0]
+
+    kinds = [[term("kind", f"Kind {g}.{i}") for i in range(10)] for g in range(13)]
+    features = [term("feature", f"Feature {i}") for i in range(40)]
+    program = term("program", "Converter")
+    findings = [{"feature_id": id, "outcome": "lost" if id == features[-1] else "kept"}
+                for id in features]
+
+    def add(pair):
+        form = {"program_id": program, "from_id": pair[0], "to_id": pair[1],
+                "findings": findings, "method": "Save as. " * 100}
+        id = call(ann, "writing/add", form=form)[0]
+        call(bo, "reviews/confirm", seen={"id": id, "number": 1}, comment="")
+
+    pairs = [(a, b) for g in range(12) for a in kinds[g] for b in kinds[g + 1]]
+    with ThreadPoolExecutor(4) as pool:
+        list(pool.map(add, pairs))
+    return kinds, features
+
+
+def timed(what, cookie, export, **arguments):
+    start = time.monotonic()
+    result = call(cookie, export, **arguments)[0]
+    print(f"{what}: {time.monotonic() - start:.3f} s")
+    return result
+
+
+def check():
+    ann, bo = two_testers()
+    kinds, features = fill(ann, bo)
+    question = {"from_id": kinds[0][0], "to_id": kinds[12][0], "must_keep": features[:-1]}
+    _, best, _ = timed("a chain", bo, "finder/ask", question=question)["found"]
+    assert [len(chain["steps"]) for chain in best] == [12] * 5
+    assert [trail["fate"] for trail in best[0]["trails"]].count("preserved") == 39
+
+    impossible = {**question, "must_keep": features}
+    dead_end = timed("a dead end", bo, "finder/ask", question=impossible)["dead_end"]
+    assert [(it["name"], it["count"]) for it in dead_end["obstacles"]] == [("Feature 39", 12)]
+
+    steps = [step["version"] for step in best[0]["steps"]]
+    for _ in range(20):
+        call(bo, "plans/save", question=question, steps=steps, title="Letters")
+    assert [plan["health"] for plan in timed("plans", bo, "plans/list")] == ["holds"] * 20
+    assert len(timed("all entries", bo, "entries/list")) == 1200
+    assert timed("the queue's count", bo, "queue/count") == 0
+
+
+settings = {"ADMIN_EMAIL": "admin@example.com", "ADMIN_PASSWORD": PASSWORD, "SMTP": "log"}
+with open("server.log", "w") as log:
+    server = subprocess.Popen([os.environ["PROGRAM"]], env={**os.environ, **settings},
+                              stdout=log, stderr=log)
+    try:
+        check()
+    finally:
+        server.terminate()
+        server.wait()
