@@ -17,7 +17,8 @@ nav .badge { padding-inline: 0.45em; border-radius: 1em; background: var(--prima
 .short-form { max-width: 30rem }
 
 .sign-in { width: 100%; max-width: 24rem; margin-inline: auto }
-.outside { padding-top: 10vh }
+.centered { max-width: 30rem; margin-inline: auto; padding: 10vh 1rem 2rem }
+.empty > :is(.row, .button) { margin-top: 1rem }
 .emblem { width: 2.5rem; height: 2.5rem; color: var(--primary-text) }
 .signed-out { visibility: hidden }
 .sign-in-again { width: 26rem; border: 0; background: none; box-shadow: none }

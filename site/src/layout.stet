@@ -27,7 +27,7 @@ pub view Layout(children: view()) {
 }
 
 // Goes around the screens that a visitor can see.
-pub view Outside(children: view()) in Layout { <main class="flow narrow outside">children()</main> }
+pub view Outside(children: view()) in Layout { <main class="centered stack">children()</main> }
 
 // Goes around the screens that need an account.
 pub view Shell(children: view()) in Layout {
