@@ -3,6 +3,7 @@ import server/scenarios
 import ./account { joined }
 import ./main { play }
 import ./people { invited }
+import ./unit { new_unit }
 
 with scenarios, test_tabs
 
@@ -90,5 +91,18 @@ test "a tester starts a new server off with common names, which are added once" 
     ann.send(Server.catalogue.add_common())
     terms = cy.send(Server.catalogue.everything())
     expect (terms.kinds.size, terms.programs.size, terms.features.size) == (14, 8, 14)
+  })
+}
+
+test "each kind shows how many entries use it, and only an unused one can be removed" {
+  play(() => {
+    lab = new_unit()
+    _ = lab.confirmed("WordStar > Word 6 > RTF")
+    _ = lab.written("RTF > Writer > PDF")
+    _ = lab.term(:kind, "Ami Pro")
+    tab = lab.ann.open_tab("/catalogue")
+    expect tab.texts(css("tbody strong")) == ["Ami Pro", "PDF", "RTF", "WordStar"]
+    expect tab.texts(css("tbody td:nth-child(4)")) == ["0", "1", "2", "1"]
+    expect tab.is_visible("Remove Ami Pro") and not tab.is_visible("Remove RTF")
   })
 }

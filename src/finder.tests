@@ -3,6 +3,8 @@ import server/scenarios
 import ./main { play }
 import ./unit { Unit, change_method, confirm_as, new_unit, pick, seen_by }
 import ./reviews
+import ./catalogue
+import ./writing
 
 with scenarios
 
@@ -169,5 +171,27 @@ test "a curator is warned if another confirmed test of a step disagrees" with te
     for _ in 0..2 { _ = lab.confirmed("RTF > Writer > PDF", lost: ["Bold"]) }
     wait(15s)
     expect tab.has_text(css(".alert"), "Another confirmed test of step 2 disagrees about Bold.")
+  })
+}
+
+test "a kind is found by its extension, and a step has its machine and its remarks" with test_tabs {
+  play(() => {
+    lab = new_unit()
+    lab.ann.send(Server.catalogue.add_common())
+    var filled =
+      lab.form("Ami Pro document > Word 97 > PDF/A", kept: ["Footnotes"], lost: ["Tables"])
+    filled.findings[0].remark = "Renumbered."
+    filled.findings[1].remark = "They become tabs."
+    id = lab.ann.send(Server.writing.add(filled))
+    confirm_as(lab.bo, id)
+
+    tab = lab.cy.open_tab("/")
+    pick(tab, "I have", ".SAM")
+    pick(tab, "I want", ".pdf")
+    expect tab.is_visible("Ami Pro document → PDF/A, on Windows 98")
+    expect tab.texts(css(".remarked li")) == ["Footnotes: Renumbered."]
+    expect tab.texts(css(".lost-here li")) == ["Tables: They become tabs."]
+    tab.click("Entry for step 1")
+    expect tab.address() == "/entries/{id}" and tab.is_visible("With Word 97, on Windows 98")
   })
 }
