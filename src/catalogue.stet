@@ -32,8 +32,19 @@ export query everything(_: User, db: State) -> Catalogue {
 
 // Gives one category's terms, in the order of their names.
 pub fn terms_in(db: State, category: Category) -> List<ListedTerm> {
+  claim every id: Text {
+    result.count(it => it.id == id) == if db.terms.row(id)?.category == category { 1 } else { 0 }
+  }
+
+  claim every it in result { db.terms.row(it.id)?.wording == it.wording }
+
   var listed = List<ListedTerm>()
   for row in db.terms.all() {
+    invariant every id: Text {
+      is_due = db.terms.row(id)?.category == category and not _rest.rows_left().has(id)
+      listed.count(it => it.id == id) == if is_due { 1 } else { 0 }
+    }
+
     saved = row.value()
     if saved.category == category {
       listed.push(ListedTerm { id: row.key(), wording: saved.wording, uses: db.uses_of(row.key()) })

@@ -1,8 +1,10 @@
 // Describes a recommended chain for a curator: its steps, and what becomes of every feature.
+import ./account
 import ./advice { Entries }
 import ./catalogue { ListedTerm }
 import ./entries
 import ./entry { Notes, Version }
+import ./promises
 import ./search { Link }
 import ./state { State }
 import ./survival { Fate, Mark }
@@ -33,6 +35,8 @@ pub data Trail {
 pub data Report { steps: List<Step>, trails: List<Trail> }
 
 pub fn describe(db: State, saved: Entries, chain: [Link]) -> Report {
+  proved require every id: Text { identical(saved.get(id), db.entries.row(id)) }
+  claim if succeeds { promises.is_faithful(db, result) }
   claim if succeeds {
     result.steps.size == chain.size
       and every i, link in chain { result.steps[i].version.id == link.id }
@@ -72,13 +76,11 @@ fn trail(saved: Entries, chain: [Link], feature: ListedTerm) -> Trail {
 }
 
 fn step(db: State, id: Str) -> Step {
-  claim if succeeds { result.version.id == id }
+  claim if succeeds { result.version.id == id and promises.shows_its_entry(db, result) }
 
   saved = db.entries.get(id) else panic("a chain is made of saved entries")
   summary = entries.summary_of(db, id, saved)
-
-  // Any later change would have ended the confirmation, so that's the entry's latest event.
-  confirmation = entries.happening(db, id, saved.version)
+  :confirmed(tester_id) = saved.status else panic("a chain is made of confirmed entries")
   Step {
     version: Version { id, number: saved.version },
     from: summary.from,
@@ -87,8 +89,8 @@ fn step(db: State, id: Str) -> Step {
     to: summary.to,
     method: saved.notes.method,
     tested_by: summary.authors,
-    confirmed_by: confirmation.who,
-    confirmed_at: confirmation.at,
+    confirmed_by: account.name_of(db, tester_id),
+    confirmed_at: summary.changed,  // Any later change would have ended the confirmation.
     disputed: disputed_features(db, id, saved.notes),
   }
 }

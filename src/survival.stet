@@ -19,17 +19,19 @@ pub fn fate(outcomes: [Outcome]) -> Fate {
   if outcomes.has(:lost) { :lost } else if outcomes.has(:untested) { :unknown } else { :preserved }
 }
 
-pub fn marks(outcomes: [Outcome]) -> List<Mark> {
-  claim result.size == outcomes.size
-  claim every step in 0..outcomes.size {
-    (result[step] == :intact) == (every i in 0..=step { outcomes[i] == :kept })
+// Each step has just the mark that's described above.
+pub spec fn are_marks_of(drawn: [Mark], outcomes: [Outcome]) -> Bool {
+  drawn.size == outcomes.size and every step in 0..outcomes.size {
+    was_lost = any i in 0..step { outcomes[i] == :lost }
+    (drawn[step] == :intact) == (every i in 0..=step { outcomes[i] == :kept })
+      and (drawn[step] == :lost_here) == (outcomes[step] == :lost and not was_lost)
+      and (drawn[step] == :untested_here) == (outcomes[step] == :untested and not was_lost)
+      and (drawn[step] == :gone) == was_lost
   }
+}
 
-  // A loss is put down to the first step that loses the feature.
-  claim every step in 0..outcomes.size {
-    (result[step] == :lost_here)
-      == (outcomes[step] == :lost and every i in 0..step { outcomes[i] != :lost })
-  }
+pub fn marks(outcomes: [Outcome]) -> List<Mark> {
+  claim are_marks_of(result, outcomes)
 
   List.filled_by(outcomes.size, step => mark(fate(outcomes[..step]), outcomes[step]))
 }
