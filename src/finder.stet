@@ -2,6 +2,7 @@
 import server/backend { User }
 import ./advice { Question }
 import ./leads { DeadEnd, Lead }
+import ./promises
 import ./report { Report }
 import ./state { State }
 
@@ -18,7 +19,20 @@ pub type Answer =
 // An id is empty if she hasn't chosen that kind yet.
 export query ask(_: User, db: State, question: Question) -> Answer {
   claim if succeeds and result is :found(_, best, _) {
-    every shown in best { cannot_mislead(db, question, shown) }
+    every shown in best { promises.cannot_mislead(db, question, shown) }
+  }
+
+  // A proper question gets a chain whenever there is one, and otherwise a dead end.
+  claim succeeds and (result is :found(_, _, _) | :dead_end(_)) == is_answerable(db, question)
+  claim if succeeds and result is :dead_end(_) { not promises.has_chain(db, question) }
+  claim if succeeds and result is :found(asked, best, equally_short) {
+    asked == question
+      and equally_short >= 1
+      and best.size == min(equally_short, 5)
+      and every shown in best {
+        promises.is_shortest(db, question, promises.versions_in(shown))
+          and promises.is_faithful(db, shown)
+      }
   }
 
   if not is_in_catalogue(db, question) { return :outdated }
@@ -34,23 +48,19 @@ export query ask(_: User, db: State, question: Question) -> Answer {
   if question.from_id == question.to_id { return :same_kind }
 
   chains = advice.recommended(saved, question)
+  proof promises.carry_over(db, saved, question, chains)
   if chains.is_empty() { return :dead_end(leads.dead_end(db, saved, question)) }
   best = chains[..min(chains.size, most_shown)]
   :found(question, best.map(chain => report.describe(db, saved, chain)), chains.size)
 }
 
-// The harm that must never happen, from the saved rows to what's sent: a curator follows a step
-// that no second person vouches for, or counts on a feature that some step wasn't found to keep.
-spec fn cannot_mislead(db: State, question: Question, shown: Report) -> Bool {
-  every step in shown.steps {
-    db.entries.row(step.version.id) is some(saved)
-      and saved.status is :confirmed(tester_id)
-      and not saved.authors.has(tester_id)
-      and (every id in question.must_keep { saved.notes.findings.get(id)?.outcome == :kept })
-      and every trail in shown.trails {
-        trail.fate != :preserved or saved.notes.findings.get(trail.feature_id)?.outcome == :kept
-      }
-  }
+// She has chosen two different kinds, and all that she names is in the catalogue.
+spec fn is_answerable(db: State, question: Question) -> Bool {
+  question.from_id != question.to_id
+    and (every id in [question.from_id, question.to_id] {
+      not id.is_empty() and db.terms.row(id)?.category == :kind
+    })
+    and every id in question.must_keep { db.terms.row(id)?.category == :feature }
 }
 
 fn is_in_catalogue(db: State, question: Question) -> Bool {

@@ -1,15 +1,68 @@
-// What a curator is promised about a chain that she's sent. All of it is in terms of the saved rows,
-// and none of it calls the code that chooses or describes a chain, so a slip there can't change it.
-import ./entry { Outcome }
+// What a curator is promised about a chain that she's sent. All of it is in terms of the saved
+// rows, and none of it calls the code that chooses or describes a chain, so a slip there can't
+// change it.
+import ./advice { Entries, Question }
+import ./entry { Outcome, Version }
 import ./report { Report, Step, Trail }
+import ./search { Link }
 import ./state { State }
 import ./survival
+
+// The harm that must never happen, from the saved rows to what's sent: a curator follows a step
+// that no second person vouches for, or counts on a feature that some step wasn't found to keep.
+pub spec fn cannot_mislead(db: State, question: Question, shown: Report) -> Bool {
+  every step in shown.steps {
+    db.entries.row(step.version.id) is some(saved)
+      and saved.status is :confirmed(tester_id)
+      and not saved.authors.has(tester_id)
+      and (every id in question.must_keep { saved.notes.findings.get(id)?.outcome == :kept })
+      and every trail in shown.trails {
+        trail.fate != :preserved or saved.notes.findings.get(trail.feature_id)?.outcome == :kept
+      }
+  }
+}
+
+// ## Which chain
+
+// These steps lead from her kind to her target, and each may be used.
+pub spec fn qualifies(db: State, question: Question, steps: [Version]) -> Bool {
+  not steps.is_empty()
+    and start_of(db, steps[0]) == question.from_id
+    and (every i in 1..steps.size { start_of(db, steps[i]) == end_of(db, steps[i - 1]) })
+    and end_of(db, steps[steps.size - 1]) == question.to_id
+    and every step in steps { may_be_used(db, step, question.must_keep) }
+}
+
+spec fn start_of(db: State, step: Version) -> Str { db.entries.row(step.id)?.notes.from_id else "" }
+spec fn end_of(db: State, step: Version) -> Str { db.entries.row(step.id)?.notes.to_id else "" }
+
+// It's the current version of a confirmed entry, which found each of the features to be kept.
+spec fn may_be_used(db: State, step: Version, must_keep: [Text]) -> Bool {
+  db.entries.row(step.id) is some(saved)
+    and saved.version == step.number
+    and saved.status is :confirmed(_)
+    and every id in must_keep { saved.notes.findings.get(id)?.outcome == :kept }
+}
+
+pub spec fn has_chain(db: State, question: Question) -> Bool {
+  any steps: List<Version> { qualifies(db, question, steps) }
+}
+
+pub spec fn is_shortest(db: State, question: Question, steps: [Version]) -> Bool {
+  qualifies(db, question, steps) and every other: List<Version> {
+    if qualifies(db, question, other) { steps.size <= other.size }
+  }
+}
+
+// ## What's said of it
+
+pub spec fn versions_in(shown: Report) -> [Version] { shown.steps.map(step => step.version) }
 
 // A report says what its entries do, and leaves no feature out.
 pub spec fn is_faithful(db: State, shown: Report) -> Bool {
   (every step in shown.steps { shows_its_entry(db, step) })
     and lists_each_feature_once(db, shown.trails)
-    and every trail in shown.trails { follows_the_steps(db, shown.steps, trail) }
+    and every trail in shown.trails { follows_the_steps(db, versions_in(shown), trail) }
 }
 
 pub spec fn shows_its_entry(db: State, step: Step) -> Bool {
@@ -35,7 +88,8 @@ spec fn lists_each_feature_once(db: State, trails: [Trail]) -> Bool {
   }
 }
 
-pub spec fn follows_the_steps(db: State, steps: [Step], trail: Trail) -> Bool {
+pub spec fn follows_the_steps(db: State, steps: [Version], trail: Trail) -> Bool {
+  opaque
   found = steps.map(step => outcome_at(db, step, trail.feature_id))
   is_name_of(db, trail.feature_id, trail.name)
     and (trail.fate == :preserved) == (every outcome in found { outcome == :kept })
@@ -46,10 +100,45 @@ pub spec fn follows_the_steps(db: State, steps: [Step], trail: Trail) -> Bool {
     and every i, step in steps { trail.remarks[i] == remark_at(db, step, trail.feature_id) }
 }
 
-spec fn outcome_at(db: State, step: Step, feature_id: Str) -> Outcome {
-  db.entries.row(step.version.id)?.notes.findings.get(feature_id)?.outcome else :untested
+spec fn outcome_at(db: State, step: Version, feature_id: Str) -> Outcome {
+  db.entries.row(step.id)?.notes.findings.get(feature_id)?.outcome else :untested
 }
 
-spec fn remark_at(db: State, step: Step, feature_id: Str) -> Str {
-  db.entries.row(step.version.id)?.notes.findings.get(feature_id)?.remark else ""
+spec fn remark_at(db: State, step: Version, feature_id: Str) -> Str {
+  db.entries.row(step.id)?.notes.findings.get(feature_id)?.remark else ""
+}
+
+// ## From the search to the rows
+// The search works on links, and on a copy of the entries.
+
+pub spec fn is_copy_of(db: State, saved: Entries) -> Bool {
+  every id: Text { identical(saved.get(id), db.entries.row(id)) }
+}
+
+pub spec fn versions_of(db: State, chain: [Link]) -> [Version] {
+  chain.map(link => Version { id: link.id, number: db.entries.row(link.id)?.version else 0 })
+}
+
+spec fn links_of(db: State, steps: [Version]) -> [Link] {
+  steps.map(step => Link { id: step.id, from: start_of(db, step), to: end_of(db, step) })
+}
+
+// What `advice.recommended` claims of its chains gives the promises above.
+pub proof fn carry_over(db: State, saved: Entries, question: Question, chains: [List<Link>]) {
+  require is_copy_of(db, saved) and question.from_id != question.to_id
+  require every chain in chains { advice.answers(chain, saved, question) }
+  require every other: List<Link> {
+    if advice.answers(other, saved, question) {
+      not chains.is_empty() and every chain in chains { chain.size <= other.size }
+    }
+  }
+
+  claim has_chain(db, question) == not chains.is_empty()
+  claim every chain in chains { is_shortest(db, question, versions_of(db, chain)) }
+
+  prove every steps: List<Version> {
+    if qualifies(db, question, steps) { advice.answers(links_of(db, steps), saved, question) }
+  }
+
+  prove every chain in chains { qualifies(db, question, versions_of(db, chain)) }
 }

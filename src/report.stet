@@ -1,7 +1,7 @@
 // Describes a recommended chain for a curator: its steps, and what becomes of every feature.
 import ./account
 import ./advice { Entries }
-import ./catalogue { ListedTerm }
+import ./catalogue
 import ./entries
 import ./entry { Notes, Version }
 import ./promises
@@ -35,11 +35,12 @@ pub data Trail {
 pub data Report { steps: List<Step>, trails: List<Trail> }
 
 pub fn describe(db: State, saved: Entries, chain: [Link]) -> Report {
-  proved require every id: Text { identical(saved.get(id), db.entries.row(id)) }
+  proved require promises.is_copy_of(db, saved)
   claim if succeeds { promises.is_faithful(db, result) }
   claim if succeeds {
     result.steps.size == chain.size
       and every i, link in chain { result.steps[i].version.id == link.id }
+      and promises.versions_in(result) == promises.versions_of(db, chain)
   }
 
   // A feature that's lost or untested at any step is never reported as preserved at the end.
@@ -49,10 +50,14 @@ pub fn describe(db: State, saved: Entries, chain: [Link]) -> Report {
     }
   }
 
-  Report {
+  shown = Report {
     steps: chain.map(link => step(db, link.id)),
-    trails: catalogue.terms_in(db, :feature).map(feature => trail(saved, chain, feature)),
+    trails: catalogue.terms_in(db, :feature).map(feature => trail(db, saved, chain, feature.id)),
   }
+
+  // This makes the proof much quicker.
+  prove promises.versions_in(shown) == promises.versions_of(db, chain)
+  shown
 }
 
 spec fn is_always_kept(saved: Entries, chain: [Link], feature_id: Str) -> Bool {
@@ -61,22 +66,29 @@ spec fn is_always_kept(saved: Entries, chain: [Link], feature_id: Str) -> Bool {
   }
 }
 
-fn trail(saved: Entries, chain: [Link], feature: ListedTerm) -> Trail {
-  claim (result.fate == :preserved) == is_always_kept(saved, chain, result.feature_id)
+fn trail(db: State, saved: Entries, chain: [Link], feature_id: Str) -> Trail {
+  proved require promises.is_copy_of(db, saved)
+  claim if succeeds {
+    result.feature_id == feature_id
+      and (result.fate == :preserved) == is_always_kept(saved, chain, feature_id)
+      and promises.follows_the_steps(db, promises.versions_of(db, chain), result)
+  }
 
-  outcomes = advice.outcomes(saved, chain, feature.id)
+  outcomes = advice.outcomes(saved, chain, feature_id)
   Trail {
-    feature_id: feature.id,
-    name: feature.wording.name,
+    feature_id,
+    name: db.term_name(feature_id),
     marks: survival.marks(outcomes),
-    remarks: chain.map(link => saved.get(link.id)?.notes.findings.get(feature.id)?.remark else ""),
+    remarks: chain.map(link => saved.get(link.id)?.notes.findings.get(feature_id)?.remark else ""),
     fate: survival.fate(outcomes),
     is_tested_anywhere: outcomes.any(it => it != :untested),
   }
 }
 
 fn step(db: State, id: Str) -> Step {
-  claim if succeeds { result.version.id == id and promises.shows_its_entry(db, result) }
+  claim if succeeds {
+    result.version.id == id and promises.shows_its_entry(db, result)
+  }
 
   saved = db.entries.get(id) else panic("a chain is made of saved entries")
   summary = entries.summary_of(db, id, saved)

@@ -7,6 +7,15 @@ pub data Link { id: Text, from: Text, to: Text }
 // Whether `chain` leads from one kind to the other, with each link starting where the last one
 // ends.
 pub spec fn joins(chain: [Link], from: Str, to: Str) -> Bool {
+  claim result
+    == if chain.is_empty() {
+      from == to
+    } else {
+      chain[0].from == from
+        and (every i in 1..chain.size { chain[i].from == chain[i - 1].to })
+        and chain[chain.size - 1].to == to
+    }
+
   last = chain.last() else return from == to
   last.to == to and joins(chain[..chain.size - 1], from, last.from)
 }
