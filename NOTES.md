@@ -42,5 +42,5 @@
 - Of equally short chains, the one that preserves the most features comes first. Up to 500 are
   compared, and the best five are shown.
 - Names in the catalogue are unique within kinds, programs or features, whatever their capitals.
-- A plan shows its chain only while that's still among the shortest, and none of its entries has
-  changed. Each person can keep 200 plans.
+- A plan holds, and shows its chain, for just as long as none of its entries has changed and no
+  chain is shorter, however many are as short. Each person can keep 200 plans.

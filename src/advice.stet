@@ -12,7 +12,8 @@ pub data Question { from_id: Text, to_id: Text, must_keep: List<Text> }
 pub const most_compared = 500
 
 // Returns the shortest chains that answer the question, with those that preserve the most first.
-pub fn recommended(entries: Entries, question: Question) -> List<List<Link>> {
+pub fn recommended(entries: Entries, question: Question, limit: Int = most_compared) -> List<List<Link>> {
+  require limit > 0
   claim every chain in result { answers(chain, entries, question) }
   claim every other: List<Link> {
     if answers(other, entries, question) {
@@ -21,7 +22,7 @@ pub fn recommended(entries: Entries, question: Question) -> List<List<Link>> {
   }
 
   links = usable_links(entries, question.must_keep)
-  var chains = search.shortest_chains(links, question.from_id, question.to_id, most_compared)
+  var chains = search.shortest_chains(links, question.from_id, question.to_id, limit)
   chains.sort_by(chain => -count_preserved(entries, chain))
   chains
 }
@@ -39,6 +40,21 @@ pub spec fn is_safe(link: Link, entries: Entries, must_keep: [Text]) -> Bool {
     and saved.notes.from_id == link.from
     and saved.notes.to_id == link.to
     and every feature_id in must_keep { saved.notes.findings.get(feature_id)?.outcome == :kept }
+}
+
+pub fn is_answer(chain: [Link], entries: Entries, question: Question) -> Bool {
+  claim result == answers(chain, entries, question)
+
+  links = usable_links(entries, question.must_keep)
+  var reached = question.from_id[..]
+  for done, link in chain {
+    invariant answers(chain[..done], entries, Question { ..question, to_id: reached })
+
+    if link.from != reached or not links.has(link) { return false }
+    reached = link.to
+  }
+
+  reached == question.to_id
 }
 
 pub fn usable_links(entries: Entries, must_keep: [Text]) -> List<Link> {

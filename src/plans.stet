@@ -58,7 +58,7 @@ export mutation save(
   }
 
   plan = Plan { title, question, steps, saved_at: tx.now }
-  if steps.is_empty() or look_up(db.entries.all().to_map(), plan).health != :holds {
+  if look_up(db.entries.all().to_map(), plan).health != :holds {
     fail calls.invalid(
       "That chain is no longer recommended, as an entry has changed. Close this and look again."
     )
@@ -88,17 +88,23 @@ fn listed(db: State, id: Str, plan: Plan, health: Health) -> ListedPlan {
 
 data Checked { health: Health, chain: List<Link>? = none }
 
-// Looks for the plan's chain among those that are recommended today.
+// The plan's own steps are checked, since it may be beyond the chains that a search compares.
 fn look_up(saved: Entries, plan: Plan) -> Checked {
   claim if result.chain is some(chain) { advice.answers(chain, saved, plan.question) }
 
-  chains = advice.recommended(saved, plan.question)
-  if chains.is_empty() { return Checked { health: :broken } }
-  same = chains.first_where(chain => versions_of(saved, chain) == plan.steps)
-    else return Checked { health: :replaced }
-  Checked { health: :holds, chain: same }
+  if plan.question.from_id == plan.question.to_id { return Checked { health: :broken } }
+  chains = advice.recommended(saved, plan.question, limit: 1)
+  shortest = chains.first() else return Checked { health: :broken }
+  if unchanged_chain(saved, plan) is some(chain) and chain.size == shortest.size {
+    return Checked { health: :holds, chain }
+  }
+
+  Checked { health: :replaced }
 }
 
-fn versions_of(saved: Entries, chain: [Link]) -> List<Version> {
-  chain.map(link => Version { id: link.id, number: saved.get(link.id)?.version else 0 })
+// Returns none if one of its entries has changed, or if its steps don't answer its question.
+fn unchanged_chain(saved: Entries, plan: Plan) -> List<Link>? {
+  if not plan.steps.all(step => saved.get(step.id)?.version == step.number) { return none }
+  chain = plan.steps.map(step => advice.link_of(step.id, saved[step.id].notes))
+  if advice.is_answer(chain, saved, plan.question) { chain } else { none }
 }

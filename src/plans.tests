@@ -46,6 +46,28 @@ test "a plan is replaced by a shorter chain, but not by one that's just as short
   })
 }
 
+test "a plan still holds once there are more equally short chains than are compared" {
+  play(() => {
+    lab = new_unit()
+    for i in 0..4 { _ = lab.confirmed("Kind {i} > Word 6 > Kind {i + 1}") }
+    _ = lab.confirmed("Kind 4 > Lossy > PDF")
+    _ = lab.confirmed("Kind 4 > Writer > PDF", kept: ["Bold"])
+    question = lab.question("Kind 0", "PDF")
+    steps = lab.reports("Kind 0", "PDF").first_where(it => it.steps[4].program == "Writer")?.steps
+      else panic("both chains are offered")
+    lab.cy.send(Server.plans.save(question, steps.map(it => copy it.version), "Letters"))
+
+    // That makes 625 chains that end with Lossy, and the search comes to those first.
+    for i in 0..16 {
+      _ = lab.confirmed("Kind {i / 4} > Other {i} > Kind {i / 4 + 1}")
+    }
+
+    expect health(lab) == :holds
+    id = copy lab.cy.send(Server.plans.list())[0].id
+    expect lab.cy.send(Server.plans.one(id)).chain?.steps == steps
+  })
+}
+
 test "only a chain that's recommended now can be saved" {
   play(() => {
     lab = new_unit()
