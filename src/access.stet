@@ -82,8 +82,19 @@ pub fn own_plan(db: State, user: User, id: Str) -> Plan {
 
 // Gives each with its id, newest first.
 pub fn own_plans(db: State, user: User) -> List<(Text, Plan)> {
+  claim every id: Text {
+    every plan: Plan { result.has((id, plan)) == db.has_plan(user.id, id, plan) }
+  }
+
   var plans = List<(Text, Plan)>()
   for row in db.plans.all().under(user.id).reversed() {
+    invariant every id: Text {
+      every plan: Plan {
+        plans.has((id, plan))
+          == (db.has_plan(user.id, id, plan) and not _rest.rows_left().has((user.id, id)))
+      }
+    }
+
     stored = row.value()
     if own(user, stored) is some(plan) { plans.push((row.key().1, plan)) }
   }

@@ -12,7 +12,11 @@ pub data Question { from_id: Text, to_id: Text, must_keep: List<Text> }
 pub const most_compared = 500
 
 // Returns the shortest chains that answer the question, with those that preserve the most first.
-pub fn recommended(entries: Entries, question: Question, limit: Int = most_compared) -> List<List<Link>> {
+pub fn recommended(
+  entries: Entries,
+  question: Question,
+  limit: Int = most_compared,
+) -> List<List<Link>> {
   require limit > 0
   claim every chain in result { answers(chain, entries, question) }
   claim every other: List<Link> {

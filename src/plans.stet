@@ -6,6 +6,7 @@ import server/private_rows { Private }
 import ./access
 import ./advice { Entries, Question }
 import ./entry { Version }
+import ./promises
 import ./report { Report }
 import ./search { Link }
 import ./state { Plan, PlanTitle, State }
@@ -31,14 +32,40 @@ pub data FullPlan { plan: ListedPlan, chain: Report? }
 
 // Gives the newest first.
 export query list(user: User, db: State) -> List<ListedPlan> {
+  claim succeeds and every id: Text {
+    every plan: Plan {
+      if db.has_plan(user.id, id, plan) {
+        any it in result { it.id == id and lists(db, plan, it) }
+      }
+    }
+  }
+
+  claim succeeds and every it in result { db.plans.row((user.id, it.id))?.owner == user.id }
+
   saved = db.entries.all().to_map()
-  access.own_plans(db, user).map(((id, plan)) => listed(db, id, plan, look_up(saved, plan).health))
+  access.own_plans(db, user)
+    .map(((id, plan)) => listed(db, id, plan, look_up(db, saved, plan).health))
 }
 
 export query one(user: User, db: State, id: Text) -> FullPlan {
+  claim succeeds == (db.plans.row((user.id, id)) is not none)
+  claim every plan: Plan {
+    if succeeds and db.has_plan(user.id, id, plan) {
+      lists(db, plan, result.plan)
+        and (result.chain is not none) == (result.plan.health == :holds)
+        and if result.chain is some(shown) {
+          promises.versions_in(shown) == plan.steps and promises.is_faithful(db, shown)
+        }
+    }
+  }
+
+  claim if succeeds and result.chain is some(shown) {
+    promises.cannot_mislead(db, result.plan.question, shown)
+  }
+
   plan = access.own_plan(db, user, id)
   saved = db.entries.all().to_map()
-  Checked { health, chain } = look_up(saved, plan)
+  Checked { health, chain } = look_up(db, saved, plan)
   FullPlan {
     plan: listed(db, id, plan, health),
     chain: chain.map(it => report.describe(db, saved, it)),
@@ -53,12 +80,23 @@ export mutation save(
   steps: List<Version>,
   title: PlanTitle,
 ) {
+  claim succeeds
+    == ((old db).plans.count_in(:under(tx.user_id)) < 200
+      and promises.is_shortest(old db, question, steps))
+  claim if succeeds {
+    any id: Text {
+      (old db).plans.row((tx.user_id, id)) is none
+        and db.plans.differs_only_at((old db).plans, (tx.user_id, id))
+        and db.has_plan(tx.user_id, id, Plan { title, question, steps, saved_at: tx.now })
+    }
+  }
+
   if db.plans.count_under(tx.user_id) >= most_plans {
     fail calls.invalid("You have {most_plans} plans. Delete one to make room.")
   }
 
   plan = Plan { title, question, steps, saved_at: tx.now }
-  if look_up(db.entries.all().to_map(), plan).health != :holds {
+  if look_up(db, db.entries.all().to_map(), plan).health != :holds {
     fail calls.invalid(
       "That chain is no longer recommended, as an entry has changed. Close this and look again."
     )
@@ -69,8 +107,26 @@ export mutation save(
 }
 
 export mutation delete(edit db: State, edit tx: Tx, id: Text) {
+  claim succeeds == ((old db).plans.row((tx.user_id, id)) is not none)
+  claim if succeeds {
+    db.plans.row((tx.user_id, id)) is none
+      and db.plans.differs_only_at((old db).plans, (tx.user_id, id))
+  }
+
   if not db.plans.has((tx.user_id, id)) { fail calls.not_found("That plan has been deleted.") }
   db.plans.remove((tx.user_id, id))
+}
+
+spec fn lists(db: State, plan: Plan, shown: ListedPlan) -> Bool {
+  shown.title == plan.title
+    and shown.question == plan.question
+    and is_health_of(db, plan, shown.health)
+}
+
+// A plan holds if the very versions that were saved are still a shortest chain.
+spec fn is_health_of(db: State, plan: Plan, health: Health) -> Bool {
+  (health == :holds) == promises.is_shortest(db, plan.question, plan.steps)
+    and (health == :broken) == not promises.has_chain(db, plan.question)
 }
 
 fn listed(db: State, id: Str, plan: Plan, health: Health) -> ListedPlan {
@@ -89,13 +145,18 @@ fn listed(db: State, id: Str, plan: Plan, health: Health) -> ListedPlan {
 data Checked { health: Health, chain: List<Link>? = none }
 
 // The plan's own steps are checked, since it may be beyond the chains that a search compares.
-fn look_up(saved: Entries, plan: Plan) -> Checked {
+fn look_up(db: State, saved: Entries, plan: Plan) -> Checked {
+  proved require promises.is_copy_of(db, saved)
+  claim is_health_of(db, plan, result.health)
+  claim (result.chain is not none) == (result.health == :holds)
+  claim if result.chain is some(chain) { promises.versions_of(db, chain) == plan.steps }
   claim if result.chain is some(chain) { advice.answers(chain, saved, plan.question) }
 
   if plan.question.from_id == plan.question.to_id { return Checked { health: :broken } }
   chains = advice.recommended(saved, plan.question, limit: 1)
+  proof promises.carry_over(db, saved, plan.question, chains)
   shortest = chains.first() else return Checked { health: :broken }
-  if unchanged_chain(saved, plan) is some(chain) and chain.size == shortest.size {
+  if unchanged_chain(db, saved, plan) is some(chain) and chain.size == shortest.size {
     return Checked { health: :holds, chain }
   }
 
@@ -103,7 +164,13 @@ fn look_up(saved: Entries, plan: Plan) -> Checked {
 }
 
 // Returns none if one of its entries has changed, or if its steps don't answer its question.
-fn unchanged_chain(saved: Entries, plan: Plan) -> List<Link>? {
+fn unchanged_chain(db: State, saved: Entries, plan: Plan) -> List<Link>? {
+  proved require promises.is_copy_of(db, saved) and plan.question.from_id != plan.question.to_id
+  claim (result is not none) == promises.qualifies(db, plan.question, plan.steps)
+  claim if result is some(chain) {
+    promises.versions_of(db, chain) == plan.steps and advice.answers(chain, saved, plan.question)
+  }
+
   if not plan.steps.all(step => saved.get(step.id)?.version == step.number) { return none }
   chain = plan.steps.map(step => advice.link_of(step.id, saved[step.id].notes))
   if advice.is_answer(chain, saved, plan.question) { chain } else { none }

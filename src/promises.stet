@@ -24,9 +24,10 @@ pub spec fn cannot_mislead(db: State, question: Question, shown: Report) -> Bool
 
 // ## Which chain
 
-// These steps lead from her kind to her target, and each may be used.
+// These steps lead from her kind to a different one that she wants, and each may be used.
 pub spec fn qualifies(db: State, question: Question, steps: [Version]) -> Bool {
-  not steps.is_empty()
+  question.from_id != question.to_id
+    and not steps.is_empty()
     and start_of(db, steps[0]) == question.from_id
     and (every i in 1..steps.size { start_of(db, steps[i]) == end_of(db, steps[i - 1]) })
     and end_of(db, steps[steps.size - 1]) == question.to_id

@@ -61,6 +61,10 @@ pub fn State.has_terms_of(self, notes: Notes) -> Bool {
     and notes.findings.all((feature_id, _) => @has_term(:feature, feature_id))
 }
 
+pub spec fn State.has_plan(self, user_id: Str, id: Str, plan: Plan) -> Bool {
+  identical(@plans.row((user_id, id)), some(Private(user_id, plan)))
+}
+
 // Saves a version of an entry, and the line of its history that says how that came about.
 pub fn State.save_version(
   edit self,
