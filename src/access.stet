@@ -86,17 +86,34 @@ pub fn own_plans(db: State, user: User) -> List<(Text, Plan)> {
     every plan: Plan { result.has((id, plan)) == db.has_plan(user.id, id, plan) }
   }
 
+  claim result.strictly_sorted((a, b) => a.0 > b.0)
+
   var plans = List<(Text, Plan)>()
-  for row in db.plans.all().under(user.id).reversed() {
+  keys = db.plans.all().under(user.id).reversed().keys()
+  prove every id: Text {
+    keys.has((user.id, id)) == (db.plans.row((user.id, id)) is not none)
+  }
+
+  prove every key in keys { key.0 == user.id }
+  prove every i in 0..keys.size {
+    every j in 0..i { keys[j].1 > keys[i].1 }
+  }
+
+  for done, key in keys {
     invariant every id: Text {
       every plan: Plan {
         plans.has((id, plan))
-          == (db.has_plan(user.id, id, plan) and not _rest.rows_left().has((user.id, id)))
+          == (db.has_plan(user.id, id, plan) and keys[..done].has((user.id, id)))
       }
     }
 
-    stored = row.value()
-    if own(user, stored) is some(plan) { plans.push((row.key().1, plan)) }
+    invariant plans.strictly_sorted((a, b) => a.0 > b.0)
+    invariant every it in plans {
+      every i in done..keys.size { it.0 > keys[i].1 }
+    }
+
+    stored = db.plans.get(key) else continue
+    if own(user, stored) is some(plan) { plans.push((key.1, plan)) }
   }
 
   plans

@@ -55,7 +55,7 @@ test "nobody can tell that a curator has a plan" with scenarios {
     saving = Server.plans.save(lab.question("WordStar", "RTF"), steps, "The Mulder bequest")
     _ = worlds.secretly(
       owner: lab.cy,
-      outsiders: [copy lab.ann, anonymous()],
+      outsiders: [copy lab.ann, signed_in("admin"), anonymous()],
       () => lab.cy.post_call(saving),
     )
   })

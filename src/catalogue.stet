@@ -3,9 +3,10 @@ import calls { Edit, Seen }
 import fields
 import extra/text_order
 import server/backend { Tx, User }
+import server/store
 import ./access
 import ./common_terms
-import ./state { State }
+import ./state { State, TermIndexes }
 import ./term { Category, Term, Wording }
 
 pub data ListedTerm { key id: Text, wording: Wording, uses: Int }
@@ -66,10 +67,13 @@ export mutation add(edit db: State, edit tx: Tx, category: Category, wording: Wo
 // Adds those of the well-known names that the catalogue doesn't have yet.
 export mutation add_common(edit db: State, edit tx: Tx) {
   access.check_tester(tx.role)
+  add_missing(edit db.terms, edit tx)
+}
+
+// This is given only the catalogue, so that privacy.stet needn't look inside its loop.
+fn add_missing(edit terms: store.Table<Text, Term, store.InMemory, TermIndexes>, edit tx: Tx) {
   for common in common_terms.all() {
-    if db.terms.find(it => it.name, common.name_key()) is none {
-      db.terms.insert(tx.new_id(), common)
-    }
+    if terms.find(it => it.name, common.name_key()) is none { terms.insert(tx.new_id(), common) }
   }
 }
 

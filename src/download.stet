@@ -21,7 +21,7 @@ const headings: List<Text> = [
 ]
 
 // It has a row for each entry, and after the headings above, a column for each feature.
-fn sheet_of(db: State) -> csv.Writer {
+pub fn sheet_of(db: State) -> csv.Writer {
   features = catalogue.terms_in(db, :feature)
   var sheet = csv.Writer.for_people(',', List.filled(headings.size + features.size, :words))
   sheet.write_row(headings + features.map(it => copy it.wording.name))

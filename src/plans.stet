@@ -91,6 +91,9 @@ export mutation save(
     }
   }
 
+  // Nothing of a plan is copied to where others could read it.
+  claim identical(db, State { ..old db, plans: db.plans })
+
   if db.plans.count_under(tx.user_id) >= most_plans {
     fail calls.invalid("You have {most_plans} plans. Delete one to make room.")
   }
@@ -112,6 +115,8 @@ export mutation delete(edit db: State, edit tx: Tx, id: Text) {
     db.plans.row((tx.user_id, id)) is none
       and db.plans.differs_only_at((old db).plans, (tx.user_id, id))
   }
+
+  claim identical(db, State { ..old db, plans: db.plans })
 
   if not db.plans.has((tx.user_id, id)) { fail calls.not_found("That plan has been deleted.") }
   db.plans.remove((tx.user_id, id))
