@@ -65,6 +65,22 @@ pub spec fn State.has_plan(self, user_id: Str, id: Str, plan: Plan) -> Bool {
   identical(@plans.row((user_id, id)), some(Private(user_id, plan)))
 }
 
+// One entry has changed, its history says who did what and when, and all else is as it was.
+pub spec fn State.adds_just_a_version(
+  self,
+  before: State,
+  tx: saved_state.Tx,
+  id: Str,
+  action: Action,
+) -> Bool {
+  @entries.row(id) is some(saved)
+    and @history.row((id, saved.version)) is some(event)
+    and (event.user_id == tx.user_id and event.at == tx.now and event.action == action)
+    and @entries.differs_only_at(before.entries, id)
+    and @history.differs_only_at(before.history, (id, saved.version))
+    and identical(self, State { ..before, entries: @entries, history: @history })
+}
+
 // Saves a version of an entry, and the line of its history that says how that came about.
 pub fn State.save_version(
   edit self,
