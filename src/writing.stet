@@ -4,6 +4,7 @@ import server/backend { Tx, User }
 import ./access
 import ./entry { Entry, Notes }
 import ./entry_form { EntryForm, form_of, notes_of }
+import ./roles { Role }
 import ./state { State }
 
 export query form(_: User, db: State, id: Text) -> EntryForm {
@@ -11,6 +12,15 @@ export query form(_: User, db: State, id: Text) -> EntryForm {
 }
 
 export mutation add(edit db: State, edit tx: Tx, form: EntryForm) -> Text {
+  claim succeeds == (tx.role >= Role.tester.rank() and entry_form.makes_sense(old db, form))
+  claim if succeeds {
+    (old db).entries.row(result) is none
+      and db.entries.row(result) is some(added)
+      and entry_form.says_what_was_entered(old db, added.notes, form)
+      and (added.status == :waiting and added.authors == [tx.user_id])
+      and db.adds_just_a_version(old db, tx, result, :wrote)
+  }
+
   access.check_tester(tx.role)
   id = tx.new_id()
   if db.entries.has(id) { panic("a new id isn't in use") }
@@ -24,6 +34,28 @@ export mutation update(
   id: Text,
   change: Edit<EntryForm>,
 ) -> EntryForm {
+  // Any tester can edit an entry that isn't withdrawn, if nobody else has since her form was
+  // filled.
+  claim succeeds
+    == (tx.role >= Role.tester.rank()
+      and (old db).entries.row(id) is some(was)
+      and was.status != :withdrawn
+      and typed_over(change, was.notes) is some(typed)
+      and entry_form.makes_sense(old db, typed))
+
+  // What she typed is saved, and unless it's what the entry said already, it awaits confirmation.
+  claim if succeeds {
+    (old db).entries.row(id) is some(was)
+      and db.entries.row(id) is some(now)
+      and typed_over(change, was.notes) is some(typed)
+      and entry_form.says_what_was_entered(old db, now.notes, typed)
+      and if now.notes == was.notes {
+        identical(db, old db)
+      } else {
+        now.status == :waiting and db.entries.differs_only_at((old db).entries, id)
+      }
+  }
+
   saved = access.entry_to_change(db, tx.user_id, tx.role, id, :revise)
   notes = notes_of(db, change.over(form_of(saved.notes)))
 
@@ -35,6 +67,11 @@ export mutation update(
   edited = Entry { notes, authors, status: :waiting, version: saved.version + 1 }
   db.save_version(tx, id, edited, :edited(as_text(db, saved.notes), as_text(db, notes)))
   form_of(notes)
+}
+
+// Returns none if the form was filled from other notes than these.
+fn typed_over(change: Edit<EntryForm>, notes: Notes) -> EntryForm? {
+  change.over(form_of(notes)) catch _ { return none }
 }
 
 // The history compares two of these to show what an edit changed.
