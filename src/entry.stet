@@ -34,6 +34,10 @@ pub fn Notes.outcome(self, feature_id: Str) -> Outcome {
   @findings.get(feature_id)?.outcome else :untested
 }
 
+pub spec fn Notes.uses(self, term_id: Str) -> Bool {
+  term_id == @program_id or term_id == @from_id or term_id == @to_id or @findings.has(term_id)
+}
+
 pub fn Notes.term_ids(self) -> List<Text> { @findings.keys() + [@program_id, @from_id, @to_id] }
 
 pub type Status = waiting | confirmed(by: Text) | objected | withdrawn

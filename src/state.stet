@@ -39,12 +39,31 @@ pub data EntryIndexes { term: store.Index<Text> }
 
 pub EntryIndexes is store.Indexes<Text, Entry> {
   fn add_keys(edit self, _id: Text, saved: Entry) {
-    for term_id in saved.notes.term_ids() { @term.add(term_id) }
+    claim every id: Text {
+      @term.has(id) == ((old self).term.has(id) or saved.notes.uses(id))
+    }
+
+    spec term_ids = saved.notes.term_ids()
+    spec var done = 0
+    for term_id in saved.notes.term_ids() {
+      invariant 0 <= done <= term_ids.size and every id: Text {
+        @term.has(id) == ((old self).term.has(id) or term_ids[..done].has(id))
+      }
+
+      @term.add(term_id)
+      spec done += 1
+    }
   }
 }
 
 // How many entries name this term, including those that are withdrawn.
-pub fn State.uses_of(self, term_id: Str) -> Int { @entries.count_by(it => it.term, term_id) }
+pub fn State.uses_of(self, term_id: Str) -> Int {
+  claim (result > 0) == any id: Text {
+    @entries.row(id) is some(saved) and saved.notes.uses(term_id)
+  }
+
+  @entries.count_by(it => it.term, term_id)
+}
 
 pub fn State.term_name(self, id: Str) -> Text {
   @terms.get(id)?.wording.name else "(no longer in the catalogue)"
@@ -115,16 +134,18 @@ pub State is saved_state.Stored {
     State { names, terms, entries, history, plans } = after
 
     only_own_name = names.all_changes(before.names, (member_id, _, _) => member_id == tx.user_id)
-    tx.guard_rule(
+    kept_names = tx.keeps_rule(
       "only an admin can set someone else's name",
       only_own_name or tx.role >= Role.admin.rank(),
     )
+    proved require kept_names
 
     only_own_plans = plans.all_changes(before.plans, (key, _, now) => {
       key.0 == tx.user_id and (now is none or now?.owner == tx.user_id)
     })
 
-    tx.guard_rule("only its owner can save or delete a plan", only_own_plans)
+    kept_plans = tx.keeps_rule("only its owner can save or delete a plan", only_own_plans)
+    proved require kept_plans
 
     is_only_reading = terms.all_changes(before.terms, (_, _, _) => false)
       and entries.all_changes(before.entries, (_, _, _) => false)
@@ -184,13 +205,21 @@ pub State is saved_state.Stored {
     proved require kept_history
 
     keeps_meaning = terms.all_changes(before.terms, (id, was, now) => {
-      before.uses_of(id) == 0 or was?.meaning() == now?.meaning()
+      was is none or before.uses_of(id) == 0 or was?.meaning() == now?.meaning()
     })
 
-    tx.guard_rule("a term that an entry uses isn't renamed or removed", keeps_meaning)
+    kept_meaning =
+      tx.keeps_rule("a term that an entry uses isn't renamed or removed", keeps_meaning)
+    proved require kept_meaning
+
+    // This isn't proved, since a proof doesn't know that `tx.new_id` gives one that's unused.
+    are_new_ids =
+      terms.all_changes(before.terms, (id, was, _) => was is not none or before.uses_of(id) == 0)
+    tx.guard_rule("a new term doesn't take an id that an entry uses", are_new_ids)
 
     has_terms =
       entries.all_new_values(before.entries, it => it.notes, notes => after.has_terms_of(notes))
-    tx.guard_rule("an entry names only what's in the catalogue", has_terms)
+    kept_terms = tx.keeps_rule("an entry names only what's in the catalogue", has_terms)
+    proved require kept_terms
   }
 }

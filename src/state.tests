@@ -121,6 +121,22 @@ test "an entry's terms exist, and keep their names" {
   }).contains("only what's in the catalogue")
 }
 
+test "a program that an entry uses keeps what it runs on, and a term keeps its category" {
+  moved = Term { category: :program, wording: Wording { name: "Word 97", detail: "Macintosh" } }
+  expect broken_by("ann", db => db.terms.put("word", moved)).contains("isn't renamed")
+  expect broken_by("ann", db => db.terms.put("word", named("Word 97", :kind)))
+    .contains("isn't renamed")
+}
+
+test "a term that has gone missing isn't replaced by another" {
+  var before = starting_state(), tx = saved_state.fake_tx("ann", Moment.epoch(), Role.tester.rank())
+  before.terms.remove("footnotes")
+  var after = copy before
+  after.terms.put("footnotes", named("Formulas"))
+  saved_state.run_rules(before, after, edit tx)
+  expect tx.broken_rule is some(rule) and "{rule.text()}".contains("a new term")
+}
+
 test "nobody saves a plan for someone else" {
   question = Question { from_id: "wp5", to_id: "doc", must_keep: [] }
   plan = Plan { title: "Letters", question, steps: [], saved_at: Moment.epoch() }
@@ -128,4 +144,21 @@ test "nobody saves a plan for someone else" {
   (key_owner, row_owner) = each(("ann", "cy"), ("cy", "ann"), ("ann", "ann"))
   expect broken_by("cy", :admin, db => db.plans.put((key_owner, "1"), Private(row_owner, plan)))
     .contains("only its owner")
+}
+
+test "nobody changes or deletes another's plan" {
+  question = Question { from_id: "wp5", to_id: "doc", must_keep: [] }
+  plan = Plan { title: "Letters", question, steps: [], saved_at: Moment.epoch() }
+  var before = starting_state()
+  before.plans.put(("cy", "1"), Private("cy", plan))
+  user_id = each("cy", "ann")
+  var after = copy before, tx = saved_state.fake_tx(user_id, Moment.epoch(), Role.admin.rank())
+  if each(true, false) {
+    after.plans.remove(("cy", "1"))
+  } else {
+    after.plans.put(("cy", "1"), Private(user_id, Plan { ..plan, title: "Mine" }))
+  }
+
+  saved_state.run_rules(before, after, edit tx)
+  expect (tx.broken_rule is none) == (user_id == "cy")
 }

@@ -27,5 +27,8 @@ pub fn Term.name_key(self) -> Text {
 // What an entry says by naming this term. Word 6.0 on a Macintosh isn't the program that was tested
 // on Windows, so what a program runs on is part of that.
 pub fn Term.meaning(self) -> (Category, Text, Text) {
+  claim result.0 == @category and result.1 == @wording.name
+  claim if @category == :program { result.2 == @wording.detail }
+
   (@category, @wording.name, if @category == :program { @wording.detail } else { "" })
 }
