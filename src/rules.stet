@@ -1,6 +1,6 @@
 // How an entry may change. `State.rules` asks these about each entry that a change touches, where
 // `was` is none for one that's added, and `now` for one that's removed.
-import ./entry { Entry }
+import ./entry { Action, Entry }
 import ./roles { Role }
 
 // Whoever writes or edits an entry becomes one of its authors, and stays one.
@@ -35,4 +35,22 @@ pub fn is_withdrawn_by_an_author(was: Entry?, now: Entry?, user_id: Str, rank: I
 pub fn is_next_version(was: Entry?, now: Entry?) -> Bool {
   current = now else return false
   current.version - 1 == (was?.version else 0)
+}
+
+// All that can happen to a withdrawn entry is that it's restored, and it then needs confirming.
+pub fn is_only_restored_if_withdrawn(was: Entry?, now: Entry?) -> Bool {
+  (some(previous), some(current)) = (was, now) else return true
+  previous.status != :withdrawn or (current.status == :waiting and current.notes == previous.notes)
+}
+
+// Whether a line of history says what really happened to its entry.
+pub fn is_told_by(action: Action, was: Entry?, now: Entry) -> Bool {
+  previous = was else return action is :wrote
+  if now.notes != previous.notes { return action is :edited(_, _) }
+  match now.status {
+    :confirmed(_) => action is :confirmed(_)
+    :objected => action is :objected(_)
+    :withdrawn => action is :withdrew(_)
+    :waiting => action is :restored and previous.status is :withdrawn
+  }
 }

@@ -191,6 +191,15 @@ pub State is saved_state.Stored {
     )
     proved require kept_withdrawals
 
+    kept_withdrawn = tx.keeps_rule(
+      "a withdrawn entry isn't edited or confirmed",
+      entries.all_changes(
+        before.entries,
+        (_, was, now) => rules.is_only_restored_if_withdrawn(was, now),
+      ),
+    )
+    proved require kept_withdrawn
+
     is_recorded = entries.all_changes(before.entries, (id, was, now) => {
       rules.is_next_version(was, now)
         and history.get((id, now?.version else 0))?.user_id == tx.user_id
@@ -221,5 +230,16 @@ pub State is saved_state.Stored {
       entries.all_new_values(before.entries, it => it.notes, notes => after.has_terms_of(notes))
     kept_terms = tx.keeps_rule("an entry names only what's in the catalogue", has_terms)
     proved require kept_terms
+
+    is_true = history.all_changes(before.history, ((id, version), _, line) => {
+      (some(event), some(now)) = (line, entries.get(id)) else return false
+      was = before.entries.get(id)
+      now.version == version
+        and was?.version != version
+        and rules.is_told_by(event.action, was, now)
+    })
+
+    kept_true = tx.keeps_rule("a line of history tells of a change that was made", is_true)
+    proved require kept_true
   }
 }

@@ -13,7 +13,7 @@ fn notes_that(outcome: entry.Outcome) -> Notes {
   Notes { program_id: "word", from_id: "wp5", to_id: "doc", findings, method: "Save as." }
 }
 
-// Ann wrote both entries, and Bo has confirmed the one that's called "confirmed".
+// Ann wrote all three entries, and Bo has confirmed the one that's called "confirmed".
 fn starting_state() -> State {
   var db = State {}
   db.terms.insert("word", named("Word 97", :program))
@@ -24,6 +24,7 @@ fn starting_state() -> State {
   waiting = Entry { notes: notes_that(:lost), authors: ["ann"] }
   db.entries.insert("waiting", waiting)
   db.entries.insert("confirmed", Entry { ..waiting, status: :confirmed("bo") })
+  db.entries.insert("withdrawn", Entry { ..waiting, status: :withdrawn })
   db.history.insert(("waiting", 1), Event { user_id: "ann", at: Moment.epoch(), action: :wrote })
   db
 }
@@ -44,12 +45,13 @@ fn broken_by_saving(
   footnotes: entry.Outcome,
   authors: List<Text>,
   status: Status,
+  action: Action = :wrote,
   role: Role = :tester,
 ) -> Text {
   broken_by(user_id, role, db => {
     version = (db.entries.get(id)?.version else 0) + 1
     db.entries.put(id, Entry { notes: notes_that(footnotes), authors, status, version })
-    db.history.insert((id, version), Event { user_id, at: Moment.epoch(), action: :wrote })
+    db.history.insert((id, version), Event { user_id, at: Moment.epoch(), action })
   })
 }
 
@@ -68,34 +70,93 @@ test "a curator can't change the catalogue" {
 
 test "a curator can't write or confirm an entry" {
   expect broken_by_saving("cy", "new", :kept, ["cy"], :waiting) == ""
-  expect broken_by_saving("cy", "new", :kept, ["cy"], :waiting, :curator).contains("only a tester")
-  expect broken_by_saving("cy", "waiting", :lost, ["ann"], :confirmed("cy"), :curator)
+  expect broken_by_saving("cy", "new", :kept, ["cy"], :waiting, :wrote, :curator)
     .contains("only a tester")
+  expect broken_by_saving(
+    "cy",
+    "waiting",
+    :lost,
+    ["ann"],
+    :confirmed("cy"),
+    :confirmed(""),
+    :curator,
+  ).contains("only a tester")
 }
 
 test "nobody writes or edits an entry without becoming an author, or stops being one" {
-  expect broken_by_saving("bo", "waiting", :kept, ["ann", "bo"], :waiting) == ""
+  expect broken_by_saving("bo", "waiting", :kept, ["ann", "bo"], :waiting, :edited("", "")) == ""
   expect broken_by_saving("bo", each("new", "waiting"), :kept, ["ann"], :waiting)
     .contains("one of its authors")
   expect broken_by_saving("ann", "waiting", :lost, ["bo"], :waiting).contains("one of its authors")
 }
 
 test "an author can't confirm an entry by using someone else's name" {
-  expect broken_by_saving("bo", "waiting", :lost, ["ann"], :confirmed("bo")) == ""
+  expect broken_by_saving("bo", "waiting", :lost, ["ann"], :confirmed("bo"), :confirmed("")) == ""
   expect broken_by_saving(each("ann", "cy"), "waiting", :lost, ["ann"], :confirmed("bo"))
     .contains("nobody confirms")
 }
 
 test "an entry can't stay confirmed through an edit" {
-  expect broken_by_saving("ann", "confirmed", :kept, ["ann"], :waiting) == ""
+  expect broken_by_saving("ann", "confirmed", :kept, ["ann"], :waiting, :edited("", "")) == ""
   expect broken_by_saving("ann", "confirmed", :kept, ["ann"], :confirmed("bo"))
     .contains("written or edited")
 }
 
 test "only an author or an admin withdraws an entry" {
-  expect broken_by_saving("ann", "confirmed", :lost, ["ann"], :withdrawn) == ""
-  expect broken_by_saving("cy", "confirmed", :lost, ["ann"], :withdrawn, :admin) == ""
+  expect broken_by_saving("ann", "confirmed", :lost, ["ann"], :withdrawn, :withdrew("")) == ""
+  expect broken_by_saving("cy", "confirmed", :lost, ["ann"], :withdrawn, :withdrew(""), :admin)
+    == ""
   expect broken_by_saving("cy", "confirmed", :lost, ["ann"], :withdrawn).contains("only an author")
+}
+
+test "a withdrawn entry is only restored, even by an admin" {
+  expect broken_by_saving("cy", "withdrawn", :lost, ["ann"], :waiting, :restored, :admin) == ""
+  expect broken_by_saving(
+    "cy",
+    "withdrawn",
+    :lost,
+    ["ann"],
+    :confirmed("cy"),
+    :confirmed(""),
+    :admin,
+  ).contains("a withdrawn entry")
+  expect broken_by_saving(
+    "ann",
+    "withdrawn",
+    :kept,
+    ["ann"],
+    each(:waiting, :withdrawn),
+    :edited("", ""),
+  ).contains("a withdrawn entry")
+}
+
+test "the history doesn't pass one change off as another, or tell of one that wasn't made" {
+  action: Action =
+    each(:wrote, :edited("", ""), :confirmed(""), :objected(""), :withdrew(""), :restored)
+  verdicts = [
+    (broken_by_saving("ann", "new", :kept, ["ann"], :waiting, action), action is :wrote),
+    (broken_by_saving("ann", "waiting", :kept, ["ann"], :waiting, action), action is :edited(_, _)),
+    (
+      broken_by_saving("bo", "waiting", :lost, ["ann"], :confirmed("bo"), action),
+      action is :confirmed(_),
+    ),
+    (broken_by_saving("bo", "waiting", :lost, ["ann"], :objected, action), action is :objected(_)),
+    (
+      broken_by_saving("ann", "waiting", :lost, ["ann"], :withdrawn, action),
+      action is :withdrew(_),
+    ),
+    (broken_by_saving("ann", "withdrawn", :lost, ["ann"], :waiting, action), action is :restored),
+    (broken_by_saving("ann", "confirmed", :lost, ["ann"], :waiting, action), false),
+  ]
+
+  for (rule, is_true) in verdicts {
+    expect rule == if is_true { "" } else { "a line of history tells of a change that was made" }
+  }
+
+  made_up = Event { user_id: "bo", at: Moment.epoch(), action }
+  for key in [("confirmed", 1), ("waiting", 2), ("new", 1)] {
+    expect broken_by("bo", db => db.history.insert(key, made_up)).contains("a line of history")
+  }
 }
 
 test "nothing is deleted, changed off the record or rewritten" {
