@@ -1,0 +1,266 @@
+// Plays generated days at the unit, on the real server and on a plain model of NOTES.md, and
+// compares what a curator is told. The model calls none of the server's code.
+import calls { Edit, Seen }
+import server/scenarios { TestClient, kill, start }
+import ./advice { Question }
+import ./catalogue
+import ./entries { Standing }
+import ./entry { Outcome, Version }
+import ./entry_form { EntryForm, FormFinding }
+import ./finder
+import ./main { play }
+import ./people { invited }
+import ./plans
+import ./report { Report }
+import ./reviews
+import ./term { Wording }
+import ./unit { new_unit }
+import ./writing
+
+// With so few kinds, features and people, the steps often meet.
+const kind_count = 4
+
+type Kind = Int where 0 <= it < kind_count
+type Pick = Int where 0 <= it < 8
+type Person = ann | bo | cy | di  // Ann and Bo are testers, Cy is a curator, and Di is an admin.
+
+data Conversion { from: Kind, to: Kind, outcomes: [Outcome; 2] }
+
+type Deed = revise(Conversion) | confirm | object | withdraw | restore
+type Step = write(Person, Conversion) | act(Person, Pick, Deed) | restart
+
+// ## The model
+
+data Note { conversion: Conversion, authors: List<Person>, standing: Standing, version: Int }
+
+// Returns what becomes of an entry, or none if the deed is refused.
+fn after(note: Note, person: Person, deed: Deed) -> Note? {
+  if person == :cy or (note.standing == :withdrawn) != (deed == :restore) { return none }
+  (is_author, next) = (note.authors.has(person), Note { ..note, version: note.version + 1 })
+  match deed {
+    :revise(conversion) if conversion == note.conversion => note
+    :revise(conversion) if conversion.from != conversion.to => Note {
+      ..next,
+      conversion,
+      authors: note.authors + [person],
+      standing: :waiting,
+    }
+    :confirm if not is_author and note.standing != :confirmed => Note {
+      ..next,
+      standing: :confirmed,
+    }
+    :object if not is_author and note.standing != :objected => Note { ..next, standing: :objected }
+    :withdraw if is_author or person == :di => Note { ..next, standing: :withdrawn }
+    :restore if is_author or person == :di => Note { ..next, standing: :waiting }
+    else => none
+  }
+}
+
+// Tries every walk of one step, then of two, and so on. A chain is its entries' positions.
+fn shortest(notes: [Note], from: Int, to: Int, must_keep: [Int]) -> List<List<Int>> {
+  usable = List.filled_by(notes.size, i => Int(i)).filter(i => {
+    notes[i].standing == :confirmed
+      and must_keep.all(it => notes[i].conversion.outcomes[it] == :kept)
+  })
+
+  var walks: List<(List<Int>, Int)> = [([], from)]
+  for _ in 1..kind_count {
+    walks = walks.flat_map(((walk, end)) => {
+      usable
+        .filter(i => notes[i].conversion.from == end)
+        .map(i => (walk + [i], Int(notes[i].conversion.to)))
+    })
+
+    arrived = walks.filter(it => it.1 == to).map(it => copy it.0)
+    if not arrived.is_empty() { return arrived }
+  }
+
+  []
+}
+
+fn fates(notes: [Note], chain: [Int]) -> List<Text> {
+  List.filled_by(2, feature => {
+    found = chain.map(i => notes[i].conversion.outcomes[feature])
+    if found.all(it => it == :kept) {
+      "preserved"
+    } else if found.has(:lost) {
+      "lost"
+    } else {
+      "unknown"
+    }
+  })
+}
+
+fn preserved(notes: [Note], chain: [Int]) -> Int {
+  fates(notes, chain).count(it => it == "preserved")
+}
+
+// ## The two side by side
+
+data SavedPlan { from: Int, to: Int, must_keep: List<Int>, steps: List<(Int, Int)> }
+
+data World {
+  people: List<TestClient>,
+  kinds: List<Text>,
+  features: List<Text>,
+  program_id: Text,
+  ids: List<Text> = [],
+  notes: List<Note> = [],
+  plans: List<SavedPlan> = [],
+}
+
+fn new_world() -> World {
+  lab = new_unit()
+  World {
+    people: [copy lab.ann, copy lab.bo, copy lab.cy, invited("Di", :admin).0],
+    kinds: List.filled_by(kind_count, i => lab.term(:kind, "Kind {i}")),
+    features: [lab.term(:feature, "Bold"), lab.term(:feature, "Tables")],
+    program_id: lab.term(:program, "Word 6"),
+  }
+}
+
+fn World.client(self, person: Person) -> read TestClient { @people[Int(person)] }
+
+fn World.form(self, conversion: Conversion) -> EntryForm {
+  EntryForm {
+    from_id: @kinds[conversion.from],
+    program_id: @program_id,
+    to_id: @kinds[conversion.to],
+    findings: List.filled_by(2, i => FormFinding {
+      feature_id: @features[i],
+      outcome: conversion.outcomes[i],
+    }),
+    method: "Save as.",
+  }
+}
+
+fn World.question(self, from: Int, to: Int, must_keep: [Int]) -> Question {
+  Question {
+    from_id: @kinds[from],
+    to_id: @kinds[to],
+    must_keep: must_keep.map(i => copy @features[i]),
+  }
+}
+
+fn World.write(edit self, person: Person, conversion: Conversion) {
+  call = Server.writing.add(@form(conversion))
+  if person == :cy or conversion.from == conversion.to {
+    expect @client(person).send(call) fails e and e.kind is :forbidden | :invalid
+    return
+  }
+
+  @ids.push(@client(person).send(call))
+  @notes.push(Note { conversion, authors: [person], standing: :waiting, version: 1 })
+}
+
+fn World.send(self, person: Person, at: Int, deed: Deed) {
+  (client, id) = (@client(person), @ids[at])
+  seen = Seen.of(Version { id, number: @notes[at].version })
+  match deed {
+    :revise(conversion) => {
+      change = Edit.of(client.send(Server.writing.form(id)), @form(conversion))
+      _ = client.send(Server.writing.update(id, change))
+    }
+    :confirm => client.send(Server.reviews.confirm(seen, ""))
+    :object => client.send(Server.reviews.object(seen, "No."))
+    :withdraw => client.send(Server.reviews.withdraw(seen, "No."))
+    :restore => client.send(Server.reviews.restore(seen))
+  }
+}
+
+fn World.act(edit self, person: Person, at: Int, deed: Deed) {
+  if after(@notes[at], person, deed) is some(next) {
+    @send(person, at, deed)
+    @notes[at] = next
+  } else {
+    expect @send(person, at, deed) fails e and e.kind is :forbidden | :invalid
+  }
+}
+
+fn World.chain_in(self, shown: Report) -> List<Int> {
+  shown.steps.map(step => Int(@ids.find(step.version.id) else panic("no such entry was written")))
+}
+
+// Cy asks, and saves the last of the chains that she's offered.
+fn World.ask(edit self, from: Int, to: Int, must_keep: [Int]) {
+  (question, chains) = (@question(from, to, must_keep), shortest(@notes, from, to, must_keep))
+  answer = @client(:cy).send(Server.finder.ask(question))
+  if answer is :dead_end(hints) {
+    steps_without = must_keep.filter_map(feature => {
+      others = must_keep.filter(it => it != feature)
+      shortest(@notes, from, to, others)
+        .first()
+        .map(chain => (copy @features[feature], Int(chain.size)))
+    })
+
+    expect chains.is_empty() and hints.obstacles.map(it => (copy it.id, it.count)) == steps_without
+    expect hints.has_chain_at_any_cost == not shortest(@notes, from, to, []).is_empty()
+    return
+  }
+
+  :found(_, best, equally_short) = answer else panic("that's a proper question")
+  offered = best.map(shown => @chain_in(shown))
+  expect equally_short == chains.size and offered.all(chain => chains.has(chain))
+  expect Set.of(offered).size == min(chains.size, 5)
+  expect offered.map(chain => preserved(@notes, chain))
+    == chains.map(chain => preserved(@notes, chain)).sorted().reversed()[..offered.size]
+  expect best.map(shown => shown.trails.map(it => "{it.fate.name}"))
+    == offered.map(chain => fates(@notes, chain))
+
+  last = best.size - 1
+  @client(:cy)
+    .send(Server.plans.save(question, best[last].steps.map(it => copy it.version), "Letters"))
+  @plans.push(SavedPlan {
+    from,
+    to,
+    must_keep,
+    steps: offered[last].map(i => (i, @notes[i].version)),
+  })
+}
+
+fn World.health_of(self, plan: SavedPlan) -> plans.Health {
+  chains = shortest(@notes, plan.from, plan.to, plan.must_keep)
+  if chains.is_empty() { return :broken }
+  is_unchanged = plan.steps.all(((at, version)) => @notes[at].version == version)
+  if is_unchanged and chains.has(plan.steps.map(it => it.0)) { :holds } else { :replaced }
+}
+
+fn World.compare(edit self) {
+  expect @client(:cy).send(Server.entries.list()).map(it => it.standing)
+    == @notes.map(it => it.standing)
+  expect @client(:cy).send(Server.plans.list()).map(it => it.health)
+    == @plans.reversed().map(it => @health_of(it))
+  wishes: List<List<Int>> = [[], [1], [0, 1]]
+  for must_keep in wishes { @ask(0, kind_count - 1, must_keep) }
+}
+
+// Each day starts with two confirmed entries for each step of the way from the first kind to the
+// last, since generated steps would seldom build a long chain.
+test "a curator is told what a plain model would tell her" (
+  outcomes: [[Outcome; 2]; 6],
+  steps: [Step; 8],
+) with scenarios {
+  set_time_limit(5m)
+  play(() => {
+    var world = new_world()
+    for i, found in outcomes {
+      world.write(:ann, Conversion { from: i / 2, to: i / 2 + 1, outcomes: found })
+      world.act(:bo, i, :confirm)
+    }
+
+    world.compare()
+    for step in steps {
+      match step {
+        :write(person, conversion) => world.write(person, conversion)
+        :act(person, pick, deed) =>
+          world.act(person, world.notes.size - 1 - pick % world.notes.size, deed)
+        :restart => {
+          kill()
+          start([])
+        }
+      }
+
+      world.compare()
+    }
+  })
+}
