@@ -76,6 +76,9 @@ fn set_up_users(name: Str) -> Customer {
   expect signed_out.post("/_calls/sign_out", "").status() == 204
   (leaver, leaver_id) = invited("left-{name}", :tester)
   use_every_route(Unit { ann: copy tester, bo: copy leaver, cy: copy tester }, name)
+  lab = Unit { ann: copy tester, bo: copy leaver, cy: copy leaver }
+  _ = lab.confirmed("{name} 3 > {name} > {name} 4")
+  save_plan(lab, "{name} 3", "{name} 4", "Left behind")
   Customer {
     people: [tester],
     staff: [copy admin],

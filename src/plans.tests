@@ -1,3 +1,4 @@
+import tasks
 import test_tabs { css, wait }
 import server/scenarios { kill, start }
 import ./account { signed_in }
@@ -123,6 +124,21 @@ test "nobody keeps more than 200 plans" {
     for _ in 0..200 { lab.cy.send(saving) }
     expect lab.cy.send(saving) fails e and e.message.contains("Delete one to make room")
     lab.ann.send(saving)
+  })
+}
+
+test "of three plans that are saved at once, only one gets the last place" {
+  play(() => {
+    lab = new_unit()
+    _ = lab.confirmed("WordStar > Word 6 > RTF")
+    saving = Server.plans.save(
+      lab.question("WordStar", "RTF"),
+      steps_of(lab, "WordStar", "RTF"),
+      "Letters",
+    )
+    for _ in 0..199 { lab.cy.send(saving) }
+    expect tasks.map_index(3, _ => lab.cy.post_call(saving).status()).sorted() == [200, 400, 400]
+    expect lab.cy.send(Server.plans.list()).size == 200
   })
 }
 

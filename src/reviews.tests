@@ -1,6 +1,7 @@
 import calls { Edit }
 import tasks
-import server/scenarios { kill, start }
+import server/scenarios { kill, power_loss, start }
+import ./account { signed_in }
 import ./entry_form { EntryForm, FormFinding }
 import ./main { play }
 import ./people { invited }
@@ -102,6 +103,33 @@ test "if an edit races three confirmations, the edited entry is never left confi
       expect were_saved.count(it => it) <= 1
       expect shown.history.size == 2 + were_saved.count(it => it)
     })
+  })
+}
+
+test "a confirmation or an edit that was accepted outlasts a power cut" {
+  play(() => {
+    lab = new_unit()
+    id = lab.confirmed("WordStar > Word 6 > RTF")
+    power_loss()
+    start([])
+    expect lab.reports("WordStar", "RTF").map(it => it.steps[0].confirmed_by) == ["Bo"]
+    change_method(lab.ann, id, "Another way.")
+    power_loss()
+    start([])
+    expect lab.reports("WordStar", "RTF").is_empty()
+  })
+}
+
+test "a tester who has been made a curator can't confirm, but what she confirmed stands" {
+  play(() => {
+    (lab, (di, di_id)) = (new_unit(), invited("Di", :tester))
+    (first, second) = (lab.written("WordStar > Word 6 > RTF"), lab.written("RTF > Writer > PDF"))
+    confirm_as(di, first)
+    seen = seen_by(di, second)
+    signed_in("admin").send(Server.people.set_role(di_id, :curator))
+    expect di.send(Server.reviews.confirm(seen, "")) fails e and e.kind is :forbidden
+    expect lab.standing(second) == :waiting
+    expect lab.reports("WordStar", "RTF").map(it => it.steps[0].confirmed_by) == ["Di"]
   })
 }
 

@@ -12,3 +12,6 @@ pub table Role.rank(self) -> Int {
 pub fn with_rank(rank: Int) -> Role {
   Role.all.filter(role => role.rank() <= rank).max_by(role => role.rank()) else :curator
 }
+
+// Accounts are saved with these, and the claims about who may do what take their word for it.
+expect Role.all.map(role => role.rank()) == [0, 1, 5]

@@ -1,4 +1,5 @@
 import calls { Seen }
+import tasks
 import test_tabs { BrowserTab, css, wait }
 import server/scenarios { anonymous, kill, start }
 import ./entry_form { FormFinding }
@@ -82,6 +83,28 @@ test "a term that an entry uses can be described, but not renamed or removed" {
     moving = Edit.of(program, Wording { ..program, detail: "Macintosh" })
     expect lab.bo.send(Server.catalogue.update(lab.term(:program, "Word 6"), moving)) fails e
       and e.message.contains("An entry uses this")
+  })
+}
+
+test "if a kind is removed as an entry that names it is written, just one of them succeeds" {
+  play(() => {
+    simulate(only: [], () => {
+      lab = new_unit()
+      filled = lab.form("WordStar > Word 6 > RTF")
+      removing = Server.catalogue.remove(lab.term(:kind, "RTF"), Seen.of(Wording { name: "RTF" }))
+      (written, removed) = tasks.all(
+        () => lab.ann.post_call(Server.writing.add(filled)).status(),
+        () => lab.bo.post_call(removing).status(),
+      )
+
+      targets = lab.cy.send(Server.entries.list()).map(it => copy it.to)
+      kinds = lab.cy.send(Server.catalogue.list(:kind)).map(it => copy it.wording.name)
+      if written == 200 {
+        expect removed == 400 and targets == ["RTF"] and kinds == ["RTF", "WordStar"]
+      } else {
+        expect (written, removed) == (400, 200) and targets.is_empty() and kinds == ["WordStar"]
+      }
+    })
   })
 }
 
