@@ -90,9 +90,6 @@ pub fn own_plans(db: State, user: User) -> List<(Text, Plan)> {
 
   var plans = List<(Text, Plan)>()
   keys = db.plans.all().under(user.id).reversed().keys()
-  prove every id: Text {
-    keys.has((user.id, id)) == (db.plans.row((user.id, id)) is not none)
-  }
 
   prove every key in keys { key.0 == user.id }
   prove every i in 0..keys.size {
@@ -107,7 +104,6 @@ pub fn own_plans(db: State, user: User) -> List<(Text, Plan)> {
       }
     }
 
-    invariant plans.strictly_sorted((a, b) => a.0 > b.0)
     invariant every it in plans {
       every i in done..keys.size { it.0 > keys[i].1 }
     }

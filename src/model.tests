@@ -3,7 +3,6 @@
 import calls { Edit, Seen }
 import server/scenarios { TestClient, kill, start }
 import ./advice { Question }
-import ./catalogue
 import ./entries { Standing }
 import ./entry { Outcome, Version }
 import ./entry_form { EntryForm, FormFinding }
@@ -13,7 +12,6 @@ import ./people { invited }
 import ./plans
 import ./report { Report }
 import ./reviews
-import ./term { Wording }
 import ./unit { new_unit }
 import ./writing
 
