@@ -69,7 +69,7 @@ export mutation update(
   form_of(notes)
 }
 
-// Returns none if the form was filled from other notes than these.
+// Only claims call this. It returns none if the form was filled from other notes than these.
 fn typed_over(change: Edit<EntryForm>, notes: Notes) -> EntryForm? {
   change.over(form_of(notes)) catch _ { return none }
 }
