@@ -20,41 +20,77 @@ tests, need Node 22.15 or later, and test/large.py needs Python 3.
     stet accept                       # records the saved types, after they change
 
 ## What's proved
-Of what the finder sends (src/finder.stet, src/advice.stet, src/survival.stet):
-- Every step of a recommended chain is an entry that's confirmed by someone who isn't its author,
-  and that keeps each feature that was asked for.
-- A feature is called preserved only if every step was found to keep it.
-- The search returns only chains that join the two kinds. None that qualifies is shorter, and if
-  there is one, it finds one. That the reply then has those chains, in order, is only tested.
+Of each chain that the finder or a plan sends, from the saved rows to the reply (src/promises.stet):
+- It leads from her kind to her target. Every step is the current version of an entry that's
+  confirmed by someone who isn't its author, and that keeps each feature that was asked for.
+- No such chain is shorter. If her two kinds differ and all that she names is in the catalogue, the
+  finder sends a chain whenever there is one, and otherwise a dead end.
+- Every feature in the catalogue is listed once. It's called preserved exactly when every step was
+  found to keep it, lost exactly when some step was found to lose it, and otherwise unknown. Its
+  mark and remark at each step are those of that step's entry.
+- Each step has its entry's kinds, program, machine, method and confirmer.
 
-Of every mutation, including any that's added later (src/state.stet):
+Of plans (src/plans.stet, src/privacy.stet):
+- A plan holds exactly when the very versions that were saved are still a shortest chain. Only then
+  is a chain sent, and it has those versions. Her list has all her plans, and nobody else's.
+- A plan is saved exactly when it would hold and she has fewer than 200. Saving or deleting one
+  changes nothing else in the tables.
+- No reply or refusal about the reference, the queue, the spreadsheet or her own plans depends on
+  another person's plans, and nor does what such a call saves.
+
+Of writing and deciding (src/writing.stet, src/reviews.stet):
+- A confirmation is accepted exactly when it comes from a tester or admin who isn't an author, and
+  names the current version of an entry that's waiting or objected to. That entry is then confirmed
+  in her name, with the same notes, and no other changes. Objecting, withdrawing and restoring have
+  claims of the same kind.
+- A tester's form is accepted if it makes sense, and for an edit, if the entry isn't withdrawn and
+  the form isn't out of date. The entry then says what was entered, apart from any feature that's no
+  longer in the catalogue. An edit that changes nothing leaves it as it was.
+
+Of every mutation, including any that's added later (src/state.stet). The server checks these on
+every change too, and none skips the proof:
 - Whoever writes or edits an entry is one of its authors for good. An entry is only confirmed by
   the person who's named as confirming it, and she's never one of its authors.
-- An entry that has just been written or edited isn't confirmed.
+- An entry that has just been written or edited isn't confirmed. One that's withdrawn can only be
+  restored, and then awaits confirmation.
 - Only testers and admins change entries and the catalogue, and only an author or an admin
   withdraws or restores an entry.
-- No entry is deleted. Each change to one has a line of history in the name of whoever made it, and
-  no line is ever changed or removed.
+- An entry is only given terms that are in the catalogue. While it uses one, that isn't renamed or
+  removed, and a program keeps what it runs on.
+- No entry is deleted. Each change to one has a line of history, in the name of whoever made it, that
+  says which kind of change it was. No other line is added, and none is changed or removed.
+- Only its owner saves, changes or deletes a plan, and only an admin sets someone else's name.
 
-Of the functions that the mutations and queries use: any tester who isn't an author is allowed to
-confirm an entry that's waiting or objected to, a decision is refused unless it names the entry's
-current version, and a plan can be read only for its owner. The proofs take the store's word for
-how it keeps rows.
+### Where the proofs stop
+- They take the libraries' word for who is signed in, for sending a reply, and for keeping rows and
+  saving an accepted change. They end at the reply, so they say nothing of the page.
+- They're about calls that return, and don't rule out a panic or a timeout, which saves nothing.
+- The rules for every mutation are about this build's changes, and not about rows that were already there.
+- The proof that plans are private covers just the exports that src/privacy.stet lists, which leaves
+  out those for signing in and managing people. It says nothing of timing, or of how new ids are
+  made. For all code, the compiler checks that only `access.own` looks inside a plan.
+
+## What's only checked as it runs
+That a name is unique in its category, and that a new term doesn't take an id that an entry uses.
 
 ## What's only tested
-- Everything on the page, and the names, methods, remarks and lists of losses that go with a chain.
-- The order of equally short chains, the hints at a dead end, the warnings about entries that
-  disagree, a plan's status, the queue, what the history says, and the spreadsheet.
-- Accounts, and that nobody can tell what's in another's plans or what her email address is.
-- That a term keeps its name while an entry uses it, and that only its owner saves or deletes a
-  plan. The server also checks these on every change.
+- Everything on the page, including that it sends the version that the tester was shown.
+- The order and number of equally short chains, and the hints at a dead end. src/model.tests
+  compares those chains, and the features that stand in the way, with a plain model.
+- A step's authors and date, the warnings about entries that disagree, and the names in a plan's heading.
+- The queue, the list and the screen of entries, how the history words an edit, and the spreadsheet.
+- That a fair change to the catalogue is accepted.
+- Accounts, that a visitor can read nothing, that only an admin manages people or sees an email
+  address, and that the routes for accounts give away no plan.
+- Calls that race each other, restarts and power cuts.
 
 The app knows accounts and not people, so someone with two accounts could confirm her own entry.
 Only an admin can add one. Admins can demote or disable each other.
 
 ## The code
 src/ is the server. Start at entry.stet and state.stet for what's saved, access.stet for who may do
-what, and advice.stet for how chains are chosen. site/src/ is the page, which starts in app.stet.
+what, advice.stet for how chains are chosen, and promises.stet for what a curator can count on.
+site/src/ is the page, which starts in app.stet. proofs/ keeps the proofs that took a long search.
 
 The page uses Stet's look, data table, diff view, comboboxes, dialogs, tabs, menus, toasts and
 tooltips. It leaves out these parts:
