@@ -16,10 +16,13 @@ pub data EntryForm {
 }
 
 pub fn form_of(notes: Notes) -> EntryForm {
-  claim (result.from_id, result.program_id, result.to_id) == (some(notes.from_id), some(notes.program_id), some(notes.to_id))
+  claim (result.from_id, result.program_id, result.to_id)
+    == (some(notes.from_id), some(notes.program_id), some(notes.to_id))
   claim result.method == notes.method and result.test_file == notes.test_file
   claim every row: FormFinding {
-    result.findings.has(row) == (notes.findings.get(row.feature_id) == Finding { outcome: row.outcome, remark: row.remark })
+    result.findings.has(row)
+      == (notes.findings.get(row.feature_id)
+        == Finding { outcome: row.outcome, remark: row.remark })
   }
 
   Notes { program_id, from_id, to_id, findings, method, test_file } = notes
