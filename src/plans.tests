@@ -94,6 +94,23 @@ test "only a chain that's recommended now can be saved" {
   })
 }
 
+test "a question that names a feature over and over is neither searched nor saved" {
+  play(() => {
+    lab = new_unit()
+    id = lab.confirmed("WordStar > Word 6 > RTF", kept: ["Bold"])
+    Question { from_id, to_id, must_keep } = lab.question("WordStar", "RTF", ["Bold"])
+    times = each(1, 2, 1_000)
+    ids = List.filled(times, "\"{must_keep[0]}\"").join(",")
+    asked =
+      `"question":{"from_id":"` + from_id + `","to_id":"` + to_id + `","must_keep":[` + ids + "]}"
+    steps = `"steps":[{"id":"` + id + `","number":2}]`
+    status = if times == 1 { 200 } else { 400 }
+    expect lab.cy.post("/_calls/finder/ask", "\{{asked}}").status() == status
+    expect lab.cy.post("/_calls/plans/save", "\{{asked},{steps},\"title\":\"Letters\"}").status()
+      == status
+  })
+}
+
 test "nobody else can see or delete a plan, not even an admin" {
   play(() => {
     lab = new_unit()
@@ -187,5 +204,21 @@ test "a chain that changes while she's naming her plan isn't saved" with test_ta
     tab.click("Save")
     expect tab.has_text(css("dialog"), "no longer recommended")
     expect lab.cy.send(Server.plans.list()).is_empty()
+  })
+}
+
+test "a link that names a feature twice requires it once" with test_tabs {
+  play(() => {
+    lab = new_unit()
+    _ = lab.confirmed("WordStar > Word 6 > RTF", kept: ["Bold"])
+    tab = lab.cy.open_tab(
+      "{lab.address("WordStar", "RTF", ["Bold"])}&keep={lab.term(:feature, "Bold")}"
+    )
+    expect tab.count("Remove: Bold") == 1
+    tab.click("Save as a plan")
+    tab.type("Title", "Letters")
+    tab.click("Save")
+    tab.click("Plans")
+    expect tab.is_visible("WordStar → RTF, keeping Bold")
   })
 }
