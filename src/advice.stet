@@ -1,4 +1,5 @@
 // Decides which chains to recommend. The claims here are the app's promises to a curator.
+import server/store
 import ./entry { Entry, Notes }
 import ./search { Link }
 import ./survival { Fate }
@@ -6,7 +7,23 @@ import ./survival { Fate }
 // Every entry, by its id.
 pub type Entries = Map<Text, Entry>
 
-pub data Question { from_id: Text, to_id: Text, must_keep: List<Text> }
+// With no repeats, the size of the catalogue bounds what a question costs to answer and to keep.
+pub type FeatureIds = List<Text> where Set.of(it).size == it.size, "Name each feature just once."
+
+pub data Question { from_id: Text, to_id: Text, must_keep: FeatureIds }
+
+pub Question is store.Row {
+  version = 2
+
+  fn upgrade(take old: QuestionV1) -> Question {
+    Question { from_id: old.from_id, to_id: old.to_id, must_keep: Set.of(old.must_keep).keys() }
+  }
+}
+
+// An older plan's question may repeat a feature.
+data QuestionV1 { from_id: Text, to_id: Text, must_keep: List<Text> }
+
+pub QuestionV1 is store.Row
 
 // There can be astronomically many equally short chains, so only this many are compared.
 pub const most_compared = 500
