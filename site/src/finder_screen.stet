@@ -17,7 +17,11 @@ view FinderScreen(
 ) at "/" in Shell {
   live me = await Server.account.me()
   live terms = await Server.catalogue.everything()
-  live answer = await Server.finder.ask(Question { from_id: @from, to_id: @to, must_keep: @keep })
+  live answer = await Server.finder.ask(Question {
+    from_id: @from,
+    to_id: @to,
+    must_keep: Set.of(@keep).keys(),
+  })
 
   <title>"Find a chain"</title>
   <hgroup class="screen-only">

@@ -34,7 +34,7 @@ pub view FeaturePicker(features: List<ListedTerm>, edit ids: List<Text>) {
     <label for="must-keep">"It must keep"</label>
     <combobox.MultiSelect
       id="must-keep"
-      chosen={@ids.filter_map(id => choices.option_for(features, id))}
+      chosen={Set.of(@ids).filter_map(id => choices.option_for(features, id))}
       options={choices.matching(features, @typed)}
       no_options="There are no more features like that."
       placeholder="Add a feature"
