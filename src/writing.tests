@@ -203,3 +203,33 @@ test "a feature that's removed while she writes doesn't keep her from saving" wi
     expect lab.cy.send(Server.entries.list()).map(it => (it.kept, it.lost)) == [(0, 1)]
   })
 }
+
+test "a feature that's renamed while she writes doesn't take over her mark" with test_tabs {
+  play(() => {
+    lab = new_unit()
+    tab = filled_in(lab)
+    renaming = Edit.of(Wording { name: "Bold" }, Wording { name: "Formulas" })
+    _ = lab.bo.send(Server.catalogue.update(lab.term(:feature, "Bold"), renaming))
+    wait(each(0s, 15s))
+    tab.click("Save entry")
+    expect tab.texts(css("h1")) == ["WordStar → RTF"] and tab.count(css(".kept li")) == 0
+    expect tab.is_visible("Not tested: Footnotes, Formulas, Index")
+  })
+}
+
+test "a program that's moved to another machine while she writes has to be chosen again"
+    with test_tabs {
+  play(() => {
+    lab = new_unit()
+    tab = filled_in(lab)
+    moving = Edit.of(Wording { name: "Word 6" }, Wording { name: "Word 6", detail: "Macintosh" })
+    _ = lab.bo.send(Server.catalogue.update(lab.term(:program, "Word 6"), moving))
+    wait(15s)
+    tab.click("Save entry")
+    expect lab.cy.send(Server.entries.list()).is_empty()
+    expect tab.is_visible("Choose a program that's in the catalogue.")
+    pick(tab, "Program", "Word 6")
+    tab.click("Save entry")
+    expect tab.is_visible("With Word 6, on Macintosh")
+  })
+}
