@@ -221,6 +221,14 @@ pub State is saved_state.Stored {
       tx.keeps_rule("a term that an entry uses isn't renamed or removed", keeps_meaning)
     proved require kept_meaning
 
+    // A half-written entry, a link and a plan hold ids too, and the server can't see them all.
+    ids_keep_meaning = terms.all_changes(before.terms, (_, was, now) => {
+      was is none or now is none or was?.meaning() == now?.meaning()
+    })
+
+    kept_ids = tx.keeps_rule("a term's id never comes to mean something else", ids_keep_meaning)
+    proved require kept_ids
+
     // This isn't proved, since a proof doesn't know that `tx.new_id` gives one that's unused.
     are_new_ids =
       terms.all_changes(before.terms, (id, was, _) => was is not none or before.uses_of(id) == 0)

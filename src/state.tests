@@ -167,7 +167,7 @@ test "nothing is deleted, changed off the record or rewritten" {
 }
 
 test "an entry's terms exist, and keep their names" {
-  expect broken_by("ann", db => db.terms.put("unused", named("Formulas"))) == ""
+  expect broken_by("ann", db => db.terms.remove("unused")) == ""
   expect broken_by("ann", db => db.terms.put("footnotes", named("Formulas")))
     .contains("isn't renamed")
   used = each("footnotes", "word", "wp5", "doc")
@@ -187,6 +187,13 @@ test "a program that an entry uses keeps what it runs on, and a term keeps its c
   expect broken_by("ann", db => db.terms.put("word", moved)).contains("isn't renamed")
   expect broken_by("ann", db => db.terms.put("word", named("Word 97", :kind)))
     .contains("isn't renamed")
+}
+
+test "even an unused term's id keeps its meaning, though its description can change" {
+  changed = each(named("Formulas"), named("Macros", :kind))
+  expect broken_by("ann", db => db.terms.put("unused", changed)).contains("mean something else")
+  described = Term { category: :feature, wording: Wording { name: "Macros", description: "Any." } }
+  expect broken_by("ann", db => db.terms.put("unused", described)) == ""
 }
 
 test "a term that has gone missing isn't replaced by another" {
