@@ -42,5 +42,8 @@
 - Of equally short chains, the one that preserves the most features comes first. Up to 500 are
   compared, and the best five are shown.
 - Names in the catalogue are unique within kinds, programs or features, whatever their capitals.
+- Renaming a term that no entry uses, or changing what such a program runs on, replaces it with a
+  new one. A half-written entry then loses its mark for that feature, and says so, or has to choose
+  that kind or program again. A link or a plan that names the old one doesn't follow it.
 - A plan holds, and shows its chain, for just as long as none of its entries has changed and no
   chain is shorter, however many are as short. Each person can keep 200 plans.

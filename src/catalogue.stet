@@ -80,9 +80,17 @@ fn add_missing(edit terms: store.Table<Text, Term, store.InMemory, TermIndexes>,
 export mutation update(edit db: State, edit tx: Tx, id: Text, change: Edit<Wording>) -> Wording {
   saved = access.term_to_change(db, tx.role, id)
   edited = Term { ..saved, wording: change.over(saved.wording) }
-  if edited.meaning() != saved.meaning() { check_unused(db, id) }
+  if edited.meaning() == saved.meaning() {
+    db.terms.put(id, edited)
+    return edited.wording
+  }
+
+  check_unused(db, id)
   check_name_is_free(db, id, edited)
-  db.terms.put(id, edited)
+
+  // It gets a new id, so that it doesn't take the old term's place in someone's draft.
+  db.terms.insert(tx.new_id(), edited)
+  db.terms.remove(id)
   edited.wording
 }
 

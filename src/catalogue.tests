@@ -56,7 +56,7 @@ test "a curator sees each category in order, and can change nothing" {
 test "a term isn't edited or removed from a screen that's out of date" {
   play(() => {
     (ann, _) = invited("ann", :tester)
-    (first, second) = (Wording { name: "Notes" }, Wording { name: "Footnotes" })
+    (first, second) = (Wording { name: "Notes" }, Wording { name: "Notes", detail: "Text" })
     id = ann.send(Server.catalogue.add(:feature, first))
     _ = ann.send(Server.catalogue.update(id, Edit.of(first, second)))
     expect ann.send(Server.catalogue.update(id, Edit.of(first, Wording {
@@ -65,6 +65,33 @@ test "a term isn't edited or removed from a screen that's out of date" {
 
     expect ann.send(Server.catalogue.remove(id, Seen.of(first))) fails e
       and e.code == "changed_elsewhere"
+  })
+}
+
+test "a term that has been renamed isn't edited or removed under its old name" {
+  play(() => {
+    (ann, _) = invited("ann", :tester)
+    first = Wording { name: "Notes" }
+    id = ann.send(Server.catalogue.add(:feature, first))
+    _ = ann.send(Server.catalogue.update(id, Edit.of(first, Wording { name: "Footnotes" })))
+    late = Edit.of(first, Wording { name: "Endnotes" })
+    expect ann.send(Server.catalogue.update(id, late)) fails e and e.kind is :not_found
+    expect ann.send(Server.catalogue.remove(id, Seen.of(first))) fails e and e.kind is :not_found
+    expect ann.send(Server.catalogue.list(:feature)).map(it => copy it.wording.name)
+      == ["Footnotes"]
+  })
+}
+
+test "a rename can change just the capitals, and one to a name that's taken changes nothing" {
+  play(() => {
+    lab = new_unit()
+    (id, _) = (lab.term(:kind, "rtf"), lab.term(:kind, "PDF"))
+    was = Wording { name: "rtf" }
+    expect lab.ann.send(Server.catalogue.update(id, Edit.of(was, Wording { name: "pdf" }))) fails e
+      and e.message == "The catalogue already has “PDF”."
+    _ = lab.ann.send(Server.catalogue.update(id, Edit.of(was, Wording { name: "RTF" })))
+    expect lab.cy.send(Server.catalogue.list(:kind)).map(it => copy it.wording.name)
+      == ["PDF", "RTF"]
   })
 }
 

@@ -233,3 +233,19 @@ test "a program that's moved to another machine while she writes has to be chose
     expect tab.is_visible("With Word 6, on Macintosh")
   })
 }
+
+test "she's told of a mark that won't be saved, and can make it again" with test_tabs {
+  play(() => {
+    lab = new_unit()
+    tab = filled_in(lab)
+    expect tab.count(css("form .alert")) == 0
+    renaming = Edit.of(Wording { name: "Tables" }, Wording { name: "Text tables" })
+    _ = lab.bo.send(Server.catalogue.update(lab.term(:feature, "Tables"), renaming))
+    wait(15s)
+    if each(false, true) { tab.reload() }
+    expect tab.has_text(css("form"), "won't be saved. Your remark was “They become tabs.”")
+    tab.click("Text tables: Lost")
+    tab.click("Save entry")
+    expect tab.texts(css(".lost li")) == ["Text tables"]
+  })
+}

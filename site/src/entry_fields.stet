@@ -43,6 +43,7 @@ pub view EntryFields(terms: Catalogue, edit draft: Draft<EntryForm>) {
         "Mark only what you checked. If a feature only partly survives, mark it lost and say how."
       </p>
     </hgroup>
+    <DroppedFindings features={terms.features} findings={edit @draft.findings}/>
     for group in choices.grouped(terms.features) {
       <div>
         <h3 class="eyebrow">{group.name}</h3>
@@ -78,6 +79,16 @@ table outcome_label(outcome: Outcome) -> Str {
   :kept     => "Kept"
   :lost     => "Lost"
   :untested => "Not tested"
+}
+
+// The server leaves out a mark whose feature has gone, so she's told, and can copy her remark.
+view DroppedFindings(features: List<ListedTerm>, edit findings: Draft<List<FormFinding>>) {
+  for row in @findings if not features.any(it => it.id == row.feature_id.text()) {
+    <p class="alert warning" role="alert">
+      "A feature that you marked has been renamed or removed, so that mark won't be saved."
+      if not row.remark.text().is_blank() { " Your remark was “{row.remark.text()}”" }
+    </p>
+  }
 }
 
 // A feature has a row in the draft only while it's marked as kept or lost.
