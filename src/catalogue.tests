@@ -105,6 +105,20 @@ test "a name is taken once in each category, however it's typed" {
   })
 }
 
+test "a name that's pasted with a no-break space or a soft hyphen isn't a new one" {
+  play(() => {
+    lab = new_unit()
+    _ = lab.term(:kind, "WordStar 4")
+    (was, pasted) =
+      (Wording { name: "RTF" }, Wording { name: each("WordStar\u{a0}4", "Word\u{ad}Star 4") })
+    expect lab.bo.send(Server.catalogue.add(:kind, pasted)) fails e
+      and e.message == "The catalogue already has “WordStar 4”."
+    expect lab.bo.send(
+      Server.catalogue.update(lab.term(:kind, "RTF"), Edit.of(was, pasted))
+    ) fails e and e.message == "The catalogue already has “WordStar 4”."
+  })
+}
+
 test "a tester starts a new server off with common names, which are added once" {
   play(() => {
     ((ann, _), cy) = (invited("ann", :tester), joined("cy"))
