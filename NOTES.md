@@ -41,7 +41,8 @@
 - A confirmation stands if the tester who gave it later leaves or changes role.
 - Of equally short chains, the one that preserves the most features comes first. Up to 500 are
   compared, and the best five are shown.
-- Names in the catalogue are unique within kinds, programs or features, whatever their capitals.
+- Names in the catalogue are unique within kinds, programs or features, whatever their capitals,
+  spacing, dashes, ligatures or invisible characters. Look-alikes that were saved earlier stay.
 - Renaming a term that no entry uses, or changing what such a program runs on, replaces it with a
   new one. A half-written entry then loses its mark for that feature, and says so, or has to choose
   that kind or program again. A link or a plan that names the old one doesn't follow it.

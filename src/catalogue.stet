@@ -73,7 +73,7 @@ export mutation add_common(edit db: State, edit tx: Tx) {
 // This is given only the catalogue, so that privacy.stet needn't look inside its loop.
 fn add_missing(edit terms: store.Table<Text, Term, store.InMemory, TermIndexes>, edit tx: Tx) {
   for common in common_terms.all() {
-    if terms.find(it => it.name, common.name_key()) is none { terms.insert(tx.new_id(), common) }
+    if terms.count_by(it => it.name, common.name_key()) == 0 { terms.insert(tx.new_id(), common) }
   }
 }
 
@@ -110,8 +110,8 @@ fn check_unused(db: State, id: Str) {
 }
 
 fn check_name_is_free(db: State, id: Str, wanted: Term) {
-  (other_id, other) = db.terms.find(it => it.name, wanted.name_key()) else return
-  if other_id != id {
-    fail calls.invalid("The catalogue already has “{other.wording.name}”.", field: "name")
+  for row in db.terms.all_with_key(it => it.name, wanted.name_key()) {
+    if row.key() == id { continue }
+    fail calls.invalid("The catalogue already has “{row.value().wording.name}”.", field: "name")
   }
 }

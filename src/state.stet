@@ -32,7 +32,9 @@ pub State is store.Tables
 pub data TermIndexes { name: store.Index<Text> }
 
 pub TermIndexes is store.Indexes<Text, Term> {
-  fn add_keys(edit self, _id: Text, saved: Term) { @name.add_unique(saved.name_key()) }
+  // Older rows may share a key, and with `add_unique` the server wouldn't start on them. So
+  // `State.rules` keeps new names apart.
+  fn add_keys(edit self, _id: Text, saved: Term) { @name.add(saved.name_key()) }
 }
 
 pub data EntryIndexes { term: store.Index<Text> }
@@ -233,6 +235,14 @@ pub State is saved_state.Stored {
     are_new_ids =
       terms.all_changes(before.terms, (id, was, _) => was is not none or before.uses_of(id) == 0)
     tx.guard_rule("a new term doesn't take an id that an entry uses", are_new_ids)
+
+    are_new_names = terms.all_new_values(
+      before.terms,
+      it => it.name_key(),
+      key => terms.count_by(it => it.name, key) == 1,
+    )
+
+    tx.guard_rule("a new name can't be taken for another in its category", are_new_names)
 
     has_terms =
       entries.all_new_values(before.entries, it => it.notes, notes => after.has_terms_of(notes))

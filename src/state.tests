@@ -196,6 +196,19 @@ test "even an unused term's id keeps its meaning, though its description can cha
   expect broken_by("ann", db => db.terms.put("unused", described)) == ""
 }
 
+test "a new name can't look like another, but a twin that's there already can be described" {
+  twin = named("Foot\u{ad}notes")
+  expect broken_by("ann", db => db.terms.put("twin", twin)).contains("a new name")
+  expect broken_by("ann", db => db.terms.put("twin", Term { ..twin, category: :kind })) == ""
+
+  var before = starting_state(), tx = saved_state.fake_tx("ann", Moment.epoch(), Role.tester.rank())
+  before.terms.put("twin", twin)
+  var after = copy before
+  after.terms.put("twin", Term { ..twin, wording: Wording { ..twin.wording, description: "Old." } })
+  saved_state.run_rules(before, after, edit tx)
+  expect tx.broken_rule is none
+}
+
 test "a term that has gone missing isn't replaced by another" {
   var before = starting_state(), tx = saved_state.fake_tx("ann", Moment.epoch(), Role.tester.rank())
   before.terms.remove("footnotes")
