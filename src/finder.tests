@@ -195,3 +195,18 @@ test "a kind is found by its extension, and a step has its machine and its remar
     expect tab.address() == "/entries/{id}" and tab.is_visible("With Word 97, on Windows 98")
   })
 }
+
+test "the alternative that she chose stays on her screen when a better one is confirmed"
+    with test_tabs {
+  play(() => {
+    lab = new_unit()
+    _ = lab.confirmed("WordStar > Word 6 > RTF", kept: ["Bold"])
+    _ = lab.confirmed("WordStar > Word 97 > RTF")
+    tab = lab.cy.open_tab(lab.address("WordStar", "RTF"))
+    tab.click("Alternative 1")
+    _ = lab.confirmed("WordStar > Writer > RTF", kept: ["Bold", "Tables"])
+    wait(15s)
+    expect tab.texts(css(".leg")) == ["Word 97"]
+    expect tab.texts(css("[role=tab][aria-selected=true]")) == ["Alternative 2"]
+  })
+}
