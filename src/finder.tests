@@ -210,3 +210,32 @@ test "the alternative that she chose stays on her screen when a better one is co
     expect tab.texts(css("[role=tab][aria-selected=true]")) == ["Alternative 2"]
   })
 }
+
+// Colleagues confirm another chain that keeps so many features, or edit one of the earlier ones.
+type Change = add(features: Few) | spoil(Few)
+type Few = Int where 0 <= it <= 3
+
+test "she sees the chain that she chose while it's offered, and otherwise the best" (
+  chosen: Few,
+  changes: [Change; 3],
+) with test_tabs {
+  set_time_limit(5m)
+  play(() => {
+    (lab, features) = (new_unit(), ["Bold", "Index", "Tables"])
+    ids = List.filled_by(4, i => lab.confirmed("WordStar > Word {i} > RTF", kept: features[..i]))
+    tab = lab.cy.open_tab(lab.address("WordStar", "RTF"))
+    mine = copy programs(lab, "WordStar", "RTF")[chosen]
+    tab.click("Alternative 1")  // so that going back to the first is a choice too
+    tab.click(if chosen == 0 { "Recommended" } else { "Alternative {chosen}" })
+    for i, change in changes {
+      match change {
+        :add(count) => _ = lab.confirmed("WordStar > Writer {i} > RTF", kept: features[..count])
+        :spoil(at) => change_method(lab.ann, ids[at], "Another way.")
+      }
+
+      wait(15s)
+      offered = programs(lab, "WordStar", "RTF")
+      expect tab.texts(css(".leg")) == [if offered.has(mine) { copy mine } else { copy offered[0] }]
+    }
+  })
+}
