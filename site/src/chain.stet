@@ -3,15 +3,16 @@ import icons { Icon }
 import locale
 import widgets/tabs
 import ../../src/advice { Question }
+import ../../src/entry { Version }
 import ../../src/report { Report, Step, Trail }
 import ./save_plan { SavePlan }
 import ./trails { Trails }
 
 pub view Chains(question: Question, best: List<Report>, equally_short: Int) {
-  var picked = 0
-
-  // A colleague's change can shorten the list while she's looking at it.
-  live position = if @picked < best.size { @picked } else { 0 }
+  // A colleague's change can reorder the list while she's looking at it, so her choice is kept by
+  // its steps.
+  var picked: List<Version> = []
+  live position = best.find_where(it => versions_in(it) == @picked) else 0
 
   chain = best.get(@position) else return
 
@@ -24,7 +25,7 @@ pub view Chains(question: Question, best: List<Report>, equally_short: Int) {
     </hgroup>
     <div class="row screen-only">
       <button on.click={Window.print()}><Icon name={icons.printer}/>"Print"</button>
-      <SavePlan question={question} chain={chain}/>
+      <SavePlan question={question} shown={versions_in(chain)}/>
     </div>
   </header>
   if best.size == 1 {
@@ -36,7 +37,7 @@ pub view Chains(question: Question, best: List<Report>, equally_short: Int) {
       aria-label="Equally short chains"
       items={List.filled_by(best.size, i => Int(i))}
       selected={@position}
-      on.select={@picked = value}
+      on.select={@picked = versions_in(best[value])}
     >
       view label(i) {
         if i == 0 { "Recommended" } else { "Alternative {i}" }
@@ -45,6 +46,8 @@ pub view Chains(question: Question, best: List<Report>, equally_short: Int) {
     <tabs.Panel id="chains"><Chain chain={chain} must_keep={question.must_keep}/></tabs.Panel>
   }
 }
+
+fn versions_in(chain: Report) -> List<Version> { chain.steps.map(it => copy it.version) }
 
 fn headline(question: Question, chain: Report) -> Text {
   steps = chain.steps.size.with_noun("step", "steps")

@@ -5,15 +5,14 @@ import widgets/toasts
 import ../../src/advice { Question }
 import ../../src/entry { Version }
 import ../../src/plans
-import ../../src/report { Report }
 import ./layout { Field }
 
-pub view SavePlan(question: Question, chain: Report) {
+pub view SavePlan(question: Question, shown: List<Version>) {
   // These are noted at the first press, so a chain that changes behind the dialog isn't saved
   // unseen.
   var chosen_steps: List<Version>? = none
 
-  <button class="primary" on.click={@chosen_steps = chain.steps.map(it => copy it.version)}>
+  <button class="primary" on.click={@chosen_steps = shown}>
     <Icon name={icons.bookmark}/>"Save as a plan"
   </button>
   if @chosen_steps is some(steps) {
