@@ -28,3 +28,11 @@ test "a printed chain of seven steps shows what's lost at the last" {
     expect tab.texts(css(".fate")) == ["Lost"] and fate.x + fate.width <= 718.0
   })
 }
+
+test "nothing runs off the paper, however long the chain or its names" {
+  set_time_limit(5m)
+  play(() => {
+    tab = printed(each(1, 4, 5, 20), each("Word 6", "W".repeat(80)))
+    expect not tab.overflows_horizontally(css("html, .scroller, .route"))
+  })
+}
