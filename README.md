@@ -13,7 +13,7 @@ tells her when it stops holding. [NOTES.md](NOTES.md) has the rules and the open
 Sign in at http://127.0.0.1:8081, and press "Add common names". Then invite a tester under People,
 since you can't confirm your own entries. The invitation's link is printed in the terminal. The
 server also starts with no settings, but then nobody can sign in. Running it this way, and the
-tests, need Node 22.15 or later, and test/large.py needs Python 3.
+tests, need Node 22.15 or later. The tests of printing need Chromium, and test/large.py needs Python 3.
 
     stet prove --thorough             # proves the claims
     stet test --thorough --scripts    # runs the tests, and tries the built server

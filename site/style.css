@@ -54,4 +54,5 @@ fieldset[name=code] { display: contents }
 
 @media print {
   .screen-only { display: none }
+  main { overflow-wrap: anywhere }
 }

@@ -32,8 +32,8 @@ header { margin-top: 2rem }
 }
 
 .leg::before, .leg::after { content: ""; position: absolute; border: 0 solid }
-.leg::before { inset: auto 1px 1.55em 0; border-top-width: 2px }
-.leg::after { inset: auto 1px calc(1.55em - 3px) auto; width: 8px; height: 8px; border-width: 2px 2px 0 0; rotate: 45deg }
+.leg::before { inset: auto 2px 1.55em 0; border-top-width: 2px }
+.leg::after { inset: auto 2px calc(1.55em - 3px) auto; width: 8px; height: 8px; border-width: 2px 2px 0 0; rotate: 45deg }
 
 .steps { display: grid; gap: 0.75rem; margin: 0; padding: 0; list-style: none }
 .step { display: grid; grid-template-columns: 3fr 2fr; gap: 1.5rem; margin: 0; break-inside: avoid }

@@ -61,3 +61,12 @@
   .mark { min-width: 2.25rem }
   .fate { width: 4.5rem }
 }
+
+/* Paper can't scroll, so the steps share what room there is. A long chain's go by their numbers. */
+@media print {
+  .trails { table-layout: fixed }
+  .trails thead th:first-child { width: 11rem }
+  .trails thead th:last-child { width: 6.5rem }
+  .trails .step { padding-inline: 0.1rem }
+  .long .program { display: none }
+}

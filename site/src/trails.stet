@@ -14,7 +14,7 @@ pub view Trails(chain: Report, must_keep: List<Text>) {
     <h3 class="eyebrow">"What survives"</h3>
     if not @drawn.is_empty() {
       <div class="scroller">
-        <table class="trails">
+        <table class="trails" class.long={chain.steps.size > 4}>
           <thead>
             <tr>
               <th scope="col">"Feature"</th>
