@@ -3,12 +3,14 @@
 import ./entry { Action, Entry }
 import ./roles { Role }
 
-// Whoever writes or edits an entry becomes one of its authors, and stays one.
+// Whoever writes or edits an entry becomes one of its authors, and stays one. Nobody else does.
 pub fn names_its_authors(was: Entry?, now: Entry?, user_id: Str) -> Bool {
   current = now else return true
-  previous = was else return current.authors.has(user_id)
-  previous.authors.all(id => current.authors.has(id))
-    and (current.notes == previous.notes or current.authors.has(user_id))
+  previous = was else return current.authors == [user_id]
+  if current.notes == previous.notes { return current.authors == previous.authors }
+  current.authors.has(user_id)
+    and previous.authors.all(id => current.authors.has(id))
+    and current.authors.all(id => id == user_id or previous.authors.has(id))
 }
 
 // A confirmation is given by the person whom it names, and not by an author.

@@ -135,10 +135,14 @@ pub State is saved_state.Stored {
   fn rules(before: State, after: State, edit tx: saved_state.Tx) {
     State { names, terms, entries, history, plans } = after
 
-    only_own_name = names.all_changes(before.names, (member_id, _, _) => member_id == tx.user_id)
+    // A name signs entries, so someone who could change hers could confirm as a colleague.
+    is_joining = names.all_changes(before.names, (member_id, was, _) => {
+      member_id == tx.user_id and was is none
+    })
+
     kept_names = tx.keeps_rule(
-      "only an admin can set someone else's name",
-      only_own_name or tx.role >= Role.admin.rank(),
+      "only an admin changes a name, or sets someone else's",
+      is_joining or tx.role >= Role.admin.rank(),
     )
     proved require kept_names
 
@@ -158,7 +162,7 @@ pub State is saved_state.Stored {
     proved require kept_to_testers
 
     kept_authors = tx.keeps_rule(
-      "whoever writes or edits an entry is one of its authors for good",
+      "whoever writes or edits an entry is one of its authors for good, and nobody else is",
       entries.all_changes(
         before.entries,
         (_, was, now) => rules.names_its_authors(was, now, tx.user_id),
@@ -254,6 +258,7 @@ pub State is saved_state.Stored {
       was = before.entries.get(id)
       now.version == version
         and was?.version != version
+        and event.at == tx.now
         and rules.is_told_by(event.action, was, now)
     })
 

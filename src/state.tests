@@ -61,6 +61,16 @@ test "only an admin can set someone else's name" {
   expect broken_by("bo", :admin, db => db.names.put("ann", "Ann")) == ""
 }
 
+test "only an admin can change a name that has been set, even her own" {
+  var before = starting_state()
+  before.names.put("ann", "Ann")
+  role = each(Role.tester, Role.admin)
+  var after = copy before, tx = saved_state.fake_tx("ann", Moment.epoch(), role.rank())
+  if each(true, false) { after.names.put("ann", "Bo") } else { after.names.remove("ann") }
+  saved_state.run_rules(before, after, edit tx)
+  expect (tx.broken_rule is none) == (role == :admin)
+}
+
 test "a curator can't change the catalogue" {
   expect broken_by("ann", db => db.terms.put("tables", named("Tables"))) == ""
   expect broken_by("ann", :curator, db => db.terms.put("tables", named("Tables")))
@@ -88,6 +98,14 @@ test "nobody writes or edits an entry without becoming an author, or stops being
   expect broken_by_saving("bo", each("new", "waiting"), :kept, ["ann"], :waiting)
     .contains("one of its authors")
   expect broken_by_saving("ann", "waiting", :lost, ["bo"], :waiting).contains("one of its authors")
+}
+
+test "nobody is named as an author of what she didn't write or edit" {
+  expect broken_by_saving("ann", "new", :kept, ["ann", "bo"], :waiting).contains("nobody else is")
+  expect broken_by_saving("ann", "waiting", :kept, ["ann", "bo"], :waiting, :edited("", ""))
+    .contains("nobody else is")
+  expect broken_by_saving("bo", "waiting", :lost, ["ann", "bo"], :objected, :objected(""))
+    .contains("nobody else is")
 }
 
 test "an author can't confirm an entry by using someone else's name" {
@@ -157,6 +175,13 @@ test "the history doesn't pass one change off as another, or tell of one that wa
   for key in [("confirmed", 1), ("waiting", 2), ("new", 1)] {
     expect broken_by("bo", db => db.history.insert(key, made_up)).contains("a line of history")
   }
+}
+
+test "a line of history has the time of its change" {
+  expect broken_by("ann", db => {
+    db.entries.put("new", Entry { notes: notes_that(:kept), authors: ["ann"] })
+    db.history.insert(("new", 1), Event { user_id: "ann", at: Moment.epoch() + 1h, action: :wrote })
+  }).contains("a line of history")
 }
 
 test "nothing is deleted, changed off the record or rewritten" {
