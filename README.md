@@ -29,6 +29,8 @@ Of each chain that the finder or a plan sends, from the saved rows to the reply 
   found to keep it, lost exactly when some step was found to lose it, and otherwise unknown. Its
   mark and remark at each step are those of that step's entry.
 - Each step has its entry's kinds, program, machine, method and confirmer.
+- If a step kept a feature that another confirmed test of the same conversion lost, the step names
+  that feature as disputed. It can still be called preserved.
 
 Of plans (src/plans.stet, src/privacy.stet):
 - A plan holds exactly when the very versions that were saved are still a shortest chain. Only then
@@ -77,7 +79,8 @@ That a name is unique in its category, and that a new term doesn't take an id th
 - Everything on the page, including that it sends the version that the tester was shown.
 - The order and number of equally short chains, and the hints at a dead end. src/model.tests
   compares those chains, and the features that stand in the way, with a plain model.
-- A step's authors and date, the warnings about entries that disagree, and the names in a plan's heading.
+- A step's authors and date, and the names in a plan's heading.
+- That a step is only disputed with good reason, and is also disputed if it lost what another test kept.
 - The queue, the list and the screen of entries, how the history words an edit, and the spreadsheet.
 - That a fair change to the catalogue is accepted.
 - Accounts, that a visitor can read nothing, that only an admin manages people or sees an email

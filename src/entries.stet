@@ -5,6 +5,7 @@ import ./access { EntryAction }
 import ./account
 import ./catalogue
 import ./entry { Action, Entry, Notes, Outcome, Status, Version }
+import ./promises
 import ./state { State }
 
 pub type Standing = confirmed | waiting | objected | withdrawn
@@ -103,8 +104,15 @@ fn results_of(db: State, notes: Notes) -> List<FeatureResult> {
 }
 
 pub fn rivals_of(db: State, id: Str, notes: Notes) -> List<Rival> {
+  proved require db.entries.row(id) is some(saved) and identical(saved.notes, notes)
+  claim every other_id: Text { lists_contradictions(db, id, other_id, result) }
+
   var rivals = List<Rival>()
   for row in db.entries.all_with_key(it => it.term, notes.program_id) {
+    invariant every other_id: Text {
+      _rest.rows_left().has(other_id) or lists_contradictions(db, id, other_id, rivals)
+    }
+
     (other_id, other) = (row.key(), row.value())
     is_same_conversion = other.notes.from_id == notes.from_id and other.notes.to_id == notes.to_id
     if other_id == id or other.status is :withdrawn or not is_same_conversion { continue }
@@ -118,4 +126,15 @@ pub fn rivals_of(db: State, id: Str, notes: Notes) -> List<Rival> {
   }
 
   rivals
+}
+
+// If the other entry lost a feature that this one kept, a confirmed rival disputes that feature.
+spec fn lists_contradictions(db: State, id: Str, other_id: Str, rivals: [Rival]) -> Bool {
+  every feature_id: Text {
+    if promises.is_contradicted(db, id, other_id, feature_id) {
+      any it in rivals {
+        it.summary.standing == :confirmed and it.disputed.has(db.term_name(feature_id))
+      }
+    }
+  }
 }

@@ -61,7 +61,9 @@ pub spec fn versions_in(shown: Report) -> [Version] { shown.steps.map(step => st
 
 // A report says what its entries do, and leaves no feature out.
 pub spec fn is_faithful(db: State, shown: Report) -> Bool {
-  (every step in shown.steps { shows_its_entry(db, step) })
+  (every step in shown.steps {
+    shows_its_entry(db, step) and warns_of_losses(db, step.version.id, step.disputed)
+  })
     and lists_each_feature_once(db, shown.trails)
     and every trail in shown.trails { follows_the_steps(db, versions_in(shown), trail) }
 }
@@ -76,6 +78,28 @@ pub spec fn shows_its_entry(db: State, step: Step) -> Bool {
     and step.runs_on == (db.terms.row(saved.notes.program_id)?.wording.detail else "")
     and saved.status is :confirmed(tester_id)
     and step.confirmed_by == (db.names.row(tester_id) else "")
+}
+
+// If a step keeps a feature that another confirmed test of the same conversion lost, she's told.
+pub spec fn warns_of_losses(db: State, id: Str, warnings: [Text]) -> Bool {
+  every other_id: Text {
+    every feature_id: Text {
+      if is_contradicted(db, id, other_id, feature_id) {
+        any name in warnings { is_name_of(db, feature_id, name) }
+      }
+    }
+  }
+}
+
+pub spec fn is_contradicted(db: State, id: Str, other_id: Str, feature_id: Str) -> Bool {
+  db.entries.row(id) is some(saved)
+    and db.entries.row(other_id) is some(other)
+    and other.status is :confirmed(_)
+    and other.notes.program_id == saved.notes.program_id
+    and other.notes.from_id == saved.notes.from_id
+    and other.notes.to_id == saved.notes.to_id
+    and saved.notes.findings.get(feature_id)?.outcome == :kept
+    and other.notes.findings.get(feature_id)?.outcome == :lost
 }
 
 spec fn is_name_of(db: State, term_id: Str, name: Str) -> Bool {

@@ -87,7 +87,9 @@ fn trail(db: State, saved: Entries, chain: [Link], feature_id: Str) -> Trail {
 
 fn step(db: State, id: Str) -> Step {
   claim if succeeds {
-    result.version.id == id and promises.shows_its_entry(db, result)
+    result.version.id == id
+      and promises.shows_its_entry(db, result)
+      and promises.warns_of_losses(db, id, result.disputed)
   }
 
   saved = db.entries.get(id) else panic("a chain is made of saved entries")
@@ -108,8 +110,18 @@ fn step(db: State, id: Str) -> Step {
 }
 
 fn disputed_features(db: State, id: Str, notes: Notes) -> List<Text> {
+  proved require db.entries.row(id) is some(saved) and identical(saved.notes, notes)
+  claim promises.warns_of_losses(db, id, result)
+
   var names = List<Text>()
-  for rival in entries.rivals_of(db, id, notes) {
+  rivals = entries.rivals_of(db, id, notes)
+  for done, rival in rivals {
+    invariant every it in rivals[..done] {
+      if it.summary.standing == :confirmed {
+        every name in it.disputed { names.has(name) }
+      }
+    }
+
     if rival.summary.standing != :confirmed { continue }
     names.append(rival.disputed.filter(name => not names.has(name)))
   }
