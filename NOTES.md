@@ -1,11 +1,24 @@
 # Notes
 
 ## Open questions
+The first four each leave a way round a rule, so the owner should settle them before a release.
+- **What if two confirmed entries for the same conversion disagree?** They may have used different
+  settings, so each counts separately. A chain that uses one carries a warning about the other, but
+  still calls the feature preserved, and the list of plans says "Still holds" with no warning. The
+  alternative is to count a disputed feature as unknown, so that such a chain isn't recommended for it.
+- **Is an admin trusted not to confirm her own entry?** We assume so. She can invite herself at a second
+  address and confirm from there. If she's disabled, her pending invitations still work, even as
+  admin, until another admin withdraws them. The alternative is that a second admin approves each
+  new tester, and that an invitation ends with its sender's access.
+- **Is a name a lasting signature?** Entries and their history show today's names, and two people may
+  share one. So an admin can take a colleague's name and confirm, and a rename changes who seems to
+  have signed in the past. The alternative is unique names, and keeping the name with each signature.
+- **Does a term's description count as part of an entry?** We assume not. One tester can change a
+  used feature's description, or a kind's extensions, with no confirmation or history, even so that
+  "Footnotes" takes in endnotes. The alternative is to freeze those too, typing mistakes and all.
 - **Whose entry is it once a second person has edited it?** The spec doesn't say. We take the safe
   reading: it's both of theirs, for good, so it takes a third tester to confirm it. A unit with only
   two testers should object to each other's entries rather than edit them.
-- **What if two confirmed entries for the same conversion disagree?** They may have used different
-  settings, so each counts separately. A chain that uses one carries a warning about the other.
 - **What makes a chain shortest?** We count conversions, and not time or effort.
 - **May people outside the library read the reference?** We assume not, so accounts are by invitation.
 - **Should the screens be in Dutch?** They're in English, as the spec is. Notes can be in any language.
@@ -40,7 +53,7 @@
 - A withdrawn entry can't be edited or confirmed. Once restored, it needs a new confirmation.
 - A confirmation stands if the tester who gave it later leaves or changes role.
 - Of equally short chains, the one that preserves the most features comes first. Up to 500 are
-  compared, and the best five are shown.
+  compared, and the best five are shown. One that she picks stays on her screen while it's among them.
 - Names in the catalogue are unique within kinds, programs or features, whatever their capitals,
   spacing, dashes, ligatures or invisible characters. Look-alikes that were saved earlier stay.
 - Renaming a term that no entry uses, or changing what such a program runs on, replaces it with a

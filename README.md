@@ -51,17 +51,18 @@ Of writing and deciding (src/writing.stet, src/reviews.stet):
 
 Of every mutation, including any that's added later (src/state.stet). The server checks these on
 every change too, and none skips the proof:
-- Whoever writes or edits an entry is one of its authors for good. An entry is only confirmed by
-  the person who's named as confirming it, and she's never one of its authors.
+- Whoever writes or edits an entry is one of its authors for good, and nobody else is. An entry is
+  only confirmed by the account that's named as confirming it, which is never one of its authors.
 - An entry that has just been written or edited isn't confirmed. One that's withdrawn can only be
   restored, and then awaits confirmation.
 - Only testers and admins change entries and the catalogue, and only an author or an admin
   withdraws or restores an entry.
 - An entry is only given terms that are in the catalogue. While it uses one, that isn't renamed or
-  removed, and a program keeps what it runs on.
+  removed, and a program keeps what it runs on. Used or not, a term that keeps its id keeps those too.
 - No entry is deleted. Each change to one has a line of history, in the name of whoever made it, that
-  says which kind of change it was. No other line is added, and none is changed or removed.
-- Only its owner saves, changes or deletes a plan, and only an admin sets someone else's name.
+  says when, and which kind of change it was. No other line is added, changed or removed.
+- Only its owner saves, changes or deletes a plan, and only an admin changes a person's name or sets
+  someone else's.
 
 ### Where the proofs stop
 - They take the libraries' word for who is signed in, for sending a reply, and for keeping rows and
@@ -73,22 +74,25 @@ every change too, and none skips the proof:
   made. For all code, the compiler checks that only `access.own` looks inside a plan.
 
 ## What's only checked as it runs
-That a name is unique in its category, and that a new term doesn't take an id that an entry uses.
+That a new name is unique in its category, that a new term doesn't take an id that an entry uses, and
+that a question names each feature once.
 
 ## What's only tested
-- Everything on the page, including that it sends the version that the tester was shown.
+- Everything on the page, including that it sends the version that the tester was shown, and that
+  a printed chain of up to 20 steps fits A4.
 - The order and number of equally short chains, and the hints at a dead end. src/model.tests
   compares those chains, and the features that stand in the way, with a plain model.
 - A step's authors and date, and the names in a plan's heading.
 - That a step is only disputed with good reason, and is also disputed if it lost what another test kept.
 - The queue, the list and the screen of entries, how the history words an edit, and the spreadsheet.
-- That a fair change to the catalogue is accepted.
+- That a fair change to the catalogue is accepted, and which names count as the same.
 - Accounts, that a visitor can read nothing, that only an admin manages people or sees an email
   address, and that the routes for accounts give away no plan.
 - Calls that race each other, restarts and power cuts.
 
 The app knows accounts and not people, so someone with two accounts could confirm her own entry.
-Only an admin can add one. Admins can demote or disable each other.
+Only an admin can add one, but she can add one for herself (NOTES.md). Admins can demote or disable
+each other.
 
 ## The code
 src/ is the server. Start at entry.stet and state.stet for what's saved, access.stet for who may do
