@@ -7,6 +7,7 @@ import ./entries { Standing }
 import ./entry { Outcome, Version }
 import ./entry_form { EntryForm, FormFinding }
 import ./finder
+import ./leads { DeadEnd }
 import ./main { play }
 import ./people { invited }
 import ./plans
@@ -19,10 +20,11 @@ import ./writing
 const kind_count = 4
 
 type Kind = Int where 0 <= it < kind_count
+type Program = Int where 0 <= it < 2
 type Pick = Int where 0 <= it < 8
 type Person = ann | bo | cy | di  // Ann and Bo are testers, Cy is a curator, and Di is an admin.
 
-data Conversion { from: Kind, to: Kind, outcomes: [Outcome; 2] }
+data Conversion { from: Kind, program: Program, to: Kind, outcomes: [Outcome; 2] }
 
 type Deed = revise(Conversion) | confirm | object | withdraw | restore
 type Step = write(Person, Conversion) | act(Person, Pick, Deed) | restart
@@ -54,13 +56,32 @@ fn after(note: Note, person: Person, deed: Deed) -> Note? {
   }
 }
 
-// Tries every walk of one step, then of two, and so on. A chain is its entries' positions.
-fn shortest(notes: [Note], from: Int, to: Int, must_keep: [Int]) -> List<List<Int>> {
-  usable = List.filled_by(notes.size, i => Int(i)).filter(i => {
-    notes[i].standing == :confirmed
-      and must_keep.all(it => notes[i].conversion.outcomes[it] == :kept)
-  })
+fn positions(notes: [Note]) -> List<Int> { List.filled_by(notes.size, i => Int(i)) }
 
+// The confirmed entries for this one's conversion that found so for a feature.
+fn finding(notes: [Note], at: Int, feature: Int, outcome: Outcome) -> List<Int> {
+  mine = notes[at].conversion
+  positions(notes).filter(i => {
+    theirs = notes[i].conversion
+    notes[i].standing == :confirmed
+      and (theirs.from, theirs.program, theirs.to) == (mine.from, mine.program, mine.to)
+      and theirs.outcomes[feature] == outcome
+  })
+}
+
+fn keeps(notes: [Note], at: Int, feature: Int) -> Bool {
+  notes[at].conversion.outcomes[feature] == :kept and finding(notes, at, feature, :lost).is_empty()
+}
+
+fn shortest(notes: [Note], from: Int, to: Int, must_keep: [Int]) -> List<List<Int>> {
+  shortest_by(notes, from, to, i => {
+    notes[i].standing == :confirmed and must_keep.all(it => keeps(notes, i, it))
+  })
+}
+
+// Tries every walk of one step, then of two, and so on. A chain is its entries' positions.
+fn shortest_by(notes: [Note], from: Int, to: Int, is_usable: fn(Int) -> Bool) -> List<List<Int>> {
+  usable = positions(notes).filter(is_usable)
   var walks: List<(List<Int>, Int)> = [([], from)]
   for _ in 1..kind_count {
     walks = walks.flat_map(((walk, end)) => {
@@ -79,7 +100,7 @@ fn shortest(notes: [Note], from: Int, to: Int, must_keep: [Int]) -> List<List<In
 fn fates(notes: [Note], chain: [Int]) -> List<Text> {
   List.filled_by(2, feature => {
     found = chain.map(i => notes[i].conversion.outcomes[feature])
-    if found.all(it => it == :kept) {
+    if chain.all(i => keeps(notes, i, feature)) {
       "preserved"
     } else if found.has(:lost) {
       "lost"
@@ -101,7 +122,7 @@ data World {
   people: List<TestClient>,
   kinds: List<Text>,
   features: List<Text>,
-  program_id: Text,
+  programs: List<Text>,
   ids: List<Text> = [],
   notes: List<Note> = [],
   plans: List<SavedPlan> = [],
@@ -113,7 +134,7 @@ fn new_world() -> World {
     people: [copy lab.ann, copy lab.bo, copy lab.cy, invited("Di", :admin).0],
     kinds: List.filled_by(kind_count, i => lab.term(:kind, "Kind {i}")),
     features: [lab.term(:feature, "Bold"), lab.term(:feature, "Tables")],
-    program_id: lab.term(:program, "Word 6"),
+    programs: [lab.term(:program, "Word 6"), lab.term(:program, "Writer")],
   }
 }
 
@@ -122,7 +143,7 @@ fn World.client(self, person: Person) -> read TestClient { @people[Int(person)] 
 fn World.form(self, conversion: Conversion) -> EntryForm {
   EntryForm {
     from_id: @kinds[conversion.from],
-    program_id: @program_id,
+    program_id: @programs[conversion.program],
     to_id: @kinds[conversion.to],
     findings: List.filled_by(2, i => FormFinding {
       feature_id: @features[i],
@@ -175,8 +196,45 @@ fn World.act(edit self, person: Person, at: Int, deed: Deed) {
   }
 }
 
+fn World.position(self, id: Str) -> Int { @ids.find(id) else panic("no such entry was written") }
+
 fn World.chain_in(self, shown: Report) -> List<Int> {
-  shown.steps.map(step => Int(@ids.find(step.version.id) else panic("no such entry was written")))
+  shown.steps.map(step => @position(step.version.id))
+}
+
+// She's told that a way could open just if one could, and confirming what's listed would open it.
+fn World.check_unconfirmed(self, from: Int, to: Int, must_keep: [Int], hints: DeadEnd) {
+  hopeful = shortest_by(@notes, from, to, i => {
+    @notes[i].standing is :confirmed | :waiting and must_keep.all(it => keeps(@notes, i, it))
+  })
+
+  var later = copy @notes
+  for it in hints.unconfirmed { later[@position(it.id)].standing = :confirmed }
+  expect shortest(later, from, to, must_keep).is_empty() == hopeful.is_empty()
+  expect hints.unconfirmed.is_empty() == hopeful.is_empty()
+}
+
+// Where she can start from, and where she can get to from the first kind.
+fn World.check_leads(self, must_keep: [Int]) {
+  var starts = List<(Text, Int)>(), destinations = List<(Text, Int)>()
+  for kind, id in @kinds {
+    count = positions(@notes).count(i => {
+      (@notes[i].standing, Int(@notes[i].conversion.from)) == (:confirmed, Int(kind))
+        and must_keep.all(it => keeps(@notes, i, it))
+    })
+
+    if count > 0 { starts.push((id, count)) }
+    if kind > 0 and shortest(@notes, 0, kind, must_keep).first() is some(chain) {
+      destinations.push((id, chain.size))
+    }
+  }
+
+  question = Question { ..@question(0, 0, must_keep), to_id: "" }
+  expect @client(:cy).send(Server.finder.ask(question)) is :needs_target(reached)
+    and reached.map(it => (copy it.id, it.count)) == destinations
+  expect @client(:cy).send(Server.finder.ask(Question { ..question, from_id: "" }))
+      is :needs_start(offered)
+    and offered.map(it => (copy it.id, it.count)) == starts
 }
 
 // Cy asks, and saves the last of the chains that she's offered.
@@ -193,6 +251,7 @@ fn World.ask(edit self, from: Int, to: Int, must_keep: [Int]) {
 
     expect chains.is_empty() and hints.obstacles.map(it => (copy it.id, it.count)) == steps_without
     expect hints.has_chain_at_any_cost == not shortest(@notes, from, to, []).is_empty()
+    @check_unconfirmed(from, to, must_keep, hints)
     return
   }
 
@@ -230,19 +289,20 @@ fn World.compare(edit self) {
     == @plans.reversed().map(it => @health_of(it))
   wishes: List<List<Int>> = [[], [1], [0, 1]]
   for must_keep in wishes { @ask(0, kind_count - 1, must_keep) }
+  @check_leads([1])
 }
 
 // Each day starts with two confirmed entries for each step of the way from the first kind to the
 // last, since generated steps would seldom build a long chain.
 test "a curator is told what a plain model would tell her" (
-  outcomes: [[Outcome; 2]; 6],
+  tests: [(Program, [Outcome; 2]); 6],
   steps: [Step; 8],
 ) with scenarios {
   set_time_limit(5m)
   play(() => {
     var world = new_world()
-    for i, found in outcomes {
-      world.write(:ann, Conversion { from: i / 2, to: i / 2 + 1, outcomes: found })
+    for i, (program, outcomes) in tests {
+      world.write(:ann, Conversion { from: i / 2, program, to: i / 2 + 1, outcomes })
       world.act(:bo, i, :confirm)
     }
 

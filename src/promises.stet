@@ -2,23 +2,35 @@
 // rows, and none of it calls the code that chooses or describes a chain, so a slip there can't
 // change it.
 import ./advice { Entries, Question }
-import ./entry { Outcome, Version }
+import ./entry { Notes, Outcome, Version }
 import ./report { Report, Step, Trail }
 import ./search { Link }
 import ./state { State }
 import ./survival
 
 // The harm that must never happen, from the saved rows to what's sent: a curator follows a step
-// that no second person vouches for, or counts on a feature that some step wasn't found to keep.
+// that no second person vouches for, or counts on a feature that some step wasn't found to keep, or
+// that its program has lost in any confirmed test of that step.
 pub spec fn cannot_mislead(db: State, question: Question, shown: Report) -> Bool {
   every step in shown.steps {
     db.entries.row(step.version.id) is some(saved)
       and saved.status is :confirmed(tester_id)
       and not saved.authors.has(tester_id)
-      and (every id in question.must_keep { saved.notes.findings.get(id)?.outcome == :kept })
+      and (every id in question.must_keep { can_be_counted_on(db, saved.notes, id) })
       and every trail in shown.trails {
-        trail.fate != :preserved or saved.notes.findings.get(trail.feature_id)?.outcome == :kept
+        trail.fate != :preserved or can_be_counted_on(db, saved.notes, trail.feature_id)
       }
+  }
+}
+
+spec fn can_be_counted_on(db: State, notes: Notes, feature_id: Str) -> Bool {
+  notes.findings.get(feature_id)?.outcome == :kept and every id: Text {
+    if db.entries.row(id) is some(other) and other.status is :confirmed(_) {
+      other.notes.findings.get(feature_id)?.outcome != :lost
+        or other.notes.from_id != notes.from_id
+        or other.notes.program_id != notes.program_id
+        or other.notes.to_id != notes.to_id
+    }
   }
 }
 
@@ -37,12 +49,18 @@ pub spec fn qualifies(db: State, question: Question, steps: [Version]) -> Bool {
 spec fn start_of(db: State, step: Version) -> Str { db.entries.row(step.id)?.notes.from_id else "" }
 spec fn end_of(db: State, step: Version) -> Str { db.entries.row(step.id)?.notes.to_id else "" }
 
-// It's the current version of a confirmed entry, which found each of the features to be kept.
+// It's the current version of a confirmed entry, which keeps each of the features beyond dispute.
 spec fn may_be_used(db: State, step: Version, must_keep: [Text]) -> Bool {
   db.entries.row(step.id) is some(saved)
     and saved.version == step.number
     and saved.status is :confirmed(_)
-    and every id in must_keep { saved.notes.findings.get(id)?.outcome == :kept }
+    and every id in must_keep {
+      saved.notes.findings.get(id)?.outcome == :kept and not is_disputed(db, step.id, id)
+    }
+}
+
+pub spec fn is_disputed(db: State, id: Str, feature_id: Str) -> Bool {
+  any other_id: Text { is_contradicted(db, id, other_id, feature_id) }
 }
 
 pub spec fn has_chain(db: State, question: Question) -> Bool {
