@@ -1,11 +1,7 @@
 # Notes
 
 ## Open questions
-The first four each leave a way round a rule, so the owner should settle them before a release.
-- **What if two confirmed entries for the same conversion disagree?** They may have used different
-  settings, so each counts separately. A chain that uses one carries a warning about the other, but
-  still calls the feature preserved, and the list of plans says "Still holds" with no warning. The
-  alternative is to count a disputed feature as unknown, so that such a chain isn't recommended for it.
+The first three each leave a way round a rule, so the owner should settle them before a release.
 - **Is an admin trusted not to confirm her own entry?** We assume so. She can invite herself at a second
   address and confirm from there. If she's disabled, her pending invitations still work, even as
   admin, until another admin withdraws them. The alternative is that a second admin approves each
@@ -24,10 +20,11 @@ The first four each leave a way round a rule, so the owner should settle them be
 - **Should the screens be in Dutch?** They're in English, as the spec is. Notes can be in any language.
 
 ## Rules that must always hold
-1. A feature that's lost or untested at any step is never reported as preserved at the end.
+1. A feature that's lost, untested or disputed at any step is never reported as preserved at the end.
 2. Nobody confirms an entry that she wrote or has edited, and nobody confirms in another's name.
 3. An entry that has been edited is out of every recommended chain until someone else confirms it.
-4. A recommended chain has only confirmed entries, and each keeps every feature that was asked for.
+4. A recommended chain has only confirmed entries, and each keeps every feature that was asked for,
+   beyond dispute.
 5. No such chain is shorter than the one that's recommended, and if there is one, it's found.
 6. A tester confirms only the version of an entry that she was shown.
 7. A kind, program or feature that an entry uses is never renamed or removed, and such a program
@@ -46,6 +43,11 @@ The first four each leave a way round a rule, so the owner should settle them be
 ## Other rules
 - A feature is kept, lost or untested. One that only partly survives is recorded as lost, with a remark.
 - A feature that an entry doesn't mention is untested, including one that's added to the catalogue later.
+- An entry's "kept" is *disputed* while another confirmed entry with the same starting kind, program
+  and target says "lost", whatever their methods. The entry stays confirmed, and serves for its other
+  features, but doesn't count as keeping that one for chains, their order, plans or the finder's hints.
+- A chain marks a disputed step, and the feature ends as unknown, or as lost if one of the chain's own
+  entries loses it. After such a loss the drawing shows nothing more, but the warning above it stays.
 - An entry converts between two different kinds, and says how it was done, so that it can be repeated.
 - Saving an entry without changing it isn't an edit, and it stays confirmed.
 - A tester who can't reproduce someone else's entry objects, with a reason. That takes it out of
@@ -59,5 +61,6 @@ The first four each leave a way round a rule, so the owner should settle them be
 - Renaming a term that no entry uses, or changing what such a program runs on, replaces it with a
   new one. A half-written entry then loses its mark for that feature, and says so, or has to choose
   that kind or program again. A link or a plan that names the old one doesn't follow it.
-- A plan holds, and shows its chain, for just as long as none of its entries has changed and no
-  chain is shorter, however many are as short. Each person can keep 200 plans.
+- A plan holds, and shows its chain, for just as long as none of its entries has changed, nothing
+  that it must keep is disputed, and no chain is shorter, however many are as short. It holds again
+  once a dispute is settled without changing its entries. Each person can keep 200 plans.

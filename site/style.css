@@ -9,6 +9,7 @@
   --kept: light-dark(#1c7345, #62c992);
   --lost: light-dark(#b3261e, #f2897f);
   --unknown: light-dark(#8f5d00, #e5b451);
+  --disputed: light-dark(#7038a8, #c7a0f0);
 }
 
 .brand { font-family: var(--font-heading); white-space: nowrap }

@@ -1,11 +1,9 @@
 // Decides which chains to recommend. The claims here are the app's promises to a curator.
 import server/store
-import ./entry { Entry, Notes }
+import ./disputes { Entries, Weighed }
+import ./entry { Notes }
 import ./search { Link }
-import ./survival { Fate }
-
-// Every entry, by its id.
-pub type Entries = Map<Text, Entry>
+import ./survival { Evidence, Fate }
 
 // With no repeats, the size of the catalogue bounds what a question costs to answer and to keep.
 pub type FeatureIds = List<Text> where Set.of(it).size == it.size, "Name each feature just once."
@@ -54,13 +52,13 @@ pub spec fn answers(chain: [Link], entries: Entries, question: Question) -> Bool
     and every link in chain { is_safe(link, entries, question.must_keep) }
 }
 
-// A step is safe if a confirmed entry says so, and has found each of the features to be kept.
+// A step is safe if a confirmed entry says so, and keeps each of the features beyond dispute.
 pub spec fn is_safe(link: Link, entries: Entries, must_keep: [Text]) -> Bool {
   entries.get(link.id) is some(saved)
-    and saved.status is :confirmed(_)
-    and saved.notes.from_id == link.from
-    and saved.notes.to_id == link.to
-    and every feature_id in must_keep { saved.notes.findings.get(feature_id)?.outcome == :kept }
+    and saved.entry.status is :confirmed(_)
+    and saved.entry.notes.from_id == link.from
+    and saved.entry.notes.to_id == link.to
+    and every feature_id in must_keep { saved.evidence(feature_id) == :kept }
 }
 
 pub fn is_answer(chain: [Link], entries: Entries, question: Question) -> Bool {
@@ -87,31 +85,33 @@ pub fn usable_links(entries: Entries, must_keep: [Text]) -> List<Link> {
       links.has(link) == (not _rest.has(link.id) and is_safe(link, entries, must_keep))
     }
 
-    if saved.status is :confirmed(_) and keeps_all(saved.notes, must_keep) {
-      links.push(link_of(id, saved.notes))
+    if saved.entry.status is :confirmed(_) and keeps_all(saved, must_keep) {
+      links.push(link_of(id, saved.entry.notes))
     }
   }
 
   links
 }
 
-pub fn keeps_all(notes: Notes, feature_ids: [Text]) -> Bool {
-  feature_ids.all(id => notes.outcome(id) == :kept)
+pub fn keeps_all(saved: Weighed, feature_ids: [Text]) -> Bool {
+  feature_ids.all(id => saved.evidence(id) == :kept)
 }
 
 pub fn link_of(id: Str, notes: Notes) -> Link { Link { id, from: notes.from_id, to: notes.to_id } }
 
-// What each step's test found for this feature.
-pub fn outcomes(entries: Entries, chain: [Link], feature_id: Str) -> List<entry.Outcome> {
+// What each step's tests found for this feature.
+pub fn outcomes(entries: Entries, chain: [Link], feature_id: Str) -> List<Evidence> {
   claim result.size == chain.size
   claim every i, link in chain {
-    result[i] == (entries.get(link.id)?.notes.findings.get(feature_id)?.outcome else :untested)
+    result[i] == (entries.get(link.id)?.evidence(feature_id) else :untested)
   }
 
-  chain.map(link => entries.get(link.id)?.notes.outcome(feature_id) else :untested)
+  chain.map(link => entries.get(link.id)?.evidence(feature_id) else :untested)
 }
 
 fn count_preserved(entries: Entries, chain: [Link]) -> Int {
   first = entries.get(chain.first()?.id else "") else return 0
-  first.notes.findings.count((id, _) => survival.fate(outcomes(entries, chain, id)) == :preserved)
+  first.entry.notes.findings.count(
+    (id, _) => survival.fate(outcomes(entries, chain, id)) == :preserved
+  )
 }

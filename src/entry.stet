@@ -40,6 +40,13 @@ pub spec fn Notes.uses(self, term_id: Str) -> Bool {
 
 pub fn Notes.term_ids(self) -> List<Text> { @findings.keys() + [@program_id, @from_id, @to_id] }
 
+// Entries that share this are tests of the same thing, whatever their methods.
+pub data Conversion { from_id: Text, program_id: Text, to_id: Text }
+
+pub fn Notes.conversion(self) -> Conversion {
+  Conversion { from_id: @from_id, program_id: @program_id, to_id: @to_id }
+}
+
 pub type Status = waiting | confirmed(by: Text) | objected | withdrawn
 
 pub data Entry {

@@ -1,6 +1,7 @@
 // Answers a curator's question, from the entries as they are now.
 import server/backend { User }
 import ./advice { Question }
+import ./disputes
 import ./leads { DeadEnd, Lead }
 import ./promises
 import ./report { Report }
@@ -36,7 +37,7 @@ export query ask(_: User, db: State, question: Question) -> Answer {
   }
 
   if not is_in_catalogue(db, question) { return :outdated }
-  saved = db.entries.all().to_map()
+  saved = disputes.weigh_all(db)
   if question.from_id.is_empty() {
     return :needs_start(leads.starts(db, saved, question.must_keep))
   }

@@ -134,6 +134,25 @@ test "a curator sees what's lost at each step, and what's left at the end" with 
   })
 }
 
+test "a disputed step is marked as that, and the feature ends as unknown or lost" with test_tabs {
+  play(() => {
+    lab = new_unit()
+    _ = lab.confirmed("WordStar > Word 6 > RTF", kept: ["Bold", "Footnotes", "Styles"])
+    _ = lab.confirmed("WordStar > Word 6 > RTF", lost: ["Footnotes", "Index", "Styles"])
+    _ = lab.confirmed("RTF > Writer > PDF", kept: ["Bold", "Footnotes", "Index"], lost: ["Styles"])
+    tab = lab.cy.open_tab(lab.address("WordStar", "PDF", ["Bold"]))
+    expect drawing(tab) == [
+      "Bold Required | Kept | Kept | Preserved",
+      "Footnotes | Disputed here | Kept here, if it got this far | Unknown",
+      "Index | Not tested here | Kept here, if it got this far | Unknown",
+      "Styles | Disputed here | Lost here | Lost",
+    ]
+    expect tab.texts(css(".step:nth-child(1) .disputed-here li")) == ["Footnotes", "Styles"]
+    expect tab.texts(css(".step:nth-child(1) .untested-here li")) == ["Index"]
+    expect tab.count(css(".step:nth-child(2) .disputed-here")) == 0
+  })
+}
+
 test "a chain leaves a curator's open screen when one of its entries is edited" with test_tabs {
   play(() => {
     lab = new_unit()
@@ -163,10 +182,10 @@ test "of many equally short chains, the best five are offered" with test_tabs {
 test "a curator is warned if another confirmed test of a step disagrees" with test_tabs {
   play(() => {
     lab = new_unit()
-    _ = lab.confirmed("WordStar > Word 6 > RTF", kept: ["Bold"])
+    _ = lab.confirmed("WordStar > Word 6 > RTF", kept: ["Bold", "Tables"])
     _ = lab.confirmed("RTF > Writer > PDF", kept: ["Bold", "Tables"])
     _ = lab.written("RTF > Writer > PDF", lost: ["Tables"])
-    tab = lab.cy.open_tab(lab.address("WordStar", "PDF", ["Bold"]))
+    tab = lab.cy.open_tab(lab.address("WordStar", "PDF", ["Tables"]))
     expect tab.count(css(".alert")) == 0
     for _ in 0..2 { _ = lab.confirmed("RTF > Writer > PDF", lost: ["Bold"]) }
     wait(15s)

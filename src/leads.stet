@@ -1,7 +1,8 @@
 // What to tell a curator who has no chain yet: where she can start, where she can get to, and what
 // stands in her way. None of this is a recommendation.
 import extra/text_order
-import ./advice { Entries, Question }
+import ./advice { Question }
+import ./disputes { Entries }
 import ./entries { Summary }
 import ./search { Link }
 import ./state { State }
@@ -54,8 +55,8 @@ fn unconfirmed(db: State, saved: Entries, question: Question) -> List<Summary> {
   // The confirmed links go first, so that the search prefers them.
   var links = advice.usable_links(saved, question.must_keep)
   for id, it in saved {
-    if it.status is :waiting and advice.keeps_all(it.notes, question.must_keep) {
-      links.push(advice.link_of(id, it.notes))
+    if it.entry.status is :waiting and advice.keeps_all(it, question.must_keep) {
+      links.push(advice.link_of(id, it.entry.notes))
     }
   }
 
@@ -64,7 +65,7 @@ fn unconfirmed(db: State, saved: Entries, question: Question) -> List<Summary> {
 }
 
 fn summary_if_waiting(db: State, saved: Entries, link: Link) -> Summary? {
-  step = try saved.get(link.id)
+  step = (try saved.get(link.id)).entry
   if step.status is :waiting { entries.summary_of(db, link.id, step) } else { none }
 }
 

@@ -4,7 +4,8 @@ import calls
 import server/backend { Tx, User }
 import server/private_rows { Private }
 import ./access
-import ./advice { Entries, Question }
+import ./advice { Question }
+import ./disputes { Entries }
 import ./entry { Version }
 import ./promises
 import ./report { Report }
@@ -42,7 +43,7 @@ export query list(user: User, db: State) -> List<ListedPlan> {
 
   claim succeeds and every it in result { db.plans.row((user.id, it.id))?.owner == user.id }
 
-  saved = db.entries.all().to_map()
+  saved = disputes.weigh_all(db)
   access.own_plans(db, user)
     .map(((id, plan)) => listed(db, id, plan, look_up(db, saved, plan).health))
 }
@@ -64,7 +65,7 @@ export query one(user: User, db: State, id: Text) -> FullPlan {
   }
 
   plan = access.own_plan(db, user, id)
-  saved = db.entries.all().to_map()
+  saved = disputes.weigh_all(db)
   Checked { health, chain } = look_up(db, saved, plan)
   FullPlan {
     plan: listed(db, id, plan, health),
@@ -99,7 +100,7 @@ export mutation save(
   }
 
   plan = Plan { title, question, steps, saved_at: tx.now }
-  if look_up(db, db.entries.all().to_map(), plan).health != :holds {
+  if look_up(db, disputes.weigh_all(db), plan).health != :holds {
     fail calls.invalid(
       "That chain is no longer recommended, as an entry has changed. Close this and look again."
     )
@@ -176,7 +177,7 @@ fn unchanged_chain(db: State, saved: Entries, plan: Plan) -> List<Link>? {
     promises.versions_of(db, chain) == plan.steps and advice.answers(chain, saved, plan.question)
   }
 
-  if not plan.steps.all(step => saved.get(step.id)?.version == step.number) { return none }
-  chain = plan.steps.map(step => advice.link_of(step.id, saved[step.id].notes))
+  if not plan.steps.all(step => saved.get(step.id)?.entry.version == step.number) { return none }
+  chain = plan.steps.map(step => advice.link_of(step.id, saved[step.id].entry.notes))
   if advice.is_answer(chain, saved, plan.question) { chain } else { none }
 }

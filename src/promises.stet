@@ -1,12 +1,13 @@
 // What a curator is promised about a chain that she's sent. All of it is in terms of the saved
 // rows, and none of it calls the code that chooses or describes a chain, so a slip there can't
 // change it.
-import ./advice { Entries, Question }
-import ./entry { Notes, Outcome, Version }
+import ./advice { Question }
+import ./disputes { Entries }
+import ./entry { Notes, Version }
 import ./report { Report, Step, Trail }
 import ./search { Link }
 import ./state { State }
-import ./survival
+import ./survival { Evidence }
 
 // The harm that must never happen, from the saved rows to what's sent: a curator follows a step
 // that no second person vouches for, or counts on a feature that some step wasn't found to keep, or
@@ -133,7 +134,7 @@ spec fn lists_each_feature_once(db: State, trails: [Trail]) -> Bool {
 
 pub spec fn follows_the_steps(db: State, steps: [Version], trail: Trail) -> Bool {
   opaque
-  found = steps.map(step => outcome_at(db, step, trail.feature_id))
+  found = steps.map(step => evidence_at(db, step, trail.feature_id))
   is_name_of(db, trail.feature_id, trail.name)
     and (trail.fate == :preserved) == (every outcome in found { outcome == :kept })
     and (trail.fate == :lost) == (any outcome in found { outcome == :lost })
@@ -143,8 +144,12 @@ pub spec fn follows_the_steps(db: State, steps: [Version], trail: Trail) -> Bool
     and every i, step in steps { trail.remarks[i] == remark_at(db, step, trail.feature_id) }
 }
 
-spec fn outcome_at(db: State, step: Version, feature_id: Str) -> Outcome {
-  db.entries.row(step.id)?.notes.findings.get(feature_id)?.outcome else :untested
+spec fn evidence_at(db: State, step: Version, feature_id: Str) -> Evidence {
+  match db.entries.row(step.id)?.notes.findings.get(feature_id)?.outcome else :untested {
+    :kept => if is_disputed(db, step.id, feature_id) { :disputed } else { :kept }
+    :lost => :lost
+    :untested => :untested
+  }
 }
 
 spec fn remark_at(db: State, step: Version, feature_id: Str) -> Str {
@@ -152,10 +157,15 @@ spec fn remark_at(db: State, step: Version, feature_id: Str) -> Str {
 }
 
 // ## From the search to the rows
-// The search works on links, and on a copy of the entries.
+// The search works on links, and on a copy of the entries that says what's disputed.
 
 pub spec fn is_copy_of(db: State, saved: Entries) -> Bool {
-  every id: Text { identical(saved.get(id), db.entries.row(id)) }
+  (every id: Text { identical(saved.get(id)?.entry, db.entries.row(id)) })
+    and every id, it in saved {
+      every feature_id: Text {
+        it.disputed.has(feature_id) == is_disputed(db, id, feature_id)
+      }
+    }
 }
 
 pub spec fn versions_of(db: State, chain: [Link]) -> [Version] {

@@ -1,7 +1,8 @@
 // Describes a recommended chain for a curator: its steps, and what becomes of every feature.
 import ./account
-import ./advice { Entries }
+import ./advice
 import ./catalogue
+import ./disputes { Entries }
 import ./entries
 import ./entry { Notes, Version }
 import ./promises
@@ -43,7 +44,8 @@ pub fn describe(db: State, saved: Entries, chain: [Link]) -> Report {
       and promises.versions_in(result) == promises.versions_of(db, chain)
   }
 
-  // A feature that's lost or untested at any step is never reported as preserved at the end.
+  // A feature that's lost, untested or disputed at any step is never reported as preserved at the
+  // end.
   claim if succeeds {
     every it in result.trails {
       (it.fate == :preserved) == is_always_kept(saved, chain, it.feature_id)
@@ -61,9 +63,7 @@ pub fn describe(db: State, saved: Entries, chain: [Link]) -> Report {
 }
 
 spec fn is_always_kept(saved: Entries, chain: [Link], feature_id: Str) -> Bool {
-  every link in chain {
-    saved.get(link.id)?.notes.findings.get(feature_id)?.outcome == :kept
-  }
+  every link in chain { saved.get(link.id)?.evidence(feature_id) == :kept }
 }
 
 fn trail(db: State, saved: Entries, chain: [Link], feature_id: Str) -> Trail {
@@ -79,7 +79,9 @@ fn trail(db: State, saved: Entries, chain: [Link], feature_id: Str) -> Trail {
     feature_id,
     name: db.term_name(feature_id),
     marks: survival.marks(outcomes),
-    remarks: chain.map(link => saved.get(link.id)?.notes.findings.get(feature_id)?.remark else ""),
+    remarks: chain.map(
+      link => saved.get(link.id)?.entry.notes.findings.get(feature_id)?.remark else ""
+    ),
     fate: survival.fate(outcomes),
     is_tested_anywhere: outcomes.any(it => it != :untested),
   }

@@ -36,3 +36,19 @@ test "nothing runs off the paper, however long the chain or its names" {
     expect not tab.overflows_horizontally(css("html, .scroller, .route"))
   })
 }
+
+test "a printed chain tells a disputed step from an untested one, without color" {
+  set_time_limit(2m)
+  play(() => {
+    lab = new_unit()
+    _ = lab.confirmed("A > P > B", kept: ["Footnotes", "Tables"])
+    _ = lab.confirmed("A > P > B", lost: ["Footnotes"])
+    _ = lab.confirmed("B > Q > C", kept: ["Footnotes", "Index", "Tables"])
+    tab = lab.cy.open_tab(lab.address("A", "C", ["Tables"]))
+    tab.resize(718, 1_047)
+    tab.set_printing(true)
+    expect tab.is_visible(css(".trails .dot-disputed_here svg"))
+    expect tab.texts(css(".trails .dot-untested_here")) == ["?"]
+    expect tab.texts(css(".costs h5")) == ["Disputed here", "Not tested here"]
+  })
+}

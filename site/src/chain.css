@@ -44,6 +44,7 @@ header { margin-top: 2rem }
 .costs ul { margin: 0.2rem 0 0; padding-inline-start: 1.1rem; list-style: disc }
 .untested-here ul { display: flex; flex-wrap: wrap; column-gap: 1.75rem }
 .lost-here h5 { color: var(--lost) }
+.disputed-here h5 { color: var(--disputed) }
 .untested-here h5 { color: var(--unknown) }
 
 @media screen and (width < 44rem) {

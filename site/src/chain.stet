@@ -104,6 +104,7 @@ view Stop(name: Str) {
 
 view StepCard(position: Int, step: Step, trails: List<Trail>) {
   live lost = trails.filter(it => it.marks[position] == :lost_here)
+  live disputed = trails.filter(it => it.marks[position] == :disputed_here)
   live untested =
     trails.filter(it => it.marks[position] == :untested_here and it.is_tested_anywhere)
   live remarked = trails.filter(
@@ -134,6 +135,12 @@ view StepCard(position: Int, step: Step, trails: List<Trail>) {
     <div class="costs">
       if @lost.is_empty() { <p class="muted">"No new loss is recorded here."</p> }
       <FeatureList class="lost-here" title="Lost here" trails={@lost} position={position}/>
+      <FeatureList
+        class="disputed-here"
+        title="Disputed here"
+        trails={@disputed}
+        position={position}
+      />
       <FeatureList
         class="untested-here"
         title="Not tested here"

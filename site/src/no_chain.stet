@@ -55,7 +55,7 @@ pub view NoChain(dead_end: DeadEnd, edit to: Text, edit keep: List<Text>) {
       <h2>"No confirmed chain does that"</h2>
       <p>
         if dead_end.has_chain_at_any_cost {
-          "Every confirmed chain loses something that you need, or wasn't tested for it."
+          "Every confirmed chain leaves something that you need lost, untested or disputed."
         } else {
           "The confirmed entries don't connect these two kinds, whatever you give up."
         }

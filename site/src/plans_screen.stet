@@ -63,9 +63,11 @@ view PlanScreen(id: Text) at "/plans/{id}" in Shell {
       <h2>"Don't rely on this plan"</h2>
       <p>
         if @plan.health == :broken {
-          "One of its entries is no longer confirmed as it was, and no other chain does the job."
+          "One of its entries is no longer confirmed as it was, or a feature that you need is now "
+          "disputed. No other chain does the job."
         } else {
-          "One of its entries has changed since you saved it, or there's now a shorter chain."
+          "One of its entries has changed since you saved it, a feature that you need is now "
+          "disputed, or there's a shorter chain."
         }
       </p>
       <a class="button primary" href={finder_address(@plan.question)}>"See today's answer"</a>

@@ -18,7 +18,8 @@
 .mark::before { left: 0 }
 .mark::after { right: 0 }
 
-:is(.untested_here, .in_doubt)::after, :is(.untested_here, .in_doubt) + .mark::before {
+:is(.untested_here, .disputed_here, .in_doubt)::after,
+:is(.untested_here, .disputed_here, .in_doubt) + .mark::before {
   border-top: 2px dashed var(--unknown);
 }
 
@@ -42,6 +43,7 @@
 .dot :global(svg) { width: 0.85rem; height: 0.85rem; stroke-width: 3 }
 .dot-lost_here { background: var(--lost) }
 .dot-untested_here { background: var(--unknown) }
+.dot-disputed_here { border-radius: 3px; background: var(--disputed) }
 .dot-in_doubt { border: 1px solid; background: var(--background); color: var(--unknown) }
 
 .legend { display: flex; flex-wrap: wrap; gap: 0.4rem 1.25rem; print-color-adjust: exact }

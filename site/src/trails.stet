@@ -1,5 +1,5 @@
 // Draws each feature as a line along the chain, which breaks where it's lost and is dashed from
-// where it wasn't tested.
+// where it's untested or disputed.
 import icons { Icon }
 import ../../src/report { Report }
 import ../../src/survival { Fate, Mark }
@@ -73,6 +73,7 @@ view Dot(mark: Mark) {
       :intact | :in_doubt => <Icon name={icons.check}/>
       :lost_here => <Icon name={icons.x}/>
       :untested_here => "?"
+      :disputed_here => <Icon name={icons.equal_not}/>
       :gone => ""
     }
   </span>
@@ -82,6 +83,7 @@ table mark_label(mark: Mark) -> Str {
   :intact        => "Kept"
   :lost_here     => "Lost here"
   :untested_here => "Not tested here"
+  :disputed_here => "Disputed here"
   :in_doubt      => "Kept here, if it got this far"
   :gone          => "Already lost"
 }
