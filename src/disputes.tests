@@ -1,4 +1,5 @@
 // What curators and testers are told when two confirmed tests of one conversion disagree.
+import test_tabs { css, wait }
 import server/scenarios
 import ./main { play }
 import ./plans { Health }
@@ -108,5 +109,69 @@ test "a dead end doesn't say that confirming a disputed entry would open a way" 
     _ = keeper(lab)
     answer = lab.cy.send(Server.finder.ask(lab.question("A", "B", ["Footnotes"])))
     expect answer is :dead_end(hints) and hints.unconfirmed.is_empty()
+  })
+}
+
+// ## Through the page
+
+test "a dead end says that tests disagree, links to them, and offers to do without" with test_tabs {
+  play(() => {
+    lab = new_unit()
+    (kept, lost) = disagreeing(lab)
+    tab = lab.cy.open_tab(lab.address("A", "B", ["Footnotes"]))
+    expect tab.texts(css(".disagreement h3")) == ["Tests disagree about Footnotes"]
+    expect tab.texts(css(".disagreement li > span")) == ["Keeps Footnotes", "Loses Footnotes"]
+    expect tab.attribute(css(".disagreement li:first-child a"), "href") == "/entries/{kept}"
+    expect tab.attribute(css(".disagreement li:last-child a"), "href") == "/entries/{lost}"
+    tab.click("Do without Footnotes (1 step)")
+    expect tab.is_visible("A chain of 1 step")
+  })
+}
+
+test "a dead end names just the disputes that are in her way, on one shortest chain"
+    with test_tabs {
+  play(() => {
+    (lab, all) = (new_unit(), ["Bold", "Footnotes", "Index", "Tables"])
+    for conversion in ["A > P > B", "B > P > C", "C > P > D", "A > P > E", "E > P > B"] {
+      _ = lab.confirmed(conversion, kept: all)
+    }
+
+    _ = lab.confirmed("A > P > B", lost: ["Footnotes", "Index"])
+    _ = lab.confirmed("A > P > B", kept: ["Footnotes"], lost: ["Bold"])
+    _ = lab.confirmed("A > P > B", lost: ["Index"])
+    _ = lab.written("A > P > B", lost: ["Bold"])
+    _ = lab.confirmed("B > P > C", lost: ["Index"])
+    _ = lab.confirmed("C > P > D", lost: ["Tables"])
+    _ = lab.confirmed("A > P > E", lost: ["Tables"])
+    tab = lab.cy.open_tab(lab.address("A", "D", ["Tables", "Footnotes", "Bold"]))
+    expect tab.texts(css(".disagreement h3"))
+      == ["Tests disagree about Bold, Footnotes", "Tests disagree about Tables"]
+    expect tab.texts(css(".disagreement a, .disagreement li > span")) == [
+      "A → B", "Keeps Bold, Footnotes", "A → B", "Loses Footnotes", "A → B", "Keeps Footnotes",
+      "Loses Bold", "C → D", "Keeps Tables", "C → D", "Loses Tables",
+    ]
+
+    // Macros are untested, so settling the dispute wouldn't help her.
+    tab.visit(lab.address("A", "D", ["Footnotes", "Macros"]))
+    expect tab.is_visible("No confirmed chain does that") and tab.count(css(".disagreement")) == 0
+  })
+}
+
+test "a plan whose feature has been disputed says so, and leads to the dead end" with test_tabs {
+  play(() => {
+    lab = new_unit()
+    confirm_as(lab.bo, keeper(lab))
+    tab = lab.cy.open_tab(lab.address("A", "B", ["Footnotes"]))
+    tab.click("Save as a plan")
+    tab.type("Title", "Letters")
+    tab.click("Save")
+    tab.click("Plans")
+    confirm_as(lab.bo, loser(lab))
+    wait(15s)
+    expect tab.is_visible("No chain now")
+    tab.click("Letters")
+    expect tab.has_text(css(".empty"), "a feature that you need is now disputed")
+    tab.click("See today's answer")
+    expect tab.is_visible("Tests disagree about Footnotes")
   })
 }

@@ -2,8 +2,10 @@
 // stands in her way. None of this is a recommendation.
 import extra/text_order
 import ./advice { Question }
+import ./disagreements { Disagreement }
 import ./disputes { Entries }
 import ./entries { Summary }
+import ./entry { Conversion }
 import ./search { Link }
 import ./state { State }
 
@@ -28,7 +30,8 @@ pub data DeadEnd {
   // The features that alone stand in the way, each with the steps that it takes without that one.
   obstacles: List<Lead>,
   has_chain_at_any_cost: Bool,
-  unconfirmed: List<Summary>,  // Confirming all of these would complete a chain.
+  unconfirmed: List<Summary>,         // Confirming all of these would complete a chain.
+  disagreements: List<Disagreement>,  // There would be a chain but for these.
   destinations: List<Lead>,
 }
 
@@ -43,6 +46,7 @@ pub fn dead_end(db: State, saved: Entries, question: Question) -> DeadEnd {
     obstacles: named(db, steps_without),
     has_chain_at_any_cost: steps_keeping(saved, question, []) is not none,
     unconfirmed: unconfirmed(db, saved, question),
+    disagreements: disagreements.about(db, saved, disputed_on_the_way(saved, question)),
     destinations: destinations(db, saved, question),
   }
 }
@@ -67,6 +71,31 @@ fn unconfirmed(db: State, saved: Entries, question: Question) -> List<Summary> {
 fn summary_if_waiting(db: State, saved: Entries, link: Link) -> Summary? {
   step = (try saved.get(link.id)).entry
   if step.status is :waiting { entries.summary_of(db, link.id, step) } else { none }
+}
+
+// The features that she needs and that are disputed, at each step of a chain that would be shortest
+// if they counted as kept.
+fn disputed_on_the_way(saved: Entries, question: Question) -> Map<Conversion, Set<Text>> {
+  // The undisputed links go first, so that the search prefers them.
+  var links = advice.usable_links(saved, question.must_keep)
+  for id, it in saved {
+    if it.entry.status is :confirmed(_)
+        and not it.disputed.is_empty()
+        and question.must_keep.all(feature_id => it.entry.notes.outcome(feature_id) == :kept) {
+      links.push(advice.link_of(id, it.entry.notes))
+    }
+  }
+
+  var topics = Map<Conversion, Set<Text>>()
+  for chain in search.shortest_chains(links, question.from_id, question.to_id, 1) {
+    for link in chain {
+      step = saved[link.id]
+      disputed = question.must_keep.filter(id => step.evidence(id) == :disputed)
+      if not disputed.is_empty() { topics[step.entry.notes.conversion()] = Set.of(disputed) }
+    }
+  }
+
+  topics
 }
 
 fn named(db: State, counts: Map<Text, Int>) -> List<Lead> {

@@ -3,6 +3,7 @@
 import calls { Edit, Seen }
 import server/scenarios { TestClient, kill, start }
 import ./advice { Question }
+import ./disagreements { Disagreement }
 import ./entries { Standing }
 import ./entry { Outcome, Version }
 import ./entry_form { EntryForm, FormFinding }
@@ -71,6 +72,17 @@ fn finding(notes: [Note], at: Int, feature: Int, outcome: Outcome) -> List<Int> 
 
 fn keeps(notes: [Note], at: Int, feature: Int) -> Bool {
   notes[at].conversion.outcomes[feature] == :kept and finding(notes, at, feature, :lost).is_empty()
+}
+
+// The confirmed entries that disagree about any of these features, if this one's are disputed.
+fn sides(notes: [Note], at: Int, features: [Int]) -> List<Int> {
+  disputed = features.filter(it => {
+    notes[at].conversion.outcomes[it] == :kept and not keeps(notes, at, it)
+  })
+
+  positions(notes).filter(i => {
+    disputed.any(it => (finding(notes, at, it, :kept) + finding(notes, at, it, :lost)).has(i))
+  })
 }
 
 fn shortest(notes: [Note], from: Int, to: Int, must_keep: [Int]) -> List<List<Int>> {
@@ -214,6 +226,24 @@ fn World.check_unconfirmed(self, from: Int, to: Int, must_keep: [Int], hints: De
   expect hints.unconfirmed.is_empty() == hopeful.is_empty()
 }
 
+fn World.sides_in(self, shown: [Disagreement]) -> List<List<Int>> {
+  shown.map(it => it.sides.map(side => @position(side.summary.id)))
+}
+
+// She's told of the disputes on one of the chains that she'd have without any.
+fn World.check_disagreements(self, from: Int, to: Int, must_keep: [Int], hints: DeadEnd) {
+  trusting = shortest_by(@notes, from, to, i => {
+    @notes[i].standing == :confirmed
+      and must_keep.all(it => @notes[i].conversion.outcomes[it] == :kept)
+  })
+
+  told = @sides_in(hints.disagreements)
+  expect told.is_empty() == trusting.is_empty()
+  expect told.is_empty() or trusting.any(chain => {
+    told == chain.map(i => sides(@notes, i, must_keep)).filter(it => not it.is_empty())
+  })
+}
+
 // Where she can start from, and where she can get to from the first kind.
 fn World.check_leads(self, must_keep: [Int]) {
   var starts = List<(Text, Int)>(), destinations = List<(Text, Int)>()
@@ -252,6 +282,7 @@ fn World.ask(edit self, from: Int, to: Int, must_keep: [Int]) {
     expect chains.is_empty() and hints.obstacles.map(it => (copy it.id, it.count)) == steps_without
     expect hints.has_chain_at_any_cost == not shortest(@notes, from, to, []).is_empty()
     @check_unconfirmed(from, to, must_keep, hints)
+    @check_disagreements(from, to, must_keep, hints)
     return
   }
 

@@ -2,6 +2,7 @@
 // there's no way through.
 import icons { Icon }
 import ../../src/leads { DeadEnd, Lead }
+import ./disagreement_list { DisagreementList }
 import ./parts { EntryRow, StandingBadge }
 
 pub view Starts(starts: List<Lead>, on.choose: Text) {
@@ -74,6 +75,15 @@ pub view NoChain(dead_end: DeadEnd, edit to: Text, edit keep: List<Text>) {
       </div>
     }
   </div>
+  if not dead_end.disagreements.is_empty() {
+    <section>
+      <hgroup>
+        <h2>"A dispute stands in the way"</h2>
+        <p>"There would be a chain if these features counted as kept."</p>
+      </hgroup>
+      <DisagreementList disagreements={dead_end.disagreements}/>
+    </section>
+  }
   if not dead_end.unconfirmed.is_empty() {
     <section>
       <hgroup>

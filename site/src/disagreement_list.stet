@@ -1,0 +1,23 @@
+// Confirmed tests that disagree, with a link to each.
+import ../../src/disagreements { Disagreement }
+import ./parts { EntryRow }
+
+pub view DisagreementList(disagreements: List<Disagreement>) {
+  for disagreement in disagreements {
+    <div class="disagreement">
+      <h3>"Tests disagree about {disagreement.features.join(", ")}"</h3>
+      <ul class="list">
+        for side in disagreement.sides key side.summary.id {
+          <EntryRow summary={side.summary}>
+            if not side.kept.is_empty() {
+              <span class="success">"Keeps {side.kept.join(", ")}"</span>
+            }
+            if not side.lost.is_empty() {
+              <span class="danger">"Loses {side.lost.join(", ")}"</span>
+            }
+          </EntryRow>
+        }
+      </ul>
+    </div>
+  }
+}
