@@ -50,6 +50,8 @@ The first three each leave a way round a rule, so the owner should settle them b
   entries loses it. After such a loss the drawing shows nothing more, but the warning above it stays.
 - If there would be a chain but for disputes, the dead end says so. For one shortest such chain, it
   names each disputed feature that she asked for, and links to the confirmed entries that keep or lose it.
+- A tester's queue lists the disagreements between confirmed entries, without adding to its count.
+  They're settled by editing, objecting or withdrawing.
 - An entry converts between two different kinds, and says how it was done, so that it can be repeated.
 - Saving an entry without changing it isn't an edit, and it stays confirmed.
 - A tester who can't reproduce someone else's entry objects, with a reason. That takes it out of

@@ -6,8 +6,9 @@ import ./plans { Health }
 import ./report { Report }
 import ./reviews
 import ./survival { Fate }
-import ./unit { Unit, confirm_as, new_unit, seen_by }
+import ./unit { Unit, change_method, confirm_as, new_unit, seen_by }
 import ./finder
+import ./queue
 
 with scenarios
 
@@ -173,5 +174,30 @@ test "a plan whose feature has been disputed says so, and leads to the dead end"
     expect tab.has_text(css(".empty"), "a feature that you need is now disputed")
     tab.click("See today's answer")
     expect tab.is_visible("Tests disagree about Footnotes")
+  })
+}
+
+test "a tester's queue lists a disagreement until it's settled, and doesn't count it"
+    with test_tabs {
+  play(() => {
+    lab = new_unit()
+    (kept, lost) = disagreeing(lab)
+    _ = lab.confirmed("A > Q > B", kept: ["Footnotes"])
+    tab = each(copy lab.ann, copy lab.bo).open_tab("/to-confirm")
+    expect tab.texts(css(".disagreement h3")) == ["Tests disagree about Footnotes"]
+    expect tab.texts(css(".disagreement li > span")) == ["Keeps Footnotes", "Loses Footnotes"]
+    expect tab.attribute(css(".disagreement li:first-child a"), "href") == "/entries/{kept}"
+    expect tab.attribute(css(".disagreement li:last-child a"), "href") == "/entries/{lost}"
+    expect tab.count(css("nav .badge, .empty")) == 0 and lab.bo.send(Server.queue.count()) == 0
+    expect lab.cy.open_tab("/to-confirm").is_visible("Nothing is waiting for you.")
+
+    match each(0..3) {
+      0 => change_method(lab.ann, kept, "Another way.")
+      1 => lab.bo.send(Server.reviews.object(seen_by(lab.bo, lost), "They were there."))
+      else => lab.ann.send(Server.reviews.withdraw(seen_by(lab.ann, lost), "Wrong disk."))
+    }
+
+    wait(15s)
+    expect tab.count(css(".disagreement")) == 0
   })
 }

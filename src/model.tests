@@ -16,6 +16,7 @@ import ./report { Report }
 import ./reviews
 import ./unit { new_unit }
 import ./writing
+import ./queue
 
 // With so few kinds, features and people, the steps often meet.
 const kind_count = 4
@@ -244,6 +245,19 @@ fn World.check_disagreements(self, from: Int, to: Int, must_keep: [Int], hints: 
   })
 }
 
+// A tester is told of each disagreement once.
+fn World.check_queue(self) {
+  due = positions(@notes)
+    .filter(i => @notes[i].standing == :confirmed and not sides(@notes, i, [0, 1]).is_empty())
+    .map(i => {
+      rivals = [0, 1].flat_map(it => finding(@notes, i, it, :kept))
+      Set.of(rivals.flat_map(it => sides(@notes, it, [0, 1]))).keys().sorted()
+    })
+
+  expect @sides_in(@client(:bo).send(Server.queue.to_settle())).sorted()
+    == Set.of(due).keys().sorted()
+}
+
 // Where she can start from, and where she can get to from the first kind.
 fn World.check_leads(self, must_keep: [Int]) {
   var starts = List<(Text, Int)>(), destinations = List<(Text, Int)>()
@@ -321,6 +335,7 @@ fn World.compare(edit self) {
   wishes: List<List<Int>> = [[], [1], [0, 1]]
   for must_keep in wishes { @ask(0, kind_count - 1, must_keep) }
   @check_leads([1])
+  @check_queue()
 }
 
 // Each day starts with two confirmed entries for each step of the way from the first kind to the

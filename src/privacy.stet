@@ -60,6 +60,7 @@ pub type Read =
   | ask(Question)
   | queue
   | queue_count
+  | to_settle
   | sheet
 
 // These don't depend on anyone's plans, even the caller's.
@@ -81,6 +82,7 @@ pub fn reading_the_reference_hides_plans(
     :ask(question) => hides(db, secret, it => finder.ask(user, it, question))
     :queue => hides(db, secret, it => queue.list(user, it))
     :queue_count => hides(db, secret, it => queue.count(user, it))
+    :to_settle => hides(db, secret, it => queue.to_settle(user, it))
     :sheet => hides(db, secret, it => download.sheet_of(it))
   }
 }

@@ -1,8 +1,10 @@
 // The entries that are waiting for a tester to do something.
 import server/backend { User }
 import ./access
+import ./disagreements { Disagreement }
+import ./disputes
 import ./entries { Summary, summary_of }
-import ./entry { Entry }
+import ./entry { Conversion, Entry }
 import ./state { State }
 
 pub type Pile = to_confirm | to_answer | disputed | with_colleagues
@@ -26,6 +28,21 @@ export query count(user: User, db: State) -> Int {
   db.entries.all()
     .map(row => pile_of(user, row.value()))
     .count(it => it is some(:to_confirm | :to_answer))
+}
+
+// Testers settle these by editing, objecting or withdrawing. They don't add to the count.
+export query to_settle(user: User, db: State) -> List<Disagreement> {
+  saved = disputes.weigh_all(db)
+  var topics = Map<Conversion, Set<Text>>()
+  for _, it in saved {
+    if it.entry.status is not :confirmed(_) { continue }
+    if access.entry_refusal(user.id, user.role, it.entry, :revise) is not none { continue }
+    for feature_id in it.disputed {
+      topics.get_or_insert(it.entry.notes.conversion(), Set()).add(feature_id)
+    }
+  }
+
+  disagreements.about(db, saved, topics)
 }
 
 fn pile_of(user: User, saved: Entry) -> Pile? {

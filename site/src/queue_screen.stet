@@ -1,6 +1,7 @@
-// A tester's work: the entries to confirm, and the objections to answer.
+// A tester's work: the entries to confirm, the objections to answer and the disputes to settle.
 import widgets/relative_time { RelativeTime }
 import ../../src/queue { Pile }
+import ./disagreement_list { DisagreementList }
 import ./layout { Shell }
 import ./parts { EntryRow }
 
@@ -13,6 +14,7 @@ table heading(pile: Pile) -> Str {
 
 view QueueScreen() at "/to-confirm" in Shell {
   live queued = await Server.queue.list()
+  live disagreements = await Server.queue.to_settle()
 
   <title>"To confirm"</title>
   <hgroup>
@@ -21,7 +23,9 @@ view QueueScreen() at "/to-confirm" in Shell {
       "No curator can use these until a second tester has repeated them. The oldest come first."
     </p>
   </hgroup>
-  if @queued.is_empty() { <p class="empty">"Nothing is waiting for you."</p> }
+  if @queued.is_empty() and @disagreements.is_empty() {
+    <p class="empty">"Nothing is waiting for you."</p>
+  }
   for pile in Pile.all {
     listed = @queued.filter(it => it.pile == pile)
     if listed.is_empty() { continue }
@@ -34,6 +38,17 @@ view QueueScreen() at "/to-confirm" in Shell {
           </EntryRow>
         }
       </ul>
+    </section>
+  }
+  if not @disagreements.is_empty() {
+    <section>
+      <hgroup>
+        <h2>"Confirmed tests that disagree"</h2>
+        <p>
+          "These features don't count as kept until an entry is edited, objected to or withdrawn."
+        </p>
+      </hgroup>
+      <DisagreementList disagreements={@disagreements}/>
     </section>
   }
 }
