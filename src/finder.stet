@@ -51,8 +51,12 @@ export query ask(_: User, db: State, question: Question) -> Answer {
   chains = advice.recommended(saved, question)
   proof promises.carry_over(db, saved, question, chains)
   if chains.is_empty() { return :dead_end(leads.dead_end(db, saved, question)) }
-  best = chains[..min(chains.size, most_shown)]
-  :found(question, best.map(chain => report.describe(db, saved, chain)), chains.size)
+  best = chains[..min(chains.size, most_shown)].map(chain => report.describe(db, saved, chain))
+  prove every shown in best { promises.cannot_mislead(db, question, shown) } by {
+    promises.rule_out_harm(db, question, shown)
+  }
+
+  :found(question, best, chains.size)
 }
 
 // She has chosen two different kinds, and all that she names is in the catalogue.

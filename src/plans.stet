@@ -67,10 +67,12 @@ export query one(user: User, db: State, id: Text) -> FullPlan {
   plan = access.own_plan(db, user, id)
   saved = disputes.weigh_all(db)
   Checked { health, chain } = look_up(db, saved, plan)
-  FullPlan {
-    plan: listed(db, id, plan, health),
-    chain: chain.map(it => report.describe(db, saved, it)),
+  described = chain.map(it => report.describe(db, saved, it))
+  if described is some(shown) {
+    proof promises.rule_out_harm(db, plan.question, shown)
   }
+
+  FullPlan { plan: listed(db, id, plan, health), chain: described }
 }
 
 // `steps` are the entries as she was shown them, which may be out of date by now.

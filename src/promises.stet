@@ -144,7 +144,7 @@ pub spec fn follows_the_steps(db: State, steps: [Version], trail: Trail) -> Bool
     and every i, step in steps { trail.remarks[i] == remark_at(db, step, trail.feature_id) }
 }
 
-spec fn evidence_at(db: State, step: Version, feature_id: Str) -> Evidence {
+pub spec fn evidence_at(db: State, step: Version, feature_id: Str) -> Evidence {
   match db.entries.row(step.id)?.notes.findings.get(feature_id)?.outcome else :untested {
     :kept => if is_disputed(db, step.id, feature_id) { :disputed } else { :kept }
     :lost => :lost
@@ -194,4 +194,35 @@ pub proof fn carry_over(db: State, saved: Entries, question: Question, chains: [
   }
 
   prove every chain in chains { qualifies(db, question, versions_of(db, chain)) }
+}
+
+// A faithful report of steps that qualify can't do the harm at the top of this file.
+pub proof fn rule_out_harm(db: State, question: Question, shown: Report) {
+  require qualifies(db, question, versions_in(shown)) and is_faithful(db, shown)
+  claim cannot_mislead(db, question, shown)
+
+  steps = versions_in(shown)
+  prove every i, _ in shown.steps { may_be_used(db, steps[i], question.must_keep) }
+  prove every i, _ in shown.steps {
+    every trail in shown.trails {
+      trail.fate != :preserved or steps.map(it => evidence_at(db, it, trail.feature_id))[i] == :kept
+    }
+  }
+
+  prove every step in shown.steps {
+    every feature_id: Text {
+      if evidence_at(db, step.version, feature_id) == :kept {
+        db.entries.row(step.version.id) is some(saved)
+          and can_be_counted_on(db, saved.notes, feature_id)
+      }
+    }
+  } by {
+    undisputed_is_safe(db, step.version, feature_id)
+  }
+}
+
+proof fn undisputed_is_safe(db: State, step: Version, feature_id: Str) {
+  claim if evidence_at(db, step, feature_id) == :kept {
+    db.entries.row(step.id) is some(saved) and can_be_counted_on(db, saved.notes, feature_id)
+  }
 }

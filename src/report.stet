@@ -75,6 +75,8 @@ fn trail(db: State, saved: Entries, chain: [Link], feature_id: Str) -> Trail {
   }
 
   outcomes = advice.outcomes(saved, chain, feature_id)
+  prove outcomes
+    == promises.versions_of(db, chain).map(it => promises.evidence_at(db, it, feature_id))
   Trail {
     feature_id,
     name: db.term_name(feature_id),
