@@ -112,10 +112,4 @@ proof fn disputed_if_lost(
   claim promises.is_disputed(db, id, feature_id)
     == (mine.notes.outcome(feature_id) == :kept
       and any _, it in saved { has_lost(it, mine.notes.conversion(), feature_id) })
-
-  prove every other_id, it in saved {
-    promises.is_contradicted(db, id, other_id, feature_id)
-      == (mine.notes.outcome(feature_id) == :kept
-        and has_lost(it, mine.notes.conversion(), feature_id))
-  }
 }

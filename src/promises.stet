@@ -201,14 +201,6 @@ pub proof fn rule_out_harm(db: State, question: Question, shown: Report) {
   require qualifies(db, question, versions_in(shown)) and is_faithful(db, shown)
   claim cannot_mislead(db, question, shown)
 
-  steps = versions_in(shown)
-  prove every i, _ in shown.steps { may_be_used(db, steps[i], question.must_keep) }
-  prove every i, _ in shown.steps {
-    every trail in shown.trails {
-      trail.fate != :preserved or steps.map(it => evidence_at(db, it, trail.feature_id))[i] == :kept
-    }
-  }
-
   prove every step in shown.steps {
     every feature_id: Text {
       if evidence_at(db, step.version, feature_id) == :kept {
@@ -216,13 +208,5 @@ pub proof fn rule_out_harm(db: State, question: Question, shown: Report) {
           and can_be_counted_on(db, saved.notes, feature_id)
       }
     }
-  } by {
-    undisputed_is_safe(db, step.version, feature_id)
-  }
-}
-
-proof fn undisputed_is_safe(db: State, step: Version, feature_id: Str) {
-  claim if evidence_at(db, step, feature_id) == :kept {
-    db.entries.row(step.id) is some(saved) and can_be_counted_on(db, saved.notes, feature_id)
   }
 }
