@@ -1,11 +1,7 @@
 # Notes
 
 ## Open questions
-The first three each leave a way round a rule, so the owner should settle them before a release.
-- **Is an admin trusted not to confirm her own entry?** We assume so. She can invite herself at a second
-  address and confirm from there. If she's disabled, her pending invitations still work, even as
-  admin, until another admin withdraws them. The alternative is that a second admin approves each
-  new tester, and that an invitation ends with its sender's access.
+The first two each leave a way round a rule, so the owner should settle them before a release.
 - **Is a name a lasting signature?** Entries and their history show today's names, and two people may
   share one. So an admin can take a colleague's name and confirm, and a rename changes who seems to
   have signed in the past. The alternative is unique names, and keeping the name with each signature.
@@ -30,7 +26,8 @@ The first three each leave a way round a rule, so the owner should settle them b
 7. A kind, program or feature that an entry uses is never renamed or removed, and such a program
    keeps what it runs on. Otherwise an entry could say something that nobody has confirmed.
 8. No entry is deleted. Each change to one is in its history, which is never rewritten.
-9. Each person may see and do only this:
+9. Nobody gets in by the invitation of someone who's no longer an active admin.
+10. Each person may see and do only this:
 
 | | Visitor | Curator | Tester | Admin |
 |-|-|-|-|-|
@@ -65,6 +62,10 @@ The first three each leave a way round a rule, so the owner should settle them b
 - Renaming a term that no entry uses, or changing what such a program runs on, replaces it with a
   new one. A half-written entry then loses its mark for that feature, and says so, or has to choose
   that kind or program again. A link or a plan that names the old one doesn't follow it.
+- When an admin is disabled or stops being an admin, her unaccepted invitations are withdrawn, and
+  don't return with her access. The sender is whoever last sent it. Accepted invitations stay, and so
+  do older ones whose sender wasn't recorded, until they're sent again.
+- An admin is trusted not to give herself a second account.
 - A plan holds, and shows its chain, for just as long as none of its entries has changed, nothing
   that it must keep is disputed, and no chain is shorter, however many are as short. It holds again
   once a dispute is settled without changing its entries. Each person can keep 200 plans.

@@ -1,4 +1,5 @@
 // An invitation lasts only as long as its sender is an active admin.
+import tasks
 import server/scenarios { TestClient, anonymous, checkpoint, consistently, kill, start, wait }
 import ./account { mailed_code, signed_in }
 import ./main { play }
@@ -40,7 +41,7 @@ test "an admin's unaccepted invitations end with her access, and don't return wi
     }
 
     expect names(admin) == ["Admin", "Eve", "Gus", "Hal"]
-    expect accept(fay) fails e and e.code == "bad_code"
+    expect accept(fay) fails e and e.code == "bad-link"
 
     // That's long enough for another link to be sent, as it is to Gus.
     wait(15m)
@@ -56,5 +57,25 @@ test "an admin's unaccepted invitations end with her access, and don't return wi
     for name in ["gus", "hal"] {
       expect signed_in(name).send(Server.account.me()).role == role
     }
+  })
+}
+
+test "an invitation that races its sender's disabling is never left behind" {
+  set_time_limit(2m)
+  play(() => {
+    (admin, (eve, eve_id)) = (signed_in("admin"), invited("Eve", :admin))
+    fay = invite(eve, "Fay", :admin)
+    simulate(only: [], () => {
+      statuses = tasks.map_index(3, i => match i {
+        0 => eve.post_call(Server.people.invite("Gus", "gus@example.com", :admin)).status()
+        1 => admin.post_call(Server.people.set_disabled(eve_id, true)).status()
+        else => anonymous().post_call(Server.reset.set_password(fay, "a-password")).status()
+      })
+
+      expect statuses[0] is 200 | 401 and statuses[1] == 200 and statuses[2] is 200 | 400
+      expect names(admin).join(" ")
+        == if statuses[2] == 200 { "Admin Eve Fay" } else { "Admin Eve" }
+      expect admin.send(Server.people.list()).all(it => not it.is_invited)
+    })
   })
 }

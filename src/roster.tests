@@ -94,7 +94,7 @@ fn World.accept(edit self, person: Int) {
     @roster[person] = Account { ..@roster[person], sender: none, has_link: false }
     @clients[person] = signed_in(logins[person])
   } else {
-    expect anonymous().send(call) fails e and e.code == "bad_code"
+    expect anonymous().send(call) fails e and e.code == "bad-link"
   }
 }
 

@@ -21,6 +21,9 @@ pub data Plan { title: PlanTitle, question: Question, steps: List<Version>, save
 pub type State {
   // By user id. Show these to others, and not email addresses.
   pub names: store.Table<Text, UserName> = store.Table(),
+
+  // Who last sent each unaccepted invitation, by the invitee's id. Older invitations have no row.
+  pub senders: store.Table<Text, Text> = store.Table(),
   pub terms: store.Table<Text, Term, store.InMemory, TermIndexes> = store.Table(),  // by id
   pub entries: store.Table<Text, Entry, store.InMemory, EntryIndexes> = store.Table(),  // by id
   pub history: store.Table<(Text, Int), Event> = store.Table(),  // by entry id and version
@@ -114,6 +117,10 @@ pub fn State.save_version(
   @entries.put(id, next)
 }
 
+fn is_active_admin(tx: saved_state.Tx, id: Str) -> Bool {
+  tx.members.get(id) is some(member) and member.role >= Role.admin.rank() and not member.disabled
+}
+
 pub const database = saved_state.Database<State>.new()
 
 // Users sign in with an email address that they've shown is theirs. Their session is in a cookie.
@@ -133,7 +140,7 @@ pub State is saved_state.Stored {
   // This runs after every change, whichever mutation, job or sign-up made it. If a rule is broken,
   // nothing is saved. `proved require` has `stet prove` show that no mutation breaks that rule.
   fn rules(before: State, after: State, edit tx: saved_state.Tx) {
-    State { names, terms, entries, history, plans } = after
+    State { names, senders, terms, entries, history, plans } = after
 
     // A name signs entries, so someone who could change hers could confirm as a colleague.
     is_joining = names.all_changes(before.names, (member_id, was, _) => {
@@ -145,6 +152,12 @@ pub State is saved_state.Stored {
       is_joining or tx.role >= Role.admin.rank(),
     )
     proved require kept_names
+
+    // This reads every row, since it's broken by a change to the sender's account.
+    tx.guard_rule(
+      "an unaccepted invitation's sender is an active admin",
+      senders.all().values().all(sender_id => is_active_admin(tx, sender_id)),
+    )
 
     only_own_plans = plans.all_changes(before.plans, (key, _, now) => {
       key.0 == tx.user_id and (now is none or now?.owner == tx.user_id)

@@ -71,6 +71,10 @@ test "only an admin can change a name that has been set, even her own" {
   expect (tx.broken_rule is none) == (role == :admin)
 }
 
+test "no invitation is left from someone who isn't an active admin" {
+  expect broken_by("ann", :admin, db => db.senders.put("fay", "eve")).contains("an active admin")
+}
+
 test "a curator can't change the catalogue" {
   expect broken_by("ann", db => db.terms.put("tables", named("Tables"))) == ""
   expect broken_by("ann", :curator, db => db.terms.put("tables", named("Tables")))
