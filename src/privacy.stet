@@ -153,8 +153,9 @@ fn dry_run<T, E>(
 }
 
 spec fn differ_only_in(db: State, other: State, secret: Secret) -> Bool {
-  State { names, senders, terms, entries: saved, history, plans: saved_plans } = db
+  State { names, former_names, senders, terms, entries: saved, history, plans: saved_plans } = db
   (every id: Text { identical(names.row(id), other.names.row(id)) })
+    and (every id: Text { identical(former_names.row(id), other.former_names.row(id)) })
     and (every id: Text { identical(senders.row(id), other.senders.row(id)) })
     and (every id: Text { identical(terms.row(id), other.terms.row(id)) })
     and (every id: Text { identical(saved.row(id), other.entries.row(id)) })

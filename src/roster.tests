@@ -1,16 +1,42 @@
 // Plays generated days of managing people, on the real server and on a plain model of NOTES.md, and
-// compares who is listed and who gets in. The model calls none of the server's code.
+// compares who is listed, under what name, and who gets in. The model calls none of the server's
+// code.
+import calls { Edit }
 import server/scenarios { TestClient, anonymous, checkpoint, kill, start }
 import ./account { mailed_code, signed_in }
 import ./main { play }
 import ./people { id_of }
 import ./reset
 import ./roles { Role }
+import ./state { UserName }
 
 const logins: List<Text> = ["admin", "eve", "fay", "gus"]
 
+// Each name can be written in two ways, which are next to each other.
+const spellings: List<UserName> = [
+  "Admin",
+  "ADMIN",
+  "Eve",
+  " eve",
+  "Bo de Wit",
+  "bo\u{a0}de  wit",
+  "Gus",
+  "Gu\u{ad}s",
+  "Zoë",
+  "Zoe\u{308}",
+  "Ann-Li",
+  "Ann\u{2011}Li",
+]
+
 type Person = Int where 0 <= it < 4
-type Deed = invite(Role) | set_role(Role) | set_disabled(Bool) | withdraw
+type Spelling = Int where 0 <= it < 12
+
+type Deed =
+  | invite(Spelling, Role)
+  | rename(Spelling)
+  | set_role(Role)
+  | set_disabled(Bool)
+  | withdraw
 
 // An admin is picked from those who are active at the time.
 type Step = act(admin: u8, whom: Person, deed: Deed) | accept(Person) | restart
@@ -18,6 +44,7 @@ type Step = act(admin: u8, whom: Person, deed: Deed) | accept(Person) | restart
 // ## The model
 
 data Account {
+  names: List<Int>,  // The last is today's.
   role: Role,
   is_disabled: Bool = false,
   sender: Int? = none,  // until she accepts
@@ -32,11 +59,22 @@ fn is_active_admin(account: Account) -> Bool {
 
 // Returns none if the deed is refused.
 fn after(roster: Roster, admin: Int, whom: Int, deed: Deed) -> Roster? {
-  if whom == admin { return none }
+  if whom == admin and deed is not :rename(_) { return none }
+  if deed is :invite(name, _) | :rename(name)
+      and roster.any((person, it) => person != whom and it.names.any(had => had / 2 == name / 2)) {
+    return none
+  }
+
   var next = copy roster
   match (deed, roster.get(whom)) {
-    (:invite(_), some(was)) if was.sender is none or was.is_disabled => return none
-    (:invite(role), _) => next[whom] = Account { role, sender: admin, has_link: true }
+    (:invite(_, _), some(was)) if was.sender is none or was.is_disabled => return none
+    (:invite(name, role), was) => next[whom] = Account {
+      names: (was?.names else []) + [Int(name)],
+      role,
+      sender: admin,
+      has_link: true,
+    }
+    (:rename(name), some(was)) => next[whom] = Account { ..was, names: was.names + [Int(name)] }
     (:set_role(role), some(was)) => next[whom] = Account { ..was, role }
     (:set_disabled(is_disabled), some(was)) => next[whom] = Account {
       ..was,
@@ -64,7 +102,11 @@ fn World.send(self, admin: Int, whom: Int, deed: Deed) {
   client = @clients[admin]
   id = if @roster.has(whom) { id_of(client, logins[whom]) } else { "nobody" }
   match deed {
-    :invite(role) => client.send(Server.people.invite(logins[whom], email(whom), role))
+    :invite(name, role) => client.send(Server.people.invite(spellings[name], email(whom), role))
+    :rename(name) => {
+      was = spellings[@roster.get(whom)?.names.last() else 0]
+      _ = client.send(Server.people.rename(id, Edit.of(was, spellings[name])))
+    }
     :set_role(role) => client.send(Server.people.set_role(id, role))
     :set_disabled(is_disabled) => client.send(Server.people.set_disabled(id, is_disabled))
     :withdraw => client.send(Server.people.withdraw(id))
@@ -80,7 +122,7 @@ fn World.act(edit self, admin: Int, whom: Int, deed: Deed) {
   since = checkpoint()
   @send(admin, whom, deed)
   @roster = next
-  if deed is :invite(_) { @codes[whom] = mailed_code(logins[whom], since) }
+  if deed is :invite(_, _) { @codes[whom] = mailed_code(logins[whom], since) }
   if deed == :set_disabled(false) and @roster[whom].sender is none {
     @clients[whom] = signed_in(logins[whom])
   }
@@ -104,6 +146,8 @@ fn World.compare(self) {
     == @roster
       .map((person, it) => (email(person), it.role.name, it.is_disabled, it.sender is not none))
       .sorted()
+  expect listed.sorted_by(it => copy it.email).map(it => copy it.name)
+    == @roster.keys().sorted().map(it => copy spellings[@roster[it].names.last() else 0])
 }
 
 // Each day starts with two admins who have each invited someone, since generated steps would seldom
@@ -113,12 +157,12 @@ test "people are listed and let in as a plain model would have it" (steps: [Step
   set_time_limit(5m)
   play(() => {
     var world = World { roster: Map() }
-    world.roster[0] = Account { role: :admin }
+    world.roster[0] = Account { names: [0], role: :admin }
     world.clients[0] = signed_in("admin")
-    world.act(0, 1, :invite(:admin))
+    world.act(0, 1, :invite(2, :admin))
     world.accept(1)
-    world.act(1, 2, :invite(:admin))
-    world.act(0, 3, :invite(:tester))
+    world.act(1, 2, :invite(4, :admin))
+    world.act(0, 3, :invite(6, :tester))
     for step in steps {
       match step {
         :act(pick, whom, deed) => {

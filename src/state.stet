@@ -21,6 +21,7 @@ pub data Plan { title: PlanTitle, question: Question, steps: List<Version>, save
 pub type State {
   // By user id. Show these to others, and not email addresses.
   pub names: store.Table<Text, UserName> = store.Table(),
+  pub former_names: store.Table<Text, List<UserName>> = store.Table(),  // by user id
 
   // Who last sent each unaccepted invitation, by the invitee's id. Older invitations have no row.
   pub senders: store.Table<Text, Text> = store.Table(),
@@ -59,6 +60,23 @@ pub EntryIndexes is store.Indexes<Text, Entry> {
       spec done += 1
     }
   }
+}
+
+// Whether another account has this name or has had it, however it's written.
+pub fn State.is_anothers_name(self, user_id: Str, name: Str) -> Bool {
+  claim result == any id: Text { id != user_id and @has_had_name(id, term.key_of_name(name)) }
+
+  key = term.key_of_name(name)
+  @names.all().to_map().any((id, it) => id != user_id and term.key_of_name(it) == key)
+    or @former_names.all().to_map().any((id, former) => {
+      id != user_id and former.any(it => term.key_of_name(it) == key)
+    })
+}
+
+spec fn State.has_had_name(self, user_id: Str, key: Str) -> Bool {
+  (@names.row(user_id) is some(name) and term.key_of_name(name) == key)
+    or (@former_names.row(user_id) is some(former)
+      and any it in former { term.key_of_name(it) == key })
 }
 
 // How many entries name this term, including those that are withdrawn.
@@ -140,7 +158,7 @@ pub State is saved_state.Stored {
   // This runs after every change, whichever mutation, job or sign-up made it. If a rule is broken,
   // nothing is saved. `proved require` has `stet prove` show that no mutation breaks that rule.
   fn rules(before: State, after: State, edit tx: saved_state.Tx) {
-    State { names, senders, terms, entries, history, plans } = after
+    State { names, former_names, senders, terms, entries, history, plans } = after
 
     // A name signs entries, so someone who could change hers could confirm as a colleague.
     is_joining = names.all_changes(before.names, (member_id, was, _) => {
@@ -152,6 +170,39 @@ pub State is saved_state.Stored {
       is_joining or tx.role >= Role.admin.rank(),
     )
     proved require kept_names
+
+    // Namesakes who were saved earlier stay, since their names don't change.
+    are_own_names = names.all_changes(before.names, (id, was, now) => {
+      name = now else return true
+      was == now or not after.is_anothers_name(id, name)
+    })
+
+    kept_signatures =
+      tx.keeps_rule("nobody is given a name that has been a colleague's", are_own_names)
+    proved require kept_signatures
+
+    are_remembered = names.all_changes(before.names, (id, was, now) => {
+      (some(name), some(_)) = (was, now) else return true
+      was == now or (former_names.get(id) is some(former) and former.has(name))
+    })
+
+    stay_remembered = former_names.all_changes(before.former_names, (id, was, now) => {
+      former = was else return true
+      not names.has(id) or (now is some(later) and former.all(name => later.has(name)))
+    })
+
+    kept_former =
+      tx.keeps_rule("someone's earlier names stay on record", are_remembered and stay_remembered)
+    proved require kept_former
+
+    // This isn't proved, since a proof doesn't know what the library does to an account.
+    tx.guard_rule(
+      "a name is only removed along with its account",
+      names.all_changes(
+        before.names,
+        (id, _, now) => now is not none or tx.members.get(id) is none,
+      ),
+    )
 
     // This reads every row, since it's broken by a change to the sender's account.
     tx.guard_rule(

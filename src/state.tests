@@ -16,6 +16,8 @@ fn notes_that(outcome: entry.Outcome) -> Notes {
 // Ann wrote all three entries, and Bo has confirmed the one that's called "confirmed".
 fn starting_state() -> State {
   var db = State {}
+  db.names.insert("di", "Di de Wit")
+  db.former_names.insert("di", ["Di"])
   db.terms.insert("word", named("Word 97", :program))
   db.terms.insert("wp5", named("WordPerfect 5.1", :kind))
   db.terms.insert("doc", named("Word document", :kind))
@@ -66,9 +68,35 @@ test "only an admin can change a name that has been set, even her own" {
   before.names.put("ann", "Ann")
   role = each(Role.tester, Role.admin)
   var after = copy before, tx = saved_state.fake_tx("ann", Moment.epoch(), role.rank())
-  if each(true, false) { after.names.put("ann", "Bo") } else { after.names.remove("ann") }
+  if each(true, false) {
+    after.names.put("ann", "Bo")
+    after.former_names.put("ann", ["Ann"])
+  } else {
+    after.names.remove("ann")
+  }
+
   saved_state.run_rules(before, after, edit tx)
   expect (tx.broken_rule is none) == (role == :admin)
+}
+
+test "nobody is given a name that has been a colleague's" {
+  name: UserName = each("Di de Wit", "Di", " di\u{a0}DE  wit")
+  expect broken_by("ann", :admin, db => db.names.put("ann", name)).contains("a colleague's")
+  expect broken_by("ann", :admin, db => {
+    db.names.put("ann", "Bo")
+    db.names.put("bo", "Bo")
+  }).contains("a colleague's")
+
+  expect broken_by("ann", :admin, db => {
+    db.names.put("di", name)
+    db.former_names.put("di", ["Di", "Di de Wit"])
+  }) == ""
+}
+
+test "a name that someone has had isn't forgotten" {
+  expect broken_by("ann", :admin, db => db.names.put("di", "Dien")).contains("stay on record")
+  expect broken_by("ann", :admin, db => db.former_names.remove("di")).contains("stay on record")
+  expect broken_by("ann", :admin, db => db.former_names.put("di", [])).contains("stay on record")
 }
 
 test "no invitation is left from someone who isn't an active admin" {

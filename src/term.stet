@@ -17,16 +17,18 @@ pub data Wording { name: Name, detail: Detail = "", description: Description = "
 
 pub data Term { category: Category, wording: Wording }
 
-// Two terms that have the same key would be taken for each other. A pasted name may have no-break
+pub fn Term.name_key(self) -> Text { "{@category.name} {key_of_name(@wording.name)}" }
+
+// Two names that have the same key would be taken for each other. A pasted name may have no-break
 // spaces, soft hyphens or ligatures, and a page draws a run of spaces as one.
-pub fn Term.name_key(self) -> Text {
+pub fn key_of_name(name: Str) -> Text {
   var seen = ""
-  for char in unicode.nfkd(@wording.name).chars {
+  for char in unicode.nfkd(name).chars {
     if unicode.is_default_ignorable(char) { continue }
     seen.push_char(if unicode.category(char) == :dash_punctuation { '-' } else { char })
   }
 
-  "{@category.name} {unicode.name_key(unicode.words(seen).join(" "))}"
+  unicode.name_key(unicode.words(seen).join(" "))
 }
 
 // What an entry says by naming this term. Word 6.0 on a Macintosh isn't the program that was tested
