@@ -1,10 +1,7 @@
 # Notes
 
 ## Open questions
-The first two each leave a way round a rule, so the owner should settle them before a release.
-- **Is a name a lasting signature?** Entries and their history show today's names, and two people may
-  share one. So an admin can take a colleague's name and confirm, and a rename changes who seems to
-  have signed in the past. The alternative is unique names, and keeping the name with each signature.
+The first leaves a way round a rule, so the owner should settle it before a release.
 - **Does a term's description count as part of an entry?** We assume not. One tester can change a
   used feature's description, or a kind's extensions, with no confirmation or history, even so that
   "Footnotes" takes in endnotes. The alternative is to freeze those too, typing mistakes and all.
@@ -27,7 +24,8 @@ The first two each leave a way round a rule, so the owner should settle them bef
    keeps what it runs on. Otherwise an entry could say something that nobody has confirmed.
 8. No entry is deleted. Each change to one is in its history, which is never rewritten.
 9. Nobody gets in by the invitation of someone who's no longer an active admin.
-10. Each person may see and do only this:
+10. Nobody is given a name that has been a colleague's.
+11. Each person may see and do only this:
 
 | | Visitor | Curator | Tester | Admin |
 |-|-|-|-|-|
@@ -65,6 +63,13 @@ The first two each leave a way round a rule, so the owner should settle them bef
 - When an admin is disabled or stops being an admin, her unaccepted invitations are withdrawn, and
   don't return with her access. The sender is whoever last sent it. Accepted invitations stay, and so
   do older ones whose sender wasn't recorded, until they're sent again.
+- An invitation or a rename to a name that another account has or has had, even a disabled one, is
+  refused with a reason. Names are compared as in the catalogue. A person may take back her own
+  earlier name, and a withdrawn invitation frees its names. Entries and history show today's name.
+- Namesakes who were saved earlier stay, but one who gives up the name can't take it back, since it
+  has been a colleague's. A name that was given up before earlier names were recorded is free.
+- An admin who's added at start-up is "Admin", or else the first of "Admin 2", "Admin 3" and so on
+  that's free.
 - An admin is trusted not to give herself a second account.
 - A plan holds, and shows its chain, for just as long as none of its entries has changed, nothing
   that it must keep is disputed, and no chain is shorter, however many are as short. It holds again

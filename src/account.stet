@@ -1,5 +1,6 @@
 // Joining, signing in, and a user's own account.
 import calls
+import error
 import server/backend { Password, Session, User }
 import ../share/joining { anyone_may_join }
 import ./account_mail
@@ -9,6 +10,8 @@ import ./state { database, State }
 pub type UserName = state.UserName
 
 pub fn name_of(db: State, user_id: Str) -> Text { db.names.get(user_id) else "" }
+
+pub const name_is_taken = "That is or has been someone else's name. Choose another."
 
 pub data Me { name: Text, role: Role, is_tester: Bool, is_admin: Bool }
 
@@ -37,6 +40,7 @@ export mutation join(
   if not anyone_may_join { fail calls.forbidden("You need an invitation to join.") }
   account_mail.check_can_send()
   backend.sign_up_with_code(edit session, email, password, code, database, (draft, user) => {
+    if draft.state.is_anothers_name(user.id, name) { fail error.conflict(name_is_taken) }
     draft.state.names.insert(user.id, name)
   })
 }

@@ -8,7 +8,7 @@ import fields
 import server/backend { After, Staff, Tx }
 import server/members
 import server/password_reset
-import ./account { UserName }
+import ./account { UserName, name_is_taken }
 import ./account_mail
 import ./roles
 import ./roles { Role }
@@ -22,8 +22,20 @@ pub fn add_first_admin() {
     "ADMIN_PASSWORD",
     database,
     Role.admin.rank(),
-    (draft, admin) => { draft.state.names.insert(admin.id, "Admin") },
+    (draft, admin) => {
+      draft.state.names.insert(admin.id, free_admin_name(draft.state, admin.id))
+    },
   )
+}
+
+fn free_admin_name(db: State, id: Str) -> UserName {
+  var name: UserName = "Admin", number = 1
+  while db.is_anothers_name(id, name) {
+    number += 1
+    name = UserName.of("Admin {number}") else panic("that's a short name")
+  }
+
+  name
 }
 
 pub data Person {
@@ -64,12 +76,12 @@ Invitation is backend.Change {
   fn save(self, staff: Staff, edit db: State, edit tx: Tx) {
     member = password_reset.invite(edit tx, @email, members.as_staff(staff), database)
     members.set_role(edit tx, member.id, @role.rank(), members.as_staff(staff), database)
-    db.names.put(member.id, @name)
+    set_name(edit db, member.id, @name)
     db.senders.put(member.id, staff.id)
   }
 }
 
-// Removes someone who hasn't accepted, which ends their link and frees their address.
+// Removes someone who hasn't accepted, which ends their link and frees their address and names.
 export mutation withdraw(staff: Staff, edit db: State, edit tx: Tx, id: Text) {
   remove_invitee(staff, edit db, edit tx, id)
 }
@@ -77,6 +89,7 @@ export mutation withdraw(staff: Staff, edit db: State, edit tx: Tx, id: Text) {
 fn remove_invitee(staff: Staff, edit db: State, edit tx: Tx, id: Str) {
   members.withdraw_invitation(edit tx, id, members.as_staff(staff), database)
   db.names.remove(id)
+  db.former_names.remove(id)
   db.senders.remove(id)
 }
 
@@ -91,8 +104,20 @@ fn withdraw_all_sent_by(staff: Staff, edit db: State, edit tx: Tx, admin_id: Str
 export mutation rename(_: Staff, edit db: State, id: Text, change: Edit<UserName>) -> UserName {
   saved = db.names.get(id) else fail calls.not_found("That account has been removed.")
   name = change.over(saved)
-  db.names.put(id, name)
+  set_name(edit db, id, name)
   name
+}
+
+fn set_name(edit db: State, id: Str, name: UserName) {
+  claim succeeds == ((old db).names.row(id) == name or not (old db).is_anothers_name(id, name))
+  claim if succeeds { db.names.row(id) == name }
+
+  saved = db.names.get(id)
+  if saved == name { return }  // Namesakes who were saved earlier stay.
+  if db.is_anothers_name(id, name) { fail calls.invalid(name_is_taken, field: "name") }
+  former = db.former_names.get(id) else []
+  if saved is some(was) and not former.has(was) { db.former_names.put(id, former + [was]) }
+  db.names.put(id, name)
 }
 
 export mutation set_role(staff: Staff, edit db: State, edit tx: Tx, id: Text, role: Role) {

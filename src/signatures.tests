@@ -1,6 +1,8 @@
 // A name is a signature, so nobody is given one that has been a colleague's.
 import calls { Edit }
-import server/scenarios { kill, start }
+import tasks
+import test_tabs { css }
+import server/scenarios { checkpoint, consistently, kill, start }
 import ./account { signed_in }
 import ./entries
 import ./main { play }
@@ -66,5 +68,54 @@ test "an admin who's added at start-up gets in, under a name that nobody has had
       me = signed_in(login).send(Server.account.me())
       expect me.name == name and me.is_admin
     }
+  })
+}
+
+test "a disabled colleague keeps her name, and one whose sender has left doesn't" {
+  play(() => {
+    (eve, eve_id) = invited("Eve", :admin)
+    eve.send(Server.people.invite("Fay", "fay@example.com", :tester))
+    signed_in("admin").send(Server.people.set_disabled(eve_id, true))
+    expect invite("gus", "Eve") fails e and e.message.contains(taken)
+    invite("gus", "Fay")
+  })
+}
+
+test "of three people who are given one name at once, only one gets it" {
+  set_time_limit(2m)
+  play(() => {
+    (admin, (eve, eve_id)) = (signed_in("admin"), invited("Eve", :admin))
+    simulate(only: [], () => {
+      statuses = tasks.map_index(3, i => match i {
+        0 => admin.post_call(Server.people.invite("Bo", "bo@example.com", :tester)).status()
+        1 => eve.post_call(Server.people.invite("bo", "bob@example.com", :tester)).status()
+        else => admin.post_call(Server.people.rename(eve_id, Edit.of("Eve", "BO"))).status()
+      })
+
+      expect statuses.sorted() == [200, 400, 400]
+    })
+  })
+}
+
+test "an admin is told why a name is refused, and nobody is invited or renamed" with test_tabs {
+  play(() => {
+    _ = invited("Bo", :tester)
+    (tab, since) = (signed_in("admin").open_tab("/people"), checkpoint())
+    if each(true, false) {
+      tab.click("Invite someone")
+      tab.type("Their name", " BO ")
+      tab.type("Their email", "bob@example.com")
+      tab.click("Invite")
+    } else {
+      tab.click("Change admin@example.com")
+      tab.click("Rename")
+      tab.type("Name on entries", "bo")
+      tab.click("Save")
+    }
+
+    expect tab.has_text(css("dialog"), "That is or has been someone else's name. Choose another.")
+    expect consistently(20s, () => since.outgoing_calls("MAIL").is_empty())
+    expect signed_in("admin").send(Server.people.list()).map(it => Text(it.name)).sorted()
+      == ["Admin", "Bo"]
   })
 }
