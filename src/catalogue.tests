@@ -95,6 +95,26 @@ test "a rename can change just the capitals, and one to a name that's taken chan
   })
 }
 
+test "a feature that an entry uses can't be redefined, but its group can change" {
+  play(() => {
+    lab = new_unit()
+    _ = lab.confirmed("A > P > B", kept: ["Footnotes"])
+    was = Wording { name: "Footnotes" }
+    redefining = Edit.of(was, Wording { ..was, description: "Also endnotes" })
+    expect lab.bo.send(Server.catalogue.update(lab.term(:feature, "Footnotes"), redefining)) fails e
+      and e.message.contains("An entry uses this")
+
+    tab = lab.bo.open_tab("/catalogue?category=feature")
+    tab.click("Edit Footnotes")
+    expect tab.is_visible("Entries rely on its name and on its description, so that can't change.")
+    expect tab.attribute("Description", "readonly") is not none
+    tab.type("Group", "Text")
+    tab.click("Save")
+    expect lab.cy.send(Server.catalogue.list(:feature)).map(it => copy it.wording)
+      == [Wording { ..was, detail: "Text" }]
+  })
+}
+
 test "a name is taken once in each category, however it's typed" {
   play(() => {
     (ann, _) = invited("ann", :tester)

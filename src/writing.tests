@@ -249,3 +249,17 @@ test "she's told of a mark that won't be saved, and can make it again" with test
     expect tab.texts(css(".lost li")) == ["Text tables"]
   })
 }
+
+test "a feature that's redefined while she writes loses her mark, and she's told" with test_tabs {
+  play(() => {
+    lab = new_unit()
+    tab = filled_in(lab)
+    redefining =
+      Edit.of(Wording { name: "Bold" }, Wording { name: "Bold", description: "Or italic" })
+    _ = lab.bo.send(Server.catalogue.update(lab.term(:feature, "Bold"), redefining))
+    wait(15s)
+    expect tab.has_text(css("form"), "redefined or removed, so that mark won't be saved.")
+    tab.click("Save entry")
+    expect tab.is_visible("Not tested: Bold, Footnotes, Index")
+  })
+}
