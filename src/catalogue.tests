@@ -115,6 +115,40 @@ test "a feature that an entry uses can't be redefined, but its group can change"
   })
 }
 
+type Part = name | detail | description
+
+table says_what_was_tested(category: Category, part: Part) -> Bool {
+  _        | :name        => true
+  :program | :detail      => true
+  :feature | :description => true
+  _        | _            => false
+}
+
+test "what was tested is frozen once it's used and replaces the term until then, unlike an aid" {
+  play(() => {
+    (lab, category, part, is_used) =
+      (new_unit(), each(Category.all), each(Part.all), each(true, false))
+    if is_used { _ = lab.written("Old > Old > New", kept: ["Old"]) }
+    (id, was) = (lab.term(category, "Old"), Wording { name: "Old" })
+    now = match part {
+      :name => Wording { name: "Other" }
+      :detail => Wording { ..was, detail: "Other" }
+      :description => Wording { ..was, description: "Other" }
+    }
+
+    status = lab.bo.post_call(Server.catalogue.update(id, Edit.of(was, now))).status()
+    listed = lab.cy.send(Server.catalogue.list(category))
+    under_its_id = listed.first_where(it => it.id == id)?.wording
+    if not says_what_was_tested(category, part) {
+      expect status == 200 and under_its_id == now
+    } else if is_used {
+      expect status == 400 and under_its_id == was
+    } else {
+      expect status == 200 and under_its_id is none and listed.any(it => it.wording == now)
+    }
+  })
+}
+
 test "a name is taken once in each category, however it's typed" {
   play(() => {
     (ann, _) = invited("ann", :tester)

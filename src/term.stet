@@ -36,6 +36,7 @@ pub fn key_of_name(name: Str) -> Text {
 pub fn Term.meaning(self) -> (Category, Text, Text) {
   claim result.0 == @category and result.1 == @wording.name
   claim if @category == :program { result.2 == @wording.detail }
+  claim if @category == :feature { result.2 == @wording.description }
 
   (@category, @wording.name, if @category == :program { @wording.detail } else { "" })
 }
