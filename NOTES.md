@@ -1,10 +1,6 @@
 # Notes
 
 ## Open questions
-The first leaves a way round a rule, so the owner should settle it before a release.
-- **Does a term's description count as part of an entry?** We assume not. One tester can change a
-  used feature's description, or a kind's extensions, with no confirmation or history, even so that
-  "Footnotes" takes in endnotes. The alternative is to freeze those too, typing mistakes and all.
 - **Whose entry is it once a second person has edited it?** The spec doesn't say. We take the safe
   reading: it's both of theirs, for good, so it takes a third tester to confirm it. A unit with only
   two testers should object to each other's entries rather than edit them.
@@ -20,8 +16,9 @@ The first leaves a way round a rule, so the owner should settle it before a rele
    beyond dispute.
 5. No such chain is shorter than the one that's recommended, and if there is one, it's found.
 6. A tester confirms only the version of an entry that she was shown.
-7. A kind, program or feature that an entry uses is never renamed or removed, and such a program
-   keeps what it runs on. Otherwise an entry could say something that nobody has confirmed.
+7. A kind, program or feature that an entry uses is never renamed or removed. Such a program keeps
+   what it runs on, and such a feature its description. Otherwise an entry could say something that
+   nobody has confirmed.
 8. No entry is deleted. Each change to one is in its history, which is never rewritten.
 9. Nobody gets in by the invitation of someone who's no longer an active admin.
 10. Nobody is given a name that has been a colleague's.
@@ -57,9 +54,12 @@ The first leaves a way round a rule, so the owner should settle it before a rele
   compared, and the best five are shown. One that she picks stays on her screen while it's among them.
 - Names in the catalogue are unique within kinds, programs or features, whatever their capitals,
   spacing, dashes, ligatures or invisible characters. Look-alikes that were saved earlier stay.
-- Renaming a term that no entry uses, or changing what such a program runs on, replaces it with a
-  new one. A half-written entry then loses its mark for that feature, and says so, or has to choose
-  that kind or program again. A link or a plan that names the old one doesn't follow it.
+- Renaming a term that no entry uses, or changing what such a program runs on or such a feature's
+  description, replaces it with a new one, whose name has to be unique too. A half-written entry then
+  loses its mark for that feature, and says so, or has to choose that kind or program again. A link
+  or a plan that names the old one doesn't follow it.
+- A feature's group, a kind's extensions, and the descriptions of kinds and programs are only aids,
+  and can always be edited.
 - When an admin is disabled or stops being an admin, her unaccepted invitations are withdrawn, and
   don't return with her access. The sender is whoever last sent it. Accepted invitations stay, and so
   do older ones whose sender wasn't recorded, until they're sent again.

@@ -18,7 +18,7 @@ pub fn check_tester(rank: Int) {
 
 pub fn term_to_change(db: State, rank: Int, id: Str) -> Term {
   check_tester(rank)
-  db.terms.get(id) else fail calls.not_found("That has been renamed or removed.")
+  db.terms.get(id) else fail calls.not_found("That has been renamed, redefined or removed.")
 }
 
 pub type EntryAction = revise | confirm | object | withdraw | restore

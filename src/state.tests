@@ -246,14 +246,15 @@ test "a program that an entry uses keeps what it runs on, and a term keeps its c
     .contains("isn't renamed")
 }
 
-test "even an unused term's id keeps its meaning, though its description can change" {
-  changed = each(named("Formulas"), named("Macros", :kind))
-  expect broken_by("ann", db => db.terms.put("unused", changed)).contains("mean something else")
+test "even an unused term's id keeps its meaning, though its group can change" {
   described = Term { category: :feature, wording: Wording { name: "Macros", description: "Any." } }
-  expect broken_by("ann", db => db.terms.put("unused", described)) == ""
+  changed = each(named("Formulas"), named("Macros", :kind), described)
+  expect broken_by("ann", db => db.terms.put("unused", changed)).contains("mean something else")
+  grouped = Term { category: :feature, wording: Wording { name: "Macros", detail: "Text" } }
+  expect broken_by("ann", db => db.terms.put("unused", grouped)) == ""
 }
 
-test "a new name can't look like another, but a twin that's there already can be described" {
+test "a new name can't look like another, but a twin that's there already can be regrouped" {
   twin = named("Foot\u{ad}notes")
   expect broken_by("ann", db => db.terms.put("twin", twin)).contains("a new name")
   expect broken_by("ann", db => db.terms.put("twin", Term { ..twin, category: :kind })) == ""
@@ -261,7 +262,7 @@ test "a new name can't look like another, but a twin that's there already can be
   var before = starting_state(), tx = saved_state.fake_tx("ann", Moment.epoch(), Role.tester.rank())
   before.terms.put("twin", twin)
   var after = copy before
-  after.terms.put("twin", Term { ..twin, wording: Wording { ..twin.wording, description: "Old." } })
+  after.terms.put("twin", Term { ..twin, wording: Wording { ..twin.wording, detail: "Old" } })
   saved_state.run_rules(before, after, edit tx)
   expect tx.broken_rule is none
 }

@@ -32,11 +32,16 @@ pub fn key_of_name(name: Str) -> Text {
 }
 
 // What an entry says by naming this term. Word 6.0 on a Macintosh isn't the program that was tested
-// on Windows, so what a program runs on is part of that.
+// on Windows, so what a program runs on is part of that. A feature's description says what was
+// tested.
 pub fn Term.meaning(self) -> (Category, Text, Text) {
   claim result.0 == @category and result.1 == @wording.name
   claim if @category == :program { result.2 == @wording.detail }
   claim if @category == :feature { result.2 == @wording.description }
 
-  (@category, @wording.name, if @category == :program { @wording.detail } else { "" })
+  match @category {
+    :kind => (:kind, @wording.name, "")
+    :program => (:program, @wording.name, @wording.detail)
+    :feature => (:feature, @wording.name, @wording.description)
+  }
 }

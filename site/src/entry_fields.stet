@@ -85,7 +85,7 @@ table outcome_label(outcome: Outcome) -> Str {
 view DroppedFindings(features: List<ListedTerm>, edit findings: Draft<List<FormFinding>>) {
   for row in @findings if not features.any(it => it.id == row.feature_id.text()) {
     <p class="alert warning" role="alert">
-      "A feature that you marked has been renamed or removed, so that mark won't be saved."
+      "A feature that you marked has been renamed, redefined or removed, so that mark won't be saved."
       if not row.remark.text().is_blank() { " Your remark was “{row.remark.text()}”" }
     </p>
   }

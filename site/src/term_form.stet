@@ -72,6 +72,7 @@ pub view EditTermDialog(category: Category, listed: ListedTerm, on.close) {
         <p class="muted">
           "Entries rely on its name"
           if category == :program { " and on what it runs on" }
+          if category == :feature { " and on its description" }
           ", so that can't change."
         </p>
       }
@@ -101,5 +102,13 @@ view TermFields(category: Category, edit wording: Draft<Wording>, is_used: Bool 
     readonly={is_used and category == :program}
     placeholder="Such as {@words.detail_example}"
   />
-  <div><label>"Description" <textarea value={edit @wording.description}></textarea></label></div>
+  <div>
+    <label>
+      "Description"
+      <textarea
+        value={edit @wording.description}
+        readonly={is_used and category == :feature}
+      ></textarea>
+    </label>
+  </div>
 }
