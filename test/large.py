@@ -2,7 +2,8 @@
 """Fills the built server with a reference far larger than a unit's, and checks and times its answers.
 
 There are 13 generations of 10 kinds, and each kind converts to every kind of the next generation.
-That makes 1,200 confirmed entries with 40 findings each, and 10^11 shortest chains.
+That makes 1,200 confirmed entries with 40 findings each, and 10^11 shortest chains. Each conversion
+is then tested again, and loses everything.
 """
 import http.client, json, os, re, subprocess, time, uuid
 from concurrent.futures import ThreadPoolExecutor
@@ -44,16 +45,7 @@ def two_testers():
     return admin, sign_in("bo")
 
 
-def fill(ann, bo):
-    def term(category, name):
-        return call(ann, "catalogue/add", category=category, wording={"name": name})[0]
-
-    kinds = [[term("kind", f"Kind {g}.{i}") for i in range(10)] for g in range(13)]
-    features = [term("feature", f"Feature {i}") for i in range(40)]
-    program = term("program", "Converter")
-    findings = [{"feature_id": id, "outcome": "lost" if id == features[-1] else "kept"}
-                for id in features]
-
+def convert_all(ann, bo, kinds, program, findings):
     def add(pair):
         form = {"program_id": program, "from_id": pair[0], "to_id": pair[1],
                 "findings": findings, "method": "Save as. " * 100}
@@ -63,7 +55,19 @@ def fill(ann, bo):
     pairs = [(a, b) for g in range(12) for a in kinds[g] for b in kinds[g + 1]]
     with ThreadPoolExecutor(4) as pool:
         list(pool.map(add, pairs))
-    return kinds, features
+
+
+def fill(ann, bo):
+    def term(category, name):
+        return call(ann, "catalogue/add", category=category, wording={"name": name})[0]
+
+    kinds = [[term("kind", f"Kind {g}.{i}") for i in range(10)] for g in range(13)]
+    features = [term("feature", f"Feature {i}") for i in range(40)]
+    program = term("program", "Converter")
+    findings = [{"feature_id": id, "outcome": "lost" if id == features[-1] else "kept"}
+                for id in features]
+    convert_all(ann, bo, kinds, program, findings)
+    return kinds, program, features
 
 
 def timed(what, cookie, export, **arguments):
@@ -75,7 +79,7 @@ def timed(what, cookie, export, **arguments):
 
 def check():
     ann, bo = two_testers()
-    kinds, features = fill(ann, bo)
+    kinds, program, features = fill(ann, bo)
     question = {"from_id": kinds[0][0], "to_id": kinds[12][0], "must_keep": features[:-1]}
     _, best, _ = timed("a chain", bo, "finder/ask", question=question)["found"]
     assert [len(chain["steps"]) for chain in best] == [12] * 5
@@ -91,6 +95,12 @@ def check():
     assert [plan["health"] for plan in timed("plans", bo, "plans/list")] == ["holds"] * 20
     assert len(timed("all entries", bo, "entries/list")) == 1200
     assert timed("the queue's count", bo, "queue/count") == 0
+
+    convert_all(ann, bo, kinds, program, [{"feature_id": id, "outcome": "lost"} for id in features])
+    dead_end = timed("a disputed chain", bo, "finder/ask", question=question)["dead_end"]
+    assert [len(it["features"]) for it in dead_end["disagreements"]] == [39] * 12
+    assert [plan["health"] for plan in timed("disputed plans", bo, "plans/list")] == ["broken"] * 20
+    assert len(timed("all disagreements", bo, "queue/to_settle")) == 1200
 
 
 settings = {"ADMIN_EMAIL": "admin@example.com", "ADMIN_PASSWORD": PASSWORD, "SMTP": "log"}
