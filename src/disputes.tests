@@ -121,7 +121,7 @@ test "a dead end says that tests disagree, links to them, and offers to do witho
     (kept, lost) = disagreeing(lab)
     tab = lab.cy.open_tab(lab.address("A", "B", ["Footnotes"]))
     expect tab.texts(css(".disagreement h3")) == ["Tests disagree about Footnotes"]
-    expect tab.texts(css(".disagreement li > span")) == ["Keeps Footnotes", "Loses Footnotes"]
+    expect tab.texts(css(".findings span")) == ["Keeps Footnotes", "Loses Footnotes"]
     expect tab.attribute(css(".disagreement li:first-child a"), "href") == "/entries/{kept}"
     expect tab.attribute(css(".disagreement li:last-child a"), "href") == "/entries/{lost}"
     tab.click("Do without Footnotes (1 step)")
@@ -147,7 +147,7 @@ test "a dead end names just the disputes that are in her way, on one shortest ch
     tab = lab.cy.open_tab(lab.address("A", "D", ["Tables", "Footnotes", "Bold"]))
     expect tab.texts(css(".disagreement h3"))
       == ["Tests disagree about Bold, Footnotes", "Tests disagree about Tables"]
-    expect tab.texts(css(".disagreement a, .disagreement li > span")) == [
+    expect tab.texts(css(".disagreement a, .findings span")) == [
       "A → B", "Keeps Bold, Footnotes", "A → B", "Loses Footnotes", "A → B", "Keeps Footnotes",
       "Loses Bold", "C → D", "Keeps Tables", "C → D", "Loses Tables",
     ]
@@ -185,7 +185,7 @@ test "a tester's queue lists a disagreement until it's settled, and doesn't coun
     _ = lab.confirmed("A > Q > B", kept: ["Footnotes"])
     tab = each(copy lab.ann, copy lab.bo).open_tab("/to-confirm")
     expect tab.texts(css(".disagreement h3")) == ["Tests disagree about Footnotes"]
-    expect tab.texts(css(".disagreement li > span")) == ["Keeps Footnotes", "Loses Footnotes"]
+    expect tab.texts(css(".findings span")) == ["Keeps Footnotes", "Loses Footnotes"]
     expect tab.attribute(css(".disagreement li:first-child a"), "href") == "/entries/{kept}"
     expect tab.attribute(css(".disagreement li:last-child a"), "href") == "/entries/{lost}"
     expect tab.count(css("nav .badge, .empty")) == 0 and lab.bo.send(Server.queue.count()) == 0

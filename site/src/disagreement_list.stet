@@ -9,12 +9,14 @@ pub view DisagreementList(disagreements: List<Disagreement>) {
       <ul class="list">
         for side in disagreement.sides key side.summary.id {
           <EntryRow summary={side.summary}>
-            if not side.kept.is_empty() {
-              <span class="success">"Keeps {side.kept.join(", ")}"</span>
-            }
-            if not side.lost.is_empty() {
-              <span class="danger">"Loses {side.lost.join(", ")}"</span>
-            }
+            <p class="findings">
+              if not side.kept.is_empty() {
+                <span class="success">"Keeps {side.kept.join(", ")}"</span>
+              }
+              if not side.lost.is_empty() {
+                <span class="danger">"Loses {side.lost.join(", ")}"</span>
+              }
+            </p>
           </EntryRow>
         }
       </ul>
