@@ -99,8 +99,35 @@ test "a name that someone has had isn't forgotten" {
   expect broken_by("ann", :admin, db => db.former_names.put("di", [])).contains("stay on record")
 }
 
+// An admin's change, on a server where Eve has an account. This also returns her id.
+fn with_eve(role: Role, is_disabled: Bool) -> (saved_state.Tx, Text) {
+  var tx = saved_state.fake_tx("ann", Moment.epoch(), Role.admin.rank())
+  id = copy members.add_account(edit tx, "eve@example.com", members.no_password(), database).id
+  members.set_role(edit tx, id, role.rank(), members.allowed_by_app(), database)
+  if is_disabled {
+    members.disable(edit tx, id, members.allowed_by_app(), database)
+  }
+
+  (tx, id)
+}
+
+test "a name isn't freed while its account stays" {
+  (change, id) = with_eve(:tester, each(false, true))
+  var before = starting_state(), tx = change
+  before.names.put(id, "Eve")
+  saved_state.run_rules(before, starting_state(), edit tx)
+  expect tx.broken_rule is some(rule) and "{rule.text()}".contains("along with its account")
+}
+
 test "no invitation is left from someone who isn't an active admin" {
   expect broken_by("ann", :admin, db => db.senders.put("fay", "eve")).contains("an active admin")
+
+  (role, is_disabled) = (each(Role.all), each(false, true))
+  (change, id) = with_eve(role, is_disabled)
+  var db = starting_state(), tx = change
+  db.senders.put("fay", id)
+  saved_state.run_rules(db, db, edit tx)
+  expect (tx.broken_rule is none) == (role == :admin and not is_disabled)
 }
 
 test "a curator can't change the catalogue" {
