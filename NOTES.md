@@ -1,12 +1,7 @@
 # Notes
 
 ## Open questions
-- **Whose entry is it once a second person has edited it?** The spec doesn't say. We take the safe
-  reading: it's both of theirs, for good, so it takes a third tester to confirm it. A unit with only
-  two testers should object to each other's entries rather than edit them.
-- **What makes a chain shortest?** We count conversions, and not time or effort.
-- **May people outside the library read the reference?** We assume not, so accounts are by invitation.
-- **Should the screens be in Dutch?** They're in English, as the spec is. Notes can be in any language.
+There are none.
 
 ## Rules that must always hold
 1. A feature that's lost, untested or disputed at any step is never reported as preserved at the end.
@@ -39,17 +34,21 @@
   and target says "lost", whatever their methods. The entry stays confirmed, and serves for its other
   features, but doesn't count as keeping that one for chains, their order, plans or the finder's hints.
 - A chain marks a disputed step, and the feature ends as unknown, or as lost if one of the chain's own
-  entries loses it. After such a loss the drawing shows nothing more, but the warning above it stays.
+  entries loses it. If an earlier step has already lost it, the drawing says just that, and the dispute
+  is named in the warning above it.
 - If there would be a chain but for disputes, the dead end says so. For one shortest such chain, it
   names each disputed feature that she asked for, and links to the confirmed entries that keep or lose it.
 - A tester's queue lists the disagreements between confirmed entries, without adding to its count.
   They're settled by editing, objecting or withdrawing.
 - An entry converts between two different kinds, and says how it was done, so that it can be repeated.
+- Whoever edits an entry is one of its authors for good, so it takes a third tester to confirm it. A
+  unit with only two testers should object to each other's entries rather than edit them.
 - Saving an entry without changing it isn't an edit, and it stays confirmed.
 - A tester who can't reproduce someone else's entry objects, with a reason. That takes it out of
   chains, even if it was confirmed, until any tester who isn't one of its authors confirms it.
 - A withdrawn entry can't be edited or confirmed. Once restored, it needs a new confirmation.
 - A confirmation stands if the tester who gave it later leaves or changes role.
+- The shortest chain is the one with the fewest conversions, whatever their time or effort.
 - Of equally short chains, the one that preserves the most features comes first. Up to 500 are
   compared, and the best five are shown. One that she picks stays on her screen while it's among them.
 - Names in the catalogue are unique within kinds, programs or features, whatever their capitals,
@@ -60,9 +59,10 @@
   or a plan that names the old one doesn't follow it.
 - A feature's group, a kind's extensions, and the descriptions of kinds and programs are only aids,
   and can always be edited.
+- Accounts are by invitation, so nobody else can read the reference.
 - When an admin is disabled or stops being an admin, her unaccepted invitations are withdrawn, and
   don't return with her access. The sender is whoever last sent it. Accepted invitations stay, and so
-  do older ones whose sender wasn't recorded, until they're sent again.
+  do older ones whose sender wasn't recorded. Sending one of those again gives it a sender.
 - An invitation or a rename to a name that another account has or has had, even a disabled one, is
   refused with a reason. Names are compared as in the catalogue. A person may take back her own
   earlier name, and a withdrawn invitation frees its names. Entries and history show today's name.
@@ -74,3 +74,4 @@
 - A plan holds, and shows its chain, for just as long as none of its entries has changed, nothing
   that it must keep is disputed, and no chain is shorter, however many are as short. It holds again
   once a dispute is settled without changing its entries. Each person can keep 200 plans.
+- The screens are in English. Notes can be in any language.

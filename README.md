@@ -4,7 +4,10 @@ A preservation unit's reference of tested file conversions. Testers write down w
 turns one kind of document into another, and which features survive. A second tester confirms each
 entry. A curator says what she has, what she wants and what must be kept, and gets the shortest
 confirmed chain, with what else is lost at each step. She can print it, or save it as a plan that
-tells her when it stops holding. [NOTES.md](NOTES.md) has the rules and the open questions.
+tells her when it stops holding. [NOTES.md](NOTES.md) has the rules.
+
+The spreadsheet of entries isn't a full copy. It leaves out their history, what a program runs on and
+the catalogue's descriptions, so it's no substitute for a backup.
 
 ## Starting it
 
@@ -22,15 +25,17 @@ tests, need Node 22.15 or later. The tests of printing need Chromium, and test/l
 ## What's proved
 Of each chain that the finder or a plan sends, from the saved rows to the reply (src/promises.stet):
 - It leads from her kind to her target. Every step is the current version of an entry that's
-  confirmed by someone who isn't its author, and that keeps each feature that was asked for.
+  confirmed by someone who isn't its author, and that keeps each feature that was asked for. No
+  confirmed test with the same starting kind, program and target lost one of those.
 - No such chain is shorter. If her two kinds differ and all that she names is in the catalogue, the
   finder sends a chain whenever there is one, and otherwise a dead end.
 - Every feature in the catalogue is listed once. It's called preserved exactly when every step was
-  found to keep it, lost exactly when some step was found to lose it, and otherwise unknown. Its
-  mark and remark at each step are those of that step's entry.
+  found to keep it and none is disputed, lost exactly when some step's own entry lost it, and
+  otherwise unknown. Its remark at each step is that of the step's entry. Until it's lost, a step is
+  marked as disputed exactly when its entry kept it and another confirmed test of that conversion lost it.
 - Each step has its entry's kinds, program, machine, method and confirmer.
-- If a step kept a feature that another confirmed test of the same conversion lost, the step names
-  that feature as disputed. It can still be called preserved.
+- If a step kept a feature that another confirmed test of the same conversion lost, the step's
+  warning names that feature.
 
 Of plans (src/plans.stet, src/privacy.stet):
 - A plan holds exactly when the very versions that were saved are still a shortest chain. Only then
@@ -58,11 +63,15 @@ every change too, and none skips the proof:
 - Only testers and admins change entries and the catalogue, and only an author or an admin
   withdraws or restores an entry.
 - An entry is only given terms that are in the catalogue. While it uses one, that isn't renamed or
-  removed, and a program keeps what it runs on. Used or not, a term that keeps its id keeps those too.
+  removed, a program keeps what it runs on, and a feature keeps its description. Used or not, a term
+  that keeps its id keeps those too.
 - No entry is deleted. Each change to one has a line of history, in the name of whoever made it, that
   says when, and which kind of change it was. No other line is added, changed or removed.
 - Only its owner saves, changes or deletes a plan, and only an admin changes a person's name or sets
   someone else's.
+- Nobody is given a name that another account has, or that's on record as its earlier name. A name
+  that's replaced goes on that record, and stays for as long as the account has a name. Which
+  spellings count as one name is only tested.
 
 ### Where the proofs stop
 - They take the libraries' word for who is signed in, for sending a reply, and for keeping rows and
@@ -75,29 +84,33 @@ every change too, and none skips the proof:
 
 ## What's only checked as it runs
 That a new name is unique in its category, that a new term doesn't take an id that an entry uses, and
-that a question names each feature once.
+that a question names each feature once. Also that a person's name is only removed along with her
+account, and that the recorded sender of each unaccepted invitation is an active admin.
 
 ## What's only tested
 - Everything on the page, including that it sends the version that the tester was shown, and that
   a printed chain of up to 20 steps fits A4.
-- The order and number of equally short chains, and the hints at a dead end. src/model.tests
-  compares those chains, and the features that stand in the way, with a plain model.
+- The order and number of equally short chains, the finder's hints, and the disagreements at a dead
+  end and in the queue. src/model.tests compares those with a plain model.
 - A step's authors and date, and the names in a plan's heading.
-- That a step is only disputed with good reason, and is also disputed if it lost what another test kept.
+- That a step's warning is only given with good reason, and also if it lost what another test kept.
 - The queue, the list and the screen of entries, how the history words an edit, and the spreadsheet.
 - That a fair change to the catalogue is accepted, and which names count as the same.
 - Accounts, that a visitor can read nothing, that only an admin manages people or sees an email
   address, and that the routes for accounts give away no plan.
+- That an invitation's sender is recorded, that its link ends with her access, and that a free name is
+  accepted. src/roster.tests compares those with a plain model.
 - Calls that race each other, restarts and power cuts.
 
 The app knows accounts and not people, so someone with two accounts could confirm her own entry.
-Only an admin can add one, but she can add one for herself (NOTES.md). Admins can demote or disable
-each other.
+Only an admin can add one, and she's trusted not to add one for herself. Admins can demote or disable
+each other. An invitation from before senders were recorded doesn't end with its sender's access, so
+after upgrading, withdraw or resend any that People lists as Invited.
 
 ## The code
 src/ is the server. Start at entry.stet and state.stet for what's saved, access.stet for who may do
-what, advice.stet for how chains are chosen, and promises.stet for what a curator can count on.
-site/src/ is the page, which starts in app.stet. proofs/ keeps the proofs that took a long search.
+what, disputes.stet and advice.stet for how chains are chosen, and promises.stet for what a curator
+can count on. site/src/ is the page, which starts in app.stet. proofs/ keeps the proofs that took a long search.
 
 The page uses Stet's look, data table, diff view, comboboxes, dialogs, tabs, menus, toasts and
 tooltips. It leaves out these parts:
