@@ -110,7 +110,8 @@ after upgrading, withdraw or resend any that People lists as Invited.
 ## The code
 src/ is the server. Start at entry.stet and state.stet for what's saved, access.stet for who may do
 what, disputes.stet and advice.stet for how chains are chosen, and promises.stet for what a curator
-can count on. site/src/ is the page, which starts in app.stet. proofs/ keeps the proofs that took a long search.
+can count on. site/src/ is the page, which starts in app.stet. proofs/ keeps the proofs that took a
+long search.
 
 The page uses Stet's look, data table, diff view, comboboxes, dialogs, tabs, menus, toasts and
 tooltips. It leaves out these parts:
