@@ -1,7 +1,10 @@
 # Notes
 
 ## Open questions
-There are none.
+- Is a feature that was added after a run started always unknown today, even if a standing step now
+  loses it? The ticket can be read either way. For now it's unknown, since the run has no record of it.
+- May a run start on a chain that's as short as the part's, but leads to a target that she prefers
+  less? For now it's refused, since the part no longer shows that chain.
 
 ## Rules that must always hold
 1. A feature that's lost, untested or disputed at any step is never reported as preserved at the end.
@@ -17,12 +20,16 @@ There are none.
 8. No entry is deleted. Each change to one is in its history, which is never rewritten.
 9. Nobody gets in by the invitation of someone who's no longer an active admin.
 10. Nobody is given a name that has been a colleague's.
-11. Each person may see and do only this:
+11. What a run recorded never changes, whatever happens to the entries, the catalogue or its part.
+12. A run never says that a feature is preserved today unless it was so recorded, and every step still
+    stands and keeps it beyond dispute.
+13. Nothing that anyone else sees or may do depends on someone's collections.
+14. Each person may see and do only this:
 
 | | Visitor | Curator | Tester | Admin |
 |-|-|-|-|-|
 | Read entries and the catalogue, and find chains | no | yes | yes | yes |
-| Save plans, which only their owner sees | no | yes | yes | yes |
+| Keep plans and collections, which only their owner sees | no | yes | yes | yes |
 | Write, edit and confirm entries, object to them, and keep the catalogue | no | no | yes | yes |
 | Withdraw or restore an entry | no | no | her own | any |
 | See email addresses, invite and rename people, and give roles | no | no | no | yes |
@@ -74,4 +81,30 @@ There are none.
 - A plan holds, and shows its chain, for just as long as none of its entries has changed, nothing
   that it must keep is disputed, and no chain is shorter, however many are as short. It holds again
   once a dispute is settled without changing its entries. Each person can keep 200 plans.
+- Each person can keep 100 *collections*, each with a title and up to 30 parts. They don't count as
+  using a term. Deleting one, after a warning, deletes its parts and runs.
+- A *part* has a starting kind, 1 to 1,000,000 files, one to five different targets in order of
+  preference, and the features to keep. It can only be saved while all of those are in the catalogue.
+- A part with no live run can be edited or removed, and is the first of these that applies: *outdated*
+  if it names something that has left the catalogue, *needing nothing* if its kind is one of its
+  targets, *ready* if there's a chain to a target, and otherwise *blocked*. A ready part shows the
+  finder's chains to the target that takes the fewest steps, and her order breaks ties.
+- A *run* starts on one of a ready part's chains. That's refused if the part or those entries have
+  changed since she saw them, or if it's no longer a shortest chain to the part's target, however many
+  are as short. It records when, the part, and all that the finder would then say of the chain. Terms
+  keep the names that they had, and people show under today's names.
+- A run can be finished once, with an optional note, and abandoned, finished or not, with a reason.
+  Each is dated, and has up to 1,000 characters. A run is *live* until it's abandoned, and can't be
+  finished after that. A part has one live run at most. Abandoned runs stay, even if their part goes.
+- A run's step *stands* while its entry is confirmed, with the same starting kind, program and target.
+  Today a feature is lost if it was so recorded or a standing step's own entry loses it, preserved if it
+  was so recorded and every step stands and keeps it beyond dispute, and otherwise unknown.
+- A live run is *in doubt* while a step doesn't stand, or a feature that it had to keep isn't preserved
+  today. It says which steps and why, and can still be finished. A shorter chain raises no doubt. Any
+  run flags a step whose entry has changed since, even if only by being confirmed again.
+- A collection totals its files by their parts' states, where a part with a live run is started or
+  finished. It lists the programs that its ready parts' first chains need, whichever chain she has
+  picked. It prints each ready part with the chain that's picked, and every run.
+- Collections with a run in doubt are listed first, and otherwise the newest first. The navigation
+  counts her runs in doubt.
 - The screens are in English. Notes can be in any language.
