@@ -1,8 +1,10 @@
 // Who may do what. Everyone who is signed in may read the whole reference, only testers may change
-// it, and a plan is its owner's alone. Queries and mutations don't test the user themselves.
+// it, and a plan or a collection is its owner's alone. Queries and mutations don't test the user
+// themselves.
 import calls
 import server/backend { User }
 import server/private_rows { Private }
+import ./collection { Collection }
 import ./entry { Entry, Status }
 import ./roles { Role }
 import ./state { Plan, State }
@@ -113,4 +115,10 @@ pub fn own_plans(db: State, user: User) -> List<(Text, Plan)> {
   }
 
   plans
+}
+
+pub fn own_collection(db: State, user: User, id: Str) -> Collection {
+  stored =
+    db.collections.get((user.id, id)) else fail calls.not_found("You have no such collection.")
+  own(user, stored) else panic("a collection is saved under its owner's id")
 }

@@ -18,7 +18,7 @@ import ./privacy
 import ./routes
 import ./state { database }
 
-// Only access.own can look inside a saved plan.
+// Only access.own can look inside a saved plan or collection.
 claim never uses private_rows.read_as except [access.own]
 
 fn main() {

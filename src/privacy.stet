@@ -153,13 +153,24 @@ fn dry_run<T, E>(
 }
 
 spec fn differ_only_in(db: State, other: State, secret: Secret) -> Bool {
-  State { names, former_names, senders, terms, entries: saved, history, plans: saved_plans } = db
+  State {
+    names,
+    former_names,
+    senders,
+    terms,
+    entries: saved,
+    history,
+    plans: saved_plans,
+    collections,
+  } = db
+
   (every id: Text { identical(names.row(id), other.names.row(id)) })
     and (every id: Text { identical(former_names.row(id), other.former_names.row(id)) })
     and (every id: Text { identical(senders.row(id), other.senders.row(id)) })
     and (every id: Text { identical(terms.row(id), other.terms.row(id)) })
     and (every id: Text { identical(saved.row(id), other.entries.row(id)) })
     and (every key: (Text, Int) { identical(history.row(key), other.history.row(key)) })
+    and (every key: (Text, Text) { identical(collections.row(key), other.collections.row(key)) })
     and saved_plans.differs_only_at(other.plans, (secret.owner, secret.id))
 }
 

@@ -4,6 +4,7 @@ import server/http
 import ./account
 import ./account_mail
 import ./catalogue
+import ./collections
 import ./download
 import ./entries
 import ./finder
@@ -26,6 +27,7 @@ pub fn config() -> http.Config {
 pub fn add(edit router: backend.Router) {
   account.add_routes(edit router)
   catalogue.add_routes(edit router)
+  collections.add_routes(edit router)
   entries.add_routes(edit router)
   finder.add_routes(edit router)
   people.add_routes(edit router)

@@ -5,6 +5,7 @@ import server/private_rows { Private }
 import server/saved_state
 import server/store
 import ./advice { Question }
+import ./collection { Collection }
 import ./entry { Action, Entry, Event, Notes, Version }
 import ./roles { Role }
 import ./rules
@@ -29,6 +30,7 @@ pub type State {
   pub entries: store.Table<Text, Entry, store.InMemory, EntryIndexes> = store.Table(),  // by id
   pub history: store.Table<(Text, Int), Event> = store.Table(),  // by entry id and version
   pub plans: store.Table<(Text, Text), Private<Plan>> = store.Table(),  // by owner and id
+  pub collections: store.Table<(Text, Text), Private<Collection>> = store.Table(),  // likewise
 }
 
 pub State is store.Tables
@@ -158,7 +160,7 @@ pub State is saved_state.Stored {
   // This runs after every change, whichever mutation, job or sign-up made it. If a rule is broken,
   // nothing is saved. `proved require` has `stet prove` show that no mutation breaks that rule.
   fn rules(before: State, after: State, edit tx: saved_state.Tx) {
-    State { names, former_names, senders, terms, entries, history, plans } = after
+    State { names, former_names, senders, terms, entries, history, plans, collections } = after
 
     // A name signs entries, so someone who could change hers could confirm as a colleague.
     is_joining = names.all_changes(before.names, (member_id, was, _) => {
@@ -216,6 +218,13 @@ pub State is saved_state.Stored {
 
     kept_plans = tx.keeps_rule("only its owner can save or delete a plan", only_own_plans)
     proved require kept_plans
+
+    only_own_collections = collections.all_changes(before.collections, (key, _, now) => {
+      key.0 == tx.user_id and (now is none or now?.owner == tx.user_id)
+    })
+
+    kept_collections = tx.keeps_rule("only its owner can change a collection", only_own_collections)
+    proved require kept_collections
 
     is_only_reading = terms.all_changes(before.terms, (_, _, _) => false)
       and entries.all_changes(before.entries, (_, _, _) => false)

@@ -328,3 +328,14 @@ test "nobody changes or deletes another's plan" {
   saved_state.run_rules(before, after, edit tx)
   expect (tx.broken_rule is none) == (user_id == "cy")
 }
+
+const letters = Collection { title: "Letters", created_at: Moment.epoch() }
+
+test "nobody saves a collection for someone else" {
+  expect broken_by("cy", :curator, db => db.collections.put(("cy", "1"), Private("cy", letters)))
+    == ""
+  (key_owner, row_owner) = each(("ann", "cy"), ("cy", "ann"), ("ann", "ann"))
+  expect broken_by("cy", :admin, db => {
+    db.collections.put((key_owner, "1"), Private(row_owner, letters))
+  }).contains("only its owner")
+}

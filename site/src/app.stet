@@ -5,6 +5,8 @@ import site
 import ./layout { Layout }
 import ./account_screen
 import ./catalogue_screen
+import ./collection_screen
+import ./collections_screen
 import ./entries_screen
 import ./entry_editor
 import ./entry_screen

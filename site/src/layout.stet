@@ -45,6 +45,9 @@ pub view Shell(children: view()) in Layout {
       <nav>
         <a href="/" aria-current={current_if("")}><Icon name={icons.route}/>"Find"</a>
         <a href="/plans" aria-current={current_if("plans")}><Icon name={icons.bookmark}/>"Plans"</a>
+        <a href="/collections" aria-current={current_if("collections")}>
+          <Icon name={icons.archive}/>"Collections"
+        </a>
         <a href="/entries" aria-current={current_if("entries")}>
           <Icon name={icons.notebook_text}/>"Entries"
         </a>
