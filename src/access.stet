@@ -4,7 +4,7 @@
 import calls
 import server/backend { User }
 import server/private_rows { Private }
-import ./collection { Collection }
+import ./collection { Collection, Part }
 import ./entry { Entry, Status }
 import ./roles { Role }
 import ./state { Plan, State }
@@ -121,4 +121,10 @@ pub fn own_collection(db: State, user: User, id: Str) -> Collection {
   stored =
     db.collections.get((user.id, id)) else fail calls.not_found("You have no such collection.")
   own(user, stored) else panic("a collection is saved under its owner's id")
+}
+
+pub fn own_part(db: State, user: User, collection_id: Str, id: Str) -> Part {
+  stored = db.parts.get((user.id, collection_id, id))
+    else fail calls.not_found("That part has been removed.")
+  own(user, stored)?.part else panic("a part is saved under its owner's id")
 }

@@ -1,7 +1,11 @@
+import calls { Edit, Seen }
 import server/access_test { Customer }
 import server/scenarios { anonymous }
 import server/two_worlds
 import ./account { joined, signed_in }
+import ./bequest { part_of }
+import ./collections
+import ./parts
 import ./main { play }
 import ./people { invited }
 import ./plans { save_plan }
@@ -27,6 +31,10 @@ test "each route keeps users apart" with scenarios {
     :shared_input("POST /_calls/plans/save", "to_id"),
     :shared_input("POST /_calls/plans/save", "must_keep"),
     :shared_input("POST /_calls/plans/save", "id"),
+    // So is a part.
+    :shared_input("POST /_calls/parts/*", "from_id"),
+    :shared_input("POST /_calls/parts/*", "target_ids"),
+    :shared_input("POST /_calls/parts/*", "must_keep"),
   ])
 }
 
@@ -92,8 +100,18 @@ fn set_up_users(name: Str) -> Customer {
 fn use_every_route(lab: Unit, name: Str) {
   id = lab.confirmed("{name} 1 > {name} > {name} 2", kept: [name])
   save_plan(lab, "{name} 1", "{name} 2", "{name}'s letters")
+  use_collections(lab, name)
   lab.bo.send(Server.reviews.object(seen_by(lab.bo, id), "It hangs."))
   change_method(lab.ann, id, "Another way.")
   lab.ann.send(Server.reviews.withdraw(seen_by(lab.ann, id), "It still hangs."))
   lab.ann.send(Server.reviews.restore(seen_by(lab.ann, id)))
+}
+
+fn use_collections(lab: Unit, name: Str) {
+  id = lab.cy.send(Server.collections.add("Disks"))
+  _ = lab.cy.send(Server.collections.rename(id, Edit.of("Disks", "{name}'s disks")))
+  part = part_of(lab, 40, "{name} 1", ["{name} 2"], [name])
+  [kept, spare] = List.filled_by(2, _ => lab.cy.send(Server.parts.add(id, part))) else never
+  _ = lab.cy.send(Server.parts.update(id, kept, Edit.of(part, part)))
+  lab.cy.send(Server.parts.remove(id, spare, Seen.of(part)))
 }

@@ -3,7 +3,9 @@ import calls { Edit }
 import server/backend { Tx, User }
 import server/private_rows { Private }
 import ./access
-import ./collection { Collection }
+import ./collection { Collection, NamedPart }
+import ./disputes
+import ./parts { Prospect }
 import ./state { PlanTitle, State }
 
 const most_collections = 100
@@ -20,11 +22,18 @@ fn listed(db: State, user: User, id: Str) -> ListedCollection {
   ListedCollection { id, title, created_at }
 }
 
-pub data FullCollection { title: PlanTitle, created_at: Moment }
+pub data ShownPart { key id: Text, named: NamedPart, prospect: Prospect }
+pub data FullCollection { title: PlanTitle, created_at: Moment, parts: List<ShownPart> }
 
 export query one(user: User, db: State, id: Text) -> FullCollection {
   Collection { title, created_at } = access.own_collection(db, user, id)
-  FullCollection { title, created_at }
+  saved = disputes.weigh_all(db)
+  shown = db.parts.all().under((user.id, id)).keys().map(key => {
+    part = access.own_part(db, user, id, key.2)
+    ShownPart { id: key.2, named: parts.named(db, part), prospect: parts.prospect(db, saved, part) }
+  })
+
+  FullCollection { title, created_at, parts: shown }
 }
 
 export mutation add(edit db: State, edit tx: Tx, title: PlanTitle) -> Text {
@@ -51,4 +60,5 @@ export mutation rename(user: User, edit db: State, id: Text, change: Edit<PlanTi
 export mutation delete(user: User, edit db: State, id: Text) {
   _ = access.own_collection(db, user, id)
   db.collections.remove((user.id, id))
+  _ = db.parts.remove_range(:under((user.id, id)))
 }

@@ -1,7 +1,7 @@
 // Answers a curator's question, from the entries as they are now.
 import server/backend { User }
 import ./advice { Question }
-import ./disputes
+import ./disputes { Entries }
 import ./leads { DeadEnd, Lead }
 import ./promises
 import ./report { Report }
@@ -48,15 +48,23 @@ export query ask(_: User, db: State, question: Question) -> Answer {
 
   if question.from_id == question.to_id { return :same_kind }
 
+  Offer { best, equally_short, .. } = offer(db, saved, question)
+  if best.is_empty() { return :dead_end(leads.dead_end(db, saved, question)) }
+  :found(question, best, equally_short)
+}
+
+// The best few of the shortest chains, and how many were compared.
+pub data Offer { question: Question, best: List<Report>, equally_short: Int }
+
+pub fn offer(db: State, saved: Entries, question: Question) -> Offer {
   chains = advice.recommended(saved, question)
   proof promises.carry_over(db, saved, question, chains)
-  if chains.is_empty() { return :dead_end(leads.dead_end(db, saved, question)) }
   best = chains[..min(chains.size, most_shown)].map(chain => report.describe(db, saved, chain))
   prove every shown in best { promises.cannot_mislead(db, question, shown) } by {
     promises.rule_out_harm(db, question, shown)
   }
 
-  :found(question, best, chains.size)
+  Offer { question, best, equally_short: chains.size }
 }
 
 // She has chosen two different kinds, and all that she names is in the catalogue.

@@ -162,6 +162,7 @@ spec fn differ_only_in(db: State, other: State, secret: Secret) -> Bool {
     history,
     plans: saved_plans,
     collections,
+    parts: saved_parts,
   } = db
 
   (every id: Text { identical(names.row(id), other.names.row(id)) })
@@ -171,6 +172,7 @@ spec fn differ_only_in(db: State, other: State, secret: Secret) -> Bool {
     and (every id: Text { identical(saved.row(id), other.entries.row(id)) })
     and (every key: (Text, Int) { identical(history.row(key), other.history.row(key)) })
     and (every key: (Text, Text) { identical(collections.row(key), other.collections.row(key)) })
+    and (every key: state.ItemKey { identical(saved_parts.row(key), other.parts.row(key)) })
     and saved_plans.differs_only_at(other.plans, (secret.owner, secret.id))
 }
 

@@ -8,6 +8,7 @@ import ./collections
 import ./download
 import ./entries
 import ./finder
+import ./parts
 import ./people
 import ./plans
 import ./queue
@@ -30,6 +31,7 @@ pub fn add(edit router: backend.Router) {
   collections.add_routes(edit router)
   entries.add_routes(edit router)
   finder.add_routes(edit router)
+  parts.add_routes(edit router)
   people.add_routes(edit router)
   plans.add_routes(edit router)
   queue.add_routes(edit router)

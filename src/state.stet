@@ -5,7 +5,7 @@ import server/private_rows { Private }
 import server/saved_state
 import server/store
 import ./advice { Question }
-import ./collection { Collection }
+import ./collection { Collection, SavedPart }
 import ./entry { Action, Entry, Event, Notes, Version }
 import ./roles { Role }
 import ./rules
@@ -19,6 +19,9 @@ pub type PlanTitle = Text
 
 pub data Plan { title: PlanTitle, question: Question, steps: List<Version>, saved_at: Moment }
 
+// The ids of an owner, of one of her collections, and of something in it.
+pub type ItemKey = (Text, Text, Text)
+
 pub type State {
   // By user id. Show these to others, and not email addresses.
   pub names: store.Table<Text, UserName> = store.Table(),
@@ -31,6 +34,7 @@ pub type State {
   pub history: store.Table<(Text, Int), Event> = store.Table(),  // by entry id and version
   pub plans: store.Table<(Text, Text), Private<Plan>> = store.Table(),  // by owner and id
   pub collections: store.Table<(Text, Text), Private<Collection>> = store.Table(),  // likewise
+  pub parts: store.Table<ItemKey, Private<SavedPart>> = store.Table(),
 }
 
 pub State is store.Tables
@@ -160,7 +164,8 @@ pub State is saved_state.Stored {
   // This runs after every change, whichever mutation, job or sign-up made it. If a rule is broken,
   // nothing is saved. `proved require` has `stet prove` show that no mutation breaks that rule.
   fn rules(before: State, after: State, edit tx: saved_state.Tx) {
-    State { names, former_names, senders, terms, entries, history, plans, collections } = after
+    State { names, former_names, senders, terms, entries, history, plans, collections, parts } =
+      after
 
     // A name signs entries, so someone who could change hers could confirm as a colleague.
     is_joining = names.all_changes(before.names, (member_id, was, _) => {
@@ -223,8 +228,22 @@ pub State is saved_state.Stored {
       key.0 == tx.user_id and (now is none or now?.owner == tx.user_id)
     })
 
-    kept_collections = tx.keeps_rule("only its owner can change a collection", only_own_collections)
+    only_own_parts = parts.all_changes(before.parts, (key, _, now) => {
+      key.0 == tx.user_id and (now is none or now?.owner == tx.user_id)
+    })
+
+    kept_collections = tx.keeps_rule(
+      "only its owner can change a collection",
+      only_own_collections and only_own_parts,
+    )
     proved require kept_collections
+
+    tx.guard_rule(
+      "a deleted collection leaves nothing behind",
+      collections.all_changes(before.collections, (key, _, now) => {
+        now is not none or parts.count_under(key) == 0
+      }),
+    )
 
     is_only_reading = terms.all_changes(before.terms, (_, _, _) => false)
       and entries.all_changes(before.entries, (_, _, _) => false)

@@ -1,5 +1,6 @@
 // These tests break each rule on purpose. The mutations never do, so nothing else would notice if a
 // rule were weakened or removed.
+import ./collection { Part }
 import ./entry { Finding, Status }
 import ./term { Wording }
 
@@ -338,4 +339,37 @@ test "nobody saves a collection for someone else" {
   expect broken_by("cy", :admin, db => {
     db.collections.put((key_owner, "1"), Private(row_owner, letters))
   }).contains("only its owner")
+}
+
+const disks = SavedPart {
+  part: Part { from_id: "wp5", files: 40, target_ids: ["doc"], must_keep: [] },
+}
+
+const first: ItemKey = ("cy", "1", "1")
+
+// The same as `broken_by`, when Cy has a collection with one part.
+fn broken_in_collection(user_id: Str, make_edit: fn(edit State)) -> Text {
+  var before = starting_state()
+  before.collections.put(("cy", "1"), Private("cy", letters))
+  before.parts.put(first, Private("cy", disks))
+  var after = copy before, tx = saved_state.fake_tx(user_id, Moment.epoch(), Role.admin.rank())
+  make_edit(edit after)
+  saved_state.run_rules(before, after, edit tx)
+  if tx.broken_rule is some(rule) { "{rule.text()}" } else { "" }
+}
+
+test "nobody changes what's in another's collection" {
+  (user_id, owner, choice) = (each("cy", "ann"), each("cy", "ann"), each(0..3))
+  broken = broken_in_collection(user_id, db => match choice {
+    0 => db.collections.put(("cy", "1"), Private(owner, Collection { ..letters, title: "Mine" }))
+    1 => db.parts.put(first, Private(owner, SavedPart { part: Part { ..disks.part, files: 1 } }))
+    else => db.parts.put(("cy", "1", "2"), Private(owner, disks))
+  })
+
+  expect broken.contains("only its owner") == (user_id != "cy" or owner != "cy")
+  expect broken_in_collection("ann", db => db.parts.remove(first)).contains("only its owner")
+}
+
+test "a deleted collection leaves nothing behind" {
+  expect broken_in_collection("cy", db => db.collections.remove(("cy", "1"))).contains("behind")
 }

@@ -1,0 +1,74 @@
+// The reference that the scenes about collections start from, and a collection of Cy's.
+import calls { Edit, Seen }
+import ./collection { FileCount, Part, Targets }
+import ./collections { FullCollection, ShownPart }
+import ./parts
+import ./term { Wording }
+import ./unit { Unit, new_unit }
+import ./catalogue
+
+pub data Bequest { lab: Unit, id: Text, e1: Text, e2: Text, e3: Text }
+
+// Nobody has tested Charts.
+pub fn new_bequest() -> Bequest {
+  lab = new_unit()
+  _ = lab.ann.send(Server.catalogue.add(:program, Wording { name: "P", detail: "MS-DOS" }))
+  _ = lab.ann.send(Server.catalogue.add(:program, Wording { name: "Q", detail: "Linux" }))
+  _ = lab.term(:feature, "Charts")
+  Bequest {
+    id: lab.cy.send(Server.collections.add("The Mulder bequest")),
+    e1: lab.confirmed("A > P > B", kept: ["Footnotes", "Tables"]),
+    e2: lab.confirmed("B > Q > C", kept: ["Footnotes"], lost: ["Tables"]),
+    e3: lab.confirmed("B > Q > D", kept: ["Footnotes", "Tables"]),
+    lab,
+  }
+}
+
+pub fn part_of(lab: Unit, files: FileCount, from: Str, targets: [Str], keep: [Str] = []) -> Part {
+  Part {
+    from_id: lab.term(:kind, from),
+    files,
+    target_ids: Targets.of(targets.map(it => lab.term(:kind, it))) else panic("bad targets"),
+    must_keep: keep.map(it => lab.term(:feature, it)),
+  }
+}
+
+// Adds a part, and returns its id.
+pub fn Bequest.add(self, files: FileCount, from: Str, targets: [Str], keep: [Str] = []) -> Text {
+  @lab.cy.send(Server.parts.add(@id, part_of(@lab, files, from, targets, keep)))
+}
+
+pub fn Bequest.add_five(self) -> List<Text> {
+  [
+    @add(40, "A", ["C", "D"], ["Footnotes"]),
+    @add(7, "A", ["C", "D"], ["Tables"]),
+    @add(5, "A", ["D", "B"]),
+    @add(3, "C", ["D", "C"]),
+    @add(2, "A", ["C"], ["Charts"]),
+  ]
+}
+
+pub fn Bequest.shown(self) -> FullCollection { @lab.cy.send(Server.collections.one(@id)) }
+
+pub fn Bequest.part(self, part_id: Str) -> ShownPart {
+  copy (@shown().parts.first_where(it => it.id == part_id) else panic("there's no such part"))
+}
+
+// The entries of each chain that a part offers.
+pub fn Bequest.chains(self, part_id: Str) -> List<List<Text>> {
+  :ready(offer) = @part(part_id).prospect else return []
+  offer.best.map(chain => chain.steps.map(it => copy it.version.id))
+}
+
+pub fn Bequest.change(self, part_id: Str, part: Part) {
+  _ = @lab.cy.send(Server.parts.update(@id, part_id, Edit.of(@part(part_id).named.part, part)))
+}
+
+pub fn Bequest.remove(self, part_id: Str) {
+  @lab.cy.send(Server.parts.remove(@id, part_id, Seen.of(@part(part_id).named.part)))
+}
+
+// Ann removes a term that has no description.
+pub fn Bequest.remove_term(self, category: term.Category, wording: Wording) {
+  @lab.ann.send(Server.catalogue.remove(@lab.term(category, wording.name), Seen.of(wording)))
+}
