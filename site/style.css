@@ -44,6 +44,16 @@ fieldset[name=code] { display: contents }
 
 .pickers > .feature-picker { flex: 2 1 18rem; display: grid; gap: calc(var(--spacing) * 1.5); align-content: start }
 
+.part-fields > *, .pickers.part-fields > .feature-picker { flex: none }
+.part-fields .target { flex: 1 }
+.part > header { display: flex; flex-wrap: wrap; gap: 0.5rem 1rem; align-items: start; justify-content: space-between }
+.part h2 { font-size: 1.2rem; overflow-wrap: anywhere }
+.part h2 .badge { font-family: var(--font-sans); vertical-align: middle }
+
+@media screen {
+  .folded > .stack { display: none }
+}
+
 /* An admin's six links leave little room in the top bar, until they move to the bottom on a phone. */
 @media (width < 72rem) {
   .own-name { display: none }

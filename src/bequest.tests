@@ -1,5 +1,6 @@
 // The reference that the scenes about collections start from, and a collection of Cy's.
 import calls { Edit, Seen }
+import test_tabs { BrowserTab }
 import ./collection { FileCount, Part, Targets }
 import ./collections { FullCollection, ShownPart }
 import ./parts
@@ -72,3 +73,5 @@ pub fn Bequest.remove(self, part_id: Str) {
 pub fn Bequest.remove_term(self, category: term.Category, wording: Wording) {
   @lab.ann.send(Server.catalogue.remove(@lab.term(category, wording.name), Seen.of(wording)))
 }
+
+pub fn Bequest.open(self) -> BrowserTab { @lab.cy.open_tab("/collections/{@id}") }

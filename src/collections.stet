@@ -5,7 +5,7 @@ import server/private_rows { Private }
 import ./access
 import ./collection { Collection, NamedPart }
 import ./disputes
-import ./parts { Prospect }
+import ./parts { Prospect, Stage }
 import ./state { PlanTitle, State }
 
 const most_collections = 100
@@ -22,7 +22,7 @@ fn listed(db: State, user: User, id: Str) -> ListedCollection {
   ListedCollection { id, title, created_at }
 }
 
-pub data ShownPart { key id: Text, named: NamedPart, prospect: Prospect }
+pub data ShownPart { key id: Text, named: NamedPart, stage: Stage, prospect: Prospect }
 pub data FullCollection { title: PlanTitle, created_at: Moment, parts: List<ShownPart> }
 
 export query one(user: User, db: State, id: Text) -> FullCollection {
@@ -30,7 +30,8 @@ export query one(user: User, db: State, id: Text) -> FullCollection {
   saved = disputes.weigh_all(db)
   shown = db.parts.all().under((user.id, id)).keys().map(key => {
     part = access.own_part(db, user, id, key.2)
-    ShownPart { id: key.2, named: parts.named(db, part), prospect: parts.prospect(db, saved, part) }
+    prospect = parts.prospect(db, saved, part)
+    ShownPart { id: key.2, named: parts.named(db, part), stage: parts.stage_of(prospect), prospect }
   })
 
   FullCollection { title, created_at, parts: shown }

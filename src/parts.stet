@@ -77,6 +77,16 @@ pub fn named(db: State, part: Part) -> NamedPart {
 
 pub type Prospect = outdated | needs_nothing | ready(Offer) | blocked
 
+// What a part's files count as.
+pub type Stage = outdated | needs_nothing | ready | blocked
+
+pub table stage_of(prospect: Prospect) -> Stage {
+  :outdated      => :outdated
+  :needs_nothing => :needs_nothing
+  :ready(_)      => :ready
+  :blocked       => :blocked
+}
+
 pub fn prospect(db: State, saved: Entries, part: Part) -> Prospect {
   if is_outdated(db, part) { return :outdated }
   if part.target_ids.has(part.from_id) { return :needs_nothing }

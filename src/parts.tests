@@ -1,9 +1,11 @@
 import tasks
+import test_tabs { css }
 import server/scenarios
 import ./account { signed_in }
 import ./bequest { new_bequest, part_of }
 import ./main { play }
 import ./term { Wording }
+import ./unit { pick }
 import ./collections
 
 with scenarios
@@ -105,5 +107,78 @@ test "a part isn't edited or removed by a tab that's out of date, or by anyone e
     expect work.lab.cy.send(updating) fails e and e.code == "changed_elsewhere"
     expect work.lab.cy.send(removing) fails e and e.code == "changed_elsewhere"
     expect work.shown().parts.map(it => it.named.part.files) == [38]
+  })
+}
+
+// ## Through the page
+
+test "each part says what can be done with it, and a blocked one links to the finder"
+    with test_tabs {
+  play(() => {
+    work = new_bequest()
+    _ = work.add_five()
+    _ = work.add(1_000, "D", ["A", "B"], ["Tables"])
+    tab = work.open()
+    expect tab.texts(css(".part h2")) == [
+      "40 files: A → C or D Ready",
+      "7 files: A → C or D Ready",
+      "5 files: A → D or B Ready",
+      "3 files: C → D or C Needs nothing",
+      "2 files: A → C Blocked",
+      "1,000 files: D → A or B Blocked",
+    ]
+
+    expect tab.texts(css(".stop")) == ["A", "B", "C", "A", "B", "D", "A", "B"]
+    target = each("A", "B")
+    tab.click("D → {target}")
+    expect tab.address() == work.lab.address("D", target, ["Tables"])
+  })
+}
+
+test "a curator adds a part, reorders its targets, and removes it" with test_tabs {
+  play(() => {
+    work = new_bequest()
+    tab = work.open()
+    tab.click("Add a part")
+    pick(tab, "Starting kind", "A")
+    tab.type("Number of files", "40")
+    tab.click("Add")
+    expect tab.has_text(css("dialog"), "Choose one to five different targets.")
+    pick(tab, "Acceptable targets, best first", "C")
+    pick(tab, "Acceptable targets, best first", "D")
+    pick(tab, "It must keep", "Footnotes")
+    tab.click("Add")
+    expect work.shown().parts.map(it => copy it.named.part)
+      == [part_of(work.lab, 40, "A", ["C", "D"], ["Footnotes"])]
+    expect tab.is_visible("To keep: Footnotes")
+
+    tab.click("Edit")
+    for key in ["space", "up", "space"] { tab.press_in("Move D", key) }
+    tab.click("Save")
+    expect tab.texts(css(".part h2")) == ["40 files: A → D or C Ready"]
+    expect tab.texts(css(".stop")) == ["A", "B", "D"]
+
+    tab.click("Remove")
+    tab.click("Remove it")
+    expect tab.has_text(css("main"), "There are no parts yet.")
+  })
+}
+
+test "a feature that has gone stays in an outdated part's form until she takes it out"
+    with test_tabs {
+  play(() => {
+    work = new_bequest()
+    _ = work.add(2, "A", ["C"], ["Charts", "Footnotes"])
+    work.remove_term(:feature, Wording { name: "Charts" })
+    tab = work.open()
+    expect tab.texts(css(".part h2")) == ["2 files: A → C Outdated"] and tab.count(css(".leg")) == 0
+    tab.click("Edit")
+    tab.type("Number of files", "3")
+    tab.click("Save")
+    expect tab.has_text(css("dialog"), "Take that out.")
+    tab.click("Remove: (no longer in the catalogue)")
+    tab.click("Save")
+    expect tab.texts(css(".part h2")) == ["3 files: A → C Ready"]
+    expect tab.is_visible("To keep: Footnotes")
   })
 }

@@ -12,7 +12,7 @@ pub view Chains(question: Question, best: List<Report>, equally_short: Int) {
   // A colleague's change can reorder the list while she's looking at it, so her choice is kept by
   // its steps.
   var picked: List<Version> = []
-  live position = best.find_where(it => versions_in(it) == @picked) else 0
+  live position = position_in(best, @picked)
 
   chain = best.get(@position) else return
 
@@ -28,26 +28,43 @@ pub view Chains(question: Question, best: List<Report>, equally_short: Int) {
       <SavePlan question={question} shown={versions_in(chain)}/>
     </div>
   </header>
-  if best.size == 1 {
+  <Alternatives id="chains" best={best} position={@position} on.pick={@picked = value}>
     <Chain chain={chain} must_keep={question.must_keep}/>
+  </Alternatives>
+}
+
+// The children draw the chain that's at `position`.
+pub view Alternatives(
+  id: HtmlName,
+  best: List<Report>,
+  position: Int,
+  on.pick: List<Version>,
+  children: view(),
+) {
+  if best.size == 1 {
+    children()
   } else {
     <tabs.Tabs
-      id="chains"
+      id={id}
       class="screen-only"
       aria-label="Equally short chains"
       items={List.filled_by(best.size, i => Int(i))}
-      selected={@position}
-      on.select={@picked = versions_in(best[value])}
+      selected={position}
+      on.select={on.pick(versions_in(best[value]))}
     >
       view label(i) {
         if i == 0 { "Recommended" } else { "Alternative {i}" }
       }
     </tabs.Tabs>
-    <tabs.Panel id="chains"><Chain chain={chain} must_keep={question.must_keep}/></tabs.Panel>
+    <tabs.Panel id={id}>children()</tabs.Panel>
   }
 }
 
-fn versions_in(chain: Report) -> List<Version> { chain.steps.map(it => copy it.version) }
+pub fn position_in(best: [Report], picked: [Version]) -> Int {
+  best.find_where(it => versions_in(it) == picked) else 0
+}
+
+pub fn versions_in(chain: Report) -> List<Version> { chain.steps.map(it => copy it.version) }
 
 fn headline(question: Question, chain: Report) -> Text {
   steps = chain.steps.size.with_noun("step", "steps")
@@ -59,7 +76,7 @@ fn headline(question: Question, chain: Report) -> Text {
   }
 }
 
-fn about_others(shown: Int, found: Int) -> Text {
+pub fn about_others(shown: Int, found: Int) -> Text {
   if shown < found {
     "More chains are just as short. These {shown} preserve the most of the {found} that were compared."
   } else {
@@ -67,8 +84,9 @@ fn about_others(shown: Int, found: Int) -> Text {
   }
 }
 
-pub view Chain(chain: Report, must_keep: List<Text>) {
-  <div class="stack roomy">
+// A folded chain has just its route and its warnings on the screen, but is printed in full.
+pub view Chain(chain: Report, must_keep: List<Text>, is_folded: Bool = false) {
+  <div class="stack roomy" class.folded={is_folded}>
     <Route steps={chain.steps}/>
     for i, step in chain.steps if not step.disputed.is_empty() key step.version.id {
       <p class="alert warning">

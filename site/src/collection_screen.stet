@@ -1,18 +1,25 @@
 // One collection in full.
 import editing { Draft }
+import icons { Icon }
 import locale
 import router
 import widgets/dialog
+import ../../src/catalogue
 import ../../src/collections
 import ../../src/state { PlanTitle }
 import ./layout { Field, Shell }
+import ./part_card { PartCard }
+import ./part_form { EditPartDialog, NewPartDialog }
 
 const deletion_warning =
   "Delete this collection? All its parts and the record of every run go with it, for good."
 
 view CollectionScreen(id: Text) at "/collections/{id}" in Shell {
   live shown = await Server.collections.one(id)
+  live terms = await Server.catalogue.everything()
   var is_renaming = false
+  var is_adding = false
+  var edited_id: Text? = none
 
   <title>{@shown.title}</title>
   <header>
@@ -21,6 +28,7 @@ view CollectionScreen(id: Text) at "/collections/{id}" in Shell {
       <p>"Created {locale.date_time(@shown.created_at)}."</p>
     </hgroup>
     <div class="row screen-only">
+      <button class="primary" on.click={@is_adding = true}><Icon name={icons.plus}/>"Add a part"</button>
       <button on.click={@is_renaming = true}>"Rename"</button>
       <button
         on.click={
@@ -34,6 +42,16 @@ view CollectionScreen(id: Text) at "/collections/{id}" in Shell {
       </button>
     </div>
   </header>
+  if @shown.parts.is_empty() {
+    <p class="empty">"There are no parts yet. Add one for each kind of file."</p>
+  }
+  for part in @shown.parts {
+    <PartCard collection_id={id} shown={part} on.edit={@edited_id = part.id}/>
+  }
+  if @is_adding { <NewPartDialog collection_id={id} terms={@terms} on.close={@is_adding = false}/> }
+  if @shown.parts.first_where(it => it.id == @edited_id) is some(edited) {
+    <EditPartDialog collection_id={id} id={edited.id} part={edited.named.part} terms={@terms} on.close={@edited_id = none}/>
+  }
   if @is_renaming {
     <RenameDialog id={id} title={@shown.title} on.close={@is_renaming = false}/>
   }

@@ -33,9 +33,9 @@ view FinderScreen(
     return
   }
   <div class="card columns pickers screen-only">
-    <KindPicker label="I have" kinds={@terms.kinds} id={edit @from}/>
-    <KindPicker label="I want" kinds={@terms.kinds} id={edit @to}/>
-    <FeaturePicker features={@terms.features} ids={edit @keep}/>
+    <KindPicker label="I have" kinds={@terms.kinds} id={@from} on.choose={@from = value}/>
+    <KindPicker label="I want" kinds={@terms.kinds} id={@to} on.choose={@to = value}/>
+    <FeaturePicker features={@terms.features} ids={@keep} on.choose={@keep = value}/>
   </div>
   match @answer {
     :found(question, best, equally_short) => <Chains

@@ -88,7 +88,7 @@ fn aim(plan: ListedPlan) -> Text {
   "{plan.from} → {plan.to}{keeping}"
 }
 
-fn finder_address(question: Question) -> Href {
+pub fn finder_address(question: Question) -> Href {
   var address: Href = "/?from={question.from_id}&to={question.to_id}"
   for id in question.must_keep { address = "{address}&keep={id}" }
   address
