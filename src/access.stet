@@ -4,7 +4,7 @@
 import calls
 import server/backend { User }
 import server/private_rows { Private }
-import ./collection { Collection, Part }
+import ./collection { Collection, Part, Run }
 import ./entry { Entry, Status }
 import ./roles { Role }
 import ./state { Plan, State }
@@ -127,4 +127,25 @@ pub fn own_part(db: State, user: User, collection_id: Str, id: Str) -> Part {
   stored = db.parts.get((user.id, collection_id, id))
     else fail calls.not_found("That part has been removed.")
   own(user, stored)?.part else panic("a part is saved under its owner's id")
+}
+
+pub fn part_to_change(db: State, user: User, collection_id: Str, id: Str) -> Part {
+  part = own_part(db, user, collection_id, id)
+  if db.has_live_run((user.id, collection_id, id)) {
+    fail calls.invalid("This part already has a run, which would have to be abandoned first.")
+  }
+
+  part
+}
+
+pub fn own_run(db: State, user: User, collection_id: Str, id: Str) -> Run {
+  run = db.runs.get((user.id, collection_id, id)) else fail calls.not_found("You have no such run.")
+  if not run.is_owned_by(user.id) { panic("a run is saved under its owner's id") }
+  run
+}
+
+pub fn run_to_change(db: State, user: User, collection_id: Str, id: Str) -> Run {
+  run = own_run(db, user, collection_id, id)
+  if run.abandoned is not none { fail calls.invalid("This run has been abandoned.") }
+  run
 }

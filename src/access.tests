@@ -6,11 +6,13 @@ import ./account { joined, signed_in }
 import ./bequest { part_of }
 import ./collections
 import ./parts
+import ./runs { Choice }
 import ./main { play }
 import ./people { invited }
 import ./plans { save_plan }
 import ./unit { Unit, change_method, new_unit, seen_by }
 import ./reviews
+import ./finder
 
 // This fails if a user can see or change what's another's, or use what's only for admins. It finds
 // each export by itself. The reference is the whole unit's, so that's listed as shared.
@@ -35,6 +37,10 @@ test "each route keeps users apart" with scenarios {
     :shared_input("POST /_calls/parts/*", "from_id"),
     :shared_input("POST /_calls/parts/*", "target_ids"),
     :shared_input("POST /_calls/parts/*", "must_keep"),
+    :shared_input("POST /_calls/runs/start", "from_id"),
+    :shared_input("POST /_calls/runs/start", "target_ids"),
+    :shared_input("POST /_calls/runs/start", "must_keep"),
+    :shared_input("POST /_calls/runs/start", "id"),
   ])
 }
 
@@ -61,11 +67,15 @@ test "nobody can tell that a curator has a plan" with scenarios {
     _ = lab.confirmed("WordStar > Word 6 > RTF")
     steps = lab.reports("WordStar", "RTF")[0].steps.map(it => copy it.version)
     saving = Server.plans.save(lab.question("WordStar", "RTF"), steps, "The Mulder bequest")
+    (admin, visitor) = (signed_in("admin"), anonymous())
     _ = worlds.secretly(
       owner: lab.cy,
-      outsiders: [copy lab.ann, signed_in("admin"), anonymous()],
+      outsiders: [copy lab.ann, copy admin, copy visitor],
       () => lab.cy.post_call(saving),
     )
+    for outsider in [copy lab.ann, copy admin, copy visitor] {
+      _ = outsider.post_call(Server.finder.ask(lab.question("WordStar", "RTF")))
+    }
   })
 }
 
@@ -98,7 +108,7 @@ fn set_up_users(name: Str) -> Customer {
 
 // The test can't guess an entry's version, so this shows it a call of each route that works.
 fn use_every_route(lab: Unit, name: Str) {
-  id = lab.confirmed("{name} 1 > {name} > {name} 2", kept: [name])
+  id = lab.confirmed("{name} 1 > {name} > {name} 2", kept: [feature_of(name)])
   save_plan(lab, "{name} 1", "{name} 2", "{name}'s letters")
   use_collections(lab, name)
   lab.bo.send(Server.reviews.object(seen_by(lab.bo, id), "It hangs."))
@@ -107,11 +117,21 @@ fn use_every_route(lab: Unit, name: Str) {
   lab.ann.send(Server.reviews.restore(seen_by(lab.ann, id)))
 }
 
+// A run lists every feature in the shared catalogue, so one with her whole name would look like a
+// leak.
+fn feature_of(name: Str) -> Text { "{name.first_bytes(2)} notes" }
+
 fn use_collections(lab: Unit, name: Str) {
   id = lab.cy.send(Server.collections.add("Disks"))
   _ = lab.cy.send(Server.collections.rename(id, Edit.of("Disks", "{name}'s disks")))
-  part = part_of(lab, 40, "{name} 1", ["{name} 2"], [name])
+  part = part_of(lab, 40, "{name} 1", ["{name} 2"], [feature_of(name)])
   [kept, spare] = List.filled_by(2, _ => lab.cy.send(Server.parts.add(id, part))) else never
   _ = lab.cy.send(Server.parts.update(id, kept, Edit.of(part, part)))
   lab.cy.send(Server.parts.remove(id, spare, Seen.of(part)))
+  steps = lab.reports("{name} 1", "{name} 2")[0].steps.map(it => copy it.version)
+  starting = Server.runs.start(id, kept, Seen.of(Choice { part, steps }))
+  run_id = lab.cy.send(starting)
+  lab.cy.send(Server.runs.finish(id, run_id, "{name}'s note"))
+  lab.cy.send(Server.runs.abandon(id, run_id, "{name}'s reason"))
+  _ = lab.cy.send(starting)
 }

@@ -4,8 +4,12 @@ import test_tabs { BrowserTab }
 import ./collection { FileCount, Part, Targets }
 import ./collections { FullCollection, ShownPart }
 import ./parts
+import ./entry { Comment }
+import ./reviews { Reason }
+import ./runs { Choice, ShownRun }
+import ./writing
 import ./term { Wording }
-import ./unit { Unit, new_unit }
+import ./unit { Unit, confirm_as, new_unit, seen_by }
 import ./catalogue
 
 pub data Bequest { lab: Unit, id: Text, e1: Text, e2: Text, e3: Text }
@@ -75,3 +79,43 @@ pub fn Bequest.remove_term(self, category: term.Category, wording: Wording) {
 }
 
 pub fn Bequest.open(self) -> BrowserTab { @lab.cy.open_tab("/collections/{@id}") }
+
+// A ready part and its first chain, as she sees them now.
+pub fn Bequest.choice(self, part_id: Str) -> Seen<Choice> {
+  ShownPart { named, prospect, .. } = @part(part_id)
+  :ready(offer) = prospect else panic("that part isn't ready")
+  Seen.of(Choice { part: named.part, steps: offer.best[0].steps.map(it => copy it.version) })
+}
+
+pub fn Bequest.start(self, part_id: Str) -> Text {
+  @lab.cy.send(Server.runs.start(@id, part_id, @choice(part_id)))
+}
+
+// Cy has started a run by E1 and E2. This also gives the ids of its part and of the run.
+pub fn with_run() -> (Bequest, Text, Text) {
+  work = new_bequest()
+  part_id = work.add(40, "A", ["C"], ["Footnotes"])
+  run_id = work.start(part_id)
+  (work, part_id, run_id)
+}
+
+pub fn Bequest.run(self, run_id: Str) -> ShownRun { @lab.cy.send(Server.runs.one(@id, run_id)) }
+
+pub fn Bequest.finish(self, run_id: Str, note: Comment) {
+  @lab.cy.send(Server.runs.finish(@id, run_id, note))
+}
+
+pub fn Bequest.abandon(self, run_id: Str, reason: Reason) {
+  @lab.cy.send(Server.runs.abandon(@id, run_id, reason))
+}
+
+// Ann edits an entry, and Bo confirms it again.
+pub fn Bequest.revise(self, entry_id: Str, conversion: Str, kept: [Str] = [], lost: [Str] = []) {
+  change = Edit.of(@lab.ann.send(Server.writing.form(entry_id)), @lab.form(conversion, kept, lost))
+  _ = @lab.ann.send(Server.writing.update(entry_id, change))
+  confirm_as(@lab.bo, entry_id)
+}
+
+pub fn Bequest.withdraw(self, entry_id: Str) {
+  @lab.ann.send(Server.reviews.withdraw(seen_by(@lab.ann, entry_id), "It was a mistake."))
+}

@@ -4,8 +4,9 @@ import server/backend { Tx, User }
 import server/private_rows { Private }
 import ./access
 import ./collection { Collection, NamedPart }
-import ./disputes
+import ./disputes { Entries }
 import ./parts { Prospect, Stage }
+import ./runs { ShownRun }
 import ./state { PlanTitle, State }
 
 const most_collections = 100
@@ -23,18 +24,39 @@ fn listed(db: State, user: User, id: Str) -> ListedCollection {
 }
 
 pub data ShownPart { key id: Text, named: NamedPart, stage: Stage, prospect: Prospect }
-pub data FullCollection { title: PlanTitle, created_at: Moment, parts: List<ShownPart> }
+
+pub data FullCollection {
+  title: PlanTitle,
+  created_at: Moment,
+  parts: List<ShownPart>,
+  abandoned: List<ShownRun>,  // newest first
+}
 
 export query one(user: User, db: State, id: Text) -> FullCollection {
   Collection { title, created_at } = access.own_collection(db, user, id)
   saved = disputes.weigh_all(db)
-  shown = db.parts.all().under((user.id, id)).keys().map(key => {
-    part = access.own_part(db, user, id, key.2)
-    prospect = parts.prospect(db, saved, part)
-    ShownPart { id: key.2, named: parts.named(db, part), stage: parts.stage_of(prospect), prospect }
-  })
+  shown =
+    db.parts.all().under((user.id, id)).keys().map(key => shown_part(db, saved, user, id, key.2))
+  abandoned = db.runs.all()
+    .under((user.id, id))
+    .reversed()
+    .to_list()
+    .filter(((_, run)) => run.abandoned is not none)
+    .map(((key, run)) => runs.shown(db, user, key.2, run))
+  FullCollection { title, created_at, parts: shown, abandoned }
+}
 
-  FullCollection { title, created_at, parts: shown }
+fn shown_part(db: State, saved: Entries, user: User, collection_id: Str, id: Str) -> ShownPart {
+  (named, prospect) = if db.runs.find(it => it.live, (user.id, collection_id, id))
+      is some((key, run)) {
+    shown = runs.shown(db, user, key.2, run)
+    (shown.named, Prospect.live_run(shown))
+  } else {
+    part = access.own_part(db, user, collection_id, id)
+    (parts.named(db, part), parts.prospect(db, saved, part))
+  }
+
+  ShownPart { id, named, stage: parts.stage_of(prospect), prospect }
 }
 
 export mutation add(edit db: State, edit tx: Tx, title: PlanTitle) -> Text {
@@ -62,4 +84,5 @@ export mutation delete(user: User, edit db: State, id: Text) {
   _ = access.own_collection(db, user, id)
   db.collections.remove((user.id, id))
   _ = db.parts.remove_range(:under((user.id, id)))
+  _ = db.runs.remove_range(:under((user.id, id)))
 }

@@ -6,7 +6,11 @@ import ./access
 import ./advice { Question }
 import ./collection { NamedPart, Part, SavedPart }
 import ./disputes { Entries }
+import ./entry { Version }
 import ./finder { Offer }
+import ./plans
+import ./runs { ShownRun }
+import ./search { Link }
 import ./state { State }
 
 const most_parts = 30
@@ -36,7 +40,7 @@ export mutation update(
   id: Text,
   change: Edit<Part>,
 ) -> Part {
-  part = change.over(access.own_part(db, user, collection_id, id))
+  part = change.over(access.part_to_change(db, user, collection_id, id))
   check_terms(db, part)
   db.parts.put((user.id, collection_id, id), Private(user.id, SavedPart { part }))
   part
@@ -49,7 +53,7 @@ export mutation remove(
   id: Text,
   seen: Seen<Part>,
 ) {
-  seen.check_unchanged(access.own_part(db, user, collection_id, id))
+  seen.check_unchanged(access.part_to_change(db, user, collection_id, id))
   db.parts.remove((user.id, collection_id, id))
 }
 
@@ -75,23 +79,34 @@ pub fn named(db: State, part: Part) -> NamedPart {
   }
 }
 
-pub type Prospect = outdated | needs_nothing | ready(Offer) | blocked
+pub type Prospect = outdated | needs_nothing | ready(Offer) | blocked | live_run(ShownRun)
 
 // What a part's files count as.
-pub type Stage = outdated | needs_nothing | ready | blocked
+pub type Stage = outdated | needs_nothing | ready | blocked | started | finished
 
 pub table stage_of(prospect: Prospect) -> Stage {
   :outdated      => :outdated
   :needs_nothing => :needs_nothing
   :ready(_)      => :ready
   :blocked       => :blocked
+  :live_run(run) => if run.finished is none { :started } else { :finished }
 }
 
+// This is for a part with no live run.
 pub fn prospect(db: State, saved: Entries, part: Part) -> Prospect {
   if is_outdated(db, part) { return :outdated }
   if part.target_ids.has(part.from_id) { return :needs_nothing }
   aim = nearest(saved, part) else return :blocked
   :ready(finder.offer(db, saved, aim.question))
+}
+
+// Returns none unless the part is ready, and these very versions are a shortest chain to its
+// target.
+pub fn chain_to_run(db: State, saved: Entries, part: Part, steps: [Version]) -> List<Link>? {
+  if is_outdated(db, part) or part.target_ids.has(part.from_id) { return none }
+  aim = try nearest(saved, part)
+  chain = try plans.unchanged_chain(db, saved, aim.question, steps)
+  if chain.size == aim.steps { chain } else { none }
 }
 
 // The question for one of a part's targets, and how many steps that takes.

@@ -164,22 +164,28 @@ fn look_up(db: State, saved: Entries, plan: Plan) -> Checked {
   chains = advice.recommended(saved, plan.question, limit: 1)
   proof promises.carry_over(db, saved, plan.question, chains)
   shortest = chains.first() else return Checked { health: :broken }
-  if unchanged_chain(db, saved, plan) is some(chain) and chain.size == shortest.size {
+  if unchanged_chain(db, saved, plan.question, plan.steps) is some(chain)
+      and chain.size == shortest.size {
     return Checked { health: :holds, chain }
   }
 
   Checked { health: :replaced }
 }
 
-// Returns none if one of its entries has changed, or if its steps don't answer its question.
-fn unchanged_chain(db: State, saved: Entries, plan: Plan) -> List<Link>? {
-  proved require promises.is_copy_of(db, saved) and plan.question.from_id != plan.question.to_id
-  claim (result is not none) == promises.qualifies(db, plan.question, plan.steps)
+// Returns none if one of the entries has changed, or if the steps don't answer the question.
+pub fn unchanged_chain(
+  db: State,
+  saved: Entries,
+  question: Question,
+  steps: [Version],
+) -> List<Link>? {
+  proved require promises.is_copy_of(db, saved) and question.from_id != question.to_id
+  claim (result is not none) == promises.qualifies(db, question, steps)
   claim if result is some(chain) {
-    promises.versions_of(db, chain) == plan.steps and advice.answers(chain, saved, plan.question)
+    promises.versions_of(db, chain) == steps and advice.answers(chain, saved, question)
   }
 
-  if not plan.steps.all(step => saved.get(step.id)?.entry.version == step.number) { return none }
-  chain = plan.steps.map(step => advice.link_of(step.id, saved[step.id].entry.notes))
-  if advice.is_answer(chain, saved, plan.question) { chain } else { none }
+  if not steps.all(step => saved.get(step.id)?.entry.version == step.number) { return none }
+  chain = steps.map(step => advice.link_of(step.id, saved[step.id].entry.notes))
+  if advice.is_answer(chain, saved, question) { chain } else { none }
 }

@@ -163,6 +163,7 @@ spec fn differ_only_in(db: State, other: State, secret: Secret) -> Bool {
     plans: saved_plans,
     collections,
     parts: saved_parts,
+    runs: saved_runs,
   } = db
 
   (every id: Text { identical(names.row(id), other.names.row(id)) })
@@ -173,6 +174,7 @@ spec fn differ_only_in(db: State, other: State, secret: Secret) -> Bool {
     and (every key: (Text, Int) { identical(history.row(key), other.history.row(key)) })
     and (every key: (Text, Text) { identical(collections.row(key), other.collections.row(key)) })
     and (every key: state.ItemKey { identical(saved_parts.row(key), other.parts.row(key)) })
+    and (every key: state.ItemKey { identical(saved_runs.row(key), other.runs.row(key)) })
     and saved_plans.differs_only_at(other.plans, (secret.owner, secret.id))
 }
 

@@ -14,6 +14,7 @@ import ./plans
 import ./queue
 import ./reset
 import ./reviews
+import ./runs
 import ./state { database }
 import ./writing
 
@@ -37,6 +38,7 @@ pub fn add(edit router: backend.Router) {
   queue.add_routes(edit router)
   reset.add_routes(edit router)
   reviews.add_routes(edit router)
+  runs.add_routes(edit router)
   writing.add_routes(edit router)
   download.add_route(edit router)
   backend.add_sign_out(edit router, database)

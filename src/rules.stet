@@ -1,5 +1,6 @@
-// How an entry may change. `State.rules` asks these about each entry that a change touches, where
-// `was` is none for one that's added, and `now` for one that's removed.
+// How an entry or a run may change. `State.rules` asks these about each one that a change touches,
+// where `was` is none for one that's added, and `now` for one that's removed.
+import ./collection { Run }
 import ./entry { Action, Entry }
 import ./roles { Role }
 
@@ -55,4 +56,12 @@ pub fn is_told_by(action: Action, was: Entry?, now: Entry) -> Bool {
     :withdrawn => action is :withdrew(_)
     :waiting => action is :restored and previous.status is :withdrawn
   }
+}
+
+// A run is finished once at most, and nothing happens to it after it's abandoned.
+pub fn only_adds_an_ending(was: Run, now: Run) -> Bool {
+  now.part_id == was.part_id
+    and now.record == was.record
+    and was.abandoned is none
+    and (was.finished is none or now.finished == was.finished)
 }

@@ -5,7 +5,7 @@ import server/private_rows { Private }
 import server/saved_state
 import server/store
 import ./advice { Question }
-import ./collection { Collection, SavedPart }
+import ./collection { Collection, Run, SavedPart }
 import ./entry { Action, Entry, Event, Notes, Version }
 import ./roles { Role }
 import ./rules
@@ -35,6 +35,7 @@ pub type State {
   pub plans: store.Table<(Text, Text), Private<Plan>> = store.Table(),  // by owner and id
   pub collections: store.Table<(Text, Text), Private<Collection>> = store.Table(),  // likewise
   pub parts: store.Table<ItemKey, Private<SavedPart>> = store.Table(),
+  pub runs: store.Table<ItemKey, Run, store.InMemory, RunIndexes> = store.Table(),
 }
 
 pub State is store.Tables
@@ -66,6 +67,19 @@ pub EntryIndexes is store.Indexes<Text, Entry> {
       spec done += 1
     }
   }
+}
+
+// Finds a live run by its part's key. The store refuses a second one.
+pub data RunIndexes { live: store.Index<ItemKey> }
+
+pub RunIndexes is store.Indexes<ItemKey, Run> {
+  fn add_keys(edit self, key: ItemKey, run: Run) {
+    if run.abandoned is none { @live.add_unique((key.0, key.1, run.part_id)) }
+  }
+}
+
+pub fn State.has_live_run(self, part_key: ItemKey) -> Bool {
+  @runs.count_by(it => it.live, part_key) > 0
 }
 
 // Whether another account has this name or has had it, however it's written.
@@ -164,8 +178,18 @@ pub State is saved_state.Stored {
   // This runs after every change, whichever mutation, job or sign-up made it. If a rule is broken,
   // nothing is saved. `proved require` has `stet prove` show that no mutation breaks that rule.
   fn rules(before: State, after: State, edit tx: saved_state.Tx) {
-    State { names, former_names, senders, terms, entries, history, plans, collections, parts } =
-      after
+    State {
+      names,
+      former_names,
+      senders,
+      terms,
+      entries,
+      history,
+      plans,
+      collections,
+      parts,
+      runs,
+    } = after
 
     // A name signs entries, so someone who could change hers could confirm as a colleague.
     is_joining = names.all_changes(before.names, (member_id, was, _) => {
@@ -232,18 +256,40 @@ pub State is saved_state.Stored {
       key.0 == tx.user_id and (now is none or now?.owner == tx.user_id)
     })
 
+    only_own_runs = runs.all_changes(before.runs, (key, _, now) => {
+      key.0 == tx.user_id and (now?.is_owned_by(tx.user_id) else true)
+    })
+
     kept_collections = tx.keeps_rule(
       "only its owner can change a collection",
-      only_own_collections and only_own_parts,
+      only_own_collections and only_own_parts and only_own_runs,
     )
     proved require kept_collections
 
     tx.guard_rule(
       "a deleted collection leaves nothing behind",
       collections.all_changes(before.collections, (key, _, now) => {
-        now is not none or parts.count_under(key) == 0
+        now is not none or (parts.count_under(key) == 0 and runs.count_under(key) == 0)
       }),
     )
+
+    keeps_records = runs.all_changes(before.runs, (key, was, now) => {
+      previous = was else return true
+      current = now else return not collections.has((key.0, key.1))
+      rules.only_adds_an_ending(previous, current)
+    })
+
+    kept_records = tx.keeps_rule(
+      "what a run recorded never changes, and only goes with its collection",
+      keeps_records,
+    )
+    proved require kept_records
+
+    kept_parts = tx.keeps_rule(
+      "a part with a live run isn't edited or removed",
+      parts.all_changes(before.parts, (key, was, _) => was is none or not after.has_live_run(key)),
+    )
+    proved require kept_parts
 
     is_only_reading = terms.all_changes(before.terms, (_, _, _) => false)
       and entries.all_changes(before.entries, (_, _, _) => false)

@@ -1,6 +1,6 @@
 // These tests break each rule on purpose. The mutations never do, so nothing else would notice if a
 // rule were weakened or removed.
-import ./collection { Part }
+import ./collection { Ending, NamedPart, Part, Record }
 import ./entry { Finding, Status }
 import ./term { Wording }
 
@@ -347,22 +347,36 @@ const disks = SavedPart {
 
 const first: ItemKey = ("cy", "1", "1")
 
-// The same as `broken_by`, when Cy has a collection with one part.
-fn broken_in_collection(user_id: Str, make_edit: fn(edit State)) -> Text {
+// The same as `broken_by`, when Cy has a collection with one part, and perhaps a run.
+fn broken_in_collection(user_id: Str, run: Run? = none, make_edit: fn(edit State)) -> Text {
   var before = starting_state()
   before.collections.put(("cy", "1"), Private("cy", letters))
   before.parts.put(first, Private("cy", disks))
+  if run is some(saved) { before.runs.put(first, saved) }
   var after = copy before, tx = saved_state.fake_tx(user_id, Moment.epoch(), Role.admin.rank())
   make_edit(edit after)
   saved_state.run_rules(before, after, edit tx)
   if tx.broken_rule is some(rule) { "{rule.text()}" } else { "" }
 }
 
+fn run_of(owner: Str, from: Str = "WordPerfect 5.1") -> Run {
+  named = NamedPart { part: disks.part, from, targets: ["Word document"], must_keep: [] }
+  record = Record { started_at: Moment.epoch(), named, steps: [], trails: [] }
+  Run { part_id: "1", record: Private(owner, record) }
+}
+
+fn ending(owner: Str, words: Str) -> Private<Ending> {
+  Private(owner, Ending { at: Moment.epoch(), words })
+}
+
 test "nobody changes what's in another's collection" {
-  (user_id, owner, choice) = (each("cy", "ann"), each("cy", "ann"), each(0..3))
+  (user_id, owner, choice) = (each("cy", "ann"), each("cy", "ann"), each(0..6))
   broken = broken_in_collection(user_id, db => match choice {
     0 => db.collections.put(("cy", "1"), Private(owner, Collection { ..letters, title: "Mine" }))
     1 => db.parts.put(first, Private(owner, SavedPart { part: Part { ..disks.part, files: 1 } }))
+    2 => db.runs.put(first, run_of(owner))
+    3 => db.runs.put(first, Run { ..run_of("cy"), finished: ending(owner, "Done.") })
+    4 => db.runs.put(first, Run { ..run_of("cy"), abandoned: ending(owner, "No.") })
     else => db.parts.put(("cy", "1", "2"), Private(owner, disks))
   })
 
@@ -372,4 +386,45 @@ test "nobody changes what's in another's collection" {
 
 test "a deleted collection leaves nothing behind" {
   expect broken_in_collection("cy", db => db.collections.remove(("cy", "1"))).contains("behind")
+  is_thorough = each(false, true)
+  broken = broken_in_collection("cy", run_of("cy"), db => {
+    db.collections.remove(("cy", "1"))
+    db.parts.remove(first)
+    if is_thorough { db.runs.remove(first) }
+  })
+
+  expect if is_thorough { broken == "" } else { broken.contains("behind") }
+}
+
+test "all that can happen to a run is that it's finished once, and abandoned once" {
+  started = run_of("cy")
+  finished = Run { ..started, finished: ending("cy", "Done.") }
+  abandoned = Run { ..started, abandoned: ending("cy", "No.") }
+  both = Run { ..finished, abandoned: abandoned.abandoned }
+  for (was, now) in [(started, finished), (started, abandoned), (finished, both)] {
+    expect broken_in_collection("cy", was, db => db.runs.put(first, now)) == ""
+  }
+
+  for (was, now) in [
+    (started, run_of("cy", from: "WordStar")),
+    (started, Run { ..started, part_id: "2" }),
+    (finished, started),
+    (finished, Run { ..finished, finished: ending("cy", "Done again.") }),
+    (abandoned, started),
+    (abandoned, both),
+  ] {
+    expect broken_in_collection("cy", was, db => db.runs.put(first, now)).contains("never changes")
+    expect broken_in_collection("cy", was, db => db.runs.remove(first)).contains("never changes")
+  }
+}
+
+test "a part with a live run isn't edited or removed" {
+  (is_live, is_removed) = (each(true, false), each(true, false))
+  run = Run { ..run_of("cy"), abandoned: if is_live { none } else { ending("cy", "No.") } }
+  edited = Private("cy", SavedPart { part: Part { ..disks.part, files: 1 } })
+  broken = broken_in_collection("cy", run, db => {
+    if is_removed { db.parts.remove(first) } else { db.parts.put(first, edited) }
+  })
+
+  expect if is_live { broken.contains("a live run") } else { broken == "" }
 }

@@ -28,7 +28,9 @@ view CollectionScreen(id: Text) at "/collections/{id}" in Shell {
       <p>"Created {locale.date_time(@shown.created_at)}."</p>
     </hgroup>
     <div class="row screen-only">
-      <button class="primary" on.click={@is_adding = true}><Icon name={icons.plus}/>"Add a part"</button>
+      <button class="primary" on.click={@is_adding = true}>
+        <Icon name={icons.plus}/>"Add a part"
+      </button>
       <button on.click={@is_renaming = true}>"Rename"</button>
       <button
         on.click={
@@ -48,9 +50,17 @@ view CollectionScreen(id: Text) at "/collections/{id}" in Shell {
   for part in @shown.parts {
     <PartCard collection_id={id} shown={part} on.edit={@edited_id = part.id}/>
   }
-  if @is_adding { <NewPartDialog collection_id={id} terms={@terms} on.close={@is_adding = false}/> }
+  if @is_adding {
+    <NewPartDialog collection_id={id} terms={@terms} on.close={@is_adding = false}/>
+  }
   if @shown.parts.first_where(it => it.id == @edited_id) is some(edited) {
-    <EditPartDialog collection_id={id} id={edited.id} part={edited.named.part} terms={@terms} on.close={@edited_id = none}/>
+    <EditPartDialog
+      collection_id={id}
+      id={edited.id}
+      part={edited.named.part}
+      terms={@terms}
+      on.close={@edited_id = none}
+    />
   }
   if @is_renaming {
     <RenameDialog id={id} title={@shown.title} on.close={@is_renaming = false}/>

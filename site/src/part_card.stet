@@ -23,7 +23,11 @@ pub view PartCard(collection_id: Text, shown: ShownPart, on.edit) {
         <button
           class="ghost"
           on.click={
-            if await dialog.confirm("Remove this part?", accept: "Remove it", is_destructive: true) {
+            if await dialog.confirm(
+              "Remove this part?",
+              accept: "Remove it",
+              is_destructive: true,
+            ) {
               await Server.parts.remove(collection_id, shown.id, @removing.seen)
             }
           }
@@ -36,6 +40,7 @@ pub view PartCard(collection_id: Text, shown: ShownPart, on.edit) {
       :outdated => <p>"This part names something that has left the catalogue. Edit it to go on."</p>
       :needs_nothing => <p>"These files are already of a kind that you accept."</p>
       :blocked => <Blocked named={shown.named}/>
+      :live_run(run) => <Chain chain={run.chain} must_keep={@part.must_keep}/>
       :ready(offer) => {
         position = position_in(offer.best, @picked)
         if offer.equally_short > 1 {
@@ -96,6 +101,8 @@ pub table stage_label(stage: Stage) -> Str {
   :needs_nothing => "Needs nothing"
   :ready         => "Ready"
   :blocked       => "Blocked"
+  :started       => "Started"
+  :finished      => "Finished"
 }
 
 table stage_tone(stage: Stage) -> Literal {
@@ -103,4 +110,6 @@ table stage_tone(stage: Stage) -> Literal {
   :needs_nothing => "muted"
   :ready         => "primary"
   :blocked       => "danger"
+  :started       => "hue-1"
+  :finished      => "success"
 }

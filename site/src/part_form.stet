@@ -1,7 +1,7 @@
 // The dialogs that add a part to a collection, and edit one.
 import editing { Draft }
-import extra/sortable { Sortable }
 import icons { Icon }
+import extra/sortable { Sortable }
 import widgets/dialog
 import ../../src/catalogue { Catalogue, ListedTerm }
 import ../../src/collection { Part }
@@ -117,7 +117,8 @@ view TargetFields(kinds: List<ListedTerm>, edit part: Draft<Part>) {
   </div>
 }
 
-// A term that has gone stays in the form until she takes it out, so that she doesn't drop it unawares.
+// A term that has gone stays in the form until she takes it out, so that she doesn't drop it
+// unawares.
 fn with_missing(terms: [ListedTerm], ids: [Text]) -> List<ListedTerm> {
   missing = ids.filter(id => not id.is_empty() and not terms.any(it => it.id == id))
   wording = Wording { name: "(no longer in the catalogue)" }

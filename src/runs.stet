@@ -1,0 +1,123 @@
+// A run is the record of converting a part's files by one chain.
+import calls { Seen }
+import server/backend { Tx, User }
+import server/private_rows { Private }
+import ./access
+import ./account
+import ./collection { Ending, NamedPart, Part, Record, RecordedStep, Run }
+import ./disputes
+import ./entry { Comment, Version }
+import ./parts
+import ./report { Report, Step }
+import ./reviews { Reason }
+import ./state { State }
+
+// A part and one of its chains, as she was shown them.
+pub data Choice { part: Part, steps: List<Version> }
+
+export mutation start(
+  user: User,
+  edit db: State,
+  edit tx: Tx,
+  collection_id: Text,
+  part_id: Text,
+  seen: Seen<Choice>,
+) -> Text {
+  part = access.part_to_change(db, user, collection_id, part_id)
+  steps = seen.value.steps
+  seen.check_unchanged(Choice { part, steps }, "This part has changed. Look at it again.")
+  saved = disputes.weigh_all(db)
+  chain = parts.chain_to_run(db, saved, part, steps) else fail calls.invalid(
+    "An entry has changed, so that's no longer one of this part's chains. Look at it again."
+  )
+
+  described = report.describe(db, saved, chain)
+  record = Record {
+    started_at: tx.now,
+    named: parts.named(db, part),
+    steps: described.steps.map(step => recorded(db, step)),
+    trails: described.trails,
+  }
+
+  id = tx.new_id()
+  db.runs.insert((user.id, collection_id, id), Run { part_id, record: Private(user.id, record) })
+  id
+}
+
+fn recorded(db: State, step: Step) -> RecordedStep {
+  saved = db.entries.get(step.version.id) else panic("a chain is made of saved entries")
+  :confirmed(confirmer_id) = saved.status else panic("a chain is made of confirmed entries")
+  RecordedStep {
+    step,
+    conversion: saved.notes.conversion(),
+    author_ids: saved.authors,
+    confirmer_id,
+  }
+}
+
+export mutation finish(
+  user: User,
+  edit db: State,
+  edit tx: Tx,
+  collection_id: Text,
+  id: Text,
+  note: Comment,
+) {
+  run = access.run_to_change(db, user, collection_id, id)
+  if run.finished is not none { fail calls.invalid("This run is already finished.") }
+  finished = Private(user.id, Ending { at: tx.now, words: note })
+  db.runs.put((user.id, collection_id, id), Run { ..run, finished })
+}
+
+export mutation abandon(
+  user: User,
+  edit db: State,
+  edit tx: Tx,
+  collection_id: Text,
+  id: Text,
+  reason: Reason,
+) {
+  run = access.run_to_change(db, user, collection_id, id)
+  abandoned = Private(user.id, Ending { at: tx.now, words: reason })
+  db.runs.put((user.id, collection_id, id), Run { ..run, abandoned })
+}
+
+pub data ShownEnding { at: Moment, words: Text }
+
+pub data ShownRun {
+  key id: Text,
+  started_at: Moment,
+  named: NamedPart,
+  chain: Report,
+  finished: ShownEnding?,
+  abandoned: ShownEnding?,
+}
+
+export query one(user: User, db: State, collection_id: Text, id: Text) -> ShownRun {
+  shown(db, user, id, access.own_run(db, user, collection_id, id))
+}
+
+pub fn shown(db: State, user: User, id: Str, run: Run) -> ShownRun {
+  record = access.own(user, run.record) else panic("a run is saved under its owner's id")
+  ShownRun {
+    id,
+    started_at: record.started_at,
+    named: record.named,
+    chain: Report { steps: record.steps.map(it => signed_today(db, it)), trails: record.trails },
+    finished: shown_ending(user, run.finished),
+    abandoned: shown_ending(user, run.abandoned),
+  }
+}
+
+fn signed_today(db: State, it: RecordedStep) -> Step {
+  Step {
+    ..it.step,
+    tested_by: it.author_ids.map(id => account.name_of(db, id)).join(", "),
+    confirmed_by: account.name_of(db, it.confirmer_id),
+  }
+}
+
+fn shown_ending(user: User, stored: Private<Ending>?) -> ShownEnding? {
+  ending = access.own(user, try stored) else panic("a run is saved under its owner's id")
+  ShownEnding { at: ending.at, words: ending.words }
+}
