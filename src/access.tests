@@ -3,13 +3,15 @@ import server/access_test { Customer }
 import server/scenarios { anonymous }
 import server/two_worlds
 import ./account { joined, signed_in }
-import ./bequest { part_of }
+import ./advice { Question }
+import ./bequest { new_bequest, part_of }
 import ./collections
 import ./parts
 import ./runs { Choice }
 import ./main { play }
 import ./people { invited }
 import ./plans { save_plan }
+import ./term { Wording }
 import ./unit { Unit, change_method, new_unit, seen_by }
 import ./reviews
 import ./finder
@@ -41,6 +43,10 @@ test "each route keeps users apart" with scenarios {
     :shared_input("POST /_calls/runs/start", "target_ids"),
     :shared_input("POST /_calls/runs/start", "must_keep"),
     :shared_input("POST /_calls/runs/start", "id"),
+    // A run lists every feature in the catalogue, whoever added it. The last test here shows that
+    // these replies have nothing of another's collections.
+    :shared_reply("POST /_calls/runs/one"),
+    :shared_reply("POST /_calls/collections/one"),
   ])
 }
 
@@ -49,14 +55,18 @@ test "each route keeps users apart" with scenarios {
 test "only an admin can tell what a member's email address is" with scenarios {
   set_time_limit(5m)
   two_worlds.run(play, worlds => {
-    (admin, (bo, _)) = (signed_in("admin"), invited("bo", :tester))
+    (admin, (bo, _), visitor) = (signed_in("admin"), invited("bo", :tester), anonymous())
     _ = worlds.secretly_either(
       owner: admin,
-      outsiders: [copy bo, anonymous()],
+      outsiders: [copy bo, copy visitor],
       () => admin.post_call(Server.people.invite("Ann", "ann@example.com", :curator)),
       () => admin.post_call(Server.people.invite("Ann", "amy@example.com", :curator)),
     )
     use_every_route(Unit { ann: copy bo, bo: copy admin, cy: copy bo }, "bo")
+    for outsider in [copy bo, copy visitor] {
+      _ = outsider.post_call(Server.finder.ask(Question { from_id: "", to_id: "", must_keep: [] }))
+      _ = outsider.post_call(Server.runs.one("", ""))
+    }
   })
 }
 
@@ -76,6 +86,35 @@ test "nobody can tell that a curator has a plan" with scenarios {
     for outsider in [copy lab.ann, copy admin, copy visitor] {
       _ = outsider.post_call(Server.finder.ask(lab.question("WordStar", "RTF")))
     }
+  })
+}
+
+test "nobody can tell that a curator has a collection, a part, or a run in doubt" with scenarios {
+  set_time_limit(5m)
+  two_worlds.run(play, worlds => {
+    work = new_bequest()
+    (lab, part_id) = (work.lab, work.add(40, "A", ["C"], ["Footnotes"]))
+    outsiders = [copy lab.ann, signed_in("admin")]
+    adding = Server.parts.add(work.id, part_of(lab, 2, "A", ["C"], ["Charts"]))
+    (part, choice) = (copy work.part(part_id).named.part, work.choice(part_id))
+    _ = worlds.secretly(owner: lab.cy, outsiders: outsiders, () => {
+      _ = lab.cy.send(Server.collections.add("The De Wit papers"))
+      _ = lab.cy.send(adding)
+      lab.cy.post_call(Server.runs.start(work.id, part_id, choice))
+    })
+
+    for outsider in outsiders {
+      _ = outsider.post_call(Server.finder.ask(lab.question("A", "C")))
+      _ = outsider.post_call(Server.plans.save(lab.question("A", "C"), choice.value.steps, "Mine"))
+      _ = outsider.post_call(Server.collections.rename(work.id, Edit.of("Disks", "Mine")))
+      _ = outsider.post_call(Server.parts.update(work.id, part_id, Edit.of(part, part)))
+      _ = outsider.post_call(Server.parts.remove(work.id, part_id, Seen.of(part)))
+      _ = outsider.post_call(Server.runs.start(work.id, part_id, choice))
+      _ = outsider.post_call(Server.runs.one(work.id, part_id))
+    }
+
+    work.withdraw(work.e2)
+    work.remove_term(:feature, Wording { name: "Charts" })
   })
 }
 
@@ -108,7 +147,7 @@ fn set_up_users(name: Str) -> Customer {
 
 // The test can't guess an entry's version, so this shows it a call of each route that works.
 fn use_every_route(lab: Unit, name: Str) {
-  id = lab.confirmed("{name} 1 > {name} > {name} 2", kept: [feature_of(name)])
+  id = lab.confirmed("{name} 1 > {name} > {name} 2", kept: [name])
   save_plan(lab, "{name} 1", "{name} 2", "{name}'s letters")
   use_collections(lab, name)
   lab.bo.send(Server.reviews.object(seen_by(lab.bo, id), "It hangs."))
@@ -117,14 +156,10 @@ fn use_every_route(lab: Unit, name: Str) {
   lab.ann.send(Server.reviews.restore(seen_by(lab.ann, id)))
 }
 
-// A run lists every feature in the shared catalogue, so one with her whole name would look like a
-// leak.
-fn feature_of(name: Str) -> Text { "{name.first_bytes(2)} notes" }
-
 fn use_collections(lab: Unit, name: Str) {
   id = lab.cy.send(Server.collections.add("Disks"))
   _ = lab.cy.send(Server.collections.rename(id, Edit.of("Disks", "{name}'s disks")))
-  part = part_of(lab, 40, "{name} 1", ["{name} 2"], [feature_of(name)])
+  part = part_of(lab, 40, "{name} 1", ["{name} 2"], [name])
   [kept, spare] = List.filled_by(2, _ => lab.cy.send(Server.parts.add(id, part))) else never
   _ = lab.cy.send(Server.parts.update(id, kept, Edit.of(part, part)))
   lab.cy.send(Server.parts.remove(id, spare, Seen.of(part)))

@@ -11,16 +11,22 @@ import ./state { PlanTitle, State }
 
 const most_collections = 100
 
-pub data ListedCollection { key id: Text, title: Text, created_at: Moment }
+pub data ListedCollection { key id: Text, title: Text, created_at: Moment, runs_in_doubt: Int }
 
-// Gives the newest first.
+// Gives those with a run in doubt first, and otherwise the newest first.
 export query list(user: User, db: State) -> List<ListedCollection> {
-  db.collections.all().under(user.id).reversed().keys().map(key => listed(db, user, key.1))
+  doubted = runs.in_doubt(db, user)
+  db.collections.all()
+    .under(user.id)
+    .reversed()
+    .keys()
+    .map(key => listed(db, user, key.1, doubted.count(it => it.1 == key.1)))
+    .sorted_by(it => it.runs_in_doubt == 0)
 }
 
-fn listed(db: State, user: User, id: Str) -> ListedCollection {
+fn listed(db: State, user: User, id: Str, runs_in_doubt: Int) -> ListedCollection {
   Collection { title, created_at } = access.own_collection(db, user, id)
-  ListedCollection { id, title, created_at }
+  ListedCollection { id, title, created_at, runs_in_doubt }
 }
 
 pub data ShownPart { key id: Text, named: NamedPart, stage: Stage, prospect: Prospect }
@@ -42,14 +48,14 @@ export query one(user: User, db: State, id: Text) -> FullCollection {
     .reversed()
     .to_list()
     .filter(((_, run)) => run.abandoned is not none)
-    .map(((key, run)) => runs.shown(db, user, key.2, run))
+    .map(((key, run)) => runs.shown(db, saved, user, key.2, run))
   FullCollection { title, created_at, parts: shown, abandoned }
 }
 
 fn shown_part(db: State, saved: Entries, user: User, collection_id: Str, id: Str) -> ShownPart {
   (named, prospect) = if db.runs.find(it => it.live, (user.id, collection_id, id))
       is some((key, run)) {
-    shown = runs.shown(db, user, key.2, run)
+    shown = runs.shown(db, saved, user, key.2, run)
     (shown.named, Prospect.live_run(shown))
   } else {
     part = access.own_part(db, user, collection_id, id)

@@ -81,7 +81,7 @@ pub fn summary_of(db: State, id: Str, saved: Entry) -> Summary {
   }
 }
 
-table standing_of(status: Status) -> Standing {
+pub table standing_of(status: Status) -> Standing {
   :confirmed(_) => :confirmed
   :waiting      => :waiting
   :objected     => :objected

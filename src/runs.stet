@@ -5,12 +5,13 @@ import server/private_rows { Private }
 import ./access
 import ./account
 import ./collection { Ending, NamedPart, Part, Record, RecordedStep, Run }
-import ./disputes
+import ./disputes { Entries }
+import ./doubts { Today }
 import ./entry { Comment, Version }
 import ./parts
 import ./report { Report, Step }
 import ./reviews { Reason }
-import ./state { State }
+import ./state { ItemKey, State }
 
 // A part and one of its chains, as she was shown them.
 pub data Choice { part: Part, steps: List<Version> }
@@ -89,21 +90,39 @@ pub data ShownRun {
   started_at: Moment,
   named: NamedPart,
   chain: Report,
+  today: Today,
   finished: ShownEnding?,
   abandoned: ShownEnding?,
 }
 
 export query one(user: User, db: State, collection_id: Text, id: Text) -> ShownRun {
-  shown(db, user, id, access.own_run(db, user, collection_id, id))
+  run = access.own_run(db, user, collection_id, id)
+  shown(db, disputes.weigh_all(db), user, id, run)
 }
 
-pub fn shown(db: State, user: User, id: Str, run: Run) -> ShownRun {
+export query count_in_doubt(user: User, db: State) -> Int { in_doubt(db, user).size }
+
+// Every screen asks for this, so it doesn't copy her runs, which are large.
+pub fn in_doubt(db: State, user: User) -> List<ItemKey> {
+  keys = db.runs.all().under(user.id).keys()
+  if keys.is_empty() { return [] }
+  saved = disputes.weigh_all(db)
+  keys.filter(key => db.runs.read(key, run => is_in_doubt(saved, user, run)) == true)
+}
+
+fn is_in_doubt(saved: Entries, user: User, run: Run) -> Bool {
+  record = access.own(user, run.record) else panic("a run is saved under its owner's id")
+  run.abandoned is none and doubts.is_in_doubt(saved, record)
+}
+
+pub fn shown(db: State, saved: Entries, user: User, id: Str, run: Run) -> ShownRun {
   record = access.own(user, run.record) else panic("a run is saved under its owner's id")
   ShownRun {
     id,
     started_at: record.started_at,
     named: record.named,
     chain: Report { steps: record.steps.map(it => signed_today(db, it)), trails: record.trails },
+    today: doubts.today(db, saved, record, is_live: run.abandoned is none),
     finished: shown_ending(user, run.finished),
     abandoned: shown_ending(user, run.abandoned),
   }
