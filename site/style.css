@@ -49,6 +49,8 @@ fieldset[name=code] { display: contents }
 .part > header { display: flex; flex-wrap: wrap; gap: 0.5rem 1rem; align-items: start; justify-content: space-between }
 .part h2 { font-size: 1.2rem; overflow-wrap: anywhere }
 .part h2 .badge { font-family: var(--font-sans); vertical-align: middle }
+.dates { margin-bottom: 0; padding: 0; list-style: none }
+.doubts ul { margin: 0.25rem 0 0 }
 
 @media screen {
   .folded > .stack { display: none }

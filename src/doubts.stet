@@ -17,7 +17,7 @@ pub type Cause = not_confirmed(Standing) | other_conversion | falls_short(List<S
 pub data Doubt { key step: Int, cause: Cause }
 
 pub data Today {
-  fates: List<Fate>,           // one for each recorded feature
+  fates: Map<Text, Fate>,      // for each recorded feature, by its id
   added_features: List<Text>,  // The run has no record of these, so they're unknown.
   changed_steps: List<Int>,
   doubts: List<Doubt>,
@@ -29,7 +29,7 @@ pub fn today(db: State, saved: Entries, record: Record, is_live: Bool) -> Today 
     i => is_live and casts_doubt(saved, record.steps[i], record.named.part.must_keep)
   )
   Today {
-    fates: record.trails.map(trail => fate_today(saved, record.steps, trail)),
+    fates: Map.of(record.trails, it => (it.feature_id, fate_today(saved, record.steps, it))),
     added_features: catalogue.terms_in(db, :feature)
       .filter(feature => not record.trails.any(it => it.feature_id == feature.id))
       .map(feature => Text(feature.wording.name)),

@@ -13,10 +13,8 @@ with scenarios
 // Gives each feature's recorded fate, and then today's.
 fn fates(work: Bequest, id: Str) -> Text {
   run = work.run(id)
-  List
-    .filled_by(run.chain.trails.size, i => {
-      "{run.chain.trails[i].name} {run.chain.trails[i].fate.name}/{run.today.fates[i].name}"
-    })
+  run.chain.trails
+    .map(it => "{it.name} {it.fate.name}/{run.today.fates[it.feature_id].name}")
     .join(", ")
 }
 

@@ -16,6 +16,9 @@ import ./state { ItemKey, State }
 // A part and one of its chains, as she was shown them.
 pub data Choice { part: Part, steps: List<Version> }
 
+const no_longer_offered =
+  "The reference has changed, so that isn't one of this part's shortest chains. Look at it again."
+
 export mutation start(
   user: User,
   edit db: State,
@@ -28,9 +31,10 @@ export mutation start(
   steps = seen.value.steps
   seen.check_unchanged(Choice { part, steps }, "This part has changed. Look at it again.")
   saved = disputes.weigh_all(db)
-  chain = parts.chain_to_run(db, saved, part, steps) else fail calls.invalid(
-    "An entry has changed, so that's no longer one of this part's chains. Look at it again."
-  )
+
+  // The code says that she's been told, so the page doesn't stop her again when it catches up.
+  chain = parts.chain_to_run(db, saved, part, steps)
+    else fail calls.invalid(no_longer_offered).with_code("changed_elsewhere")
 
   described = report.describe(db, saved, chain)
   record = Record {

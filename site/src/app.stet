@@ -15,6 +15,7 @@ import ./people_screen
 import ./plans_screen
 import ./queue_screen
 import ./reset_screens
+import ./run_screen
 import ./sign_in { SignInForm }
 
 // The page's settings, which an ordinary app leaves as they are.

@@ -1,8 +1,9 @@
-// A recommended chain, laid out so that it can be printed and followed at the old machine.
+// A recommended or recorded chain, laid out so that it can be printed and followed at the old machine.
 import icons { Icon }
 import locale
 import widgets/tabs
 import ../../src/advice { Question }
+import ../../src/doubts { Today }
 import ../../src/entry { Version }
 import ../../src/report { Report, Step, Trail }
 import ./save_plan { SavePlan }
@@ -85,21 +86,27 @@ pub fn about_others(shown: Int, found: Int) -> Text {
 }
 
 // A folded chain has just its route and its warnings on the screen, but is printed in full.
-pub view Chain(chain: Report, must_keep: List<Text>, is_folded: Bool = false) {
+// A run's chain comes with what's known `today`.
+pub view Chain(chain: Report, must_keep: List<Text>, today: Today? = none, is_folded: Bool = false) {
   <div class="stack roomy" class.folded={is_folded}>
     <Route steps={chain.steps}/>
     for i, step in chain.steps if not step.disputed.is_empty() key step.version.id {
       <p class="alert warning">
-        "Another confirmed test of step {i + 1} disagrees about {step.disputed.join(", ")}. "
+        if today is none {
+          "Another confirmed test of step {i + 1} disagrees about {step.disputed.join(", ")}. "
+        } else {
+          "When this run started, another confirmed test of step {i + 1} disagreed about "
+          "{step.disputed.join(", ")}. "
+        }
         <a class="screen-only" href="/entries/{step.version.id}">"Compare their methods"</a>
       </p>
     }
-    <Trails chain={chain} must_keep={must_keep}/>
+    <Trails chain={chain} must_keep={must_keep} today={today}/>
     <div class="stack">
       <h3 class="eyebrow">"Step by step"</h3>
       <ol class="steps">
         for i, step in chain.steps key step.version.id {
-          <StepCard position={i} step={step} trails={chain.trails}/>
+          <StepCard position={i} step={step} trails={chain.trails} has_changed={today?.changed_steps.has(i) == true}/>
         }
       </ol>
     </div>
@@ -120,7 +127,7 @@ view Stop(name: Str) {
   <span class="stop"><Icon name={icons.file_text}/>{name}</span>
 }
 
-view StepCard(position: Int, step: Step, trails: List<Trail>) {
+view StepCard(position: Int, step: Step, trails: List<Trail>, has_changed: Bool) {
   live lost = trails.filter(it => it.marks[position] == :lost_here)
   live disputed = trails.filter(it => it.marks[position] == :disputed_here)
   live untested =
@@ -132,7 +139,10 @@ view StepCard(position: Int, step: Step, trails: List<Trail>) {
   <li class="card step">
     <div class="stack">
       <hgroup>
-        <h4>"{position + 1}. {step.program}"</h4>
+        <h4>
+          "{position + 1}. {step.program}"
+          if has_changed { " " <span class="badge warning">"Entry changed since"</span> }
+        </h4>
         <p>
           "{step.from} → {step.to}"
           if not step.runs_on.is_blank() { ", on {step.runs_on}" }

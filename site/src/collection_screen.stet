@@ -8,7 +8,7 @@ import ../../src/catalogue
 import ../../src/collections
 import ../../src/state { PlanTitle }
 import ./layout { Field, Shell }
-import ./part_card { PartCard }
+import ./part_card { AbandonedCard, PartCard }
 import ./part_form { EditPartDialog, NewPartDialog }
 
 const deletion_warning =
@@ -50,6 +50,7 @@ view CollectionScreen(id: Text) at "/collections/{id}" in Shell {
   for part in @shown.parts {
     <PartCard collection_id={id} shown={part} on.edit={@edited_id = part.id}/>
   }
+  for run in @shown.abandoned { <AbandonedCard collection_id={id} run={run}/> }
   if @is_adding {
     <NewPartDialog collection_id={id} terms={@terms} on.close={@is_adding = false}/>
   }

@@ -28,6 +28,9 @@ view CollectionsScreen() at "/collections" in Shell {
           <a href="/collections/{it.id}">{it.title}</a>
           <small>"Created {locale.date_time(it.created_at)}"</small>
         </div>
+        if it.runs_in_doubt > 0 {
+          <span class="badge danger">"{it.runs_in_doubt.with_noun("run", "runs")} in doubt"</span>
+        }
       </li>
     }
   </ul>

@@ -9,6 +9,7 @@ import widgets/toasts
 import widgets/tooltips
 import ../../src/account { Me }
 import ../../src/queue
+import ../../src/runs
 import ./sign_in { SignInAgain }
 
 // Goes around every screen.
@@ -33,6 +34,7 @@ pub view Outside(children: view()) in Layout { <main class="centered stack">chil
 pub view Shell(children: view()) in Layout {
   live me = await Server.account.me()
   live waiting = await Server.queue.count()
+  live in_doubt = Server.runs.count_in_doubt()  // No screen waits for this.
 
   // Shows what colleagues have done meanwhile.
   task live { await Server.follow_changes() }
@@ -46,7 +48,11 @@ pub view Shell(children: view()) in Layout {
         <a href="/" aria-current={current_if("")}><Icon name={icons.route}/>"Find"</a>
         <a href="/plans" aria-current={current_if("plans")}><Icon name={icons.bookmark}/>"Plans"</a>
         <a href="/collections" aria-current={current_if("collections")}>
-          <Icon name={icons.archive}/>"Collections"
+          <Icon name={icons.archive}/>
+          "Collections"
+          if @in_doubt is some(count) and count > 0 {
+            <span class="badge" data-tip="Runs in doubt">"{count}"</span>
+          }
         </a>
         <a href="/entries" aria-current={current_if("entries")}>
           <Icon name={icons.notebook_text}/>"Entries"

@@ -68,7 +68,9 @@
 @media print {
   .trails { table-layout: fixed }
   .trails thead th:first-child { width: 11rem }
-  .trails thead th:last-child { width: 6.5rem }
+  .trails .end-fate { width: 6.5rem }
+  .trails.run thead th:first-child { width: 8rem }
+  .trails.run :is(.end-fate, .fate) { width: 5rem; padding-inline: 0.25rem }
   .trails .step { padding-inline: 0.1rem }
   .long .program { display: none }
 }

@@ -1,12 +1,14 @@
 // Draws each feature as a line along the chain, which breaks where it's lost and is dashed from
 // where it's untested or disputed.
 import icons { Icon }
+import ../../src/doubts { Today }
 import ../../src/report { Report }
 import ../../src/survival { Fate, Mark }
 
-pub view Trails(chain: Report, must_keep: List<Text>) {
+// A run draws every feature, since one that was never tested may be lost today.
+pub view Trails(chain: Report, must_keep: List<Text>, today: Today?) {
   live drawn = chain.trails
-    .filter(it => it.is_tested_anywhere)
+    .filter(it => it.is_tested_anywhere or today is not none)
     .sorted_by(it => (not must_keep.has(it.feature_id), Int(it.fate)))
   live never_tested = chain.trails.filter(it => not it.is_tested_anywhere).map(it => copy it.name)
 
@@ -14,7 +16,7 @@ pub view Trails(chain: Report, must_keep: List<Text>) {
     <h3 class="eyebrow">"What survives"</h3>
     if not @drawn.is_empty() {
       <div class="scroller">
-        <table class="trails" class.long={chain.steps.size > 4}>
+        <table class="trails" class.long={chain.steps.size > 4} class.run={today is not none}>
           <thead>
             <tr>
               <th scope="col">"Feature"</th>
@@ -23,7 +25,12 @@ pub view Trails(chain: Report, must_keep: List<Text>) {
                   "{i + 1}" <span class="program">". {step.program}"</span>
                 </th>
               }
-              <th scope="col">"At the end"</th>
+              if today is none {
+                <th scope="col" class="end-fate">"At the end"</th>
+              } else {
+                <th scope="col" class="end-fate">"Recorded"</th>
+                <th scope="col" class="end-fate">"Today"</th>
+              }
             </tr>
           </thead>
           <tbody>
@@ -37,6 +44,9 @@ pub view Trails(chain: Report, must_keep: List<Text>) {
                 </th>
                 for i, mark in trail.marks key i { <MarkCell mark={mark}/> }
                 <td class="fate {trail.fate.name}">{fate_label(trail.fate)}</td>
+                if today?.fates.get(trail.feature_id) is some(fate) {
+                  <td class="fate {fate.name}">{fate_label(fate)}</td>
+                }
               </tr>
             }
           </tbody>
@@ -44,7 +54,13 @@ pub view Trails(chain: Report, must_keep: List<Text>) {
       </div>
       <Legend/>
     }
-    if not @never_tested.is_empty() {
+    if today is some(now) {
+      if not now.added_features.is_empty() {
+        <p class="muted added-since">
+          "Unknown today, as they were added to the catalogue since: {now.added_features.join(", ")}."
+        </p>
+      }
+    } else if not @never_tested.is_empty() {
       <p class="muted never-tested">
         "Unknown, as no step was tested for them: {@never_tested.join(", ")}."
       </p>
