@@ -46,26 +46,34 @@ fieldset[name=code] { display: contents }
 
 .part-fields > *, .pickers.part-fields > .feature-picker { flex: none }
 .part-fields .target { flex: 1 }
+.part > * { margin-block: 0 }
 .part > header { display: flex; flex-wrap: wrap; gap: 0.5rem 1rem; align-items: start; justify-content: space-between }
 .part h2 { font-size: 1.2rem; overflow-wrap: anywhere }
 .part h2 .badge { font-family: var(--font-sans); vertical-align: middle }
-.dates { margin-bottom: 0; padding: 0; list-style: none }
+.programs { columns: 18rem; margin: 0; overflow-wrap: anywhere }
+.dates { padding: 0; list-style: none }
+.doubts, .changed { display: block }
 .doubts ul { margin: 0.25rem 0 0 }
 
 @media screen {
   .folded > .stack { display: none }
 }
 
-/* An admin's six links leave little room in the top bar, until they move to the bottom on a phone. */
-@media (width < 72rem) {
+/* An admin's seven links leave little room in the top bar, until they move to the bottom on a phone. */
+@media (width < 80rem) {
   .own-name { display: none }
 }
 
-@media screen and (46rem <= width < 60rem) {
+@media screen and (46rem <= width < 68rem) {
   .app-name { position: absolute; clip-path: inset(50%) }
+}
+
+@media screen and (48rem <= width < 56rem) {
+  .shell > header nav svg { display: none }
 }
 
 @media print {
   .screen-only { display: none }
+  .part { padding: 1rem 0 0; border-width: 2px 0 0; border-radius: 0; break-inside: auto }
   main { overflow-wrap: anywhere }
 }

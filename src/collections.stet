@@ -31,9 +31,14 @@ fn listed(db: State, user: User, id: Str, runs_in_doubt: Int) -> ListedCollectio
 
 pub data ShownPart { key id: Text, named: NamedPart, stage: Stage, prospect: Prospect }
 
+pub data Total { key stage: Stage, files: Int }
+pub data Program { name: Text, runs_on: Text }
+
 pub data FullCollection {
   title: PlanTitle,
   created_at: Moment,
+  totals: List<Total>,
+  programs: List<Program>,
   parts: List<ShownPart>,
   abandoned: List<ShownRun>,  // newest first
 }
@@ -49,7 +54,34 @@ export query one(user: User, db: State, id: Text) -> FullCollection {
     .to_list()
     .filter(((_, run)) => run.abandoned is not none)
     .map(((key, run)) => runs.shown(db, saved, user, key.2, run))
-  FullCollection { title, created_at, parts: shown, abandoned }
+  FullCollection {
+    title,
+    created_at,
+    totals: totals(shown),
+    programs: programs_needed(shown),
+    parts: shown,
+    abandoned,
+  }
+}
+
+fn totals(shown: [ShownPart]) -> List<Total> {
+  Stage.all.map(stage => Total {
+    stage,
+    files: shown.filter(it => it.stage == stage).sum(it => Int(it.named.part.files)),
+  })
+}
+
+// Those of the ready parts' first chains, in the order that they come up.
+fn programs_needed(shown: [ShownPart]) -> List<Program> {
+  var needed = Set<Program>()
+  for part in shown {
+    :ready(offer) = part.prospect else continue
+    for step in offer.best[0].steps {
+      needed.add(Program { name: step.program, runs_on: step.runs_on })
+    }
+  }
+
+  needed.keys()
 }
 
 fn shown_part(db: State, saved: Entries, user: User, collection_id: Str, id: Str) -> ShownPart {

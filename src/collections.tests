@@ -1,9 +1,11 @@
 import tasks
-import test_tabs { css }
+import test_tabs { BrowserTab, css, wait }
 import server/scenarios
 import ./account { signed_in }
+import ./bequest { new_bequest }
 import ./main { play }
 import ./unit { new_unit }
+import ./term
 
 with scenarios
 
@@ -58,5 +60,32 @@ test "a curator creates a collection, renames it, and deletes it after a warning
     expect tab.has_text(css("dialog"), "the record of every run")
     tab.click("Delete it")
     expect tab.texts(css(".list a")) == ["Older"]
+  })
+}
+
+fn totals_in(tab: BrowserTab) -> List<Text> { tab.texts(css(".totals dd")) }
+
+test "a collection totals its files, and lists the programs that its ready parts need"
+    with test_tabs {
+  play(() => {
+    work = new_bequest()
+    ids = work.add_five()
+    _ = work.lab.confirmed("A > R > B")  // It's only an alternative, so R isn't needed.
+    tab = work.open()
+    expect tab.texts(css(".totals dt"))
+      == ["Outdated", "Needs nothing", "Ready", "Blocked", "Started", "Finished"]
+    expect totals_in(tab) == ["0", "3", "52", "2", "0", "0"]
+    expect tab.texts(css(".programs li")) == ["P on MS-DOS", "Q on Linux"]
+
+    work.finish(work.start(ids[0]), "")
+    second = work.start(ids[1])
+    wait(15s)
+    expect totals_in(tab) == ["0", "3", "5", "2", "7", "40"]
+    expect tab.texts(css(".programs li")) == ["P on MS-DOS"]
+
+    work.abandon(second, "Not now.")
+    work.remove_term(:feature, term.Wording { name: "Charts" })
+    wait(15s)
+    expect totals_in(tab) == ["2", "3", "12", "0", "0", "40"]
   })
 }

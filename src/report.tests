@@ -1,6 +1,7 @@
 // How a report fits a sheet of paper. These tests need a layout, so they run in Chromium.
 import test_tabs { BrowserTab, css }
 import server/scenarios
+import ./bequest { new_bequest, with_run }
 import ./main { play }
 import ./unit { new_unit }
 
@@ -50,5 +51,44 @@ test "a printed chain tells a disputed step from an untested one, without color"
     expect tab.is_visible(css(".trails .dot-disputed_here svg"))
     expect tab.texts(css(".trails .dot-untested_here")) == ["?"]
     expect tab.texts(css(".costs h5")) == ["Disputed here", "Not tested here"]
+  })
+}
+
+test "a printed collection has its chains, runs and doubts in full, though they're folded on screen" {
+  set_time_limit(2m)
+  play(() => {
+    (work, _, _) = with_run()
+    work.abandon(work.start(work.add(5, "B", ["C"])), "Not now.")
+    _ = work.lab.confirmed("A > P > B", lost: ["Footnotes"])
+    tab = work.open()
+    expect tab.texts(css(".steps h4")).is_empty()
+    tab.resize(718, 1_047)
+    tab.set_printing(true)
+    expect tab.texts(css(".steps h4")) == ["1. P", "2. Q", "1. Q", "1. Q"]
+    expect tab.texts(css(".doubts li"))
+      == ["Step 1, P: another confirmed test of it loses Footnotes."]
+    expect tab.texts(css(".end-fate")) == ["Recorded", "Today", "At the end", "Recorded", "Today"]
+    expect tab.texts(css(".fate"))[..2] == ["Preserved", "Unknown"]
+    expect tab.texts(css("main button")).is_empty()
+  })
+}
+
+test "nothing of a collection runs off the paper, however long its chains or its names" {
+  set_time_limit(5m)
+  play(() => {
+    (work, steps, long) = (new_bequest(), each(4, 20), "W".repeat(77))
+    ids = List.filled_by(steps, i => {
+      work.lab.confirmed("{long} {i} > {long} > {long} {i + 1}", kept: [long])
+    })
+
+    part_ids = List.filled_by(2, _ => work.add(1_000_000, "{long} 0", ["{long} {steps}"], [long]))
+    work.finish(work.start(part_ids[0]), entry.Comment.of("W".repeat(1_000)) else panic("it fits"))
+    _ = work.lab.confirmed("{long} 0 > Other > {long} 1", kept: [long])
+    work.withdraw(ids[0])
+    tab = work.open()
+    tab.resize(718, 1_047)
+    tab.set_printing(true)
+    expect tab.count(css(".trails")) == 2
+    expect not tab.overflows_horizontally(css("html, .part, .scroller, .route, .fate, .totals dd"))
   })
 }

@@ -5,10 +5,10 @@ import locale
 import router
 import widgets/dialog
 import ../../src/catalogue
-import ../../src/collections
+import ../../src/collections { FullCollection }
 import ../../src/state { PlanTitle }
 import ./layout { Field, Shell }
-import ./part_card { AbandonedCard, PartCard }
+import ./part_card { AbandonedCard, PartCard, stage_label }
 import ./part_form { EditPartDialog, NewPartDialog }
 
 const deletion_warning =
@@ -31,6 +31,7 @@ view CollectionScreen(id: Text) at "/collections/{id}" in Shell {
       <button class="primary" on.click={@is_adding = true}>
         <Icon name={icons.plus}/>"Add a part"
       </button>
+      <button on.click={Window.print()}><Icon name={icons.printer}/>"Print"</button>
       <button on.click={@is_renaming = true}>"Rename"</button>
       <button
         on.click={
@@ -46,6 +47,8 @@ view CollectionScreen(id: Text) at "/collections/{id}" in Shell {
   </header>
   if @shown.parts.is_empty() {
     <p class="empty">"There are no parts yet. Add one for each kind of file."</p>
+  } else {
+    <Overview shown={@shown}/>
   }
   for part in @shown.parts {
     <PartCard collection_id={id} shown={part} on.edit={@edited_id = part.id}/>
@@ -65,6 +68,30 @@ view CollectionScreen(id: Text) at "/collections/{id}" in Shell {
   }
   if @is_renaming {
     <RenameDialog id={id} title={@shown.title} on.close={@is_renaming = false}/>
+  }
+}
+
+view Overview(shown: FullCollection) {
+  <div class="stack">
+    <h2 class="eyebrow">"Files"</h2>
+    <dl class="stats totals">
+      for total in shown.totals {
+        <div><dt>{stage_label(total.stage)}</dt><dd>{total.files.with_commas()}</dd></div>
+      }
+    </dl>
+  </div>
+  if not shown.programs.is_empty() {
+    <div class="stack">
+      <h2 class="eyebrow">"Programs that the ready parts need"</h2>
+      <ul class="programs">
+        for it in shown.programs key it {
+          <li>
+            {it.name}
+            if not it.runs_on.is_blank() { <span class="muted">" on {it.runs_on}"</span> }
+          </li>
+        }
+      </ul>
+    </div>
   }
 }
 

@@ -13,7 +13,9 @@ pub view Trails(chain: Report, must_keep: List<Text>, today: Today?) {
   live never_tested = chain.trails.filter(it => not it.is_tested_anywhere).map(it => copy it.name)
 
   <div class="stack">
-    <h3 class="eyebrow">"What survives"</h3>
+    <h3 class="eyebrow">
+      "What survives" if today is not none { ", as recorded and as known today" }
+    </h3>
     if not @drawn.is_empty() {
       <div class="scroller">
         <table class="trails" class.long={chain.steps.size > 4} class.run={today is not none}>
