@@ -107,15 +107,17 @@ pub fn rivals_of(db: State, id: Str, notes: Notes) -> List<Rival> {
   proved require db.entries.row(id) is some(saved) and identical(saved.notes, notes)
   claim every other_id: Text { lists_contradictions(db, id, other_id, result) }
 
+  conversion = notes.conversion()
   var rivals = List<Rival>()
-  for row in db.entries.all_with_key(it => it.term, notes.program_id) {
+  for row in db.entries.all_with_key(it => it.term, notes.from_id) {
     invariant every other_id: Text {
       _rest.rows_left().has(other_id) or lists_contradictions(db, id, other_id, rivals)
     }
 
+    // A collection asks this for hundreds of steps, so only a rival is copied.
+    if row.read(it => it.notes.conversion() != conversion) { continue }
     (other_id, other) = (row.key(), row.value())
-    is_same_conversion = other.notes.from_id == notes.from_id and other.notes.to_id == notes.to_id
-    if other_id == id or other.status is :withdrawn or not is_same_conversion { continue }
+    if other_id == id or other.status is :withdrawn { continue }
     disputed = notes.findings.keys().filter(feature_id => {
       theirs = other.notes.outcome(feature_id)
       theirs != :untested and theirs != notes.outcome(feature_id)

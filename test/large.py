@@ -3,12 +3,14 @@
 
 There are 13 generations of 10 kinds, and each kind converts to every kind of the next generation.
 That makes 1,200 confirmed entries with 40 findings each, and 10^11 shortest chains. Each conversion
-is then tested again, and loses everything.
+is then tested again, and loses everything. Before that, COLLECTIONS collections are each given 30
+parts with five targets, and a run is started on every part.
 """
 import http.client, json, os, re, subprocess, time, uuid
 from concurrent.futures import ThreadPoolExecutor
 
 PORT, PASSWORD = int(os.environ["PORT"]), "a-long-password"
+COLLECTIONS = int(os.environ.get("COLLECTIONS", 2))
 
 
 def call(cookie, export, **arguments):
@@ -77,6 +79,38 @@ def timed(what, cookie, export, **arguments):
     return result
 
 
+def start_runs(bo, kinds, features, steps):
+    """Returns the id of one collection, whose runs are as long as any can be."""
+    part = {"from_id": kinds[0][0], "files": 1_000_000, "target_ids": kinds[12][:5],
+            "must_keep": features[:-1]}
+
+    def add_collection(_):
+        id = call(bo, "collections/add", title="Disks")[0]
+        return id, [call(bo, "parts/add", collection_id=id, part=part)[0] for _ in range(30)]
+
+    def start_all(collection):
+        for part_id in collection[1]:
+            call(bo, "runs/start", collection_id=collection[0], part_id=part_id,
+                 seen={"part": part, "steps": steps})
+
+    with ThreadPoolExecutor(4) as pool:
+        added = list(pool.map(add_collection, range(COLLECTIONS)))
+        shown = timed("30 ready parts", bo, "collections/one", id=added[0][0])
+        assert [len(it["prospect"]["ready"]["best"]) for it in shown["parts"]] == [5] * 30
+        assert {"stage": "ready", "files": 30_000_000} in shown["totals"]
+        assert len(timed("ready collections", bo, "collections/list")) == COLLECTIONS
+        list(pool.map(start_all, added))
+    return added[0][0]
+
+
+def check_runs(bo, id, in_doubt):
+    assert timed("the count in doubt", bo, "runs/count_in_doubt") == 30 * COLLECTIONS * in_doubt
+    listed = timed("collections with runs", bo, "collections/list")
+    assert [it["runs_in_doubt"] for it in listed] == [30 * in_doubt] * COLLECTIONS
+    runs = [it["prospect"]["live_run"] for it in timed("30 runs", bo, "collections/one", id=id)["parts"]]
+    assert [len(run["today"]["doubts"]) for run in runs] == [12 * in_doubt] * 30
+
+
 def check():
     ann, bo = two_testers()
     kinds, program, features = fill(ann, bo)
@@ -95,12 +129,16 @@ def check():
     assert [plan["health"] for plan in timed("plans", bo, "plans/list")] == ["holds"] * 20
     assert len(timed("all entries", bo, "entries/list")) == 1200
     assert timed("the queue's count", bo, "queue/count") == 0
+    collection_id = start_runs(bo, kinds, features, steps)
+    check_runs(bo, collection_id, in_doubt=False)
 
     convert_all(ann, bo, kinds, program, [{"feature_id": id, "outcome": "lost"} for id in features])
     dead_end = timed("a disputed chain", bo, "finder/ask", question=question)["dead_end"]
     assert [len(it["features"]) for it in dead_end["disagreements"]] == [39] * 12
     assert [plan["health"] for plan in timed("disputed plans", bo, "plans/list")] == ["broken"] * 20
     assert len(timed("all disagreements", bo, "queue/to_settle")) == 1200
+    check_runs(bo, collection_id, in_doubt=True)
+    timed("deleting 30 runs", bo, "collections/delete", id=collection_id)
 
 
 settings = {"ADMIN_EMAIL": "admin@example.com", "ADMIN_PASSWORD": PASSWORD, "SMTP": "log"}
