@@ -88,6 +88,14 @@ pub fn about_others(shown: Int, found: Int) -> Text {
 // A folded chain has just its route and its warnings on the screen, but is printed in full.
 // A run's chain comes with what's known `today`.
 pub view Chain(chain: Report, must_keep: List<Text>, today: Today? = none, is_folded: Bool = false) {
+  // Drawing 30 long chains in full takes seconds, so what's folded waits until it's needed.
+  var is_printed = false
+
+  task await_printing {
+    await Window.wait_for(["beforeprint"])
+    @is_printed = true
+  }
+
   <div class="stack roomy" class.folded={is_folded}>
     <Route steps={chain.steps}/>
     for i, step in chain.steps if not step.disputed.is_empty() key step.version.id {
@@ -101,6 +109,7 @@ pub view Chain(chain: Report, must_keep: List<Text>, today: Today? = none, is_fo
         <a class="screen-only" href="/entries/{step.version.id}">"Compare their methods"</a>
       </p>
     }
+    if is_folded and not @is_printed { return }
     <Trails chain={chain} must_keep={must_keep} today={today}/>
     <div class="stack">
       <h3 class="eyebrow">"Step by step"</h3>
