@@ -3,6 +3,8 @@
 import calls { Edit, Seen }
 import server/scenarios { TestClient, kill, start }
 import ./advice { Question }
+import ./collection { Part, Targets }
+import ./collections
 import ./disagreements { Disagreement }
 import ./entries { Standing }
 import ./entry { Outcome, Version }
@@ -10,10 +12,12 @@ import ./entry_form { EntryForm, FormFinding }
 import ./finder
 import ./leads { DeadEnd }
 import ./main { play }
+import ./parts { Stage }
 import ./people { invited }
 import ./plans
 import ./report { Report }
 import ./reviews
+import ./runs { Choice, ShownRun }
 import ./unit { new_unit }
 import ./writing
 import ./queue
@@ -365,6 +369,223 @@ test "a curator is told what a plain model would tell her" (
       }
 
       world.compare()
+    }
+  })
+}
+
+// ## Collections
+
+// A part always starts from the first kind.
+data Wish { targets: List<Int>, must_keep: List<Int> }
+
+// `conversions`, `versions` and `fates` are those of the chain when the run started.
+data Job {
+  id: Text,
+  part: Int,
+  chain: List<Int>,
+  conversions: List<Conversion>,
+  versions: List<Int>,
+  fates: List<Text>,
+  is_finished: Bool = false,
+  is_live: Bool = true,
+}
+
+fn chains_for(notes: [Note], wish: Wish) -> List<List<Int>> {
+  for length in 1..kind_count {
+    for target in wish.targets {
+      chains = shortest(notes, 0, target, wish.must_keep)
+      if chains.first()?.size == length { return chains }
+    }
+  }
+
+  []
+}
+
+fn stands(notes: [Note], job: Job, step: Int) -> Bool {
+  (note, was) = (notes[job.chain[step]], job.conversions[step])
+  note.standing == :confirmed
+    and (note.conversion.from, note.conversion.program, note.conversion.to)
+      == (was.from, was.program, was.to)
+}
+
+fn steps_of(job: Job) -> List<Int> { List.filled_by(job.chain.size, i => Int(i)) }
+
+fn fate_today(notes: [Note], job: Job, feature: Int) -> Text {
+  standing = steps_of(job).filter(i => stands(notes, job, i)).map(i => job.chain[i])
+  if job.fates[feature] == "lost"
+      or standing.any(at => notes[at].conversion.outcomes[feature] == :lost) {
+    return "lost"
+  }
+
+  is_sure = standing.size == job.chain.size and standing.all(at => keeps(notes, at, feature))
+  if job.fates[feature] == "preserved" and is_sure { "preserved" } else { "unknown" }
+}
+
+fn is_in_doubt(notes: [Note], job: Job, wish: Wish) -> Bool {
+  job.is_live
+    and (steps_of(job).any(i => not stands(notes, job, i))
+      or wish.must_keep.any(it => fate_today(notes, job, it) != "preserved"))
+}
+
+data Desk { id: Text, wishes: List<Wish>, part_ids: List<Text>, jobs: List<Job> = [] }
+
+fn World.part(self, wish: Wish) -> Part {
+  Part {
+    from_id: @kinds[0],
+    files: 1,
+    target_ids: Targets.of(wish.targets.map(i => copy @kinds[i])) else panic("they all differ"),
+    must_keep: wish.must_keep.map(i => copy @features[i]),
+  }
+}
+
+fn World.new_desk(self) -> Desk {
+  wishes: List<Wish> = [
+    Wish { targets: [3], must_keep: [] },
+    Wish { targets: [3, 2], must_keep: [0] },
+    Wish { targets: [2, 3, 1], must_keep: [1] },
+    Wish { targets: [3, 1], must_keep: [0, 1] },
+  ]
+
+  id = @client(:cy).send(Server.collections.add("Disks"))
+  Desk {
+    id,
+    part_ids: wishes.map(it => @client(:cy).send(Server.parts.add(id, @part(it)))),
+    wishes,
+  }
+}
+
+// Cy tries the shortest ways to each target, safe or not, beginning with those that should be
+// refused.
+fn World.start(self, edit desk: Desk, part: Int) {
+  wish = copy desk.wishes[part]
+  due = chains_for(@notes, wish)
+  walks = wish.targets.flat_map(to => {
+    shortest_by(@notes, 0, to, _ => true) + shortest(@notes, 0, to, wish.must_keep)
+  })
+
+  for chain in walks.sorted_by(it => due.has(it)) {
+    steps = chain.map(i => Version { id: @ids[i], number: @notes[i].version })
+    call =
+      Server.runs.start(desk.id, desk.part_ids[part], Seen.of(Choice { part: @part(wish), steps }))
+    if not due.has(chain) or desk.jobs.any(it => it.part == part and it.is_live) {
+      expect @client(:cy).send(call) fails e and e.kind is :invalid
+      continue
+    }
+
+    desk.jobs.push(Job {
+      id: @client(:cy).send(call),
+      part,
+      conversions: chain.map(i => copy @notes[i].conversion),
+      versions: chain.map(i => @notes[i].version),
+      fates: fates(@notes, chain),
+      chain,
+    })
+  }
+}
+
+fn World.end(self, edit desk: Desk, pick: Pick, finishes: Bool) {
+  if desk.jobs.is_empty() { return }
+  edit job = desk.jobs[pick % desk.jobs.size]
+  reply = if finishes {
+    @client(:cy).post_call(Server.runs.finish(desk.id, job.id, ""))
+  } else {
+    @client(:cy).post_call(Server.runs.abandon(desk.id, job.id, "No."))
+  }
+
+  is_allowed = job.is_live and not (finishes and job.is_finished)
+  expect reply.status() == if is_allowed { 200 } else { 400 }
+  if is_allowed and finishes { job.is_finished = true } else if is_allowed { job.is_live = false }
+}
+
+fn World.check_run(self, job: Job, wish: Wish, shown: ShownRun) {
+  expect shown.id == job.id and @chain_in(shown.chain) == job.chain
+  expect shown.chain.trails.map(it => "{it.fate.name}") == job.fates
+  expect @features.map(id => "{shown.today.fates[id].name}")
+    == List.filled_by(2, feature => fate_today(@notes, job, feature))
+  expect shown.today.changed_steps
+    == steps_of(job).filter(i => @notes[job.chain[i]].version != job.versions[i])
+  expect shown.today.doubts.is_empty() != is_in_doubt(@notes, job, wish)
+  expect shown.today.doubts.map(it => it.step) == steps_of(job).filter(i => {
+    is_sound = stands(@notes, job, i) and wish.must_keep.all(it => keeps(@notes, job.chain[i], it))
+    job.is_live and not is_sound
+  })
+}
+
+fn World.check_desk(self, desk: Desk) {
+  shown = @client(:cy).send(Server.collections.one(desk.id))
+  for i, wish in desk.wishes {
+    (part, chains) = (shown.parts[i], chains_for(@notes, wish))
+    if desk.jobs.first_where(it => it.part == i and it.is_live) is some(job) {
+      expect part.stage == if job.is_finished { Stage.finished } else { Stage.started }
+      :live_run(run) = part.prospect else panic("it has a run")
+      @check_run(job, wish, run)
+    } else if part.prospect is :ready(offer) {
+      expect offer.equally_short == chains.size and offer.best.all(it => chains.has(@chain_in(it)))
+    } else {
+      expect part.stage == :blocked and chains.is_empty()
+    }
+  }
+
+  abandoned = desk.jobs.filter(it => not it.is_live).reversed()
+  expect shown.abandoned.size == abandoned.size
+  for i, job in abandoned { @check_run(job, desk.wishes[job.part], shown.abandoned[i]) }
+  expect @client(:cy).send(Server.runs.count_in_doubt())
+    == desk.jobs.count(it => is_in_doubt(@notes, it, desk.wishes[it.part]))
+}
+
+// `retest` is what a tester does most often: a new result, confirmed, for the same conversion.
+type Chore =
+  | write(Conversion)
+  | act(Person, Pick, Deed)
+  | retest(Pick, [Outcome; 2], is_new_entry: Bool)
+  | start_all
+  | end(Pick, finishes: Bool)
+  | restart
+
+fn World.write_confirmed(edit self, conversion: Conversion) {
+  @write(:ann, conversion)
+  if conversion.from != conversion.to { @act(:di, @notes.size - 1, :confirm) }
+}
+
+// Each day starts with runs on a way that keeps everything, and with some other entries.
+test "a collection and its runs say what a plain model would" (
+  others: [Conversion; 2],
+  chores: [Chore; 10],
+) with scenarios {
+  set_time_limit(5m)
+  play(() => {
+    var world = new_world()
+    for i in 0..3 {
+      world.write_confirmed(Conversion { from: i, program: 0, to: i + 1, outcomes: [:kept, :kept] })
+    }
+
+    for conversion in others { world.write_confirmed(conversion) }
+    var desk = world.new_desk()
+    world.check_desk(desk)
+    for part in 0..desk.wishes.size { world.start(edit desk, part) }
+    for chore in chores {
+      match chore {
+        :write(conversion) => world.write_confirmed(conversion)
+        :act(person, pick, deed) => world.act(person, pick % world.notes.size, deed)
+        :retest(pick, outcomes, is_new_entry) => {
+          at = pick % world.notes.size
+          conversion = Conversion { ..world.notes[at].conversion, outcomes }
+          if is_new_entry {
+            world.write_confirmed(conversion)
+          } else {
+            world.act(:ann, at, :revise(conversion))
+            world.act(:bo, at, :confirm)
+          }
+        }
+        :start_all => for part in 0..desk.wishes.size { world.start(edit desk, part) }
+        :end(pick, finishes) => world.end(edit desk, pick, finishes)
+        :restart => {
+          kill()
+          start([])
+        }
+      }
+
+      world.check_desk(desk)
     }
   })
 }
