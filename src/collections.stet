@@ -3,9 +3,11 @@ import calls { Edit }
 import server/backend { Tx, User }
 import server/private_rows { Private }
 import ./access
-import ./collection { Collection, NamedPart }
+import ./collection { Collection, NamedPart, SavedPart }
+import ./collection_promises { is_prospect_of, shows_run }
 import ./disputes { Entries }
 import ./parts { Prospect, Stage }
+import ./promises
 import ./runs { ShownRun }
 import ./state { PlanTitle, State }
 
@@ -44,24 +46,44 @@ pub data FullCollection {
 }
 
 export query one(user: User, db: State, id: Text) -> FullCollection {
+  claim succeeds == (db.collections.row((user.id, id)) is not none)
+  claim if succeeds {
+    every it in result.parts { shows_part(db, user.id, id, it) }
+  }
+
+  claim if succeeds {
+    every it in result.abandoned {
+      db.runs.row((user.id, id, it.id)) is some(run) and shows_run(db, user.id, run, it)
+    }
+  }
+
   Collection { title, created_at } = access.own_collection(db, user, id)
   saved = disputes.weigh_all(db)
   shown =
     db.parts.all().under((user.id, id)).keys().map(key => shown_part(db, saved, user, id, key.2))
-  abandoned = db.runs.all()
-    .under((user.id, id))
-    .reversed()
-    .to_list()
-    .filter(((_, run)) => run.abandoned is not none)
-    .map(((key, run)) => runs.shown(db, saved, user, key.2, run))
   FullCollection {
     title,
     created_at,
     totals: totals(shown),
     programs: programs_needed(shown),
     parts: shown,
-    abandoned,
+    abandoned: abandoned_runs(db, saved, user, id),
   }
+}
+
+fn abandoned_runs(db: State, saved: Entries, user: User, collection_id: Str) -> List<ShownRun> {
+  proved require promises.is_copy_of(db, saved)
+  claim succeeds and every it in result {
+    db.runs.row((user.id, collection_id, it.id)) is some(run) and shows_run(db, user.id, run, it)
+  }
+
+  var shown = List<ShownRun>()
+  for key in db.runs.all().under((user.id, collection_id)).reversed().keys() {
+    run = access.own_run(db, user, collection_id, key.2)
+    if run.abandoned is not none { shown.push(runs.shown(db, saved, user, key.2, run)) }
+  }
+
+  shown
 }
 
 fn totals(shown: [ShownPart]) -> List<Total> {
@@ -85,6 +107,10 @@ fn programs_needed(shown: [ShownPart]) -> List<Program> {
 }
 
 fn shown_part(db: State, saved: Entries, user: User, collection_id: Str, id: Str) -> ShownPart {
+  proved require promises.is_copy_of(db, saved)
+  proved require db.parts.row((user.id, collection_id, id)) is not none
+  claim succeeds and shows_part(db, user.id, collection_id, result)
+
   (named, prospect) = if db.runs.find(it => it.live, (user.id, collection_id, id))
       is some((key, run)) {
     shown = runs.shown(db, saved, user, key.2, run)
@@ -95,6 +121,19 @@ fn shown_part(db: State, saved: Entries, user: User, collection_id: Str, id: Str
   }
 
   ShownPart { id, named, stage: parts.stage_of(prospect), prospect }
+}
+
+spec fn shows_part(db: State, user_id: Str, collection_id: Str, shown: ShownPart) -> Bool {
+  key = (user_id, collection_id, shown.id)
+  if shown.prospect is :live_run(it) {
+    db.runs.row((user_id, collection_id, it.id)) is some(run)
+      and (run.part_id == shown.id and run.abandoned is none)
+      and shows_run(db, user_id, run, it)
+  } else {
+    identical(db.parts.row(key), some(Private(user_id, SavedPart { part: shown.named.part })))
+      and not db.has_live_run(key)
+      and is_prospect_of(db, shown.named.part, shown.prospect)
+  }
 }
 
 export mutation add(edit db: State, edit tx: Tx, title: PlanTitle) -> Text {

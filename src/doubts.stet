@@ -2,8 +2,10 @@
 import ./advice
 import ./catalogue
 import ./collection { Record, RecordedStep }
+import ./collection_promises
 import ./disputes { Entries, Weighed }
 import ./entries { Standing }
+import ./promises
 import ./report { Trail }
 import ./state { State }
 import ./survival { Evidence, Fate }
@@ -24,27 +26,63 @@ pub data Today {
 }
 
 pub fn today(db: State, saved: Entries, record: Record, is_live: Bool) -> Today {
-  positions = List.filled_by(record.steps.size, i => Int(i))
-  doubted = positions.filter(
-    i => is_live and casts_doubt(saved, record.steps[i], record.named.part.must_keep)
-  )
-  Today {
-    fates: Map.of(record.trails, it => (it.feature_id, fate_today(saved, record.steps, it))),
-    added_features: catalogue.terms_in(db, :feature)
-      .filter(feature => not record.trails.any(it => it.feature_id == feature.id))
-      .map(feature => Text(feature.wording.name)),
-    changed_steps: positions.filter(i => has_changed(saved, record.steps[i])),
-    doubts: doubted.map(i => Doubt { step: i, cause: cause(saved, record, record.steps[i]) }),
+  proved require promises.is_copy_of(db, saved)
+  claim succeeds and collection_promises.is_judged_today(db, record, is_live, result)
+
+  claim succeeds and collection_promises.cannot_reassure_falsely(db, record, result)
+
+  judged = Today {
+    fates: Map.of(record.trails, it => (it.feature_id, fate_today(db, saved, record.steps, it))),
+    added_features: added_since(db, record),
+    changed_steps: changed_steps(saved, record.steps),
+    doubts: if is_live { doubts_about(db, saved, record) } else { [] },
   }
+
+  proof collection_promises.rule_out_harm(db, record, is_live, judged)
+  judged
+}
+
+fn added_since(db: State, record: Record) -> List<Text> {
+  catalogue.terms_in(db, :feature)
+    .filter(feature => not record.trails.any(it => it.feature_id == feature.id))
+    .map(feature => Text(feature.wording.name))
+}
+
+fn doubts_about(db: State, saved: Entries, record: Record) -> List<Doubt> {
+  proved require promises.is_copy_of(db, saved)
+  claim every i, step in record.steps {
+    (any doubt in result { doubt.step == i })
+      != collection_promises.is_sound(db, step, record.named.part.must_keep)
+  }
+
+  var found = List<Doubt>()
+  for i, step in record.steps {
+    invariant every doubt in found { doubt.step < i }
+    invariant every j in 0..i {
+      (any doubt in found { doubt.step == j })
+        != collection_promises.is_sound(db, record.steps[j], record.named.part.must_keep)
+    }
+
+    if casts_doubt(db, saved, step, record.named.part.must_keep) {
+      found.push(Doubt { step: i, cause: cause(saved, record, step) })
+    }
+  }
+
+  found
 }
 
 // This is for a live run. It recorded all that it had to keep as preserved, so only a step can put
 // one of those in doubt.
-pub fn is_in_doubt(saved: Entries, record: Record) -> Bool {
-  record.steps.any(step => casts_doubt(saved, step, record.named.part.must_keep))
+pub fn is_in_doubt(db: State, saved: Entries, record: Record) -> Bool {
+  proved require promises.is_copy_of(db, saved)
+
+  record.steps.any(step => casts_doubt(db, saved, step, record.named.part.must_keep))
 }
 
-fn casts_doubt(saved: Entries, step: RecordedStep, must_keep: [Text]) -> Bool {
+fn casts_doubt(db: State, saved: Entries, step: RecordedStep, must_keep: [Text]) -> Bool {
+  proved require promises.is_copy_of(db, saved)
+  claim result != collection_promises.is_sound(db, step, must_keep)
+
   now = standing_entry(saved, step) else return true
   not advice.keeps_all(now, must_keep)
 }
@@ -61,7 +99,10 @@ fn standing_entry(saved: Entries, step: RecordedStep) -> read Weighed? {
   }
 }
 
-fn fate_today(saved: Entries, steps: [RecordedStep], recorded: Trail) -> Fate {
+fn fate_today(db: State, saved: Entries, steps: [RecordedStep], recorded: Trail) -> Fate {
+  proved require promises.is_copy_of(db, saved)
+  claim collection_promises.is_fate_today(db, steps, recorded, result)
+
   found = steps.map(it => standing_entry(saved, it)?.evidence(recorded.feature_id) else :untested)
   worse_fate(recorded.fate, survival.fate(found))
 }
@@ -72,6 +113,21 @@ table worse_fate(recorded: Fate, now: Fate) -> Fate {
   _          | :lost      => :lost
   :preserved | :preserved => :preserved
   _          | _          => :unknown
+}
+
+fn changed_steps(saved: Entries, steps: [RecordedStep]) -> List<Int> {
+  claim every i, it in steps { result.has(i) == has_changed(saved, it) }
+
+  var positions = List<Int>()
+  for i, it in steps {
+    invariant every j: Int {
+      positions.has(j) == (0 <= j < i and has_changed(saved, steps[j]))
+    }
+
+    if has_changed(saved, it) { positions.push(i) }
+  }
+
+  positions
 }
 
 fn has_changed(saved: Entries, recorded: RecordedStep) -> Bool {

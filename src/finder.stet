@@ -57,6 +57,19 @@ export query ask(_: User, db: State, question: Question) -> Answer {
 pub data Offer { question: Question, best: List<Report>, equally_short: Int }
 
 pub fn offer(db: State, saved: Entries, question: Question) -> Offer {
+  proved require promises.is_copy_of(db, saved) and question.from_id != question.to_id
+  claim succeeds
+  claim if succeeds {
+    result.question == question
+      and result.best.size == min(result.equally_short, 5)
+      and result.best.is_empty() != promises.has_chain(db, question)
+      and every shown in result.best {
+        promises.is_shortest(db, question, promises.versions_in(shown))
+          and promises.is_faithful(db, shown)
+          and promises.cannot_mislead(db, question, shown)
+      }
+  }
+
   chains = advice.recommended(saved, question)
   proof promises.carry_over(db, saved, question, chains)
   best = chains[..min(chains.size, most_shown)].map(chain => report.describe(db, saved, chain))

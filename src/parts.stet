@@ -5,10 +5,12 @@ import server/private_rows { Private }
 import ./access
 import ./advice { Question }
 import ./collection { NamedPart, Part, SavedPart }
+import ./collection_promises { is_best_for, is_unbeaten, question_for }
 import ./disputes { Entries }
 import ./entry { Version }
 import ./finder { Offer }
 import ./plans
+import ./promises
 import ./runs { ShownRun }
 import ./search { Link }
 import ./state { State }
@@ -94,34 +96,63 @@ pub table stage_of(prospect: Prospect) -> Stage {
 
 // This is for a part with no live run.
 pub fn prospect(db: State, saved: Entries, part: Part) -> Prospect {
+  proved require promises.is_copy_of(db, saved)
+  claim succeeds and collection_promises.is_prospect_of(db, part, result)
+
   if is_outdated(db, part) { return :outdated }
   if part.target_ids.has(part.from_id) { return :needs_nothing }
-  aim = nearest(saved, part) else return :blocked
+  aim = nearest(db, saved, part) else return :blocked
   :ready(finder.offer(db, saved, aim.question))
 }
 
 // Returns none unless the part is ready, and these very versions are a shortest chain to its
 // target.
 pub fn chain_to_run(db: State, saved: Entries, part: Part, steps: [Version]) -> List<Link>? {
+  proved require promises.is_copy_of(db, saved)
+  claim (result is not none)
+    == (collection_promises.needs_a_chain(db, part) and is_best_for(db, part, steps))
+  claim if result is some(chain) { promises.versions_of(db, chain) == steps }
+
   if is_outdated(db, part) or part.target_ids.has(part.from_id) { return none }
-  aim = try nearest(saved, part)
+  aim = try nearest(db, saved, part)
   chain = try plans.unchanged_chain(db, saved, aim.question, steps)
   if chain.size == aim.steps { chain } else { none }
 }
 
-// The question for one of a part's targets, and how many steps that takes.
-data Aim { question: Question, steps: Int }
+// The question for the target that's `at` this place in her order, and how many steps that takes.
+data Aim { at: Int, question: Question, steps: Int }
 
-// Her order breaks ties.
-fn nearest(saved: Entries, part: Part) -> Aim? {
+fn nearest(db: State, saved: Entries, part: Part) -> Aim? {
+  proved require promises.is_copy_of(db, saved) and not part.target_ids.has(part.from_id)
+  claim is_nearest(db, part, part.target_ids.size, result)
+
   var best: Aim? = none
-  for to_id in part.target_ids {
+  for at, to_id in part.target_ids {
+    invariant is_nearest(db, part, at, best)
+
     question = Question { from_id: part.from_id, to_id, must_keep: part.must_keep }
     chains = advice.recommended(saved, question, limit: 1)
+    proof promises.carry_over(db, saved, question, chains)
     shortest = chains.first() else continue
     if best is some(earlier) and earlier.steps <= shortest.size { continue }
-    best = Aim { question, steps: shortest.size }
+    best = Aim { at, question, steps: shortest.size }
   }
 
   best
+}
+
+// Of her first `count` targets, this is the nearest. It's none if none of those can be reached.
+spec fn is_nearest(db: State, part: Part, count: Int, best: Aim?) -> Bool {
+  if best is some(aim) {
+    0 <= aim.at < count <= part.target_ids.size
+      and aim.question == question_for(part, part.target_ids[aim.at])
+      and (any steps: List<Version> {
+        promises.qualifies(db, aim.question, steps) and steps.size == aim.steps
+      })
+      and every rival in 0..count { is_unbeaten(db, part, aim.at, aim.steps, rival) }
+  } else {
+    count <= part.target_ids.size and every i in 0..count {
+      not promises.has_chain(db, question_for(part, part.target_ids[i]))
+    }
+  }
 }

@@ -24,7 +24,7 @@ pub spec fn cannot_mislead(db: State, question: Question, shown: Report) -> Bool
   }
 }
 
-spec fn can_be_counted_on(db: State, notes: Notes, feature_id: Str) -> Bool {
+pub spec fn can_be_counted_on(db: State, notes: Notes, feature_id: Str) -> Bool {
   notes.findings.get(feature_id)?.outcome == :kept and every id: Text {
     if db.entries.row(id) is some(other) and other.status is :confirmed(_) {
       other.notes.findings.get(feature_id)?.outcome != :lost

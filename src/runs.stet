@@ -4,11 +4,13 @@ import server/backend { Tx, User }
 import server/private_rows { Private }
 import ./access
 import ./account
-import ./collection { Ending, NamedPart, Part, Record, RecordedStep, Run }
+import ./collection { Ending, NamedPart, Part, Record, RecordedStep, Run, SavedPart }
+import ./collection_promises { chain_in, is_doubted, shows_run }
 import ./disputes { Entries }
 import ./doubts { Today }
 import ./entry { Comment, Version }
 import ./parts
+import ./promises
 import ./report { Report, Step }
 import ./reviews { Reason }
 import ./state { ItemKey, State }
@@ -27,6 +29,29 @@ export mutation start(
   part_id: Text,
   seen: Seen<Choice>,
 ) -> Text {
+  spec part_key = (user.id, collection_id, part_id)
+  spec choice = seen.value
+  claim succeeds
+    == (identical(
+      (old db).parts.row(part_key),
+      some(Private(user.id, SavedPart { part: choice.part })),
+    )
+      and not (old db).has_live_run(part_key)
+      and collection_promises.needs_a_chain(old db, choice.part)
+      and collection_promises.is_best_for(old db, choice.part, choice.steps))
+  claim if succeeds {
+    any record: Record {
+      identical(
+        db.runs.row((user.id, collection_id, result)),
+        some(Run { part_id, record: Private(user.id, record) }),
+      )
+        and (record.started_at == tx.now and record.named.part == choice.part)
+        and promises.versions_in(chain_in(record)) == choice.steps
+        and promises.is_faithful(old db, chain_in(record))
+        and every it in record.steps { collection_promises.has_ids_of_its_entry(old db, it) }
+    }
+  }
+
   part = access.part_to_change(db, user, collection_id, part_id)
   steps = seen.value.steps
   seen.check_unchanged(Choice { part, steps }, "This part has changed. Look at it again.")
@@ -100,6 +125,12 @@ pub data ShownRun {
 }
 
 export query one(user: User, db: State, collection_id: Text, id: Text) -> ShownRun {
+  claim succeeds == (db.runs.row((user.id, collection_id, id)) is not none)
+  claim if succeeds {
+    db.runs.row((user.id, collection_id, id)) is some(saved)
+      and shows_run(db, user.id, saved, result)
+  }
+
   run = access.own_run(db, user, collection_id, id)
   shown(db, disputes.weigh_all(db), user, id, run)
 }
@@ -108,18 +139,43 @@ export query count_in_doubt(user: User, db: State) -> Int { in_doubt(db, user).s
 
 // Every screen asks for this, so it doesn't copy her runs, which are large.
 pub fn in_doubt(db: State, user: User) -> List<ItemKey> {
+  claim every key: ItemKey {
+    result.has(key)
+      == (key.0 == user.id and db.runs.row(key) is some(run) and is_doubted(db, user.id, run))
+  }
+
   keys = db.runs.all().under(user.id).keys()
   if keys.is_empty() { return [] }
   saved = disputes.weigh_all(db)
-  keys.filter(key => db.runs.read(key, run => is_in_doubt(saved, user, run)) == true)
+  var doubted = List<ItemKey>()
+  prove every key: ItemKey {
+    keys.has(key) == (key.0 == user.id and db.runs.row(key) is not none)
+  }
+
+  for done, key in keys {
+    invariant every it: ItemKey {
+      doubted.has(it)
+        == (keys[..done].has(it) and db.runs.row(it) is some(run) and is_doubted(db, user.id, run))
+    }
+
+    if db.runs.read(key, run => is_in_doubt(db, saved, user, run)) == true { doubted.push(key) }
+  }
+
+  doubted
 }
 
-fn is_in_doubt(saved: Entries, user: User, run: Run) -> Bool {
+fn is_in_doubt(db: State, saved: Entries, user: User, run: Run) -> Bool {
+  proved require promises.is_copy_of(db, saved)
+  claim result == is_doubted(db, user.id, run)
+
   record = access.own(user, run.record) else panic("a run is saved under its owner's id")
-  run.abandoned is none and doubts.is_in_doubt(saved, record)
+  run.abandoned is none and doubts.is_in_doubt(db, saved, record)
 }
 
 pub fn shown(db: State, saved: Entries, user: User, id: Str, run: Run) -> ShownRun {
+  proved require promises.is_copy_of(db, saved)
+  claim succeeds and result.id == id and shows_run(db, user.id, run, result)
+
   record = access.own(user, run.record) else panic("a run is saved under its owner's id")
   ShownRun {
     id,

@@ -287,7 +287,9 @@ pub State is saved_state.Stored {
 
     kept_parts = tx.keeps_rule(
       "a part with a live run isn't edited or removed",
-      parts.all_changes(before.parts, (key, was, _) => was is none or not after.has_live_run(key)),
+      parts.all_changes(before.parts, (key, was, _) => {
+        was is none or not after.has_live_run(key) or not collections.has((key.0, key.1))
+      }),
     )
     proved require kept_parts
 

@@ -1,4 +1,5 @@
-// A recommended or recorded chain, laid out so that it can be printed and followed at the old machine.
+// A recommended or recorded chain, laid out so that it can be printed and followed at the old
+// machine.
 import icons { Icon }
 import locale
 import widgets/tabs
@@ -87,7 +88,12 @@ pub fn about_others(shown: Int, found: Int) -> Text {
 
 // A folded chain has just its route and its warnings on the screen, but is printed in full.
 // A run's chain comes with what's known `today`.
-pub view Chain(chain: Report, must_keep: List<Text>, today: Today? = none, is_folded: Bool = false) {
+pub view Chain(
+  chain: Report,
+  must_keep: List<Text>,
+  today: read Today? = none,
+  is_folded: Bool = false,
+) {
   // Drawing 30 long chains in full takes seconds, so what's folded waits until it's needed.
   var is_printed = false
 
@@ -115,7 +121,12 @@ pub view Chain(chain: Report, must_keep: List<Text>, today: Today? = none, is_fo
       <h3 class="eyebrow">"Step by step"</h3>
       <ol class="steps">
         for i, step in chain.steps key step.version.id {
-          <StepCard position={i} step={step} trails={chain.trails} has_changed={today?.changed_steps.has(i) == true}/>
+          <StepCard
+            position={i}
+            step={step}
+            trails={chain.trails}
+            has_changed={today?.changed_steps.has(i) == true}
+          />
         }
       </ol>
     </div>

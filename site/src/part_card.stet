@@ -22,7 +22,11 @@ pub view PartCard(collection_id: Text, shown: ShownPart, on.edit) {
 
   <article class="card stack part" aria-label={heading(shown.named)}>
     <header>
-      <PartHeading named={shown.named} label={stage_label(shown.stage)} tone={stage_tone(shown.stage)}/>
+      <PartHeading
+        named={shown.named}
+        label={stage_label(shown.stage)}
+        tone={stage_tone(shown.stage)}
+      />
       <div class="row screen-only">
         if shown.stage == :ready {
           <button on.click={_ = await Server.runs.start(collection_id, shown.id, @starting.seen)}>
@@ -36,7 +40,11 @@ pub view PartCard(collection_id: Text, shown: ShownPart, on.edit) {
           <button
             class="ghost"
             on.click={
-              if await dialog.confirm("Remove this part?", accept: "Remove it", is_destructive: true) {
+              if await dialog.confirm(
+                "Remove this part?",
+                accept: "Remove it",
+                is_destructive: true,
+              ) {
                 await Server.parts.remove(collection_id, shown.id, @removing.seen)
               }
             }
@@ -50,7 +58,11 @@ pub view PartCard(collection_id: Text, shown: ShownPart, on.edit) {
       :outdated => <p>"This part names something that has left the catalogue. Edit it to go on."</p>
       :needs_nothing => <p>"These files are already of a kind that you accept."</p>
       :blocked => <Blocked named={shown.named}/>
-      :live_run(run) => <FoldedRun collection_id={collection_id} run={run} is_folded={edit @is_folded}/>
+      :live_run(run) => <FoldedRun
+        collection_id={collection_id}
+        run={run}
+        is_folded={edit @is_folded}
+      />
       :ready(offer) => {
         position = position_in(offer.best, @picked)
         if offer.equally_short > 1 {
@@ -107,7 +119,11 @@ view PartHeading(named: NamedPart, label: Str, tone: Literal) {
 }
 
 pub fn to_keep(named: NamedPart) -> Text {
-  if named.must_keep.is_empty() { "No feature is required." } else { "To keep: {named.must_keep.join(", ")}" }
+  if named.must_keep.is_empty() {
+    "No feature is required."
+  } else {
+    "To keep: {named.must_keep.join(", ")}"
+  }
 }
 
 pub fn heading(named: NamedPart) -> Text {

@@ -20,7 +20,9 @@ pub view RunRecord(run: ShownRun, is_folded: Bool = false) {
     </div>
   }
   <ul class="dates">
-    <li>"Started {locale.date_time(run.started_at)}. This is a record, and not a recommendation."</li>
+    <li>
+      "Started {locale.date_time(run.started_at)}. This is a record, and not a recommendation."
+    </li>
     if run.finished is some(it) {
       <li class="method">
         "Finished {locale.date_time(it.at)}."
@@ -37,11 +39,17 @@ pub view RunRecord(run: ShownRun, is_folded: Bool = false) {
       ": its entry has changed since. The run shows it as it was."
     </p>
   }
-  <Chain chain={run.chain} must_keep={run.named.part.must_keep} today={run.today} is_folded={is_folded}/>
+  <Chain
+    chain={run.chain}
+    must_keep={run.named.part.must_keep}
+    today={run.today}
+    is_folded={is_folded}
+  />
 }
 
 view StepLink(run: ShownRun, position: Int) {
   step = run.chain.steps.get(position) else return
+
   <a href="/entries/{step.version.id}">"Step {position + 1}, {step.program}"</a>
 }
 
@@ -103,7 +111,9 @@ pub view RunButtons(collection_id: Text, run: ShownRun) {
         }
       >
         <h2>"Abandon this run"</h2>
-        <p>"It stays in the collection as a record, and its part can be edited or started again."</p>
+        <p>
+          "It stays in the collection as a record, and its part can be edited or started again."
+        </p>
         <div><label>"Reason" <textarea name="reason" required></textarea></label></div>
         <footer>
           <button type="button" on.click={@is_abandoning = false}>"Cancel"</button>

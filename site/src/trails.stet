@@ -6,7 +6,7 @@ import ../../src/report { Report }
 import ../../src/survival { Fate, Mark }
 
 // A run draws every feature, since one that was never tested may be lost today.
-pub view Trails(chain: Report, must_keep: List<Text>, today: Today?) {
+pub view Trails(chain: Report, must_keep: List<Text>, today: read Today?) {
   live drawn = chain.trails
     .filter(it => it.is_tested_anywhere or today is not none)
     .sorted_by(it => (not must_keep.has(it.feature_id), Int(it.fate)))
