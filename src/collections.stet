@@ -59,8 +59,11 @@ export query one(user: User, db: State, id: Text) -> FullCollection {
 
   Collection { title, created_at } = access.own_collection(db, user, id)
   saved = disputes.weigh_all(db)
-  shown =
-    db.parts.all().under((user.id, id)).keys().map(key => shown_part(db, saved, user, id, key.2))
+  keys = db.parts.all().under((user.id, id)).keys()
+
+  // This saves a long search.
+  prove every key in keys { db.parts.row((user.id, id, key.2)) is not none }
+  shown = keys.map(key => shown_part(db, saved, user, id, key.2))
   FullCollection {
     title,
     created_at,

@@ -1,6 +1,6 @@
-// Proves that no reply depends on another person's plans. Each function here makes the same call
-// twice, with one plan added, changed or removed in between, and compares all that comes of it.
-// Nothing calls this code. Add each new export to it.
+// Proves that no reply depends on another person's plans or collections. Each function here makes
+// the same call twice, with one plan, collection, part or run added, changed or removed in between,
+// and compares all that comes of it. Nothing calls this code. Add each new export to it.
 import calls { Edit, Seen }
 import server/backend { Tx, User }
 import server/private_rows { Private }
@@ -8,28 +8,44 @@ import ./access
 import ./account
 import ./advice { Question }
 import ./catalogue
+import ./collection { Collection, Part, Run, SavedPart }
+import ./collections
 import ./download
 import ./entries
 import ./entry { Comment, Version }
 import ./entry_form { EntryForm }
 import ./finder
+import ./parts
 import ./plans
 import ./promises
 import ./queue
 import ./reviews { Reason }
-import ./state { Plan, PlanTitle, State }
+import ./runs { Choice }
+import ./state { ItemKey, Plan, PlanTitle, State }
 import ./term { Category, Wording }
 import ./writing
 
-// What's saved as one of `owner`'s plans, or none if she has no such plan.
-pub data Secret { owner: Text, id: Text, row: Private<Plan>? }
+// What's saved as one of `owner`'s plans or collections, or as a part or a run in that collection.
+// It's none if she has no such thing.
+pub data Secret { owner: Text, id: Text, row: Row }
+
+pub type Row =
+  | plan(Private<Plan>?)
+  | collection(Private<Collection>?)
+  | part(id: Text, Private<SavedPart>?)
+  | run(id: Text, Run?)
 
 fn with_secret(db: State, secret: Secret) -> State {
   var other = copy db
-  if secret.row is some(row) {
-    other.plans.put((secret.owner, secret.id), row)
-  } else {
-    other.plans.remove((secret.owner, secret.id))
+  match secret.row {
+    :plan(some(row)) => other.plans.put((secret.owner, secret.id), row)
+    :plan(none) => other.plans.remove((secret.owner, secret.id))
+    :collection(some(row)) => other.collections.put((secret.owner, secret.id), row)
+    :collection(none) => other.collections.remove((secret.owner, secret.id))
+    :part(id, some(row)) => other.parts.put((secret.owner, secret.id, id), row)
+    :part(id, none) => other.parts.remove((secret.owner, secret.id, id))
+    :run(id, some(row)) => other.runs.put((secret.owner, secret.id, id), row)
+    :run(id, none) => other.runs.remove((secret.owner, secret.id, id))
   }
 
   other
@@ -63,7 +79,7 @@ pub type Read =
   | to_settle
   | sheet
 
-// These don't depend on anyone's plans, even the caller's.
+// These don't depend on anyone's plans or collections, even the caller's.
 pub fn reading_the_reference_hides_plans(
   db: State,
   secret: Secret,
@@ -104,6 +120,7 @@ pub fn listing_plans_hides_others(db: State, secret: Secret, user: User) -> Proo
   claim result
 
   if secret.owner == user.id { return proof_only(true) }
+  if secret.row is not :plan(_) { return hides(db, secret, it => plans.list(user, it)) }
   other = with_secret(db, secret)
   proof finds_the_same_plans(db, other, user)
   hides(db, secret, it => plans.list(user, it))
@@ -161,7 +178,7 @@ spec fn differ_only_in(db: State, other: State, secret: Secret) -> Bool {
     entries: saved,
     history,
     plans: saved_plans,
-    collections,
+    collections: saved_collections,
     parts: saved_parts,
     runs: saved_runs,
   } = db
@@ -172,9 +189,12 @@ spec fn differ_only_in(db: State, other: State, secret: Secret) -> Bool {
     and (every id: Text { identical(terms.row(id), other.terms.row(id)) })
     and (every id: Text { identical(saved.row(id), other.entries.row(id)) })
     and (every key: (Text, Int) { identical(history.row(key), other.history.row(key)) })
-    and (every key: (Text, Text) { identical(collections.row(key), other.collections.row(key)) })
-    and (every key: state.ItemKey { identical(saved_parts.row(key), other.parts.row(key)) })
-    and (every key: state.ItemKey { identical(saved_runs.row(key), other.runs.row(key)) })
+    and saved_collections.differs_only_at(other.collections, (secret.owner, secret.id))
+    and (every key: ItemKey {
+      (key.0 == secret.owner and key.1 == secret.id)
+        or (identical(saved_parts.row(key), other.parts.row(key))
+          and identical(saved_runs.row(key), other.runs.row(key)))
+    })
     and saved_plans.differs_only_at(other.plans, (secret.owner, secret.id))
 }
 
@@ -275,7 +295,20 @@ pub fn saving_a_plan_hides_others(
   other = with_secret(db, secret)
   prove db.plans.count_in(:under(tx.user_id)) == other.plans.count_in(:under(tx.user_id))
   prove promises.is_shortest(db, question, steps) == promises.is_shortest(other, question, steps)
-  keeps(db, tx, secret, (edit d, edit t) => plans.save(edit d, edit t, question, steps, title))
+  (before, first) = dry_run(
+    copy db,
+    copy tx,
+    (edit d, edit t) => plans.save(edit d, edit t, question, steps, title),
+  )
+  (after, second) = dry_run(
+    copy other,
+    copy tx,
+    (edit d, edit t) => plans.save(edit d, edit t, question, steps, title),
+  )
+  prove (before is :replied(_)) == (after is :replied(_))
+  prove identical(before, after)
+  prove first.plans.differs_only_at(second.plans, (secret.owner, secret.id))
+  proof_only(identical(before, after) and differ_only_in(first, second, secret))
 }
 
 pub fn deleting_a_plan_hides_others(db: State, tx: Tx, secret: Secret, id: Text) -> ProofOnly<Bool>
@@ -284,4 +317,169 @@ pub fn deleting_a_plan_hides_others(db: State, tx: Tx, secret: Secret, id: Text)
 
   if secret.owner == tx.user_id { return proof_only(true) }
   keeps(db, tx, secret, (edit d, edit t) => plans.delete(edit d, edit t, id))
+}
+
+// ## Her own collections
+// `collections.list` and `collections.one` aren't here. access.tests compares their replies
+// instead.
+
+pub fn opening_a_run_hides_others(
+  db: State,
+  secret: Secret,
+  user: User,
+  collection_id: Text,
+  id: Text,
+) -> ProofOnly<Bool> fails nothing {
+  claim result
+
+  if secret.owner == user.id { return proof_only(true) }
+  hides(db, secret, it => runs.one(user, it, collection_id, id))
+}
+
+pub fn counting_doubts_hides_others(db: State, secret: Secret, user: User) -> ProofOnly<Bool>
+    fails nothing {
+  claim result
+
+  if secret.owner == user.id { return proof_only(true) }
+  (was, now) = (runs.in_doubt(db, user), runs.in_doubt(with_secret(db, secret), user))
+  prove every key in was { now.has(key) }
+  prove every key in now { was.has(key) }
+  proof same_members_sorted(was, now, (a, b) => a < b)
+  hides(db, secret, it => runs.count_in_doubt(user, it))
+}
+
+pub fn adding_a_collection_hides_others(
+  db: State,
+  tx: Tx,
+  secret: Secret,
+  title: PlanTitle,
+) -> ProofOnly<Bool> fails nothing {
+  claim result
+
+  if secret.owner == tx.user_id { return proof_only(true) }
+  keeps(db, tx, secret, (edit d, edit t) => collections.add(edit d, edit t, title))
+}
+
+pub fn renaming_a_collection_hides_others(
+  db: State,
+  tx: Tx,
+  secret: Secret,
+  user: User,
+  id: Text,
+  change: Edit<PlanTitle>,
+) -> ProofOnly<Bool> fails nothing {
+  claim result
+
+  if secret.owner == user.id { return proof_only(true) }
+  keeps(db, tx, secret, (edit d, edit _) => collections.rename(user, edit d, id, change))
+}
+
+pub fn deleting_a_collection_hides_others(
+  db: State,
+  tx: Tx,
+  secret: Secret,
+  user: User,
+  id: Text,
+) -> ProofOnly<Bool> fails nothing {
+  claim result
+
+  if secret.owner == user.id { return proof_only(true) }
+  keeps(db, tx, secret, (edit d, edit _) => collections.delete(user, edit d, id))
+}
+
+pub fn adding_a_part_hides_others(
+  db: State,
+  tx: Tx,
+  secret: Secret,
+  user: User,
+  id: Text,
+  part: Part,
+) -> ProofOnly<Bool> fails nothing {
+  claim result
+
+  if secret.owner == user.id { return proof_only(true) }
+  keeps(db, tx, secret, (edit d, edit t) => parts.add(user, edit d, edit t, id, part))
+}
+
+pub fn editing_a_part_hides_others(
+  db: State,
+  tx: Tx,
+  secret: Secret,
+  user: User,
+  id: Text,
+  part_id: Text,
+  change: Edit<Part>,
+) -> ProofOnly<Bool> fails nothing {
+  claim result
+
+  if secret.owner == user.id { return proof_only(true) }
+  other = with_secret(db, secret)
+  (had_run, has_run) =
+    (db.has_live_run((user.id, id, part_id)), other.has_live_run((user.id, id, part_id)))
+  prove had_run == has_run
+  keeps(db, tx, secret, (edit d, edit _) => parts.update(user, edit d, id, part_id, change))
+}
+
+pub fn removing_a_part_hides_others(
+  db: State,
+  tx: Tx,
+  secret: Secret,
+  user: User,
+  id: Text,
+  part_id: Text,
+  seen: Seen<Part>,
+) -> ProofOnly<Bool> fails nothing {
+  claim result
+
+  if secret.owner == user.id { return proof_only(true) }
+  keeps(db, tx, secret, (edit d, edit _) => parts.remove(user, edit d, id, part_id, seen))
+}
+
+pub fn starting_a_run_hides_others(
+  db: State,
+  tx: Tx,
+  secret: Secret,
+  user: User,
+  id: Text,
+  part_id: Text,
+  seen: Seen<Choice>,
+) -> ProofOnly<Bool> fails nothing {
+  claim result
+
+  if secret.owner == user.id { return proof_only(true) }
+  other = with_secret(db, secret)
+  (had_run, has_run) =
+    (db.has_live_run((user.id, id, part_id)), other.has_live_run((user.id, id, part_id)))
+  prove had_run == has_run
+  keeps(db, tx, secret, (edit d, edit t) => runs.start(user, edit d, edit t, id, part_id, seen))
+}
+
+pub fn finishing_a_run_hides_others(
+  db: State,
+  tx: Tx,
+  secret: Secret,
+  user: User,
+  id: Text,
+  run_id: Text,
+  note: Comment,
+) -> ProofOnly<Bool> fails nothing {
+  claim result
+
+  if secret.owner == user.id { return proof_only(true) }
+  keeps(db, tx, secret, (edit d, edit t) => runs.finish(user, edit d, edit t, id, run_id, note))
+}
+
+pub fn abandoning_a_run_hides_others(
+  db: State,
+  tx: Tx,
+  secret: Secret,
+  user: User,
+  id: Text,
+  run_id: Text,
+  reason: Reason,
+) -> ProofOnly<Bool> fails nothing {
+  claim result
+
+  if secret.owner == user.id { return proof_only(true) }
+  keeps(db, tx, secret, (edit d, edit t) => runs.abandon(user, edit d, edit t, id, run_id, reason))
 }

@@ -144,6 +144,8 @@ pub fn in_doubt(db: State, user: User) -> List<ItemKey> {
       == (key.0 == user.id and db.runs.row(key) is some(run) and is_doubted(db, user.id, run))
   }
 
+  claim result.strictly_sorted((a, b) => a < b)
+
   keys = db.runs.all().under(user.id).keys()
   if keys.is_empty() { return [] }
   saved = disputes.weigh_all(db)
@@ -156,6 +158,10 @@ pub fn in_doubt(db: State, user: User) -> List<ItemKey> {
     invariant every it: ItemKey {
       doubted.has(it)
         == (keys[..done].has(it) and db.runs.row(it) is some(run) and is_doubted(db, user.id, run))
+    }
+
+    invariant doubted.strictly_sorted((a, b) => a < b) and every it in doubted {
+      every i in done..keys.size { it < keys[i] }
     }
 
     if db.runs.read(key, run => is_in_doubt(db, saved, user, run)) == true { doubted.push(key) }
