@@ -1,19 +1,28 @@
-// Starts on accounts that were saved before senders and earlier names were recorded.
+// Starts on accounts that were saved before senders and earlier names were recorded, and on a plan
+// from before there were collections.
 import calls { Edit }
 import server/members
 import server/password_reset
+import server/private_rows { Private }
 import server/rules
 import server/saved_state
 import server/scenarios { Checkpoint, anonymous, checkpoint }
 import server/store
 import ./account { mailed_code, signed_in }
+import ./advice { Question }
+import ./collections
 import ./main { play_with, serve }
 import ./people { id_of, invited }
+import ./plans
 import ./reset
-import ./state { UserName }
+import ./runs
+import ./state { Plan, UserName }
 
 // All that an older build saved about people. It had no rule against namesakes.
-type OlderState { names: store.Table<Text, UserName> = store.Table() }
+type OlderState {
+  names: store.Table<Text, UserName> = store.Table(),
+  plans: store.Table<(Text, Text), Private<Plan>> = store.Table(),
+}
 
 OlderState is store.Tables
 
@@ -32,10 +41,11 @@ fn save_older_accounts() {
     password = members.hash_password("a-password", older)
     older.change(rules.no_caller(), (db, tx) => {
       for login in ["bo", "bob"] {
-        db.names.insert(
-          members.add_account(edit tx, "{login}@example.com", password, older).id,
-          "Bo",
-        )
+        id = copy members.add_account(edit tx, "{login}@example.com", password, older).id
+        db.names.insert(id, "Bo")
+        question = Question { from_id: "wp5", to_id: "doc", must_keep: [] }
+        plan = Plan { title: "Letters", question, steps: [], saved_at: tx.now }
+        db.plans.insert((id, "1"), Private(id, plan))
       }
 
       invitee = password_reset.invite(edit tx, "fay@example.com", members.allowed_by_app(), older)
@@ -73,5 +83,15 @@ test "older namesakes and invitations stay" with scenarios {
 
     anonymous().send(Server.reset.set_password(code, "a-password"))
     expect signed_in("fay").send(Server.account.me()).name == "Bo"
+  })
+}
+
+test "older data opens with its plans, and no collections" with scenarios {
+  play_with(upgraded_main, () => {
+    bo = signed_in("bo")
+    expect bo.send(Server.plans.list()).map(it => copy it.title) == ["Letters"]
+    expect bo.send(Server.collections.list()).is_empty()
+      and bo.send(Server.runs.count_in_doubt()) == 0
+    _ = bo.send(Server.collections.add("Disks"))
   })
 }

@@ -182,3 +182,26 @@ test "a feature that has gone stays in an outdated part's form until she takes i
     expect tab.is_visible("To keep: Footnotes")
   })
 }
+
+test "the form says what's wrong with a part, and starts afresh for the next one" with test_tabs {
+  play(() => {
+    work = new_bequest()
+    for name in ["E", "F"] { _ = work.lab.term(:kind, name) }
+    tab = work.open()
+    tab.click("Add a part")
+    tab.type("Number of files", "0")
+    for name in ["A", "B", "C", "D", "E", "F"] { pick(tab, "Acceptable targets, best first", name) }
+    tab.click("Add")
+    expect tab.has_text(css("dialog"), "Enter a number from 1 to 1,000,000.")
+    expect tab.has_text(css("dialog"), "Choose one to five different targets.")
+    tab.type("Number of files", "1")
+    tab.click("Remove: A")
+    tab.click("Add")
+    expect tab.has_text(css("dialog"), "Choose a starting kind.")
+    pick(tab, "Starting kind", "A")
+    tab.click("Add")
+    expect tab.texts(css(".part h2")) == ["1 file: A → B or C or D or E or F Ready"]
+    tab.click("Add a part")
+    expect tab.value("Starting kind") == "" and tab.count(css(".target")) == 0
+  })
+}
