@@ -5,6 +5,8 @@
   loses it? The ticket can be read either way. For now it's unknown, since the run has no record of it.
 - May a run start on a chain that's as short as the part's, but leads to a target that she prefers
   less? For now it's refused, since the part no longer shows that chain.
+- Should abandoned runs have a limit? The ticket gives none, so there's none. But someone who started
+  and abandoned runs without end could fill the server's memory, which would stop others from saving.
 
 ## Rules that must always hold
 1. A feature that's lost, untested or disputed at any step is never reported as preserved at the end.

@@ -4,7 +4,9 @@ A preservation unit's reference of tested file conversions. Testers write down w
 turns one kind of document into another, and which features survive. A second tester confirms each
 entry. A curator says what she has, what she wants and what must be kept, and gets the shortest
 confirmed chain, with what else is lost at each step. She can print it, or save it as a plan that
-tells her when it stops holding. [NOTES.md](NOTES.md) has the rules.
+tells her when it stops holding. For a donor's disks she keeps a collection, which finds a chain for
+each kind of file, records each run, and tells her when a later test casts doubt on one.
+[NOTES.md](NOTES.md) has the rules.
 
 The spreadsheet of entries isn't a full copy. It leaves out their history, what a program runs on and
 the catalogue's descriptions, so it's no substitute for a backup.
@@ -20,6 +22,7 @@ tests, need Node 22.15 or later. The tests of printing need Chromium, and test/l
 
     stet prove --thorough             # proves the claims
     stet test --thorough --scripts    # runs the tests, and tries the built server
+    stet build && slow/many_runs.sh   # times 100 collections with 3,000 runs
     stet accept                       # records the saved types, after they change
 
 ## What's proved
@@ -45,6 +48,23 @@ Of plans (src/plans.stet, src/privacy.stet):
 - No reply or refusal about the reference, the queue, the spreadsheet or her own plans depends on
   another person's plans, and nor does what such a call saves.
 
+Of collections (src/collection_promises.stet, src/privacy.stet):
+- Each part that's sent with no live run is outdated, needs nothing, is ready or is blocked just as
+  NOTES.md says. A ready part's chains are shortest ones to its nearest target, with her order
+  breaking ties, and all that's said above of a chain's steps and features holds for them.
+- A run starts exactly when its part is as she saw it, has no live run and is ready, and the very
+  versions that she saw are such a chain. Its record has the time, the part, and that chain as above.
+- A run is sent with its recorded start, part, steps and features, and its confirmers' names of today.
+- Each recorded feature has today's fate, just as NOTES.md says. It's never preserved unless it was so
+  recorded, and every step still stands and keeps it beyond dispute.
+- A step is named in a doubt exactly when its run is live, and it doesn't stand or doesn't keep all
+  that it had to beyond dispute. The navigation counts just her runs that have such a step. A step is
+  flagged exactly when its entry's version has changed.
+- No reply or refusal about the reference, the queue, the spreadsheet, her own plans, one of her runs,
+  her count in doubt or a change to her collections depends on another person's collections or plans,
+  and nor does what such a call saves. For the list of collections and the screen of one, that's only
+  tested.
+
 Of writing and deciding (src/writing.stet, src/reviews.stet):
 - A confirmation is accepted exactly when it comes from a tester or admin who isn't an author, and
   names the current version of an entry that's waiting or objected to. That entry is then confirmed
@@ -69,6 +89,9 @@ every change too, and none skips the proof:
   says when, and which kind of change it was. No other line is added, changed or removed.
 - Only its owner saves, changes or deletes a plan, and only an admin changes a person's name or sets
   someone else's.
+- Only its owner changes a collection, a part or a run. What a run recorded never changes, and is only
+  removed with its collection. A run is finished once at most, and doesn't change once it's abandoned.
+  A part with a live run isn't edited, and is only removed with its collection.
 - Nobody is given a name that another account has, or that's on record as its earlier name. A name
   that's replaced goes on that record, and stays for as long as the account has a name. Which
   spellings count as one name is only tested.
@@ -78,21 +101,28 @@ every change too, and none skips the proof:
   saving an accepted change. They end at the reply, so they say nothing of the page.
 - They're about calls that return, and don't rule out a panic or a timeout, which saves nothing.
 - The rules for every mutation are about this build's changes, and not about rows that were already there.
-- The proof that plans are private covers just the exports that src/privacy.stet lists, which leaves
-  out those for signing in and managing people. It says nothing of timing, or of how new ids are
-  made. For all code, the compiler checks that only `access.own` looks inside a plan.
+- The proof that plans and collections are private covers just the exports that src/privacy.stet
+  lists, which leaves out those for signing in and managing people. It says nothing of timing, of the
+  server's memory, or of how new ids are made. For all code, the compiler checks that only
+  `access.own` looks inside a plan, a collection, a part, or a run's record, note or reason.
 
 ## What's only checked as it runs
 That a new name is unique in its category, that a new term doesn't take an id that an entry uses, and
 that a question names each feature once. Also that a person's name is only removed along with her
-account, and that the recorded sender of each unaccepted invitation is an active admin.
+account, and that the recorded sender of each unaccepted invitation is an active admin. Also that a
+part has one live run at most, and that a deleted collection leaves no part or run behind.
 
 ## What's only tested
 - Everything on the page, including that it sends the version that the tester was shown, and that
-  a printed chain of up to 20 steps fits A4.
+  a printed chain or collection, with up to 20 steps to a chain, fits A4.
 - The order and number of equally short chains, the finder's hints, and the disagreements at a dead
   end and in the queue. src/model.tests compares those with a plain model.
 - A step's authors and date, and the names in a plan's heading.
+- The limits on collections and parts, that a collection shows all its parts and abandoned runs, its
+  totals and programs, and the order and counts in the list.
+- The names in a part's heading, a run's authors, note, reason and their dates, the reason that a doubt
+  gives, and the features that were added since. src/model.tests compares parts, runs and which steps
+  are in doubt with a plain model.
 - That a step's warning is only given with good reason, and also if it lost what another test kept.
 - The queue, the list and the screen of entries, how the history words an edit, and the spreadsheet.
 - That a fair change to the catalogue is accepted, and which names count as the same.
@@ -110,13 +140,15 @@ after upgrading, withdraw or resend any that People lists as Invited.
 ## The code
 src/ is the server. Start at entry.stet and state.stet for what's saved, access.stet for who may do
 what, disputes.stet and advice.stet for how chains are chosen, and promises.stet for what a curator
-can count on. site/src/ is the page, which starts in app.stet. proofs/ keeps the proofs that took a
-long search.
+can count on. Collections start at collection.stet, and doubts.stet compares a run with today's
+entries. site/src/ is the page, which starts in app.stet. proofs/ keeps the proofs that took a long
+search.
 
-The page uses Stet's look, data table, diff view, comboboxes, dialogs, tabs, menus, toasts and
-tooltips. It leaves out these parts:
+The page uses Stet's look, data table, diff view, sortable list, comboboxes, dialogs, tabs, menus,
+toasts and tooltips. It leaves out these parts:
 - The data table, for the "What survives" drawing. Its lines run across cells and its rows have a
   fixed order, so sorting them or turning them into cards would break it.
+- The data table, for the list of collections too. Its order is fixed, with those in doubt first.
 - The tree view, for where a kind can lead. Kinds can be reached in several ways, so they aren't a tree.
 - Zoomable, panes and shortcuts. A chain wraps to fit, no screen is split, and there are few commands.
 
