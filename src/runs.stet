@@ -135,7 +135,11 @@ export query one(user: User, db: State, collection_id: Text, id: Text) -> ShownR
   shown(db, disputes.weigh_all(db), user, id, run)
 }
 
-export query count_in_doubt(user: User, db: State) -> Int { in_doubt(db, user).size }
+export query count_in_doubt(user: User, db: State) -> Int {
+  claim succeeds and result == in_doubt(db, user).size
+
+  in_doubt(db, user).size
+}
 
 // Every screen asks for this, so it doesn't copy her runs, which are large.
 pub fn in_doubt(db: State, user: User) -> List<ItemKey> {
