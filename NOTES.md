@@ -1,12 +1,9 @@
 # Notes
 
 ## Open questions
-- Is a feature that was added after a run started always unknown today, even if a standing step now
-  loses it? The ticket can be read either way. For now it's unknown, since the run has no record of it.
-- May a run start on a chain that's as short as the part's, but leads to a target that she prefers
-  less? For now it's refused, since the part no longer shows that chain.
-- Should abandoned runs have a limit? The ticket gives none, so there's none. But someone who started
-  and abandoned runs without end could fill the server's memory, which would stop others from saving.
+- Should a longer runnable chain be offered when no shortest one is runnable? The ticket puts a runnable
+  chain ahead of one that isn't, but says nothing of length, and doesn't lift rule 5. For now that rule
+  holds, so a mark only reorders equally short chains, and she gets the shortest with its warning.
 
 ## Rules that must always hold
 1. A feature that's lost, untested or disputed at any step is never reported as preserved at the end.
@@ -26,13 +23,17 @@
 12. A run never says that a feature is preserved today unless it was so recorded, and every step still
     stands and keeps it beyond dispute.
 13. Nothing that anyone else sees or may do depends on someone's collections.
-14. Each person may see and do only this:
+14. Marking a program out of use, or putting it back, changes no entry, plan or run, and puts no run in
+    doubt.
+15. Nobody is offered a chain without being told which of its programs are out of use.
+16. Each person may see and do only this:
 
 | | Visitor | Curator | Tester | Admin |
 |-|-|-|-|-|
 | Read entries and the catalogue, and find chains | no | yes | yes | yes |
 | Keep plans and collections, which only their owner sees | no | yes | yes | yes |
 | Write, edit and confirm entries, object to them, and keep the catalogue | no | no | yes | yes |
+| Mark a program out of use, or put it back | no | no | yes | yes |
 | Withdraw or restore an entry | no | no | her own | any |
 | See email addresses, invite and rename people, and give roles | no | no | no | yes |
 
@@ -58,8 +59,17 @@
 - A withdrawn entry can't be edited or confirmed. Once restored, it needs a new confirmation.
 - A confirmation stands if the tester who gave it later leaves or changes role.
 - The shortest chain is the one with the fewest conversions, whatever their time or effort.
-- Of equally short chains, the one that preserves the most features comes first. Up to 500 are
-  compared, and the best five are shown. One that she picks stays on her screen while it's among them.
+- A program can be marked *out of use*, with a reason of up to 200 characters that everyone sees. The
+  mark outlasts any edit to the program, even a rename, and doesn't affect work on its entries. Marking
+  it or putting it back is refused if a colleague has changed the mark since it was shown.
+- A chain is *runnable* if none of its programs is out of use. One that isn't can still be offered,
+  saved as a plan and started. The finder, a plan and a ready part warn of each such step, with the
+  reason, even folded or on paper, and a collection's list of programs marks them. A run neither records
+  nor shows the mark.
+- Of equally short chains, the runnable ones come first, however many others there are, and then those
+  that preserve the most features. The first 500 that are found are compared, along with the first 500
+  runnable ones. Up to 500 are counted, and the best five are shown. One that she picks stays on her
+  screen while it's among them.
 - Names in the catalogue are unique within kinds, programs or features, whatever their capitals,
   spacing, dashes, ligatures or invisible characters. Look-alikes that were saved earlier stay.
 - Renaming a term that no entry uses, or changing what such a program runs on or such a feature's
@@ -90,17 +100,21 @@
 - A part with no live run can be edited or removed, and is the first of these that applies: *outdated*
   if it names something that has left the catalogue, *needing nothing* if its kind is one of its
   targets, *ready* if there's a chain to a target, and otherwise *blocked*. A ready part shows the
-  finder's chains to the target that takes the fewest steps, and her order breaks ties.
+  finder's chains to the target that takes the fewest steps, runnable or not, and her order breaks ties.
 - A *run* starts on one of a ready part's chains. That's refused if the part or those entries have
   changed since she saw them, or if it's no longer a shortest chain to the part's target, however many
-  are as short. It records when, the part, and all that the finder would then say of the chain. Terms
+  are as short. So it's refused if a target that she prefers has become just as near. It records when,
+  the part, and all that the finder would then say of the chain, apart from what's out of use. Terms
   keep the names that they had, and people show under today's names.
+- A collection holds 100 runs, counting abandoned ones, and a further start is refused with a reason.
+  One that already has more keeps them.
 - A run can be finished once, with an optional note, and abandoned, finished or not, with a reason.
   Each is dated, and has up to 1,000 characters. A run is *live* until it's abandoned, and can't be
   finished after that. A part has one live run at most. Abandoned runs stay, even if their part goes.
 - A run's step *stands* while its entry is confirmed, with the same starting kind, program and target.
   Today a feature is lost if it was so recorded or a standing step's own entry loses it, preserved if it
-  was so recorded and every step stands and keeps it beyond dispute, and otherwise unknown.
+  was so recorded and every step stands and keeps it beyond dispute, and otherwise unknown. So one that
+  was added after the run started is lost if a standing step loses it, and otherwise unknown.
 - A live run is *in doubt* while a step doesn't stand, or a feature that it had to keep isn't preserved
   today. It says which steps and why, and can still be finished. A shorter chain raises no doubt. Any
   run flags a step whose entry has changed since, even if only by being confirmed again.
