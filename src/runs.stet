@@ -15,6 +15,8 @@ import ./report { Report, Step }
 import ./reviews { Reason }
 import ./state { ItemKey, State }
 
+const most_runs = 100
+
 // A part and one of its chains, as she was shown them.
 pub data Choice { part: Part, steps: List<Version> }
 
@@ -37,6 +39,7 @@ export mutation start(
       some(Private(user.id, SavedPart { part: choice.part })),
     )
       and not (old db).has_live_run(part_key)
+      and (old db).runs.count_in(:under((user.id, collection_id))) < 100
       and collection_promises.needs_a_chain(old db, choice.part)
       and collection_promises.is_best_for(old db, choice.part, choice.steps))
   claim if succeeds {
@@ -53,6 +56,12 @@ export mutation start(
   }
 
   part = access.part_to_change(db, user, collection_id, part_id)
+  if db.runs.count_under((user.id, collection_id)) >= most_runs {
+    fail calls.invalid(
+      "A collection can have {most_runs} runs, counting abandoned ones. Carry on in a new one."
+    )
+  }
+
   steps = seen.value.steps
   seen.check_unchanged(Choice { part, steps }, "This part has changed. Look at it again.")
   saved = disputes.weigh_all(db)

@@ -1,8 +1,9 @@
 import calls { Edit }
 import tasks
+import test_tabs
 import server/scenarios { kill, start, wait }
 import ./account { signed_in }
-import ./bequest { new_bequest, part_of, with_run }
+import ./bequest { Bequest, new_bequest, part_of, with_run }
 import ./main { play }
 import ./people { id_of }
 import ./term { Wording }
@@ -180,5 +181,43 @@ test "nobody else can start, open, finish or abandon a run, and it goes with its
     expect other.send(Server.runs.one(work.id, id)) fails e and e.kind is :not_found
     expect other.send(Server.runs.finish(work.id, id, "")) fails e and e.kind is :not_found
     expect other.send(Server.runs.abandon(work.id, id, "No.")) fails e and e.kind is :not_found
+  })
+}
+
+// A collection with 99 abandoned runs, and the ids of its two parts, which are both ready.
+fn nearly_full() -> (Bequest, List<Text>) {
+  work = new_bequest()
+  ids: List<Text> = [work.add(40, "A", ["C"]), work.add(7, "A", ["B"])]
+  starting = Server.runs.start(work.id, ids[0], work.choice(ids[0]))
+  for _ in 0..99 { work.abandon(work.lab.cy.send(starting), "Not now.") }
+  (work, ids)
+}
+
+test "a collection with 100 runs starts no more, but its live one can end" with test_tabs {
+  set_time_limit(2m)
+  play(() => {
+    (work, ids) = nearly_full()
+    last = work.start(ids[0])
+    tab = work.open()
+    tab.click("Start a run")
+    expect tab.screen().contains("A collection can have 100 runs, counting abandoned ones.")
+    expect work.part(ids[1]).stage == :ready
+
+    work.finish(last, "")
+    work.abandon(last, "Q garbles them.")
+    expect work.shown().abandoned.size == 100
+    expect work.start(ids[1]) fails e and e.message.contains("100 runs")
+
+    other = Bequest { ..work, id: work.lab.cy.send(Server.collections.add("More disks")) }
+    _ = other.start(other.add(7, "A", ["B"]))
+  })
+}
+
+test "of two starts at once, only one gets a collection's last place" {
+  set_time_limit(2m)
+  play(() => {
+    (work, ids) = nearly_full()
+    starts = ids.map(id => Server.runs.start(work.id, id, work.choice(id)))
+    expect tasks.map_index(2, i => work.lab.cy.post_call(starts[i]).status()).sorted() == [200, 400]
   })
 }
