@@ -18,9 +18,12 @@ pub type Cause = not_confirmed(Standing) | other_conversion | falls_short(List<S
 // `step` is a position in the chain, from 0.
 pub data Doubt { key step: Int, cause: Cause }
 
+// A feature that the run has no record of. Unless it's lost today, it's unknown.
+pub data AddedFeature { id: Text, name: Text, is_lost: Bool }
+
 pub data Today {
-  fates: Map<Text, Fate>,      // for each recorded feature, by its id
-  added_features: List<Text>,  // The run has no record of these, so they're unknown.
+  fates: Map<Text, Fate>,  // for each recorded feature, by its id
+  added_features: List<AddedFeature>,
   changed_steps: List<Int>,
   doubts: List<Doubt>,
 }
@@ -33,7 +36,7 @@ pub fn today(db: State, saved: Entries, record: Record, is_live: Bool) -> Today 
 
   judged = Today {
     fates: Map.of(record.trails, it => (it.feature_id, fate_today(db, saved, record.steps, it))),
-    added_features: added_since(db, record),
+    added_features: added_since(db, saved, record),
     changed_steps: changed_steps(saved, record.steps),
     doubts: if is_live { doubts_about(db, saved, record) } else { [] },
   }
@@ -42,10 +45,14 @@ pub fn today(db: State, saved: Entries, record: Record, is_live: Bool) -> Today 
   judged
 }
 
-fn added_since(db: State, record: Record) -> List<Text> {
+fn added_since(db: State, saved: Entries, record: Record) -> List<AddedFeature> {
   catalogue.terms_in(db, :feature)
     .filter(feature => not record.trails.any(it => it.feature_id == feature.id))
-    .map(feature => Text(feature.wording.name))
+    .map(feature => AddedFeature {
+      id: feature.id,
+      name: feature.wording.name,
+      is_lost: record.steps.any(it => standing_entry(saved, it)?.evidence(feature.id) == :lost),
+    })
 }
 
 fn doubts_about(db: State, saved: Entries, record: Record) -> List<Doubt> {

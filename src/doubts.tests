@@ -18,6 +18,12 @@ fn fates(work: Bequest, id: Str) -> Text {
     .join(", ")
 }
 
+fn added(work: Bequest, id: Str) -> Text {
+  work.run(id).today.added_features
+    .map(it => "{it.name} {if it.is_lost { "lost" } else { "unknown" }}")
+    .join(", ")
+}
+
 const as_recorded = "Charts unknown/unknown, Footnotes preserved/preserved, Tables lost/lost"
 const unsure = "Charts unknown/unknown, Footnotes preserved/unknown, Tables lost/lost"
 
@@ -98,13 +104,23 @@ test "better results don't improve a run, and another conversion doesn't stand f
   })
 }
 
-test "a feature that it needn't keep casts no doubt, and one that's added since is unknown" {
+test "a feature that it needn't keep casts no doubt, and one that's added since is unknown or lost" {
   play(() => {
     (work, _, id) = with_run()
     work.revise(work.e1, "A > P > B", kept: ["Footnotes", "Index"], lost: ["Charts", "Macros"])
     work.revise(work.e2, "B > Q > C", kept: ["Footnotes", "Index"])
     expect fates(work, id) == "Charts unknown/lost, Footnotes preserved/preserved, Tables lost/lost"
-    expect work.run(id).today.added_features == ["Index", "Macros"] and count(work) == 0
+    expect added(work, id) == "Index unknown, Macros lost" and count(work) == 0
+  })
+}
+
+test "a feature that's added since is only lost by a standing step's own entry" {
+  play(() => {
+    (work, _, id) = with_run()
+    work.revise(work.e1, "A > P > B", kept: ["Footnotes", "Macros"])
+    _ = work.lab.confirmed("A > P > B", lost: ["Macros"])
+    work.revise(work.e2, "B > P > C", lost: ["Macros"])
+    expect added(work, id) == "Macros unknown"
   })
 }
 

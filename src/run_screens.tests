@@ -121,3 +121,29 @@ test "an abandoned run keeps its files, target, note, reason and dates beside th
     ]
   })
 }
+
+test "a feature that's added after a run is lost today while a standing step loses it" {
+  play(() => {
+    (work, _, id) = with_run()
+    unknown = "Unknown today, as they were added to the catalogue since: Macros."
+    _ = work.lab.term(:feature, "Macros")
+    tab = work.lab.cy.open_tab("/collections/{work.id}/runs/{id}")
+    expect tab.texts(css(".added-since")) == [unknown]
+
+    work.revise(work.e1, "A > P > B", kept: ["Footnotes", "Macros"])
+    work.revise(work.e2, "B > Q > C", kept: ["Footnotes", "Macros"])
+    wait(15s)
+    expect tab.texts(css(".added-since")) == [unknown]
+
+    work.revise(work.e2, "B > Q > C", kept: ["Footnotes"], lost: ["Macros"])
+    wait(15s)
+    expect tab.texts(css(".added-since"))
+      == ["Lost today, though the run has no record of them: Macros."]
+    expect tab.texts(css(".trails tbody th")) == ["Footnotes Required", "Charts", "Tables"]
+    expect tab.count(css(".doubts")) == 0 and nav_count(tab) == []
+
+    work.withdraw(work.e2)
+    wait(15s)
+    expect tab.texts(css(".added-since")) == [unknown]
+  })
+}

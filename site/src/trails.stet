@@ -57,9 +57,16 @@ pub view Trails(chain: Report, must_keep: List<Text>, today: read Today?) {
       <Legend/>
     }
     if today is some(now) {
-      if not now.added_features.is_empty() {
+      lost = now.added_features.filter(it => it.is_lost).map(it => copy it.name)
+      unknown = now.added_features.filter(it => not it.is_lost).map(it => copy it.name)
+      if not lost.is_empty() {
+        <p class="lost added-since">
+          "Lost today, though the run has no record of them: {lost.join(", ")}."
+        </p>
+      }
+      if not unknown.is_empty() {
         <p class="muted added-since">
-          "Unknown today, as they were added to the catalogue since: {now.added_features.join(", ")}."
+          "Unknown today, as they were added to the catalogue since: {unknown.join(", ")}."
         </p>
       }
     } else if not @never_tested.is_empty() {
