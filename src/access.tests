@@ -150,6 +150,8 @@ fn use_every_route(lab: Unit, name: Str) {
   id = lab.confirmed("{name} 1 > {name} > {name} 2", kept: [name])
   save_plan(lab, "{name} 1", "{name} 2", "{name}'s letters")
   use_collections(lab, name)
+  lab.mark(name)
+  lab.put_back(name)
   lab.bo.send(Server.reviews.object(seen_by(lab.bo, id), "It hangs."))
   change_method(lab.ann, id, "Another way.")
   lab.ann.send(Server.reviews.withdraw(seen_by(lab.ann, id), "It still hangs."))

@@ -7,9 +7,9 @@ import server/store
 import ./access
 import ./common_terms
 import ./state { State, TermIndexes }
-import ./term { Category, Term, Wording }
+import ./term { Category, Outage, Term, Wording }
 
-pub data ListedTerm { key id: Text, wording: Wording, uses: Int }
+pub data ListedTerm { key id: Text, wording: Wording, uses: Int, outage: Outage? = none }
 
 pub ListedTerm is fields.Fields
 
@@ -48,7 +48,12 @@ pub fn terms_in(db: State, category: Category) -> List<ListedTerm> {
 
     saved = row.value()
     if saved.category == category {
-      listed.push(ListedTerm { id: row.key(), wording: saved.wording, uses: db.uses_of(row.key()) })
+      listed.push(ListedTerm {
+        id: row.key(),
+        wording: saved.wording,
+        uses: db.uses_of(row.key()),
+        outage: saved.outage,
+      })
     }
   }
 
@@ -99,6 +104,27 @@ export mutation remove(edit db: State, edit tx: Tx, id: Text, seen: Seen<Wording
   seen.check_unchanged(saved.wording)
   check_unused(db, id)
   db.terms.remove(id)
+}
+
+export mutation mark_out_of_use(
+  edit db: State,
+  edit tx: Tx,
+  id: Text,
+  seen: Seen<Outage?>,
+  reason: Outage,
+) {
+  set_outage(edit db, tx.role, id, seen, reason)
+}
+
+export mutation put_back_in_use(edit db: State, edit tx: Tx, id: Text, seen: Seen<Outage?>) {
+  set_outage(edit db, tx.role, id, seen, none)
+}
+
+fn set_outage(edit db: State, rank: Int, id: Str, seen: Seen<Outage?>, outage: Outage?) {
+  saved = access.term_to_change(db, rank, id)
+  if saved.category != :program { fail calls.invalid("Only a program can be out of use.") }
+  seen.check_unchanged(saved.outage)
+  db.terms.put(id, Term { ..saved, outage })
 }
 
 // Renaming Footnotes to Formulas would change what confirmed entries say, with nobody confirming

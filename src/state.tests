@@ -136,6 +136,9 @@ test "a curator can't change the catalogue" {
   expect broken_by("ann", :curator, db => db.terms.put("tables", named("Tables")))
     .contains("only a tester")
   expect broken_by("ann", :curator, db => db.terms.remove("unused")).contains("only a tester")
+  marked = Term { ..named("Word 97", :program), outage: "The disk has failed" }
+  expect broken_by("ann", db => db.terms.put("word", marked)) == ""
+  expect broken_by("ann", :curator, db => db.terms.put("word", marked)).contains("only a tester")
 }
 
 test "a curator can't write or confirm an entry" {

@@ -12,10 +12,15 @@ pub type Name = Text
 pub type Detail = Text where it.char_count() <= 80, "Keep this to 80 characters."
 pub type Description = Text where it.char_count() <= 1_000, "Keep this to 1,000 characters."
 
+pub type Outage = Text
+  where not unicode.trim(it).is_empty() and it.char_count() <= 200,
+    "Give a reason, in up to 200 characters."
+
 // `detail` is a kind's file extensions, what a program runs on, or a feature's group.
 pub data Wording { name: Name, detail: Detail = "", description: Description = "" }
 
-pub data Term { category: Category, wording: Wording }
+// `outage` says why a program is out of use, and is none while it's in use.
+pub data Term { category: Category, wording: Wording, outage: Outage? = none }
 
 pub fn Term.name_key(self) -> Text { "{@category.name} {key_of_name(@wording.name)}" }
 

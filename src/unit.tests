@@ -9,7 +9,7 @@ import ./entry_form { EntryForm, FormFinding }
 import ./people { invited }
 import ./report { Report }
 import ./reviews
-import ./term { Category, Wording }
+import ./term { Category, Outage, Wording }
 import ./catalogue
 import ./writing
 import ./finder
@@ -25,6 +25,21 @@ pub fn Unit.term(self, category: Category, name: Str) -> Text {
   listed = @ann.send(Server.catalogue.list(category))
   if listed.first_where(it => it.wording.name == name) is some(found) { return copy found.id }
   @ann.send(Server.catalogue.add(category, Wording { name }))
+}
+
+// Ann marks a program out of use.
+pub fn Unit.mark(self, program: Str, reason: Outage = "The disk has failed") {
+  @ann.send(Server.catalogue.mark_out_of_use(@term(:program, program), Seen.of(@outage(program)), reason))
+}
+
+pub fn Unit.put_back(self, program: Str) {
+  @ann.send(Server.catalogue.put_back_in_use(@term(:program, program), Seen.of(@outage(program))))
+}
+
+// What the catalogue tells Cy.
+pub fn Unit.outage(self, program: Str) -> Outage? {
+  listed = @cy.send(Server.catalogue.list(:program))
+  copy listed.first_where(it => it.wording.name == program)?.outage
 }
 
 // Fills in the form for a conversion such as "WordStar > Word 6 > RTF".

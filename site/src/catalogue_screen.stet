@@ -8,7 +8,8 @@ import ../../src/account
 import ../../src/catalogue { ListedTerm }
 import ../../src/term { Category }
 import ./layout { Shell }
-import ./term_form { EditTermDialog, NewTermDialog, labels }
+import ./parts { OutageNote }
+import ./term_form { EditTermDialog, NewTermDialog, OutageDialog, labels }
 
 view CatalogueScreen(edit category: Category = :kind) at "/catalogue" in Shell {
   live me = await Server.account.me()
@@ -49,19 +50,27 @@ view TermTable(category: Category, terms: List<ListedTerm>, may_change: Bool) {
   live columns = [
     data_table.column("wording.name", "Name"),
     data_table.column("wording.detail", @words.detail),
-    data_table.column("wording.description", "Description", cell_class: "wrap"),
+    data_table.column("wording.description", "Description", cell_class: "wrap", also_shows: ["outage"]),
     data_table.column("uses", "Entries"),
-    data_table.actions_column("Actions", width: 150),
+    data_table.actions_column("Actions", width: if category == :program { 260 } else { 150 }),
   ]
   live table = data_table.table(terms, it => it.id, @columns)
   var edited_id: Text? = none
+  var marked_id: Text? = none
 
   <DataTable table={@table} label={@words.plural} empty="No {@words.plural.lower_ascii()} yet.">
     view cell(listed, field) {
       match field {
         "wording.name" => <strong>{listed.wording.name}</strong>
-        "wording.detail" | "wording.description" | "uses" => "{@table.cell_text(listed, field)}"
+        "wording.detail" | "uses" => "{@table.cell_text(listed, field)}"
+        "wording.description" => {
+          if listed.outage is some(reason) { <OutageNote reason={reason}/> }
+          {listed.wording.description}
+        }
         else => if may_change {
+          if category == :program {
+            <OutageButton listed={listed} on.mark={@marked_id = listed.id}/>
+          }
           <TermButtons listed={listed} on.edit={@edited_id = listed.id}/>
         }
       }
@@ -69,6 +78,28 @@ view TermTable(category: Category, terms: List<ListedTerm>, may_change: Bool) {
   </DataTable>
   if terms.first_where(it => it.id == @edited_id) is some(listed) {
     <EditTermDialog category={category} listed={listed} on.close={@edited_id = none}/>
+  }
+  if terms.first_where(it => it.id == @marked_id) is some(listed) {
+    <OutageDialog listed={listed} on.close={@marked_id = none}/>
+  }
+}
+
+view OutageButton(listed: ListedTerm, on.mark) {
+  live name = listed.wording.name
+  live decision = calls.deciding_on(listed.outage)
+
+  if listed.outage is none {
+    <button class="ghost small" aria-label="Mark out of use: {@name}" on.click={on.mark()}>
+      "Mark out of use"
+    </button>
+  } else {
+    <button
+      class="ghost small"
+      aria-label="Put back in use: {@name}"
+      on.click={await Server.catalogue.put_back_in_use(listed.id, @decision.seen)}
+    >
+      "Put back in use"
+    </button>
   }
 }
 

@@ -19,6 +19,10 @@ pub view StandingBadge(standing: Standing) {
   <span class="badge {standing_tone(standing)}">{standing_label(standing)}</span>
 }
 
+pub view OutageNote(reason: Str) {
+  <span class="outage"><span class="badge danger">"Out of use"</span> " {reason}"</span>
+}
+
 // One row of a list of entries. Its children go at the row's end.
 pub view EntryRow(summary: Summary, children: view()) {
   <li>

@@ -1,9 +1,11 @@
-// The dialogs that add a term to the catalogue, and edit one.
+// The dialogs that add a term to the catalogue, edit one, and mark a program out of use.
+import calls
 import editing { Draft }
 import widgets/dialog
 import ../../src/catalogue { ListedTerm }
 import ../../src/term { Category, Wording }
 import ./layout { Field }
+import ./parts { OutageNote }
 
 // What each category and its `detail` are called.
 pub data Labels { plural: Text, detail: Text, name_example: Text, detail_example: Text }
@@ -80,6 +82,29 @@ pub view EditTermDialog(category: Category, listed: ListedTerm, on.close) {
       <footer>
         <button type="button" on.click={on.close()}>"Cancel"</button>
         <button class="primary">"Save"</button>
+      </footer>
+    </form>
+  </dialog.Dialog>
+}
+
+pub view OutageDialog(listed: ListedTerm, on.close) {
+  live decision = calls.deciding_on(listed.outage)
+
+  <dialog.Dialog aria-label="Mark a program out of use" on.close={on.close()}>
+    <form
+      key={listed.id}
+      on.submit={
+        await Server.catalogue.mark_out_of_use(listed.id, @decision.seen, form)
+        await on.close()
+      }
+    >
+      <h2>"Mark {listed.wording.name} out of use"</h2>
+      <p>"Chains that need it will warn of this, with your reason. Its entries stay as they are."</p>
+      if listed.outage is some(reason) { <p><OutageNote reason={reason}/></p> }
+      <Field label="Reason" name="reason" required autofocus/>
+      <footer>
+        <button type="button" on.click={on.close()}>"Cancel"</button>
+        <button class="primary">"Mark it"</button>
       </footer>
     </form>
   </dialog.Dialog>

@@ -1,0 +1,158 @@
+// Programs that are out of use, from the catalogue to the chains that need them.
+import calls { Edit, Seen }
+import tasks
+import test_tabs { css, wait }
+import server/scenarios { kill, start }
+import ./account { signed_in }
+import ./bequest { Bequest }
+import ./catalogue
+import ./collections
+import ./main { play }
+import ./term { Outage, Wording }
+import ./unit { change_method, confirm_as, new_unit }
+
+with scenarios, test_tabs
+
+// There are two ways from A to C, and the one by Q preserves more.
+fn two_ways() -> Bequest {
+  lab = new_unit()
+  _ = lab.ann.send(Server.catalogue.add(:program, Wording { name: "P", detail: "MS-DOS" }))
+  _ = lab.ann.send(Server.catalogue.add(:program, Wording { name: "Q", detail: "Linux" }))
+  _ = lab.ann.send(Server.catalogue.add(:program, Wording { name: "R", detail: "Windows 98" }))
+  Bequest {
+    id: lab.cy.send(Server.collections.add("The Mulder bequest")),
+    e1: lab.confirmed("A > P > B", kept: ["Footnotes", "Tables"]),
+    e2: lab.confirmed("B > Q > C", kept: ["Footnotes", "Tables"]),
+    e3: lab.confirmed("B > R > C", kept: ["Footnotes"], lost: ["Tables"]),
+    lab,
+  }
+}
+
+fn seen_in_use() -> Seen<Outage?> { Seen.of(none) }
+
+// ## The catalogue
+
+test "a tester or an admin marks a program and puts it back, and a curator only sees that" {
+  play(() => {
+    lab = two_ways().lab
+    keeper = if each(true, false) { copy lab.bo } else { signed_in("admin") }
+    (tab, hers) = (
+      keeper.open_tab("/catalogue?category=program"),
+      lab.cy.open_tab("/catalogue?category=program"),
+    )
+    tab.click("Mark out of use: Q")
+    tab.type("Reason", " ")
+    tab.click("Mark it")
+    expect tab.is_visible("Give a reason, in up to 200 characters.")
+    tab.type("Reason", "The disk has failed")
+    tab.click("Mark it")
+    wait(15s)
+    expect hers.texts(css("tbody td:nth-child(3)")) == ["", "Out of use The disk has failed", ""]
+    expect hers.count(css("tbody button")) == 0
+
+    (p, q) = (lab.term(:program, "P"), lab.term(:program, "Q"))
+    expect lab.cy.send(Server.catalogue.mark_out_of_use(p, seen_in_use(), "No.")) fails e
+      and e.kind is :forbidden
+    expect lab.cy.send(Server.catalogue.put_back_in_use(q, Seen.of(lab.outage("Q")))) fails e
+      and e.kind is :forbidden
+
+    tab.click("Put back in use: Q")
+    wait(15s)
+    expect hers.count(css(".outage")) == 0
+    tab.click("Mark out of use: Q")
+    expect tab.value("Reason") == ""
+  })
+}
+
+test "a phone shows the mark of a program that has no description, however long its reason" {
+  set_time_limit(2m)
+  play(() => {
+    lab = new_unit()
+    lab.mark("Q", Outage.of("W".repeat(200)) else panic("it fits"))
+    tab = lab.cy.open_tab("/catalogue?category=program")
+    tab.resize(390, 800)
+    note = tab.bounding_box(css(".outage"))
+    expect tab.is_visible(css(".outage")) and note.width > 0.0 and note.x + note.width <= 390.0
+  })
+}
+
+test "only a program is marked, with a reason of 1 to 200 characters" {
+  play(() => {
+    lab = two_ways().lab
+    for id in [lab.term(:kind, "A"), lab.term(:feature, "Tables")] {
+      expect lab.ann.send(Server.catalogue.mark_out_of_use(id, seen_in_use(), "No.")) fails e
+        and e.message == "Only a program can be out of use."
+    }
+
+    expect not lab.ann.open_tab("/catalogue").is_visible("Mark out of use: A")
+    q = lab.term(:program, "Q")
+    statuses = ["", " \u{a0}", "x".repeat(201), "é".repeat(200)].map(reason => {
+      body = "\{\"id\":\"{q}\",\"seen\":null,\"reason\":\"{reason}\"}"
+      lab.ann.post("/_calls/catalogue/mark_out_of_use", body).status()
+    })
+
+    expect statuses == [400, 400, 400, 200] and lab.outage("Q") == "é".repeat(200)
+  })
+}
+
+test "a mark outlasts an edit, a rename and a restart" {
+  play(() => {
+    lab = two_ways().lab
+    lab.mark("Q")
+    lab.mark("Unused", "It's on loan")
+    was = Wording { name: "Q", detail: "Linux" }
+    describing = Edit.of(was, Wording { ..was, description: "In room 2" })
+    renaming = Edit.of(Wording { name: "Unused" }, Wording { name: "S", detail: "CP/M" })
+    _ = lab.bo.send(Server.catalogue.update(lab.term(:program, "Q"), describing))
+    _ = lab.bo.send(Server.catalogue.update(lab.term(:program, "Unused"), renaming))
+    kill()
+    start([])
+    expect lab.outage("Q") == "The disk has failed" and lab.outage("S") == "It's on loan"
+  })
+}
+
+test "a marked program's entries are written, edited and confirmed as before" {
+  play(() => {
+    lab = two_ways().lab
+    lab.mark("Q")
+    id = lab.confirmed("C > Q > D")
+    change_method(lab.ann, id, "Another way.")
+    confirm_as(lab.bo, id)
+    expect lab.standing(id) == :confirmed and lab.outage("Q") == "The disk has failed"
+  })
+}
+
+test "of two marks at once only one is saved, and a mark that she hasn't seen isn't lifted" {
+  play(() => {
+    lab = two_ways().lab
+    (q, testers) = (lab.term(:program, "Q"), [copy lab.ann, copy lab.bo])
+    reasons: List<Outage> = ["The disk has failed", "It's on loan"]
+    statuses = tasks.map_index(2, i => {
+      testers[i].post_call(Server.catalogue.mark_out_of_use(q, seen_in_use(), reasons[i])).status()
+    })
+
+    winner = statuses.find(200) else panic("one of them is saved")
+    expect statuses[1 - winner] != 200 and lab.outage("Q") == reasons[winner]
+
+    late = Server.catalogue.put_back_in_use(q, Seen.of(lab.outage("Q")))
+    lab.mark("Q", "It has caught fire")
+    expect lab.bo.send(late) fails e and e.code == "changed_elsewhere"
+  })
+}
+
+test "a colleague's mark that arrives behind her dialog is shown before she can replace it" {
+  play(() => {
+    lab = two_ways().lab
+    tab = lab.bo.open_tab("/catalogue?category=program")
+    tab.click("Mark out of use: Q")
+    tab.type("Reason", "It's on loan")
+    lab.mark("Q")
+    wait(each(0s, 15s))
+    tab.click("Mark it")
+    wait(15s)
+    expect lab.outage("Q") == "The disk has failed"
+    expect tab.has_text(css("dialog"), "The disk has failed")
+    tab.click("Mark it")
+    expect lab.outage("Q") == "It's on loan"
+  })
+}
