@@ -67,7 +67,7 @@ pub spec fn is_prospect_of(db: State, part: Part, prospect: Prospect) -> Bool {
 // ## What a run records
 
 pub spec fn chain_in(record: Record) -> Report {
-  Report { steps: record.steps.map(it => it.step), trails: record.trails }
+  Report { steps: record.steps.map(it => it.step), trails: record.trails, outages: [] }
 }
 
 pub spec fn has_ids_of_its_entry(db: State, it: RecordedStep) -> Bool {

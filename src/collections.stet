@@ -10,6 +10,7 @@ import ./parts { Prospect, Stage }
 import ./promises
 import ./runs { ShownRun }
 import ./state { PlanTitle, State }
+import ./term { Outage }
 
 const most_collections = 100
 
@@ -34,7 +35,7 @@ fn listed(db: State, user: User, id: Str, runs_in_doubt: Int) -> ListedCollectio
 pub data ShownPart { key id: Text, named: NamedPart, stage: Stage, prospect: Prospect }
 
 pub data Total { key stage: Stage, files: Int }
-pub data Program { name: Text, runs_on: Text }
+pub data Program { name: Text, runs_on: Text, outage: Outage? }
 
 pub data FullCollection {
   title: PlanTitle,
@@ -101,8 +102,9 @@ fn programs_needed(shown: [ShownPart]) -> List<Program> {
   var needed = Set<Program>()
   for part in shown {
     :ready(offer) = part.prospect else continue
-    for step in offer.best[0].steps {
-      needed.add(Program { name: step.program, runs_on: step.runs_on })
+    first = offer.best[0]
+    for i, step in first.steps {
+      needed.add(Program { name: step.program, runs_on: step.runs_on, outage: first.outages[i] })
     }
   }
 

@@ -1,7 +1,7 @@
 // Programs that are out of use, from the catalogue to the chains that need them.
 import calls { Edit, Seen }
 import tasks
-import test_tabs { css, wait }
+import test_tabs { BrowserTab, css, wait }
 import server/scenarios { kill, start }
 import ./account { signed_in }
 import ./bequest { Bequest }
@@ -10,6 +10,9 @@ import ./collections
 import ./main { play }
 import ./term { Outage, Wording }
 import ./unit { change_method, confirm_as, new_unit }
+import ./plans
+import ./entries
+import ./runs
 
 with scenarios, test_tabs
 
@@ -154,5 +157,78 @@ test "a colleague's mark that arrives behind her dialog is shown before she can 
     expect tab.has_text(css("dialog"), "The disk has failed")
     tab.click("Mark it")
     expect lab.outage("Q") == "It's on loan"
+  })
+}
+
+// ## Warnings
+
+const about_p = "Step 1 needs P, which is out of use: It's on loan"
+const about_q = "Step 2 needs Q, which is out of use: The disk has failed"
+
+fn warnings(tab: BrowserTab) -> List<Text> { tab.texts(css("main .alert")) }
+
+test "a chain that isn't runnable is offered and saved, and warns on screen and on paper" {
+  set_time_limit(2m)
+  play(() => {
+    lab = two_ways().lab
+    lab.mark("Q")
+    tab = lab.cy.open_tab(lab.address("A", "C", ["Tables"]))
+    expect tab.texts(css(".leg")) == ["P", "Q"] and warnings(tab) == [about_q]
+    tab.click("Save as a plan")
+    tab.type("Title", "Letters")
+    tab.click("Save")
+    tab.click("Plans")
+    tab.click("Letters")
+    expect tab.is_visible("Still holds") and warnings(tab) == [about_q]
+    tab.set_printing(true)
+    expect warnings(tab) == [about_q]
+
+    lab.mark("P", "It's on loan")
+    finder = lab.cy.open_tab(lab.address("A", "C", ["Footnotes"]))
+    expect finder.texts(css(".leg")) == ["P", "Q"] and warnings(finder) == [about_p, about_q]
+    finder.set_printing(true)
+    expect warnings(finder) == [about_p, about_q]
+  })
+}
+
+test "marking a program and putting it back change no entry, plan or run" {
+  play(() => {
+    work = two_ways()
+    (lab, run_id) = (work.lab, work.start(work.add(40, "A", ["C"], ["Footnotes"])))
+    work.finish(run_id, "All 40 opened.")
+    run = work.run(run_id)
+    steps = run.chain.steps.map(it => copy it.version)
+    lab.cy.send(Server.plans.save(lab.question("A", "C", ["Footnotes"]), steps, "Letters"))
+    (e2, listed) = (lab.cy.send(Server.entries.one(work.e2)), lab.cy.send(Server.plans.list()))
+    plan_tab = lab.cy.open_tab("/plans/{listed[0].id}")
+    run_tab = lab.cy.open_tab("/collections/{work.id}/runs/{run_id}")
+    run_screen = run_tab.screen()
+
+    for is_marked in [true, false] {
+      if is_marked { lab.mark("Q") } else { lab.put_back("Q") }
+      wait(15s)
+      expect lab.cy.send(Server.entries.one(work.e2)) == e2
+      expect lab.cy.send(Server.plans.list()) == listed and plan_tab.is_visible("Still holds")
+      expect warnings(plan_tab).join("") == if is_marked { about_q } else { "" }
+      expect work.run(run_id) == run and run_tab.screen() == run_screen
+      expect lab.cy.send(Server.runs.count_in_doubt()) == 0
+    }
+  })
+}
+
+test "a folded part and the list of programs warn of a mark, and its run says nothing of it" {
+  play(() => {
+    work = two_ways()
+    work.lab.mark("Q")
+    _ = work.add(7, "A", ["C"], ["Tables"])
+    tab = work.open()
+    expect tab.texts(css(".steps h4")).is_empty() and warnings(tab) == [about_q]
+    expect tab.texts(css(".programs li"))
+      == ["P on MS-DOS", "Q on Linux Out of use The disk has failed"]
+
+    tab.click("Start a run")
+    tab.click(each("What survives, and the steps", "Open this run"))
+    expect tab.texts(css(".steps h4")) == ["1. P", "2. Q"]
+    expect tab.count(css(".outage")) == 0 and not tab.screen().contains("The disk has failed")
   })
 }

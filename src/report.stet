@@ -9,6 +9,7 @@ import ./promises
 import ./search { Link }
 import ./state { State }
 import ./survival { Fate, Mark }
+import ./term { Outage }
 
 pub data Step {
   version: Version,
@@ -33,7 +34,9 @@ pub data Trail {
   is_tested_anywhere: Bool,
 }
 
-pub data Report { steps: List<Step>, trails: List<Trail> }
+// For each step, `outages` says why its program is out of use, if it is. That isn't in Step, since
+// a run saves those.
+pub data Report { steps: List<Step>, trails: List<Trail>, outages: List<Outage?> }
 
 pub fn describe(db: State, saved: Entries, chain: [Link]) -> Report {
   proved require promises.is_copy_of(db, saved)
@@ -55,11 +58,16 @@ pub fn describe(db: State, saved: Entries, chain: [Link]) -> Report {
   shown = Report {
     steps: chain.map(link => step(db, link.id)),
     trails: catalogue.terms_in(db, :feature).map(feature => trail(db, saved, chain, feature.id)),
+    outages: chain.map(link => outage_at(db, saved, link)),
   }
 
   // This makes the proof much quicker.
   prove promises.versions_in(shown) == promises.versions_of(db, chain)
   shown
+}
+
+fn outage_at(db: State, saved: Entries, link: Link) -> Outage? {
+  db.terms.get(saved[link.id].entry.notes.program_id)?.outage
 }
 
 spec fn is_always_kept(saved: Entries, chain: [Link], feature_id: Str) -> Bool {

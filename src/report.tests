@@ -85,10 +85,13 @@ test "nothing of a collection runs off the paper, however long its chains or its
     work.finish(work.start(part_ids[0]), entry.Comment.of("W".repeat(1_000)) else panic("it fits"))
     _ = work.lab.confirmed("{long} 0 > Other > {long} 1", kept: [long])
     work.withdraw(ids[0])
+    work.lab.mark(long, term.Outage.of("W".repeat(200)) else panic("it fits"))
     tab = work.open()
     tab.resize(718, 1_047)
     tab.set_printing(true)
     expect tab.count(css(".trails")) == 2
+    expect tab.texts(css(".alert.outage")).size == steps - 1
+    expect tab.is_visible(css(".programs .outage"))
     expect not tab.overflows_horizontally(css("html, .part, .scroller, .route, .fate, .totals dd"))
   })
 }

@@ -200,7 +200,11 @@ pub fn shown(db: State, saved: Entries, user: User, id: Str, run: Run) -> ShownR
     id,
     started_at: record.started_at,
     named: record.named,
-    chain: Report { steps: record.steps.map(it => signed_today(db, it)), trails: record.trails },
+    chain: Report {
+      steps: record.steps.map(it => signed_today(db, it)),
+      trails: record.trails,
+      outages: List.filled(record.steps.size, none),
+    },
     today: doubts.today(db, saved, record, is_live: run.abandoned is none),
     finished: shown_ending(user, run.finished),
     abandoned: shown_ending(user, run.abandoned),

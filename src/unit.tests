@@ -29,7 +29,9 @@ pub fn Unit.term(self, category: Category, name: Str) -> Text {
 
 // Ann marks a program out of use.
 pub fn Unit.mark(self, program: Str, reason: Outage = "The disk has failed") {
-  @ann.send(Server.catalogue.mark_out_of_use(@term(:program, program), Seen.of(@outage(program)), reason))
+  @ann.send(
+    Server.catalogue.mark_out_of_use(@term(:program, program), Seen.of(@outage(program)), reason)
+  )
 }
 
 pub fn Unit.put_back(self, program: Str) {

@@ -50,7 +50,9 @@ view TermTable(category: Category, terms: List<ListedTerm>, may_change: Bool) {
   live columns = [
     data_table.column("wording.name", "Name"),
     data_table.column("wording.detail", @words.detail),
-    data_table.column("wording.description", "Description", cell_class: "wrap", also_shows: ["outage"]),
+    data_table.column("wording.description", "Description", cell_class: "wrap", also_shows: [
+      "outage",
+    ]),
     data_table.column("uses", "Entries"),
     data_table.actions_column("Actions", width: if category == :program { 260 } else { 150 }),
   ]

@@ -104,6 +104,12 @@ pub view Chain(
 
   <div class="stack roomy" class.folded={is_folded}>
     <Route steps={chain.steps}/>
+    for i, step in chain.steps key step.version.id {
+      reason = chain.outages[i] else continue
+      <p class="alert danger outage">
+        "Step {i + 1} needs {step.program}, which is out of use: {reason}"
+      </p>
+    }
     for i, step in chain.steps if not step.disputed.is_empty() key step.version.id {
       <p class="alert warning">
         if today is none {

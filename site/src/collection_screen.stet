@@ -10,6 +10,7 @@ import ../../src/state { PlanTitle }
 import ./layout { Field, Shell }
 import ./part_card { AbandonedCard, PartCard, stage_label }
 import ./part_form { EditPartDialog, NewPartDialog }
+import ./parts { OutageNote }
 
 const deletion_warning =
   "Delete this collection? All its parts and the record of every run go with it, for good."
@@ -88,6 +89,7 @@ view Overview(shown: FullCollection) {
           <li>
             {it.name}
             if not it.runs_on.is_blank() { <span class="muted">" on {it.runs_on}"</span> }
+            if it.outage is some(reason) { " " <OutageNote reason={reason}/> }
           </li>
         }
       </ul>

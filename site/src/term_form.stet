@@ -99,7 +99,9 @@ pub view OutageDialog(listed: ListedTerm, on.close) {
       }
     >
       <h2>"Mark {listed.wording.name} out of use"</h2>
-      <p>"Chains that need it will warn of this, with your reason. Its entries stay as they are."</p>
+      <p>
+        "Chains that need it will warn of this, with your reason. Its entries stay as they are."
+      </p>
       if listed.outage is some(reason) { <p><OutageNote reason={reason}/></p> }
       <Field label="Reason" name="reason" required autofocus/>
       <footer>
