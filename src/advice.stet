@@ -26,10 +26,13 @@ pub QuestionV1 is store.Row
 // There can be astronomically many equally short chains, so only this many are compared.
 pub const most_compared = 500
 
-// Returns the shortest chains that answer the question, with those that preserve the most first.
+// Returns the shortest chains that answer the question. The runnable ones come first, and then
+// those that preserve the most. `out_of_use` has programs' ids, and has no effect on the chains'
+// length.
 pub fn recommended(
   entries: Entries,
   question: Question,
+  out_of_use: Set<Text> = Set(),
   limit: Int = most_compared,
 ) -> List<List<Link>> {
   require limit > 0
@@ -42,8 +45,28 @@ pub fn recommended(
 
   links = usable_links(entries, question.must_keep)
   var chains = search.shortest_chains(links, question.from_id, question.to_id, limit)
-  chains.sort_by(chain => -count_preserved(entries, chain))
+  held_up = chains.filter(chain => not is_runnable(chain, entries, out_of_use))
+  if held_up.first() is some(shortest) {
+    // The runnable chains may all be beyond the limit, so they get a search of their own.
+    in_use = links.filter(link => is_in_use(link, entries, out_of_use))
+    chains = search.shortest_chains(in_use, question.from_id, question.to_id, limit)
+    chains.retain(chain => chain.size == shortest.size)
+    if chains.size < limit { chains.extend(held_up) }
+  }
+
+  chains.sort_by(
+    chain => (not is_runnable(chain, entries, out_of_use), -count_preserved(entries, chain))
+  )
+  chains.truncate(limit)
   chains
+}
+
+pub fn is_runnable(chain: [Link], entries: Entries, out_of_use: Set<Text>) -> Bool {
+  chain.all(link => is_in_use(link, entries, out_of_use))
+}
+
+fn is_in_use(link: Link, entries: Entries, out_of_use: Set<Text>) -> Bool {
+  entries.get(link.id) is some(saved) and not out_of_use.has(saved.entry.notes.program_id)
 }
 
 // A chain answers a question if it joins the two kinds, and each of its steps is safe.

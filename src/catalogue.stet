@@ -61,6 +61,16 @@ pub fn terms_in(db: State, category: Category) -> List<ListedTerm> {
   listed
 }
 
+// The ids of the programs that are out of use.
+pub fn out_of_use(db: State) -> Set<Text> {
+  var ids = Set<Text>()
+  for row in db.terms.all() {
+    if row.value().outage is not none { ids.add(row.key()) }
+  }
+
+  ids
+}
+
 export mutation add(edit db: State, edit tx: Tx, category: Category, wording: Wording) -> Text {
   access.check_tester(tx.role)
   (id, added) = (tx.new_id(), Term { category, wording })

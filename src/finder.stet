@@ -1,6 +1,7 @@
 // Answers a curator's question, from the entries as they are now.
 import server/backend { User }
 import ./advice { Question }
+import ./catalogue
 import ./disputes { Entries }
 import ./leads { DeadEnd, Lead }
 import ./promises
@@ -14,19 +15,19 @@ pub type Answer =
   | needs_start(starts: List<Lead>)
   | needs_target(destinations: List<Lead>)
   | same_kind
-  | found(question: Question, best: List<Report>, equally_short: Int)
+  | found(question: Question, best: List<Report>, equally_short: Int, runnable: Int)
   | dead_end(DeadEnd)
 
 // An id is empty if she hasn't chosen that kind yet.
 export query ask(_: User, db: State, question: Question) -> Answer {
-  claim if succeeds and result is :found(_, best, _) {
+  claim if succeeds and result is :found(_, best, _, _) {
     every shown in best { promises.cannot_mislead(db, question, shown) }
   }
 
   // A proper question gets a chain whenever there is one, and otherwise a dead end.
-  claim succeeds and (result is :found(_, _, _) | :dead_end(_)) == is_answerable(db, question)
+  claim succeeds and (result is :found(_, _, _, _) | :dead_end(_)) == is_answerable(db, question)
   claim if succeeds and result is :dead_end(_) { not promises.has_chain(db, question) }
-  claim if succeeds and result is :found(asked, best, equally_short) {
+  claim if succeeds and result is :found(asked, best, equally_short, _) {
     asked == question
       and equally_short >= 1
       and best.size == min(equally_short, 5)
@@ -48,13 +49,13 @@ export query ask(_: User, db: State, question: Question) -> Answer {
 
   if question.from_id == question.to_id { return :same_kind }
 
-  Offer { best, equally_short, .. } = offer(db, saved, question)
+  Offer { best, equally_short, runnable, .. } = offer(db, saved, question)
   if best.is_empty() { return :dead_end(leads.dead_end(db, saved, question)) }
-  :found(question, best, equally_short)
+  :found(question, best, equally_short, runnable)
 }
 
-// The best few of the shortest chains, and how many were compared.
-pub data Offer { question: Question, best: List<Report>, equally_short: Int }
+// The best few of the shortest chains, how many were compared, and how many of those are runnable.
+pub data Offer { question: Question, best: List<Report>, equally_short: Int, runnable: Int }
 
 pub fn offer(db: State, saved: Entries, question: Question) -> Offer {
   proved require promises.is_copy_of(db, saved) and question.from_id != question.to_id
@@ -70,14 +71,16 @@ pub fn offer(db: State, saved: Entries, question: Question) -> Offer {
       }
   }
 
-  chains = advice.recommended(saved, question)
+  out_of_use = catalogue.out_of_use(db)
+  chains = advice.recommended(saved, question, out_of_use)
   proof promises.carry_over(db, saved, question, chains)
   best = chains[..min(chains.size, most_shown)].map(chain => report.describe(db, saved, chain))
   prove every shown in best { promises.cannot_mislead(db, question, shown) } by {
     promises.rule_out_harm(db, question, shown)
   }
 
-  Offer { question, best, equally_short: chains.size }
+  runnable = chains.count(chain => advice.is_runnable(chain, saved, out_of_use))
+  Offer { question, best, equally_short: chains.size, runnable }
 }
 
 // She has chosen two different kinds, and all that she names is in the catalogue.

@@ -304,7 +304,7 @@ fn World.ask(edit self, from: Int, to: Int, must_keep: [Int]) {
     return
   }
 
-  :found(_, best, equally_short) = answer else panic("that's a proper question")
+  :found(_, best, equally_short, _) = answer else panic("that's a proper question")
   offered = best.map(shown => @chain_in(shown))
   expect equally_short == chains.size and offered.all(chain => chains.has(chain))
   expect Set.of(offered).size == min(chains.size, 5)

@@ -9,7 +9,7 @@ import ./catalogue
 import ./collections
 import ./main { play }
 import ./term { Outage, Wording }
-import ./unit { change_method, confirm_as, new_unit }
+import ./unit { Unit, change_method, confirm_as, new_unit }
 import ./plans
 import ./entries
 import ./runs
@@ -230,5 +230,95 @@ test "a folded part and the list of programs warn of a mark, and its run says no
     tab.click(each("What survives, and the steps", "Open this run"))
     expect tab.texts(css(".steps h4")) == ["1. P", "2. Q"]
     expect tab.count(css(".outage")) == 0 and not tab.screen().contains("The disk has failed")
+  })
+}
+
+// ## The order of chains
+
+fn programs(lab: Unit, from: Str, to: Str) -> List<Text> {
+  lab.reports(from, to).map(chain => chain.steps.map(step => step.program).join(" "))
+}
+
+test "a runnable chain comes first, though it preserves less, until the other is runnable again" {
+  play(() => {
+    lab = two_ways().lab
+    first_answer = lab.reports("A", "C", ["Footnotes"])
+    tab = lab.cy.open_tab(lab.address("A", "C", ["Footnotes"]))
+    expect tab.texts(css(".leg")) == ["P", "Q"] and first_answer[1].steps[1].program == "R"
+
+    lab.mark("Q")
+    wait(15s)
+    expect tab.texts(css(".leg")) == ["P", "R"] and warnings(tab).is_empty()
+    expect tab.texts(css(".lost-here li")) == ["Tables"]
+    expect tab.has_text(css("main"), "2 chains are this short. Those whose programs are all in use")
+    tab.click("Alternative 1")
+    expect tab.texts(css(".leg")) == ["P", "Q"] and warnings(tab) == [about_q]
+
+    lab.put_back("Q")
+    wait(15s)
+    expect lab.reports("A", "C", ["Footnotes"]) == first_answer and warnings(tab).is_empty()
+    expect tab.has_text(css("main"), "The first preserves at least as much as the others.")
+  })
+}
+
+test "a ready part moves to a runnable chain, and can still be started by the other" {
+  play(() => {
+    work = two_ways()
+    first = work.add(40, "A", ["C"], ["Footnotes"])
+    (tab, by_q) = (work.open(), work.choice(first))
+    expect tab.texts(css(".programs li")) == ["P on MS-DOS", "Q on Linux"]
+    work.lab.mark("Q")
+    wait(15s)
+    expect tab.texts(css(".programs li")) == ["P on MS-DOS", "R on Windows 98"]
+
+    second = work.add(7, "A", ["C"], ["Tables"])
+    wait(15s)
+    expect tab.texts(css(".leg")) == ["P", "R", "P", "Q"] and warnings(tab) == [about_q]
+    expect tab.texts(css(".programs li"))
+      == ["P on MS-DOS", "R on Windows 98", "Q on Linux Out of use The disk has failed"]
+
+    _ = work.lab.cy.send(Server.runs.start(work.id, first, by_q))
+    _ = work.start(second)
+    wait(15s)
+    expect tab.texts(css(".leg")) == ["P", "Q", "P", "Q"] and tab.count(css(".outage")) == 0
+  })
+}
+
+test "a mark brings no longer chain, and no other target" {
+  play(() => {
+    work = two_ways()
+    direct = work.lab.confirmed("A > S > C")
+    _ = work.lab.confirmed("A > P > D")
+    work.lab.mark("S")
+    expect programs(work.lab, "A", "C") == ["S"]
+    expect work.chains(work.add(40, "A", ["C", "D"])) == [[direct]]
+  })
+}
+
+test "the one runnable chain of 625 comes first, and the others keep their order" {
+  set_time_limit(2m)
+  play(() => {
+    (work, names) = (two_ways(), ["V", "W", "X", "Y", "Z"])
+    for name in names {
+      // The best of the 500 that are compared is the last of them to be found.
+      for i in 1..=4 {
+        is_best = name == if i == 4 { "Y" } else { "Z" }
+        kept: List<Str> = if is_best { ["Tables"] } else { [] }
+        _ = work.lab.confirmed("K{i} > {name} > K{i + 1}", kept: kept)
+      }
+    }
+
+    (before, part_id) = (programs(work.lab, "K1", "K5"), work.add(1, "K1", ["K5"]))
+    expect before[0] == "Z Z Z Y"
+    for name in names { work.lab.mark(name) }
+    for name in names {
+      work.lab.put_back(name)
+      (offered, runnable) = (programs(work.lab, "K1", "K5"), "{name} {name} {name} {name}")
+      expect offered[0] == runnable and offered[1..] == before.filter(it => it != runnable)[..4]
+      expect work.part(part_id).prospect is :ready(offer)
+        and offer.best == work.lab.reports("K1", "K5")
+        and (offer.equally_short, offer.runnable) == (500, 1)
+      work.lab.mark(name)
+    }
   })
 }

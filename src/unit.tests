@@ -90,7 +90,7 @@ pub fn Unit.address(self, from: Str, to: Str, must_keep: [Str] = []) -> Text {
 // The chains that Cy is recommended.
 pub fn Unit.reports(self, from: Str, to: Str, must_keep: [Str] = []) -> List<Report> {
   answer = @cy.send(Server.finder.ask(@question(from, to, must_keep)))
-  if answer is :found(_, best, _) { copy best } else { [] }
+  if answer is :found(_, best, _, _) { copy best } else { [] }
 }
 
 pub fn seen_by(person: TestClient, id: Str) -> Seen<Version> {

@@ -115,7 +115,7 @@ def check():
     ann, bo = two_testers()
     kinds, program, features = fill(ann, bo)
     question = {"from_id": kinds[0][0], "to_id": kinds[12][0], "must_keep": features[:-1]}
-    _, best, _ = timed("a chain", bo, "finder/ask", question=question)["found"]
+    _, best, _, _ = timed("a chain", bo, "finder/ask", question=question)["found"]
     assert [len(chain["steps"]) for chain in best] == [12] * 5
     assert [trail["fate"] for trail in best[0]["trails"]].count("preserved") == 39
 

@@ -10,7 +10,7 @@ import ../../src/report { Report, Step, Trail }
 import ./save_plan { SavePlan }
 import ./trails { Trails }
 
-pub view Chains(question: Question, best: List<Report>, equally_short: Int) {
+pub view Chains(question: Question, best: List<Report>, equally_short: Int, runnable: Int) {
   // A colleague's change can reorder the list while she's looking at it, so her choice is kept by
   // its steps.
   var picked: List<Version> = []
@@ -22,7 +22,7 @@ pub view Chains(question: Question, best: List<Report>, equally_short: Int) {
     <hgroup>
       <h2 class="headline">{headline(question, chain)}</h2>
       if equally_short > 1 {
-        <p class="screen-only">{about_others(best.size, equally_short)}</p>
+        <p class="screen-only">{about_others(best.size, equally_short, runnable)}</p>
       }
     </hgroup>
     <div class="row screen-only">
@@ -78,8 +78,16 @@ fn headline(question: Question, chain: Report) -> Text {
   }
 }
 
-pub fn about_others(shown: Int, found: Int) -> Text {
-  if shown < found {
+pub fn about_others(shown: Int, found: Int, runnable: Int) -> Text {
+  if 0 < runnable < found {
+    count = if shown < found {
+      "More chains are just as short"
+    } else {
+      "{found} chains are this short"
+    }
+
+    "{count}. Those whose programs are all in use come first, even if they preserve less."
+  } else if shown < found {
     "More chains are just as short. These {shown} preserve the most of the {found} that were compared."
   } else {
     "{found} chains are this short. The first preserves at least as much as the others."

@@ -38,11 +38,12 @@ view FinderScreen(
     <FeaturePicker features={@terms.features} ids={@keep} on.choose={@keep = value}/>
   </div>
   match @answer {
-    :found(question, best, equally_short) => <Chains
+    :found(question, best, equally_short, runnable) => <Chains
       key={question}
       question={question}
       best={best}
       equally_short={equally_short}
+      runnable={runnable}
     />
     :dead_end(dead_end) => <NoChain dead_end={dead_end} to={edit @to} keep={edit @keep}/>
     :needs_start(starts) => <Starts starts={starts} on.choose={@from = value}/>

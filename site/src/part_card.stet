@@ -66,7 +66,9 @@ pub view PartCard(collection_id: Text, shown: ShownPart, on.edit) {
       :ready(offer) => {
         position = position_in(offer.best, @picked)
         if offer.equally_short > 1 {
-          <p class="muted screen-only">{about_others(offer.best.size, offer.equally_short)}</p>
+          <p class="muted screen-only">
+            {about_others(offer.best.size, offer.equally_short, offer.runnable)}
+          </p>
         }
         <Alternatives
           id="chains-{shown.id}"
