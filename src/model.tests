@@ -3,6 +3,7 @@
 import calls { Edit, Seen }
 import server/scenarios { TestClient, kill, start }
 import ./advice { Question }
+import ./catalogue
 import ./collection { Part, Targets }
 import ./collections
 import ./disagreements { Disagreement }
@@ -18,6 +19,7 @@ import ./plans
 import ./report { Report }
 import ./reviews
 import ./runs { Choice, ShownRun }
+import ./term { Outage }
 import ./unit { new_unit }
 import ./writing
 import ./queue
@@ -33,7 +35,12 @@ type Person = ann | bo | cy | di  // Ann and Bo are testers, Cy is a curator, an
 data Conversion { from: Kind, program: Program, to: Kind, outcomes: [Outcome; 2] }
 
 type Deed = revise(Conversion) | confirm | object | withdraw | restore
-type Step = write(Person, Conversion) | act(Person, Pick, Deed) | restart
+
+type Step =
+  | write(Person, Conversion)
+  | act(Person, Pick, Deed)
+  | toggle_mark(Person, Program)
+  | restart
 
 // ## The model
 
@@ -131,6 +138,15 @@ fn preserved(notes: [Note], chain: [Int]) -> Int {
   fates(notes, chain).count(it => it == "preserved")
 }
 
+fn marked_steps(notes: [Note], marked: [Bool], chain: [Int]) -> List<Bool> {
+  chain.map(i => marked[notes[i].conversion.program])
+}
+
+// The higher this is, the earlier a chain comes.
+fn merit(notes: [Note], marked: [Bool], chain: [Int]) -> (Bool, Int) {
+  (not marked_steps(notes, marked, chain).has(true), preserved(notes, chain))
+}
+
 // ## The two side by side
 
 data SavedPlan { from: Int, to: Int, must_keep: List<Int>, steps: List<(Int, Int)> }
@@ -142,6 +158,7 @@ data World {
   programs: List<Text>,
   ids: List<Text> = [],
   notes: List<Note> = [],
+  marked: List<Bool> = [false, false],  // for each program
   plans: List<SavedPlan> = [],
 }
 
@@ -213,10 +230,32 @@ fn World.act(edit self, person: Person, at: Int, deed: Deed) {
   }
 }
 
+fn World.toggle_mark(edit self, person: Person, program: Program) {
+  (client, id) = (@client(person), @programs[program])
+  was: Outage? = if @marked[program] { "Broken." } else { none }
+  reply = if @marked[program] {
+    client.post_call(Server.catalogue.put_back_in_use(id, Seen.of(was)))
+  } else {
+    client.post_call(Server.catalogue.mark_out_of_use(id, Seen.of(was), "Broken."))
+  }
+
+  expect reply.status() == if person == :cy { 403 } else { 200 }
+  if person != :cy { @marked[program] = not @marked[program] }
+}
+
 fn World.position(self, id: Str) -> Int { @ids.find(id) else panic("no such entry was written") }
 
 fn World.chain_in(self, shown: Report) -> List<Int> {
   shown.steps.map(step => @position(step.version.id))
+}
+
+// She's shown the best of the chains in order, each with its warnings.
+fn World.check_order(self, best: [Report], chains: [List<Int>]) {
+  offered = best.map(shown => @chain_in(shown))
+  expect offered.map(chain => merit(@notes, @marked, chain))
+    == chains.map(chain => merit(@notes, @marked, chain)).sorted().reversed()[..offered.size]
+  expect best.map(shown => shown.outages.map(it => it is not none))
+    == offered.map(chain => marked_steps(@notes, @marked, chain))
 }
 
 // She's told that a way could open just if one could, and confirming what's listed would open it.
@@ -304,12 +343,12 @@ fn World.ask(edit self, from: Int, to: Int, must_keep: [Int]) {
     return
   }
 
-  :found(_, best, equally_short, _) = answer else panic("that's a proper question")
+  :found(_, best, equally_short, runnable) = answer else panic("that's a proper question")
   offered = best.map(shown => @chain_in(shown))
   expect equally_short == chains.size and offered.all(chain => chains.has(chain))
   expect Set.of(offered).size == min(chains.size, 5)
-  expect offered.map(chain => preserved(@notes, chain))
-    == chains.map(chain => preserved(@notes, chain)).sorted().reversed()[..offered.size]
+  expect runnable == chains.count(chain => not marked_steps(@notes, @marked, chain).has(true))
+  @check_order(best, chains)
   expect best.map(shown => shown.trails.map(it => "{it.fate.name}"))
     == offered.map(chain => fates(@notes, chain))
 
@@ -362,6 +401,7 @@ test "a curator is told what a plain model would tell her" (
         :write(person, conversion) => world.write(person, conversion)
         :act(person, pick, deed) =>
           world.act(person, world.notes.size - 1 - pick % world.notes.size, deed)
+        :toggle_mark(person, program) => world.toggle_mark(person, program)
         :restart => {
           kill()
           start([])
@@ -499,6 +539,7 @@ fn World.end(self, edit desk: Desk, pick: Pick, finishes: Bool) {
 
 fn World.check_run(self, job: Job, wish: Wish, shown: ShownRun) {
   expect shown.id == job.id and @chain_in(shown.chain) == job.chain
+  expect shown.chain.outages.all(it => it is none)
   expect shown.chain.trails.map(it => "{it.fate.name}") == job.fates
   expect @features.map(id => "{shown.today.fates[id].name}")
     == List.filled_by(2, feature => fate_today(@notes, job, feature))
@@ -521,6 +562,7 @@ fn World.check_desk(self, desk: Desk) {
       @check_run(job, wish, run)
     } else if part.prospect is :ready(offer) {
       expect offer.equally_short == chains.size and offer.best.all(it => chains.has(@chain_in(it)))
+      @check_order(offer.best, chains)
     } else {
       expect part.stage == :blocked and chains.is_empty()
     }
@@ -538,6 +580,7 @@ type Chore =
   | write(Conversion)
   | act(Person, Pick, Deed)
   | retest(Pick, [Outcome; 2], is_new_entry: Bool)
+  | toggle_mark(Program)
   | start_all
   | end(Pick, finishes: Bool)
   | restart
@@ -577,6 +620,7 @@ test "a collection and its runs say what a plain model would" (
             world.act(:bo, at, :confirm)
           }
         }
+        :toggle_mark(program) => world.toggle_mark(:ann, program)
         :start_all => for part in 0..desk.wishes.size { world.start(edit desk, part) }
         :end(pick, finishes) => world.end(edit desk, pick, finishes)
         :restart => {

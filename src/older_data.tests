@@ -1,5 +1,6 @@
-// Starts on accounts that were saved before senders and earlier names were recorded, and on a plan
-// from before there were collections.
+// Starts on accounts that were saved before senders and earlier names were recorded, on a plan
+// from before there were collections, and on a collection and a program from before runs had a
+// limit and programs had marks.
 import calls { Edit }
 import server/members
 import server/password_reset
@@ -10,13 +11,17 @@ import server/scenarios { Checkpoint, anonymous, checkpoint }
 import server/store
 import ./account { mailed_code, signed_in }
 import ./advice { Question }
+import ./bequest { Bequest }
+import ./collection { Collection, Ending, NamedPart, Part, Record, Run }
 import ./collections
 import ./main { play_with, serve }
 import ./people { id_of, invited }
 import ./plans
 import ./reset
 import ./runs
-import ./state { Plan, UserName }
+import ./state { ItemKey, Plan, UserName }
+import ./term { Category, Wording }
+import ./unit { Unit, new_unit }
 
 // All that an older build saved about people. It had no rule against namesakes.
 type OlderState {
@@ -93,5 +98,64 @@ test "older data opens with its plans, and no collections" with scenarios {
     expect bo.send(Server.collections.list()).is_empty()
       and bo.send(Server.runs.count_in_doubt()) == 0
     _ = bo.send(Server.collections.add("Disks"))
+  })
+}
+
+data UnmarkedTerm { category: Category, wording: Wording }
+
+type StateWithRuns {
+  terms: store.Table<Text, UnmarkedTerm> = store.Table(),
+  collections: store.Table<(Text, Text), Private<Collection>> = store.Table(),
+  runs: store.Table<ItemKey, Run> = store.Table(),
+}
+
+StateWithRuns is store.Tables
+
+StateWithRuns is saved_state.Stored {
+  keeps_members = true
+  keeps_jobs = true
+
+  fn rules(_before: StateWithRuns, _after: StateWithRuns, edit _tx: saved_state.Tx) {}
+}
+
+const with_runs = saved_state.Database<StateWithRuns>.new()
+
+fn save_101_runs() {
+  with saved_state.Store = with_runs.open(state.store_options) {
+    password = members.hash_password("a-password", with_runs)
+    with_runs.change(rules.no_caller(), (db, tx) => {
+      id = copy members.add_account(edit tx, "gus@example.com", password, with_runs).id
+      db.terms.insert("p", UnmarkedTerm { category: :program, wording: Wording { name: "P" } })
+      db.collections.insert((id, "disks"), Private(id, Collection {
+        title: "Disks",
+        created_at: tx.now,
+      }))
+
+      part = Part { from_id: "a", files: 40, target_ids: ["b"], must_keep: [] }
+      named = NamedPart { part, from: "A", targets: ["B"], must_keep: [] }
+      run = Run {
+        part_id: "removed",
+        record: Private(id, Record { started_at: tx.now, named, steps: [], trails: [] }),
+        abandoned: Private(id, Ending { at: tx.now, words: "Not now." }),
+      }
+
+      for i in 0..101 { db.runs.insert((id, "disks", "{i}"), run) }
+    })
+  }
+}
+
+fn main_with_101_runs() -> u8 {
+  save_101_runs() catch e { panic("{e}") }
+  serve()
+}
+
+test "an older program is in use, and a collection keeps its 101 runs but starts no more"
+    with scenarios {
+  play_with(main_with_101_runs, () => {
+    lab = Unit { ..new_unit(), cy: signed_in("gus") }
+    expect lab.term(:program, "P") == "p" and lab.outage("P") is none
+    work = Bequest { id: "disks", e1: lab.confirmed("A > P > B"), e2: "", e3: "", lab }
+    expect work.start(work.add(40, "A", ["B"])) fails e and e.message.contains("100 runs")
+    expect work.shown().abandoned.size == 101
   })
 }

@@ -4,7 +4,8 @@
 There are 13 generations of 10 kinds, and each kind converts to every kind of the next generation.
 That makes 1,200 confirmed entries with 40 findings each, and 10^11 shortest chains. Each conversion
 is then tested again, and loses everything. Before that, COLLECTIONS collections are each given 30
-parts with five targets, and a run is started on every part.
+parts with five targets, and a run is started on every part. The ready parts are also timed with
+their program out of use.
 """
 import http.client, json, os, re, subprocess, time, uuid
 from concurrent.futures import ThreadPoolExecutor
@@ -79,7 +80,17 @@ def timed(what, cookie, export, **arguments):
     return result
 
 
-def start_runs(bo, kinds, features, steps):
+def check_outage(bo, program, collection_id):
+    reason = "x" * 200
+    timed("marking a program", bo, "catalogue/mark_out_of_use", id=program, seen=None, reason=reason)
+    shown = timed("30 parts that aren't runnable", bo, "collections/one", id=collection_id)
+    assert [chain["outages"] for it in shown["parts"]
+            for chain in it["prospect"]["ready"]["best"]] == [[reason] * 12] * 150
+    assert [it["outage"] for it in shown["programs"]] == [reason]
+    timed("putting it back", bo, "catalogue/put_back_in_use", id=program, seen=reason)
+
+
+def start_runs(bo, kinds, program, features, steps):
     """Returns the id of one collection, whose runs are as long as any can be."""
     part = {"from_id": kinds[0][0], "files": 1_000_000, "target_ids": kinds[12][:5],
             "must_keep": features[:-1]}
@@ -99,6 +110,7 @@ def start_runs(bo, kinds, features, steps):
         assert [len(it["prospect"]["ready"]["best"]) for it in shown["parts"]] == [5] * 30
         assert {"stage": "ready", "files": 30_000_000} in shown["totals"]
         assert len(timed("ready collections", bo, "collections/list")) == COLLECTIONS
+        check_outage(bo, program, added[0][0])
         list(pool.map(start_all, added))
     return added[0][0]
 
@@ -129,7 +141,7 @@ def check():
     assert [plan["health"] for plan in timed("plans", bo, "plans/list")] == ["holds"] * 20
     assert len(timed("all entries", bo, "entries/list")) == 1200
     assert timed("the queue's count", bo, "queue/count") == 0
-    collection_id = start_runs(bo, kinds, features, steps)
+    collection_id = start_runs(bo, kinds, program, features, steps)
     check_runs(bo, collection_id, in_doubt=False)
 
     convert_all(ann, bo, kinds, program, [{"feature_id": id, "outcome": "lost"} for id in features])
