@@ -5,8 +5,12 @@ import extra/text_order
 import server/backend { Tx, User }
 import server/store
 import ./access
+import ./collection { Run }
+import ./collection_promises { is_doubted }
 import ./common_terms
-import ./state { State, TermIndexes }
+import ./promises
+import ./roles { Role }
+import ./state { Plan, State, TermIndexes }
 import ./term { Category, Outage, Term, Wording }
 
 pub data ListedTerm { key id: Text, wording: Wording, uses: Int, outage: Outage? = none }
@@ -123,10 +127,18 @@ export mutation mark_out_of_use(
   seen: Seen<Outage?>,
   reason: Outage,
 ) {
+  claim succeeds == may_set_outage(old db, tx.role, id, seen)
+  claim if succeeds { sets_just_an_outage(old db, db, id, reason) }
+  claim if succeeds { upsets_no_plan_or_run(old db, db) }
+
   set_outage(edit db, tx.role, id, seen, reason)
 }
 
 export mutation put_back_in_use(edit db: State, edit tx: Tx, id: Text, seen: Seen<Outage?>) {
+  claim succeeds == may_set_outage(old db, tx.role, id, seen)
+  claim if succeeds { sets_just_an_outage(old db, db, id, none) }
+  claim if succeeds { upsets_no_plan_or_run(old db, db) }
+
   set_outage(edit db, tx.role, id, seen, none)
 }
 
@@ -135,6 +147,31 @@ fn set_outage(edit db: State, rank: Int, id: Str, seen: Seen<Outage?>, outage: O
   if saved.category != :program { fail calls.invalid("Only a program can be out of use.") }
   seen.check_unchanged(saved.outage)
   db.terms.put(id, Term { ..saved, outage })
+}
+
+spec fn may_set_outage(db: State, rank: Int, id: Str, seen: Seen<Outage?>) -> Bool {
+  rank >= Role.tester.rank()
+    and db.terms.row(id) is some(saved)
+    and (saved.category == :program and saved.outage == seen.value)
+}
+
+spec fn sets_just_an_outage(before: State, after: State, id: Str, outage: Outage?) -> Bool {
+  before.terms.row(id) is some(was)
+    and after.terms.row(id) == Term { ..was, outage }
+    and after.terms.differs_only_at(before.terms, id)
+    and identical(after, State { ..before, terms: after.terms })
+}
+
+// The harm that must never happen: a machine's failure stops a plan from holding, or puts a run in
+// doubt.
+spec fn upsets_no_plan_or_run(before: State, after: State) -> Bool {
+  (every plan: Plan {
+    promises.is_shortest(after, plan.question, plan.steps)
+      == promises.is_shortest(before, plan.question, plan.steps)
+  })
+    and every run: Run {
+      is_doubted(after, run.record.owner, run) == is_doubted(before, run.record.owner, run)
+    }
 }
 
 // Renaming Footnotes to Formulas would change what confirmed entries say, with nobody confirming

@@ -59,6 +59,7 @@ pub spec fn is_prospect_of(db: State, part: Part, prospect: Prospect) -> Bool {
         is_best_for(db, part, promises.versions_in(shown))
           and promises.is_faithful(db, shown)
           and promises.cannot_mislead(db, offer.question, shown)
+          and promises.warns_of_outages(db, shown)
       }
     :live_run(_) => false
   }
@@ -84,6 +85,7 @@ pub spec fn shows_its_record(db: State, record: Record, shown: ShownRun) -> Bool
   shown.started_at == record.started_at
     and shown.named == record.named
     and shown.chain.trails == record.trails
+    and (every it in shown.chain.outages { it is none })
     and shown.chain.steps.size == record.steps.size
     and every i, it in record.steps {
       shown.chain.steps[i] == Step {
@@ -125,17 +127,19 @@ pub spec fn is_sound(db: State, it: RecordedStep, feature_ids: [Text]) -> Bool {
     and every id in feature_ids { promises.evidence_at(db, it.step.version, id) == :kept }
 }
 
+pub spec fn is_lost_today(db: State, steps: [RecordedStep], feature_id: Str) -> Bool {
+  any it in steps {
+    stands(db, it) and promises.evidence_at(db, it.step.version, feature_id) == :lost
+  }
+}
+
 pub spec fn is_fate_today(db: State, steps: [RecordedStep], recorded: Trail, fate: Fate) -> Bool {
   id = recorded.feature_id
-  is_lost = any it in steps {
-    stands(db, it) and promises.evidence_at(db, it.step.version, id) == :lost
-  }
-
   is_kept = every it in steps {
     stands(db, it) and promises.evidence_at(db, it.step.version, id) == :kept
   }
 
-  (fate == :lost) == (recorded.fate == :lost or is_lost)
+  (fate == :lost) == (recorded.fate == :lost or is_lost_today(db, steps, id))
     and (fate == :preserved) == (recorded.fate == :preserved and is_kept)
 }
 
@@ -145,6 +149,9 @@ pub spec fn is_judged_today(db: State, record: Record, is_live: Bool, today: Tod
       any it in record.trails {
         it.feature_id == id and is_fate_today(db, record.steps, it, fate)
       }
+    })
+    and (every added in today.added_features {
+      added.is_lost == is_lost_today(db, record.steps, added.id)
     })
     and every i, it in record.steps {
       (any doubt in today.doubts { doubt.step == i })

@@ -24,6 +24,10 @@ export query ask(_: User, db: State, question: Question) -> Answer {
     every shown in best { promises.cannot_mislead(db, question, shown) }
   }
 
+  claim if succeeds and result is :found(_, best, _, _) {
+    every shown in best { promises.warns_of_outages(db, shown) }
+  }
+
   // A proper question gets a chain whenever there is one, and otherwise a dead end.
   claim succeeds and (result is :found(_, _, _, _) | :dead_end(_)) == is_answerable(db, question)
   claim if succeeds and result is :dead_end(_) { not promises.has_chain(db, question) }
@@ -68,6 +72,7 @@ pub fn offer(db: State, saved: Entries, question: Question) -> Offer {
         promises.is_shortest(db, question, promises.versions_in(shown))
           and promises.is_faithful(db, shown)
           and promises.cannot_mislead(db, question, shown)
+          and promises.warns_of_outages(db, shown)
       }
   }
 

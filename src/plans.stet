@@ -62,6 +62,7 @@ export query one(user: User, db: State, id: Text) -> FullPlan {
 
   claim if succeeds and result.chain is some(shown) {
     promises.cannot_mislead(db, result.plan.question, shown)
+      and promises.warns_of_outages(db, shown)
   }
 
   plan = access.own_plan(db, user, id)

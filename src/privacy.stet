@@ -22,8 +22,9 @@ import ./queue
 import ./reviews { Reason }
 import ./runs { Choice }
 import ./state { ItemKey, Plan, PlanTitle, State }
-import ./term { Category, Wording }
+import ./term { Category, Outage, Wording }
 import ./writing
+import ./disputes
 
 // What's saved as one of `owner`'s plans or collections, or as a part or a run in that collection.
 // It's none if she has no such thing.
@@ -241,6 +242,22 @@ pub fn removing_a_term_hides_plans(
   keeps(db, tx, secret, (edit d, edit t) => catalogue.remove(edit d, edit t, id, seen))
 }
 
+pub fn marking_a_program_hides_plans(
+  db: State,
+  tx: Tx,
+  secret: Secret,
+  id: Text,
+  seen: Seen<Outage?>,
+  outage: Outage?,
+) -> ProofOnly<Bool> fails nothing {
+  claim result
+
+  keeps(db, tx, secret, (edit d, edit t) => match outage {
+    some(reason) => catalogue.mark_out_of_use(edit d, edit t, id, seen, reason)
+    none => catalogue.put_back_in_use(edit d, edit t, id, seen)
+  })
+}
+
 pub type Decision = confirm(Comment) | object(Reason) | withdraw(Reason) | restore
 
 pub fn deciding_hides_plans(
@@ -451,7 +468,26 @@ pub fn starting_a_run_hides_others(
   (had_run, has_run) =
     (db.has_live_run((user.id, id, part_id)), other.has_live_run((user.id, id, part_id)))
   prove had_run == has_run
-  keeps(db, tx, secret, (edit d, edit t) => runs.start(user, edit d, edit t, id, part_id, seen))
+  prove db.runs.count_in(:under((user.id, id))) == other.runs.count_in(:under((user.id, id)))
+  prove identical(db.parts.row((user.id, id, part_id)), other.parts.row((user.id, id, part_id)))
+  Choice { part, steps } = seen.value
+  chain = parts.chain_to_run(db, disputes.weigh_all(db), part, steps)
+  other_chain = parts.chain_to_run(other, disputes.weigh_all(other), part, steps)
+  prove identical(chain, other_chain)
+  (before, first) = dry_run(
+    copy db,
+    copy tx,
+    (edit d, edit t) => runs.start(user, edit d, edit t, id, part_id, seen),
+  )
+  (after, second) = dry_run(
+    copy other,
+    copy tx,
+    (edit d, edit t) => runs.start(user, edit d, edit t, id, part_id, seen),
+  )
+  prove (before is :replied(_)) == (after is :replied(_))
+  prove if before is :replied(_) { identical(before, after) }
+  prove identical(before, after)
+  proof_only(identical(before, after) and differ_only_in(first, second, secret))
 }
 
 pub fn finishing_a_run_hides_others(

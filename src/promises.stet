@@ -99,6 +99,14 @@ pub spec fn shows_its_entry(db: State, step: Step) -> Bool {
     and step.confirmed_by == (db.names.row(tester_id) else "")
 }
 
+// She's told just which steps' programs are out of use, and why.
+pub spec fn warns_of_outages(db: State, shown: Report) -> Bool {
+  shown.outages.size == shown.steps.size and every i, step in shown.steps {
+    db.entries.row(step.version.id) is some(saved)
+      and shown.outages[i] == db.terms.row(saved.notes.program_id)?.outage
+  }
+}
+
 // If a step keeps a feature that another confirmed test of the same conversion lost, she's told.
 pub spec fn warns_of_losses(db: State, id: Str, warnings: [Text]) -> Bool {
   every other_id: Text {

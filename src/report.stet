@@ -41,6 +41,7 @@ pub data Report { steps: List<Step>, trails: List<Trail>, outages: List<Outage?>
 pub fn describe(db: State, saved: Entries, chain: [Link]) -> Report {
   proved require promises.is_copy_of(db, saved)
   claim if succeeds { promises.is_faithful(db, result) }
+  claim if succeeds { promises.warns_of_outages(db, result) }
   claim if succeeds {
     result.steps.size == chain.size
       and every i, link in chain { result.steps[i].version.id == link.id }
