@@ -43,6 +43,13 @@ pub fn recommended(
     }
   }
 
+  claim every other: List<Link> {
+    if answers(other, entries, question) and is_runnable(other, entries, out_of_use) {
+      result.first() is some(first)
+        and (first.size < other.size or is_runnable(first, entries, out_of_use))
+    }
+  }
+
   links = usable_links(entries, question.must_keep)
   var chains = search.shortest_chains(links, question.from_id, question.to_id, limit)
   held_up = chains.filter(chain => not is_runnable(chain, entries, out_of_use))
@@ -50,13 +57,20 @@ pub fn recommended(
     // The runnable chains may all be beyond the limit, so they get a search of their own.
     in_use = links.filter(link => is_in_use(link, entries, out_of_use))
     chains = search.shortest_chains(in_use, question.from_id, question.to_id, limit)
+    prove every chain in chains { is_runnable(chain, entries, out_of_use) }
+    prove every chain in chains { chain.size >= shortest.size }
     chains.retain(chain => chain.size == shortest.size)
     if chains.size < limit { chains.extend(held_up) }
   }
 
+  spec has_runnable = any chain in chains { is_runnable(chain, entries, out_of_use) }
   chains.sort_by(
     chain => (not is_runnable(chain, entries, out_of_use), -count_preserved(entries, chain))
   )
+  prove if has_runnable {
+    chains.first() is some(first) and is_runnable(first, entries, out_of_use)
+  }
+
   chains.truncate(limit)
   chains
 }

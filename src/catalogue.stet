@@ -67,8 +67,14 @@ pub fn terms_in(db: State, category: Category) -> List<ListedTerm> {
 
 // The ids of the programs that are out of use.
 pub fn out_of_use(db: State) -> Set<Text> {
+  claim every id: Text { result.has(id) == (db.terms.row(id)?.outage is not none) }
+
   var ids = Set<Text>()
   for row in db.terms.all() {
+    invariant every id: Text {
+      ids.has(id) == (db.terms.row(id)?.outage is not none and not _rest.rows_left().has(id))
+    }
+
     if row.value().outage is not none { ids.add(row.key()) }
   }
 

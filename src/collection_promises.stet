@@ -55,6 +55,8 @@ pub spec fn is_prospect_of(db: State, part: Part, prospect: Prospect) -> Bool {
     :ready(offer) => needs_a_chain(db, part)
       and offer.question.must_keep == part.must_keep
       and not offer.best.is_empty()
+      and promises.is_runnable_if_any_is(db, offer.question, promises.versions_in(offer.best[0]))
+      and promises.qualifies(db, offer.question, promises.versions_in(offer.best[0]))
       and every shown in offer.best {
         is_best_for(db, part, promises.versions_in(shown))
           and promises.is_faithful(db, shown)

@@ -25,7 +25,9 @@ export query ask(_: User, db: State, question: Question) -> Answer {
   }
 
   claim if succeeds and result is :found(_, best, _, _) {
-    every shown in best { promises.warns_of_outages(db, shown) }
+    best.first() is some(first)
+      and promises.is_runnable_if_any_is(db, question, promises.versions_in(first))
+      and every shown in best { promises.warns_of_outages(db, shown) }
   }
 
   // A proper question gets a chain whenever there is one, and otherwise a dead end.
@@ -76,9 +78,17 @@ pub fn offer(db: State, saved: Entries, question: Question) -> Offer {
       }
   }
 
+  claim if succeeds and result.best.first() is some(first) {
+    promises.is_runnable_if_any_is(db, question, promises.versions_in(first))
+  }
+
   out_of_use = catalogue.out_of_use(db)
   chains = advice.recommended(saved, question, out_of_use)
   proof promises.carry_over(db, saved, question, chains)
+  if chains.first() is some(first) {
+    proof promises.carry_over_first(db, saved, question, out_of_use, first)
+  }
+
   best = chains[..min(chains.size, most_shown)].map(chain => report.describe(db, saved, chain))
   prove every shown in best { promises.cannot_mislead(db, question, shown) } by {
     promises.rule_out_harm(db, question, shown)

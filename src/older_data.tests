@@ -1,6 +1,5 @@
-// Starts on accounts that were saved before senders and earlier names were recorded, on a plan
-// from before there were collections, and on a collection and a program from before runs had a
-// limit and programs had marks.
+// Starts on accounts that were saved before senders and earlier names were recorded, on a plan from
+// before there were collections, and on data from before runs had a limit and programs had marks.
 import calls { Edit }
 import server/members
 import server/password_reset

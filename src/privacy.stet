@@ -468,6 +468,8 @@ pub fn starting_a_run_hides_others(
   (had_run, has_run) =
     (db.has_live_run((user.id, id, part_id)), other.has_live_run((user.id, id, part_id)))
   prove had_run == has_run
+
+  // These steps show that each of the start's tests has the same result both times.
   prove db.runs.count_in(:under((user.id, id))) == other.runs.count_in(:under((user.id, id)))
   prove identical(db.parts.row((user.id, id, part_id)), other.parts.row((user.id, id, part_id)))
   Choice { part, steps } = seen.value

@@ -74,6 +74,20 @@ pub spec fn is_shortest(db: State, question: Question, steps: [Version]) -> Bool
   }
 }
 
+spec fn is_runnable(db: State, steps: [Version]) -> Bool {
+  every step in steps {
+    db.entries.row(step.id) is some(saved) and db.terms.row(saved.notes.program_id)?.outage is none
+  }
+}
+
+// She isn't sent to a dead machine while a chain that's just as short could be run.
+pub spec fn is_runnable_if_any_is(db: State, question: Question, steps: [Version]) -> Bool {
+  opaque
+  is_runnable(db, steps) or every other: List<Version> {
+    if qualifies(db, question, other) and is_runnable(db, other) { steps.size < other.size }
+  }
+}
+
 // ## What's said of it
 
 pub spec fn versions_in(shown: Report) -> [Version] { shown.steps.map(step => step.version) }
@@ -202,6 +216,35 @@ pub proof fn carry_over(db: State, saved: Entries, question: Question, chains: [
   }
 
   prove every chain in chains { qualifies(db, question, versions_of(db, chain)) }
+}
+
+// The same for what it claims of its first chain.
+pub proof fn carry_over_first(
+  db: State,
+  saved: Entries,
+  question: Question,
+  out_of_use: Set<Text>,
+  first: [Link],
+) {
+  require is_copy_of(db, saved)
+  require every id: Text { out_of_use.has(id) == (db.terms.row(id)?.outage is not none) }
+  require every other: List<Link> {
+    if advice.answers(other, saved, question) and advice.is_runnable(other, saved, out_of_use) {
+      first.size < other.size or advice.is_runnable(first, saved, out_of_use)
+    }
+  }
+
+  claim is_runnable_if_any_is(db, question, versions_of(db, first))
+
+  prove every steps: List<Version> {
+    if qualifies(db, question, steps) { advice.answers(links_of(db, steps), saved, question) }
+  }
+
+  prove every steps: List<Version> {
+    if is_runnable(db, steps) { advice.is_runnable(links_of(db, steps), saved, out_of_use) }
+  }
+
+  prove if advice.is_runnable(first, saved, out_of_use) { is_runnable(db, versions_of(db, first)) }
 }
 
 // A faithful report of steps that qualify can't do the harm at the top of this file.
