@@ -51,6 +51,7 @@ fieldset[name=code] { display: contents }
 .part h2 { font-size: 1.2rem; overflow-wrap: anywhere }
 .part h2 .badge { font-family: var(--font-sans); vertical-align: middle }
 .programs { columns: 18rem; margin: 0; overflow-wrap: anywhere }
+.programs li { break-inside: avoid }
 .outage { display: block; color: var(--lost); overflow-wrap: anywhere }
 .dates { padding: 0; list-style: none }
 .doubts, .changed { display: block }

@@ -262,6 +262,7 @@ test "a runnable chain comes first, though it preserves less, until the other is
 }
 
 test "a ready part moves to a runnable chain, and can still be started by the other" {
+  set_time_limit(2m)
   play(() => {
     work = two_ways()
     first = work.add(40, "A", ["C"], ["Footnotes"])
@@ -276,6 +277,10 @@ test "a ready part moves to a runnable chain, and can still be started by the ot
     expect tab.texts(css(".leg")) == ["P", "R", "P", "Q"] and warnings(tab) == [about_q]
     expect tab.texts(css(".programs li"))
       == ["P on MS-DOS", "R on Windows 98", "Q on Linux Out of use The disk has failed"]
+
+    // The list has columns, and the mark has to stay in Q's.
+    expect tab.bounding_box(css(".programs .outage")).x
+      <= tab.bounding_box(css(".programs li:last-child .muted")).x
 
     _ = work.lab.cy.send(Server.runs.start(work.id, first, by_q))
     _ = work.start(second)
