@@ -6,7 +6,8 @@ entry. A curator says what she has, what she wants and what must be kept, and ge
 confirmed chain, with what else is lost at each step. She can print it, or save it as a plan that
 tells her when it stops holding. For a donor's disks she keeps a collection, which finds a chain for
 each kind of file, records each run, and tells her when a later test casts doubt on one.
-[NOTES.md](NOTES.md) has the rules.
+When a machine dies, a tester marks its programs out of use. Chains that need them then carry a
+warning, and come after equally short ones that don't. [NOTES.md](NOTES.md) has the rules.
 
 The spreadsheet of entries isn't a full copy. It leaves out their history, what a program runs on and
 the catalogue's descriptions, so it's no substitute for a backup.
@@ -39,6 +40,8 @@ Of each chain that the finder or a plan sends, from the saved rows to the reply 
 - Each step has its entry's kinds, program, machine, method and confirmer.
 - If a step kept a feature that another confirmed test of the same conversion lost, the step's
   warning names that feature.
+- A step comes with its program's reason for being out of use, exactly when it has one.
+- If any shortest chain is runnable, the finder's first one is, however many others there are.
 
 Of plans (src/plans.stet, src/privacy.stet):
 - A plan holds exactly when the very versions that were saved are still a shortest chain. Only then
@@ -51,12 +54,15 @@ Of plans (src/plans.stet, src/privacy.stet):
 Of collections (src/collection_promises.stet, src/privacy.stet):
 - Each part that's sent with no live run is outdated, needs nothing, is ready or is blocked just as
   NOTES.md says. A ready part's chains are shortest ones to its nearest target, with her order
-  breaking ties, and all that's said above of a chain's steps and features holds for them.
-- A run starts exactly when its part is as she saw it, has no live run and is ready, and the very
-  versions that she saw are such a chain. Its record has the time, the part, and that chain as above.
+  breaking ties, and all that's said above of a chain's steps and features holds for them. The
+  first is runnable if any shortest chain to that target is.
+- A run starts exactly when its part is as she saw it, has no live run and is ready, its collection
+  has fewer than 100 runs, and the very versions that she saw are a shortest chain to that target. Its
+  record has the time, the part, and that chain as above. No run is sent with a program's mark.
 - A run is sent with its recorded start, part, steps and features, and its confirmers' names of today.
 - Each recorded feature has today's fate, just as NOTES.md says. It's never preserved unless it was so
-  recorded, and every step still stands and keeps it beyond dispute.
+  recorded, and every step still stands and keeps it beyond dispute. A feature that's listed as added
+  since is called lost exactly when a standing step loses it.
 - A step is named in a doubt exactly when its run is live, and it doesn't stand or doesn't keep all
   that it had to beyond dispute. The navigation counts just her runs that have such a step. A step is
   flagged exactly when its entry's version has changed.
@@ -64,6 +70,11 @@ Of collections (src/collection_promises.stet, src/privacy.stet):
   her count in doubt or a change to her collections depends on another person's collections or plans,
   and nor does what such a call saves. For the list of collections and the screen of one, that's only
   tested.
+
+Of marking a program out of use, and putting it back (src/catalogue.stet):
+- It's accepted exactly when a tester or admin names a program, and its mark is as she saw it.
+- It sets that program's mark, and changes nothing else in the tables. The same plans hold as before,
+  and the same runs are in doubt.
 
 Of writing and deciding (src/writing.stet, src/reviews.stet):
 - A confirmation is accepted exactly when it comes from a tester or admin who isn't an author, and
@@ -115,17 +126,20 @@ part has one live run at most, and that a deleted collection leaves no part or r
 ## What's only tested
 - Everything on the page, including that it sends the version that the tester was shown, and that
   a printed chain or collection, with up to 20 steps to a chain, fits A4.
-- The order and number of equally short chains, the finder's hints, and the disagreements at a dead
-  end and in the queue. src/model.tests compares those with a plain model.
+- The number of equally short chains and the rest of their order, including that every runnable one
+  is ahead of the others. Also the finder's hints, and the disagreements at a dead end and in the
+  queue. src/model.tests compares those with a plain model.
 - A step's authors and date, and the names in a plan's heading.
 - The limits on collections and parts, that a collection shows all its parts and abandoned runs, its
-  totals and programs, and the order and counts in the list.
+  totals, its programs and their marks, and the order and counts in the list.
 - The names in a part's heading, a run's authors, note, reason and their dates, the reason that a doubt
-  gives, and the features that were added since. src/model.tests compares parts, runs and which steps
+  gives, and which features were added since. src/model.tests compares parts, runs and which steps
   are in doubt with a plain model.
 - That a step's warning is only given with good reason, and also if it lost what another test kept.
 - The queue, the list and the screen of entries, how the history words an edit, and the spreadsheet.
 - That a fair change to the catalogue is accepted, and which names count as the same.
+- That the catalogue shows a program's mark, that the mark outlasts an edit or a rename, and that a
+  run reads just the same after its program is marked.
 - Accounts, that a visitor can read nothing, that only an admin manages people or sees an email
   address, and that the routes for accounts give away no plan.
 - That an invitation's sender is recorded, that its link ends with her access, and that a free name is
