@@ -63,6 +63,14 @@ pub fn recommended(
     if chains.size < limit { chains.extend(held_up) }
   }
 
+  // This saves a long search.
+  prove every other: List<Link> {
+    if answers(other, entries, question) and is_runnable(other, entries, out_of_use) {
+      (every chain in chains { chain.size < other.size })
+        or any chain in chains { is_runnable(chain, entries, out_of_use) }
+    }
+  }
+
   spec has_runnable = any chain in chains { is_runnable(chain, entries, out_of_use) }
   chains.sort_by(
     chain => (not is_runnable(chain, entries, out_of_use), -count_preserved(entries, chain))
