@@ -27,49 +27,58 @@ tests, need Node 22.15 or later. The tests of printing need Chromium, and test/l
     stet accept                       # records the saved types, after they change
 
 ## What's proved
+Three words have a narrow meaning here, and [REVIEWS.md](REVIEWS.md) shows where that could matter:
+- A step's feature is *disputed* if its entry keeps it, and another entry with the same starting kind,
+  program and target loses it. That other entry only counts while it's confirmed, so editing it or
+  objecting to it lifts the dispute until it's confirmed again.
+- A run's step *stands* while its entry is confirmed, with the same starting kind, program and target.
+  It stands even if the entry's method has since been rewritten and confirmed.
+- A chain is *runnable* if none of its programs is out of use. A shortest chain needn't be.
+
 Of each chain that the finder or a plan sends, from the saved rows to the reply (src/promises.stet):
 - It leads from her kind to her target. Every step is the current version of an entry that's
-  confirmed by someone who isn't its author, and that keeps each feature that was asked for. No
-  confirmed test with the same starting kind, program and target lost one of those.
+  confirmed by someone who isn't its author. It keeps each feature that she asked for, and none of
+  those is disputed.
 - No such chain is shorter. If her two kinds differ and all that she names is in the catalogue, the
   finder sends a chain whenever there is one, and otherwise a dead end.
-- Every feature in the catalogue is listed once. It's called preserved exactly when every step was
-  found to keep it and none is disputed, lost exactly when some step's own entry lost it, and
-  otherwise unknown. Its remark at each step is that of the step's entry. Until it's lost, a step is
-  marked as disputed exactly when its entry kept it and another confirmed test of that conversion lost it.
-- Each step has its entry's kinds, program, machine, method and confirmer.
-- If a step kept a feature that another confirmed test of the same conversion lost, the step's
-  warning names that feature.
-- A step comes with its program's reason for being out of use, exactly when it has one.
+- Every feature in the catalogue is listed once. It's called preserved if every step keeps it beyond
+  dispute, lost if some step's own entry loses it, and otherwise unknown.
+- A feature's loss is shown at the first step that loses it. Until then, each step says whether the
+  feature is kept, untested or disputed there.
+- Each step has its entry's kinds, program, machine, method, remarks and confirmer.
+- A step's warning names every feature that's disputed there.
+- A step says that its program is out of use, and why, exactly when it is.
 - If any shortest chain is runnable, the finder's first one is, however many others there are.
 
-Of plans (src/plans.stet, src/privacy.stet):
+Of plans (src/plans.stet):
 - A plan holds exactly when the very versions that were saved are still a shortest chain. Only then
   is a chain sent, and it has those versions. Her list has all her plans, and nobody else's.
 - A plan is saved exactly when it would hold and she has fewer than 200. Saving or deleting one
   changes nothing else in the tables.
-- No reply or refusal about the reference, the queue, the spreadsheet or her own plans depends on
-  another person's plans, and nor does what such a call saves.
 
-Of collections (src/collection_promises.stet, src/privacy.stet):
-- Each part that's sent with no live run is outdated, needs nothing, is ready or is blocked just as
-  NOTES.md says. A ready part's chains are shortest ones to its nearest target, with her order
-  breaking ties, and all that's said above of a chain's steps and features holds for them. The
-  first is runnable if any shortest chain to that target is.
+Of collections (src/collection_promises.stet):
+- A part with no live run is judged to be outdated, to need nothing, to be ready or to be blocked, just
+  as NOTES.md says. That decides whether it's offered chains. The label beside its heading, which also
+  decides whether she can press "Start a run", is only tested.
+- A ready part's chains are shortest ones to its nearest target, with her order breaking ties. All
+  that's said above of a chain's steps and features holds for them. The first is runnable if any
+  shortest chain to that target is.
 - A run starts exactly when its part is as she saw it, has no live run and is ready, its collection
   has fewer than 100 runs, and the very versions that she saw are a shortest chain to that target. Its
   record has the time, the part, and that chain as above. No run is sent with a program's mark.
 - A run is sent with its recorded start, part, steps and features, and its confirmers' names of today.
-- Each recorded feature has today's fate, just as NOTES.md says. It's never preserved unless it was so
-  recorded, and every step still stands and keeps it beyond dispute. A feature that's listed as added
-  since is called lost exactly when a standing step loses it.
-- A step is named in a doubt exactly when its run is live, and it doesn't stand or doesn't keep all
-  that it had to beyond dispute. The navigation counts just her runs that have such a step. A step is
-  flagged exactly when its entry's version has changed.
-- No reply or refusal about the reference, the queue, the spreadsheet, her own plans, one of her runs,
-  her count in doubt or a change to her collections depends on another person's collections or plans,
-  and nor does what such a call saves. For the list of collections and the screen of one, that's only
-  tested.
+- A run's feature is preserved today if it was recorded as preserved, and every step still stands and
+  keeps it beyond dispute. It's lost if it was recorded as lost or a standing step loses it, and is
+  otherwise unknown. One that's listed as added since is lost exactly when a standing step loses it.
+- A live run is in doubt over just those steps that don't stand, or that no longer keep a required
+  feature beyond dispute. An abandoned run never is. The navigation counts just her runs in doubt.
+- A run's step is flagged exactly when its entry has changed since, even by being confirmed again.
+
+Of privacy (src/privacy.stet):
+- Another person's plans and collections make no difference to what she's told, or to what's saved for
+  her. That covers the reference, the queue, the spreadsheet, her plans, the screen of a run, her count
+  in doubt and any change to her collections. For her list of collections and the screen of one, it's
+  only tested.
 
 Of marking a program out of use, and putting it back (src/catalogue.stet):
 - It's accepted exactly when a tester or admin names a program, and its mark is as she saw it.
@@ -79,23 +88,25 @@ Of marking a program out of use, and putting it back (src/catalogue.stet):
 Of writing and deciding (src/writing.stet, src/reviews.stet):
 - A confirmation is accepted exactly when it comes from a tester or admin who isn't an author, and
   names the current version of an entry that's waiting or objected to. That entry is then confirmed
-  in her name, with the same notes, and no other changes. Objecting, withdrawing and restoring have
-  claims of the same kind.
-- A tester's form is accepted if it makes sense, and for an edit, if the entry isn't withdrawn and
-  the form isn't out of date. The entry then says what was entered, apart from any feature that's no
-  longer in the catalogue. An edit that changes nothing leaves it as it was.
+  in her name, with the same notes, and no other entry changes.
+- Objecting, withdrawing and restoring also need the current version, are open to just the people that
+  NOTES.md names, and leave the entry's notes and every other entry as they were.
+- A tester's entry is accepted if it names a program and two different kinds from the catalogue, and
+  gives no feature two results. An edit also needs an entry that isn't withdrawn, and a form that isn't
+  out of date. The entry then says what was entered, apart from any feature that's no longer in the
+  catalogue. An edit that changes nothing leaves it as it was.
 
-Of every mutation, including any that's added later (src/state.stet). The server checks these on
-every change too, and none skips the proof:
+Of every call that changes the data, including any that's added later (src/state.stet). The server
+also checks these each time:
 - Whoever writes or edits an entry is one of its authors for good, and nobody else is. An entry is
   only confirmed by the account that's named as confirming it, which is never one of its authors.
 - An entry that has just been written or edited isn't confirmed. One that's withdrawn can only be
   restored, and then awaits confirmation.
 - Only testers and admins change entries and the catalogue, and only an author or an admin
   withdraws or restores an entry.
-- An entry is only given terms that are in the catalogue. While it uses one, that isn't renamed or
-  removed, a program keeps what it runs on, and a feature keeps its description. Used or not, a term
-  that keeps its id keeps those too.
+- An entry only names kinds, programs and features that are in the catalogue. While it names one, that
+  isn't renamed or removed, a program keeps what it runs on, and a feature keeps its description.
+  An unused one that's changed in those ways counts as new, so an older draft or link doesn't follow it.
 - No entry is deleted. Each change to one has a line of history, in the name of whoever made it, that
   says when, and which kind of change it was. No other line is added, changed or removed.
 - Only its owner saves, changes or deletes a plan, and only an admin changes a person's name or sets
@@ -111,7 +122,7 @@ every change too, and none skips the proof:
 - They take the libraries' word for who is signed in, for sending a reply, and for keeping rows and
   saving an accepted change. They end at the reply, so they say nothing of the page.
 - They're about calls that return, and don't rule out a panic or a timeout, which saves nothing.
-- The rules for every mutation are about this build's changes, and not about rows that were already there.
+- The rules for every call are about this build's changes, and not about rows that were already there.
 - The proof that plans and collections are private covers just the exports that src/privacy.stet
   lists, which leaves out those for signing in and managing people. It says nothing of timing, of the
   server's memory, or of how new ids are made. For all code, the compiler checks that only
