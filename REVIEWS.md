@@ -58,3 +58,61 @@ Each of these follows NOTES.md, and I saw each happen. The likeliest to hurt com
 6. **Some names that look alike are accepted.** The catalogue takes "Word97" beside "Word 97", though
    NOTES.md says "whatever their … spacing". src/term.tests has that on purpose. Entries that are split
    between two such kinds wouldn't join up. An admin can also invite "Аnn", with a Cyrillic А, beside "Ann".
+
+## 2027-01-09, a second review, at 4a45204
+The code is the same as above, so I looked elsewhere, with the built program and Chromium 156.
+- **The page:** the pickers with real keys and clicks, double clicks, Back, and signing out or losing a
+  session behind a dialog. Also seven ways for two testers' marks to clash, in an open form and in a
+  draft, the table's search and filters, the history's diffs, a phone's width, and printing in dark mode.
+- **Upgrades:** data, drafts and open tabs from the builds at 4a29bd6, 09f9620 and eecf88a. Nothing was
+  lost, and those builds refuse to start once a program has been marked.
+- **Running it:** a journal that's cut short or damaged and a second server on the same data, which are
+  all refused. Also changing ADMIN_EMAIL, a mail relay that's down or refuses one address, and, in a
+  scene, invitations that have expired.
+
+I didn't try the release and backup commands, or another browser. E1 to E3 are as above. S is a confirmed
+entry that converts A to C in one step, keeps Tables and loses Footnotes.
+
+### Bug: a required feature that's typed but not picked is dropped, and the chain loses it
+- **Input.** Cy adds a part of 40 files from A to C. In "It must keep" she types "Footnotes", in full,
+  and presses Tab. The field still reads "Footnotes", and looks just like the filled fields above it. She
+  presses Add. Clicking Add with no Tab does the same.
+- **Right answer.** Either the part keeps Footnotes, and is ready by E1 and E2, or the form stops and
+  tells her to pick from the list. SPEC.md has her choose the features that must be kept, and a form
+  shouldn't save something other than what it shows. The entry form's pickers take a name that's typed
+  in full, and refuse other text with "Choose one of the options."
+- **What it did.** The dialog closed with no message, and the part was saved with no feature. It was
+  ready by S, which loses Footnotes, and "Start a run" recorded that chain with no warning. The folded
+  card doesn't show the loss. Its only sign is the gray line "No feature is required."
+- **In the finder,** the same typing leaves "I have A", "I want C" and "It must keep Footnotes" on the
+  screen, above S as the answer. Its table does show Footnotes as lost. "Save as a plan" saves S with no
+  required feature, and the plan holds.
+- **Other ways to see it.** She types "Voetnoten", which isn't in the catalogue, and presses Enter: the
+  part is added at once, with no feature. In "Edit this part" she types a feature, another target or
+  another starting kind in full, and clicks Save: the dialog closes as if it had worked, and the part is
+  unchanged. Picking the option, by a click or by Enter, does work.
+
+### For the owner to decide
+I saw each of these happen. The likeliest to hurt comes first.
+
+1. **A confirmed loss isn't mentioned if the chain's own entry didn't test that feature.** One confirmed
+   test of X to Y with P keeps Footnotes, and says nothing of Tables. A second, of the same conversion,
+   loses Tables, and says nothing of Footnotes. Keeping Footnotes, the finder says "Unknown, as no step was
+   tested for them: Tables" and "No new loss is recorded here", with no warning. A run calls Tables
+   unknown today. That follows NOTES.md, but SPEC.md has the app list what else is lost. Should the other
+   test's loss be shown?
+2. **Enter can pick another term than the one that she typed in full.** With "Nested tables" in the
+   catalogue, typing "Tables" in "It must keep" and pressing Enter requires Nested tables. "Text" in "I
+   have" gives "OpenDocument text", though there's a kind called Text. She can see what was picked. The
+   entry form takes the exact name.
+3. **Looking at a step's entry forgets which chain she picked.** She picks Alternative 1 on a part,
+   follows "See the entry", and presses Back. The part is on Recommended again, which is what "Start a
+   run" would record for good. The finder forgets too.
+4. **A tab that's open during the upgrade shows no marks.** With the page from eecf88a still open, Q is
+   marked on the new server. The finder asks her to reload, but a plan and a ready part go on offering Q
+   with no warning and no such request, even if she opens the plan again. Ask everyone to reload after
+   upgrading, or rule 15 of NOTES.md won't hold for them.
+5. **A clash between two testers' marks doesn't name the feature.** Ann marks Macros as kept, while Bo
+   saves it as lost. Her save is stopped, but only with "Findings: This changed while you were editing",
+   and no row is marked or shows his result. "Keep mine" then replaces a loss that she hasn't seen. The
+   entry still needs confirming.
