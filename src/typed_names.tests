@@ -1,8 +1,9 @@
 // What comes of a name that's typed, and not picked, in the finder or in a part's form.
 import test_tabs { BrowserTab, css, wait }
+import unicode
 import server/scenarios
 import ./bequest { Bequest, part_of }
-import ./collection { Part }
+import ./collection { NamedPart, Part }
 import ./collections
 import ./main { play }
 import ./plans
@@ -48,7 +49,11 @@ test "a part keeps a feature whose name was typed in full" {
     work = with_shortcut()
     tab = half_filled(work)
     tab.type("It must keep", each("Footnotes", "footnotes"))
-    if each(true, false) { tab.press("tab") }
+    if each(true, false) {
+      tab.press("tab")
+      expect tab.is_focused("Cancel")
+    }
+
     tab.click("Add")
     expect saved_parts(work) == [part_of(work.lab, 40, "A", ["C"], ["Footnotes"])]
     expect tab.texts(css(".leg")) == ["P", "Q"]
@@ -114,17 +119,31 @@ test "a full name wins over a longer one, unless she picks that" {
     work = with_shortcut()
     tab = finder_tab(work)
     tab.type("It must keep", "Tables")
-    if each(true, false) {
-      tab.press("enter")
-      expect tab.address() == work.lab.address("A", "C", ["Tables"])
-    } else {
+    way = each(0..3)
+    if way == 1 { tab.press("down") }
+    if way == 2 {
       tab.click(css("[role=option]", text: "Nested tables"))
-      expect tab.address() == work.lab.address("A", "C", ["Nested tables"])
+    } else {
+      tab.press("enter")
     }
 
+    tab.focus("I have")
+    expect tab.address()
+      == work.lab.address("A", "C", [if way == 0 { "Tables" } else { "Nested tables" }])
     tab.type("I have", "Text")
     tab.press("enter")
     expect tab.value("I have") == "Text"
+  })
+}
+
+test "taking a feature out doesn't disturb the one that she's typing" {
+  play(() => {
+    lab = with_shortcut().lab
+    tab = lab.cy.open_tab(lab.address("A", "C", ["Tables"]))
+    tab.type("It must keep", "Footnotes")
+    tab.click("Remove: Tables")
+    tab.click(css("h1"))
+    expect tab.address() == lab.address("A", "C", ["Footnotes"])
   })
 }
 
@@ -145,5 +164,119 @@ test "going straight to Save as a plan doesn't save one without the typed featur
     tab.type("Title", "Letters")
     tab.click("Save")
     expect work.lab.cy.send(Server.plans.list()).map(it => copy it.must_keep) == [["Footnotes"]]
+  })
+}
+
+// ## Any text, in any picker
+
+// Each name is within another that comes before it in the catalogue.
+const names: List<Text> = ["Open text, 2", "Text", "Open text", "A Zoë-1", "Zoë-1"]
+
+type Picker = start | target | feature
+type Spelling = as_saved | capitals | spaced | cut_short | misspelled
+type Ending = enter | escape_and_enter | tab | click_away
+type Which = Int where 0 <= it < 5
+
+data Typing { picker: Picker, which: Which, spelling: Spelling, ending: Ending }
+
+fn Typing.text(self) -> Text {
+  name = names[@which]
+  match @spelling {
+    :as_saved => name
+    :capitals => unicode.upper(name)
+    :spaced => " {name} "
+    :cut_short => name.first_bytes(2)
+    :misspelled => "{name}q"
+  }
+}
+
+fn Typing.is_in_full(self) -> Bool { @spelling is not :cut_short | :misspelled }
+
+// Enter picks the highlighted option, so that only leaves text unpicked if there's none.
+fn Typing.end(self, tab: BrowserTab, elsewhere: Str) {
+  match @ending {
+    :enter | :escape_and_enter => {
+      if @ending == :escape_and_enter or @spelling == :cut_short { tab.press("escape") }
+      tab.press("enter")
+    }
+    :tab => tab.press("tab")
+    :click_away => tab.click(elsewhere)
+  }
+}
+
+// Every name is both a kind and a feature.
+fn with_names() -> Bequest {
+  work = with_shortcut()
+  for name in names {
+    _ = (work.lab.term(:kind, name), work.lab.term(:feature, name))
+  }
+
+  work
+}
+
+// What the names are for each picker, after she has typed one in full.
+fn Typing.applied_to(self, chosen: [List<Text>]) -> List<List<Text>> {
+  var after: List<List<Text>> = chosen
+  edit list = after[Int(@picker)]
+  if @picker == :start { list.clear() }
+  if not list.has(names[@which]) { list.push(names[@which]) }
+  after
+}
+
+// She edits a part that has the `chosen` names. This returns those that it should then have.
+fn Typing.try_on_part(self, tab: BrowserTab, chosen: [List<Text>]) -> List<List<Text>> {
+  field = ["Starting kind", targets, "It must keep"][Int(@picker)]
+  tab.click("Edit")
+  tab.type(field, @text())
+  @end(tab, elsewhere: "Save")
+  if tab.count(css("dialog[open]")) > 0 { tab.click("Save") }
+  if @is_in_full() { return @applied_to(chosen) }
+  expect tab.count(css("dialog .field-error")) == 1
+  expect tab.value(field) == @text() and tab.attribute(field, "aria-invalid") == "true"
+  tab.press_in("Cancel", "enter")
+  chosen
+}
+
+test "a part is saved with just what its form shows, or else isn't saved" (typings: [Typing; 4]) {
+  set_time_limit(5m)
+  play(() => {
+    work = with_names()
+    id = work.add(40, "A", ["Text"], ["Text"])
+    var chosen: List<List<Text>> = [["A"], ["Text"], ["Text"]]
+    tab = work.open()
+    for typing in typings {
+      chosen = typing.try_on_part(tab, chosen)
+      NamedPart { from, targets: to, must_keep, .. } = work.part(id).named
+      expect [[from], to, must_keep] == chosen
+    }
+  })
+}
+
+// A field that's cleared and filled again moves to the end of the address.
+fn query_of(address: Str) -> List<Text> {
+  address[2..].split('&').list().map(it => Text(it)).sorted()
+}
+
+test "the finder answers just the question that its fields show" (typings: [Typing; 3]) {
+  set_time_limit(5m)
+  play(() => {
+    lab = with_names().lab
+    var chosen: List<List<Text>> = [["A"], ["C"], ["Text"]]
+    tab = lab.cy.open_tab(lab.address("A", "C", ["Text"]))
+    for typing in typings {
+      tab.type(["I have", "I want", "It must keep"][Int(typing.picker)], typing.text())
+      typing.end(tab, elsewhere: css("h1"))
+      if typing.is_in_full() {
+        if typing.picker == :target { chosen[1].clear() }
+        chosen = typing.applied_to(chosen)
+      } else {
+        tab.click(css("h1"))
+      }
+
+      (from, to) = (chosen[0][0], chosen[1][0])
+      expect query_of(tab.address()) == query_of(lab.address(from, to, chosen[2].map(it => it[..])))
+      expect ["I have", "I want", "It must keep"].map(it => tab.value(it))
+        == [copy from, copy to, ""]
+    }
   })
 }
