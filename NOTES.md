@@ -26,7 +26,8 @@
 14. Marking a program out of use, or putting it back, changes no entry, plan or run, and puts no run in
     doubt.
 15. Nobody is offered a chain without being told which of its programs are out of use.
-16. Each person may see and do only this:
+16. A part is never saved with anything other than what its form shows.
+17. Each person may see and do only this:
 
 | | Visitor | Curator | Tester | Admin |
 |-|-|-|-|-|
@@ -72,6 +73,11 @@
   screen while it's among them.
 - Names in the catalogue are unique within kinds, programs or features, whatever their capitals,
   spacing, dashes, ligatures or invisible characters. Look-alikes that were saved earlier stay.
+- In the finder and a part's forms, a name that's typed in full, compared in that way, is taken when she
+  presses Enter, leaves the field or saves. It comes first in the list, so it wins over longer names
+  unless she picks one. Enter picks whichever is highlighted. Other text stops a part's form, with a
+  message at that field, and the finder drops it when she leaves the field.
+- The finder's chain can't be saved or printed by its buttons while a newer question awaits its answer.
 - Renaming a term that no entry uses, or changing what such a program runs on or such a feature's
   description, replaces it with a new one, whose name has to be unique too. A half-written entry then
   loses its mark for that feature, and says so, or has to choose that kind or program again. A link

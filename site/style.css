@@ -42,7 +42,8 @@ fieldset[name=code] { display: contents }
   text-transform: uppercase;
 }
 
-.pickers > .feature-picker { flex: 2 1 18rem; display: grid; gap: calc(var(--spacing) * 1.5); align-content: start }
+.picker { display: grid; gap: calc(var(--spacing) * 1.5); align-content: start }
+.pickers > .feature-picker { flex: 2 1 18rem }
 
 .part-fields > *, .pickers.part-fields > .feature-picker { flex: none }
 .part-fields .target { flex: 1 }

@@ -4,6 +4,7 @@ import server/members
 import server/private_rows { Private }
 import server/saved_state
 import server/store
+import ../share/words
 import ./advice { Question }
 import ./collection { Collection, Run, SavedPart }
 import ./entry { Action, Entry, Event, Notes, Version }
@@ -84,19 +85,19 @@ pub fn State.has_live_run(self, part_key: ItemKey) -> Bool {
 
 // Whether another account has this name or has had it, however it's written.
 pub fn State.is_anothers_name(self, user_id: Str, name: Str) -> Bool {
-  claim result == any id: Text { id != user_id and @has_had_name(id, term.key_of_name(name)) }
+  claim result == any id: Text { id != user_id and @has_had_name(id, words.key_of_name(name)) }
 
-  key = term.key_of_name(name)
-  @names.all().to_map().any((id, it) => id != user_id and term.key_of_name(it) == key)
+  key = words.key_of_name(name)
+  @names.all().to_map().any((id, it) => id != user_id and words.key_of_name(it) == key)
     or @former_names.all().to_map().any((id, former) => {
-      id != user_id and former.any(it => term.key_of_name(it) == key)
+      id != user_id and former.any(it => words.key_of_name(it) == key)
     })
 }
 
 spec fn State.has_had_name(self, user_id: Str, key: Str) -> Bool {
-  (@names.row(user_id) is some(name) and term.key_of_name(name) == key)
+  (@names.row(user_id) is some(name) and words.key_of_name(name) == key)
     or (@former_names.row(user_id) is some(former)
-      and any it in former { term.key_of_name(it) == key })
+      and any it in former { words.key_of_name(it) == key })
 }
 
 // How many entries name this term, including those that are withdrawn.

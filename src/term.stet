@@ -1,6 +1,7 @@
 // The catalogue's terms are the words that entries are written in. Everyone picks from the same
 // ones, so that one entry's result can be the next one's starting point.
 import unicode
+import ../share/words { key_of_name }
 
 pub type Category = kind | program | feature
 
@@ -23,18 +24,6 @@ pub data Wording { name: Name, detail: Detail = "", description: Description = "
 pub data Term { category: Category, wording: Wording, outage: Outage? = none }
 
 pub fn Term.name_key(self) -> Text { "{@category.name} {key_of_name(@wording.name)}" }
-
-// Two names that have the same key would be taken for each other. A pasted name may have no-break
-// spaces, soft hyphens or ligatures, and a page draws a run of spaces as one.
-pub fn key_of_name(name: Str) -> Text {
-  var seen = ""
-  for char in unicode.nfkd(name).chars {
-    if unicode.is_default_ignorable(char) { continue }
-    seen.push_char(if unicode.category(char) == :dash_punctuation { '-' } else { char })
-  }
-
-  unicode.name_key(unicode.words(seen).join(" "))
-}
 
 // What an entry says by naming this term. Word 6.0 on a Macintosh isn't the program that was tested
 // on Windows, so what a program runs on is part of that. A feature's description says what was

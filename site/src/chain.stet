@@ -10,7 +10,15 @@ import ../../src/report { Report, Step, Trail }
 import ./save_plan { SavePlan }
 import ./trails { Trails }
 
-pub view Chains(question: Question, best: List<Report>, equally_short: Int, runnable: Int) {
+// An answer stays on the screen until the next one comes, but can only be printed or saved while it
+// `is_current`.
+pub view Chains(
+  question: Question,
+  is_current: Bool,
+  best: List<Report>,
+  equally_short: Int,
+  runnable: Int,
+) {
   // A colleague's change can reorder the list while she's looking at it, so her choice is kept by
   // its steps.
   var picked: List<Version> = []
@@ -25,10 +33,12 @@ pub view Chains(question: Question, best: List<Report>, equally_short: Int, runn
         <p class="screen-only">{about_others(best.size, equally_short, runnable)}</p>
       }
     </hgroup>
-    <div class="row screen-only">
-      <button on.click={Window.print()}><Icon name={icons.printer}/>"Print"</button>
-      <SavePlan question={question} shown={versions_in(chain)}/>
-    </div>
+    if is_current {
+      <div class="row screen-only">
+        <button on.click={Window.print()}><Icon name={icons.printer}/>"Print"</button>
+        <SavePlan question={question} shown={versions_in(chain)}/>
+      </div>
+    }
   </header>
   <Alternatives id="chains" best={best} position={@position} on.pick={@picked = value}>
     <Chain chain={chain} must_keep={question.must_keep}/>

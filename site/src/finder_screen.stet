@@ -8,7 +8,7 @@ import ./chain { Chains }
 import ./getting_started { GettingStarted }
 import ./layout { Shell }
 import ./no_chain { Destinations, NoChain, Starts }
-import ./question_fields { FeaturePicker, KindPicker }
+import ./question_fields { FeaturePicker, KindPicker, naming }
 
 view FinderScreen(
   edit from: Text = "",
@@ -17,11 +17,10 @@ view FinderScreen(
 ) at "/" in Shell {
   live me = await Server.account.me()
   live terms = await Server.catalogue.everything()
-  live answer = await Server.finder.ask(Question {
-    from_id: @from,
-    to_id: @to,
-    must_keep: Set.of(@keep).keys(),
-  })
+  live answer = await Server.finder.ask(question_of(@from, @to, @keep))
+  live start = naming(@terms.kinds, on.choose: @from = value)
+  live target = naming(@terms.kinds, on.choose: @to = value)
+  live feature = naming(@terms.features, on.choose: if not @keep.has(value) { @keep.push(value) })
 
   <title>"Find a chain"</title>
   <hgroup class="screen-only">
@@ -33,14 +32,15 @@ view FinderScreen(
     return
   }
   <div class="card columns pickers screen-only">
-    <KindPicker label="I have" kinds={@terms.kinds} id={@from} on.choose={@from = value}/>
-    <KindPicker label="I want" kinds={@terms.kinds} id={@to} on.choose={@to = value}/>
-    <FeaturePicker features={@terms.features} ids={@keep} on.choose={@keep = value}/>
+    <KindPicker label="I have" kind={@start} id={@from}/>
+    <KindPicker label="I want" kind={@target} id={@to}/>
+    <FeaturePicker feature={@feature} ids={@keep} on.change={@keep = value}/>
   </div>
   match @answer {
     :found(question, best, equally_short, runnable) => <Chains
       key={question}
       question={question}
+      is_current={question == question_of(@from, @to, @keep)}
       best={best}
       equally_short={equally_short}
       runnable={runnable}
@@ -59,4 +59,8 @@ view FinderScreen(
       </p>
     }
   }
+}
+
+fn question_of(from_id: Str, to_id: Str, keep: [Text]) -> Question {
+  Question { from_id, to_id, must_keep: Set.of(keep).keys() }
 }

@@ -8,71 +8,110 @@ import ../../src/collection { Part }
 import ../../src/parts
 import ../../src/term { Wording }
 import ./layout { Field }
-import ./question_fields { FeaturePicker, KindPicker }
+import ./question_fields { FeaturePicker, KindPicker, naming }
 
 pub view NewPartDialog(collection_id: Text, terms: Catalogue, on.close) {
   var draft = Draft<Part>.blank()
+  live names = part_names(terms, @draft, on.choose: add_choice(edit @draft, value))
 
   <dialog.Dialog aria-label="A new part" on.close={on.close()}>
     <form
       edits={edit @draft}
       key={collection_id}
       on.submit={
+        if not @names.settle() { return }
         _ = await Server.parts.add(collection_id, form)
         form.reset()
         await on.close()
       }
     >
       <h2>"A new part"</h2>
-      <PartFields terms={terms} part={edit @draft}/>
-      <footer>
-        <button type="button" on.click={on.close()}>"Cancel"</button>
-        <button class="primary">"Add"</button>
-      </footer>
+      <PartFields names={@names} part={edit @draft}/>
+      <Buttons submit="Add" on.cancel={on.close()}/>
     </form>
   </dialog.Dialog>
 }
 
 pub view EditPartDialog(collection_id: Text, id: Text, part: Part, terms: Catalogue, on.close) {
   var draft = Draft.of(part)
+  live names = part_names(terms, @draft, on.choose: add_choice(edit @draft, value))
 
   <dialog.Dialog aria-label="Edit this part" on.close={on.close()}>
     <form
       edits={edit @draft}
       key={id}
       on.submit={
+        if not @names.settle() { return }
         await Server.parts.update(collection_id, id, form)
         await on.close()
       }
     >
       <h2>"Edit this part"</h2>
-      <PartFields terms={terms} part={edit @draft}/>
-      <footer>
-        <button type="button" on.click={on.close()}>"Cancel"</button>
-        <button class="primary">"Save"</button>
-      </footer>
+      <PartFields names={@names} part={edit @draft}/>
+      <Buttons submit="Save" on.cancel={on.close()}/>
     </form>
   </dialog.Dialog>
 }
 
-view PartFields(terms: Catalogue, edit part: Draft<Part>) {
-  live keep = @part.must_keep.map(it => Text(it.text()))
+type Choice = start(Text) | target(Text) | feature(Text)
 
+fn add_choice(edit part: Draft<Part>, choice: Choice) {
+  match choice {
+    :start(id) => part.from_id.set(id)
+    :target(id) => if not id.is_empty() and not part.target_ids.any(it => it.text() == id) {
+      part.target_ids.push(Draft.of(id))
+    }
+    :feature(id) => if not part.must_keep.any(it => it.text() == id) {
+      part.must_keep.push(Draft.of(id))
+    }
+  }
+}
+
+// What's typed in a part's three pickers.
+helper part_names(terms: Catalogue, part: Draft<Part>, on.choose: Choice) {
+  pub live feature_ids = part.must_keep.map(it => Text(it.text()))
+
+  pub live start = naming(
+    with_missing(terms.kinds, [Text(part.from_id.text())]),
+    is_in_form: true,
+    on.choose: on.choose(:start(value)),
+  )
+
+  pub live target = naming(terms.kinds, is_in_form: true, on.choose: on.choose(:target(value)))
+
+  pub live feature = naming(
+    with_missing(terms.features, @feature_ids),
+    is_in_form: true,
+    on.choose: on.choose(:feature(value)),
+  )
+
+  // Returns whether the draft now has all that the form shows. Each picker gets to say if it
+  // hasn't, and the first of those ends up with the focus.
+  pub fn settle() -> Bool {
+    not [@feature.settle(), @target.settle(), @start.settle()].has(false)
+  }
+}
+
+// A press leaves the focus in its field. Otherwise a typed name would be taken halfway through the
+// click, and its row would push the button from under the pointer.
+view Buttons(submit: Str, on.cancel) {
+  <footer on.mousedown.prevent={}>
+    <button type="button" on.click={on.cancel()}>"Cancel"</button>
+    <button class="primary">{submit}</button>
+  </footer>
+}
+
+view PartFields(names: part_names, edit part: Draft<Part>) {
   <div class="stack pickers part-fields">
     <div form-part={edit @part.from_id}>
-      <KindPicker
-        label="Starting kind"
-        kinds={with_missing(terms.kinds, [Text(@part.from_id.text())])}
-        id={@part.from_id.text()}
-        on.choose={@part.from_id.set(value)}
-      />
+      <KindPicker label="Starting kind" kind={names.start} id={@part.from_id.text()}/>
     </div>
     <Field label="Number of files" value={edit @part.files} inputmode="numeric" required/>
-    <TargetFields kinds={terms.kinds} part={edit @part}/>
+    <TargetFields target={names.target} part={edit @part}/>
     <FeaturePicker
-      features={with_missing(terms.features, @keep)}
-      ids={@keep}
-      on.choose={
+      feature={names.feature}
+      ids={names.feature_ids}
+      on.change={
         @part.must_keep.clear()
         for id in value { @part.must_keep.push(Draft.of(id)) }
       }
@@ -80,18 +119,13 @@ view PartFields(terms: Catalogue, edit part: Draft<Part>) {
   </div>
 }
 
-view TargetFields(kinds: List<ListedTerm>, edit part: Draft<Part>) {
+view TargetFields(target: naming, edit part: Draft<Part>) {
   live ids = @part.target_ids.map(it => Text(it.text()))
-  live known = with_missing(kinds, @ids)
+  live known = with_missing(target.listed, @ids)
   live chosen = @ids.filter_map(id => @known.first_where(it => it.id == id))
 
   <div class="stack" form-part={edit @part.target_ids}>
-    <KindPicker
-      label="Acceptable targets, best first"
-      kinds={kinds.filter(it => not @ids.has(it.id))}
-      id=""
-      on.choose={if not value.is_empty() { @part.target_ids.push(Draft.of(value)) }}
-    />
+    <KindPicker label="Acceptable targets, best first" kind={target} chosen={@ids}/>
     <Sortable
       items={@chosen}
       id={it => it.id}
