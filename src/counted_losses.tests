@@ -1,0 +1,198 @@
+// A confirmed loss goes on disputing other entries until it's taken back.
+import calls { Edit, Seen }
+import test_tabs { css }
+import server/scenarios { TestClient, kill, start }
+import ./bequest { Bequest }
+import ./catalogue
+import ./collections
+import ./disagreements { Disagreement }
+import ./entry_form { EntryForm }
+import ./finder
+import ./main { play }
+import ./people { invited }
+import ./plans
+import ./queue
+import ./reviews
+import ./runs
+import ./term { Wording }
+import ./unit { change_method, confirm_as, new_unit, seen_by }
+import ./writing
+
+with scenarios
+
+// Cy has a plan and a run by E1 and E2, keeping Footnotes. Di has written L, which loses them at
+// the first step.
+data Quarrel { work: Bequest, di: TestClient, l: Text, run_id: Text }
+
+fn unconfirmed_quarrel() -> Quarrel {
+  (lab, (di, _)) = (new_unit(), invited("Di", :tester))
+  work = Bequest {
+    id: lab.cy.send(Server.collections.add("Disks")),
+    e1: lab.confirmed("A > P > B", kept: ["Footnotes", "Tables"]),
+    e2: lab.confirmed("B > Q > C", kept: ["Footnotes", "Tables"]),
+    e3: "",
+    lab,
+  }
+
+  steps = work.lab.reports("A", "C")[0].steps.map(it => copy it.version)
+  work.lab.cy.send(Server.plans.save(work.lab.question("A", "C", ["Footnotes"]), steps, "Letters"))
+  run_id = work.start(work.add(40, "A", ["C"], ["Footnotes"]))
+  l = di.send(Server.writing.add(work.lab.form("A > P > B", kept: ["Tables"], lost: ["Footnotes"])))
+  Quarrel { work, di, l, run_id }
+}
+
+fn new_quarrel() -> Quarrel {
+  quarrel = unconfirmed_quarrel()
+  quarrel.confirm()
+  quarrel
+}
+
+fn Quarrel.confirm(self) { confirm_as(@work.lab.bo, @l) }
+
+fn Quarrel.withdraw(self) {
+  @di.send(Server.reviews.withdraw(seen_by(@di, @l), "Wrong disk."))
+}
+
+fn Quarrel.rewrite(self, form: EntryForm) {
+  _ = @di.send(Server.writing.update(@l, Edit.of(@di.send(Server.writing.form(@l)), form)))
+}
+
+type Meddling = full_stop | objection | keeps_footnotes | other_program
+
+fn Quarrel.meddle(self, meddling: Meddling) {
+  lab = @work.lab
+  match meddling {
+    :full_stop => change_method(@di, @l, "Open it in P, and save it as B..")
+    :objection => lab.ann.send(Server.reviews.object(seen_by(lab.ann, @l), "They were there."))
+    :keeps_footnotes => @rewrite(lab.form("A > P > B", kept: ["Footnotes", "Tables"]))
+    :other_program => @rewrite(lab.form("A > Q > B", kept: ["Tables"], lost: ["Footnotes"]))
+  }
+}
+
+fn sides_in(listed: [Disagreement]) -> List<(Text, List<Text>, List<Text>)> {
+  listed.flat_map(
+    it => it.sides.map(side => (copy side.summary.id, copy side.kept, copy side.lost))
+  )
+}
+
+fn Quarrel.expect_dispute(self) {
+  lab = @work.lab
+  sides: List<(Text, List<Text>, List<Text>)> = [
+    (@work.e1, ["Footnotes"], []),
+    (@l, [], ["Footnotes"]),
+  ]
+  expect lab.cy.send(Server.finder.ask(lab.question("A", "C", ["Footnotes"]))) is :dead_end(hints)
+    and sides_in(hints.disagreements) == sides
+  expect sides_in(lab.bo.send(Server.queue.to_settle())) == sides
+  expect lab.cy.send(Server.plans.list()).map(it => it.health) == [:broken]
+  expect @work.run(@run_id).today.doubts.map(it => it.step) == [0]
+  expect lab.cy.send(Server.runs.count_in_doubt()) == 1
+}
+
+fn Quarrel.expect_peace(self) {
+  lab = @work.lab
+  expect lab.cy.send(Server.plans.list()).map(it => it.health) == [:holds]
+  expect @work.run(@run_id).today.doubts.is_empty()
+  expect lab.bo.send(Server.queue.to_settle()).is_empty()
+}
+
+test "a dispute outlasts an edit or an objection, and a restart" {
+  play(() => {
+    quarrel = new_quarrel()
+    quarrel.expect_dispute()
+    quarrel.meddle(each(Meddling.all))
+    for _ in 0..2 {
+      quarrel.expect_dispute()
+      [chain] = quarrel.work.lab.reports("A", "B", ["Tables"]) else panic("there's just one")
+      expect chain.steps.map(it => (copy it.version.id, copy it.disputed))
+        == [(copy quarrel.work.e1, ["Footnotes"])]
+      expect chain.trails[0].marks == [:disputed_here] and chain.trails[0].fate == :unknown
+      kill()
+      start([])
+    }
+  })
+}
+
+test "it ends when the entry is withdrawn, or is confirmed without that loss" {
+  play(() => {
+    (quarrel, meddling) = (new_quarrel(), each(Meddling.all))
+    quarrel.meddle(meddling)
+    is_withdrawn = each(true, false)
+    if is_withdrawn { quarrel.withdraw() } else { quarrel.confirm() }
+    if is_withdrawn or meddling is :keeps_footnotes | :other_program {
+      quarrel.expect_peace()
+    } else {
+      quarrel.expect_dispute()
+    }
+  })
+}
+
+test "a restored entry's loss counts once it's confirmed again" {
+  play(() => {
+    quarrel = new_quarrel()
+    quarrel.meddle(:objection)
+    quarrel.withdraw()
+    quarrel.di.send(Server.reviews.restore(seen_by(quarrel.di, quarrel.l)))
+    quarrel.expect_peace()
+    quarrel.confirm()
+    quarrel.expect_dispute()
+  })
+}
+
+test "a loss that has never been confirmed disputes nothing" {
+  play(() => {
+    quarrel = unconfirmed_quarrel()
+    quarrel.expect_peace()
+    quarrel.meddle(each(Meddling.all))
+    quarrel.expect_peace()
+  })
+}
+
+test "an entry doesn't dispute itself, so a dead end says that confirming it would open a way" {
+  play(() => {
+    quarrel = new_quarrel()
+    quarrel.meddle(:keeps_footnotes)
+    lab = quarrel.work.lab
+    expect lab.cy.send(Server.finder.ask(lab.question("A", "C", ["Footnotes"]))) is :dead_end(hints)
+      and hints.unconfirmed.map(it => copy it.id) == [copy quarrel.l]
+  })
+}
+
+test "what a counted loss names stays in the catalogue, though its entry no longer names it" {
+  play(() => {
+    lab = new_unit()
+    id = lab.confirmed("A > P > B", lost: ["Tables"])
+    change = Edit.of(lab.ann.send(Server.writing.form(id)), lab.form("C > Q > D"))
+    _ = lab.ann.send(Server.writing.update(id, change))
+    (category, name): (term.Category, term.Name) =
+      each((:kind, "A"), (:program, "P"), (:kind, "B"), (:feature, "Tables"))
+    removal = Server.catalogue.remove(lab.term(category, name), Seen.of(Wording { name }))
+    expect lab.ann.send(removal) fails e and e.message.contains("An entry uses this")
+    confirm_as(lab.bo, id)
+    lab.ann.send(removal)
+  })
+}
+
+test "the screens lead to an edited entry, and say what it lost when it was confirmed"
+    with test_tabs {
+  play(() => {
+    quarrel = new_quarrel()
+    quarrel.meddle(each(Meddling.all))
+    Quarrel { work, l, .. } = quarrel
+    tab = work.lab.bo.open_tab("/")
+    for address in [work.lab.address("A", "C", ["Footnotes"]), "/to-confirm"] {
+      tab.visit(address)
+      expect tab.texts(css(".findings span"))
+        == ["Keeps Footnotes", "Lost Footnotes when it was last confirmed"]
+      expect tab.attribute(css(".disagreement li:first-child a"), "href") == "/entries/{work.e1}"
+      expect tab.attribute(css(".disagreement li:last-child a"), "href") == "/entries/{l}"
+    }
+
+    tab.visit(work.lab.address("A", "B"))
+    tab.click("Compare their methods")
+    expect tab.is_visible("Disagrees about Footnotes")
+    tab.click(css(".entry .list a"))
+    expect tab.address() == "/entries/{l}"
+    expect tab.has_text(css(".alert"), "it lost Footnotes from A to B with P.")
+  })
+}
