@@ -47,6 +47,24 @@ pub fn Notes.conversion(self) -> Conversion {
   Conversion { from_id: @from_id, program_id: @program_id, to_id: @to_id }
 }
 
+// The features that a test of one conversion lost.
+pub data Losses { conversion: Conversion, feature_ids: List<Text> }
+
+pub fn Notes.losses(self) -> Losses? {
+  claim every id: Text {
+    (@outcome(id) == :lost) == (result is some(lost) and lost.feature_ids.has(id))
+  }
+
+  claim if result is some(lost) { lost.conversion == @conversion() }
+
+  var feature_ids = List<Text>()
+  for id, finding in @findings {
+    if finding.outcome == :lost { feature_ids.push(id) }
+  }
+
+  if feature_ids.is_empty() { none } else { Losses { conversion: @conversion(), feature_ids } }
+}
+
 pub type Status = waiting | confirmed(by: Text) | objected | withdrawn
 
 pub data Entry {
@@ -58,6 +76,11 @@ pub data Entry {
 
 fn is_self_confirmed(status: Status, authors: [Text]) -> Bool {
   status is :confirmed(tester_id) and authors.has(tester_id)
+}
+
+// Those of its losses that count against other entries.
+pub fn Entry.losses(self) -> Losses? {
+  if @status is :confirmed(_) { @notes.losses() } else { none }
 }
 
 // An entry as it was at some time.

@@ -44,7 +44,14 @@ type Step =
 
 // ## The model
 
-data Note { conversion: Conversion, authors: List<Person>, standing: Standing, version: Int }
+// `vouched` is what it said when it was last confirmed, unless it has been withdrawn since.
+data Note {
+  conversion: Conversion,
+  authors: List<Person>,
+  standing: Standing,
+  version: Int,
+  vouched: Conversion? = none,
+}
 
 // Returns what becomes of an entry, or none if the deed is refused.
 fn after(note: Note, person: Person, deed: Deed) -> Note? {
@@ -61,9 +68,10 @@ fn after(note: Note, person: Person, deed: Deed) -> Note? {
     :confirm if not is_author and note.standing != :confirmed => Note {
       ..next,
       standing: :confirmed,
+      vouched: note.conversion,
     }
     :object if not is_author and note.standing != :objected => Note { ..next, standing: :objected }
-    :withdraw if is_author or person == :di => Note { ..next, standing: :withdrawn }
+    :withdraw if is_author or person == :di => Note { ..next, standing: :withdrawn, vouched: none }
     :restore if is_author or person == :di => Note { ..next, standing: :waiting }
     else => none
   }
@@ -71,22 +79,24 @@ fn after(note: Note, person: Person, deed: Deed) -> Note? {
 
 fn positions(notes: [Note]) -> List<Int> { List.filled_by(notes.size, i => Int(i)) }
 
-// The confirmed entries for this one's conversion that found so for a feature.
+// The entries whose finding for a feature counts, for this one's conversion. A loss goes on
+// counting after an edit or an objection.
 fn finding(notes: [Note], at: Int, feature: Int, outcome: Outcome) -> List<Int> {
   mine = notes[at].conversion
   positions(notes).filter(i => {
-    theirs = notes[i].conversion
-    notes[i].standing == :confirmed
+    theirs = notes[i].vouched else return false
+    (notes[i].standing == :confirmed or outcome == :lost)
       and (theirs.from, theirs.program, theirs.to) == (mine.from, mine.program, mine.to)
       and theirs.outcomes[feature] == outcome
   })
 }
 
 fn keeps(notes: [Note], at: Int, feature: Int) -> Bool {
-  notes[at].conversion.outcomes[feature] == :kept and finding(notes, at, feature, :lost).is_empty()
+  notes[at].conversion.outcomes[feature] == :kept
+    and finding(notes, at, feature, :lost).all(i => i == at)
 }
 
-// The confirmed entries that disagree about any of these features, if this one's are disputed.
+// The entries that disagree about any of these features, if this one's are disputed.
 fn sides(notes: [Note], at: Int, features: [Int]) -> List<Int> {
   disputed = features.filter(it => {
     notes[at].conversion.outcomes[it] == :kept and not keeps(notes, at, it)
@@ -265,7 +275,12 @@ fn World.check_unconfirmed(self, from: Int, to: Int, must_keep: [Int], hints: De
   })
 
   var later = copy @notes
-  for it in hints.unconfirmed { later[@position(it.id)].standing = :confirmed }
+  for it in hints.unconfirmed {
+    edit note = later[@position(it.id)]
+    note.standing = :confirmed
+    note.vouched = note.conversion
+  }
+
   expect shortest(later, from, to, must_keep).is_empty() == hopeful.is_empty()
   expect hints.unconfirmed.is_empty() == hopeful.is_empty()
 }

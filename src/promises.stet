@@ -35,6 +35,17 @@ pub spec fn can_be_counted_on(db: State, notes: Notes, feature_id: Str) -> Bool 
   }
 }
 
+// Nor may a change to one entry end a dispute of any other's, unless it takes a loss back.
+pub spec fn lifts_no_dispute(before: State, after: State, changed_id: Str) -> Bool {
+  every id: Text {
+    every feature_id: Text {
+      if id != changed_id and is_disputed(before, id, feature_id) {
+        is_disputed(after, id, feature_id)
+      }
+    }
+  }
+}
+
 // ## Which chain
 
 // These steps lead from her kind to a different one that she wants, and each may be used.

@@ -6,6 +6,7 @@ import unicode
 import server/backend { Tx }
 import ./access { EntryAction }
 import ./entry { Action, Comment, Entry, Status, Version }
+import ./promises
 import ./roles { Role }
 import ./state { State }
 
@@ -42,6 +43,8 @@ export mutation object(edit db: State, edit tx: Tx, seen: Seen<Version>, reason:
   claim if succeeds {
     is_recorded(old db, db, tx, seen, :objected, :objected(reason))
   }
+
+  claim if succeeds { promises.lifts_no_dispute(old db, db, seen.value.id) }
 
   next = next_version(db, tx, seen, :object)
   db.save_version(tx, seen.value.id, Entry { ..next, status: :objected }, :objected(reason))

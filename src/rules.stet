@@ -28,6 +28,12 @@ pub fn is_unconfirmed_if_edited(was: Entry?, now: Entry?) -> Bool {
   current.status is not :confirmed(_) or (was is some(previous) and previous.notes == current.notes)
 }
 
+// Only confirming or withdrawing an entry changes which of its losses count.
+pub fn keeps_its_losses(was: Entry?, now: Entry?) -> Bool {
+  current = now else return true
+  current.status is :confirmed(_) | :withdrawn or current.losses() == was?.losses()
+}
+
 pub fn is_withdrawn_by_an_author(was: Entry?, now: Entry?, user_id: Str, rank: Int) -> Bool {
   (some(previous), some(current)) = (was, now) else return true
   (previous.status is :withdrawn) == (current.status is :withdrawn)

@@ -329,6 +329,12 @@ pub State is saved_state.Stored {
     )
     proved require kept_edits_unconfirmed
 
+    kept_losses = tx.keeps_rule(
+      "an entry's losses count until it's withdrawn or confirmed again",
+      entries.all_changes(before.entries, (_, was, now) => rules.keeps_its_losses(was, now)),
+    )
+    proved require kept_losses
+
     kept_withdrawals = tx.keeps_rule(
       "only an author or an admin withdraws or restores an entry",
       entries.all_changes(

@@ -4,6 +4,7 @@ import server/backend { Tx, User }
 import ./access
 import ./entry { Entry, Notes }
 import ./entry_form { EntryForm, form_of, notes_of }
+import ./promises
 import ./roles { Role }
 import ./state { State }
 
@@ -55,6 +56,8 @@ export mutation update(
         now.status == :waiting and db.entries.differs_only_at((old db).entries, id)
       }
   }
+
+  claim if succeeds { promises.lifts_no_dispute(old db, db, id) }
 
   saved = access.entry_to_change(db, tx.user_id, tx.role, id, :revise)
   notes = notes_of(db, change.over(form_of(saved.notes)))
