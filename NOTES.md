@@ -1,9 +1,7 @@
 # Notes
 
 ## Open questions
-- Should a longer runnable chain be offered when no shortest one is runnable? The ticket puts a runnable
-  chain ahead of one that isn't, but says nothing of length, and doesn't lift rule 5. For now that rule
-  holds, so a mark only reorders equally short chains, and she gets the shortest with its warning.
+None.
 
 ## Rules that must always hold
 1. A feature that's lost, untested or disputed at any step is never reported as preserved at the end.
@@ -11,7 +9,8 @@
 3. An entry that has been edited is out of every recommended chain until someone else confirms it.
 4. A recommended chain has only confirmed entries, and each keeps every feature that was asked for,
    beyond dispute.
-5. No such chain is shorter than the one that's recommended, and if there is one, it's found.
+5. No such chain is shorter than the one that's recommended, even if only a longer one is runnable,
+   and if there is one, it's found.
 6. A tester confirms only the version of an entry that she was shown.
 7. A kind, program or feature that an entry uses is never renamed or removed. Such a program keeps
    what it runs on, and such a feature its description. Otherwise an entry could say something that
@@ -27,7 +26,8 @@
     doubt.
 15. Nobody is offered a chain without being told which of its programs are out of use.
 16. A part is never saved with anything other than what its form shows.
-17. Each person may see and do only this:
+17. Neither an edit nor an objection ever turns a disputed feature into a preserved one.
+18. Each person may see and do only this:
 
 | | Visitor | Curator | Tester | Admin |
 |-|-|-|-|-|
@@ -41,16 +41,21 @@
 ## Other rules
 - A feature is kept, lost or untested. One that only partly survives is recorded as lost, with a remark.
 - A feature that an entry doesn't mention is untested, including one that's added to the catalogue later.
-- An entry's "kept" is *disputed* while another confirmed entry with the same starting kind, program
-  and target says "lost", whatever their methods. The entry stays confirmed, and serves for its other
-  features, but doesn't count as keeping that one for chains, their order, plans or the finder's hints.
+- A loss *counts* from when its entry is confirmed, for the starting kind, program and target that were
+  confirmed, until the entry is withdrawn, or is confirmed again without that loss for that conversion.
+  Edits and objections make no difference, and the entry's screen says so. A restored entry's losses
+  count once it's confirmed again. In older data, just the confirmed entries' losses count.
+- An entry uses the terms that its counted losses name, even if an edit has dropped them.
+- An entry's "kept" is *disputed* while another entry's loss of that feature counts for the same
+  conversion, whatever their methods. The entry stays confirmed, and serves for its other features, but
+  doesn't count as keeping that one for chains, their order, plans or the finder's hints.
 - A chain marks a disputed step, and the feature ends as unknown, or as lost if one of the chain's own
   entries loses it. If an earlier step has already lost it, the drawing says just that, and the dispute
   is named in the warning above it.
 - If there would be a chain but for disputes, the dead end says so. For one shortest such chain, it
-  names each disputed feature that she asked for, and links to the confirmed entries that keep or lose it.
-- A tester's queue lists the disagreements between confirmed entries, without adding to its count.
-  They're settled by editing, objecting or withdrawing.
+  names each disputed feature that she asked for, and links to the confirmed entries that keep it and
+  to those whose loss of it counts.
+- A tester's queue lists each dispute of a confirmed entry in the same way, without adding to its count.
 - An entry converts between two different kinds, and says how it was done, so that it can be repeated.
 - Whoever edits an entry is one of its authors for good, so it takes a third tester to confirm it. A
   unit with only two testers should object to each other's entries rather than edit them.

@@ -170,7 +170,7 @@ pub proof fn rule_out_harm(db: State, record: Record, is_live: Bool, today: Toda
 
   prove every it in record.steps {
     every feature_id: Text {
-      if promises.evidence_at(db, it.step.version, feature_id) == :kept {
+      if stands(db, it) and promises.evidence_at(db, it.step.version, feature_id) == :kept {
         db.entries.row(it.step.version.id) is some(saved)
           and promises.can_be_counted_on(db, saved.notes, feature_id)
       }

@@ -6,7 +6,8 @@ import ./entries { Summary }
 import ./entry { Conversion }
 import ./state { State }
 
-// The confirmed tests of one conversion that disagree. Features are given by their names.
+// The tests of one conversion that disagree. Features are given by their names. A side that isn't
+// confirmed has just what it lost when it last was.
 pub data Disagreement { key conversion: Conversion, features: List<Text>, sides: List<Side> }
 pub data Side { summary: Summary, kept: List<Text>, lost: List<Text> }
 
@@ -14,15 +15,19 @@ pub data Side { summary: Summary, kept: List<Text>, lost: List<Text> }
 pub fn about(db: State, saved: Entries, topics: Map<Conversion, Set<Text>>) -> List<Disagreement> {
   var sides = Map<Conversion, List<Side>>()
   for id, it in saved {
-    if it.entry.status is not :confirmed(_) { continue }
-    notes = it.entry.notes
-    feature_ids = topics.get(notes.conversion()) else continue
-    tested = notes.findings.keys().filter(feature_id => feature_ids.has(feature_id))
-    if tested.is_empty() { continue }
-    sides.get_or_insert(notes.conversion(), []).push(Side {
+    (notes, losses) = (it.entry.notes, it.entry.losses())
+    conversion = losses?.conversion else notes.conversion()
+    feature_ids = topics.get(conversion) else continue
+    lost = (losses?.feature_ids else []).filter(feature_id => feature_ids.has(feature_id))
+    kept = feature_ids.keys().filter(feature_id => {
+      it.entry.status is :confirmed(_) and notes.outcome(feature_id) == :kept
+    })
+
+    if kept.is_empty() and lost.is_empty() { continue }
+    sides.get_or_insert(conversion, []).push(Side {
       summary: entries.summary_of(db, id, it.entry),
-      kept: names(db, tested.filter(feature_id => notes.outcome(feature_id) == :kept)),
-      lost: names(db, tested.filter(feature_id => notes.outcome(feature_id) == :lost)),
+      kept: names(db, kept),
+      lost: names(db, lost),
     })
   }
 

@@ -1,6 +1,6 @@
-// Weighs each entry against the other tests of its conversion. Its "kept" is disputed while a
-// confirmed entry with the same starting kind, program and target says "lost".
-import ./entry { Conversion, Entry, Notes }
+// Weighs each entry against the other tests of its conversion. Its "kept" is disputed while another
+// entry's loss counts for the same starting kind, program and target.
+import ./entry { Conversion, Entry }
 import ./promises
 import ./state { State }
 import ./survival { Evidence }
@@ -23,23 +23,29 @@ pub fn weigh_all(db: State) -> Entries {
   claim promises.is_copy_of(db, result)
 
   saved = db.entries.all().to_map()
-  losses = confirmed_losses(saved)
+  losses = counted_losses(saved)
   var weighed = Entries()
   for id, it in saved {
     invariant every key: Text {
       identical(weighed.get(key)?.entry, if _rest.has(key) { none } else { saved.get(key) })
     }
 
-    invariant every _, done in weighed {
+    invariant every key, done in weighed {
       every feature_id: Text {
         done.disputed.has(feature_id)
           == (done.entry.notes.outcome(feature_id) == :kept
-            and lists(losses, done.entry.notes.conversion(), feature_id))
+            and lists(losses, done.entry.notes.conversion(), feature_id, key))
       }
     }
 
-    lost = losses.get(it.notes.conversion())?.keys() else []
-    disputed = lost.filter(feature_id => it.notes.outcome(feature_id) == :kept)
+    disputed = if losses.get(it.notes.conversion()) is some(lost) {
+      lost.keys().filter(feature_id => {
+        it.notes.outcome(feature_id) == :kept and is_lost_by_another(lost, feature_id, id)
+      })
+    } else {
+      []
+    }
+
     weighed[id] = Weighed { entry: it, disputed }
   }
 
@@ -54,50 +60,73 @@ pub fn weigh_all(db: State) -> Entries {
   weighed
 }
 
-// The features that any confirmed test of each conversion has lost.
-fn confirmed_losses(saved: Map<Text, Entry>) -> Map<Conversion, Set<Text>> {
+// Which entries' loss of a feature counts. An edited entry may now keep what it lost, and doesn't
+// dispute itself.
+type Losers = just(id: Text) | several
+
+// By the feature's id.
+type Lost = Map<Text, Losers>
+
+fn is_lost_by_another(lost: Lost, feature_id: Str, id: Str) -> Bool {
+  match lost.get(feature_id) {
+    none => false
+    some(:just(loser_id)) => loser_id != id
+    some(:several) => true
+  }
+}
+
+fn counted_losses(saved: Map<Text, Entry>) -> Map<Conversion, Lost> {
   claim every conversion: Conversion {
     every feature_id: Text {
-      lists(result, conversion, feature_id)
-        == any _, it in saved { has_lost(it, conversion, feature_id) }
+      every id: Text {
+        lists(result, conversion, feature_id, id)
+          == any key, it in saved { key != id and it.lost_in(conversion).has(feature_id) }
+      }
     }
   }
 
-  var losses = Map<Conversion, Set<Text>>()
-  for _, it in saved {
+  var losses = Map<Conversion, Lost>()
+  for loser_id, it in saved {
     invariant every conversion: Conversion {
       every feature_id: Text {
-        lists(losses, conversion, feature_id)
-          == any id, done in saved { not _rest.has(id) and has_lost(done, conversion, feature_id) }
+        every id: Text {
+          lists(losses, conversion, feature_id, id) == any key, done in saved {
+            not _rest.has(key) and key != id and done.lost_in(conversion).has(feature_id)
+          }
+        }
       }
     }
 
-    if it.status is :confirmed(_) {
-      add_losses(edit losses.get_or_insert(it.notes.conversion(), Set()), it.notes)
+    if it.losses() is some(lost) {
+      add_losses(edit losses.get_or_insert(lost.conversion, Lost()), loser_id, lost.feature_ids)
     }
   }
 
   losses
 }
 
-fn add_losses(edit lost: Set<Text>, notes: Notes) {
-  claim every id: Text {
-    lost.has(id) == ((old lost).has(id) or notes.outcome(id) == :lost)
+fn add_losses(edit lost: Lost, loser_id: Str, feature_ids: [Text]) {
+  claim every feature_id: Text {
+    every id: Text {
+      is_lost_by_another(lost, feature_id, id)
+        == (is_lost_by_another(old lost, feature_id, id)
+          or (id != loser_id and feature_ids.has(feature_id)))
+    }
   }
 
-  for id, finding in notes.findings {
-    if finding.outcome == :lost { lost.add(id) }
+  for feature_id in feature_ids {
+    is_shared = is_lost_by_another(lost, feature_id, loser_id)
+    lost[feature_id] = if is_shared { :several } else { :just(loser_id) }
   }
 }
 
-spec fn lists(losses: Map<Conversion, Set<Text>>, conversion: Conversion, feature_id: Str) -> Bool {
-  losses.get(conversion) is some(lost) and lost.has(feature_id)
-}
-
-spec fn has_lost(saved: Entry, conversion: Conversion, feature_id: Str) -> Bool {
-  saved.status is :confirmed(_)
-    and saved.notes.conversion() == conversion
-    and saved.notes.outcome(feature_id) == :lost
+spec fn lists(
+  losses: Map<Conversion, Lost>,
+  conversion: Conversion,
+  feature_id: Str,
+  id: Str,
+) -> Bool {
+  losses.get(conversion) is some(lost) and is_lost_by_another(lost, feature_id, id)
 }
 
 proof fn disputed_if_lost(
@@ -110,6 +139,7 @@ proof fn disputed_if_lost(
   require every key: Text { identical(saved.get(key), db.entries.row(key)) }
   require identical(saved.get(id), some(mine))
   claim promises.is_disputed(db, id, feature_id)
-    == (mine.notes.outcome(feature_id) == :kept
-      and any _, it in saved { has_lost(it, mine.notes.conversion(), feature_id) })
+    == (mine.notes.outcome(feature_id) == :kept and any key, it in saved {
+      key != id and it.lost_in(mine.notes.conversion()).has(feature_id)
+    })
 }

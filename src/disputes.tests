@@ -96,7 +96,6 @@ test "only a confirmed loss in the very same conversion disputes a feature" {
     }
 
     doubted = loser(lab)
-    confirm_as(lab.bo, doubted)
     lab.bo.send(Server.reviews.object(seen_by(lab.bo, doubted), "They were there."))
     chains = lab.reports("A", "B", ["Footnotes"])
     expect chains.map(ids_in) == [[kept]] and fates(chains[0]) == [:preserved, :preserved]
@@ -193,7 +192,7 @@ test "a tester's queue lists a disagreement until it's settled, and doesn't coun
 
     match each(0..3) {
       0 => change_method(lab.ann, kept, "Another way.")
-      1 => lab.bo.send(Server.reviews.object(seen_by(lab.bo, lost), "They were there."))
+      1 => lab.bo.send(Server.reviews.object(seen_by(lab.bo, kept), "They weren't there."))
       else => lab.ann.send(Server.reviews.withdraw(seen_by(lab.ann, lost), "Wrong disk."))
     }
 

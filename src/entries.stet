@@ -4,7 +4,7 @@ import server/backend { User }
 import ./access { EntryAction }
 import ./account
 import ./catalogue
-import ./entry { Action, Entry, Notes, Outcome, Status, Version }
+import ./entry { Action, Conversion, Entry, Notes, Outcome, Status, Version }
 import ./promises
 import ./state { State }
 
@@ -31,6 +31,10 @@ pub data Happening { key version: Int, who: Text, at: Moment, action: Action }
 // Another entry for the same conversion, and the features that one keeps and the other loses.
 pub data Rival { summary: Summary, disputed: List<Text> }
 
+// An entry's losses that still count though it isn't confirmed. They may be for another conversion
+// than it has now.
+pub data HeldLosses { from: Text, program: Text, to: Text, features: List<Text> }
+
 pub data FullEntry {
   version: Version,
   summary: Summary,
@@ -40,6 +44,7 @@ pub data FullEntry {
   results: List<FeatureResult>,  // for every feature in the catalogue
   history: List<Happening>,      // newest first
   rivals: List<Rival>,
+  held_losses: HeldLosses?,
   is_mine: Bool,
   allowed: List<EntryAction>,
 }
@@ -58,7 +63,13 @@ export query one(user: User, db: State, id: Text) -> FullEntry {
     test_file: saved.notes.test_file,
     results: results_of(db, saved.notes),
     history: db.history.all().under(id).reversed().map(row => happening(db, id, row.key().1)),
-    rivals: rivals_of(db, id, saved.notes),
+    rivals: others_for(db, id, saved.notes).map(it => rival(db, saved.notes, it)),
+    held_losses: saved.held_losses.map(it => HeldLosses {
+      from: db.term_name(it.conversion.from_id),
+      program: db.term_name(it.conversion.program_id),
+      to: db.term_name(it.conversion.to_id),
+      features: it.feature_ids.map(feature_id => db.term_name(feature_id)).sorted(),
+    }),
     is_mine: saved.authors.has(user.id),
     allowed: EntryAction.all.filter(
       it => access.entry_refusal(user.id, user.role, saved, it) is none
@@ -103,40 +114,71 @@ fn results_of(db: State, notes: Notes) -> List<FeatureResult> {
   })
 }
 
-pub fn rivals_of(db: State, id: Str, notes: Notes) -> List<Rival> {
-  proved require db.entries.row(id) is some(saved) and identical(saved.notes, notes)
-  claim every other_id: Text { lists_contradictions(db, id, other_id, result) }
+// Another test of a conversion, and the ids of the features whose loss counts for that.
+pub data OtherTest { id: Text, entry: Entry, lost: List<Text> }
+
+// The other entries for the conversion in these notes, along with any that has been edited to
+// another but whose losses still count for this one. None is withdrawn.
+pub fn others_for(db: State, id: Str, notes: Notes) -> List<OtherTest> {
+  claim every other_id: Text { lists_losses_of(db, id, notes, other_id, result) }
 
   conversion = notes.conversion()
-  var rivals = List<Rival>()
+  var others = List<OtherTest>()
   for row in db.entries.all_with_key(it => it.term, notes.from_id) {
     invariant every other_id: Text {
-      _rest.rows_left().has(other_id) or lists_contradictions(db, id, other_id, rivals)
+      _rest.rows_left().has(other_id) or lists_losses_of(db, id, notes, other_id, others)
     }
 
     // A collection asks this for hundreds of steps, so only a rival is copied.
-    if row.read(it => it.notes.conversion() != conversion) { continue }
-    (other_id, other) = (row.key(), row.value())
-    if other_id == id or other.status is :withdrawn { continue }
-    disputed = notes.findings.keys().filter(feature_id => {
-      theirs = other.notes.outcome(feature_id)
-      theirs != :untested and theirs != notes.outcome(feature_id)
-    })
-
-    names = disputed.map(feature_id => db.term_name(feature_id))
-    rivals.push(Rival { summary: summary_of(db, other_id, other), disputed: names.sorted() })
+    if row.key() == id or not row.read(it => is_test_of(it, conversion)) { continue }
+    other = row.value()
+    others.push(OtherTest { id: row.key(), lost: other.lost_in(conversion), entry: other })
   }
 
-  rivals
+  others
 }
 
-// If the other entry lost a feature that this one kept, a confirmed rival disputes that feature.
-spec fn lists_contradictions(db: State, id: Str, other_id: Str, rivals: [Rival]) -> Bool {
+fn is_test_of(saved: Entry, conversion: Conversion) -> Bool {
+  saved.status is not :withdrawn
+    and (saved.notes.conversion() == conversion or saved.held_losses?.conversion == conversion)
+}
+
+spec fn lists_losses_of(
+  db: State,
+  id: Str,
+  notes: Notes,
+  other_id: Str,
+  others: [OtherTest],
+) -> Bool {
   every feature_id: Text {
-    if promises.is_contradicted(db, id, other_id, feature_id) {
-      any it in rivals {
-        it.summary.standing == :confirmed and it.disputed.has(db.term_name(feature_id))
-      }
+    if other_id != id
+        and db.entries.row(other_id) is some(other)
+        and promises.loss_counts(other, notes, feature_id) {
+      any it in others { it.id == other_id and it.lost.has(feature_id) }
     }
+  }
+}
+
+// The features that one keeps and the other loses. The other's notes are only compared if it
+// `is_heeded`, but its counted losses always are.
+pub fn OtherTest.disagrees_about(self, db: State, notes: Notes, is_heeded: Bool) -> List<Text> {
+  claim every id in @lost {
+    if notes.outcome(id) == :kept { result.has(db.term_name(id)) }
+  }
+
+  is_compared = is_heeded and @entry.notes.conversion() == notes.conversion()
+  disputed = notes.findings.keys().filter(feature_id => {
+    (mine, theirs) = (notes.outcome(feature_id), @entry.notes.outcome(feature_id))
+    (mine == :kept and @lost.has(feature_id))
+      or (is_compared and theirs != :untested and theirs != mine)
+  })
+
+  disputed.map(feature_id => db.term_name(feature_id)).sorted()
+}
+
+fn rival(db: State, notes: Notes, other: OtherTest) -> Rival {
+  Rival {
+    summary: summary_of(db, other.id, other.entry),
+    disputed: other.disagrees_about(db, notes, is_heeded: true),
   }
 }

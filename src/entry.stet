@@ -50,6 +50,15 @@ pub fn Notes.conversion(self) -> Conversion {
 // The features that a test of one conversion lost.
 pub data Losses { conversion: Conversion, feature_ids: List<Text> }
 
+spec fn Losses.uses(self, term_id: Str) -> Bool {
+  Conversion { from_id, program_id, to_id } = @conversion
+  term_id == program_id or term_id == from_id or term_id == to_id or @feature_ids.has(term_id)
+}
+
+fn Losses.term_ids(self) -> List<Text> {
+  @feature_ids + [@conversion.program_id, @conversion.from_id, @conversion.to_id]
+}
+
 pub fn Notes.losses(self) -> Losses? {
   claim every id: Text {
     (@outcome(id) == :lost) == (result is some(lost) and lost.feature_ids.has(id))
@@ -72,6 +81,9 @@ pub data Entry {
   authors: List<Text>,  // The ids of whoever wrote it, and of everyone who has edited it since.
   status: Status = :waiting,
   version: Int = 1,  // This goes up with each change, to its notes or its status.
+
+  // What it lost when it was last confirmed, if it has been edited or objected to since.
+  held_losses: Losses? = none,
 } where not is_self_confirmed(status, authors)
 
 fn is_self_confirmed(status: Status, authors: [Text]) -> Bool {
@@ -80,8 +92,24 @@ fn is_self_confirmed(status: Status, authors: [Text]) -> Bool {
 
 // Those of its losses that count against other entries.
 pub fn Entry.losses(self) -> Losses? {
-  if @status is :confirmed(_) { @notes.losses() } else { none }
+  match @status {
+    :confirmed(_) => @notes.losses()
+    :waiting | :objected => @held_losses
+    :withdrawn => none
+  }
 }
+
+// The ids of the features whose loss counts for this conversion.
+pub fn Entry.lost_in(self, conversion: Conversion) -> List<Text> {
+  if @losses() is some(lost) and lost.conversion == conversion { lost.feature_ids } else { [] }
+}
+
+// A loss would stop counting if its terms left the catalogue, so they're in use too.
+pub spec fn Entry.uses(self, term_id: Str) -> Bool {
+  @notes.uses(term_id) or (@held_losses is some(held) and held.uses(term_id))
+}
+
+pub fn Entry.term_ids(self) -> List<Text> { @notes.term_ids() + (@held_losses?.term_ids() else []) }
 
 // An entry as it was at some time.
 pub data Version { id: Text, number: Int }

@@ -1,5 +1,6 @@
 // Starts on accounts that were saved before senders and earlier names were recorded, on a plan from
-// before there were collections, and on data from before runs had a limit and programs had marks.
+// before there were collections, on data from before runs had a limit and programs had marks, and
+// on entries from before they held their losses.
 import calls { Edit }
 import server/members
 import server/password_reset
@@ -13,6 +14,7 @@ import ./advice { Question }
 import ./bequest { Bequest }
 import ./collection { Collection, Ending, NamedPart, Part, Record, Run }
 import ./collections
+import ./entry { Event, Finding, Notes, Status }
 import ./main { play_with, serve }
 import ./people { id_of, invited }
 import ./plans
@@ -20,7 +22,7 @@ import ./reset
 import ./runs
 import ./state { ItemKey, Plan, UserName }
 import ./term { Category, Wording }
-import ./unit { Unit, new_unit }
+import ./unit { Unit, change_method, confirm_as, new_unit }
 
 // All that an older build saved about people. It had no rule against namesakes.
 type OlderState {
@@ -156,5 +158,80 @@ test "an older program is in use, and a collection keeps its 101 runs but starts
     work = Bequest { id: "disks", e1: lab.confirmed("A > P > B"), e2: "", e3: "", lab }
     expect work.start(work.add(40, "A", ["B"])) fails e and e.message.contains("100 runs")
     expect work.shown().abandoned.size == 101
+  })
+}
+
+data OlderEntry { notes: Notes, authors: List<Text>, status: Status, version: Int }
+
+type StateWithEntries {
+  terms: store.Table<Text, UnmarkedTerm> = store.Table(),
+  entries: store.Table<Text, OlderEntry> = store.Table(),
+  history: store.Table<(Text, Int), Event> = store.Table(),
+}
+
+StateWithEntries is store.Tables
+
+StateWithEntries is saved_state.Stored {
+  keeps_members = true
+  keeps_jobs = true
+
+  fn rules(_before: StateWithEntries, _after: StateWithEntries, edit _tx: saved_state.Tx) {}
+}
+
+const with_entries = saved_state.Database<StateWithEntries>.new()
+
+// From A to B, each of three programs has a confirmed entry that keeps Footnotes, and another that
+// loses them. That one is confirmed for P, waiting for Q and objected to for R. Every method is
+// invisible, and so is the name of B.
+fn save_older_entries() {
+  terms: List<(Text, Category, term.Name)> = [
+    ("a", :kind, "A"), ("b", :kind, "\u{200b}"), ("f", :feature, "Footnotes"), ("P", :program, "P"),
+    ("Q", :program, "Q"), ("R", :program, "R"),
+  ]
+
+  losers: List<(Text, Status)> = [("P", :confirmed("hal")), ("Q", :waiting), ("R", :objected)]
+  with saved_state.Store = with_entries.open(state.store_options) {
+    with_entries.change(rules.no_caller(), (db, tx) => {
+      for (id, category, name) in terms {
+        db.terms.insert(id, UnmarkedTerm { category, wording: Wording { name } })
+      }
+
+      for (program_id, status) in losers {
+        for outcome in [entry.Outcome.kept, entry.Outcome.lost] {
+          var findings = Map<Text, Finding>()
+          findings["f"] = Finding { outcome }
+          id = "{program_id} {outcome.name}"
+          db.history.insert((id, 1), Event { user_id: "gus", at: tx.now, action: :wrote })
+          db.entries.insert(id, OlderEntry {
+            notes: Notes { program_id, from_id: "a", to_id: "b", findings, method: "\u{200b}" },
+            authors: ["gus"],
+            status: if outcome == :kept { :confirmed("hal") } else { status },
+            version: 1,
+          })
+        }
+      }
+    })
+  }
+}
+
+fn main_with_entries() -> u8 {
+  save_older_entries() catch e { panic("{e}") }
+  serve()
+}
+
+fn programs_keeping_footnotes(lab: Unit) -> List<Text> {
+  lab.reports("A", "\u{200b}", ["Footnotes"]).map(it => copy it.steps[0].program)
+}
+
+test "in older data, just the confirmed entries' losses count" with scenarios {
+  play_with(main_with_entries, () => {
+    lab = new_unit()
+    expect programs_keeping_footnotes(lab) == ["Q", "R"]
+    for id in ["P lost", "Q lost"] { change_method(lab.ann, id, "Another way.") }
+    expect programs_keeping_footnotes(lab) == ["Q", "R"]
+    confirm_as(lab.bo, "Q lost")
+    expect programs_keeping_footnotes(lab) == ["R"]
+    confirm_as(lab.bo, "R lost")
+    expect programs_keeping_footnotes(lab).is_empty()
   })
 }

@@ -3,7 +3,7 @@
 // change it.
 import ./advice { Question }
 import ./disputes { Entries }
-import ./entry { Notes, Version }
+import ./entry { Entry, Notes, Version }
 import ./report { Report, Step, Trail }
 import ./search { Link }
 import ./state { State }
@@ -11,7 +11,7 @@ import ./survival { Evidence }
 
 // The harm that must never happen, from the saved rows to what's sent: a curator follows a step
 // that no second person vouches for, or counts on a feature that some step wasn't found to keep, or
-// that its program has lost in any confirmed test of that step.
+// that its program has lost in a confirmed test of that step which nobody has taken back.
 pub spec fn cannot_mislead(db: State, question: Question, shown: Report) -> Bool {
   every step in shown.steps {
     db.entries.row(step.version.id) is some(saved)
@@ -26,12 +26,24 @@ pub spec fn cannot_mislead(db: State, question: Question, shown: Report) -> Bool
 
 pub spec fn can_be_counted_on(db: State, notes: Notes, feature_id: Str) -> Bool {
   notes.findings.get(feature_id)?.outcome == :kept and every id: Text {
-    if db.entries.row(id) is some(other) and other.status is :confirmed(_) {
-      other.notes.findings.get(feature_id)?.outcome != :lost
-        or other.notes.from_id != notes.from_id
-        or other.notes.program_id != notes.program_id
-        or other.notes.to_id != notes.to_id
-    }
+    if db.entries.row(id) is some(other) { not loss_counts(other, notes, feature_id) }
+  }
+}
+
+// The other entry lost the feature when it was last confirmed, for the conversion in these notes,
+// and hasn't been withdrawn since.
+pub spec fn loss_counts(other: Entry, notes: Notes, feature_id: Str) -> Bool {
+  match other.status {
+    :confirmed(_) => other.notes.findings.get(feature_id)?.outcome == :lost
+      and other.notes.from_id == notes.from_id
+      and other.notes.program_id == notes.program_id
+      and other.notes.to_id == notes.to_id
+    :waiting | :objected => other.held_losses is some(held)
+      and held.feature_ids.has(feature_id)
+      and held.conversion.from_id == notes.from_id
+      and held.conversion.program_id == notes.program_id
+      and held.conversion.to_id == notes.to_id
+    :withdrawn => false
   }
 }
 
@@ -132,7 +144,7 @@ pub spec fn warns_of_outages(db: State, shown: Report) -> Bool {
   }
 }
 
-// If a step keeps a feature that another confirmed test of the same conversion lost, she's told.
+// If a step keeps a feature whose loss in another test counts, she's told.
 pub spec fn warns_of_losses(db: State, id: Str, warnings: [Text]) -> Bool {
   every other_id: Text {
     every feature_id: Text {
@@ -146,12 +158,9 @@ pub spec fn warns_of_losses(db: State, id: Str, warnings: [Text]) -> Bool {
 pub spec fn is_contradicted(db: State, id: Str, other_id: Str, feature_id: Str) -> Bool {
   db.entries.row(id) is some(saved)
     and db.entries.row(other_id) is some(other)
-    and other.status is :confirmed(_)
-    and other.notes.program_id == saved.notes.program_id
-    and other.notes.from_id == saved.notes.from_id
-    and other.notes.to_id == saved.notes.to_id
+    and other_id != id
     and saved.notes.findings.get(feature_id)?.outcome == :kept
-    and other.notes.findings.get(feature_id)?.outcome == :lost
+    and loss_counts(other, saved.notes, feature_id)
 }
 
 spec fn is_name_of(db: State, term_id: Str, name: Str) -> Bool {

@@ -30,7 +30,7 @@ export query count(user: User, db: State) -> Int {
     .count(it => it is some(:to_confirm | :to_answer))
 }
 
-// Testers settle these by editing, objecting or withdrawing. They don't add to the count.
+// These don't add to the count.
 export query to_settle(user: User, db: State) -> List<Disagreement> {
   saved = disputes.weigh_all(db)
   var topics = Map<Conversion, Set<Text>>()

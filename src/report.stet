@@ -127,16 +127,16 @@ fn disputed_features(db: State, id: Str, notes: Notes) -> List<Text> {
   claim promises.warns_of_losses(db, id, result)
 
   var names = List<Text>()
-  rivals = entries.rivals_of(db, id, notes)
-  for done, rival in rivals {
-    invariant every it in rivals[..done] {
-      if it.summary.standing == :confirmed {
-        every name in it.disputed { names.has(name) }
+  others = entries.others_for(db, id, notes)
+  for done, other in others {
+    invariant every it in others[..done] {
+      every feature_id in it.lost {
+        if notes.outcome(feature_id) == :kept { names.has(db.term_name(feature_id)) }
       }
     }
 
-    if rival.summary.standing != :confirmed { continue }
-    names.append(rival.disputed.filter(name => not names.has(name)))
+    disputed = other.disagrees_about(db, notes, is_heeded: other.entry.status is :confirmed(_))
+    names.append(disputed.filter(name => not names.has(name)))
   }
 
   names

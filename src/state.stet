@@ -53,13 +53,11 @@ pub data EntryIndexes { term: store.Index<Text> }
 
 pub EntryIndexes is store.Indexes<Text, Entry> {
   fn add_keys(edit self, _id: Text, saved: Entry) {
-    claim every id: Text {
-      @term.has(id) == ((old self).term.has(id) or saved.notes.uses(id))
-    }
+    claim every id: Text { @term.has(id) == ((old self).term.has(id) or saved.uses(id)) }
 
-    spec term_ids = saved.notes.term_ids()
+    spec term_ids = saved.term_ids()
     spec var done = 0
-    for term_id in saved.notes.term_ids() {
+    for term_id in saved.term_ids() {
       invariant 0 <= done <= term_ids.size and every id: Text {
         @term.has(id) == ((old self).term.has(id) or term_ids[..done].has(id))
       }
@@ -102,9 +100,7 @@ spec fn State.has_had_name(self, user_id: Str, key: Str) -> Bool {
 
 // How many entries name this term, including those that are withdrawn.
 pub fn State.uses_of(self, term_id: Str) -> Int {
-  claim (result > 0) == any id: Text {
-    @entries.row(id) is some(saved) and saved.notes.uses(term_id)
-  }
+  claim (result > 0) == any id: Text { @entries.row(id) is some(saved) and saved.uses(term_id) }
 
   @entries.count_by(it => it.term, term_id)
 }
@@ -144,7 +140,8 @@ pub spec fn State.adds_just_a_version(
     and identical(self, State { ..before, entries: @entries, history: @history })
 }
 
-// Saves a version of an entry, and the line of its history that says how that came about.
+// Saves a version of an entry, and the line of its history that says how that came about. Its
+// losses go on counting, unless it's confirmed or withdrawn.
 pub fn State.save_version(
   edit self,
   tx: saved_state.Tx,
@@ -153,7 +150,8 @@ pub fn State.save_version(
   take action: Action,
 ) {
   @history.insert((id, next.version), Event { user_id: tx.user_id, at: tx.now, action })
-  @entries.put(id, next)
+  held_losses = if next.status is :waiting | :objected { @entries.get(id)?.losses() } else { none }
+  @entries.put(id, Entry { ..next, held_losses })
 }
 
 fn is_active_admin(tx: saved_state.Tx, id: Str) -> Bool {

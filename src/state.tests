@@ -53,7 +53,15 @@ fn broken_by_saving(
 ) -> Text {
   broken_by(user_id, role, db => {
     version = (db.entries.get(id)?.version else 0) + 1
-    db.entries.put(id, Entry { notes: notes_that(footnotes), authors, status, version })
+    held_losses = if status is :waiting | :objected { db.entries.get(id)?.losses() } else { none }
+    db.entries.put(id, Entry {
+      notes: notes_that(footnotes),
+      authors,
+      status,
+      version,
+      held_losses,
+    })
+
     db.history.insert((id, version), Event { user_id, at: Moment.epoch(), action })
   })
 }
@@ -181,6 +189,28 @@ test "an entry can't stay confirmed through an edit" {
   expect broken_by_saving("ann", "confirmed", :kept, ["ann"], :waiting, :edited("", "")) == ""
   expect broken_by_saving("ann", "confirmed", :kept, ["ann"], :confirmed("bo"))
     .contains("written or edited")
+}
+
+test "no loss stops counting through an edit or an objection, or counts before it's confirmed" {
+  (id, status) = (each("confirmed", "waiting"), each(Status.waiting, Status.objected))
+  held_losses = each(none, notes_that(:lost).losses())
+  broken = broken_by("ann", db => {
+    edited = Entry { notes: notes_that(:kept), authors: ["ann"], status, version: 2, held_losses }
+    db.entries.put(id, edited)
+    db.history.insert((id, 2), Event {
+      user_id: "ann",
+      at: Moment.epoch(),
+      action: :edited("", ""),
+    })
+  })
+
+  is_right = (id == "confirmed") == (held_losses is not none)
+  expect broken
+    == if is_right {
+      ""
+    } else {
+      "an entry's losses count until it's withdrawn or confirmed again"
+    }
 }
 
 test "only an author or an admin withdraws an entry" {

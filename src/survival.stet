@@ -1,7 +1,7 @@
 // Follows one feature along a chain, given what each step's tests found.
 
-// A step's entry gives the outcome. Its "kept" is disputed if another confirmed test lost the
-// feature.
+// A step's entry gives the outcome. Its "kept" is disputed if another test's loss of the feature
+// counts.
 pub type Evidence = kept | disputed | lost | untested
 
 // Where a feature stands after a step.

@@ -67,7 +67,7 @@ export mutation update(
 
   var authors = copy saved.authors
   if not authors.has(tx.user_id) { authors.push(tx.user_id) }
-  edited = Entry { notes, authors, status: :waiting, version: saved.version + 1 }
+  edited = Entry { ..saved, notes, authors, status: :waiting, version: saved.version + 1 }
   db.save_version(tx, id, edited, :edited(as_text(db, saved.notes), as_text(db, notes)))
   form_of(notes)
 }

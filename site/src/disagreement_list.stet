@@ -1,4 +1,4 @@
-// Confirmed tests that disagree, with a link to each.
+// Tests that disagree, with a link to each.
 import ../../src/disagreements { Disagreement }
 import ./parts { EntryRow }
 
@@ -14,7 +14,13 @@ pub view DisagreementList(disagreements: List<Disagreement>) {
                 <span class="success">"Keeps {side.kept.join(", ")}"</span>
               }
               if not side.lost.is_empty() {
-                <span class="danger">"Loses {side.lost.join(", ")}"</span>
+                <span class="danger">
+                  if side.summary.standing == :confirmed {
+                    "Loses {side.lost.join(", ")}"
+                  } else {
+                    "Lost {side.lost.join(", ")} when it was last confirmed"
+                  }
+                </span>
               }
             </p>
           </EntryRow>

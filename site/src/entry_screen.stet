@@ -23,6 +23,13 @@ view EntryScreen(id: Text) at "/entries/{id}" in Shell {
     <StandingBadge standing={@summary.standing}/>
   </header>
   <Verdict shown={@shown}/>
+  if @shown.held_losses is some(held) {
+    <p class="alert warning">
+      "When this entry was last confirmed, it lost {held.features.join(", ")} "
+      "from {held.from} to {held.to} with {held.program}. "
+      "That counts until it's withdrawn, or is confirmed again without that loss."
+    </p>
+  }
   <div class="entry">
     <div class="stack roomy">
       <Results results={@shown.results}/>

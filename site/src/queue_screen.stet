@@ -45,7 +45,8 @@ view QueueScreen() at "/to-confirm" in Shell {
       <hgroup>
         <h2>"Confirmed tests that disagree"</h2>
         <p>
-          "These features don't count as kept until an entry is edited, objected to or withdrawn."
+          "These features don't count as kept until the entry that lost them is withdrawn, or is "
+          "confirmed again without that loss."
         </p>
       </hgroup>
       <DisagreementList disagreements={@disagreements}/>
