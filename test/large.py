@@ -153,12 +153,17 @@ def check():
     timed("deleting 30 runs", bo, "collections/delete", id=collection_id)
 
 
-settings = {"ADMIN_EMAIL": "admin@example.com", "ADMIN_PASSWORD": PASSWORD, "SMTP": "log"}
-with open("server.log", "w") as log:
-    server = subprocess.Popen([os.environ["PROGRAM"]], env={**os.environ, **settings},
-                              stdout=log, stderr=log)
-    try:
-        check()
-    finally:
-        server.terminate()
-        server.wait()
+def with_server(check):
+    settings = {"ADMIN_EMAIL": "admin@example.com", "ADMIN_PASSWORD": PASSWORD, "SMTP": "log"}
+    with open("server.log", "w") as log:
+        server = subprocess.Popen([os.environ["PROGRAM"]], env={**os.environ, **settings},
+                                  stdout=log, stderr=log)
+        try:
+            check()
+        finally:
+            server.terminate()
+            server.wait()
+
+
+if __name__ == "__main__":
+    with_server(check)
