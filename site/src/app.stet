@@ -18,6 +18,9 @@ import ./reset_screens
 import ./run_screen
 import ./sign_in { SignInForm }
 
+// A browser lays out the paper at once, so whatever is drawn for it has to be there already.
+claim before Window.print() { next_draw returned _ }
+
 // The page's settings, which an ordinary app leaves as they are.
 const config = site.Config {}
 
