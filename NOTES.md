@@ -131,7 +131,8 @@ None.
   run flags a step whose entry has changed since, even if only by being confirmed again.
 - A collection totals its files by their parts' states, where a part with a live run is started or
   finished. It lists the programs that its ready parts' first chains need, whichever chain she has
-  picked. It prints each ready part with the chain that's picked, and every run.
+  picked. It prints each ready part with the chain that's picked, and every run, all in full, though
+  they're folded on the screen.
 - Collections with a run in doubt are listed first, and otherwise the newest first. The navigation
   counts her runs in doubt.
 - The screens are in English. Notes can be in any language.

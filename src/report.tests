@@ -73,6 +73,21 @@ test "a printed collection has its chains, runs and doubts in full, though they'
   })
 }
 
+test "what's folded is drawn for paper, and not when she opens the collection again" {
+  play(() => {
+    (work, _, _) = with_run()
+    tab = work.open()
+    for _ in 0..2 {
+      expect tab.count(css(".steps")) == 0
+      tab.set_printing(true)
+      expect tab.texts(css(".steps h4")) == ["1. P", "2. Q"]
+      tab.set_printing(false)
+      tab.click("Open this run")
+      tab.back()
+    }
+  })
+}
+
 test "nothing of a collection runs off the paper, however long its chains or its names" {
   set_time_limit(5m)
   play(() => {

@@ -7,6 +7,7 @@ import ../../src/advice { Question }
 import ../../src/doubts { Today }
 import ../../src/entry { Version }
 import ../../src/report { Report, Step, Trail }
+import ./printing { PrintButton }
 import ./save_plan { SavePlan }
 import ./trails { Trails }
 
@@ -35,7 +36,7 @@ pub view Chains(
     </hgroup>
     if is_current {
       <div class="row screen-only">
-        <button on.click={Window.print()}><Icon name={icons.printer}/>"Print"</button>
+        <PrintButton/>
         <SavePlan question={question} shown={versions_in(chain)}/>
       </div>
     }
@@ -112,14 +113,6 @@ pub view Chain(
   today: read Today? = none,
   is_folded: Bool = false,
 ) {
-  // Drawing 30 long chains in full takes seconds, so what's folded waits until it's needed.
-  var is_printed = false
-
-  task await_printing {
-    await Window.wait_for(["beforeprint"])
-    @is_printed = true
-  }
-
   <div class="stack roomy" class.folded={is_folded}>
     <Route steps={chain.steps}/>
     for i, step in chain.steps key step.version.id {
@@ -139,7 +132,7 @@ pub view Chain(
         <a class="screen-only" href="/entries/{step.version.id}">"Compare their methods"</a>
       </p>
     }
-    if is_folded and not @is_printed { return }
+    if is_folded and not printing.is_wanted { return }
     <Trails chain={chain} must_keep={must_keep} today={today}/>
     <div class="stack">
       <h3 class="eyebrow">"Step by step"</h3>

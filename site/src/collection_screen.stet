@@ -11,6 +11,7 @@ import ./layout { Field, Shell }
 import ./part_card { AbandonedCard, PartCard, stage_label }
 import ./part_form { EditPartDialog, NewPartDialog }
 import ./parts { OutageNote }
+import ./printing { PrintButton }
 
 const deletion_warning =
   "Delete this collection? All its parts and the record of every run go with it, for good."
@@ -32,7 +33,7 @@ view CollectionScreen(id: Text) at "/collections/{id}" in Shell {
       <button class="primary" on.click={@is_adding = true}>
         <Icon name={icons.plus}/>"Add a part"
       </button>
-      <button on.click={Window.print()}><Icon name={icons.printer}/>"Print"</button>
+      <PrintButton/>
       <button on.click={@is_renaming = true}>"Rename"</button>
       <button
         on.click={

@@ -1,5 +1,4 @@
 // Someone's saved plans, and one of them in full.
-import icons { Icon }
 import locale
 import router
 import widgets/dialog
@@ -7,6 +6,7 @@ import ../../src/advice { Question }
 import ../../src/plans { Health, ListedPlan }
 import ./chain { Chain }
 import ./layout { Shell }
+import ./printing { PrintButton }
 
 view PlansScreen() at "/plans" in Shell {
   live listed = await Server.plans.list()
@@ -42,7 +42,7 @@ view PlanScreen(id: Text) at "/plans/{id}" in Shell {
     <div class="row screen-only">
       <HealthBadge health={@plan.health}/>
       if @shown.chain is not none {
-        <button on.click={Window.print()}><Icon name={icons.printer}/>"Print"</button>
+        <PrintButton/>
       }
       <button
         on.click={

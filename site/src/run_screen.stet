@@ -1,8 +1,8 @@
 // One run by itself, to follow at the old machine or to file with what it converted.
-import icons { Icon }
 import ../../src/runs
 import ./layout { Shell }
 import ./part_card { heading, to_keep }
+import ./printing { PrintButton }
 import ./run_record { RunButtons, RunRecord }
 
 view RunScreen(collection_id: Text, id: Text) at "/collections/{collection_id}/runs/{id}" in Shell {
@@ -16,7 +16,7 @@ view RunScreen(collection_id: Text, id: Text) at "/collections/{collection_id}/r
     </hgroup>
     <div class="row screen-only">
       <a href="/collections/{collection_id}">"Back to its collection"</a>
-      <button on.click={Window.print()}><Icon name={icons.printer}/>"Print"</button>
+      <PrintButton/>
       <RunButtons collection_id={collection_id} run={@run}/>
     </div>
   </header>
