@@ -266,6 +266,18 @@ fn World.check_order(self, best: [Report], chains: [List<Int>]) {
     == chains.map(chain => merit(@notes, @marked, chain)).sorted().reversed()[..offered.size]
   expect best.map(shown => shown.outages.map(it => it is not none))
     == offered.map(chain => marked_steps(@notes, @marked, chain))
+  for shown in best {
+    for step in shown.steps { @check_other_losses(step) }
+  }
+}
+
+fn World.check_other_losses(self, step: report.Step) {
+  at = @position(step.version.id)
+  for feature, id in @features {
+    is_untested = @notes[at].conversion.outcomes[feature] == :untested
+    expect step.other_losses.filter(it => it.feature_ids.has(id)).map(it => @position(it.entry_id))
+      == finding(@notes, at, feature, :lost).filter(_ => is_untested)
+  }
 }
 
 // She's told that a way could open just if one could, and confirming what's listed would open it.

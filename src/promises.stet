@@ -4,14 +4,15 @@
 import ./advice { Question }
 import ./disputes { Entries }
 import ./entry { Entry, Notes, Version }
-import ./report { Report, Step, Trail }
+import ./report { OtherLoss, Report, Step, Trail }
 import ./search { Link }
 import ./state { State }
 import ./survival { Evidence }
 
 // The harm that must never happen, from the saved rows to what's sent: a curator follows a step
 // that no second person vouches for, or counts on a feature that some step wasn't found to keep, or
-// that its program has lost in a confirmed test of that step which nobody has taken back.
+// that its program has lost in a confirmed test of that step which nobody has taken back. Nor is
+// such a loss ever kept from her.
 pub spec fn cannot_mislead(db: State, question: Question, shown: Report) -> Bool {
   every step in shown.steps {
     db.entries.row(step.version.id) is some(saved)
@@ -19,13 +20,24 @@ pub spec fn cannot_mislead(db: State, question: Question, shown: Report) -> Bool
       and not saved.authors.has(tester_id)
       and (every id in question.must_keep { can_be_counted_on(db, saved.notes, id) })
       and every trail in shown.trails {
-        trail.fate != :preserved or can_be_counted_on(db, saved.notes, trail.feature_id)
+        (trail.fate != :preserved or can_be_counted_on(db, saved.notes, trail.feature_id))
+          and (is_called_lost(step, trail) or is_never_lost(db, saved.notes, trail.feature_id))
       }
   }
 }
 
+spec fn is_called_lost(step: Step, trail: Trail) -> Bool {
+  trail.fate == :lost
+    or step.disputed.has(trail.name)
+    or any it in step.other_losses { it.feature_ids.has(trail.feature_id) }
+}
+
 pub spec fn can_be_counted_on(db: State, notes: Notes, feature_id: Str) -> Bool {
-  notes.findings.get(feature_id)?.outcome == :kept and every id: Text {
+  notes.findings.get(feature_id)?.outcome == :kept and is_never_lost(db, notes, feature_id)
+}
+
+spec fn is_never_lost(db: State, notes: Notes, feature_id: Str) -> Bool {
+  every id: Text {
     if db.entries.row(id) is some(other) { not loss_counts(other, notes, feature_id) }
   }
 }
@@ -118,7 +130,9 @@ pub spec fn versions_in(shown: Report) -> [Version] { shown.steps.map(step => st
 // A report says what its entries do, and leaves no feature out.
 pub spec fn is_faithful(db: State, shown: Report) -> Bool {
   (every step in shown.steps {
-    shows_its_entry(db, step) and warns_of_losses(db, step.version.id, step.disputed)
+    shows_its_entry(db, step)
+      and warns_of_losses(db, step.version.id, step.disputed)
+      and tells_of_other_losses(db, step.version.id, step.other_losses)
   })
     and lists_each_feature_once(db, shown.trails)
     and every trail in shown.trails { follows_the_steps(db, versions_in(shown), trail) }
@@ -151,6 +165,21 @@ pub spec fn warns_of_losses(db: State, id: Str, warnings: [Text]) -> Bool {
       if is_contradicted(db, id, other_id, feature_id) {
         any name in warnings { is_name_of(db, feature_id, name) }
       }
+    }
+  }
+}
+
+// She's told of just those features that a step leaves untested and whose loss in another test
+// counts, and of which tests those are.
+pub spec fn tells_of_other_losses(db: State, id: Str, told: [OtherLoss]) -> Bool {
+  every other_id: Text {
+    every feature_id: Text {
+      (any it in told { it.entry_id == other_id and it.feature_ids.has(feature_id) })
+        == (db.entries.row(id) is some(saved)
+          and db.entries.row(other_id) is some(other)
+          and other_id != id
+          and (saved.notes.findings.get(feature_id)?.outcome else :untested) == :untested
+          and loss_counts(other, saved.notes, feature_id))
     }
   }
 }

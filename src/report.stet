@@ -22,7 +22,11 @@ pub data Step {
   confirmed_by: Text,
   confirmed_at: Moment,
   disputed: List<Text>,  // The features about which another confirmed entry disagrees.
+  other_losses: List<OtherLoss> = [],
 }
+
+// The features that a step's entry leaves untested, but whose loss in this other entry counts.
+pub data OtherLoss { key entry_id: Text, feature_ids: List<Text> }
 
 // One feature's way along the chain. There's a mark and a remark for each step.
 pub data Trail {
@@ -103,6 +107,7 @@ fn step(db: State, id: Str) -> Step {
     result.version.id == id
       and promises.shows_its_entry(db, result)
       and promises.warns_of_losses(db, id, result.disputed)
+      and promises.tells_of_other_losses(db, id, result.other_losses)
   }
 
   saved = db.entries.get(id) else panic("a chain is made of saved entries")
