@@ -27,7 +27,8 @@ None.
 15. Nobody is offered a chain without being told which of its programs are out of use.
 16. A part is never saved with anything other than what its form shows.
 17. Neither an edit nor an objection ever turns a disputed feature into a preserved one.
-18. Each person may see and do only this:
+18. A chain that's offered, on paper too, names every feature whose loss counts at any step.
+19. Each person may see and do only this:
 
 | | Visitor | Curator | Tester | Admin |
 |-|-|-|-|-|
@@ -52,6 +53,11 @@ None.
 - A chain marks a disputed step, and the feature ends as unknown, or as lost if one of the chain's own
   entries loses it. If an earlier step has already lost it, the drawing says just that, and the dispute
   is named in the warning above it.
+- If a step's entry leaves a feature untested and another entry's loss of it counts, the chain warns
+  that another test of that step lost it, even folded or on paper, and links to that test. The step
+  lists it as lost in another test. A run records the warning if it applied when the run started. It
+  affects no fate, doubt or order of chains, and isn't a disagreement for the queue.
+- A ready part's chain names what it loses, even while it's folded.
 - If there would be a chain but for disputes, the dead end says so. For one shortest such chain, it
   names each disputed feature that she asked for, and links to the confirmed entries that keep it and
   to those whose loss of it counts.

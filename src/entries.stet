@@ -121,6 +121,7 @@ pub data OtherTest { id: Text, entry: Entry, lost: List<Text> }
 // another but whose losses still count for this one. None is withdrawn.
 pub fn others_for(db: State, id: Str, notes: Notes) -> List<OtherTest> {
   claim every other_id: Text { lists_losses_of(db, id, notes, other_id, result) }
+  claim every it in result { has_just_counted_losses(db, id, notes, it) }
 
   conversion = notes.conversion()
   var others = List<OtherTest>()
@@ -128,6 +129,8 @@ pub fn others_for(db: State, id: Str, notes: Notes) -> List<OtherTest> {
     invariant every other_id: Text {
       _rest.rows_left().has(other_id) or lists_losses_of(db, id, notes, other_id, others)
     }
+
+    invariant every it in others { has_just_counted_losses(db, id, notes, it) }
 
     // A collection asks this for hundreds of steps, so only a rival is copied.
     if row.key() == id or not row.read(it => is_test_of(it, conversion)) { continue }
@@ -157,6 +160,12 @@ spec fn lists_losses_of(
       any it in others { it.id == other_id and it.lost.has(feature_id) }
     }
   }
+}
+
+spec fn has_just_counted_losses(db: State, id: Str, notes: Notes, test: OtherTest) -> Bool {
+  test.id != id
+    and db.entries.row(test.id) is some(other)
+    and every feature_id in test.lost { promises.loss_counts(other, notes, feature_id) }
 }
 
 // The features that one keeps and the other loses. The other's notes are only compared if it

@@ -148,7 +148,7 @@ test "a disputed step is marked as that, and the feature ends as unknown or lost
       "Styles | Disputed here | Lost here | Lost",
     ]
     expect tab.texts(css(".step:nth-child(1) .disputed-here li")) == ["Footnotes", "Styles"]
-    expect tab.texts(css(".step:nth-child(1) .untested-here li")) == ["Index"]
+    expect tab.texts(css(".step:nth-child(1) .lost-by-others li")) == ["Index"]
     expect tab.count(css(".step:nth-child(2) .disputed-here")) == 0
   })
 }

@@ -1,8 +1,7 @@
-// What a chain says of a feature that its own entry didn't test, but another test of that step
-// lost.
+// What a chain says of a feature that a step's entry didn't test, but another test of it lost.
 import test_tabs { BrowserTab, css }
 import server/scenarios
-import ./bequest { Bequest }
+import ./bequest { Bequest, new_bequest }
 import ./collections
 import ./main { play }
 import ./plans
@@ -44,7 +43,7 @@ fn offer_everywhere(work: Bequest) -> List<Text> {
 
 fn warnings(tab: BrowserTab) -> List<Text> { tab.texts(css(".alert > span")) }
 
-const as_recorded = "When this run started, another test of step 1 had lost Tables."
+const as_recorded = "Another test of step 1 lost Tables, as recorded when this run started."
 
 test "a chain warns of it, leads to that test, and doesn't say that nothing is known" {
   play(() => {
@@ -128,5 +127,14 @@ test "a step has one warning, with a link to each test, even if an earlier step 
       == ["See the one that lost Tables", "See the one that lost Index, Tables"]
     tab.click("See the one that lost Index, Tables")
     expect tab.address() == "/entries/{both}"
+  })
+}
+
+test "a folded part names what its own entries lose too" {
+  play(() => {
+    work = new_bequest()
+    for target in ["C", "D"] { _ = work.add(40, "A", [target], ["Footnotes"]) }
+    expect work.open().texts(css(".losses, .leg"))
+      == ["P", "Q", "This chain loses Tables.", "P", "Q"]
   })
 }

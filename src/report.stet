@@ -3,7 +3,7 @@ import ./account
 import ./advice
 import ./catalogue
 import ./disputes { Entries }
-import ./entries
+import ./entries { OtherTest }
 import ./entry { Notes, Version }
 import ./promises
 import ./search { Link }
@@ -113,6 +113,7 @@ fn step(db: State, id: Str) -> Step {
   saved = db.entries.get(id) else panic("a chain is made of saved entries")
   summary = entries.summary_of(db, id, saved)
   :confirmed(tester_id) = saved.status else panic("a chain is made of confirmed entries")
+  others = entries.others_for(db, id, saved.notes)
   Step {
     version: Version { id, number: saved.version },
     from: summary.from,
@@ -123,26 +124,32 @@ fn step(db: State, id: Str) -> Step {
     tested_by: summary.authors,
     confirmed_by: account.name_of(db, tester_id),
     confirmed_at: summary.changed,  // Any later change would have ended the confirmation.
-    disputed: disputed_features(db, id, saved.notes),
+    disputed: disputed_features(db, saved.notes, others),
+    other_losses: others
+      .map(it => OtherLoss {
+        entry_id: it.id,
+        feature_ids: it.lost.filter(feature_id => saved.notes.outcome(feature_id) == :untested),
+      })
+      .filter(it => not it.feature_ids.is_empty()),
   }
 }
 
-fn disputed_features(db: State, id: Str, notes: Notes) -> List<Text> {
-  proved require db.entries.row(id) is some(saved) and identical(saved.notes, notes)
-  claim promises.warns_of_losses(db, id, result)
+fn disputed_features(db: State, notes: Notes, others: [OtherTest]) -> List<Text> {
+  claim every it in others { names_its_losses(db, notes, it, result) }
 
   var names = List<Text>()
-  others = entries.others_for(db, id, notes)
   for done, other in others {
-    invariant every it in others[..done] {
-      every feature_id in it.lost {
-        if notes.outcome(feature_id) == :kept { names.has(db.term_name(feature_id)) }
-      }
-    }
+    invariant every it in others[..done] { names_its_losses(db, notes, it, names) }
 
     disputed = other.disagrees_about(db, notes, is_heeded: other.entry.status is :confirmed(_))
     names.append(disputed.filter(name => not names.has(name)))
   }
 
   names
+}
+
+spec fn names_its_losses(db: State, notes: Notes, other: OtherTest, names: [Text]) -> Bool {
+  every id in other.lost {
+    if notes.outcome(id) == :kept { names.has(db.term_name(id)) }
+  }
 }

@@ -35,6 +35,8 @@ header { margin-top: 2rem }
 .leg::before { inset: auto 2px 1.55em 0; border-top-width: 2px }
 .leg::after { inset: auto 2px calc(1.55em - 3px) auto; width: 8px; height: 8px; border-width: 2px 2px 0 0; rotate: 45deg }
 
+.other-losses { flex-wrap: wrap; overflow-wrap: anywhere }
+
 .steps { display: grid; gap: 0.75rem; margin: 0; padding: 0; list-style: none }
 .step { display: grid; grid-template-columns: 3fr 2fr; gap: 1.5rem; margin: 0; break-inside: avoid }
 .step h4 { font-size: 1.1rem }
@@ -43,7 +45,7 @@ header { margin-top: 2rem }
 .costs h5 { font: 600 0.85rem var(--font-sans) }
 .costs ul { margin: 0.2rem 0 0; padding-inline-start: 1.1rem; list-style: disc }
 .untested-here ul { display: flex; flex-wrap: wrap; column-gap: 1.75rem }
-.lost-here h5 { color: var(--lost) }
+.lost-here h5, .lost-by-others h5, .losses { color: var(--lost) }
 .disputed-here h5 { color: var(--disputed) }
 .untested-here h5 { color: var(--unknown) }
 

@@ -9,7 +9,7 @@ import ../../src/entry { Version }
 import ../../src/report { Report, Step, Trail }
 import ./printing { PrintButton }
 import ./save_plan { SavePlan }
-import ./trails { Trails }
+import ./trails { Trails, is_lost_by_another }
 
 // An answer stays on the screen until the next one comes, but can only be printed or saved while it
 // `is_current`.
@@ -105,8 +105,8 @@ pub fn about_others(shown: Int, found: Int, runnable: Int) -> Text {
   }
 }
 
-// A folded chain has just its route and its warnings on the screen, but is printed in full.
-// A run's chain comes with what's known `today`.
+// A folded chain has just its route, its warnings and, if it's on offer, its losses on the screen,
+// but is printed in full. A run's chain comes with what's known `today`.
 pub view Chain(
   chain: Report,
   must_keep: List<Text>,
@@ -132,6 +132,10 @@ pub view Chain(
         <a class="screen-only" href="/entries/{step.version.id}">"Compare their methods"</a>
       </p>
     }
+    for i, step in chain.steps if not step.other_losses.is_empty() key step.version.id {
+      <OtherLosses position={i} step={step} trails={chain.trails} is_recorded={today is not none}/>
+    }
+    if is_folded and today is none { <Losses trails={chain.trails}/> }
     if is_folded and not printing.is_wanted { return }
     <Trails chain={chain} must_keep={must_keep} today={today}/>
     <div class="stack">
@@ -150,6 +154,36 @@ pub view Chain(
   </div>
 }
 
+view OtherLosses(position: Int, step: Step, trails: List<Trail>, is_recorded: Bool) {
+  lost = trails.filter(it => is_lost_by_another(step, it))
+
+  <p class="alert warning other-losses">
+    <span>
+      "Another test of step {position + 1} lost {names_of(lost)}"
+      if is_recorded { ", as recorded when this run started." } else { "." }
+    </span>
+    for other in step.other_losses {
+      " "
+      <a class="screen-only" href="/entries/{other.entry_id}">
+        if step.other_losses.size == 1 {
+          "See that test"
+        } else {
+          "See the one that lost {names_of(lost.filter(it => other.feature_ids.has(it.feature_id)))}"
+        }
+      </a>
+    }
+  </p>
+}
+
+view Losses(trails: List<Trail>) {
+  lost = trails.filter(it => it.fate == :lost)
+
+  if lost.is_empty() { return }
+  <p class="losses screen-only">"This chain loses {names_of(lost)}."</p>
+}
+
+fn names_of(trails: [Trail]) -> Text { trails.map(it => copy it.name).join(", ") }
+
 view Route(steps: List<Step>) {
   <div class="route">
     for i, step in steps key step.version.id {
@@ -167,8 +201,13 @@ view Stop(name: Str) {
 view StepCard(position: Int, step: Step, trails: List<Trail>, has_changed: Bool) {
   live lost = trails.filter(it => it.marks[position] == :lost_here)
   live disputed = trails.filter(it => it.marks[position] == :disputed_here)
-  live untested =
-    trails.filter(it => it.marks[position] == :untested_here and it.is_tested_anywhere)
+  live lost_by_others = trails.filter(it => is_lost_by_another(step, it))
+  live untested = trails.filter(it => {
+    it.marks[position] == :untested_here
+      and it.is_tested_anywhere
+      and not is_lost_by_another(step, it)
+  })
+
   live remarked = trails.filter(
     it => it.marks[position] is :intact | :in_doubt and not it.remarks[position].is_blank()
   )
@@ -198,12 +237,20 @@ view StepCard(position: Int, step: Step, trails: List<Trail>, has_changed: Bool)
       </small>
     </div>
     <div class="costs">
-      if @lost.is_empty() { <p class="muted">"No new loss is recorded here."</p> }
+      if @lost.is_empty() and @lost_by_others.is_empty() {
+        <p class="muted">"No new loss is recorded here."</p>
+      }
       <FeatureList class="lost-here" title="Lost here" trails={@lost} position={position}/>
       <FeatureList
         class="disputed-here"
         title="Disputed here"
         trails={@disputed}
+        position={position}
+      />
+      <FeatureList
+        class="lost-by-others"
+        title="Lost in another test"
+        trails={@lost_by_others}
         position={position}
       />
       <FeatureList

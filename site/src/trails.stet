@@ -2,15 +2,15 @@
 // where it's untested or disputed.
 import icons { Icon }
 import ../../src/doubts { Today }
-import ../../src/report { Report }
+import ../../src/report { Report, Step, Trail }
 import ../../src/survival { Fate, Mark }
 
 // A run draws every feature, since one that was never tested may be lost today.
 pub view Trails(chain: Report, must_keep: List<Text>, today: read Today?) {
   live drawn = chain.trails
-    .filter(it => it.is_tested_anywhere or today is not none)
+    .filter(it => is_tested(chain, it) or today is not none)
     .sorted_by(it => (not must_keep.has(it.feature_id), Int(it.fate)))
-  live never_tested = chain.trails.filter(it => not it.is_tested_anywhere).map(it => copy it.name)
+  live never_tested = chain.trails.filter(it => not is_tested(chain, it)).map(it => copy it.name)
 
   <div class="stack">
     <h3 class="eyebrow">
@@ -75,6 +75,15 @@ pub view Trails(chain: Report, must_keep: List<Text>, today: read Today?) {
       </p>
     }
   </div>
+}
+
+fn is_tested(chain: Report, trail: Trail) -> Bool {
+  trail.is_tested_anywhere or chain.steps.any(step => is_lost_by_another(step, trail))
+}
+
+// The step's own entry leaves the feature untested, but another test of that step lost it.
+pub fn is_lost_by_another(step: Step, trail: Trail) -> Bool {
+  step.other_losses.any(it => it.feature_ids.has(trail.feature_id))
 }
 
 view MarkCell(mark: Mark) {
