@@ -1,10 +1,21 @@
 // Text that has only spaces and invisible characters is refused wherever a blank is.
+import calls { Edit, Seen }
+import json
 import test_tabs { css }
-import server/scenarios
+import server/scenarios { Reply, TestClient }
 import ./account { signed_in }
-import ./bequest { with_run }
+import ./bequest { Bequest, with_run }
+import ./catalogue
+import ./collections
+import ./entry_form { EntryForm }
 import ./main { play }
-import ./unit { new_unit }
+import ./people { id_of }
+import ./plans
+import ./reviews
+import ./runs
+import ./term { Wording }
+import ./unit { Unit, seen_by }
+import ./writing
 
 with scenarios
 
@@ -47,6 +58,110 @@ test "a form refuses invisible text, with the message that it has for a blank" w
       tab.type(field, text)
       tab.click(button)
       expect tab.has_text(css(".field-error, .form-error"), message)
+    }
+  })
+}
+
+// ## Any such text, in any call
+
+// Spaces, controls, joiners, fillers, selectors, tags and an empty Braille cell.
+const unseen: List<Text> = [
+  " ",
+  "\t",
+  "\n",
+  "\u{1}",
+  "\u{7f}",
+  "\u{85}",
+  "\u{a0}",
+  "\u{ad}",
+  "\u{34f}",
+  "\u{61c}",
+  "\u{115f}",
+  "\u{180e}",
+  "\u{2003}",
+  "\u{200b}",
+  "\u{200d}",
+  "\u{200e}",
+  "\u{2028}",
+  "\u{202e}",
+  "\u{2060}",
+  "\u{2800}",
+  "\u{3000}",
+  "\u{3164}",
+  "\u{fe0f}",
+  "\u{feff}",
+  "\u{ffa0}",
+  "\u{fff9}",
+  "\u{e0041}",
+]
+
+const seen: List<Text> = ["x", "?", "7", "é", "字", "\u{1f4be}"]
+
+// Each place where a blank is refused. Joining is closed, so its name can't be tried.
+type Place =
+  | new_term
+  | renamed_term
+  | outage
+  | new_method
+  | edited_method
+  | objection
+  | withdrawal
+  | invitation
+  | renamed_person
+  | plan
+  | new_collection
+  | renamed_collection
+  | abandonment
+
+// Sends the call with `text` in place of "TEXT", as a page's types might not let it.
+fn sent_with<T: Owned>(client: TestClient, call: calls.ExportCall<T>, text: Str) -> Reply {
+  made = client.new_call(call)
+  client.post(made.path, made.body.utf8_lossy().replace(`"TEXT"`, json.encode(Text(text))))
+}
+
+fn enter(work: Bequest, run_id: Str, admin: TestClient, place: Place, text: Str) -> Reply {
+  Unit { ann, bo, cy } = work.lab
+  wording = Wording { name: "TEXT" }
+  form = ann.send(Server.writing.form(work.e1))
+  edited = EntryForm { ..form, method: "TEXT" }
+  match place {
+    :new_term => sent_with(ann, Server.catalogue.add(:kind, wording), text)
+    :renamed_term => {
+      change = Edit.of(Wording { name: "Charts" }, wording)
+      sent_with(ann, Server.catalogue.update(work.lab.term(:feature, "Charts"), change), text)
+    }
+    :outage => sent_with(
+      ann,
+      Server.catalogue.mark_out_of_use(work.lab.term(:program, "P"), Seen.of(none), "TEXT"),
+      text,
+    )
+    :new_method => sent_with(ann, Server.writing.add(edited), text)
+    :edited_method => sent_with(ann, Server.writing.update(work.e1, Edit.of(form, edited)), text)
+    :objection => sent_with(bo, Server.reviews.object(seen_by(bo, work.e1), "TEXT"), text)
+    :withdrawal => sent_with(ann, Server.reviews.withdraw(seen_by(ann, work.e1), "TEXT"), text)
+    :invitation => sent_with(admin, Server.people.invite("TEXT", "di@example.com", :tester), text)
+    :renamed_person =>
+      sent_with(admin, Server.people.rename(id_of(admin, "bo"), Edit.of("Bo", "TEXT")), text)
+    :plan => {
+      steps = work.lab.reports("B", "C")[0].steps.map(it => copy it.version)
+      sent_with(cy, Server.plans.save(work.lab.question("B", "C"), steps, "TEXT"), text)
+    }
+    :new_collection => sent_with(cy, Server.collections.add("TEXT"), text)
+    :renamed_collection =>
+      sent_with(cy, Server.collections.rename(work.id, Edit.of("The Mulder bequest", "TEXT")), text)
+    :abandonment => sent_with(cy, Server.runs.abandon(work.id, run_id, "TEXT"), text)
+  }
+}
+
+test "text is refused unless something in it can be seen" (picks: [u8; 3], word: u8) {
+  set_time_limit(5m)
+  play(() => {
+    ((work, _, run_id), admin) = (with_run(), signed_in("admin"))
+    blank = picks.map(it => copy unseen[it % unseen.size]).join("")
+    for i, place in Place.all {
+      words = "{blank}{seen[word % seen.size].repeat(i + 1)}{blank}"
+      statuses = [copy blank, words].map(it => enter(work, run_id, admin, place, it).status())
+      expect (place, statuses) == (place, [400, 200])
     }
   })
 }
