@@ -82,6 +82,8 @@ None.
   that preserve the most features. The first 500 that are found are compared, along with the first 500
   runnable ones. Up to 500 are counted, and the best five are shown. One that she picks stays on her
   screen while it's among them.
+- Wherever a blank is refused, so is text that has only spaces and invisible characters. Any that was
+  saved earlier stays, and the rest of its entry or term can be edited without changing it.
 - Names in the catalogue are unique within kinds, programs or features, whatever their capitals,
   spacing, dashes, ligatures or invisible characters. Look-alikes that were saved earlier stay.
 - In the finder and a part's forms, a name that's typed in full, compared in that way, is taken when she

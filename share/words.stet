@@ -12,3 +12,19 @@ pub fn key_of_name(name: Str) -> Text {
 
   unicode.name_key(unicode.words(seen).join(" "))
 }
+
+// False if it has only spaces and invisible characters.
+pub fn has_words(text: Str) -> Bool {
+  for char in text.chars {
+    if not is_unseen(char) { return true }
+  }
+
+  false
+}
+
+fn is_unseen(char: Char) -> Bool {
+  char.is_space()
+    or unicode.is_default_ignorable(char)
+    or unicode.category(char) is :control | :format
+    or char == '\u{2800}'  // an empty Braille cell
+}

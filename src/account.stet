@@ -4,6 +4,7 @@ import error
 import server/backend { Password, Session, User }
 import ../share/joining { anyone_may_join }
 import ./account_mail
+import ./blanks
 import ./roles { Role }
 import ./state { database, State }
 
@@ -38,6 +39,7 @@ export mutation join(
   safe to repeat
 
   if not anyone_may_join { fail calls.forbidden("You need an invitation to join.") }
+  blanks.refuse(:user_name, name)
   account_mail.check_can_send()
   backend.sign_up_with_code(edit session, email, password, code, database, (draft, user) => {
     if draft.state.is_anothers_name(user.id, name) { fail error.conflict(name_is_taken) }

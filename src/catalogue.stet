@@ -4,7 +4,9 @@ import fields
 import extra/text_order
 import server/backend { Tx, User }
 import server/store
+import ../share/words { has_words }
 import ./access
+import ./blanks
 import ./collection { Run }
 import ./collection_promises { is_doubted }
 import ./common_terms
@@ -83,6 +85,7 @@ pub fn out_of_use(db: State) -> Set<Text> {
 
 export mutation add(edit db: State, edit tx: Tx, category: Category, wording: Wording) -> Text {
   access.check_tester(tx.role)
+  blanks.refuse(:term_name, wording.name)
   (id, added) = (tx.new_id(), Term { category, wording })
   check_name_is_free(db, id, added)
   db.terms.insert(id, added)
@@ -105,6 +108,7 @@ fn add_missing(edit terms: store.Table<Text, Term, store.InMemory, TermIndexes>,
 export mutation update(edit db: State, edit tx: Tx, id: Text, change: Edit<Wording>) -> Wording {
   saved = access.term_to_change(db, tx.role, id)
   edited = Term { ..saved, wording: change.over(saved.wording) }
+  if edited.wording.name != saved.wording.name { blanks.refuse(:term_name, edited.wording.name) }
   if edited.meaning() == saved.meaning() {
     db.terms.put(id, edited)
     return edited.wording
@@ -133,10 +137,11 @@ export mutation mark_out_of_use(
   seen: Seen<Outage?>,
   reason: Outage,
 ) {
-  claim succeeds == may_set_outage(old db, tx.role, id, seen)
+  claim succeeds == (may_set_outage(old db, tx.role, id, seen) and has_words(reason))
   claim if succeeds { sets_just_an_outage(old db, db, id, reason) }
   claim if succeeds { upsets_no_plan_or_run(old db, db) }
 
+  blanks.refuse(:outage, reason)
   set_outage(edit db, tx.role, id, seen, reason)
 }
 

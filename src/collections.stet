@@ -3,6 +3,7 @@ import calls { Edit }
 import server/backend { Tx, User }
 import server/private_rows { Private }
 import ./access
+import ./blanks
 import ./collection { Collection, NamedPart, SavedPart }
 import ./collection_promises { is_prospect_of, shows_run }
 import ./disputes { Entries }
@@ -142,6 +143,7 @@ spec fn shows_part(db: State, user_id: Str, collection_id: Str, shown: ShownPart
 }
 
 export mutation add(edit db: State, edit tx: Tx, title: PlanTitle) -> Text {
+  blanks.refuse(:title, title)
   if db.collections.count_under(tx.user_id) >= most_collections {
     fail calls.invalid("You have {most_collections} collections. Delete one to make room.")
   }
@@ -158,6 +160,7 @@ export mutation add(edit db: State, edit tx: Tx, title: PlanTitle) -> Text {
 export mutation rename(user: User, edit db: State, id: Text, change: Edit<PlanTitle>) -> PlanTitle {
   saved = access.own_collection(db, user, id)
   title = change.over(saved.title)
+  if title != saved.title { blanks.refuse(:title, title) }
   db.collections.put((user.id, id), Private(user.id, Collection { ..saved, title }))
   title
 }

@@ -23,6 +23,9 @@ import ./runs
 import ./state { ItemKey, Plan, UserName }
 import ./term { Category, Wording }
 import ./unit { Unit, change_method, confirm_as, new_unit }
+import ./catalogue
+import ./writing
+import ./entry_form
 
 // All that an older build saved about people. It had no rule against namesakes.
 type OlderState {
@@ -233,5 +236,22 @@ test "in older data, just the confirmed entries' losses count" with scenarios {
     expect programs_keeping_footnotes(lab) == ["R"]
     confirm_as(lab.bo, "R lost")
     expect programs_keeping_footnotes(lab).is_empty()
+  })
+}
+
+test "an invisible name or method that was saved stays, and doesn't stop other edits"
+    with scenarios {
+  play_with(main_with_entries, () => {
+    lab = new_unit()
+    [step] = lab.reports("A", "\u{200b}", ["Footnotes"])[0].steps else panic("it has one step")
+    expect step.to == "\u{200b}" and step.method == "\u{200b}"
+
+    wording = Wording { name: "\u{200b}" }
+    described = Wording { ..wording, description: "Nobody knows." }
+    expect lab.ann.send(Server.catalogue.update("b", Edit.of(wording, described))) == described
+
+    form = lab.ann.send(Server.writing.form("Q kept"))
+    edited = entry_form.EntryForm { ..form, test_file: "letter.wp5" }
+    expect lab.ann.send(Server.writing.update("Q kept", Edit.of(form, edited))) == edited
   })
 }

@@ -8,8 +8,10 @@ import fields
 import server/backend { After, Staff, Tx }
 import server/members
 import server/password_reset
+import ../share/words { has_words }
 import ./account { UserName, name_is_taken }
 import ./account_mail
+import ./blanks
 import ./roles
 import ./roles { Role }
 import ./state { database, State }
@@ -109,11 +111,14 @@ export mutation rename(_: Staff, edit db: State, id: Text, change: Edit<UserName
 }
 
 fn set_name(edit db: State, id: Str, name: UserName) {
-  claim succeeds == ((old db).names.row(id) == name or not (old db).is_anothers_name(id, name))
+  claim succeeds
+    == ((old db).names.row(id) == name
+      or (has_words(name) and not (old db).is_anothers_name(id, name)))
   claim if succeeds { db.names.row(id) == name }
 
   saved = db.names.get(id)
   if saved == name { return }  // Namesakes who were saved earlier stay.
+  blanks.refuse(:user_name, name)
   if db.is_anothers_name(id, name) { fail calls.invalid(name_is_taken, field: "name") }
   former = db.former_names.get(id) else []
   if saved is some(was) and not former.has(was) { db.former_names.put(id, former + [was]) }

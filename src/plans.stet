@@ -3,8 +3,10 @@
 import calls
 import server/backend { Tx, User }
 import server/private_rows { Private }
+import ../share/words { has_words }
 import ./access
 import ./advice { Question }
+import ./blanks
 import ./disputes { Entries }
 import ./entry { Version }
 import ./promises
@@ -86,6 +88,7 @@ export mutation save(
 ) {
   claim succeeds
     == ((old db).plans.count_in(:under(tx.user_id)) < 200
+      and has_words(title)
       and promises.is_shortest(old db, question, steps))
   claim if succeeds {
     any id: Text {
@@ -98,6 +101,7 @@ export mutation save(
   // Nothing of a plan is copied to where others could read it.
   claim identical(db, State { ..old db, plans: db.plans })
 
+  blanks.refuse(:title, title)
   if db.plans.count_under(tx.user_id) >= most_plans {
     fail calls.invalid("You have {most_plans} plans. Delete one to make room.")
   }

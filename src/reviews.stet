@@ -2,8 +2,8 @@
 // takes the version that was shown in place of an id, so nobody vouches for notes that she hasn't
 // read.
 import calls { Seen }
-import unicode
 import server/backend { Tx }
+import ../share/words { has_words }
 import ./access { EntryAction }
 import ./entry { Action, Comment, Entry, Status, Version }
 import ./promises
@@ -11,8 +11,7 @@ import ./roles { Role }
 import ./state { State }
 
 pub type Reason = Text
-  where not unicode.trim(it).is_empty() and it.char_count() <= 1_000,
-    "Give a reason, in up to 1,000 characters."
+  where has_words(it) and it.char_count() <= 1_000, "Give a reason, in up to 1,000 characters."
 
 export mutation confirm(edit db: State, edit tx: Tx, seen: Seen<Version>, comment: Comment) {
   // Any tester who isn't an author can confirm an entry that's open to it, and nobody else can.

@@ -1,7 +1,9 @@
 // Writing an entry, and editing one.
 import calls { Edit }
 import server/backend { Tx, User }
+import ../share/words { has_words }
 import ./access
+import ./blanks
 import ./entry { Entry, Notes }
 import ./entry_form { EntryForm, form_of, notes_of }
 import ./promises
@@ -13,7 +15,10 @@ export query form(_: User, db: State, id: Text) -> EntryForm {
 }
 
 export mutation add(edit db: State, edit tx: Tx, form: EntryForm) -> Text {
-  claim succeeds == (tx.role >= Role.tester.rank() and entry_form.makes_sense(old db, form))
+  claim succeeds
+    == (tx.role >= Role.tester.rank()
+      and entry_form.makes_sense(old db, form)
+      and has_words(form.method))
   claim if succeeds {
     (old db).entries.row(result) is none
       and db.entries.row(result) is some(added)
@@ -23,6 +28,7 @@ export mutation add(edit db: State, edit tx: Tx, form: EntryForm) -> Text {
   }
 
   access.check_tester(tx.role)
+  blanks.refuse(:method, form.method)
   id = tx.new_id()
   if db.entries.has(id) { panic("a new id isn't in use") }
   db.save_version(tx, id, Entry { notes: notes_of(db, form), authors: [tx.user_id] }, :wrote)
@@ -42,7 +48,8 @@ export mutation update(
       and (old db).entries.row(id) is some(was)
       and was.status != :withdrawn
       and typed_over(change, was.notes) is some(typed)
-      and entry_form.makes_sense(old db, typed))
+      and entry_form.makes_sense(old db, typed)
+      and (typed.method == was.notes.method or has_words(typed.method)))
 
   // What she typed is saved, and unless it's what the entry said already, it awaits confirmation.
   claim if succeeds {
@@ -61,6 +68,7 @@ export mutation update(
 
   saved = access.entry_to_change(db, tx.user_id, tx.role, id, :revise)
   notes = notes_of(db, change.over(form_of(saved.notes)))
+  if notes.method != saved.notes.method { blanks.refuse(:method, notes.method) }
 
   // Saving the form as it was mustn't cost the entry its confirmation.
   if notes == saved.notes { return form_of(saved.notes) }
