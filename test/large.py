@@ -5,7 +5,8 @@ There are 13 generations of 10 kinds, and each kind converts to every kind of th
 That makes 1,200 confirmed entries with 40 findings each, and 10^11 shortest chains. Each conversion
 is then tested again, and loses everything. Before that, COLLECTIONS collections are each given 30
 parts with five targets, and a run is started on every part. The ready parts are also timed with
-their program out of use.
+their program out of use. Last, the tests that lose everything are objected to, and a third round
+tests one new feature alone, so that every step of a chain warns of 40 losses in other tests.
 """
 import http.client, json, os, re, subprocess, time, uuid
 from concurrent.futures import ThreadPoolExecutor
@@ -49,15 +50,17 @@ def two_testers():
 
 
 def convert_all(ann, bo, kinds, program, findings):
+    """Returns the new entries' ids."""
     def add(pair):
         form = {"program_id": program, "from_id": pair[0], "to_id": pair[1],
                 "findings": findings, "method": "Save as. " * 100}
         id = call(ann, "writing/add", form=form)[0]
         call(bo, "reviews/confirm", seen={"id": id, "number": 1}, comment="")
+        return id
 
     pairs = [(a, b) for g in range(12) for a in kinds[g] for b in kinds[g + 1]]
     with ThreadPoolExecutor(4) as pool:
-        list(pool.map(add, pairs))
+        return list(pool.map(add, pairs))
 
 
 def fill(ann, bo):
@@ -123,6 +126,24 @@ def check_runs(bo, id, in_doubt):
     assert [len(run["today"]["doubts"]) for run in runs] == [12 * in_doubt] * 30
 
 
+def check_held_losses(ann, bo, kinds, program, losers):
+    with ThreadPoolExecutor(4) as pool:
+        list(pool.map(lambda id: call(bo, "reviews/object", seen={"id": id, "number": 2},
+                                      reason="No."), losers))
+    assert len(timed("disagreements after objections", bo, "queue/to_settle")) == 1200
+
+    feature = call(ann, "catalogue/add", category="feature", wording={"name": "New"})[0]
+    convert_all(ann, bo, kinds, program, [{"feature_id": feature, "outcome": "kept"}])
+    part = {"from_id": kinds[0][0], "files": 1, "target_ids": kinds[12][:5], "must_keep": [feature]}
+    id = call(ann, "collections/add", title="Disks")[0]
+    for _ in range(30):
+        call(ann, "parts/add", collection_id=id, part=part)
+    shown = timed("30 parts with others' losses", ann, "collections/one", id=id)
+    assert [sorted(len(it["feature_ids"]) for it in step["other_losses"])
+            for it in shown["parts"] for chain in it["prospect"]["ready"]["best"]
+            for step in chain["steps"]] == [[1, 40]] * 30 * 5 * 12
+
+
 def check():
     ann, bo = two_testers()
     kinds, program, features = fill(ann, bo)
@@ -144,13 +165,15 @@ def check():
     collection_id = start_runs(bo, kinds, program, features, steps)
     check_runs(bo, collection_id, in_doubt=False)
 
-    convert_all(ann, bo, kinds, program, [{"feature_id": id, "outcome": "lost"} for id in features])
+    losers = convert_all(ann, bo, kinds, program,
+                         [{"feature_id": id, "outcome": "lost"} for id in features])
     dead_end = timed("a disputed chain", bo, "finder/ask", question=question)["dead_end"]
     assert [len(it["features"]) for it in dead_end["disagreements"]] == [39] * 12
     assert [plan["health"] for plan in timed("disputed plans", bo, "plans/list")] == ["broken"] * 20
     assert len(timed("all disagreements", bo, "queue/to_settle")) == 1200
     check_runs(bo, collection_id, in_doubt=True)
     timed("deleting 30 runs", bo, "collections/delete", id=collection_id)
+    check_held_losses(ann, bo, kinds, program, losers)
 
 
 def with_server(check):
