@@ -12,6 +12,12 @@ warning, and come after equally short ones that don't. [NOTES.md](NOTES.md) has 
 The spreadsheet of entries isn't a full copy. It leaves out their history, what a program runs on and
 the catalogue's descriptions, so it's no substitute for a backup.
 
+Three limits are worth knowing:
+- A rewritten method raises no lasting doubt about the runs that used the old one. So a tester who finds
+  a method faulty should withdraw its entry, and write another.
+- Any of an entry's authors, or an admin, can end its losses alone by withdrawing it.
+- Everyone should reload after an upgrade, since a tab that's still open may leave out new warnings.
+
 ## Starting it
 
     ADMIN_EMAIL=you@example.com ADMIN_PASSWORD=a-long-password stet run --watch
@@ -19,7 +25,7 @@ the catalogue's descriptions, so it's no substitute for a backup.
 Sign in at http://127.0.0.1:8081, and press "Add common names". Then invite a tester under People,
 since you can't confirm your own entries. The invitation's link is printed in the terminal. The
 server also starts with no settings, but then nobody can sign in. Running it this way, and the
-tests, need Node 22.15 or later. The tests of printing need Chromium, and test/large.py needs Python 3.
+tests, need Node 22.15 or later. The tests of printing need Chromium, and the scripts in test/ need Python 3.
 
     stet prove --thorough             # proves the claims
     stet test --thorough --scripts    # runs the tests, and tries the built server
@@ -27,10 +33,10 @@ tests, need Node 22.15 or later. The tests of printing need Chromium, and test/l
     stet accept                       # records the saved types, after they change
 
 ## What's proved
-Three words have a narrow meaning here, and [REVIEWS.md](REVIEWS.md) shows where that could matter:
-- A step's feature is *disputed* if its entry keeps it, and another entry with the same starting kind,
-  program and target loses it. That other entry only counts while it's confirmed, so editing it or
-  objecting to it lifts the dispute until it's confirmed again.
+Four words have a narrow meaning here:
+- A loss *counts*, for the starting kind, program and target that were confirmed, until its entry is
+  withdrawn or is confirmed again without it. Older entries that aren't confirmed have none that count.
+- A step's feature is *disputed* if its entry keeps it, and another entry's loss of it counts there.
 - A run's step *stands* while its entry is confirmed, with the same starting kind, program and target.
   It stands even if the entry's method has since been rewritten and confirmed.
 - A chain is *runnable* if none of its programs is out of use. A shortest chain needn't be.
@@ -46,15 +52,17 @@ Of each chain that the finder or a plan sends, from the saved rows to the reply 
 - A feature's loss is shown at the first step that loses it. Until then, each step says whether the
   feature is kept, untested or disputed there.
 - Each step has its entry's kinds, program, machine, method, remarks and confirmer.
-- A step's warning names every feature that's disputed there.
+- A step's warning names every feature that's disputed there. It also lists just those features that
+  its entry leaves untested and whose loss in another entry counts, with those entries.
+- So every feature in the catalogue whose loss counts at any step is called lost, or is warned of there.
 - A step says that its program is out of use, and why, exactly when it is.
 - If any shortest chain is runnable, the finder's first one is, however many others there are.
 
 Of plans (src/plans.stet):
 - A plan holds exactly when the very versions that were saved are still a shortest chain. Only then
   is a chain sent, and it has those versions. Her list has all her plans, and nobody else's.
-- A plan is saved exactly when it would hold and she has fewer than 200. Saving or deleting one
-  changes nothing else in the tables.
+- A plan is saved exactly when it would hold, its title isn't blank and she has fewer than 200. Saving
+  or deleting one changes nothing else in the tables.
 
 Of collections (src/collection_promises.stet):
 - A part with no live run is judged to be outdated, to need nothing, to be ready or to be blocked, just
@@ -81,7 +89,8 @@ Of privacy (src/privacy.stet):
   only tested.
 
 Of marking a program out of use, and putting it back (src/catalogue.stet):
-- It's accepted exactly when a tester or admin names a program, and its mark is as she saw it.
+- It's accepted exactly when a tester or admin names a program, its mark is as she saw it, and any
+  reason isn't blank.
 - It sets that program's mark, and changes nothing else in the tables. The same plans hold as before,
   and the same runs are in doubt.
 
@@ -91,10 +100,11 @@ Of writing and deciding (src/writing.stet, src/reviews.stet):
   in her name, with the same notes, and no other entry changes.
 - Objecting, withdrawing and restoring also need the current version, are open to just the people that
   NOTES.md names, and leave the entry's notes and every other entry as they were.
-- A tester's entry is accepted if it names a program and two different kinds from the catalogue, and
-  gives no feature two results. An edit also needs an entry that isn't withdrawn, and a form that isn't
-  out of date. The entry then says what was entered, apart from any feature that's no longer in the
-  catalogue. An edit that changes nothing leaves it as it was.
+- A tester's entry is accepted if it names a program and two different kinds from the catalogue,
+  gives no feature two results, and has no new method that's blank. An edit also needs an entry that
+  isn't withdrawn, and a form that isn't out of date. The entry then says what was entered, apart from
+  any feature that's no longer in the catalogue. An edit that changes nothing leaves it as it was.
+- Editing an entry or objecting to it ends no dispute of any other entry.
 
 Of every call that changes the data, including any that's added later (src/state.stet). The server
 also checks these each time:
@@ -102,11 +112,14 @@ also checks these each time:
   only confirmed by the account that's named as confirming it, which is never one of its authors.
 - An entry that has just been written or edited isn't confirmed. One that's withdrawn can only be
   restored, and then awaits confirmation.
+- Only confirming or withdrawing an entry changes which of its losses count. A new or restored one
+  has none that do.
 - Only testers and admins change entries and the catalogue, and only an author or an admin
   withdraws or restores an entry.
-- An entry only names kinds, programs and features that are in the catalogue. While it names one, that
-  isn't renamed or removed, a program keeps what it runs on, and a feature keeps its description.
-  An unused one that's changed in those ways counts as new, so an older draft or link doesn't follow it.
+- An entry only names kinds, programs and features that are in the catalogue. While it or one of its
+  counted losses names one, that isn't renamed or removed, a program keeps what it runs on, and a
+  feature keeps its description. An unused one that's changed in those ways counts as new, so an older
+  draft or link doesn't follow it.
 - No entry is deleted. Each change to one has a line of history, in the name of whoever made it, that
   says when, and which kind of change it was. No other line is added, changed or removed.
 - Only its owner saves, changes or deletes a plan, and only an admin changes a person's name or sets
@@ -118,9 +131,11 @@ also checks these each time:
   that's replaced goes on that record, and stays for as long as the account has a name. Which
   spellings count as one name is only tested.
 
+Of the page (site/src/app.stet), just that it waits to be redrawn before it asks the browser to print.
+
 ### Where the proofs stop
 - They take the libraries' word for who is signed in, for sending a reply, and for keeping rows and
-  saving an accepted change. They end at the reply, so they say nothing of the page.
+  saving an accepted change. They end at the reply, so they say nothing of what the page shows.
 - They're about calls that return, and don't rule out a panic or a timeout, which saves nothing.
 - The rules for every call are about this build's changes, and not about rows that were already there.
 - The proof that plans and collections are private covers just the exports that src/privacy.stet
@@ -135,8 +150,11 @@ account, and that the recorded sender of each unaccepted invitation is an active
 part has one live run at most, and that a deleted collection leaves no part or run behind.
 
 ## What's only tested
-- Everything on the page, including that it sends the version that the tester was shown, and that
-  a printed chain or collection, with up to 20 steps to a chain, fits A4.
+- Everything on the page, including that it sends the version that the tester was shown, that a part is
+  saved with just what its form shows, and that a chain's warnings and losses are drawn.
+- That a printout has each chain in full, and fits A4 with up to 20 steps to a chain. test/printing.py
+  presses the Print button in Chromium.
+- Which characters count as invisible, and that text with nothing else is refused wherever a blank is.
 - The number of equally short chains and the rest of their order, including that every runnable one
   is ahead of the others. Also the finder's hints, and the disagreements at a dead end and in the
   queue. src/model.tests compares those with a plain model.
@@ -146,7 +164,7 @@ part has one live run at most, and that a deleted collection leaves no part or r
 - The names in a part's heading, a run's authors, note, reason and their dates, the reason that a doubt
   gives, and which features were added since. src/model.tests compares parts, runs and which steps
   are in doubt with a plain model.
-- That a step's warning is only given with good reason, and also if it lost what another test kept.
+- That a step's warning of a dispute is only given with good reason, and also if it lost what another test kept.
 - The queue, the list and the screen of entries, how the history words an edit, and the spreadsheet.
 - That a fair change to the catalogue is accepted, and which names count as the same.
 - That the catalogue shows a program's mark, that the mark outlasts an edit or a rename, and that a
