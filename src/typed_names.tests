@@ -169,8 +169,9 @@ test "going straight to Save as a plan doesn't save one without the typed featur
 
 // ## Any text, in any picker
 
-// Each name is within another that comes before it in the catalogue.
-const names: List<Text> = ["Open text, 2", "Text", "Open text", "A Zoë-1", "Zoë-1"]
+// Some are within a longer name that comes before them in the catalogue. None begins with two
+// letters that are a name themselves.
+const names: List<Text> = ["Open text, 2", "Text", "Open text", "Old Zoë-1", "Zoë-1"]
 
 type Picker = start | target | feature
 type Spelling = as_saved | capitals | spaced | cut_short | misspelled
