@@ -12,8 +12,7 @@ import ./main { play }
 import ./people { invited }
 import ./plans { save_plan }
 import ./term { Wording }
-import ./unit { Unit, change_method, new_unit, seen_by }
-import ./reviews
+import ./unit { Unit, change_method, new_unit, object_as, restore_as, withdraw_as }
 import ./finder
 
 // This fails if a user can see or change what's another's, or use what's only for admins. It finds
@@ -113,8 +112,8 @@ test "nobody can tell that a curator has a collection, a part, or a run in doubt
       _ = outsider.post_call(Server.runs.one(work.id, part_id))
     }
 
-    work.withdraw(work.e2)
-    work.remove_term(:feature, Wording { name: "Charts" })
+    withdraw_as(work.lab.ann, work.e2)
+    work.lab.remove_term(:feature, Wording { name: "Charts" })
   })
 }
 
@@ -152,10 +151,10 @@ fn use_every_route(lab: Unit, name: Str) {
   use_collections(lab, name)
   lab.mark(name)
   lab.put_back(name)
-  lab.bo.send(Server.reviews.object(seen_by(lab.bo, id), "It hangs."))
+  object_as(lab.bo, id)
   change_method(lab.ann, id, "Another way.")
-  lab.ann.send(Server.reviews.withdraw(seen_by(lab.ann, id), "It still hangs."))
-  lab.ann.send(Server.reviews.restore(seen_by(lab.ann, id)))
+  withdraw_as(lab.ann, id)
+  restore_as(lab.ann, id)
 }
 
 fn use_collections(lab: Unit, name: Str) {

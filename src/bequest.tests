@@ -7,9 +7,8 @@ import ./parts
 import ./entry { Comment }
 import ./reviews { Reason }
 import ./runs { Choice, ShownRun }
-import ./writing
 import ./term { Wording }
-import ./unit { Unit, confirm_as, new_unit, seen_by }
+import ./unit { Unit, new_unit }
 import ./catalogue
 
 pub data Bequest { lab: Unit, id: Text, e1: Text, e2: Text, e3: Text }
@@ -73,11 +72,6 @@ pub fn Bequest.remove(self, part_id: Str) {
   @lab.cy.send(Server.parts.remove(@id, part_id, Seen.of(@part(part_id).named.part)))
 }
 
-// Ann removes a term that has no description.
-pub fn Bequest.remove_term(self, category: term.Category, wording: Wording) {
-  @lab.ann.send(Server.catalogue.remove(@lab.term(category, wording.name), Seen.of(wording)))
-}
-
 pub fn Bequest.open(self) -> BrowserTab { @lab.cy.open_tab("/collections/{@id}") }
 
 // A ready part and its first chain, as she sees them now.
@@ -107,15 +101,4 @@ pub fn Bequest.finish(self, run_id: Str, note: Comment) {
 
 pub fn Bequest.abandon(self, run_id: Str, reason: Reason) {
   @lab.cy.send(Server.runs.abandon(@id, run_id, reason))
-}
-
-// Ann edits an entry, and Bo confirms it again.
-pub fn Bequest.revise(self, entry_id: Str, conversion: Str, kept: [Str] = [], lost: [Str] = []) {
-  change = Edit.of(@lab.ann.send(Server.writing.form(entry_id)), @lab.form(conversion, kept, lost))
-  _ = @lab.ann.send(Server.writing.update(entry_id, change))
-  confirm_as(@lab.bo, entry_id)
-}
-
-pub fn Bequest.withdraw(self, entry_id: Str) {
-  @lab.ann.send(Server.reviews.withdraw(seen_by(@lab.ann, entry_id), "It was a mistake."))
 }

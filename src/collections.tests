@@ -84,7 +84,7 @@ test "a collection totals its files, and lists the programs that its ready parts
     expect tab.texts(css(".programs li")) == ["P on MS-DOS"]
 
     work.abandon(second, "Not now.")
-    work.remove_term(:feature, term.Wording { name: "Charts" })
+    work.lab.remove_term(:feature, term.Wording { name: "Charts" })
     wait(15s)
     expect totals_in(tab) == ["2", "3", "12", "0", "0", "40"]
   })

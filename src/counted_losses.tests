@@ -6,16 +6,14 @@ import ./bequest { Bequest }
 import ./catalogue
 import ./collections
 import ./disagreements { Disagreement }
-import ./entry_form { EntryForm }
 import ./finder
 import ./main { play }
 import ./people { invited }
 import ./plans
 import ./queue
-import ./reviews
 import ./runs
 import ./term { Wording }
-import ./unit { change_method, confirm_as, new_unit, seen_by }
+import ./unit { change_method, confirm_as, edit_as, new_unit, object_as, restore_as, withdraw_as }
 import ./writing
 
 with scenarios
@@ -49,23 +47,15 @@ fn new_quarrel() -> Quarrel {
 
 fn Quarrel.confirm(self) { confirm_as(@work.lab.bo, @l) }
 
-fn Quarrel.withdraw(self) {
-  @di.send(Server.reviews.withdraw(seen_by(@di, @l), "Wrong disk."))
-}
-
-fn Quarrel.rewrite(self, form: EntryForm) {
-  _ = @di.send(Server.writing.update(@l, Edit.of(@di.send(Server.writing.form(@l)), form)))
-}
-
 type Meddling = full_stop | objection | keeps_footnotes | other_program
 
 fn Quarrel.meddle(self, meddling: Meddling) {
   lab = @work.lab
   match meddling {
     :full_stop => change_method(@di, @l, "Open it in P, and save it as B..")
-    :objection => lab.ann.send(Server.reviews.object(seen_by(lab.ann, @l), "They were there."))
-    :keeps_footnotes => @rewrite(lab.form("A > P > B", kept: ["Footnotes", "Tables"]))
-    :other_program => @rewrite(lab.form("A > Q > B", kept: ["Tables"], lost: ["Footnotes"]))
+    :objection => object_as(lab.ann, @l)
+    :keeps_footnotes => edit_as(@di, @l, lab.form("A > P > B", kept: ["Footnotes", "Tables"]))
+    :other_program => edit_as(@di, @l, lab.form("A > Q > B", kept: ["Tables"], lost: ["Footnotes"]))
   }
 }
 
@@ -118,7 +108,7 @@ test "it ends when the entry is withdrawn, or is confirmed without that loss" {
     (quarrel, meddling) = (new_quarrel(), each(Meddling.all))
     quarrel.meddle(meddling)
     is_withdrawn = each(true, false)
-    if is_withdrawn { quarrel.withdraw() } else { quarrel.confirm() }
+    if is_withdrawn { withdraw_as(quarrel.di, quarrel.l) } else { quarrel.confirm() }
     if is_withdrawn or meddling is :keeps_footnotes | :other_program {
       quarrel.expect_peace()
     } else {
@@ -131,8 +121,8 @@ test "a restored entry's loss counts once it's confirmed again" {
   play(() => {
     quarrel = new_quarrel()
     quarrel.meddle(:objection)
-    quarrel.withdraw()
-    quarrel.di.send(Server.reviews.restore(seen_by(quarrel.di, quarrel.l)))
+    withdraw_as(quarrel.di, quarrel.l)
+    restore_as(quarrel.di, quarrel.l)
     quarrel.expect_peace()
     quarrel.confirm()
     quarrel.expect_dispute()
@@ -162,8 +152,7 @@ test "what a counted loss names stays in the catalogue, though its entry no long
   play(() => {
     lab = new_unit()
     id = lab.confirmed("A > P > B", lost: ["Tables"])
-    change = Edit.of(lab.ann.send(Server.writing.form(id)), lab.form("C > Q > D"))
-    _ = lab.ann.send(Server.writing.update(id, change))
+    edit_as(lab.ann, id, lab.form("C > Q > D"))
     (category, name): (term.Category, term.Name) =
       each((:kind, "A"), (:program, "P"), (:kind, "B"), (:feature, "Tables"))
     removal = Server.catalogue.remove(lab.term(category, name), Seen.of(Wording { name }))

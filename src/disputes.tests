@@ -4,9 +4,8 @@ import server/scenarios
 import ./main { play }
 import ./plans { Health }
 import ./report { Report }
-import ./reviews
 import ./survival { Fate }
-import ./unit { Unit, change_method, confirm_as, new_unit, seen_by }
+import ./unit { Unit, change_method, confirm_as, new_unit, object_as, withdraw_as }
 import ./finder
 import ./queue
 
@@ -80,7 +79,7 @@ test "a plan has no chain for just as long as a feature that it needs is dispute
     expect plans_of(lab) == [(:broken, none), (:holds, some(:unknown))]
     again = Server.plans.save(lab.question("A", "B", ["Footnotes"]), steps, "Letters")
     expect lab.cy.send(again) fails e and e.message.contains("no longer recommended")
-    lab.ann.send(Server.reviews.withdraw(seen_by(lab.ann, lost), "Wrong disk."))
+    withdraw_as(lab.ann, lost)
     expect plans_of(lab) == [(:holds, some(:preserved)), (:holds, some(:preserved))]
   })
 }
@@ -96,7 +95,7 @@ test "only a confirmed loss in the very same conversion disputes a feature" {
     }
 
     doubted = loser(lab)
-    lab.bo.send(Server.reviews.object(seen_by(lab.bo, doubted), "They were there."))
+    object_as(lab.bo, doubted)
     chains = lab.reports("A", "B", ["Footnotes"])
     expect chains.map(ids_in) == [[kept]] and fates(chains[0]) == [:preserved, :preserved]
   })
@@ -192,8 +191,8 @@ test "a tester's queue lists a disagreement until it's settled, and doesn't coun
 
     match each(0..3) {
       0 => change_method(lab.ann, kept, "Another way.")
-      1 => lab.bo.send(Server.reviews.object(seen_by(lab.bo, kept), "They weren't there."))
-      else => lab.ann.send(Server.reviews.withdraw(seen_by(lab.ann, lost), "Wrong disk."))
+      1 => object_as(lab.bo, kept)
+      else => withdraw_as(lab.ann, lost)
     }
 
     wait(15s)

@@ -2,9 +2,8 @@ import calls { Edit }
 import test_tabs { css }
 import server/scenarios
 import ./main { play }
-import ./unit { new_unit, seen_by }
+import ./unit { edit_as, new_unit, withdraw_as }
 import ./writing
-import ./reviews
 
 with scenarios, test_tabs
 
@@ -30,10 +29,9 @@ test "an entry shows what was kept, lost and untested, and what an edit changed"
     lab = new_unit()
     id = lab.confirmed("WordStar > Word 6 > RTF", kept: ["Tables", "Bold"], lost: ["Index"])
     _ = lab.term(:feature, "Macros")
-    was = lab.ann.send(Server.writing.form(id))
-    var edited = copy was
+    var edited = lab.ann.send(Server.writing.form(id))
     edited.findings[0].outcome = :lost
-    _ = lab.ann.send(Server.writing.update(id, Edit.of(was, edited)))
+    edit_as(lab.ann, id, edited)
 
     tab = lab.cy.open_tab("/entries/{id}")
     expect tab.texts(css("h1")) == ["WordStar → RTF"] and tab.is_visible("With Word 6")
@@ -54,7 +52,7 @@ test "an entry points out another test of the same conversion that disagrees" {
     _ = lab.written("WordStar > Word 97 > RTF", lost: ["Bold"])
     _ = lab.written("RTF > Word 6 > WordStar", lost: ["Bold"])
     gone = lab.written("WordStar > Word 6 > RTF", lost: ["Index"])
-    lab.ann.send(Server.reviews.withdraw(seen_by(lab.ann, gone), "Wrong disk."))
+    withdraw_as(lab.ann, gone)
     tab = lab.cy.open_tab("/entries/{id}")
     expect tab.count(css(".list li")) == 1 and tab.is_visible("Disagrees about Tables")
   })

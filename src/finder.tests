@@ -1,8 +1,9 @@
 import test_tabs { BrowserTab, css, wait }
 import server/scenarios
 import ./main { play }
-import ./unit { Unit, change_method, confirm_as, new_unit, pick, seen_by }
-import ./reviews
+import ./unit {
+  Unit, change_method, confirm_as, new_unit, object_as, pick, restore_as, withdraw_as,
+}
 import ./catalogue
 import ./writing
 
@@ -40,14 +41,14 @@ test "an entry is in chains only while it's confirmed" {
       expect programs(lab, "WordStar", "PDF") == ["Direct"]
       match change {
         0 => change_method(lab.ann, id, "Another way.")
-        1 => lab.bo.send(Server.reviews.object(seen_by(lab.bo, id), "It hangs."))
-        else => lab.ann.send(Server.reviews.withdraw(seen_by(lab.ann, id), "It hangs."))
+        1 => object_as(lab.bo, id)
+        else => withdraw_as(lab.ann, id)
       }
 
       expect programs(lab, "WordStar", "PDF") == ["Word 6, Writer"]
     }
 
-    lab.ann.send(Server.reviews.restore(seen_by(lab.ann, id)))
+    restore_as(lab.ann, id)
     expect programs(lab, "WordStar", "PDF") == ["Word 6, Writer"]
   })
 }

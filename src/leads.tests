@@ -1,8 +1,7 @@
 import test_tabs { css }
 import server/scenarios
 import ./main { play }
-import ./unit { confirm_as, new_unit, seen_by }
-import ./reviews
+import ./unit { confirm_as, new_unit, object_as }
 
 with scenarios, test_tabs
 
@@ -60,7 +59,7 @@ test "at a dead end she's shown the entries whose confirmation would open a way"
     _ = lab.confirmed("WordStar > Word 6 > RTF", kept: ["Bold"])
     _ = lab.written("WordStar > Lossy > PDF", lost: ["Bold"])
     doubted = lab.written("WordStar > Doubted > PDF", kept: ["Bold"])
-    lab.bo.send(Server.reviews.object(seen_by(lab.bo, doubted), "It hangs."))
+    object_as(lab.bo, doubted)
     needed = lab.written("RTF > Writer > PDF", kept: ["Bold"])
     tab = lab.cy.open_tab(lab.address("WordStar", "PDF", ["Bold"]))
     expect tab.texts(css(".list a")) == ["RTF → PDF"] and tab.count(css(".route")) == 0

@@ -20,7 +20,7 @@ import ./report { Report }
 import ./reviews
 import ./runs { Choice, ShownRun }
 import ./term { Outage }
-import ./unit { new_unit }
+import ./unit { edit_as, new_unit }
 import ./writing
 import ./queue
 
@@ -220,10 +220,7 @@ fn World.send(self, person: Person, at: Int, deed: Deed) {
   (client, id) = (@client(person), @ids[at])
   seen = Seen.of(Version { id, number: @notes[at].version })
   match deed {
-    :revise(conversion) => {
-      change = Edit.of(client.send(Server.writing.form(id)), @form(conversion))
-      _ = client.send(Server.writing.update(id, change))
-    }
+    :revise(conversion) => edit_as(client, id, @form(conversion))
     :confirm => client.send(Server.reviews.confirm(seen, ""))
     :object => client.send(Server.reviews.object(seen, "No."))
     :withdraw => client.send(Server.reviews.withdraw(seen, "No."))

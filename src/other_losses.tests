@@ -7,7 +7,7 @@ import ./main { play }
 import ./plans
 import ./queue
 import ./runs
-import ./unit { change_method, new_unit }
+import ./unit { change_method, new_unit, withdraw_as }
 
 with scenarios, test_tabs
 
@@ -89,7 +89,7 @@ test "the warning outlasts an edit, and once that test is withdrawn only a run h
     tab = work.lab.cy.open_tab("/")
     change_method(work.lab.ann, work.e2, "Another way.")
     for is_withdrawn in [false, true] {
-      if is_withdrawn { work.withdraw(work.e2) }
+      if is_withdrawn { withdraw_as(work.lab.ann, work.e2) }
       for i, address in addresses {
         tab.visit(address)
         due: List<Text> = if i == 3 { [as_recorded] } else if is_withdrawn { [] } else { [warning] }

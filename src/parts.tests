@@ -79,7 +79,7 @@ test "a part doesn't keep a term in the catalogue, and is outdated until she edi
     part = part_of(work.lab, 2, "X", ["Y", "X"], ["Charts"])
     id = work.lab.cy.send(Server.parts.add(work.id, part))
     (category, name) = each((term.Category.feature, "Charts"), (:kind, "X"), (:kind, "Y"))
-    work.remove_term(category, Wording { name: term.Name.of(name) else panic("it's short") })
+    work.lab.remove_term(category, Wording { name: term.Name.of(name) else panic("it's short") })
     expect work.part(id).prospect == :outdated
     expect work.change(id, Part { ..part, files: 3 }) fails e and e.message.contains("catalogue")
     expect work.lab.cy.send(Server.parts.add(work.id, part)) fails e
@@ -169,7 +169,7 @@ test "a feature that has gone stays in an outdated part's form until she takes i
   play(() => {
     work = new_bequest()
     _ = work.add(2, "A", ["C"], ["Charts", "Footnotes"])
-    work.remove_term(:feature, Wording { name: "Charts" })
+    work.lab.remove_term(:feature, Wording { name: "Charts" })
     tab = work.open()
     expect tab.texts(css(".part h2")) == ["2 files: A → C Outdated"] and tab.count(css(".leg")) == 0
     tab.click("Edit")

@@ -2,8 +2,7 @@
 import test_tabs { css, wait }
 import server/scenarios
 import ./main { play }
-import ./unit { change_method, new_unit, seen_by }
-import ./reviews
+import ./unit { change_method, new_unit, object_as, withdraw_as }
 
 with scenarios, test_tabs
 
@@ -13,8 +12,8 @@ test "each tester's queue sorts entries by what she can do about them, oldest fi
     edited = lab.written("A > Word 6 > RTF")
     _ = lab.written("B > Word 6 > RTF")
     _ = lab.confirmed("C > Word 6 > RTF")
-    lab.bo.send(Server.reviews.object(seen_by(lab.bo, lab.written("D > Word 6 > RTF")), "No."))
-    lab.ann.send(Server.reviews.withdraw(seen_by(lab.ann, lab.written("E > Word 6 > RTF")), "No."))
+    object_as(lab.bo, lab.written("D > Word 6 > RTF"))
+    withdraw_as(lab.ann, lab.written("E > Word 6 > RTF"))
     wait(1h)
     change_method(lab.ann, edited, "Another way.")
 

@@ -3,7 +3,7 @@ import test_tabs { BrowserTab, css }
 import server/scenarios
 import ./bequest { new_bequest, with_run }
 import ./main { play }
-import ./unit { new_unit }
+import ./unit { new_unit, withdraw_as }
 
 with scenarios, test_tabs
 
@@ -99,7 +99,7 @@ test "nothing of a collection runs off the paper, however long its chains or its
     part_ids = List.filled_by(2, _ => work.add(1_000_000, "{long} 0", ["{long} {steps}"], [long]))
     work.finish(work.start(part_ids[0]), entry.Comment.of("W".repeat(1_000)) else panic("it fits"))
     _ = work.lab.confirmed("{long} 0 > Other > {long} 1", kept: [long])
-    work.withdraw(ids[0])
+    withdraw_as(work.lab.ann, ids[0])
     work.lab.mark(long, term.Outage.of("W".repeat(200)) else panic("it fits"))
     tab = work.open()
     tab.resize(718, 1_047)

@@ -5,7 +5,9 @@ import ./account { signed_in }
 import ./entry_form { EntryForm, FormFinding }
 import ./main { play }
 import ./people { invited }
-import ./unit { change_method, confirm_as, new_unit, seen_by }
+import ./unit {
+  change_method, confirm_as, edit_as, new_unit, object_as, restore_as, seen_by, withdraw_as,
+}
 import ./writing
 import ./entries
 
@@ -57,7 +59,7 @@ test "an edit to any part of an entry takes away its confirmation" {
 
     for edited in edits {
       id = lab.confirmed("WordStar > Word 6 > RTF", kept: ["Footnotes"])
-      _ = lab.ann.send(Server.writing.update(id, Edit.of(was, edited)))
+      edit_as(lab.ann, id, edited)
       expect lab.standing(id) == :waiting
     }
   })
@@ -68,8 +70,7 @@ test "saving an entry as it was isn't an edit, whatever the order of its finding
     lab = new_unit()
     id = lab.confirmed("WordStar > Word 6 > RTF", kept: ["Footnotes", "Tables"])
     was = lab.bo.send(Server.writing.form(id))
-    same = EntryForm { ..was, findings: was.findings.reversed() }
-    _ = lab.bo.send(Server.writing.update(id, Edit.of(was, same)))
+    edit_as(lab.bo, id, EntryForm { ..was, findings: was.findings.reversed() })
     shown = lab.cy.send(Server.entries.one(id))
     expect shown.summary.standing == :confirmed and shown.summary.authors == "Ann"
   })
@@ -137,9 +138,9 @@ test "an entry's history lasts through a restart" {
   play(() => {
     lab = new_unit()
     id = lab.confirmed("WordStar > Word 6 > RTF")
-    lab.bo.send(Server.reviews.object(seen_by(lab.bo, id), "It hangs on long files."))
-    lab.ann.send(Server.reviews.withdraw(seen_by(lab.ann, id), "Our disk is damaged."))
-    lab.ann.send(Server.reviews.restore(seen_by(lab.ann, id)))
+    object_as(lab.bo, id, "It hangs on long files.")
+    withdraw_as(lab.ann, id)
+    restore_as(lab.ann, id)
     kill()
     start([])
     shown = lab.cy.send(Server.entries.one(id))
@@ -158,10 +159,10 @@ test "each person is offered just what they may do, and the server refuses the r
       == ["revise withdraw", "revise confirm object", "", "revise confirm object withdraw"]
     confirm_as(lab.bo, id)
     expect offers(people, id) == ["revise withdraw", "revise object", "", "revise object withdraw"]
-    lab.bo.send(Server.reviews.object(seen_by(lab.bo, id), "No."))
+    object_as(lab.bo, id)
     expect offers(people, id)
       == ["revise withdraw", "revise confirm", "", "revise confirm withdraw"]
-    lab.ann.send(Server.reviews.withdraw(seen_by(lab.ann, id), "No."))
+    withdraw_as(lab.ann, id)
     expect offers(people, id) == ["restore", "", "", "restore"]
   })
 }

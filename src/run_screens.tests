@@ -3,7 +3,7 @@ import test_tabs { BrowserTab, css, wait }
 import server/scenarios
 import ./bequest { new_bequest, part_of, with_run }
 import ./main { play }
-import ./unit { change_method, confirm_as }
+import ./unit { change_method, confirm_as, withdraw_as }
 import ./collections
 
 with scenarios, test_tabs
@@ -67,7 +67,7 @@ test "a run in doubt says which step and why, is counted and listed first, and c
     tab.click("Finish it")
     expect work.run(id).finished?.words == "" and not tab.is_visible("Finish")
 
-    work.withdraw(rival)
+    withdraw_as(work.lab.ann, rival)
     wait(15s)
     expect tab.count(css(".alert")) == 0 and nav_count(tab) == []
     expect tab.texts(css(".fate"))[..2] == ["Preserved", "Preserved"]
@@ -79,8 +79,8 @@ test "a run flags what has changed, and tells a dispute of its own day from toda
     work = new_bequest()
     rival = work.lab.confirmed("A > P > B", lost: ["Tables"])
     id = work.start(work.add(40, "A", ["C"], ["Footnotes"]))
-    work.withdraw(rival)
-    work.revise(work.e2, "B > Q > C", kept: ["Index"], lost: ["Charts", "Footnotes"])
+    withdraw_as(work.lab.ann, rival)
+    work.lab.revise(work.e2, "B > Q > C", kept: ["Index"], lost: ["Charts", "Footnotes"])
     tab = work.lab.cy.open_tab("/collections/{work.id}/runs/{id}")
     expect tab.texts(css(".doubts li")) == ["Step 2, Q: its entry now loses Footnotes."]
     expect tab.texts(css(".changed a")) == ["Step 2, Q"]
@@ -98,7 +98,7 @@ test "an abandoned run keeps its files, target, note, reason and dates beside th
     tab.click("Finish")
     tab.type("Note (optional)", "All 40 opened.")
     tab.click("Finish it")
-    work.withdraw(work.e2)
+    withdraw_as(work.lab.ann, work.e2)
     wait(2h)
     expect tab.texts(css(".doubts li")) == ["Step 2, Q: its entry has been withdrawn."]
     tab.click("Abandon")
@@ -130,19 +130,19 @@ test "a feature that's added after a run is lost today while a standing step los
     tab = work.lab.cy.open_tab("/collections/{work.id}/runs/{id}")
     expect tab.texts(css(".added-since")) == [unknown]
 
-    work.revise(work.e1, "A > P > B", kept: ["Footnotes", "Macros"])
-    work.revise(work.e2, "B > Q > C", kept: ["Footnotes", "Macros"])
+    work.lab.revise(work.e1, "A > P > B", kept: ["Footnotes", "Macros"])
+    work.lab.revise(work.e2, "B > Q > C", kept: ["Footnotes", "Macros"])
     wait(15s)
     expect tab.texts(css(".added-since")) == [unknown]
 
-    work.revise(work.e2, "B > Q > C", kept: ["Footnotes"], lost: ["Macros"])
+    work.lab.revise(work.e2, "B > Q > C", kept: ["Footnotes"], lost: ["Macros"])
     wait(15s)
     expect tab.texts(css(".added-since"))
       == ["Lost today, though the run has no record of them: Macros."]
     expect tab.texts(css(".trails tbody th")) == ["Footnotes Required", "Charts", "Tables"]
     expect tab.count(css(".doubts")) == 0 and nav_count(tab) == []
 
-    work.withdraw(work.e2)
+    withdraw_as(work.lab.ann, work.e2)
     wait(15s)
     expect tab.texts(css(".added-since")) == [unknown]
   })

@@ -7,7 +7,7 @@ import ./bequest { Bequest, new_bequest, part_of, with_run }
 import ./main { play }
 import ./people { id_of }
 import ./term { Wording }
-import ./unit { change_method, confirm_as }
+import ./unit { change_method, confirm_as, withdraw_as }
 import ./collections
 
 with scenarios
@@ -20,10 +20,10 @@ test "a run records its part and all that the finder says, and keeps that throug
     expect before.named.part == part_of(lab, 40, "A", ["C"], ["Footnotes"])
     expect work.part(part_id).stage == :started
 
-    work.revise(work.e1, "A > Q > B", lost: ["Footnotes"])
-    work.withdraw(work.e2)
-    work.remove_term(:program, Wording { name: "P", detail: "MS-DOS" })
-    work.remove_term(:feature, Wording { name: "Charts" })
+    work.lab.revise(work.e1, "A > Q > B", lost: ["Footnotes"])
+    withdraw_as(work.lab.ann, work.e2)
+    work.lab.remove_term(:program, Wording { name: "P", detail: "MS-DOS" })
+    work.lab.remove_term(:feature, Wording { name: "Charts" })
     _ = lab.term(:feature, "Index")
     kill()
     start([])
@@ -78,7 +78,7 @@ test "starting is refused once the chain isn't among the part's shortest" {
       1 => _ = work.lab.confirmed("A > P > C", kept: ["Footnotes"])
       2 => _ = work.lab.confirmed("B > P > X", kept: ["Footnotes"])
       3 => _ = work.lab.confirmed("A > P > B", lost: ["Footnotes"])
-      else => work.remove_term(:kind, Wording { name: "Y" })
+      else => work.lab.remove_term(:kind, Wording { name: "Y" })
     }
 
     expect work.lab.cy.send(starting) fails e and e.message.contains("Look at it again")
@@ -132,7 +132,7 @@ test "a run is finished once and abandoned once, and stays when its part changes
     (work, part_id, id) = with_run()
     wait(1h)
     work.finish(id, "All 40 opened.")
-    work.withdraw(work.e2)
+    withdraw_as(work.lab.ann, work.e2)
     expect work.part(part_id).stage == :finished
     expect work.finish(id, "Again.") fails e and e.message.contains("already finished")
     for reason in ["", " ", "x".repeat(1_001)] {

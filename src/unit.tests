@@ -8,7 +8,7 @@ import ./entry { Version }
 import ./entry_form { EntryForm, FormFinding }
 import ./people { invited }
 import ./report { Report }
-import ./reviews
+import ./reviews { Reason }
 import ./term { Category, Outage, Wording }
 import ./catalogue
 import ./writing
@@ -20,11 +20,18 @@ pub fn new_unit() -> Unit {
   Unit { ann: invited("Ann", :tester).0, bo: invited("Bo", :tester).0, cy: invited("Cy").0 }
 }
 
+// ## The catalogue
+
 // Returns a term's id, and adds it to the catalogue if it isn't there.
 pub fn Unit.term(self, category: Category, name: Str) -> Text {
   listed = @ann.send(Server.catalogue.list(category))
   if listed.first_where(it => it.wording.name == name) is some(found) { return copy found.id }
   @ann.send(Server.catalogue.add(category, Wording { name }))
+}
+
+// Ann removes a term that has no description.
+pub fn Unit.remove_term(self, category: Category, wording: Wording) {
+  @ann.send(Server.catalogue.remove(@term(category, wording.name), Seen.of(wording)))
 }
 
 // Ann marks a program out of use.
@@ -43,6 +50,8 @@ pub fn Unit.outage(self, program: Str) -> Outage? {
   listed = @cy.send(Server.catalogue.list(:program))
   copy listed.first_where(it => it.wording.name == program)?.outage
 }
+
+// ## Entries to start from
 
 // Fills in the form for a conversion such as "WordStar > Word 6 > RTF".
 pub fn Unit.form(self, conversion: Str, kept: [Str] = [], lost: [Str] = []) -> EntryForm {
@@ -69,9 +78,17 @@ pub fn Unit.confirmed(self, conversion: Str, kept: [Str] = [], lost: [Str] = [])
   id
 }
 
+// Ann edits an entry, and Bo confirms it again.
+pub fn Unit.revise(self, id: Str, conversion: Str, kept: [Str] = [], lost: [Str] = []) {
+  edit_as(@ann, id, @form(conversion, kept, lost))
+  confirm_as(@bo, id)
+}
+
 pub fn Unit.standing(self, id: Str) -> Standing {
   @cy.send(Server.entries.one(id)).summary.standing
 }
+
+// ## Chains
 
 pub fn Unit.question(self, from: Str, to: Str, must_keep: [Str] = []) -> Question {
   Question {
@@ -93,6 +110,8 @@ pub fn Unit.reports(self, from: Str, to: Str, must_keep: [Str] = []) -> List<Rep
   if answer is :found(_, best, _, _) { copy best } else { [] }
 }
 
+// ## What someone does to an entry, having just read it
+
 pub fn seen_by(person: TestClient, id: Str) -> Seen<Version> {
   Seen.of(person.send(Server.entries.one(id)).version)
 }
@@ -101,10 +120,27 @@ pub fn confirm_as(tester: TestClient, id: Str) {
   tester.send(Server.reviews.confirm(seen_by(tester, id), ""))
 }
 
-pub fn change_method(tester: TestClient, id: Str, method: Str) {
-  was = tester.send(Server.writing.form(id))
-  _ = tester.send(Server.writing.update(id, Edit.of(was, EntryForm { ..was, method })))
+pub fn object_as(tester: TestClient, id: Str, reason: Reason = "It hangs.") {
+  tester.send(Server.reviews.object(seen_by(tester, id), reason))
 }
+
+pub fn withdraw_as(author: TestClient, id: Str) {
+  author.send(Server.reviews.withdraw(seen_by(author, id), "It was a mistake."))
+}
+
+pub fn restore_as(author: TestClient, id: Str) {
+  author.send(Server.reviews.restore(seen_by(author, id)))
+}
+
+pub fn edit_as(tester: TestClient, id: Str, form: EntryForm) {
+  _ = tester.send(Server.writing.update(id, Edit.of(tester.send(Server.writing.form(id)), form)))
+}
+
+pub fn change_method(tester: TestClient, id: Str, method: Str) {
+  edit_as(tester, id, EntryForm { ..tester.send(Server.writing.form(id)), method })
+}
+
+// ## On the page
 
 // Chooses the one term that matches, in one of the page's pickers.
 pub fn pick(tab: BrowserTab, field: Str, name: Str) {
