@@ -10,7 +10,6 @@ import ./parts
 import ./runs { Choice }
 import ./main { play }
 import ./people { invited }
-import ./plans { save_plan }
 import ./term { Wording }
 import ./unit { Unit, change_method, new_unit, object_as, restore_as, withdraw_as }
 import ./finder
@@ -74,8 +73,7 @@ test "nobody can tell that a curator has a plan" with scenarios {
   two_worlds.run(play, worlds => {
     lab = new_unit()
     _ = lab.confirmed("WordStar > Word 6 > RTF")
-    steps = lab.reports("WordStar", "RTF")[0].steps.map(it => copy it.version)
-    saving = Server.plans.save(lab.question("WordStar", "RTF"), steps, "The Mulder bequest")
+    saving = lab.saving_plan("WordStar", "RTF", title: "The Mulder bequest")
     (admin, visitor) = (signed_in("admin"), anonymous())
     _ = worlds.secretly(
       owner: lab.cy,
@@ -104,7 +102,7 @@ test "nobody can tell that a curator has a collection, a part, or a run in doubt
 
     for outsider in outsiders {
       _ = outsider.post_call(Server.finder.ask(lab.question("A", "C")))
-      _ = outsider.post_call(Server.plans.save(lab.question("A", "C"), choice.value.steps, "Mine"))
+      _ = outsider.post_call(lab.saving_plan("A", "C", steps: choice.value.steps, title: "Mine"))
       _ = outsider.post_call(Server.collections.rename(work.id, Edit.of("Disks", "Mine")))
       _ = outsider.post_call(Server.parts.update(work.id, part_id, Edit.of(part, part)))
       _ = outsider.post_call(Server.parts.remove(work.id, part_id, Seen.of(part)))
@@ -134,7 +132,7 @@ fn set_up_users(name: Str) -> Customer {
   use_every_route(Unit { ann: copy tester, bo: copy leaver, cy: copy tester }, name)
   lab = Unit { ann: copy tester, bo: copy leaver, cy: copy leaver }
   _ = lab.confirmed("{name} 3 > {name} > {name} 4")
-  save_plan(lab, "{name} 3", "{name} 4", "Left behind")
+  lab.save_plan("{name} 3", "{name} 4", title: "Left behind")
   Customer {
     people: [tester],
     staff: [copy admin],
@@ -147,7 +145,7 @@ fn set_up_users(name: Str) -> Customer {
 // The test can't guess an entry's version, so this shows it a call of each route that works.
 fn use_every_route(lab: Unit, name: Str) {
   id = lab.confirmed("{name} 1 > {name} > {name} 2", kept: [name])
-  save_plan(lab, "{name} 1", "{name} 2", "{name}'s letters")
+  lab.save_plan("{name} 1", "{name} 2", title: "{name}'s letters")
   use_collections(lab, name)
   lab.mark(name)
   lab.put_back(name)
@@ -164,7 +162,7 @@ fn use_collections(lab: Unit, name: Str) {
   [kept, spare] = List.filled_by(2, _ => lab.cy.send(Server.parts.add(id, part))) else never
   _ = lab.cy.send(Server.parts.update(id, kept, Edit.of(part, part)))
   lab.cy.send(Server.parts.remove(id, spare, Seen.of(part)))
-  steps = lab.reports("{name} 1", "{name} 2")[0].steps.map(it => copy it.version)
+  steps = lab.steps("{name} 1", "{name} 2")
   starting = Server.runs.start(id, kept, Seen.of(Choice { part, steps }))
   run_id = lab.cy.send(starting)
   lab.cy.send(Server.runs.finish(id, run_id, "{name}'s note"))

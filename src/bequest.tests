@@ -8,7 +8,7 @@ import ./entry { Comment }
 import ./reviews { Reason }
 import ./runs { Choice, ShownRun }
 import ./term { Wording }
-import ./unit { Unit, new_unit }
+import ./unit { Unit, entry_ids_in, new_unit, versions_in }
 import ./catalogue
 
 pub data Bequest { lab: Unit, id: Text, e1: Text, e2: Text, e3: Text }
@@ -61,7 +61,7 @@ pub fn Bequest.part(self, part_id: Str) -> ShownPart {
 // The entries of each chain that a part offers.
 pub fn Bequest.chains(self, part_id: Str) -> List<List<Text>> {
   :ready(offer) = @part(part_id).prospect else return []
-  offer.best.map(chain => chain.steps.map(it => copy it.version.id))
+  offer.best.map(entry_ids_in)
 }
 
 pub fn Bequest.change(self, part_id: Str, part: Part) {
@@ -78,7 +78,7 @@ pub fn Bequest.open(self) -> BrowserTab { @lab.cy.open_tab("/collections/{@id}")
 pub fn Bequest.choice(self, part_id: Str) -> Seen<Choice> {
   ShownPart { named, prospect, .. } = @part(part_id)
   :ready(offer) = prospect else panic("that part isn't ready")
-  Seen.of(Choice { part: named.part, steps: offer.best[0].steps.map(it => copy it.version) })
+  Seen.of(Choice { part: named.part, steps: versions_in(offer.best[0]) })
 }
 
 pub fn Bequest.start(self, part_id: Str) -> Text {

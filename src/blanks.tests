@@ -10,7 +10,6 @@ import ./collections
 import ./entry_form { EntryForm }
 import ./main { play }
 import ./people { id_of }
-import ./plans
 import ./reviews
 import ./runs
 import ./term { Wording }
@@ -142,10 +141,7 @@ fn enter(work: Bequest, run_id: Str, admin: TestClient, place: Place, text: Str)
     :invitation => sent_with(admin, Server.people.invite("TEXT", "di@example.com", :tester), text)
     :renamed_person =>
       sent_with(admin, Server.people.rename(id_of(admin, "bo"), Edit.of("Bo", "TEXT")), text)
-    :plan => {
-      steps = work.lab.reports("B", "C")[0].steps.map(it => copy it.version)
-      sent_with(cy, Server.plans.save(work.lab.question("B", "C"), steps, "TEXT"), text)
-    }
+    :plan => sent_with(cy, work.lab.saving_plan("B", "C", title: "TEXT"), text)
     :new_collection => sent_with(cy, Server.collections.add("TEXT"), text)
     :renamed_collection =>
       sent_with(cy, Server.collections.rename(work.id, Edit.of("The Mulder bequest", "TEXT")), text)

@@ -6,7 +6,6 @@ import ./bequest { Bequest }
 import ./catalogue
 import ./collections
 import ./disagreements { Disagreement }
-import ./finder
 import ./main { play }
 import ./people { invited }
 import ./plans
@@ -32,8 +31,7 @@ fn unconfirmed_quarrel() -> Quarrel {
     lab,
   }
 
-  steps = work.lab.reports("A", "C")[0].steps.map(it => copy it.version)
-  work.lab.cy.send(Server.plans.save(work.lab.question("A", "C", ["Footnotes"]), steps, "Letters"))
+  work.lab.save_plan("A", "C", ["Footnotes"])
   run_id = work.start(work.add(40, "A", ["C"], ["Footnotes"]))
   l = di.send(Server.writing.add(work.lab.form("A > P > B", kept: ["Tables"], lost: ["Footnotes"])))
   Quarrel { work, di, l, run_id }
@@ -71,7 +69,7 @@ fn Quarrel.expect_dispute(self) {
     (@work.e1, ["Footnotes"], []),
     (@l, [], ["Footnotes"]),
   ]
-  expect lab.cy.send(Server.finder.ask(lab.question("A", "C", ["Footnotes"]))) is :dead_end(hints)
+  expect lab.answer("A", "C", ["Footnotes"]) is :dead_end(hints)
     and sides_in(hints.disagreements) == sides
   expect sides_in(lab.bo.send(Server.queue.to_settle())) == sides
   expect lab.cy.send(Server.plans.list()).map(it => it.health) == [:broken]
@@ -143,7 +141,7 @@ test "an entry doesn't dispute itself, so a dead end says that confirming it wou
     quarrel = new_quarrel()
     quarrel.meddle(:keeps_footnotes)
     lab = quarrel.work.lab
-    expect lab.cy.send(Server.finder.ask(lab.question("A", "C", ["Footnotes"]))) is :dead_end(hints)
+    expect lab.answer("A", "C", ["Footnotes"]) is :dead_end(hints)
       and hints.unconfirmed.map(it => copy it.id) == [copy quarrel.l]
   })
 }

@@ -5,8 +5,10 @@ import ./main { play }
 import ./plans { Health }
 import ./report { Report }
 import ./survival { Fate }
-import ./unit { Unit, change_method, confirm_as, new_unit, object_as, withdraw_as }
-import ./finder
+import ./unit {
+  Unit, change_method, confirm_as, entry_ids_in, new_unit, object_as, save_plan_by_form,
+  withdraw_as,
+}
 import ./queue
 
 with scenarios
@@ -26,8 +28,6 @@ fn disagreeing(lab: Unit) -> (Text, Text) {
   ids
 }
 
-fn ids_in(shown: Report) -> List<Text> { shown.steps.map(it => copy it.version.id) }
-
 // What becomes of Footnotes, and of Tables.
 fn fates(shown: Report) -> List<Fate> { shown.trails.map(it => it.fate) }
 
@@ -37,7 +37,7 @@ test "a feature that another confirmed test lost isn't preserved, but the entry'
     (kept, lost) = disagreeing(lab)
     expect lab.reports("A", "B", ["Footnotes"]).is_empty()
     chains = lab.reports("A", "B", ["Tables"])
-    expect chains.map(ids_in) == [[copy kept], [lost]]
+    expect chains.map(entry_ids_in) == [[copy kept], [lost]]
     expect chains.map(fates) == [[:unknown, :preserved], [:lost, :preserved]]
     expect lab.standing(kept) == :confirmed
   })
@@ -49,11 +49,10 @@ test "an undisputed chain is given even if it's longer, and comes first if it's 
     _ = disagreeing(lab)
     detour = ["A > Q > C", "C > Q > B"].map(it => lab.confirmed(it, kept: ["Footnotes", "Tables"]))
     chains = lab.reports("A", "B", ["Footnotes"])
-    expect chains.map(ids_in) == [detour] and fates(chains[0]) == [:preserved, :preserved]
+    expect chains.map(entry_ids_in) == [detour] and fates(chains[0]) == [:preserved, :preserved]
 
     _ = lab.confirmed("A > Q > B", kept: ["Footnotes", "Tables"])
-    expect lab.reports("A", "B", ["Tables"]).map(it => it.steps.map(step => step.program).join(""))
-      == ["Q", "P", "P"]
+    expect lab.programs("A", "B", ["Tables"]) == ["Q", "P", "P"]
   })
 }
 
@@ -68,17 +67,15 @@ test "a plan has no chain for just as long as a feature that it needs is dispute
   play(() => {
     lab = new_unit()
     confirm_as(lab.bo, keeper(lab))
-    steps = lab.reports("A", "B")[0].steps.map(it => copy it.version)
-    for feature in ["Footnotes", "Tables"] {
-      lab.cy.send(Server.plans.save(lab.question("A", "B", [feature]), steps, "Letters"))
-    }
+    steps = lab.steps("A", "B")
+    for feature in ["Footnotes", "Tables"] { lab.save_plan("A", "B", [feature], steps) }
 
     lost = loser(lab)
     expect plans_of(lab) == [(:holds, some(:preserved)), (:holds, some(:preserved))]
     confirm_as(lab.bo, lost)
     expect plans_of(lab) == [(:broken, none), (:holds, some(:unknown))]
-    again = Server.plans.save(lab.question("A", "B", ["Footnotes"]), steps, "Letters")
-    expect lab.cy.send(again) fails e and e.message.contains("no longer recommended")
+    expect lab.save_plan("A", "B", ["Footnotes"], steps) fails e
+      and e.message.contains("no longer recommended")
     withdraw_as(lab.ann, lost)
     expect plans_of(lab) == [(:holds, some(:preserved)), (:holds, some(:preserved))]
   })
@@ -97,7 +94,7 @@ test "only a confirmed loss in the very same conversion disputes a feature" {
     doubted = loser(lab)
     object_as(lab.bo, doubted)
     chains = lab.reports("A", "B", ["Footnotes"])
-    expect chains.map(ids_in) == [[kept]] and fates(chains[0]) == [:preserved, :preserved]
+    expect chains.map(entry_ids_in) == [[kept]] and fates(chains[0]) == [:preserved, :preserved]
   })
 }
 
@@ -106,7 +103,7 @@ test "a dead end doesn't say that confirming a disputed entry would open a way" 
     lab = new_unit()
     confirm_as(lab.bo, loser(lab))
     _ = keeper(lab)
-    answer = lab.cy.send(Server.finder.ask(lab.question("A", "B", ["Footnotes"])))
+    answer = lab.answer("A", "B", ["Footnotes"])
     expect answer is :dead_end(hints) and hints.unconfirmed.is_empty()
   })
 }
@@ -161,9 +158,7 @@ test "a plan whose feature has been disputed says so, and leads to the dead end"
     lab = new_unit()
     confirm_as(lab.bo, keeper(lab))
     tab = lab.cy.open_tab(lab.address("A", "B", ["Footnotes"]))
-    tab.click("Save as a plan")
-    tab.type("Title", "Letters")
-    tab.click("Save")
+    save_plan_by_form(tab)
     tab.click("Plans")
     confirm_as(lab.bo, loser(lab))
     wait(15s)

@@ -1,18 +1,11 @@
 import test_tabs { BrowserTab, css, wait }
 import server/scenarios
 import ./main { play }
-import ./unit {
-  Unit, change_method, confirm_as, new_unit, object_as, pick, restore_as, withdraw_as,
-}
+import ./unit { change_method, confirm_as, new_unit, object_as, pick, restore_as, withdraw_as }
 import ./catalogue
 import ./writing
 
 with scenarios
-
-// Returns each recommended chain's programs, with the best chain first.
-fn programs(lab: Unit, from: Str, to: Str, must_keep: [Str] = []) -> List<Text> {
-  lab.reports(from, to, must_keep).map(it => it.steps.map(step => step.program).join(", "))
-}
 
 test "the shortest chain is passed over if it loses a feature, or wasn't tested for it" {
   play(() => {
@@ -20,12 +13,12 @@ test "the shortest chain is passed over if it loses a feature, or wasn't tested 
     _ = lab.confirmed("WordStar > Direct > PDF", kept: ["Bold"], lost: ["Footnotes"])
     _ = lab.confirmed("WordStar > Word 6 > RTF", kept: ["Bold", "Footnotes", "Tables"])
     _ = lab.confirmed("RTF > Writer > PDF", kept: ["Bold", "Footnotes", "Tables", "Index"])
-    expect programs(lab, "WordStar", "PDF") == ["Direct"]
-    expect programs(lab, "WordStar", "PDF", ["Bold"]) == ["Direct"]
-    expect programs(lab, "WordStar", "PDF", ["Bold", "Footnotes"]) == ["Word 6, Writer"]
-    expect programs(lab, "WordStar", "PDF", ["Tables"]) == ["Word 6, Writer"]
-    expect programs(lab, "WordStar", "PDF", ["Index"]).is_empty()
-    expect programs(lab, "PDF", "WordStar").is_empty()
+    expect lab.programs("WordStar", "PDF") == ["Direct"]
+    expect lab.programs("WordStar", "PDF", ["Bold"]) == ["Direct"]
+    expect lab.programs("WordStar", "PDF", ["Bold", "Footnotes"]) == ["Word 6, Writer"]
+    expect lab.programs("WordStar", "PDF", ["Tables"]) == ["Word 6, Writer"]
+    expect lab.programs("WordStar", "PDF", ["Index"]).is_empty()
+    expect lab.programs("PDF", "WordStar").is_empty()
   })
 }
 
@@ -35,21 +28,21 @@ test "an entry is in chains only while it's confirmed" {
     _ = lab.confirmed("WordStar > Word 6 > RTF")
     _ = lab.confirmed("RTF > Writer > PDF")
     id = lab.written("WordStar > Direct > PDF")
-    expect programs(lab, "WordStar", "PDF") == ["Word 6, Writer"]
+    expect lab.programs("WordStar", "PDF") == ["Word 6, Writer"]
     for change in 0..3 {
       confirm_as(lab.bo, id)
-      expect programs(lab, "WordStar", "PDF") == ["Direct"]
+      expect lab.programs("WordStar", "PDF") == ["Direct"]
       match change {
         0 => change_method(lab.ann, id, "Another way.")
         1 => object_as(lab.bo, id)
         else => withdraw_as(lab.ann, id)
       }
 
-      expect programs(lab, "WordStar", "PDF") == ["Word 6, Writer"]
+      expect lab.programs("WordStar", "PDF") == ["Word 6, Writer"]
     }
 
     restore_as(lab.ann, id)
-    expect programs(lab, "WordStar", "PDF") == ["Word 6, Writer"]
+    expect lab.programs("WordStar", "PDF") == ["Word 6, Writer"]
   })
 }
 
@@ -59,7 +52,7 @@ test "of equally short chains, the one that preserves the most to the end comes 
     _ = lab.confirmed("WordStar > Promising > RTF", kept: ["Tables", "Index", "Bold"])
     _ = lab.confirmed("WordStar > Modest > RTF", kept: ["Footnotes", "Bold"])
     _ = lab.confirmed("RTF > Writer > PDF", kept: ["Footnotes", "Bold"], lost: ["Tables"])
-    expect programs(lab, "WordStar", "PDF") == ["Modest, Writer", "Promising, Writer"]
+    expect lab.programs("WordStar", "PDF") == ["Modest, Writer", "Promising, Writer"]
   })
 }
 
@@ -244,7 +237,7 @@ test "she sees the chain that she chose while it's offered, and otherwise the be
     (lab, features) = (new_unit(), ["Bold", "Index", "Tables"])
     ids = List.filled_by(4, i => lab.confirmed("WordStar > Word {i} > RTF", kept: features[..i]))
     tab = lab.cy.open_tab(lab.address("WordStar", "RTF"))
-    mine = copy programs(lab, "WordStar", "RTF")[chosen]
+    mine = copy lab.programs("WordStar", "RTF")[chosen]
     tab.click("Alternative 1")  // so that going back to the first is a choice too
     tab.click(if chosen == 0 { "Recommended" } else { "Alternative {chosen}" })
     for i, change in changes {
@@ -254,7 +247,7 @@ test "she sees the chain that she chose while it's offered, and otherwise the be
       }
 
       wait(15s)
-      offered = programs(lab, "WordStar", "RTF")
+      offered = lab.programs("WordStar", "RTF")
       expect tab.texts(css(".leg")) == [if offered.has(mine) { copy mine } else { copy offered[0] }]
     }
   })

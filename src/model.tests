@@ -20,7 +20,7 @@ import ./report { Report }
 import ./reviews
 import ./runs { Choice, ShownRun }
 import ./term { Outage }
-import ./unit { edit_as, new_unit }
+import ./unit { edit_as, new_unit, versions_in }
 import ./writing
 import ./queue
 
@@ -377,8 +377,7 @@ fn World.ask(edit self, from: Int, to: Int, must_keep: [Int]) {
     == offered.map(chain => fates(@notes, chain))
 
   last = best.size - 1
-  @client(:cy)
-    .send(Server.plans.save(question, best[last].steps.map(it => copy it.version), "Letters"))
+  @client(:cy).send(Server.plans.save(question, versions_in(best[last]), "Letters"))
   @plans.push(SavedPlan {
     from,
     to,

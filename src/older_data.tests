@@ -223,7 +223,7 @@ fn main_with_entries() -> u8 {
 }
 
 fn programs_keeping_footnotes(lab: Unit) -> List<Text> {
-  lab.reports("A", "\u{200b}", ["Footnotes"]).map(it => copy it.steps[0].program)
+  lab.programs("A", "\u{200b}", ["Footnotes"])
 }
 
 test "in older data, just the confirmed entries' losses count" with scenarios {

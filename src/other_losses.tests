@@ -28,8 +28,7 @@ fn two_tests() -> Bequest {
 // The addresses of the finder, of a plan, of a collection with a ready part, and of a run.
 fn offer_everywhere(work: Bequest) -> List<Text> {
   lab = work.lab
-  steps = lab.reports("A", "B", ["Footnotes"])[0].steps.map(it => copy it.version)
-  lab.cy.send(Server.plans.save(lab.question("A", "B", ["Footnotes"]), steps, "Letters"))
+  lab.save_plan("A", "B", ["Footnotes"])
   _ = work.add(40, "A", ["B"], ["Footnotes"])
   other = Bequest { ..work, id: lab.cy.send(Server.collections.add("More disks")) }
   run_id = other.start(other.add(7, "A", ["B"], ["Footnotes"]))

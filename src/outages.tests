@@ -9,7 +9,7 @@ import ./catalogue
 import ./collections
 import ./main { play }
 import ./term { Outage, Wording }
-import ./unit { Unit, change_method, confirm_as, new_unit }
+import ./unit { change_method, confirm_as, new_unit, save_plan_by_form, versions_in }
 import ./plans
 import ./entries
 import ./runs
@@ -174,9 +174,7 @@ test "a chain that isn't runnable is offered and saved, and warns on screen and 
     lab.mark("Q")
     tab = lab.cy.open_tab(lab.address("A", "C", ["Tables"]))
     expect tab.texts(css(".leg")) == ["P", "Q"] and warnings(tab) == [about_q]
-    tab.click("Save as a plan")
-    tab.type("Title", "Letters")
-    tab.click("Save")
+    save_plan_by_form(tab)
     tab.click("Plans")
     tab.click("Letters")
     expect tab.is_visible("Still holds") and warnings(tab) == [about_q]
@@ -197,8 +195,7 @@ test "marking a program and putting it back change no entry, plan or run" {
     (lab, run_id) = (work.lab, work.start(work.add(40, "A", ["C"], ["Footnotes"])))
     work.finish(run_id, "All 40 opened.")
     run = work.run(run_id)
-    steps = run.chain.steps.map(it => copy it.version)
-    lab.cy.send(Server.plans.save(lab.question("A", "C", ["Footnotes"]), steps, "Letters"))
+    lab.save_plan("A", "C", ["Footnotes"], steps: versions_in(run.chain))
     (e2, listed) = (lab.cy.send(Server.entries.one(work.e2)), lab.cy.send(Server.plans.list()))
     plan_tab = lab.cy.open_tab("/plans/{listed[0].id}")
     run_tab = lab.cy.open_tab("/collections/{work.id}/runs/{run_id}")
@@ -234,10 +231,6 @@ test "a folded part and the list of programs warn of a mark, and its run says no
 }
 
 // ## The order of chains
-
-fn programs(lab: Unit, from: Str, to: Str) -> List<Text> {
-  lab.reports(from, to).map(chain => chain.steps.map(step => step.program).join(" "))
-}
 
 test "a runnable chain comes first, though it preserves less, until the other is runnable again" {
   play(() => {
@@ -295,7 +288,7 @@ test "a mark brings no longer chain, and no other target" {
     direct = work.lab.confirmed("A > S > C")
     _ = work.lab.confirmed("A > P > D")
     work.lab.mark("S")
-    expect programs(work.lab, "A", "C") == ["S"]
+    expect work.lab.programs("A", "C") == ["S"]
     expect work.chains(work.add(40, "A", ["C", "D"])) == [[direct]]
   })
 }
@@ -313,12 +306,12 @@ test "the one runnable chain of 625 comes first, and the others keep their order
       }
     }
 
-    (before, part_id) = (programs(work.lab, "K1", "K5"), work.add(1, "K1", ["K5"]))
-    expect before[0] == "Z Z Z Y"
+    (before, part_id) = (work.lab.programs("K1", "K5"), work.add(1, "K1", ["K5"]))
+    expect before[0] == "Z, Z, Z, Y"
     for name in names { work.lab.mark(name) }
     for name in names {
       work.lab.put_back(name)
-      (offered, runnable) = (programs(work.lab, "K1", "K5"), "{name} {name} {name} {name}")
+      (offered, runnable) = (work.lab.programs("K1", "K5"), "{name}, {name}, {name}, {name}")
       expect offered[0] == runnable and offered[1..] == before.filter(it => it != runnable)[..4]
       expect work.part(part_id).prospect is :ready(offer)
         and offer.best == work.lab.reports("K1", "K5")

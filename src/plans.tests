@@ -3,18 +3,9 @@ import test_tabs { css, wait }
 import server/scenarios { kill, start }
 import ./account { signed_in }
 import ./main { play }
-import ./unit { Unit, change_method, confirm_as, new_unit }
+import ./unit { Unit, change_method, confirm_as, new_unit, save_plan_by_form, versions_in }
 
 with scenarios
-
-fn steps_of(lab: Unit, from: Str, to: Str) -> List<Version> {
-  lab.reports(from, to)[0].steps.map(it => copy it.version)
-}
-
-// Cy saves the chain that she's recommended.
-pub fn save_plan(lab: Unit, from: Str, to: Str, title: PlanTitle) {
-  lab.cy.send(Server.plans.save(lab.question(from, to), steps_of(lab, from, to), title))
-}
 
 fn health(lab: Unit) -> Health { lab.cy.send(Server.plans.list())[0].health }
 
@@ -23,7 +14,7 @@ test "a plan is broken by an edit, and still stands out once that's confirmed" {
     lab = new_unit()
     _ = lab.confirmed("WordStar > Word 6 > RTF")
     id = lab.confirmed("RTF > Writer > PDF")
-    save_plan(lab, "WordStar", "PDF", "Letters")
+    lab.save_plan("WordStar", "PDF")
     kill()
     start([])
     expect health(lab) == :holds
@@ -39,7 +30,7 @@ test "a plan is replaced by a shorter chain, but not by one that's just as short
     lab = new_unit()
     _ = lab.confirmed("WordStar > Word 6 > RTF")
     _ = lab.confirmed("RTF > Writer > PDF")
-    save_plan(lab, "WordStar", "PDF", "Letters")
+    lab.save_plan("WordStar", "PDF")
     _ = lab.confirmed("WordStar > Word 97 > RTF")
     expect health(lab) == :holds
     _ = lab.confirmed("WordStar > Direct > PDF")
@@ -53,10 +44,9 @@ test "a plan still holds once there are more equally short chains than are compa
     for i in 0..4 { _ = lab.confirmed("Kind {i} > Word 6 > Kind {i + 1}") }
     _ = lab.confirmed("Kind 4 > Lossy > PDF")
     _ = lab.confirmed("Kind 4 > Writer > PDF", kept: ["Bold"])
-    question = lab.question("Kind 0", "PDF")
-    steps = lab.reports("Kind 0", "PDF").first_where(it => it.steps[4].program == "Writer")?.steps
+    chain = lab.reports("Kind 0", "PDF").first_where(it => it.steps[4].program == "Writer")
       else panic("both chains are offered")
-    lab.cy.send(Server.plans.save(question, steps.map(it => copy it.version), "Letters"))
+    lab.save_plan("Kind 0", "PDF", steps: versions_in(chain))
 
     // That makes 625 chains that end with Lossy, and the search comes to those first.
     for i in 0..16 {
@@ -65,7 +55,7 @@ test "a plan still holds once there are more equally short chains than are compa
 
     expect health(lab) == :holds
     id = copy lab.cy.send(Server.plans.list())[0].id
-    expect lab.cy.send(Server.plans.one(id)).chain?.steps == steps
+    expect lab.cy.send(Server.plans.one(id)).chain?.steps == chain.steps
   })
 }
 
@@ -75,15 +65,15 @@ test "only a chain that's recommended now can be saved" {
     id = lab.confirmed("WordStar > Word 6 > RTF", kept: ["Bold"])
     _ = lab.confirmed("WordStar > Word 6 > Text")
     _ = lab.confirmed("RTF > Writer > PDF")
-    stale = steps_of(lab, "WordStar", "PDF")
+    stale = lab.steps("WordStar", "PDF")
     change_method(lab.ann, id, "Another way.")
     confirm_as(lab.bo, id)
-    (question, current) = (lab.question("WordStar", "PDF"), steps_of(lab, "WordStar", "PDF"))
+    (question, current) = (lab.question("WordStar", "PDF"), lab.steps("WordStar", "PDF"))
     mistakes = [
       (copy question, stale),
       (copy question, current.reversed()),
       (lab.question("WordStar", "PDF", ["Bold"]), current),
-      (lab.question("WordStar", "RTF"), steps_of(lab, "WordStar", "Text")),
+      (lab.question("WordStar", "RTF"), lab.steps("WordStar", "Text")),
       (lab.question("PDF", "PDF"), List<Version>()),
     ]
 
@@ -115,7 +105,7 @@ test "nobody else can see or delete a plan, not even an admin" {
   play(() => {
     lab = new_unit()
     _ = lab.confirmed("WordStar > Word 6 > RTF")
-    save_plan(lab, "WordStar", "RTF", "Letters")
+    lab.save_plan("WordStar", "RTF")
     id = copy lab.cy.send(Server.plans.list())[0].id
     deleting = Server.plans.delete(id)
     for other in [copy lab.ann, signed_in("admin")] {
@@ -133,11 +123,7 @@ test "nobody keeps more than 200 plans" {
   play(() => {
     lab = new_unit()
     _ = lab.confirmed("WordStar > Word 6 > RTF")
-    saving = Server.plans.save(
-      lab.question("WordStar", "RTF"),
-      steps_of(lab, "WordStar", "RTF"),
-      "Letters",
-    )
+    saving = lab.saving_plan("WordStar", "RTF")
     for _ in 0..200 { lab.cy.send(saving) }
     expect lab.cy.send(saving) fails e and e.message.contains("Delete one to make room")
     lab.ann.send(saving)
@@ -148,11 +134,7 @@ test "of three plans that are saved at once, only one gets the last place" {
   play(() => {
     lab = new_unit()
     _ = lab.confirmed("WordStar > Word 6 > RTF")
-    saving = Server.plans.save(
-      lab.question("WordStar", "RTF"),
-      steps_of(lab, "WordStar", "RTF"),
-      "Letters",
-    )
+    saving = lab.saving_plan("WordStar", "RTF")
     for _ in 0..199 { lab.cy.send(saving) }
     expect tasks.map_index(3, _ => lab.cy.post_call(saving).status()).sorted() == [200, 400, 400]
     expect lab.cy.send(Server.plans.list()).size == 200
@@ -169,9 +151,7 @@ test "a curator saves the alternative that she chose, and is told when it stops 
     id = lab.confirmed("WordStar > Word 97 > RTF", kept: ["Bold", "Index"])
     tab = lab.cy.open_tab(lab.address("WordStar", "RTF", ["Bold", "Index"]))
     tab.click("Alternative 1")
-    tab.click("Save as a plan")
-    tab.type("Title", "Letters")
-    tab.click("Save")
+    save_plan_by_form(tab)
     tab.click("Plans")
     expect tab.is_visible("WordStar → RTF, keeping Bold, Index") and tab.is_visible("Still holds")
     tab.click("Letters")
@@ -215,9 +195,7 @@ test "a link that names a feature twice requires it once" with test_tabs {
       "{lab.address("WordStar", "RTF", ["Bold"])}&keep={lab.term(:feature, "Bold")}"
     )
     expect tab.count("Remove: Bold") == 1
-    tab.click("Save as a plan")
-    tab.type("Title", "Letters")
-    tab.click("Save")
+    save_plan_by_form(tab)
     tab.click("Plans")
     expect tab.is_visible("WordStar → RTF, keeping Bold")
   })

@@ -7,7 +7,7 @@ import ./bequest { Bequest, new_bequest, part_of, with_run }
 import ./main { play }
 import ./people { id_of }
 import ./term { Wording }
-import ./unit { change_method, confirm_as, withdraw_as }
+import ./unit { change_method, confirm_as, entry_ids_in, withdraw_as }
 import ./collections
 
 with scenarios
@@ -147,8 +147,7 @@ test "a run is finished once and abandoned once, and stays when its part changes
 
     work.change(part_id, part_of(work.lab, 38, "A", ["D"], ["Footnotes"]))
     second = work.start(part_id)
-    expect work.run(second).chain.steps.map(it => copy it.version.id)
-      == [copy work.e1, copy work.e3]
+    expect entry_ids_in(work.run(second).chain) == [copy work.e1, copy work.e3]
     work.abandon(second, "Not now.")
     expect work.finish(second, "") fails e and e.message.contains("been abandoned")
     work.remove(part_id)

@@ -7,7 +7,7 @@ import ./collection { NamedPart, Part }
 import ./collections
 import ./main { play }
 import ./plans
-import ./unit { new_unit }
+import ./unit { new_unit, save_plan_by_form }
 
 with scenarios, test_tabs
 
@@ -160,9 +160,7 @@ test "going straight to Save as a plan doesn't save one without the typed featur
     expect tab.count(css("dialog[open]")) == 0
     tab.set_network(:ok)
     wait(20s)
-    tab.click("Save as a plan")
-    tab.type("Title", "Letters")
-    tab.click("Save")
+    save_plan_by_form(tab)
     expect work.lab.cy.send(Server.plans.list()).map(it => copy it.must_keep) == [["Footnotes"]]
   })
 }

@@ -3,16 +3,18 @@ import calls { Edit, Seen }
 import test_tabs { BrowserTab, css }
 import server/scenarios { TestClient }
 import ./advice { Question }
+import ./catalogue
 import ./entries { Standing }
 import ./entry { Version }
 import ./entry_form { EntryForm, FormFinding }
+import ./finder { Answer }
 import ./people { invited }
+import ./plans
 import ./report { Report }
 import ./reviews { Reason }
+import ./state { PlanTitle }
 import ./term { Category, Outage, Wording }
-import ./catalogue
 import ./writing
-import ./finder
 
 pub data Unit { ann: TestClient, bo: TestClient, cy: TestClient }
 
@@ -104,10 +106,52 @@ pub fn Unit.address(self, from: Str, to: Str, must_keep: [Str] = []) -> Text {
   "/?from={from_id}&to={to_id}{ids.map(id => "&keep={id}").join("")}"
 }
 
-// The chains that Cy is recommended.
+// What the finder tells Cy.
+pub fn Unit.answer(self, from: Str, to: Str, must_keep: [Str] = []) -> Answer {
+  @cy.send(Server.finder.ask(@question(from, to, must_keep)))
+}
+
+// The chains that she's recommended, with the best first.
 pub fn Unit.reports(self, from: Str, to: Str, must_keep: [Str] = []) -> List<Report> {
-  answer = @cy.send(Server.finder.ask(@question(from, to, must_keep)))
-  if answer is :found(_, best, _, _) { copy best } else { [] }
+  if @answer(from, to, must_keep) is :found(_, best, _, _) { copy best } else { [] }
+}
+
+// Each of those chains as its programs, such as "Word 6, Writer".
+pub fn Unit.programs(self, from: Str, to: Str, must_keep: [Str] = []) -> List<Text> {
+  @reports(from, to, must_keep).map(chain => chain.steps.map(step => step.program).join(", "))
+}
+
+// The versions in the best of them.
+pub fn Unit.steps(self, from: Str, to: Str, must_keep: [Str] = []) -> List<Version> {
+  versions_in(@reports(from, to, must_keep)[0])
+}
+
+pub fn versions_in(chain: Report) -> List<Version> { chain.steps.map(it => copy it.version) }
+
+pub fn entry_ids_in(chain: Report) -> List<Text> { chain.steps.map(it => copy it.version.id) }
+
+// Cy saves a plan, of the best chain unless other `steps` are given.
+pub fn Unit.save_plan(
+  self,
+  from: Str,
+  to: Str,
+  must_keep: [Str] = [],
+  steps: List<Version>? = none,
+  title: PlanTitle = "Letters",
+) {
+  @cy.send(@saving_plan(from, to, must_keep, steps, title))
+}
+
+// The same call, for a test to send by itself.
+pub fn Unit.saving_plan(
+  self,
+  from: Str,
+  to: Str,
+  must_keep: [Str] = [],
+  steps: List<Version>? = none,
+  title: PlanTitle = "Letters",
+) -> calls.ExportCall<()> {
+  Server.plans.save(@question(from, to, must_keep), steps else @steps(from, to, must_keep), title)
 }
 
 // ## What someone does to an entry, having just read it
@@ -146,4 +190,11 @@ pub fn change_method(tester: TestClient, id: Str, method: Str) {
 pub fn pick(tab: BrowserTab, field: Str, name: Str) {
   tab.type(field, name)
   tab.click(css("[role=option]"))
+}
+
+// Saves the finder's chain as a plan called "Letters".
+pub fn save_plan_by_form(tab: BrowserTab) {
+  tab.click("Save as a plan")
+  tab.type("Title", "Letters")
+  tab.click("Save")
 }
