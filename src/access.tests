@@ -110,7 +110,7 @@ test "nobody can tell that a curator has a collection, a part, or a run in doubt
       _ = outsider.post_call(Server.runs.one(work.id, part_id))
     }
 
-    withdraw_as(work.lab.ann, work.e2)
+    withdraw_as(work.lab.ann, work.entry(2))
     work.lab.remove_term(:feature, Wording { name: "Charts" })
   })
 }

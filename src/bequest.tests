@@ -1,4 +1,4 @@
-// The reference that the scenes about collections start from, and a collection of Cy's.
+// A collection of Cy's for scenes to start from, and what she can do with it.
 import calls { Edit, Seen }
 import test_tabs { BrowserTab }
 import ./collection { FileCount, Part, Targets }
@@ -11,21 +11,33 @@ import ./term { Wording }
 import ./unit { Unit, entry_ids_in, new_unit, versions_in }
 import ./catalogue
 
-pub data Bequest { lab: Unit, id: Text, e1: Text, e2: Text, e3: Text }
+pub type Bequest { pub readonly lab: Unit, pub readonly id: Text, entry_ids: List<Text> }
 
-// Nobody has tested Charts.
+// Cy starts a collection, in a unit whose scene has confirmed these entries.
+pub fn bequest_in(lab: Unit, entry_ids: [Text] = []) -> Bequest {
+  Bequest { lab, id: lab.cy.send(Server.collections.add("The Mulder bequest")), entry_ids }
+}
+
+// The one that she has already.
+pub fn saved_bequest(lab: Unit) -> Bequest {
+  [only] = lab.cy.send(Server.collections.list()) else panic("she has just one")
+  Bequest { lab, id: only.id, entry_ids: [] }
+}
+
+// The id of E1, E2 and so on, in the order that they were given.
+pub fn Bequest.entry(self, number: Int) -> Text { @entry_ids[number - 1] }
+
+// Most scenes start with these entries. Nobody has tested Charts.
 pub fn new_bequest() -> Bequest {
   lab = new_unit()
   _ = lab.ann.send(Server.catalogue.add(:program, Wording { name: "P", detail: "MS-DOS" }))
   _ = lab.ann.send(Server.catalogue.add(:program, Wording { name: "Q", detail: "Linux" }))
   _ = lab.term(:feature, "Charts")
-  Bequest {
-    id: lab.cy.send(Server.collections.add("The Mulder bequest")),
-    e1: lab.confirmed("A > P > B", kept: ["Footnotes", "Tables"]),
-    e2: lab.confirmed("B > Q > C", kept: ["Footnotes"], lost: ["Tables"]),
-    e3: lab.confirmed("B > Q > D", kept: ["Footnotes", "Tables"]),
-    lab,
-  }
+  bequest_in(lab, [
+    lab.confirmed("A > P > B", kept: ["Footnotes", "Tables"]),
+    lab.confirmed("B > Q > C", kept: ["Footnotes"], lost: ["Tables"]),
+    lab.confirmed("B > Q > D", kept: ["Footnotes", "Tables"]),
+  ])
 }
 
 pub fn part_of(lab: Unit, files: FileCount, from: Str, targets: [Str], keep: [Str] = []) -> Part {

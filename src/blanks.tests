@@ -28,21 +28,21 @@ test "a form refuses invisible text, with the message that it has for a blank" w
     (tab, opener, field, button, message) = match each(0..6) {
       0 => (admin.open_tab("/catalogue"), "Add a kind", "Name", "Add", "Enter a name")
       1 => (
-        admin.open_tab("/entries/{work.e1}"),
+        admin.open_tab("/entries/{work.entry(1)}"),
         "Edit",
         "How you did it",
         "Save changes",
         "Say how",
       )
       2 => (
-        admin.open_tab("/entries/{work.e1}"),
+        admin.open_tab("/entries/{work.entry(1)}"),
         "Object",
         "What went differently?",
         "Send objection",
         "Give a reason",
       )
       3 => (
-        admin.open_tab("/entries/{work.e1}"),
+        admin.open_tab("/entries/{work.entry(1)}"),
         "Withdraw",
         "Why withdraw it?",
         "Withdraw it",
@@ -121,7 +121,7 @@ fn sent_with<T: Owned>(client: TestClient, call: calls.ExportCall<T>, text: Str)
 fn enter(work: Bequest, run_id: Str, admin: TestClient, place: Place, text: Str) -> Reply {
   Unit { ann, bo, cy } = work.lab
   wording = Wording { name: "TEXT" }
-  form = ann.send(Server.writing.form(work.e1))
+  form = ann.send(Server.writing.form(work.entry(1)))
   edited = EntryForm { ..form, method: "TEXT" }
   match place {
     :new_term => sent_with(ann, Server.catalogue.add(:kind, wording), text)
@@ -135,9 +135,11 @@ fn enter(work: Bequest, run_id: Str, admin: TestClient, place: Place, text: Str)
       text,
     )
     :new_method => sent_with(ann, Server.writing.add(edited), text)
-    :edited_method => sent_with(ann, Server.writing.update(work.e1, Edit.of(form, edited)), text)
-    :objection => sent_with(bo, Server.reviews.object(seen_by(bo, work.e1), "TEXT"), text)
-    :withdrawal => sent_with(ann, Server.reviews.withdraw(seen_by(ann, work.e1), "TEXT"), text)
+    :edited_method =>
+      sent_with(ann, Server.writing.update(work.entry(1), Edit.of(form, edited)), text)
+    :objection => sent_with(bo, Server.reviews.object(seen_by(bo, work.entry(1)), "TEXT"), text)
+    :withdrawal =>
+      sent_with(ann, Server.reviews.withdraw(seen_by(ann, work.entry(1)), "TEXT"), text)
     :invitation => sent_with(admin, Server.people.invite("TEXT", "di@example.com", :tester), text)
     :renamed_person =>
       sent_with(admin, Server.people.rename(id_of(admin, "bo"), Edit.of("Bo", "TEXT")), text)

@@ -2,9 +2,8 @@
 import calls { Edit, Seen }
 import test_tabs { css }
 import server/scenarios { TestClient, kill, start }
-import ./bequest { Bequest }
+import ./bequest { Bequest, bequest_in }
 import ./catalogue
-import ./collections
 import ./disagreements { Disagreement }
 import ./main { play }
 import ./people { invited }
@@ -23,13 +22,10 @@ data Quarrel { work: Bequest, di: TestClient, l: Text, run_id: Text }
 
 fn unconfirmed_quarrel() -> Quarrel {
   (lab, (di, _)) = (new_unit(), invited("Di", :tester))
-  work = Bequest {
-    id: lab.cy.send(Server.collections.add("Disks")),
-    e1: lab.confirmed("A > P > B", kept: ["Footnotes", "Tables"]),
-    e2: lab.confirmed("B > Q > C", kept: ["Footnotes", "Tables"]),
-    e3: "",
-    lab,
-  }
+  work = bequest_in(lab, [
+    lab.confirmed("A > P > B", kept: ["Footnotes", "Tables"]),
+    lab.confirmed("B > Q > C", kept: ["Footnotes", "Tables"]),
+  ])
 
   work.lab.save_plan("A", "C", ["Footnotes"])
   run_id = work.start(work.add(40, "A", ["C"], ["Footnotes"]))
@@ -66,7 +62,7 @@ fn sides_in(listed: [Disagreement]) -> List<(Text, List<Text>, List<Text>)> {
 fn Quarrel.expect_dispute(self) {
   lab = @work.lab
   sides: List<(Text, List<Text>, List<Text>)> = [
-    (@work.e1, ["Footnotes"], []),
+    (@work.entry(1), ["Footnotes"], []),
     (@l, [], ["Footnotes"]),
   ]
   expect lab.answer("A", "C", ["Footnotes"]) is :dead_end(hints)
@@ -93,7 +89,7 @@ test "a dispute outlasts an edit or an objection, and a restart" {
       quarrel.expect_dispute()
       [chain] = quarrel.work.lab.reports("A", "B", ["Tables"]) else panic("there's just one")
       expect chain.steps.map(it => (copy it.version.id, copy it.disputed))
-        == [(copy quarrel.work.e1, ["Footnotes"])]
+        == [(quarrel.work.entry(1), ["Footnotes"])]
       expect chain.trails[0].marks == [:disputed_here] and chain.trails[0].fate == :unknown
       kill()
       start([])
@@ -171,7 +167,8 @@ test "the screens lead to an edited entry, and say what it lost when it was conf
       tab.visit(address)
       expect tab.texts(css(".findings span"))
         == ["Keeps Footnotes", "Lost Footnotes when it was last confirmed"]
-      expect tab.attribute(css(".disagreement li:first-child a"), "href") == "/entries/{work.e1}"
+      expect tab.attribute(css(".disagreement li:first-child a"), "href")
+        == "/entries/{work.entry(1)}"
       expect tab.attribute(css(".disagreement li:last-child a"), "href") == "/entries/{l}"
     }
 

@@ -40,7 +40,7 @@ test "a corrected typo casts doubt until it's confirmed, and the step is then fl
     expect fates(work, id) == as_recorded and count(work) == 0
     expect work.run(id).today.changed_steps.is_empty()
 
-    change_method(work.lab.ann, work.e2, "Corrected.")
+    change_method(work.lab.ann, work.entry(2), "Corrected.")
     if restarts {
       kill()
       start([])
@@ -52,7 +52,7 @@ test "a corrected typo casts doubt until it's confirmed, and the step is then fl
       expect other.send(Server.runs.count_in_doubt()) == 0
     }
 
-    confirm_as(work.lab.bo, work.e2)
+    confirm_as(work.lab.bo, work.entry(2))
     _ = work.lab.confirmed("A > P > C", kept: ["Footnotes"])
     if restarts {
       kill()
@@ -80,10 +80,10 @@ test "a dispute casts doubt while it lasts, and a step that now loses the featur
     expect work.run(id).today.doubts.is_empty() and fates(work, id) == as_recorded
     expect work.lab.cy.send(Server.collections.list())[0].id == newer
 
-    work.lab.revise(work.e1, "A > P > B", kept: ["Tables"], lost: ["Footnotes"])
+    work.lab.revise(work.entry(1), "A > P > B", kept: ["Tables"], lost: ["Footnotes"])
     expect work.run(id).today.doubts == falls_short(0, :lost)
     expect fates(work, id).contains("Footnotes preserved/lost") and count(work) == 1
-    work.lab.revise(work.e1, "A > P > B")
+    work.lab.revise(work.entry(1), "A > P > B")
     expect work.run(id).today.doubts == falls_short(0, :untested) and fates(work, id) == unsure
   })
 }
@@ -92,12 +92,12 @@ test "better results don't improve a run, and another conversion doesn't stand f
   play(() => {
     (work, _, id) = with_run()
     everything = ["Charts", "Footnotes", "Tables"]
-    work.lab.revise(work.e2, "B > Q > C", kept: everything)
-    work.lab.revise(work.e1, "A > P > B", kept: everything)
+    work.lab.revise(work.entry(2), "B > Q > C", kept: everything)
+    work.lab.revise(work.entry(1), "A > P > B", kept: everything)
     expect fates(work, id) == as_recorded and count(work) == 0
 
     // What it lost with another program, or between other kinds, says nothing of the run.
-    work.lab.revise(work.e1, each("A > Q > B", "D > P > B", "A > P > D"), lost: ["Footnotes"])
+    work.lab.revise(work.entry(1), each("A > Q > B", "D > P > B", "A > P > D"), lost: ["Footnotes"])
     expect work.run(id).today.doubts == [Doubt { step: 0, cause: :other_conversion }]
     expect fates(work, id) == unsure
   })
@@ -106,8 +106,10 @@ test "better results don't improve a run, and another conversion doesn't stand f
 test "a feature that it needn't keep casts no doubt, and one that's added since is unknown or lost" {
   play(() => {
     (work, _, id) = with_run()
-    work.lab.revise(work.e1, "A > P > B", kept: ["Footnotes", "Index"], lost: ["Charts", "Macros"])
-    work.lab.revise(work.e2, "B > Q > C", kept: ["Footnotes", "Index"])
+    work.lab.revise(work.entry(1), "A > P > B", kept: ["Footnotes", "Index"], lost: [
+      "Charts", "Macros",
+    ])
+    work.lab.revise(work.entry(2), "B > Q > C", kept: ["Footnotes", "Index"])
     expect fates(work, id) == "Charts unknown/lost, Footnotes preserved/preserved, Tables lost/lost"
     expect added(work, id) == "Index unknown, Macros lost" and count(work) == 0
   })
@@ -116,9 +118,9 @@ test "a feature that it needn't keep casts no doubt, and one that's added since 
 test "a feature that's added since is only lost by a standing step's own entry" {
   play(() => {
     (work, _, id) = with_run()
-    work.lab.revise(work.e1, "A > P > B", kept: ["Footnotes", "Macros"])
+    work.lab.revise(work.entry(1), "A > P > B", kept: ["Footnotes", "Macros"])
     _ = work.lab.confirmed("A > P > B", lost: ["Macros"])
-    work.lab.revise(work.e2, "B > P > C", lost: ["Macros"])
+    work.lab.revise(work.entry(2), "B > P > C", lost: ["Macros"])
     expect added(work, id) == "Macros unknown"
   })
 }
@@ -126,9 +128,9 @@ test "a feature that's added since is only lost by a standing step's own entry" 
 test "a run is still in doubt once a feature that it had to keep has left the catalogue" {
   play(() => {
     (work, part_id, id) = with_run()
-    work.lab.revise(work.e1, "A > P > B")
-    work.lab.revise(work.e2, "B > Q > C")
-    work.lab.revise(work.e3, "B > Q > D")
+    work.lab.revise(work.entry(1), "A > P > B")
+    work.lab.revise(work.entry(2), "B > Q > C")
+    work.lab.revise(work.entry(3), "B > Q > D")
     work.lab.remove_term(:feature, Wording { name: "Footnotes" })
     expect work.run(id).today.doubts == falls_short(0, :untested) + falls_short(1, :untested)
     expect work.part(part_id).stage == :started
@@ -141,9 +143,9 @@ test "an abandoned run isn't in doubt, but still says what's known today" {
     (work, _, id) = with_run()
     standing = each(Standing.withdrawn, Standing.objected)
     if standing == :withdrawn {
-      withdraw_as(work.lab.ann, work.e2)
+      withdraw_as(work.lab.ann, work.entry(2))
     } else {
-      object_as(work.lab.bo, work.e2)
+      object_as(work.lab.bo, work.entry(2))
     }
 
     expect work.run(id).today.doubts == [Doubt { step: 1, cause: :not_confirmed(standing) }]

@@ -11,7 +11,7 @@ import server/scenarios { Checkpoint, anonymous, checkpoint }
 import server/store
 import ./account { mailed_code, signed_in }
 import ./advice { Question }
-import ./bequest { Bequest }
+import ./bequest { saved_bequest }
 import ./collection { Collection, Ending, NamedPart, Part, Record, Run }
 import ./collections
 import ./entry { Event, Finding, Notes, Status }
@@ -158,7 +158,8 @@ test "an older program is in use, and a collection keeps its 101 runs but starts
   play_with(main_with_101_runs, () => {
     lab = Unit { ..new_unit(), cy: signed_in("gus") }
     expect lab.term(:program, "P") == "p" and lab.outage("P") is none
-    work = Bequest { id: "disks", e1: lab.confirmed("A > P > B"), e2: "", e3: "", lab }
+    _ = lab.confirmed("A > P > B")
+    work = saved_bequest(lab)
     expect work.start(work.add(40, "A", ["B"])) fails e and e.message.contains("100 runs")
     expect work.shown().abandoned.size == 101
   })

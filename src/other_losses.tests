@@ -1,8 +1,7 @@
 // What a chain says of a feature that a step's entry didn't test, but another test of it lost.
 import test_tabs { BrowserTab, css }
 import server/scenarios
-import ./bequest { Bequest, new_bequest }
-import ./collections
+import ./bequest { Bequest, bequest_in, new_bequest }
 import ./main { play }
 import ./plans
 import ./queue
@@ -13,16 +12,13 @@ with scenarios, test_tabs
 
 const warning = "Another test of step 1 lost Tables."
 
-// `e1` keeps Footnotes and says nothing of Tables. `e2` loses Tables and says nothing of Footnotes.
+// E1 keeps Footnotes and says nothing of Tables. E2 loses Tables and says nothing of Footnotes.
 fn two_tests() -> Bequest {
   lab = new_unit()
-  Bequest {
-    id: lab.cy.send(Server.collections.add("Disks")),
-    e1: lab.confirmed("A > P > B", kept: ["Footnotes"]),
-    e2: lab.confirmed("A > P > B", lost: ["Tables"]),
-    e3: "",
-    lab,
-  }
+  bequest_in(lab, [
+    lab.confirmed("A > P > B", kept: ["Footnotes"]),
+    lab.confirmed("A > P > B", lost: ["Tables"]),
+  ])
 }
 
 // The addresses of the finder, of a plan, of a collection with a ready part, and of a run.
@@ -30,7 +26,7 @@ fn offer_everywhere(work: Bequest) -> List<Text> {
   lab = work.lab
   lab.save_plan("A", "B", ["Footnotes"])
   _ = work.add(40, "A", ["B"], ["Footnotes"])
-  other = Bequest { ..work, id: lab.cy.send(Server.collections.add("More disks")) }
+  other = bequest_in(work.lab)
   run_id = other.start(other.add(7, "A", ["B"], ["Footnotes"]))
   [
     lab.address("A", "B", ["Footnotes"]),
@@ -55,7 +51,7 @@ test "a chain warns of it, leads to that test, and doesn't say that nothing is k
     expect tab.texts(css(".never-tested")) == ["Unknown, as no step was tested for them: Macros."]
     expect tab.texts(css(".costs :is(p, h5, li)")) == ["Lost in another test", "Tables"]
     tab.click("See that test")
-    expect tab.address() == "/entries/{work.e2}"
+    expect tab.address() == "/entries/{work.entry(2)}"
   })
 }
 
@@ -86,9 +82,9 @@ test "the warning outlasts an edit, and once that test is withdrawn only a run h
     work = two_tests()
     addresses = offer_everywhere(work)
     tab = work.lab.cy.open_tab("/")
-    change_method(work.lab.ann, work.e2, "Another way.")
+    change_method(work.lab.ann, work.entry(2), "Another way.")
     for is_withdrawn in [false, true] {
-      if is_withdrawn { withdraw_as(work.lab.ann, work.e2) }
+      if is_withdrawn { withdraw_as(work.lab.ann, work.entry(2)) }
       for i, address in addresses {
         tab.visit(address)
         due: List<Text> = if i == 3 { [as_recorded] } else if is_withdrawn { [] } else { [warning] }
@@ -97,7 +93,7 @@ test "the warning outlasts an edit, and once that test is withdrawn only a run h
     }
 
     tab.click("See that test")
-    expect tab.address() == "/entries/{work.e2}"
+    expect tab.address() == "/entries/{work.entry(2)}"
   })
 }
 

@@ -4,9 +4,8 @@ import tasks
 import test_tabs { BrowserTab, css, wait }
 import server/scenarios { kill, start }
 import ./account { signed_in }
-import ./bequest { Bequest }
+import ./bequest { Bequest, bequest_in }
 import ./catalogue
-import ./collections
 import ./main { play }
 import ./term { Outage, Wording }
 import ./unit { change_method, confirm_as, new_unit, save_plan_by_form, versions_in }
@@ -22,13 +21,11 @@ fn two_ways() -> Bequest {
   _ = lab.ann.send(Server.catalogue.add(:program, Wording { name: "P", detail: "MS-DOS" }))
   _ = lab.ann.send(Server.catalogue.add(:program, Wording { name: "Q", detail: "Linux" }))
   _ = lab.ann.send(Server.catalogue.add(:program, Wording { name: "R", detail: "Windows 98" }))
-  Bequest {
-    id: lab.cy.send(Server.collections.add("The Mulder bequest")),
-    e1: lab.confirmed("A > P > B", kept: ["Footnotes", "Tables"]),
-    e2: lab.confirmed("B > Q > C", kept: ["Footnotes", "Tables"]),
-    e3: lab.confirmed("B > R > C", kept: ["Footnotes"], lost: ["Tables"]),
-    lab,
-  }
+  bequest_in(lab, [
+    lab.confirmed("A > P > B", kept: ["Footnotes", "Tables"]),
+    lab.confirmed("B > Q > C", kept: ["Footnotes", "Tables"]),
+    lab.confirmed("B > R > C", kept: ["Footnotes"], lost: ["Tables"]),
+  ])
 }
 
 fn seen_in_use() -> Seen<Outage?> { Seen.of(none) }
@@ -196,7 +193,8 @@ test "marking a program and putting it back change no entry, plan or run" {
     work.finish(run_id, "All 40 opened.")
     run = work.run(run_id)
     lab.save_plan("A", "C", ["Footnotes"], steps: versions_in(run.chain))
-    (e2, listed) = (lab.cy.send(Server.entries.one(work.e2)), lab.cy.send(Server.plans.list()))
+    (e2, listed) =
+      (lab.cy.send(Server.entries.one(work.entry(2))), lab.cy.send(Server.plans.list()))
     plan_tab = lab.cy.open_tab("/plans/{listed[0].id}")
     run_tab = lab.cy.open_tab("/collections/{work.id}/runs/{run_id}")
     run_screen = run_tab.screen()
@@ -204,7 +202,7 @@ test "marking a program and putting it back change no entry, plan or run" {
     for is_marked in [true, false] {
       if is_marked { lab.mark("Q") } else { lab.put_back("Q") }
       wait(15s)
-      expect lab.cy.send(Server.entries.one(work.e2)) == e2
+      expect lab.cy.send(Server.entries.one(work.entry(2))) == e2
       expect lab.cy.send(Server.plans.list()) == listed and plan_tab.is_visible("Still holds")
       expect warnings(plan_tab).join("") == if is_marked { about_q } else { "" }
       expect work.run(run_id) == run and run_tab.screen() == run_screen

@@ -15,12 +15,12 @@ test "a part goes to the target that takes the fewest steps, and her order break
     work = new_bequest()
     ids = work.add_five()
     expect work.shown().parts.map(it => copy it.id) == ids
-    expect work.chains(ids[0]) == [[copy work.e1, copy work.e2]]
-    expect work.chains(ids[1]) == [[copy work.e1, copy work.e3]]
-    expect work.chains(ids[2]) == [[copy work.e1]]
+    expect work.chains(ids[0]) == [[work.entry(1), work.entry(2)]]
+    expect work.chains(ids[1]) == [[work.entry(1), work.entry(3)]]
+    expect work.chains(ids[2]) == [[work.entry(1)]]
     expect work.part(ids[3]).prospect == :needs_nothing
     expect work.part(ids[4]).prospect == :blocked
-    expect work.chains(work.add(1, "A", ["D", "C"])) == [[copy work.e1, copy work.e3]]
+    expect work.chains(work.add(1, "A", ["D", "C"])) == [[work.entry(1), work.entry(3)]]
   })
 }
 
@@ -86,7 +86,7 @@ test "a part doesn't keep a term in the catalogue, and is outdated until she edi
       and e.message.contains("catalogue")
 
     work.change(id, part_of(work.lab, 2, "A", ["B"]))
-    expect work.chains(id) == [[copy work.e1]]
+    expect work.chains(id) == [[work.entry(1)]]
   })
 }
 

@@ -15,9 +15,9 @@ test "a chain that changes while she's looking isn't started until she has looke
     work = new_bequest()
     id = work.add(40, "A", ["C"], ["Footnotes"])
     (tab, pause) = (work.open(), each(0s, 15s))
-    change_method(work.lab.ann, work.e2, "Another way.")
+    change_method(work.lab.ann, work.entry(2), "Another way.")
     wait(pause)
-    confirm_as(work.lab.bo, work.e2)
+    confirm_as(work.lab.bo, work.entry(2))
     wait(each(0s, 15s))
     tab.click("Start a run")
     expect work.part(id).stage == :ready and tab.screen().contains("changed")
@@ -59,7 +59,7 @@ test "a run in doubt says which step and why, is counted and listed first, and c
     tab.click(each("What survives, and the steps", "Open this run"))
     expect tab.texts(css(".doubts li"))
       == ["Step 1, P: another confirmed test of it loses Footnotes."]
-    expect tab.attribute(css(".doubts a"), "href") == "/entries/{work.e1}"
+    expect tab.attribute(css(".doubts a"), "href") == "/entries/{work.entry(1)}"
     expect tab.texts(css(".end-fate")) == ["Recorded", "Today"]
     expect tab.texts(css(".trails tbody th")) == ["Footnotes Required", "Charts", "Tables"]
     expect tab.texts(css(".fate")) == ["Preserved", "Unknown", "Unknown", "Unknown", "Lost", "Lost"]
@@ -80,7 +80,7 @@ test "a run flags what has changed, and tells a dispute of its own day from toda
     rival = work.lab.confirmed("A > P > B", lost: ["Tables"])
     id = work.start(work.add(40, "A", ["C"], ["Footnotes"]))
     withdraw_as(work.lab.ann, rival)
-    work.lab.revise(work.e2, "B > Q > C", kept: ["Index"], lost: ["Charts", "Footnotes"])
+    work.lab.revise(work.entry(2), "B > Q > C", kept: ["Index"], lost: ["Charts", "Footnotes"])
     tab = work.lab.cy.open_tab("/collections/{work.id}/runs/{id}")
     expect tab.texts(css(".doubts li")) == ["Step 2, Q: its entry now loses Footnotes."]
     expect tab.texts(css(".changed a")) == ["Step 2, Q"]
@@ -98,7 +98,7 @@ test "an abandoned run keeps its files, target, note, reason and dates beside th
     tab.click("Finish")
     tab.type("Note (optional)", "All 40 opened.")
     tab.click("Finish it")
-    withdraw_as(work.lab.ann, work.e2)
+    withdraw_as(work.lab.ann, work.entry(2))
     wait(2h)
     expect tab.texts(css(".doubts li")) == ["Step 2, Q: its entry has been withdrawn."]
     tab.click("Abandon")
@@ -130,19 +130,19 @@ test "a feature that's added after a run is lost today while a standing step los
     tab = work.lab.cy.open_tab("/collections/{work.id}/runs/{id}")
     expect tab.texts(css(".added-since")) == [unknown]
 
-    work.lab.revise(work.e1, "A > P > B", kept: ["Footnotes", "Macros"])
-    work.lab.revise(work.e2, "B > Q > C", kept: ["Footnotes", "Macros"])
+    work.lab.revise(work.entry(1), "A > P > B", kept: ["Footnotes", "Macros"])
+    work.lab.revise(work.entry(2), "B > Q > C", kept: ["Footnotes", "Macros"])
     wait(15s)
     expect tab.texts(css(".added-since")) == [unknown]
 
-    work.lab.revise(work.e2, "B > Q > C", kept: ["Footnotes"], lost: ["Macros"])
+    work.lab.revise(work.entry(2), "B > Q > C", kept: ["Footnotes"], lost: ["Macros"])
     wait(15s)
     expect tab.texts(css(".added-since"))
       == ["Lost today, though the run has no record of them: Macros."]
     expect tab.texts(css(".trails tbody th")) == ["Footnotes Required", "Charts", "Tables"]
     expect tab.count(css(".doubts")) == 0 and nav_count(tab) == []
 
-    withdraw_as(work.lab.ann, work.e2)
+    withdraw_as(work.lab.ann, work.entry(2))
     wait(15s)
     expect tab.texts(css(".added-since")) == [unknown]
   })

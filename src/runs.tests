@@ -3,7 +3,7 @@ import tasks
 import test_tabs
 import server/scenarios { kill, start, wait }
 import ./account { signed_in }
-import ./bequest { Bequest, new_bequest, part_of, with_run }
+import ./bequest { Bequest, bequest_in, new_bequest, part_of, with_run }
 import ./main { play }
 import ./people { id_of }
 import ./term { Wording }
@@ -20,8 +20,8 @@ test "a run records its part and all that the finder says, and keeps that throug
     expect before.named.part == part_of(lab, 40, "A", ["C"], ["Footnotes"])
     expect work.part(part_id).stage == :started
 
-    work.lab.revise(work.e1, "A > Q > B", lost: ["Footnotes"])
-    withdraw_as(work.lab.ann, work.e2)
+    work.lab.revise(work.entry(1), "A > Q > B", lost: ["Footnotes"])
+    withdraw_as(work.lab.ann, work.entry(2))
     work.lab.remove_term(:program, Wording { name: "P", detail: "MS-DOS" })
     work.lab.remove_term(:feature, Wording { name: "Charts" })
     _ = lab.term(:feature, "Index")
@@ -38,8 +38,8 @@ test "a run shows the people who signed its entries then, under today's names" {
   play(() => {
     (work, _, id) = with_run()
     admin = signed_in("admin")
-    change_method(work.lab.bo, work.e2, "Another way.")
-    confirm_as(admin, work.e2)
+    change_method(work.lab.bo, work.entry(2), "Another way.")
+    confirm_as(admin, work.entry(2))
     for name in ["Ann", "Bo"] {
       (was, now) = (state.UserName.of(name), state.UserName.of("{name} de Wit"))
       change = Edit.of(was else panic("it's short"), now else panic("it's short"))
@@ -57,8 +57,8 @@ test "starting is refused if an entry or the part has changed, and works once sh
     id = work.add(40, "A", ["C"], ["Footnotes"])
     starting = Server.runs.start(work.id, id, work.choice(id))
     if each(true, false) {
-      change_method(work.lab.ann, work.e2, "Another way.")
-      confirm_as(work.lab.bo, work.e2)
+      change_method(work.lab.ann, work.entry(2), "Another way.")
+      confirm_as(work.lab.bo, work.entry(2))
     } else {
       work.change(id, part_of(work.lab, 38, "A", ["C"], ["Footnotes"]))
     }
@@ -94,8 +94,8 @@ test "chains that are just as short don't stop a start, even if they're shown in
       _ = work.lab.confirmed("B > Word {i} > C", kept: ["Footnotes", "Tables"])
     }
 
-    expect not work.chains(id).has([copy work.e1, copy work.e2])
-    expect work.run(work.lab.cy.send(starting)).chain.steps[1].version.id == work.e2
+    expect not work.chains(id).has([work.entry(1), work.entry(2)])
+    expect work.run(work.lab.cy.send(starting)).chain.steps[1].version.id == work.entry(2)
   })
 }
 
@@ -132,7 +132,7 @@ test "a run is finished once and abandoned once, and stays when its part changes
     (work, part_id, id) = with_run()
     wait(1h)
     work.finish(id, "All 40 opened.")
-    withdraw_as(work.lab.ann, work.e2)
+    withdraw_as(work.lab.ann, work.entry(2))
     expect work.part(part_id).stage == :finished
     expect work.finish(id, "Again.") fails e and e.message.contains("already finished")
     for reason in ["", " ", "x".repeat(1_001)] {
@@ -147,7 +147,7 @@ test "a run is finished once and abandoned once, and stays when its part changes
 
     work.change(part_id, part_of(work.lab, 38, "A", ["D"], ["Footnotes"]))
     second = work.start(part_id)
-    expect entry_ids_in(work.run(second).chain) == [copy work.e1, copy work.e3]
+    expect entry_ids_in(work.run(second).chain) == [work.entry(1), work.entry(3)]
     work.abandon(second, "Not now.")
     expect work.finish(second, "") fails e and e.message.contains("been abandoned")
     work.remove(part_id)
@@ -207,7 +207,7 @@ test "a collection with 100 runs starts no more, but its live one can end" with 
     expect work.shown().abandoned.size == 100
     expect work.start(ids[1]) fails e and e.message.contains("100 runs")
 
-    other = Bequest { ..work, id: work.lab.cy.send(Server.collections.add("More disks")) }
+    other = bequest_in(work.lab)
     _ = other.start(other.add(7, "A", ["B"]))
   })
 }

@@ -2,9 +2,8 @@
 import test_tabs { BrowserTab, css, wait }
 import unicode
 import server/scenarios
-import ./bequest { Bequest, part_of }
+import ./bequest { Bequest, bequest_in, part_of }
 import ./collection { NamedPart, Part }
-import ./collections
 import ./main { play }
 import ./plans
 import ./unit { new_unit, save_plan_by_form }
@@ -18,13 +17,11 @@ fn with_shortcut() -> Bequest {
   lab = new_unit()
   _ = lab.term(:feature, "Nested tables")
   for name in ["Text", "OpenDocument text"] { _ = lab.term(:kind, name) }
-  Bequest {
-    id: lab.cy.send(Server.collections.add("Disks")),
-    e1: lab.confirmed("A > P > B", kept: ["Footnotes", "Tables"]),
-    e2: lab.confirmed("B > Q > C", kept: ["Footnotes", "Tables"]),
-    e3: lab.confirmed("A > S > C", kept: ["Tables"], lost: ["Footnotes"]),
-    lab,
-  }
+  bequest_in(lab, [
+    lab.confirmed("A > P > B", kept: ["Footnotes", "Tables"]),
+    lab.confirmed("B > Q > C", kept: ["Footnotes", "Tables"]),
+    lab.confirmed("A > S > C", kept: ["Tables"], lost: ["Footnotes"]),
+  ])
 }
 
 fn saved_parts(work: Bequest) -> List<Part> { work.shown().parts.map(it => copy it.named.part) }
@@ -91,9 +88,9 @@ test "editing a part takes a typed starting kind or target" {
     tab.type(if is_start { "Starting kind" } else { targets }, "B")
     tab.click("Save")
     if is_start {
-      expect work.part(id).named.from == "B" and work.chains(id) == [[copy work.e2]]
+      expect work.part(id).named.from == "B" and work.chains(id) == [[work.entry(2)]]
     } else {
-      expect work.part(id).named.targets == ["C", "B"] and work.chains(id) == [[copy work.e1]]
+      expect work.part(id).named.targets == ["C", "B"] and work.chains(id) == [[work.entry(1)]]
     }
   })
 }
