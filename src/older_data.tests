@@ -1,6 +1,4 @@
-// Starts on accounts that were saved before senders and earlier names were recorded, on a plan from
-// before there were collections, on data from before runs had a limit and programs had marks, and
-// on entries from before they held their losses.
+// Starts the server on data that older builds saved.
 import calls { Edit }
 import server/members
 import server/password_reset
@@ -27,49 +25,61 @@ import ./catalogue
 import ./writing
 import ./entry_form
 
-// All that an older build saved about people. It had no rule against namesakes.
-type OlderState {
+with scenarios
+
+// Each older build is a type with just the tables that it had, and none of today's rules. This
+// saves what `fill` adds to those, and then starts today's server on that.
+fn serve_after<S: saved_state.Stored>(
+  older: saved_state.Database<S>,
+  fill: fn(edit S, edit saved_state.Tx, members.PasswordHash),
+) -> u8 {
+  {
+    with saved_state.Store = older.open(state.store_options) {
+      password = members.hash_password("a-password", older)
+      older.change(rules.no_caller(), (db, tx) => fill(edit db, edit tx, password))
+    }
+  } catch e {
+    panic("{e}")
+  }
+
+  serve()
+}
+
+// ## Before senders, earlier names and collections
+
+type StateWithPlans {
   names: store.Table<Text, UserName> = store.Table(),
   plans: store.Table<(Text, Text), Private<Plan>> = store.Table(),
 }
 
-OlderState is store.Tables
+StateWithPlans is store.Tables
 
-OlderState is saved_state.Stored {
+StateWithPlans is saved_state.Stored {
   keeps_members = true
   keeps_jobs = true
 
-  fn rules(_before: OlderState, _after: OlderState, edit _tx: saved_state.Tx) {}
+  fn rules(_before: StateWithPlans, _after: StateWithPlans, edit _tx: saved_state.Tx) {}
 }
-
-const older = saved_state.Database<OlderState>.new()
 
 // Two people are called Bo, and so is a third who hasn't accepted her invitation.
-fn save_older_accounts() {
-  with saved_state.Store = older.open(state.store_options) {
-    password = members.hash_password("a-password", older)
-    older.change(rules.no_caller(), (db, tx) => {
-      for login in ["bo", "bob"] {
-        id = copy members.add_account(edit tx, "{login}@example.com", password, older).id
-        db.names.insert(id, "Bo")
-        question = Question { from_id: "wp5", to_id: "doc", must_keep: [] }
-        plan = Plan { title: "Letters", question, steps: [], saved_at: tx.now }
-        db.plans.insert((id, "1"), Private(id, plan))
-      }
+fn main_with_namesakes() -> u8 {
+  older = saved_state.Database<StateWithPlans>.new()
+  serve_after(older, (db, tx, password) => {
+    for login in ["bo", "bob"] {
+      id = copy members.add_account(edit tx, "{login}@example.com", password, older).id
+      db.names.insert(id, "Bo")
+      question = Question { from_id: "wp5", to_id: "doc", must_keep: [] }
+      plan = Plan { title: "Letters", question, steps: [], saved_at: tx.now }
+      db.plans.insert((id, "1"), Private(id, plan))
+    }
 
-      invitee = password_reset.invite(edit tx, "fay@example.com", members.allowed_by_app(), older)
-      db.names.insert(invitee.id, "Bo")
-    })
-  }
+    invitee = password_reset.invite(edit tx, "fay@example.com", members.allowed_by_app(), older)
+    db.names.insert(invitee.id, "Bo")
+  })
 }
 
-fn upgraded_main() -> u8 {
-  save_older_accounts() catch e { panic("{e}") }
-  serve()
-}
-
-test "older namesakes and invitations stay" with scenarios {
-  play_with(upgraded_main, () => {
+test "older namesakes and invitations stay" {
+  play_with(main_with_namesakes, () => {
     (admin, (eve, _)) = (signed_in("admin"), invited("Eve", :admin))
     for login in ["bo", "bob"] {
       expect signed_in(login).send(Server.account.me()).name == "Bo"
@@ -95,8 +105,8 @@ test "older namesakes and invitations stay" with scenarios {
   })
 }
 
-test "older data opens with its plans, and no collections" with scenarios {
-  play_with(upgraded_main, () => {
+test "older data opens with its plans, and no collections" {
+  play_with(main_with_namesakes, () => {
     bo = signed_in("bo")
     expect bo.send(Server.plans.list()).map(it => copy it.title) == ["Letters"]
     expect bo.send(Server.collections.list()).is_empty()
@@ -104,6 +114,8 @@ test "older data opens with its plans, and no collections" with scenarios {
     _ = bo.send(Server.collections.add("Disks"))
   })
 }
+
+// ## Before runs had a limit, and programs had marks
 
 data UnmarkedTerm { category: Category, wording: Wording }
 
@@ -122,39 +134,29 @@ StateWithRuns is saved_state.Stored {
   fn rules(_before: StateWithRuns, _after: StateWithRuns, edit _tx: saved_state.Tx) {}
 }
 
-const with_runs = saved_state.Database<StateWithRuns>.new()
-
-fn save_101_runs() {
-  with saved_state.Store = with_runs.open(state.store_options) {
-    password = members.hash_password("a-password", with_runs)
-    with_runs.change(rules.no_caller(), (db, tx) => {
-      id = copy members.add_account(edit tx, "gus@example.com", password, with_runs).id
-      db.terms.insert("p", UnmarkedTerm { category: :program, wording: Wording { name: "P" } })
-      db.collections.insert((id, "disks"), Private(id, Collection {
-        title: "Disks",
-        created_at: tx.now,
-      }))
-
-      part = Part { from_id: "a", files: 40, target_ids: ["b"], must_keep: [] }
-      named = NamedPart { part, from: "A", targets: ["B"], must_keep: [] }
-      run = Run {
-        part_id: "removed",
-        record: Private(id, Record { started_at: tx.now, named, steps: [], trails: [] }),
-        abandoned: Private(id, Ending { at: tx.now, words: "Not now." }),
-      }
-
-      for i in 0..101 { db.runs.insert((id, "disks", "{i}"), run) }
-    })
-  }
-}
-
 fn main_with_101_runs() -> u8 {
-  save_101_runs() catch e { panic("{e}") }
-  serve()
+  older = saved_state.Database<StateWithRuns>.new()
+  serve_after(older, (db, tx, password) => {
+    id = copy members.add_account(edit tx, "gus@example.com", password, older).id
+    db.terms.insert("p", UnmarkedTerm { category: :program, wording: Wording { name: "P" } })
+    db.collections.insert((id, "disks"), Private(id, Collection {
+      title: "Disks",
+      created_at: tx.now,
+    }))
+
+    part = Part { from_id: "a", files: 40, target_ids: ["b"], must_keep: [] }
+    named = NamedPart { part, from: "A", targets: ["B"], must_keep: [] }
+    run = Run {
+      part_id: "removed",
+      record: Private(id, Record { started_at: tx.now, named, steps: [], trails: [] }),
+      abandoned: Private(id, Ending { at: tx.now, words: "Not now." }),
+    }
+
+    for i in 0..101 { db.runs.insert((id, "disks", "{i}"), run) }
+  })
 }
 
-test "an older program is in use, and a collection keeps its 101 runs but starts no more"
-    with scenarios {
+test "an older program is in use, and a collection keeps its 101 runs but starts no more" {
   play_with(main_with_101_runs, () => {
     lab = Unit { ..new_unit(), cy: signed_in("gus") }
     expect lab.term(:program, "P") == "p" and lab.outage("P") is none
@@ -164,6 +166,8 @@ test "an older program is in use, and a collection keeps its 101 runs but starts
     expect work.shown().abandoned.size == 101
   })
 }
+
+// ## Before entries held their losses, and invisible text was refused
 
 data OlderEntry { notes: Notes, authors: List<Text>, status: Status, version: Int }
 
@@ -182,52 +186,43 @@ StateWithEntries is saved_state.Stored {
   fn rules(_before: StateWithEntries, _after: StateWithEntries, edit _tx: saved_state.Tx) {}
 }
 
-const with_entries = saved_state.Database<StateWithEntries>.new()
-
 // From A to B, each of three programs has a confirmed entry that keeps Footnotes, and another that
 // loses them. That one is confirmed for P, waiting for Q and objected to for R. Every method is
 // invisible, and so is the name of B.
-fn save_older_entries() {
+fn main_with_entries() -> u8 {
   terms: List<(Text, Category, term.Name)> = [
     ("a", :kind, "A"), ("b", :kind, "\u{200b}"), ("f", :feature, "Footnotes"), ("P", :program, "P"),
     ("Q", :program, "Q"), ("R", :program, "R"),
   ]
 
   losers: List<(Text, Status)> = [("P", :confirmed("hal")), ("Q", :waiting), ("R", :objected)]
-  with saved_state.Store = with_entries.open(state.store_options) {
-    with_entries.change(rules.no_caller(), (db, tx) => {
-      for (id, category, name) in terms {
-        db.terms.insert(id, UnmarkedTerm { category, wording: Wording { name } })
-      }
+  serve_after(saved_state.Database<StateWithEntries>.new(), (db, tx, _) => {
+    for (id, category, name) in terms {
+      db.terms.insert(id, UnmarkedTerm { category, wording: Wording { name } })
+    }
 
-      for (program_id, status) in losers {
-        for outcome in [entry.Outcome.kept, entry.Outcome.lost] {
-          var findings = Map<Text, Finding>()
-          findings["f"] = Finding { outcome }
-          id = "{program_id} {outcome.name}"
-          db.history.insert((id, 1), Event { user_id: "gus", at: tx.now, action: :wrote })
-          db.entries.insert(id, OlderEntry {
-            notes: Notes { program_id, from_id: "a", to_id: "b", findings, method: "\u{200b}" },
-            authors: ["gus"],
-            status: if outcome == :kept { :confirmed("hal") } else { status },
-            version: 1,
-          })
-        }
+    for (program_id, status) in losers {
+      for outcome in [entry.Outcome.kept, entry.Outcome.lost] {
+        var findings = Map<Text, Finding>()
+        findings["f"] = Finding { outcome }
+        id = "{program_id} {outcome.name}"
+        db.history.insert((id, 1), Event { user_id: "gus", at: tx.now, action: :wrote })
+        db.entries.insert(id, OlderEntry {
+          notes: Notes { program_id, from_id: "a", to_id: "b", findings, method: "\u{200b}" },
+          authors: ["gus"],
+          status: if outcome == :kept { :confirmed("hal") } else { status },
+          version: 1,
+        })
       }
-    })
-  }
-}
-
-fn main_with_entries() -> u8 {
-  save_older_entries() catch e { panic("{e}") }
-  serve()
+    }
+  })
 }
 
 fn programs_keeping_footnotes(lab: Unit) -> List<Text> {
   lab.programs("A", "\u{200b}", ["Footnotes"])
 }
 
-test "in older data, just the confirmed entries' losses count" with scenarios {
+test "in older data, just the confirmed entries' losses count" {
   play_with(main_with_entries, () => {
     lab = new_unit()
     expect programs_keeping_footnotes(lab) == ["Q", "R"]
@@ -240,8 +235,7 @@ test "in older data, just the confirmed entries' losses count" with scenarios {
   })
 }
 
-test "an invisible name or method that was saved stays, and doesn't stop other edits"
-    with scenarios {
+test "an invisible name or method that was saved stays, and doesn't stop other edits" {
   play_with(main_with_entries, () => {
     lab = new_unit()
     [step] = lab.reports("A", "\u{200b}", ["Footnotes"])[0].steps else panic("it has one step")
