@@ -8,55 +8,20 @@ parts with five targets, and a run is started on every part. The ready parts are
 their program out of use. Last, the tests that lose everything are objected to, and a third round
 tests one new feature alone, so that every step of a chain warns of 40 losses in other tests.
 """
-import http.client, json, os, re, subprocess, time, uuid
+import os, sys, time
 from concurrent.futures import ThreadPoolExecutor
 
-PORT, PASSWORD = int(os.environ["PORT"]), "a-long-password"
+sys.dont_write_bytecode = True
+from client import add_term, call, confirmed, two_testers, with_server
+
 COLLECTIONS = int(os.environ.get("COLLECTIONS", 2))
 
 
-def call(cookie, export, **arguments):
-    """Returns the export's result, and any cookies that it sets."""
-    connection = http.client.HTTPConnection("127.0.0.1", PORT, timeout=60)
-    headers = {"content-type": "application/json", "cookie": cookie,
-               "origin": f"http://127.0.0.1:{PORT}", "idempotency-key": str(uuid.uuid4())}
-    connection.request("POST", f"/_calls/{export}", json.dumps(arguments), headers)
-    reply = connection.getresponse()
-    body = reply.read()
-    assert reply.status == 200, (export, reply.status, body)
-    cookies = [value.split(";")[0] for value in reply.headers.get_all("set-cookie") or []]
-    return json.loads(body), "; ".join(cookies)
-
-
-def eventually(attempt):
-    for _ in range(300):
-        try:
-            return attempt()
-        except (OSError, IndexError):
-            time.sleep(0.1)
-    return attempt()
-
-
-def sign_in(name):
-    return call("", "account/sign_in", email=f"{name}@example.com", password=PASSWORD)[1]
-
-
-def two_testers():
-    admin = eventually(lambda: sign_in("admin"))
-    call(admin, "people/invite", name="Bo", email="bo@example.com", role="tester")
-    code = eventually(lambda: re.findall(r"/reset#([\w.-]+)", open("server.log").read())[0])
-    call("", "reset/set_password", code=code, password=PASSWORD)
-    return admin, sign_in("bo")
-
-
 def convert_all(ann, bo, kinds, program, findings):
-    """Returns the new entries' ids."""
+    """Returns the new entries' versions."""
     def add(pair):
-        form = {"program_id": program, "from_id": pair[0], "to_id": pair[1],
-                "findings": findings, "method": "Save as. " * 100}
-        id = call(ann, "writing/add", form=form)[0]
-        call(bo, "reviews/confirm", seen={"id": id, "number": 1}, comment="")
-        return id
+        return confirmed(ann, bo, from_id=pair[0], program_id=program, to_id=pair[1],
+                         findings=findings, method="Save as. " * 100)
 
     pairs = [(a, b) for g in range(12) for a in kinds[g] for b in kinds[g + 1]]
     with ThreadPoolExecutor(4) as pool:
@@ -64,12 +29,9 @@ def convert_all(ann, bo, kinds, program, findings):
 
 
 def fill(ann, bo):
-    def term(category, name):
-        return call(ann, "catalogue/add", category=category, wording={"name": name})[0]
-
-    kinds = [[term("kind", f"Kind {g}.{i}") for i in range(10)] for g in range(13)]
-    features = [term("feature", f"Feature {i}") for i in range(40)]
-    program = term("program", "Converter")
+    kinds = [[add_term(ann, "kind", f"Kind {g}.{i}") for i in range(10)] for g in range(13)]
+    features = [add_term(ann, "feature", f"Feature {i}") for i in range(40)]
+    program = add_term(ann, "program", "Converter")
     findings = [{"feature_id": id, "outcome": "lost" if id == features[-1] else "kept"}
                 for id in features]
     convert_all(ann, bo, kinds, program, findings)
@@ -128,11 +90,10 @@ def check_runs(bo, id, in_doubt):
 
 def check_held_losses(ann, bo, kinds, program, losers):
     with ThreadPoolExecutor(4) as pool:
-        list(pool.map(lambda id: call(bo, "reviews/object", seen={"id": id, "number": 2},
-                                      reason="No."), losers))
+        list(pool.map(lambda seen: call(bo, "reviews/object", seen=seen, reason="No."), losers))
     assert len(timed("disagreements after objections", bo, "queue/to_settle")) == 1200
 
-    feature = call(ann, "catalogue/add", category="feature", wording={"name": "New"})[0]
+    feature = add_term(ann, "feature", "New")
     convert_all(ann, bo, kinds, program, [{"feature_id": feature, "outcome": "kept"}])
     part = {"from_id": kinds[0][0], "files": 1, "target_ids": kinds[12][:5], "must_keep": [feature]}
     id = call(ann, "collections/add", title="Disks")[0]
@@ -174,18 +135,6 @@ def check():
     check_runs(bo, collection_id, in_doubt=True)
     timed("deleting 30 runs", bo, "collections/delete", id=collection_id)
     check_held_losses(ann, bo, kinds, program, losers)
-
-
-def with_server(check):
-    settings = {"ADMIN_EMAIL": "admin@example.com", "ADMIN_PASSWORD": PASSWORD, "SMTP": "log"}
-    with open("server.log", "w") as log:
-        server = subprocess.Popen([os.environ["PROGRAM"]], env={**os.environ, **settings},
-                                  stdout=log, stderr=log)
-        try:
-            check()
-        finally:
-            server.terminate()
-            server.wait()
 
 
 if __name__ == "__main__":

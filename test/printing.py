@@ -7,7 +7,7 @@ gets no chance to redraw. A scene's `set_printing` gives it one, which is why th
 import fcntl, json, os, shutil, subprocess, sys, time
 
 sys.dont_write_bytecode = True
-from large import PORT, call, two_testers, with_server
+from client import PORT, add_term, call, confirmed, two_testers, with_server
 
 CHROMIUM = os.environ.get("CHROME_PATH") or shutil.which("chromium")
 
@@ -99,20 +99,17 @@ def expect_in_full(chains, *routes):
 
 def check():
     ann, bo = two_testers()
-    id = {name: call(ann, "catalogue/add", category=category, wording={"name": name})[0]
+    id = {name: add_term(ann, category, name)
           for category, names in [("kind", "ABC"), ("program", "PQR"), ("feature", ["Footnotes", "Tables"])]
           for name in names}
 
-    def confirmed(start, program, end, tables):
+    def step(start, program, end, tables):
         findings = [{"feature_id": id["Footnotes"], "outcome": "kept"},
                     {"feature_id": id["Tables"], "outcome": tables}]
-        entry = call(ann, "writing/add", form={
-            "from_id": id[start], "program_id": id[program], "to_id": id[end], "findings": findings,
-            "method": f"Save it from {program}."})[0]
-        call(bo, "reviews/confirm", seen={"id": entry, "number": 1}, comment="")
-        return {"id": entry, "number": 2}
+        return confirmed(ann, bo, from_id=id[start], program_id=id[program], to_id=id[end],
+                         findings=findings, method=f"Save it from {program}.")
 
-    e1, e2, e3 = confirmed(*"APB", "kept"), confirmed(*"BQC", "kept"), confirmed(*"BRC", "lost")
+    e1, e2, e3 = step(*"APB", "kept"), step(*"BQC", "kept"), step(*"BRC", "lost")
     collection = call(bo, "collections/add", title="Disks")[0]
     parts = [{"from_id": id["A"], "files": 40, "target_ids": [id["C"]], "must_keep": [id[it]]}
              for it in ["Footnotes", "Tables"]]
