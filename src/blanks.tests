@@ -163,3 +163,28 @@ test "text is refused unless something in it can be seen" (picks: [u8; 3], word:
     }
   })
 }
+
+test "a blank, invisible text and too much text all get the same message" {
+  play(() => {
+    ((work, _, run_id), admin) = (with_run(), signed_in("admin"))
+    (place, limit, message) = each(
+      (Place.new_term, 80, "Enter a name of up to 80 characters."),
+      (:invitation, 100, "Enter a name of up to 100 characters."),
+      (:new_collection, 120, "Enter a title of up to 120 characters."),
+      (:outage, 200, "Give a reason, in up to 200 characters."),
+      (:objection, 1_000, "Give a reason, in up to 1,000 characters."),
+      (
+        :new_method,
+        4_000,
+        "Say how you did it, in up to 4,000 characters, so that a colleague can repeat it.",
+      ),
+    )
+
+    for text in [" ", "\u{a0}", "\u{200b}", "é".repeat(limit + 1)] {
+      reply = enter(work, run_id, admin, place, text)
+      expect reply.status() == 400 and reply.text_at("message") == message
+    }
+
+    expect enter(work, run_id, admin, place, "é".repeat(limit)).status() == 200
+  })
+}

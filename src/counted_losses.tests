@@ -11,7 +11,9 @@ import ./plans
 import ./queue
 import ./runs
 import ./term { Wording }
-import ./unit { change_method, confirm_as, edit_as, new_unit, object_as, restore_as, withdraw_as }
+import ./unit {
+  change_method, confirm_as, edit_as, entry_ids_in, new_unit, object_as, restore_as, withdraw_as,
+}
 import ./writing
 
 with scenarios
@@ -178,5 +180,84 @@ test "the screens lead to an edited entry, and say what it lost when it was conf
     tab.click(css(".entry .list a"))
     expect tab.address() == "/entries/{l}"
     expect tab.has_text(css(".alert"), "it lost Footnotes from A to B with P.")
+  })
+}
+
+// ## A chain's warning and an entry's screen ask different questions
+
+test "an edited test's kept feature leaves a chain's warning, but stays on an entry's screen"
+    with test_tabs {
+  play(() => {
+    lab = new_unit()
+    k = lab.confirmed("A > P > B", kept: ["Footnotes"])
+    l = lab.confirmed("A > P > B", kept: ["Tables"], lost: ["Footnotes"])
+    expect lab.reports("A", "B", ["Tables"]).map(entry_ids_in) == [[copy l]]
+    tab = lab.cy.open_tab(lab.address("A", "B", ["Tables"]))
+    expect tab.texts(css(".lost-here li")) == ["Footnotes"]
+    expect tab.texts(css(".alert"))
+      == ["Another confirmed test of step 1 disagrees about Footnotes. Compare their methods"]
+
+    change_method(lab.ann, k, "Another way.")
+    tab.reload()
+    expect tab.texts(css(".leg")) == ["P"] and tab.count(css(".alert")) == 0
+    tab.visit("/entries/{l}")
+    expect tab.attribute(css(".entry .list a"), "href") == "/entries/{k}"
+    expect tab.texts(css(".entry .list span")) == ["Disagrees about Footnotes", "Unconfirmed"]
+  })
+}
+
+test "an entry that now keeps what it lost opens no way while a second test loses that too"
+    with test_tabs {
+  play(() => {
+    lab = new_unit()
+    [l, m] = List.filled_by(2, _ => lab.confirmed("A > P > B", lost: ["Footnotes"])) else never
+    edit_as(lab.ann, l, lab.form("A > P > B", kept: ["Footnotes"]))
+    tab = lab.cy.open_tab(lab.address("A", "B", ["Footnotes"]))
+    expect tab.texts(css("main h2")) == ["No confirmed chain does that"]
+
+    withdraw_as(lab.ann, m)
+    tab.reload()
+    expect tab.texts(css("main h2")) == ["No confirmed chain does that", "A way could open"]
+    expect tab.attribute(css(".list a"), "href") == "/entries/{l}"
+
+    confirm_as(lab.bo, l)
+    tab.reload()
+    expect lab.reports("A", "B", ["Footnotes"]).map(entry_ids_in) == [[copy l]]
+    expect tab.texts(css(".fate")) == ["Preserved"] and tab.count(css(".alert")) == 0
+  })
+}
+
+test "a loss stays with the program that was confirmed, however often that's changed"
+    with test_tabs {
+  play(() => {
+    lab = new_unit()
+    k = lab.confirmed("A > P > B", kept: ["Footnotes"])
+    l = lab.confirmed("A > P > B", lost: ["Footnotes"])
+    n = lab.confirmed("A > Q > B", kept: ["Footnotes"])
+    for conversion in ["A > Q > B", "A > R > B"] {
+      edit_as(lab.ann, l, lab.form(conversion, lost: ["Footnotes"]))
+    }
+
+    expect lab.reports("A", "B", ["Footnotes"]).map(entry_ids_in) == [[n]]
+    tab = lab.cy.open_tab(lab.address("A", "B", ["Footnotes"]))
+    expect tab.texts(css(".leg")) == ["Q"] and tab.count(css(".alert")) == 0
+    tab.visit("/entries/{k}")
+    expect tab.attribute(css(".entry .list a"), "href") == "/entries/{l}"
+    expect tab.is_visible("Disagrees about Footnotes")
+    tab.visit("/entries/{l}")
+    expect not tab.is_visible("Other tests of this conversion")
+    expect tab.has_text(css(".alert"), "it lost Footnotes from A to B with P.")
+    expect lab.cy.send(Server.catalogue.list(:program)).map(it => it.uses) == [2, 1, 1]
+  })
+}
+
+test "a step names each disagreement once, by the order of the other tests and then by name" {
+  play(() => {
+    lab = new_unit()
+    _ = lab.confirmed("A > P > B", kept: ["Tables", "Macros", "Index", "Styles"], lost: ["Bold"])
+    _ = lab.confirmed("A > P > B", lost: ["Tables", "Macros"])
+    _ = lab.confirmed("A > P > B", kept: ["Bold"], lost: ["Tables", "Index"])
+    [chain] = lab.reports("A", "B", ["Styles"]) else panic("there's just one")
+    expect chain.steps[0].disputed == ["Macros", "Tables", "Bold", "Index"]
   })
 }

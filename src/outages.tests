@@ -252,6 +252,25 @@ test "a runnable chain comes first, though it preserves less, until the other is
   })
 }
 
+test "two runnable chains come before the best three of five that preserve more" {
+  play(() => {
+    (lab, features) = (new_unit(), ["Bold", "Footnotes", "Index", "Links", "Styles", "Tables"])
+    for i in 0..=6 { _ = lab.confirmed("A > P{i} > B", kept: features[..i]) }
+    for i in 2..=6 { lab.mark("P{i}") }
+    expect lab.programs("A", "B") == ["P1", "P0", "P6", "P5", "P4"]
+    tab = lab.cy.open_tab(lab.address("A", "B"))
+    expect tab.is_visible(
+      "More chains are just as short. Those whose programs are all in use come first, even if they preserve less."
+    )
+
+    expect warnings(tab).is_empty()
+    for i in 1..5 {
+      tab.click("Alternative {i}")
+      expect warnings(tab).size == if i == 1 { 0 } else { 1 }
+    }
+  })
+}
+
 test "a ready part moves to a runnable chain, and can still be started by the other" {
   set_time_limit(2m)
   play(() => {

@@ -95,6 +95,24 @@ test "editing a part takes a typed starting kind or target" {
   })
 }
 
+test "a name that's chosen already isn't taken a second time" {
+  set_time_limit(2m)
+  play(() => {
+    work = with_shortcut()
+    _ = work.add(40, "A", ["B"], ["Footnotes"])
+    tab = work.open()
+    tab.click("Edit")
+    tab.type("It must keep", "footnotes")
+    expect tab.texts(css("[role=option]")) == ["Footnotes (already chosen)"]
+    tab.press("enter")
+    tab.type(targets, "B")
+    tab.press("tab")
+    tab.click("Save")
+    expect tab.count(css("dialog[open]")) == 0
+    expect saved_parts(work) == [part_of(work.lab, 40, "A", ["B"], ["Footnotes"])]
+  })
+}
+
 // ## The finder
 
 fn finder_tab(work: Bequest) -> BrowserTab { work.lab.cy.open_tab(work.lab.address("A", "C")) }
