@@ -27,7 +27,7 @@ test "no runnable chain is crowded out by others, whatever the limit" (
 
     entries["{i}"] = Weighed {
       entry: Entry { notes, authors: ["ann"], status: :confirmed("bo") },
-      disputed: [],
+      disputed_ids: [],
     }
   }
 

@@ -1,5 +1,5 @@
-// Describes disputes for those who have to settle them: which entries say what about which
-// features.
+// Describes the disputes that disputes.stet has found, for those who have to settle them: which
+// entries say what about which features.
 import extra/text_order
 import ./disputes { Entries }
 import ./entries { Summary }

@@ -4,8 +4,8 @@ import server/backend { User }
 import ./access { EntryAction }
 import ./account
 import ./catalogue
-import ./entry { Action, Conversion, Entry, Notes, Outcome, Status, Version }
-import ./promises
+import ./disputes { OtherTest }
+import ./entry { Action, Entry, Notes, Outcome, Status, Version }
 import ./state { State }
 
 pub type Standing = confirmed | waiting | objected | withdrawn
@@ -28,7 +28,9 @@ pub Summary is fields.Fields
 pub data FeatureResult { key id: Text, name: Text, outcome: Outcome, remark: Text }
 pub data Happening { key version: Int, who: Text, at: Moment, action: Action }
 
-// Another entry for the same conversion, and the features that one keeps and the other loses.
+// Another test of the same conversion, whether or not it's confirmed. The field `disputed` keeps
+// the name that it's sent under, but it names all that the two disagree about, and not just
+// disputes.
 pub data Rival { summary: Summary, disputed: List<Text> }
 
 // An entry's losses that still count though it isn't confirmed. They may be for another conversion
@@ -63,12 +65,12 @@ export query one(user: User, db: State, id: Text) -> FullEntry {
     test_file: saved.notes.test_file,
     results: results_of(db, saved.notes),
     history: db.history.all().under(id).reversed().map(row => happening(db, id, row.key().1)),
-    rivals: others_for(db, id, saved.notes).map(it => rival(db, saved.notes, it)),
+    rivals: disputes.other_tests(db, id, saved.notes).map(it => rival(db, saved.notes, it)),
     held_losses: saved.held_losses.map(it => HeldLosses {
       from: db.term_name(it.conversion.from_id),
       program: db.term_name(it.conversion.program_id),
       to: db.term_name(it.conversion.to_id),
-      features: it.feature_ids.map(feature_id => db.term_name(feature_id)).sorted(),
+      features: db.sorted_names(it.feature_ids),
     }),
     is_mine: saved.authors.has(user.id),
     allowed: EntryAction.all.filter(
@@ -114,80 +116,9 @@ fn results_of(db: State, notes: Notes) -> List<FeatureResult> {
   })
 }
 
-// Another test of a conversion, and the ids of the features whose loss counts for that.
-pub data OtherTest { id: Text, entry: Entry, lost: List<Text> }
-
-// The other entries for the conversion in these notes, along with any that has been edited to
-// another but whose losses still count for this one. None is withdrawn.
-pub fn others_for(db: State, id: Str, notes: Notes) -> List<OtherTest> {
-  claim every other_id: Text { lists_losses_of(db, id, notes, other_id, result) }
-  claim every it in result { has_just_counted_losses(db, id, notes, it) }
-
-  conversion = notes.conversion()
-  var others = List<OtherTest>()
-  for row in db.entries.all_with_key(it => it.term, notes.from_id) {
-    invariant every other_id: Text {
-      _rest.rows_left().has(other_id) or lists_losses_of(db, id, notes, other_id, others)
-    }
-
-    invariant every it in others { has_just_counted_losses(db, id, notes, it) }
-
-    // A collection asks this for hundreds of steps, so only a rival is copied.
-    if row.key() == id or not row.read(it => is_test_of(it, conversion)) { continue }
-    other = row.value()
-    others.push(OtherTest { id: row.key(), lost: other.lost_in(conversion), entry: other })
-  }
-
-  others
-}
-
-fn is_test_of(saved: Entry, conversion: Conversion) -> Bool {
-  saved.status is not :withdrawn
-    and (saved.notes.conversion() == conversion or saved.held_losses?.conversion == conversion)
-}
-
-spec fn lists_losses_of(
-  db: State,
-  id: Str,
-  notes: Notes,
-  other_id: Str,
-  others: [OtherTest],
-) -> Bool {
-  every feature_id: Text {
-    if other_id != id
-        and db.entries.row(other_id) is some(other)
-        and promises.loss_counts(other, notes, feature_id) {
-      any it in others { it.id == other_id and it.lost.has(feature_id) }
-    }
-  }
-}
-
-spec fn has_just_counted_losses(db: State, id: Str, notes: Notes, test: OtherTest) -> Bool {
-  test.id != id
-    and db.entries.row(test.id) is some(other)
-    and every feature_id in test.lost { promises.loss_counts(other, notes, feature_id) }
-}
-
-// The features that one keeps and the other loses. The other's notes are only compared if it
-// `is_heeded`, but its counted losses always are.
-pub fn OtherTest.disagrees_about(self, db: State, notes: Notes, is_heeded: Bool) -> List<Text> {
-  claim every id in @lost {
-    if notes.outcome(id) == :kept { result.has(db.term_name(id)) }
-  }
-
-  is_compared = is_heeded and @entry.notes.conversion() == notes.conversion()
-  disputed = notes.findings.keys().filter(feature_id => {
-    (mine, theirs) = (notes.outcome(feature_id), @entry.notes.outcome(feature_id))
-    (mine == :kept and @lost.has(feature_id))
-      or (is_compared and theirs != :untested and theirs != mine)
-  })
-
-  disputed.map(feature_id => db.term_name(feature_id)).sorted()
-}
-
 fn rival(db: State, notes: Notes, other: OtherTest) -> Rival {
   Rival {
     summary: summary_of(db, other.id, other.entry),
-    disputed: other.disagrees_about(db, notes, is_heeded: true),
+    disputed: db.sorted_names(other.disagreements(notes)),
   }
 }

@@ -80,7 +80,7 @@ fn disputed_on_the_way(saved: Entries, question: Question) -> Map<Conversion, Se
   var links = advice.usable_links(saved, question.must_keep)
   for id, it in saved {
     if it.entry.status is :confirmed(_)
-        and not it.disputed.is_empty()
+        and not it.disputed_ids.is_empty()
         and question.must_keep.all(feature_id => it.entry.notes.outcome(feature_id) == :kept) {
       links.push(advice.link_of(id, it.entry.notes))
     }

@@ -234,7 +234,7 @@ pub spec fn is_copy_of(db: State, saved: Entries) -> Bool {
   (every id: Text { identical(saved.get(id)?.entry, db.entries.row(id)) })
     and every id, it in saved {
       every feature_id: Text {
-        it.disputed.has(feature_id) == is_disputed(db, id, feature_id)
+        it.disputed_ids.has(feature_id) == is_disputed(db, id, feature_id)
       }
     }
 }

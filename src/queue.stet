@@ -7,6 +7,8 @@ import ./entries { Summary, summary_of }
 import ./entry { Conversion, Entry }
 import ./state { State }
 
+// `disputed` keeps the name that it's sent under, but has nothing to do with disputes.stet. It's
+// for a colleague's entry that someone has objected to.
 pub type Pile = to_confirm | to_answer | disputed | with_colleagues
 
 pub data Queued { pile: Pile, summary: Summary }
@@ -37,7 +39,7 @@ export query to_settle(user: User, db: State) -> List<Disagreement> {
   for _, it in saved {
     if it.entry.status is not :confirmed(_) { continue }
     if access.entry_refusal(user.id, user.role, it.entry, :revise) is not none { continue }
-    for feature_id in it.disputed {
+    for feature_id in it.disputed_ids {
       topics.get_or_insert(it.entry.notes.conversion(), Set()).add(feature_id)
     }
   }

@@ -3,8 +3,8 @@ import ./account
 import ./advice
 import ./catalogue
 import ./disputes { Entries }
-import ./entries { OtherTest }
-import ./entry { Notes, Version }
+import ./entries
+import ./entry { Version }
 import ./promises
 import ./search { Link }
 import ./state { State }
@@ -21,7 +21,11 @@ pub data Step {
   tested_by: Text,
   confirmed_by: Text,
   confirmed_at: Moment,
-  disputed: List<Text>,  // The features about which another confirmed entry disagrees.
+
+  // The features about which another test disagrees, going by what it said when it was confirmed.
+  // It may have been edited or objected to since. This keeps the name that runs save it under, but
+  // it has more than disputes: it also has what this step lost and a confirmed test keeps.
+  disputed: List<Text>,
   other_losses: List<OtherLoss> = [],
 }
 
@@ -113,7 +117,7 @@ fn step(db: State, id: Str) -> Step {
   saved = db.entries.get(id) else panic("a chain is made of saved entries")
   summary = entries.summary_of(db, id, saved)
   :confirmed(tester_id) = saved.status else panic("a chain is made of confirmed entries")
-  others = entries.others_for(db, id, saved.notes)
+  others = disputes.other_tests(db, id, saved.notes)
   Step {
     version: Version { id, number: saved.version },
     from: summary.from,
@@ -124,32 +128,9 @@ fn step(db: State, id: Str) -> Step {
     tested_by: summary.authors,
     confirmed_by: account.name_of(db, tester_id),
     confirmed_at: summary.changed,  // Any later change would have ended the confirmation.
-    disputed: disputed_features(db, saved.notes, others),
+    disputed: disputes.names_to_warn_of(db, saved.notes, others),
     other_losses: others
-      .map(it => OtherLoss {
-        entry_id: it.id,
-        feature_ids: it.lost.filter(feature_id => saved.notes.outcome(feature_id) == :untested),
-      })
+      .map(it => OtherLoss { entry_id: it.id, feature_ids: it.added_losses(saved.notes) })
       .filter(it => not it.feature_ids.is_empty()),
-  }
-}
-
-fn disputed_features(db: State, notes: Notes, others: [OtherTest]) -> List<Text> {
-  claim every it in others { names_its_losses(db, notes, it, result) }
-
-  var names = List<Text>()
-  for done, other in others {
-    invariant every it in others[..done] { names_its_losses(db, notes, it, names) }
-
-    disputed = other.disagrees_about(db, notes, is_heeded: other.entry.status is :confirmed(_))
-    names.append(disputed.filter(name => not names.has(name)))
-  }
-
-  names
-}
-
-spec fn names_its_losses(db: State, notes: Notes, other: OtherTest, names: [Text]) -> Bool {
-  every id in other.lost {
-    if notes.outcome(id) == :kept { names.has(db.term_name(id)) }
   }
 }

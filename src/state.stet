@@ -109,6 +109,10 @@ pub fn State.term_name(self, id: Str) -> Text {
   @terms.get(id)?.wording.name else "(no longer in the catalogue)"
 }
 
+pub fn State.sorted_names(self, term_ids: [Text]) -> List<Text> {
+  term_ids.map(id => @term_name(id)).sorted()
+}
+
 pub fn State.has_term(self, category: Category, id: Str) -> Bool {
   @terms.get(id)?.category == category
 }

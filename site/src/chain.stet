@@ -9,7 +9,7 @@ import ../../src/entry { Version }
 import ../../src/report { Report, Step, Trail }
 import ./printing { PrintButton }
 import ./save_plan { SavePlan }
-import ./trails { Trails, is_lost_by_another }
+import ./trails { Trails, is_lost_in_another_test }
 
 // An answer stays on the screen until the next one comes, but can only be printed or saved while it
 // `is_current`.
@@ -155,7 +155,7 @@ pub view Chain(
 }
 
 view OtherLosses(position: Int, step: Step, trails: List<Trail>, is_recorded: Bool) {
-  lost = trails.filter(it => is_lost_by_another(step, it))
+  lost = trails.filter(it => is_lost_in_another_test(step, it))
 
   <p class="alert warning other-losses">
     <span>
@@ -201,11 +201,11 @@ view Stop(name: Str) {
 view StepCard(position: Int, step: Step, trails: List<Trail>, has_changed: Bool) {
   live lost = trails.filter(it => it.marks[position] == :lost_here)
   live disputed = trails.filter(it => it.marks[position] == :disputed_here)
-  live lost_by_others = trails.filter(it => is_lost_by_another(step, it))
+  live lost_by_others = trails.filter(it => is_lost_in_another_test(step, it))
   live untested = trails.filter(it => {
     it.marks[position] == :untested_here
       and it.is_tested_anywhere
-      and not is_lost_by_another(step, it)
+      and not is_lost_in_another_test(step, it)
   })
 
   live remarked = trails.filter(

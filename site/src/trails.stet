@@ -78,11 +78,11 @@ pub view Trails(chain: Report, must_keep: List<Text>, today: read Today?) {
 }
 
 fn is_tested(chain: Report, trail: Trail) -> Bool {
-  trail.is_tested_anywhere or chain.steps.any(step => is_lost_by_another(step, trail))
+  trail.is_tested_anywhere or chain.steps.any(step => is_lost_in_another_test(step, trail))
 }
 
 // The step's own entry leaves the feature untested, but another test of that step lost it.
-pub fn is_lost_by_another(step: Step, trail: Trail) -> Bool {
+pub fn is_lost_in_another_test(step: Step, trail: Trail) -> Bool {
   step.other_losses.any(it => it.feature_ids.has(trail.feature_id))
 }
 
