@@ -1,4 +1,4 @@
-// What the server saves, and the rules that it follows. Rows are held in memory, and each change is
+// What the server saves. Rows are held in memory, and each change is
 // synced to a log on disk before the reply is sent.
 import server/members
 import server/private_rows { Private }
@@ -9,7 +9,12 @@ import ./advice { Question }
 import ./collection { Collection, Run, SavedPart }
 import ./entry { Action, Entry, Event, Notes, Version }
 import ./roles { Role }
-import ./rules
+import ./rules/for_collections
+import ./rules/for_entries
+import ./rules/for_history
+import ./rules/for_people
+import ./rules/for_plans
+import ./rules/for_terms
 import ./term { Category, Term }
 
 pub type UserName = Text
@@ -45,7 +50,7 @@ pub data TermIndexes { name: store.Index<Text> }
 
 pub TermIndexes is store.Indexes<Text, Term> {
   // Older rows may share a key, and with `add_unique` the server wouldn't start on them. So
-  // `State.rules` keeps new names apart.
+  // rules/for_terms.stet keeps new names apart.
   fn add_keys(edit self, _id: Text, saved: Term) { @name.add(saved.name_key()) }
 }
 
@@ -158,10 +163,6 @@ pub fn State.save_version(
   @entries.put(id, Entry { ..next, held_losses })
 }
 
-fn is_active_admin(tx: saved_state.Tx, id: Str) -> Bool {
-  tx.members.get(id) is some(member) and member.role >= Role.admin.rank() and not member.disabled
-}
-
 pub const database = saved_state.Database<State>.new()
 
 // Users sign in with an email address that they've shown is theirs. Their session is in a cookie.
@@ -178,240 +179,60 @@ pub State is saved_state.Stored {
   keeps_jobs = true
   staff_role = Role.admin.rank()  // Only an admin can call an export that takes `Staff`.
 
-  // This runs after every change, whichever mutation, job or sign-up made it. If a rule is broken,
-  // nothing is saved. `proved require` has `stet prove` show that no mutation breaks that rule.
+  // This runs after every change, whichever mutation or job made it. If a rule is broken, nothing
+  // is saved. Each rule is a function in rules/, where `proved require` has `stet prove` show that
+  // no mutation breaks it. A row's `was` is none if it's added, and its `now` if it's removed.
   fn rules(before: State, after: State, edit tx: saved_state.Tx) {
+    // A new table won't compile until it's listed here, which is the time to give it rules.
     State {
-      names,
-      former_names,
-      senders,
-      terms,
-      entries,
-      history,
-      plans,
-      collections,
-      parts,
-      runs,
+      names: _,
+      former_names: _,
+      senders: _,
+      terms: _,
+      entries: _,
+      history: _,
+      plans: _,
+      collections: _,
+      parts: _,
+      runs: _,
     } = after
 
-    // A name signs entries, so someone who could change hers could confirm as a colleague.
-    is_joining = names.all_changes(before.names, (member_id, was, _) => {
-      member_id == tx.user_id and was is none
-    })
+    for_people.only_admins_give_names(before, after, edit tx)
+    for_people.names_are_never_shared(before, after, edit tx)
+    for_people.earlier_names_stay_on_record(before, after, edit tx)
+    for_people.a_name_only_goes_with_its_account(before, after, edit tx)
+    for_people.senders_are_active_admins(before, after, edit tx)
 
-    kept_names = tx.keeps_rule(
-      "only an admin changes a name, or sets someone else's",
-      is_joining or tx.role >= Role.admin.rank(),
-    )
-    proved require kept_names
+    for_plans.only_its_owner_changes_it(before, after, edit tx)
 
-    // Namesakes who were saved earlier stay, since their names don't change.
-    are_own_names = names.all_changes(before.names, (id, was, now) => {
-      name = now else return true
-      was == now or not after.is_anothers_name(id, name)
-    })
+    for_collections.only_its_owner_changes_it(before, after, edit tx)
+    for_collections.deleting_leaves_nothing_behind(before, after, edit tx)
+    for_collections.a_run_only_gains_an_ending(before, after, edit tx)
+    for_collections.a_live_run_freezes_its_part(before, after, edit tx)
 
-    kept_signatures =
-      tx.keeps_rule("nobody is given a name that has been a colleague's", are_own_names)
-    proved require kept_signatures
+    // This one is about two tables. It also has to be here, since only a function that has a
+    // `proved require` of its own leaves those of its helpers for each mutation to prove.
+    holds = tx.role >= Role.tester.rank()
+      or (after.terms.all_changes(before.terms, (_, _, _) => false)
+        and after.entries.all_changes(before.entries, (_, _, _) => false))
+    kept = tx.keeps_rule("only a tester can change the reference", holds)
+    proved require kept
 
-    are_remembered = names.all_changes(before.names, (id, was, now) => {
-      (some(name), some(_)) = (was, now) else return true
-      was == now or (former_names.get(id) is some(former) and former.has(name))
-    })
+    for_terms.a_used_term_stays_as_it_is(before, after, edit tx)
+    for_terms.an_id_keeps_its_meaning(before, after, edit tx)
+    for_terms.a_new_term_has_an_unused_id(before, after, edit tx)
+    for_terms.a_new_name_is_unique(before, after, edit tx)
 
-    stay_remembered = former_names.all_changes(before.former_names, (id, was, now) => {
-      former = was else return true
-      not names.has(id) or (now is some(later) and former.all(name => later.has(name)))
-    })
+    for_entries.authors_are_those_who_wrote_it(before, after, edit tx)
+    for_entries.a_second_tester_confirms_it(before, after, edit tx)
+    for_entries.an_edit_ends_its_confirmation(before, after, edit tx)
+    for_entries.losses_go_on_counting(before, after, edit tx)
+    for_entries.only_an_author_or_admin_withdraws_it(before, after, edit tx)
+    for_entries.a_withdrawn_entry_is_only_restored(before, after, edit tx)
+    for_entries.each_change_is_a_version_in_its_history(before, after, edit tx)
+    for_entries.its_terms_are_in_the_catalogue(before, after, edit tx)
 
-    kept_former =
-      tx.keeps_rule("someone's earlier names stay on record", are_remembered and stay_remembered)
-    proved require kept_former
-
-    // This isn't proved, since a proof doesn't know what the library does to an account.
-    tx.guard_rule(
-      "a name is only removed along with its account",
-      names.all_changes(
-        before.names,
-        (id, _, now) => now is not none or tx.members.get(id) is none,
-      ),
-    )
-
-    // This reads every row, since it's broken by a change to the sender's account.
-    tx.guard_rule(
-      "an unaccepted invitation's sender is an active admin",
-      senders.all().values().all(sender_id => is_active_admin(tx, sender_id)),
-    )
-
-    only_own_plans = plans.all_changes(before.plans, (key, _, now) => {
-      key.0 == tx.user_id and (now is none or now?.owner == tx.user_id)
-    })
-
-    kept_plans = tx.keeps_rule("only its owner can save or delete a plan", only_own_plans)
-    proved require kept_plans
-
-    only_own_collections = collections.all_changes(before.collections, (key, _, now) => {
-      key.0 == tx.user_id and (now is none or now?.owner == tx.user_id)
-    })
-
-    only_own_parts = parts.all_changes(before.parts, (key, _, now) => {
-      key.0 == tx.user_id and (now is none or now?.owner == tx.user_id)
-    })
-
-    only_own_runs = runs.all_changes(before.runs, (key, _, now) => {
-      key.0 == tx.user_id and (now?.is_owned_by(tx.user_id) else true)
-    })
-
-    kept_collections = tx.keeps_rule(
-      "only its owner can change a collection",
-      only_own_collections and only_own_parts and only_own_runs,
-    )
-    proved require kept_collections
-
-    tx.guard_rule(
-      "a deleted collection leaves nothing behind",
-      collections.all_changes(before.collections, (key, _, now) => {
-        now is not none or (parts.count_under(key) == 0 and runs.count_under(key) == 0)
-      }),
-    )
-
-    keeps_records = runs.all_changes(before.runs, (key, was, now) => {
-      previous = was else return true
-      current = now else return not collections.has((key.0, key.1))
-      rules.only_adds_an_ending(previous, current)
-    })
-
-    kept_records = tx.keeps_rule(
-      "what a run recorded never changes, and only goes with its collection",
-      keeps_records,
-    )
-    proved require kept_records
-
-    kept_parts = tx.keeps_rule(
-      "a part with a live run isn't edited or removed",
-      parts.all_changes(before.parts, (key, was, _) => {
-        was is none or not after.has_live_run(key) or not collections.has((key.0, key.1))
-      }),
-    )
-    proved require kept_parts
-
-    is_only_reading = terms.all_changes(before.terms, (_, _, _) => false)
-      and entries.all_changes(before.entries, (_, _, _) => false)
-    kept_to_testers = tx.keeps_rule(
-      "only a tester can change the reference",
-      is_only_reading or tx.role >= Role.tester.rank(),
-    )
-    proved require kept_to_testers
-
-    kept_authors = tx.keeps_rule(
-      "whoever writes or edits an entry is one of its authors for good, and nobody else is",
-      entries.all_changes(
-        before.entries,
-        (_, was, now) => rules.names_its_authors(was, now, tx.user_id),
-      ),
-    )
-    proved require kept_authors
-
-    kept_second_tester = tx.keeps_rule(
-      "nobody confirms her own entry, or in another's name",
-      entries.all_changes(
-        before.entries,
-        (_, was, now) => rules.is_confirmed_by_another(was, now, tx.user_id),
-      ),
-    )
-    proved require kept_second_tester
-
-    kept_edits_unconfirmed = tx.keeps_rule(
-      "an entry that's written or edited isn't confirmed",
-      entries.all_changes(
-        before.entries,
-        (_, was, now) => rules.is_unconfirmed_if_edited(was, now),
-      ),
-    )
-    proved require kept_edits_unconfirmed
-
-    kept_losses = tx.keeps_rule(
-      "an entry's losses count until it's withdrawn or confirmed again",
-      entries.all_changes(before.entries, (_, was, now) => rules.keeps_its_losses(was, now)),
-    )
-    proved require kept_losses
-
-    kept_withdrawals = tx.keeps_rule(
-      "only an author or an admin withdraws or restores an entry",
-      entries.all_changes(
-        before.entries,
-        (_, was, now) => rules.is_withdrawn_by_an_author(was, now, tx.user_id, tx.role),
-      ),
-    )
-    proved require kept_withdrawals
-
-    kept_withdrawn = tx.keeps_rule(
-      "a withdrawn entry isn't edited or confirmed",
-      entries.all_changes(
-        before.entries,
-        (_, was, now) => rules.is_only_restored_if_withdrawn(was, now),
-      ),
-    )
-    proved require kept_withdrawn
-
-    is_recorded = entries.all_changes(before.entries, (id, was, now) => {
-      rules.is_next_version(was, now)
-        and history.get((id, now?.version else 0))?.user_id == tx.user_id
-    })
-
-    kept_record =
-      tx.keeps_rule("no entry is deleted, and each change is in its history", is_recorded)
-    proved require kept_record
-
-    kept_history =
-      tx.keeps_rule("history is never rewritten", history.all_old_rows(before.history, _ => false))
-    proved require kept_history
-
-    keeps_meaning = terms.all_changes(before.terms, (id, was, now) => {
-      was is none or before.uses_of(id) == 0 or was?.meaning() == now?.meaning()
-    })
-
-    kept_meaning =
-      tx.keeps_rule("a term that an entry uses isn't renamed or removed", keeps_meaning)
-    proved require kept_meaning
-
-    // A half-written entry, a link and a plan hold ids too, and the server can't see them all.
-    ids_keep_meaning = terms.all_changes(before.terms, (_, was, now) => {
-      was is none or now is none or was?.meaning() == now?.meaning()
-    })
-
-    kept_ids = tx.keeps_rule("a term's id never comes to mean something else", ids_keep_meaning)
-    proved require kept_ids
-
-    // This isn't proved, since a proof doesn't know that `tx.new_id` gives one that's unused.
-    are_new_ids =
-      terms.all_changes(before.terms, (id, was, _) => was is not none or before.uses_of(id) == 0)
-    tx.guard_rule("a new term doesn't take an id that an entry uses", are_new_ids)
-
-    are_new_names = terms.all_new_values(
-      before.terms,
-      it => it.name_key(),
-      key => terms.count_by(it => it.name, key) == 1,
-    )
-
-    tx.guard_rule("a new name can't be taken for another in its category", are_new_names)
-
-    has_terms =
-      entries.all_new_values(before.entries, it => it.notes, notes => after.has_terms_of(notes))
-    kept_terms = tx.keeps_rule("an entry names only what's in the catalogue", has_terms)
-    proved require kept_terms
-
-    is_true = history.all_changes(before.history, ((id, version), _, line) => {
-      (some(event), some(now)) = (line, entries.get(id)) else return false
-      was = before.entries.get(id)
-      now.version == version
-        and was?.version != version
-        and event.at == tx.now
-        and rules.is_told_by(event.action, was, now)
-    })
-
-    kept_true = tx.keeps_rule("a line of history tells of a change that was made", is_true)
-    proved require kept_true
+    for_history.it_is_never_rewritten(before, after, edit tx)
+    for_history.each_line_is_true(before, after, edit tx)
   }
 }
