@@ -32,13 +32,21 @@ fn starting_state() -> State {
   db
 }
 
+fn change_by(user_id: Str, role: Role) -> saved_state.Tx {
+  saved_state.fake_tx(user_id, Moment.epoch(), role.rank())
+}
+
 // Returns the name of the rule that stops this edit, or "" if none does.
-fn broken_by(user_id: Str, role: Role = :tester, make_edit: fn(edit State)) -> Text {
-  before = starting_state()
-  var after = copy before, tx = saved_state.fake_tx(user_id, Moment.epoch(), role.rank())
+fn broken_in(take tx: saved_state.Tx, before: State, make_edit: fn(edit State)) -> Text {
+  var after = copy before
   make_edit(edit after)
   saved_state.run_rules(before, after, edit tx)
   if tx.broken_rule is some(rule) { "{rule.text()}" } else { "" }
+}
+
+// The same for someone's edit of the starting state.
+fn broken_by(user_id: Str, role: Role = :tester, make_edit: fn(edit State)) -> Text {
+  broken_in(change_by(user_id, role), starting_state(), make_edit)
 }
 
 // The same for saving an entry's next version, along with its line of history.
@@ -66,6 +74,8 @@ fn broken_by_saving(
   })
 }
 
+// ## People
+
 test "only an admin can set someone else's name" {
   expect broken_by("ann", db => db.names.put("ann", "Ann")) == ""
   expect broken_by("bo", db => db.names.put("ann", "Ann")).contains("only an admin")
@@ -75,17 +85,15 @@ test "only an admin can set someone else's name" {
 test "only an admin can change a name that has been set, even her own" {
   var before = starting_state()
   before.names.put("ann", "Ann")
-  role = each(Role.tester, Role.admin)
-  var after = copy before, tx = saved_state.fake_tx("ann", Moment.epoch(), role.rank())
-  if each(true, false) {
-    after.names.put("ann", "Bo")
-    after.former_names.put("ann", ["Ann"])
+  (role, is_renamed) = (each(Role.tester, Role.admin), each(true, false))
+  broken = broken_in(change_by("ann", role), before, db => if is_renamed {
+    db.names.put("ann", "Bo")
+    db.former_names.put("ann", ["Ann"])
   } else {
-    after.names.remove("ann")
-  }
+    db.names.remove("ann")
+  })
 
-  saved_state.run_rules(before, after, edit tx)
-  expect (tx.broken_rule is none) == (role == :admin)
+  expect (broken == "") == (role == :admin)
 }
 
 test "nobody is given a name that has been a colleague's" {
@@ -110,7 +118,7 @@ test "a name that someone has had isn't forgotten" {
 
 // An admin's change, on a server where Eve has an account. This also returns her id.
 fn with_eve(role: Role, is_disabled: Bool) -> (saved_state.Tx, Text) {
-  var tx = saved_state.fake_tx("ann", Moment.epoch(), Role.admin.rank())
+  var tx = change_by("ann", :admin)
   id = copy members.add_account(edit tx, "eve@example.com", members.no_password(), database).id
   members.set_role(edit tx, id, role.rank(), members.allowed_by_app(), database)
   if is_disabled {
@@ -122,10 +130,9 @@ fn with_eve(role: Role, is_disabled: Bool) -> (saved_state.Tx, Text) {
 
 test "a name isn't freed while its account stays" {
   (change, id) = with_eve(:tester, each(false, true))
-  var before = starting_state(), tx = change
+  var before = starting_state()
   before.names.put(id, "Eve")
-  saved_state.run_rules(before, starting_state(), edit tx)
-  expect tx.broken_rule is some(rule) and "{rule.text()}".contains("along with its account")
+  expect broken_in(change, before, db => db.names.remove(id)).contains("along with its account")
 }
 
 test "no invitation is left from someone who isn't an active admin" {
@@ -133,21 +140,12 @@ test "no invitation is left from someone who isn't an active admin" {
 
   (role, is_disabled) = (each(Role.all), each(false, true))
   (change, id) = with_eve(role, is_disabled)
-  var db = starting_state(), tx = change
-  db.senders.put("fay", id)
-  saved_state.run_rules(db, db, edit tx)
-  expect (tx.broken_rule is none) == (role == :admin and not is_disabled)
+  var before = starting_state()
+  before.senders.put("fay", id)
+  expect (broken_in(change, before, _ => {}) == "") == (role == :admin and not is_disabled)
 }
 
-test "a curator can't change the catalogue" {
-  expect broken_by("ann", db => db.terms.put("tables", named("Tables"))) == ""
-  expect broken_by("ann", :curator, db => db.terms.put("tables", named("Tables")))
-    .contains("only a tester")
-  expect broken_by("ann", :curator, db => db.terms.remove("unused")).contains("only a tester")
-  marked = Term { ..named("Word 97", :program), outage: "The disk has failed" }
-  expect broken_by("ann", db => db.terms.put("word", marked)) == ""
-  expect broken_by("ann", :curator, db => db.terms.put("word", marked)).contains("only a tester")
-}
+// ## Entries
 
 test "a curator can't write or confirm an entry" {
   expect broken_by_saving("cy", "new", :kept, ["cy"], :waiting) == ""
@@ -241,6 +239,8 @@ test "a withdrawn entry is only restored, even by an admin" {
   ).contains("a withdrawn entry")
 }
 
+// ## History
+
 test "the history doesn't pass one change off as another, or tell of one that wasn't made" {
   action: Action =
     each(:wrote, :edited("", ""), :confirmed(""), :objected(""), :withdrew(""), :restored)
@@ -284,6 +284,18 @@ test "nothing is deleted, changed off the record or rewritten" {
   expect broken_by("ann", db => db.history.remove(("waiting", 1))).contains("never rewritten")
 }
 
+// ## Terms
+
+test "a curator can't change the catalogue" {
+  expect broken_by("ann", db => db.terms.put("tables", named("Tables"))) == ""
+  expect broken_by("ann", :curator, db => db.terms.put("tables", named("Tables")))
+    .contains("only a tester")
+  expect broken_by("ann", :curator, db => db.terms.remove("unused")).contains("only a tester")
+  marked = Term { ..named("Word 97", :program), outage: "The disk has failed" }
+  expect broken_by("ann", db => db.terms.put("word", marked)) == ""
+  expect broken_by("ann", :curator, db => db.terms.put("word", marked)).contains("only a tester")
+}
+
 test "an entry's terms exist, and keep their names" {
   expect broken_by("ann", db => db.terms.remove("unused")) == ""
   expect broken_by("ann", db => db.terms.put("footnotes", named("Formulas")))
@@ -320,22 +332,21 @@ test "a new name can't look like another, but a twin that's there already can be
   expect broken_by("ann", db => db.terms.put("twin", twin)).contains("a new name")
   expect broken_by("ann", db => db.terms.put("twin", Term { ..twin, category: :kind })) == ""
 
-  var before = starting_state(), tx = saved_state.fake_tx("ann", Moment.epoch(), Role.tester.rank())
+  var before = starting_state()
   before.terms.put("twin", twin)
-  var after = copy before
-  after.terms.put("twin", Term { ..twin, wording: Wording { ..twin.wording, detail: "Old" } })
-  saved_state.run_rules(before, after, edit tx)
-  expect tx.broken_rule is none
+  regrouped = Term { ..twin, wording: Wording { ..twin.wording, detail: "Old" } }
+  expect broken_in(change_by("ann", :tester), before, db => db.terms.put("twin", regrouped)) == ""
 }
 
 test "a term that has gone missing isn't replaced by another" {
-  var before = starting_state(), tx = saved_state.fake_tx("ann", Moment.epoch(), Role.tester.rank())
+  var before = starting_state()
   before.terms.remove("footnotes")
-  var after = copy before
-  after.terms.put("footnotes", named("Formulas"))
-  saved_state.run_rules(before, after, edit tx)
-  expect tx.broken_rule is some(rule) and "{rule.text()}".contains("a new term")
+  expect broken_in(change_by("ann", :tester), before, db => {
+    db.terms.put("footnotes", named("Formulas"))
+  }).contains("a new term")
 }
+
+// ## Plans
 
 test "nobody saves a plan for someone else" {
   question = Question { from_id: "wp5", to_id: "doc", must_keep: [] }
@@ -351,17 +362,17 @@ test "nobody changes or deletes another's plan" {
   plan = Plan { title: "Letters", question, steps: [], saved_at: Moment.epoch() }
   var before = starting_state()
   before.plans.put(("cy", "1"), Private("cy", plan))
-  user_id = each("cy", "ann")
-  var after = copy before, tx = saved_state.fake_tx(user_id, Moment.epoch(), Role.admin.rank())
-  if each(true, false) {
-    after.plans.remove(("cy", "1"))
+  (user_id, is_removed) = (each("cy", "ann"), each(true, false))
+  broken = broken_in(change_by(user_id, :admin), before, db => if is_removed {
+    db.plans.remove(("cy", "1"))
   } else {
-    after.plans.put(("cy", "1"), Private(user_id, Plan { ..plan, title: "Mine" }))
-  }
+    db.plans.put(("cy", "1"), Private(user_id, Plan { ..plan, title: "Mine" }))
+  })
 
-  saved_state.run_rules(before, after, edit tx)
-  expect (tx.broken_rule is none) == (user_id == "cy")
+  expect (broken == "") == (user_id == "cy")
 }
+
+// ## Collections
 
 const letters = Collection { title: "Letters", created_at: Moment.epoch() }
 
@@ -386,10 +397,7 @@ fn broken_in_collection(user_id: Str, run: Run? = none, make_edit: fn(edit State
   before.collections.put(("cy", "1"), Private("cy", letters))
   before.parts.put(first, Private("cy", disks))
   if run is some(saved) { before.runs.put(first, saved) }
-  var after = copy before, tx = saved_state.fake_tx(user_id, Moment.epoch(), Role.admin.rank())
-  make_edit(edit after)
-  saved_state.run_rules(before, after, edit tx)
-  if tx.broken_rule is some(rule) { "{rule.text()}" } else { "" }
+  broken_in(change_by(user_id, :admin), before, make_edit)
 }
 
 fn run_of(owner: Str, from: Str = "WordPerfect 5.1") -> Run {
