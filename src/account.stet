@@ -4,11 +4,9 @@ import error
 import server/backend { Password, Session, User }
 import ../share/joining { anyone_may_join }
 import ./account_mail
-import ./blanks
+import ./required_text { UserName, refuse_blank }
 import ./roles { Role }
 import ./state { database, State }
-
-pub type UserName = state.UserName
 
 pub fn name_of(db: State, user_id: Str) -> Text { db.names.get(user_id) else "" }
 
@@ -39,7 +37,7 @@ export mutation join(
   safe to repeat
 
   if not anyone_may_join { fail calls.forbidden("You need an invitation to join.") }
-  blanks.refuse(:user_name, name)
+  refuse_blank(:user_name, name)
   account_mail.check_can_send()
   backend.sign_up_with_code(edit session, email, password, code, database, (draft, user) => {
     if draft.state.is_anothers_name(user.id, name) { fail error.conflict(name_is_taken) }

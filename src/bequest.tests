@@ -1,15 +1,15 @@
 // A collection of Cy's for scenes to start from, and what she can do with it.
 import calls { Edit, Seen }
 import test_tabs { BrowserTab }
+import ./catalogue
 import ./collection { FileCount, Part, Targets }
 import ./collections { FullCollection, ShownPart }
-import ./parts
 import ./entry { Comment }
-import ./reviews { Reason }
+import ./parts
+import ./required_text { Reason }
 import ./runs { Choice, ShownRun }
 import ./term { Wording }
 import ./unit { Unit, entry_ids_in, new_unit, versions_in }
-import ./catalogue
 
 pub type Bequest { pub readonly lab: Unit, pub readonly id: Text, entry_ids: List<Text> }
 

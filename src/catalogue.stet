@@ -6,14 +6,14 @@ import server/backend { Tx, User }
 import server/store
 import ../share/words { has_words }
 import ./access
-import ./blanks
 import ./collection { Run }
 import ./collection_promises { is_doubted }
 import ./common_terms
 import ./promises
+import ./required_text { Outage, refuse_blank }
 import ./roles { Role }
 import ./state { Plan, State, TermIndexes }
-import ./term { Category, Outage, Term, Wording }
+import ./term { Category, Term, Wording }
 
 pub data ListedTerm { key id: Text, wording: Wording, uses: Int, outage: Outage? = none }
 
@@ -85,7 +85,7 @@ pub fn out_of_use(db: State) -> Set<Text> {
 
 export mutation add(edit db: State, edit tx: Tx, category: Category, wording: Wording) -> Text {
   access.check_tester(tx.role)
-  blanks.refuse(:term_name, wording.name)
+  refuse_blank(:term_name, wording.name)
   (id, added) = (tx.new_id(), Term { category, wording })
   check_name_is_free(db, id, added)
   db.terms.insert(id, added)
@@ -108,7 +108,8 @@ fn add_missing(edit terms: store.Table<Text, Term, store.InMemory, TermIndexes>,
 export mutation update(edit db: State, edit tx: Tx, id: Text, change: Edit<Wording>) -> Wording {
   saved = access.term_to_change(db, tx.role, id)
   edited = Term { ..saved, wording: change.over(saved.wording) }
-  if edited.wording.name != saved.wording.name { blanks.refuse(:term_name, edited.wording.name) }
+  if edited.wording.name != saved.wording.name { refuse_blank(:term_name, edited.wording.name) }
+
   if edited.meaning() == saved.meaning() {
     db.terms.put(id, edited)
     return edited.wording
@@ -141,7 +142,7 @@ export mutation mark_out_of_use(
   claim if succeeds { sets_just_an_outage(old db, db, id, reason) }
   claim if succeeds { upsets_no_plan_or_run(old db, db) }
 
-  blanks.refuse(:outage, reason)
+  refuse_blank(:outage, reason)
   set_outage(edit db, tx.role, id, seen, reason)
 }
 

@@ -3,9 +3,9 @@ import server/private_rows { Private }
 import ./advice { FeatureIds }
 import ./entry { Conversion }
 import ./report { Step, Trail }
-import ./state { PlanTitle }
+import ./required_text { Title }
 
-pub data Collection { title: PlanTitle, created_at: Moment }
+pub data Collection { title: Title, created_at: Moment }
 
 pub type FileCount = Int where 1 <= it <= 1_000_000, "Enter a number from 1 to 1,000,000."
 

@@ -3,15 +3,14 @@ import calls { Edit }
 import server/backend { Tx, User }
 import server/private_rows { Private }
 import ./access
-import ./blanks
 import ./collection { Collection, NamedPart, SavedPart }
 import ./collection_promises { is_prospect_of, shows_run }
 import ./disputes { Entries }
 import ./parts { Prospect, Stage }
 import ./promises
+import ./required_text { Outage, Title, refuse_blank }
 import ./runs { ShownRun }
-import ./state { PlanTitle, State }
-import ./term { Outage }
+import ./state { State }
 
 const most_collections = 100
 
@@ -39,7 +38,7 @@ pub data Total { key stage: Stage, files: Int }
 pub data Program { name: Text, runs_on: Text, outage: Outage? }
 
 pub data FullCollection {
-  title: PlanTitle,
+  title: Title,
   created_at: Moment,
   totals: List<Total>,
   programs: List<Program>,
@@ -142,8 +141,8 @@ spec fn shows_part(db: State, user_id: Str, collection_id: Str, shown: ShownPart
   }
 }
 
-export mutation add(edit db: State, edit tx: Tx, title: PlanTitle) -> Text {
-  blanks.refuse(:title, title)
+export mutation add(edit db: State, edit tx: Tx, title: Title) -> Text {
+  refuse_blank(:title, title)
   if db.collections.count_under(tx.user_id) >= most_collections {
     fail calls.invalid("You have {most_collections} collections. Delete one to make room.")
   }
@@ -157,10 +156,10 @@ export mutation add(edit db: State, edit tx: Tx, title: PlanTitle) -> Text {
   id
 }
 
-export mutation rename(user: User, edit db: State, id: Text, change: Edit<PlanTitle>) -> PlanTitle {
+export mutation rename(user: User, edit db: State, id: Text, change: Edit<Title>) -> Title {
   saved = access.own_collection(db, user, id)
   title = change.over(saved.title)
-  if title != saved.title { blanks.refuse(:title, title) }
+  if title != saved.title { refuse_blank(:title, title) }
   db.collections.put((user.id, id), Private(user.id, Collection { ..saved, title }))
   title
 }

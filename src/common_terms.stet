@@ -1,16 +1,17 @@
 // Well-known names to start a catalogue with. There are no sample entries, since an entry says that
 // someone really ran the test.
-import ./term { Category, Detail, Name, Term, Wording }
+import ./required_text { TermName }
+import ./term { Category, Detail, Term, Wording }
 
 pub fn all() -> List<Term> {
   as_terms(:kind, kinds) + as_terms(:program, programs) + as_terms(:feature, features)
 }
 
-fn as_terms(category: Category, rows: [(Name, Detail)]) -> List<Term> {
+fn as_terms(category: Category, rows: [(TermName, Detail)]) -> List<Term> {
   rows.map(((name, detail)) => Term { category, wording: Wording { name, detail } })
 }
 
-const kinds: List<(Name, Detail)> = [
+const kinds: List<(TermName, Detail)> = [
   ("WordStar 4 document", ".ws"),
   ("WordPerfect 4.2 document", ".wp"),
   ("WordPerfect 5.1 document", ".wp5, .wp"),
@@ -27,7 +28,7 @@ const kinds: List<(Name, Detail)> = [
   ("PDF/A", ".pdf"),
 ]
 
-const programs: List<(Name, Detail)> = [
+const programs: List<(TermName, Detail)> = [
   ("WordPerfect 5.1", "MS-DOS"),
   ("Word 6.0", "Windows 3.1"),
   ("Word 97", "Windows 98"),
@@ -38,7 +39,7 @@ const programs: List<(Name, Detail)> = [
   ("LibreOffice 7.6", "Linux"),
 ]
 
-const features: List<(Name, Detail)> = [
+const features: List<(TermName, Detail)> = [
   ("Accented letters", "Text"),
   ("Bold and italics", "Text"),
   ("Footnotes", "Text"),

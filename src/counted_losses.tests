@@ -9,6 +9,7 @@ import ./main { play }
 import ./people { invited }
 import ./plans
 import ./queue
+import ./required_text { TermName }
 import ./runs
 import ./term { Wording }
 import ./unit {
@@ -149,7 +150,7 @@ test "what a counted loss names stays in the catalogue, though its entry no long
     lab = new_unit()
     id = lab.confirmed("A > P > B", lost: ["Tables"])
     edit_as(lab.ann, id, lab.form("C > Q > D"))
-    (category, name): (term.Category, term.Name) =
+    (category, name): (term.Category, TermName) =
       each((:kind, "A"), (:program, "P"), (:kind, "B"), (:feature, "Tables"))
     removal = Server.catalogue.remove(lab.term(category, name), Seen.of(Wording { name }))
     expect lab.ann.send(removal) fails e and e.message.contains("An entry uses this")

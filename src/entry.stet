@@ -1,15 +1,11 @@
 // An entry records one test: a program turned one kind of document into another, and these features
 // survived. These are its saved types.
-import unicode
+import ./required_text { Method }
 
 pub type Outcome = kept | lost | untested
 
 pub type Remark = Text where it.char_count() <= 200, "Keep a remark to 200 characters."
 pub type Comment = Text where it.char_count() <= 1_000, "Keep this to 1,000 characters."
-
-pub type Method = Text
-  where not unicode.trim(it).is_empty() and it.char_count() <= 4_000,
-    "Say how you did it, in up to 4,000 characters, so that a colleague can repeat it."
 
 pub data Finding { outcome: Outcome, remark: Remark = "" }
 

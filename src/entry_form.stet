@@ -1,6 +1,7 @@
 // An entry's notes as its form holds them, and the checks on what comes back from one.
 import calls
-import ./entry { Finding, Method, Notes, Outcome, Remark }
+import ./entry { Finding, Notes, Outcome, Remark }
+import ./required_text { Method }
 import ./state { State }
 import ./term { Category }
 

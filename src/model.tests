@@ -16,13 +16,13 @@ import ./main { play }
 import ./parts { Stage }
 import ./people { invited }
 import ./plans
+import ./queue
 import ./report { Report }
+import ./required_text { Outage }
 import ./reviews
 import ./runs { Choice, ShownRun }
-import ./term { Outage }
 import ./unit { edit_as, new_unit, versions_in }
 import ./writing
-import ./queue
 
 // With so few kinds, features and people, the steps often meet.
 const kind_count = 4

@@ -10,20 +10,21 @@ import server/store
 import ./account { mailed_code, signed_in }
 import ./advice { Question }
 import ./bequest { saved_bequest }
+import ./catalogue
 import ./collection { Collection, Ending, NamedPart, Part, Record, Run }
 import ./collections
 import ./entry { Event, Finding, Notes, Status }
+import ./entry_form
 import ./main { play_with, serve }
 import ./people { id_of, invited }
 import ./plans
+import ./required_text { TermName, UserName }
 import ./reset
 import ./runs
-import ./state { ItemKey, Plan, UserName }
+import ./state { ItemKey, Plan }
 import ./term { Category, Wording }
 import ./unit { Unit, change_method, confirm_as, new_unit }
-import ./catalogue
 import ./writing
-import ./entry_form
 
 with scenarios
 
@@ -190,7 +191,7 @@ StateWithEntries is saved_state.Stored {
 // loses them. That one is confirmed for P, waiting for Q and objected to for R. Every method is
 // invisible, and so is the name of B.
 fn main_with_entries() -> u8 {
-  terms: List<(Text, Category, term.Name)> = [
+  terms: List<(Text, Category, TermName)> = [
     ("a", :kind, "A"), ("b", :kind, "\u{200b}"), ("f", :feature, "Footnotes"), ("P", :program, "P"),
     ("Q", :program, "Q"), ("R", :program, "R"),
   ]

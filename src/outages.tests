@@ -6,12 +6,13 @@ import server/scenarios { kill, start }
 import ./account { signed_in }
 import ./bequest { Bequest, bequest_in }
 import ./catalogue
-import ./main { play }
-import ./term { Outage, Wording }
-import ./unit { change_method, confirm_as, new_unit, save_plan_by_form, versions_in }
-import ./plans
 import ./entries
+import ./main { play }
+import ./plans
+import ./required_text { Outage }
 import ./runs
+import ./term { Wording }
+import ./unit { change_method, confirm_as, new_unit, save_plan_by_form, versions_in }
 
 with scenarios, test_tabs
 

@@ -3,10 +3,11 @@ import test_tabs { css }
 import server/scenarios
 import ./account { signed_in }
 import ./bequest { new_bequest, part_of }
+import ./collections
 import ./main { play }
+import ./required_text { TermName }
 import ./term { Wording }
 import ./unit { pick }
-import ./collections
 
 with scenarios
 
@@ -79,7 +80,8 @@ test "a part doesn't keep a term in the catalogue, and is outdated until she edi
     part = part_of(work.lab, 2, "X", ["Y", "X"], ["Charts"])
     id = work.lab.cy.send(Server.parts.add(work.id, part))
     (category, name) = each((term.Category.feature, "Charts"), (:kind, "X"), (:kind, "Y"))
-    work.lab.remove_term(category, Wording { name: term.Name.of(name) else panic("it's short") })
+    work.lab.remove_term(category, Wording { name: TermName.of(name) else panic("it's short") })
+
     expect work.part(id).prospect == :outdated
     expect work.change(id, Part { ..part, files: 3 }) fails e and e.message.contains("catalogue")
     expect work.lab.cy.send(Server.parts.add(work.id, part)) fails e

@@ -9,9 +9,9 @@ import server/backend { After, Staff, Tx }
 import server/members
 import server/password_reset
 import ../share/words { has_words }
-import ./account { UserName, name_is_taken }
+import ./account { name_is_taken }
 import ./account_mail
-import ./blanks
+import ./required_text { UserName, refuse_blank }
 import ./roles
 import ./roles { Role }
 import ./state { database, State }
@@ -118,7 +118,7 @@ fn set_name(edit db: State, id: Str, name: UserName) {
 
   saved = db.names.get(id)
   if saved == name { return }  // Namesakes who were saved earlier stay.
-  blanks.refuse(:user_name, name)
+  refuse_blank(:user_name, name)
   if db.is_anothers_name(id, name) { fail calls.invalid(name_is_taken, field: "name") }
   former = db.former_names.get(id) else []
   if saved is some(was) and not former.has(was) { db.former_names.put(id, former + [was]) }

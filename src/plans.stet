@@ -6,13 +6,13 @@ import server/private_rows { Private }
 import ../share/words { has_words }
 import ./access
 import ./advice { Question }
-import ./blanks
 import ./disputes { Entries }
 import ./entry { Version }
 import ./promises
 import ./report { Report }
+import ./required_text { Title, refuse_blank }
 import ./search { Link }
-import ./state { Plan, PlanTitle, State }
+import ./state { Plan, State }
 
 const most_plans = 200
 
@@ -84,7 +84,7 @@ export mutation save(
   edit tx: Tx,
   question: Question,
   steps: List<Version>,
-  title: PlanTitle,
+  title: Title,
 ) {
   claim succeeds
     == ((old db).plans.count_in(:under(tx.user_id)) < 200
@@ -101,7 +101,7 @@ export mutation save(
   // Nothing of a plan is copied to where others could read it.
   claim identical(db, State { ..old db, plans: db.plans })
 
-  blanks.refuse(:title, title)
+  refuse_blank(:title, title)
   if db.plans.count_under(tx.user_id) >= most_plans {
     fail calls.invalid("You have {most_plans} plans. Delete one to make room.")
   }

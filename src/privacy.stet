@@ -10,6 +10,7 @@ import ./advice { Question }
 import ./catalogue
 import ./collection { Collection, Part, Run, SavedPart }
 import ./collections
+import ./disputes
 import ./download
 import ./entries
 import ./entry { Comment, Version }
@@ -19,12 +20,12 @@ import ./parts
 import ./plans
 import ./promises
 import ./queue
-import ./reviews { Reason }
+import ./required_text { Outage, Reason, Title }
+import ./reviews
 import ./runs { Choice }
-import ./state { ItemKey, Plan, PlanTitle, State }
-import ./term { Category, Outage, Wording }
+import ./state { ItemKey, Plan, State }
+import ./term { Category, Wording }
 import ./writing
-import ./disputes
 
 // What's saved as one of `owner`'s plans or collections, or as a part or a run in that collection.
 // It's none if she has no such thing.
@@ -302,7 +303,7 @@ pub fn saving_a_plan_hides_others(
   secret: Secret,
   question: Question,
   steps: List<Version>,
-  title: PlanTitle,
+  title: Title,
 ) -> ProofOnly<Bool> fails nothing {
   claim result
 
@@ -369,7 +370,7 @@ pub fn adding_a_collection_hides_others(
   db: State,
   tx: Tx,
   secret: Secret,
-  title: PlanTitle,
+  title: Title,
 ) -> ProofOnly<Bool> fails nothing {
   claim result
 
@@ -383,7 +384,7 @@ pub fn renaming_a_collection_hides_others(
   secret: Secret,
   user: User,
   id: Text,
-  change: Edit<PlanTitle>,
+  change: Edit<Title>,
 ) -> ProofOnly<Bool> fails nothing {
   claim result
 

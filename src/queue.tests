@@ -76,7 +76,8 @@ test "an objection needs a reason, and its author can then withdraw and restore 
     bo.click("Object")
     bo.type("What went differently?", " ")
     bo.click("Send objection")
-    expect bo.has_text(css("dialog"), "Give a reason") and lab.standing(id) == :confirmed
+    expect bo.texts(css(".form-error")) == ["Give a reason, in up to 1,000 characters."]
+    expect lab.standing(id) == :confirmed
     bo.type("What went differently?", "It hangs.")
     bo.click("Send objection")
 

@@ -6,10 +6,10 @@ import ./disputes { Entries }
 import ./entries
 import ./entry { Version }
 import ./promises
+import ./required_text { Outage }
 import ./search { Link }
 import ./state { State }
 import ./survival { Fate, Mark }
-import ./term { Outage }
 
 pub data Step {
   version: Version,

@@ -3,6 +3,7 @@ import test_tabs { BrowserTab, css }
 import server/scenarios
 import ./bequest { new_bequest, with_run }
 import ./main { play }
+import ./required_text { Outage }
 import ./unit { new_unit, withdraw_as }
 
 with scenarios, test_tabs
@@ -100,7 +101,7 @@ test "nothing of a collection runs off the paper, however long its chains or its
     work.finish(work.start(part_ids[0]), entry.Comment.of("W".repeat(1_000)) else panic("it fits"))
     _ = work.lab.confirmed("{long} 0 > Other > {long} 1", kept: [long])
     withdraw_as(work.lab.ann, ids[0])
-    work.lab.mark(long, term.Outage.of("W".repeat(200)) else panic("it fits"))
+    work.lab.mark(long, Outage.of("W".repeat(200)) else panic("it fits"))
     tab = work.open()
     tab.resize(718, 1_047)
     tab.set_printing(true)

@@ -3,15 +3,12 @@
 // read.
 import calls { Seen }
 import server/backend { Tx }
-import ../share/words { has_words }
 import ./access { EntryAction }
 import ./entry { Action, Comment, Entry, Status, Version }
 import ./promises
+import ./required_text { Reason }
 import ./roles { Role }
 import ./state { State }
-
-pub type Reason = Text
-  where has_words(it) and it.char_count() <= 1_000, "Give a reason, in up to 1,000 characters."
 
 export mutation confirm(edit db: State, edit tx: Tx, seen: Seen<Version>, comment: Comment) {
   // Any tester who isn't an author can confirm an entry that's open to it, and nobody else can.

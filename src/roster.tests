@@ -6,9 +6,9 @@ import server/scenarios { TestClient, anonymous, checkpoint, kill, start }
 import ./account { mailed_code, signed_in }
 import ./main { play }
 import ./people { id_of }
+import ./required_text { UserName }
 import ./reset
 import ./roles { Role }
-import ./state { UserName }
 
 const logins: List<Text> = ["admin", "eve", "fay", "gus"]
 

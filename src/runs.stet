@@ -12,7 +12,7 @@ import ./entry { Comment, Version }
 import ./parts
 import ./promises
 import ./report { Report, Step }
-import ./reviews { Reason }
+import ./required_text { Reason }
 import ./state { ItemKey, State }
 
 const most_runs = 100

@@ -4,11 +4,12 @@ import test_tabs
 import server/scenarios { kill, start, wait }
 import ./account { signed_in }
 import ./bequest { Bequest, bequest_in, new_bequest, part_of, with_run }
+import ./collections
 import ./main { play }
 import ./people { id_of }
+import ./required_text { UserName }
 import ./term { Wording }
 import ./unit { change_method, confirm_as, entry_ids_in, withdraw_as }
-import ./collections
 
 with scenarios
 
@@ -41,7 +42,7 @@ test "a run shows the people who signed its entries then, under today's names" {
     change_method(work.lab.bo, work.entry(2), "Another way.")
     confirm_as(admin, work.entry(2))
     for name in ["Ann", "Bo"] {
-      (was, now) = (state.UserName.of(name), state.UserName.of("{name} de Wit"))
+      (was, now) = (UserName.of(name), UserName.of("{name} de Wit"))
       change = Edit.of(was else panic("it's short"), now else panic("it's short"))
       _ = admin.send(Server.people.rename(id_of(admin, name.lower_ascii()), change))
     }

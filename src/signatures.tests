@@ -7,7 +7,7 @@ import ./account { signed_in }
 import ./entries
 import ./main { play }
 import ./people { id_of, invited }
-import ./state { UserName }
+import ./required_text { UserName }
 import ./unit { new_unit }
 
 with scenarios

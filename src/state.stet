@@ -8,6 +8,7 @@ import ../share/words
 import ./advice { Question }
 import ./collection { Collection, Run, SavedPart }
 import ./entry { Action, Entry, Event, Notes, Version }
+import ./required_text { Title, UserName }
 import ./roles { Role }
 import ./rules/for_collections
 import ./rules/for_entries
@@ -17,13 +18,7 @@ import ./rules/for_plans
 import ./rules/for_terms
 import ./term { Category, Term }
 
-pub type UserName = Text
-  where not it.is_blank() and it.char_count() <= 100, "Enter a name of up to 100 characters."
-
-pub type PlanTitle = Text
-  where not it.is_blank() and it.char_count() <= 120, "Enter a title of up to 120 characters."
-
-pub data Plan { title: PlanTitle, question: Question, steps: List<Version>, saved_at: Moment }
+pub data Plan { title: Title, question: Question, steps: List<Version>, saved_at: Moment }
 
 // The ids of an owner, of one of her collections, and of something in it.
 pub type ItemKey = (Text, Text, Text)

@@ -2,9 +2,10 @@
 // rule were weakened or removed.
 import ./collection { Ending, NamedPart, Part, Record }
 import ./entry { Finding, Status }
+import ./required_text { TermName, UserName }
 import ./term { Wording }
 
-fn named(name: term.Name, category: Category = :feature) -> Term {
+fn named(name: TermName, category: Category = :feature) -> Term {
   Term { category, wording: Wording { name } }
 }
 

@@ -1,24 +1,16 @@
 // The catalogue's terms are the words that entries are written in. Everyone picks from the same
 // ones, so that one entry's result can be the next one's starting point.
-import unicode
 import ../share/words { key_of_name }
+import ./required_text { Outage, TermName }
 
 pub type Category = kind | program | feature
 
 // A form shows the message that follows each `where`.
-pub type Name = Text
-  where not unicode.trim(it).is_empty() and it.char_count() <= 80,
-    "Enter a name of up to 80 characters."
-
 pub type Detail = Text where it.char_count() <= 80, "Keep this to 80 characters."
 pub type Description = Text where it.char_count() <= 1_000, "Keep this to 1,000 characters."
 
-pub type Outage = Text
-  where not unicode.trim(it).is_empty() and it.char_count() <= 200,
-    "Give a reason, in up to 200 characters."
-
 // `detail` is a kind's file extensions, what a program runs on, or a feature's group.
-pub data Wording { name: Name, detail: Detail = "", description: Description = "" }
+pub data Wording { name: TermName, detail: Detail = "", description: Description = "" }
 
 // `outage` says why a program is out of use, and is none while it's in use.
 pub data Term { category: Category, wording: Wording, outage: Outage? = none }

@@ -1,3 +1,5 @@
+import ./required_text { TermName }
+
 // Ways to type or paste the same name, which a reader can't tell apart.
 const spaces: List<Text> = [
   " ",
@@ -27,7 +29,7 @@ const digraphs: List<Text> = ["ij", "IJ", "\u{133}"]
 fn key_of(name: Str) -> Text {
   Term {
     category: :kind,
-    wording: Wording { name: Name.of(name) else panic("that's a name") },
+    wording: Wording { name: TermName.of(name) else panic("that's a name") },
   }.name_key()
 }
 

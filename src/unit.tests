@@ -11,9 +11,9 @@ import ./finder { Answer }
 import ./people { invited }
 import ./plans
 import ./report { Report }
-import ./reviews { Reason }
-import ./state { PlanTitle }
-import ./term { Category, Outage, Wording }
+import ./required_text { Outage, Reason, Title }
+import ./reviews
+import ./term { Category, Wording }
 import ./writing
 
 pub data Unit { ann: TestClient, bo: TestClient, cy: TestClient }
@@ -137,7 +137,7 @@ pub fn Unit.save_plan(
   to: Str,
   must_keep: [Str] = [],
   steps: List<Version>? = none,
-  title: PlanTitle = "Letters",
+  title: Title = "Letters",
 ) {
   @cy.send(@saving_plan(from, to, must_keep, steps, title))
 }
@@ -149,7 +149,7 @@ pub fn Unit.saving_plan(
   to: Str,
   must_keep: [Str] = [],
   steps: List<Version>? = none,
-  title: PlanTitle = "Letters",
+  title: Title = "Letters",
 ) -> calls.ExportCall<()> {
   Server.plans.save(@question(from, to, must_keep), steps else @steps(from, to, must_keep), title)
 }

@@ -3,10 +3,10 @@ import calls { Edit }
 import server/backend { Tx, User }
 import ../share/words { has_words }
 import ./access
-import ./blanks
 import ./entry { Entry, Notes }
 import ./entry_form { EntryForm, form_of, notes_of }
 import ./promises
+import ./required_text { refuse_blank }
 import ./roles { Role }
 import ./state { State }
 
@@ -28,7 +28,7 @@ export mutation add(edit db: State, edit tx: Tx, form: EntryForm) -> Text {
   }
 
   access.check_tester(tx.role)
-  blanks.refuse(:method, form.method)
+  refuse_blank(:method, form.method)
   id = tx.new_id()
   if db.entries.has(id) { panic("a new id isn't in use") }
   db.save_version(tx, id, Entry { notes: notes_of(db, form), authors: [tx.user_id] }, :wrote)
@@ -68,7 +68,7 @@ export mutation update(
 
   saved = access.entry_to_change(db, tx.user_id, tx.role, id, :revise)
   notes = notes_of(db, change.over(form_of(saved.notes)))
-  if notes.method != saved.notes.method { blanks.refuse(:method, notes.method) }
+  if notes.method != saved.notes.method { refuse_blank(:method, notes.method) }
 
   // Saving the form as it was mustn't cost the entry its confirmation.
   if notes == saved.notes { return form_of(saved.notes) }

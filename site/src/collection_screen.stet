@@ -6,7 +6,7 @@ import router
 import widgets/dialog
 import ../../src/catalogue
 import ../../src/collections { FullCollection }
-import ../../src/state { PlanTitle }
+import ../../src/required_text { Title }
 import ./layout { Field, Shell }
 import ./part_card { AbandonedCard, PartCard, stage_label }
 import ./part_form { EditPartDialog, NewPartDialog }
@@ -98,7 +98,7 @@ view Overview(shown: FullCollection) {
   }
 }
 
-view RenameDialog(id: Text, title: PlanTitle, on.close) {
+view RenameDialog(id: Text, title: Title, on.close) {
   var draft = Draft.of(title)
 
   <dialog.Dialog aria-label="Rename this collection" on.close={on.close()}>

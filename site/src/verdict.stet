@@ -3,9 +3,11 @@ import calls { Seen }
 import icons { Icon }
 import widgets/dialog
 import widgets/toasts
+import ../../share/messages { message_of }
 import ../../src/entries { FullEntry }
 import ../../src/entry { Comment, Version }
-import ../../src/reviews { Reason }
+import ../../src/required_text { Reason }
+import ../../src/reviews
 import ./parts { standing_tone }
 
 // The decisions that come with a few words.
@@ -91,13 +93,16 @@ pub view Verdict(shown: FullEntry) {
 const changed_meanwhile =
   "Nothing was saved, as this entry has changed since you opened it. Please read it again."
 
+const bad_comment = message_of<Comment>()
+const bad_reason = message_of<Reason>()
+
 fn save(decision: Decision, seen: Seen<Version>, words: Str) {
   if decision == :confirm {
-    comment = Comment.of(words) else fail calls.invalid("Keep this to 1,000 characters.")
+    comment = Comment.of(words) else fail calls.invalid(bad_comment)
     return await Server.reviews.confirm(seen, comment)
   }
 
-  reason = Reason.of(words) else fail calls.invalid("Give a reason, in up to 1,000 characters.")
+  reason = Reason.of(words) else fail calls.invalid(bad_reason)
   if decision == :object {
     await Server.reviews.object(seen, reason)
   } else {

@@ -188,3 +188,13 @@ test "a blank, invisible text and too much text all get the same message" {
     expect enter(work, run_id, admin, place, "é".repeat(limit)).status() == 200
   })
 }
+
+test "a type's older test for a blank refuses nothing that has words" {
+  for code in 0..=0x10ffff {
+    text = "{Char.of(code) else continue}"
+    if not has_words(text) { continue }
+    expect TermName.of(text) is not none and Outage.of(text) is not none
+    expect Method.of(text) is not none and UserName.of(text) is not none
+    expect Title.of(text) is not none
+  }
+}
