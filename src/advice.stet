@@ -36,13 +36,7 @@ pub fn recommended(
   limit: Int = most_compared,
 ) -> List<List<Link>> {
   require limit > 0
-  claim every chain in result { answers(chain, entries, question) }
-  claim every other: List<Link> {
-    if answers(other, entries, question) {
-      not result.is_empty() and every chain in result { chain.size <= other.size }
-    }
-  }
-
+  claim are_shortest(result, entries, question)
   claim every other: List<Link> {
     if answers(other, entries, question) and is_runnable(other, entries, out_of_use) {
       result.first() is some(first)
@@ -50,37 +44,93 @@ pub fn recommended(
     }
   }
 
-  links = usable_links(entries, question.must_keep)
-  var chains = search.shortest_chains(links, question.from_id, question.to_id, limit)
-  held_up = chains.filter(chain => not is_runnable(chain, entries, out_of_use))
-  if held_up.first() is some(shortest) {
-    // The runnable chains may all be beyond the limit, so they get a search of their own.
-    in_use = links.filter(link => is_in_use(link, entries, out_of_use))
-    chains = search.shortest_chains(in_use, question.from_id, question.to_id, limit)
-    prove every chain in chains { is_runnable(chain, entries, out_of_use) }
-    prove every chain in chains { chain.size >= shortest.size }
-    chains.retain(chain => chain.size == shortest.size)
-    if chains.size < limit { chains.extend(held_up) }
-  }
+  var chains = best_first(candidates(entries, question, out_of_use, limit), entries, out_of_use)
+  chains.truncate(limit)
+  chains
+}
 
-  // This saves a long search.
-  prove every other: List<Link> {
+// Each of these answers the question, and no other answer is shorter. There's one if there's any.
+pub spec fn are_shortest(chains: [List<Link>], entries: Entries, question: Question) -> Bool {
+  (every chain in chains { answers(chain, entries, question) }) and every other: List<Link> {
+    if answers(other, entries, question) {
+      not chains.is_empty() and every chain in chains { chain.size <= other.size }
+    }
+  }
+}
+
+// The shortest chains to compare. If the first search finds any that aren't runnable, those that
+// are may all be beyond its limit, so they get a search of their own.
+fn candidates(
+  entries: Entries,
+  question: Question,
+  out_of_use: Set<Text>,
+  limit: Int,
+) -> List<List<Link>> {
+  require limit > 0
+  claim are_shortest(result, entries, question)
+  claim every other: List<Link> {
     if answers(other, entries, question) and is_runnable(other, entries, out_of_use) {
-      (every chain in chains { chain.size < other.size })
-        or any chain in chains { is_runnable(chain, entries, out_of_use) }
+      (every chain in result { chain.size < other.size })
+        or any chain in result { is_runnable(chain, entries, out_of_use) }
     }
   }
 
-  spec has_runnable = any chain in chains { is_runnable(chain, entries, out_of_use) }
-  chains.sort_by(
-    chain => (not is_runnable(chain, entries, out_of_use), -count_preserved(entries, chain))
-  )
-  prove if has_runnable {
-    chains.first() is some(first) and is_runnable(first, entries, out_of_use)
+  links = usable_links(entries, question.must_keep)
+  found = search.shortest_chains(links, question.from_id, question.to_id, limit)
+  held_up = found.filter(chain => not is_runnable(chain, entries, out_of_use))
+  length = held_up.first()?.size else return found
+  runnable = runnable_chains(links, entries, question, out_of_use, limit, length)
+  if runnable.size < limit { runnable + held_up } else { runnable }
+}
+
+// That second search. `length` is that of the shortest chains, and it gives no longer ones.
+fn runnable_chains(
+  links: [Link],
+  entries: Entries,
+  question: Question,
+  out_of_use: Set<Text>,
+  limit: Int,
+  length: Int,
+) -> List<List<Link>> {
+  require limit > 0
+  proved require every link: Link {
+    links.has(link) == is_safe(link, entries, question.must_keep)
   }
 
-  chains.truncate(limit)
-  chains
+  proved require every other: List<Link> {
+    if answers(other, entries, question) { length <= other.size }
+  }
+
+  claim every chain in result {
+    answers(chain, entries, question)
+      and is_runnable(chain, entries, out_of_use)
+      and chain.size == length
+  }
+
+  claim every other: List<Link> {
+    if answers(other, entries, question) and is_runnable(other, entries, out_of_use) {
+      length < other.size or not result.is_empty()
+    }
+  }
+
+  in_use = links.filter(link => is_in_use(link, entries, out_of_use))
+  search.shortest_chains(in_use, question.from_id, question.to_id, limit)
+    .filter(chain => chain.size == length)
+}
+
+fn best_first(
+  take chains: List<List<Link>>,
+  entries: Entries,
+  out_of_use: Set<Text>,
+) -> List<List<Link>> {
+  claim is_permutation(result, chains)
+  claim if any chain in chains { is_runnable(chain, entries, out_of_use) } {
+    result.first() is some(first) and is_runnable(first, entries, out_of_use)
+  }
+
+  chains.sorted_by(
+    chain => (not is_runnable(chain, entries, out_of_use), -count_preserved(entries, chain))
+  )
 }
 
 pub fn is_runnable(chain: [Link], entries: Entries, out_of_use: Set<Text>) -> Bool {

@@ -20,27 +20,13 @@ pub type Answer =
 
 // An id is empty if she hasn't chosen that kind yet.
 export query ask(_: User, db: State, question: Question) -> Answer {
-  claim if succeeds and result is :found(_, best, _, _) {
-    every shown in best { promises.cannot_mislead(db, question, shown) }
-  }
-
-  claim if succeeds and result is :found(_, best, _, _) {
-    best.first() is some(first)
-      and promises.is_runnable_if_any_is(db, question, promises.versions_in(first))
-      and every shown in best { promises.warns_of_outages(db, shown) }
-  }
-
   // A proper question gets a chain whenever there is one, and otherwise a dead end.
   claim succeeds and (result is :found(_, _, _, _) | :dead_end(_)) == is_answerable(db, question)
   claim if succeeds and result is :dead_end(_) { not promises.has_chain(db, question) }
   claim if succeeds and result is :found(asked, best, equally_short, _) {
     asked == question
-      and equally_short >= 1
       and best.size == min(equally_short, 5)
-      and every shown in best {
-        promises.is_shortest(db, question, promises.versions_in(shown))
-          and promises.is_faithful(db, shown)
-      }
+      and promises.are_fit_to_offer(db, question, best)
   }
 
   if not is_in_catalogue(db, question) { return :outdated }
@@ -70,16 +56,7 @@ pub fn offer(db: State, saved: Entries, question: Question) -> Offer {
     result.question == question
       and result.best.size == min(result.equally_short, 5)
       and result.best.is_empty() != promises.has_chain(db, question)
-      and every shown in result.best {
-        promises.is_shortest(db, question, promises.versions_in(shown))
-          and promises.is_faithful(db, shown)
-          and promises.cannot_mislead(db, question, shown)
-          and promises.warns_of_outages(db, shown)
-      }
-  }
-
-  claim if succeeds and result.best.first() is some(first) {
-    promises.is_runnable_if_any_is(db, question, promises.versions_in(first))
+      and (result.best.is_empty() or promises.are_fit_to_offer(db, question, result.best))
   }
 
   out_of_use = catalogue.out_of_use(db)

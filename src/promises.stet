@@ -70,6 +70,18 @@ pub spec fn lifts_no_dispute(before: State, after: State, changed_id: Str) -> Bo
   }
 }
 
+// All that's promised of the chains that she's offered for a question, which have the best first.
+pub spec fn are_fit_to_offer(db: State, question: Question, best: [Report]) -> Bool {
+  best.first() is some(first)
+    and is_runnable_if_any_is(db, question, versions_in(first))
+    and every shown in best {
+      is_shortest(db, question, versions_in(shown))
+        and is_faithful(db, shown)
+        and warns_of_outages(db, shown)
+        and cannot_mislead(db, question, shown)
+    }
+}
+
 // ## Which chain
 
 // These steps lead from her kind to a different one that she wants, and each may be used.
@@ -250,13 +262,7 @@ spec fn links_of(db: State, steps: [Version]) -> [Link] {
 // What `advice.recommended` claims of its chains gives the promises above.
 pub proof fn carry_over(db: State, saved: Entries, question: Question, chains: [List<Link>]) {
   require is_copy_of(db, saved) and question.from_id != question.to_id
-  require every chain in chains { advice.answers(chain, saved, question) }
-  require every other: List<Link> {
-    if advice.answers(other, saved, question) {
-      not chains.is_empty() and every chain in chains { chain.size <= other.size }
-    }
-  }
-
+  require advice.are_shortest(chains, saved, question)
   claim has_chain(db, question) == not chains.is_empty()
   claim every chain in chains { is_shortest(db, question, versions_of(db, chain)) }
 
