@@ -1,6 +1,9 @@
 // Proves that no reply depends on another person's plans or collections. Each function here makes
 // the same call twice, with one plan, collection, part or run added, changed or removed in between,
 // and compares all that comes of it. Nothing calls this code. Add each new export to it.
+//
+// A function whose name ends in `hides_secrets` covers everyone's plans and collections, even the
+// caller's. One that ends in `hides_others` is for an export that's meant to use the caller's own.
 import calls { Edit, Seen }
 import server/backend { Tx, User }
 import server/private_rows { Private }
@@ -61,7 +64,7 @@ fn outcome<T, E>(call: fn() -> T fails E) -> Outcome<T, E> {
 
 // ## Queries
 
-fn hides<T, E>(db: State, secret: Secret, query: fn(State) -> T fails E) -> ProofOnly<Bool>
+fn has_same_reply<T, E>(db: State, secret: Secret, query: fn(State) -> T fails E) -> ProofOnly<Bool>
     fails nothing {
   other = with_secret(db, secret)
   (before, after) = (outcome(() => query(db)), outcome(() => query(other)))
@@ -81,8 +84,7 @@ pub type Read =
   | to_settle
   | sheet
 
-// These don't depend on anyone's plans or collections, even the caller's.
-pub fn reading_the_reference_hides_plans(
+pub fn reading_the_reference_hides_secrets(
   db: State,
   secret: Secret,
   user: User,
@@ -91,17 +93,17 @@ pub fn reading_the_reference_hides_plans(
   claim result
 
   match call {
-    :me => hides(db, secret, it => account.me(user, it))
-    :terms(category) => hides(db, secret, it => catalogue.list(user, it, category))
-    :all_terms => hides(db, secret, it => catalogue.everything(user, it))
-    :all_entries => hides(db, secret, it => entries.list(user, it))
-    :entry(id) => hides(db, secret, it => entries.one(user, it, id))
-    :form(id) => hides(db, secret, it => writing.form(user, it, id))
-    :ask(question) => hides(db, secret, it => finder.ask(user, it, question))
-    :queue => hides(db, secret, it => queue.list(user, it))
-    :queue_count => hides(db, secret, it => queue.count(user, it))
-    :to_settle => hides(db, secret, it => queue.to_settle(user, it))
-    :sheet => hides(db, secret, it => download.sheet_of(it))
+    :me => has_same_reply(db, secret, it => account.me(user, it))
+    :terms(category) => has_same_reply(db, secret, it => catalogue.list(user, it, category))
+    :all_terms => has_same_reply(db, secret, it => catalogue.everything(user, it))
+    :all_entries => has_same_reply(db, secret, it => entries.list(user, it))
+    :entry(id) => has_same_reply(db, secret, it => entries.one(user, it, id))
+    :form(id) => has_same_reply(db, secret, it => writing.form(user, it, id))
+    :ask(question) => has_same_reply(db, secret, it => finder.ask(user, it, question))
+    :queue => has_same_reply(db, secret, it => queue.list(user, it))
+    :queue_count => has_same_reply(db, secret, it => queue.count(user, it))
+    :to_settle => has_same_reply(db, secret, it => queue.to_settle(user, it))
+    :sheet => has_same_reply(db, secret, it => download.sheet_of(it))
   }
 }
 
@@ -114,7 +116,7 @@ pub fn opening_a_plan_hides_others(
   claim result
 
   if secret.owner == user.id { return proof_only(true) }
-  hides(db, secret, it => plans.one(user, it, id))
+  has_same_reply(db, secret, it => plans.one(user, it, id))
 }
 
 pub fn listing_plans_hides_others(db: State, secret: Secret, user: User) -> ProofOnly<Bool>
@@ -122,10 +124,16 @@ pub fn listing_plans_hides_others(db: State, secret: Secret, user: User) -> Proo
   claim result
 
   if secret.owner == user.id { return proof_only(true) }
-  if secret.row is not :plan(_) { return hides(db, secret, it => plans.list(user, it)) }
+
+  // Her list is built by a loop over the table of plans. If the secret is in that table, it takes a
+  // lemma to show that the loop finds the same rows.
+  if secret.row is not :plan(_) {
+    return has_same_reply(db, secret, it => plans.list(user, it))
+  }
+
   other = with_secret(db, secret)
   proof finds_the_same_plans(db, other, user)
-  hides(db, secret, it => plans.list(user, it))
+  has_same_reply(db, secret, it => plans.list(user, it))
 }
 
 proof fn finds_the_same_plans(db: State, other: State, user: User) {
@@ -149,16 +157,34 @@ proof fn finds_the_same_plans(db: State, other: State, user: User) {
 
 // ## Mutations
 
-// The reply is the same, and so is all that's saved apart from the secret, so that isn't copied.
-fn keeps<T, E>(
+fn has_same_effect<T, E>(
   db: State,
   tx: Tx,
   secret: Secret,
   mutation: fn(edit State, edit Tx) -> T fails E,
 ) -> ProofOnly<Bool> fails nothing {
-  (before, first) = dry_run(copy db, copy tx, mutation)
-  (after, second) = dry_run(with_secret(db, secret), copy tx, mutation)
-  proof_only(identical(before, after) and differ_only_in(first, second, secret))
+  try_both(db, with_secret(db, secret), tx, mutation).are_alike(secret)
+}
+
+// What came of a mutation on the data as it is, and on the other data that has the secret. A proof
+// that needs steps between the calls and the comparison uses this in place of `has_same_effect`.
+data Trials<T, E> { reply: Outcome<T, E>, db: State, other_reply: Outcome<T, E>, other_db: State }
+
+fn try_both<T, E>(
+  db: State,
+  other: State,
+  tx: Tx,
+  mutation: fn(edit State, edit Tx) -> T fails E,
+) -> Trials<T, E> fails nothing {
+  (reply, saved) = dry_run(copy db, copy tx, mutation)
+  (other_reply, other_db) = dry_run(copy other, copy tx, mutation)
+  Trials { reply, db: saved, other_reply, other_db }
+}
+
+// The reply is the same, and so is all that's saved apart from the secret itself. So nothing of the
+// secret is copied to where others could read it.
+fn Trials.are_alike<T, E>(self, secret: Secret) -> ProofOnly<Bool> {
+  proof_only(identical(@reply, @other_reply) and differ_only_in(@db, @other_db, secret))
 }
 
 fn dry_run<T, E>(
@@ -200,7 +226,7 @@ spec fn differ_only_in(db: State, other: State, secret: Secret) -> Bool {
     and saved_plans.differs_only_at(other.plans, (secret.owner, secret.id))
 }
 
-pub fn adding_a_term_hides_plans(
+pub fn adding_a_term_hides_secrets(
   db: State,
   tx: Tx,
   secret: Secret,
@@ -209,17 +235,22 @@ pub fn adding_a_term_hides_plans(
 ) -> ProofOnly<Bool> fails nothing {
   claim result
 
-  keeps(db, tx, secret, (edit d, edit t) => catalogue.add(edit d, edit t, category, wording))
+  has_same_effect(
+    db,
+    tx,
+    secret,
+    (edit d, edit t) => catalogue.add(edit d, edit t, category, wording),
+  )
 }
 
-pub fn adding_common_terms_hides_plans(db: State, tx: Tx, secret: Secret) -> ProofOnly<Bool>
+pub fn adding_common_terms_hides_secrets(db: State, tx: Tx, secret: Secret) -> ProofOnly<Bool>
     fails nothing {
   claim result
 
-  keeps(db, tx, secret, (edit d, edit t) => catalogue.add_common(edit d, edit t))
+  has_same_effect(db, tx, secret, (edit d, edit t) => catalogue.add_common(edit d, edit t))
 }
 
-pub fn editing_a_term_hides_plans(
+pub fn editing_a_term_hides_secrets(
   db: State,
   tx: Tx,
   secret: Secret,
@@ -228,10 +259,10 @@ pub fn editing_a_term_hides_plans(
 ) -> ProofOnly<Bool> fails nothing {
   claim result
 
-  keeps(db, tx, secret, (edit d, edit t) => catalogue.update(edit d, edit t, id, change))
+  has_same_effect(db, tx, secret, (edit d, edit t) => catalogue.update(edit d, edit t, id, change))
 }
 
-pub fn removing_a_term_hides_plans(
+pub fn removing_a_term_hides_secrets(
   db: State,
   tx: Tx,
   secret: Secret,
@@ -240,10 +271,10 @@ pub fn removing_a_term_hides_plans(
 ) -> ProofOnly<Bool> fails nothing {
   claim result
 
-  keeps(db, tx, secret, (edit d, edit t) => catalogue.remove(edit d, edit t, id, seen))
+  has_same_effect(db, tx, secret, (edit d, edit t) => catalogue.remove(edit d, edit t, id, seen))
 }
 
-pub fn marking_a_program_hides_plans(
+pub fn marking_a_program_hides_secrets(
   db: State,
   tx: Tx,
   secret: Secret,
@@ -253,7 +284,7 @@ pub fn marking_a_program_hides_plans(
 ) -> ProofOnly<Bool> fails nothing {
   claim result
 
-  keeps(db, tx, secret, (edit d, edit t) => match outage {
+  has_same_effect(db, tx, secret, (edit d, edit t) => match outage {
     some(reason) => catalogue.mark_out_of_use(edit d, edit t, id, seen, reason)
     none => catalogue.put_back_in_use(edit d, edit t, id, seen)
   })
@@ -261,7 +292,7 @@ pub fn marking_a_program_hides_plans(
 
 pub type Decision = confirm(Comment) | object(Reason) | withdraw(Reason) | restore
 
-pub fn deciding_hides_plans(
+pub fn deciding_hides_secrets(
   db: State,
   tx: Tx,
   secret: Secret,
@@ -270,7 +301,7 @@ pub fn deciding_hides_plans(
 ) -> ProofOnly<Bool> fails nothing {
   claim result
 
-  keeps(db, tx, secret, (edit d, edit t) => match call {
+  has_same_effect(db, tx, secret, (edit d, edit t) => match call {
     :confirm(comment) => reviews.confirm(edit d, edit t, seen, comment)
     :object(reason) => reviews.object(edit d, edit t, seen, reason)
     :withdraw(reason) => reviews.withdraw(edit d, edit t, seen, reason)
@@ -278,14 +309,14 @@ pub fn deciding_hides_plans(
   })
 }
 
-pub fn writing_hides_plans(db: State, tx: Tx, secret: Secret, form: EntryForm) -> ProofOnly<Bool>
+pub fn writing_hides_secrets(db: State, tx: Tx, secret: Secret, form: EntryForm) -> ProofOnly<Bool>
     fails nothing {
   claim result
 
-  keeps(db, tx, secret, (edit d, edit t) => writing.add(edit d, edit t, form))
+  has_same_effect(db, tx, secret, (edit d, edit t) => writing.add(edit d, edit t, form))
 }
 
-pub fn editing_hides_plans(
+pub fn editing_hides_secrets(
   db: State,
   tx: Tx,
   secret: Secret,
@@ -294,7 +325,7 @@ pub fn editing_hides_plans(
 ) -> ProofOnly<Bool> fails nothing {
   claim result
 
-  keeps(db, tx, secret, (edit d, edit t) => writing.update(edit d, edit t, id, change))
+  has_same_effect(db, tx, secret, (edit d, edit t) => writing.update(edit d, edit t, id, change))
 }
 
 pub fn saving_a_plan_hides_others(
@@ -309,24 +340,19 @@ pub fn saving_a_plan_hides_others(
 
   if secret.owner == tx.user_id { return proof_only(true) }
 
-  // These steps make the proof much quicker.
+  // These steps show that both of the save's tests have the same result each time.
   other = with_secret(db, secret)
   prove db.plans.count_in(:under(tx.user_id)) == other.plans.count_in(:under(tx.user_id))
   prove promises.is_shortest(db, question, steps) == promises.is_shortest(other, question, steps)
-  (before, first) = dry_run(
-    copy db,
-    copy tx,
-    (edit d, edit t) => plans.save(edit d, edit t, question, steps, title),
-  )
-  (after, second) = dry_run(
-    copy other,
-    copy tx,
-    (edit d, edit t) => plans.save(edit d, edit t, question, steps, title),
-  )
-  prove (before is :replied(_)) == (after is :replied(_))
-  prove identical(before, after)
-  prove first.plans.differs_only_at(second.plans, (secret.owner, secret.id))
-  proof_only(identical(before, after) and differ_only_in(first, second, secret))
+
+  both =
+    try_both(db, other, tx, (edit d, edit t) => plans.save(edit d, edit t, question, steps, title))
+
+  // Comparing a piece at a time makes the proof much quicker.
+  prove (both.reply is :replied(_)) == (both.other_reply is :replied(_))
+  prove identical(both.reply, both.other_reply)
+  prove both.db.plans.differs_only_at(both.other_db.plans, (secret.owner, secret.id))
+  both.are_alike(secret)
 }
 
 pub fn deleting_a_plan_hides_others(db: State, tx: Tx, secret: Secret, id: Text) -> ProofOnly<Bool>
@@ -334,7 +360,7 @@ pub fn deleting_a_plan_hides_others(db: State, tx: Tx, secret: Secret, id: Text)
   claim result
 
   if secret.owner == tx.user_id { return proof_only(true) }
-  keeps(db, tx, secret, (edit d, edit t) => plans.delete(edit d, edit t, id))
+  has_same_effect(db, tx, secret, (edit d, edit t) => plans.delete(edit d, edit t, id))
 }
 
 // ## Her own collections
@@ -351,7 +377,7 @@ pub fn opening_a_run_hides_others(
   claim result
 
   if secret.owner == user.id { return proof_only(true) }
-  hides(db, secret, it => runs.one(user, it, collection_id, id))
+  has_same_reply(db, secret, it => runs.one(user, it, collection_id, id))
 }
 
 pub fn counting_doubts_hides_others(db: State, secret: Secret, user: User) -> ProofOnly<Bool>
@@ -363,7 +389,7 @@ pub fn counting_doubts_hides_others(db: State, secret: Secret, user: User) -> Pr
   prove every key in was { now.has(key) }
   prove every key in now { was.has(key) }
   proof same_members_sorted(was, now, (a, b) => a < b)
-  hides(db, secret, it => runs.count_in_doubt(user, it))
+  has_same_reply(db, secret, it => runs.count_in_doubt(user, it))
 }
 
 pub fn adding_a_collection_hides_others(
@@ -375,7 +401,7 @@ pub fn adding_a_collection_hides_others(
   claim result
 
   if secret.owner == tx.user_id { return proof_only(true) }
-  keeps(db, tx, secret, (edit d, edit t) => collections.add(edit d, edit t, title))
+  has_same_effect(db, tx, secret, (edit d, edit t) => collections.add(edit d, edit t, title))
 }
 
 pub fn renaming_a_collection_hides_others(
@@ -389,7 +415,7 @@ pub fn renaming_a_collection_hides_others(
   claim result
 
   if secret.owner == user.id { return proof_only(true) }
-  keeps(db, tx, secret, (edit d, edit _) => collections.rename(user, edit d, id, change))
+  has_same_effect(db, tx, secret, (edit d, edit _) => collections.rename(user, edit d, id, change))
 }
 
 pub fn deleting_a_collection_hides_others(
@@ -402,7 +428,7 @@ pub fn deleting_a_collection_hides_others(
   claim result
 
   if secret.owner == user.id { return proof_only(true) }
-  keeps(db, tx, secret, (edit d, edit _) => collections.delete(user, edit d, id))
+  has_same_effect(db, tx, secret, (edit d, edit _) => collections.delete(user, edit d, id))
 }
 
 pub fn adding_a_part_hides_others(
@@ -416,7 +442,7 @@ pub fn adding_a_part_hides_others(
   claim result
 
   if secret.owner == user.id { return proof_only(true) }
-  keeps(db, tx, secret, (edit d, edit t) => parts.add(user, edit d, edit t, id, part))
+  has_same_effect(db, tx, secret, (edit d, edit t) => parts.add(user, edit d, edit t, id, part))
 }
 
 pub fn editing_a_part_hides_others(
@@ -431,11 +457,19 @@ pub fn editing_a_part_hides_others(
   claim result
 
   if secret.owner == user.id { return proof_only(true) }
+
+  // Her part's live run is found by an index of everyone's runs. This step, which shows that the
+  // secret doesn't affect that, saves a long search.
   other = with_secret(db, secret)
   (had_run, has_run) =
     (db.has_live_run((user.id, id, part_id)), other.has_live_run((user.id, id, part_id)))
   prove had_run == has_run
-  keeps(db, tx, secret, (edit d, edit _) => parts.update(user, edit d, id, part_id, change))
+  has_same_effect(
+    db,
+    tx,
+    secret,
+    (edit d, edit _) => parts.update(user, edit d, id, part_id, change),
+  )
 }
 
 pub fn removing_a_part_hides_others(
@@ -450,7 +484,7 @@ pub fn removing_a_part_hides_others(
   claim result
 
   if secret.owner == user.id { return proof_only(true) }
-  keeps(db, tx, secret, (edit d, edit _) => parts.remove(user, edit d, id, part_id, seen))
+  has_same_effect(db, tx, secret, (edit d, edit _) => parts.remove(user, edit d, id, part_id, seen))
 }
 
 pub fn starting_a_run_hides_others(
@@ -465,32 +499,27 @@ pub fn starting_a_run_hides_others(
   claim result
 
   if secret.owner == user.id { return proof_only(true) }
+
+  // These steps show that each of the start's tests has the same result both times.
   other = with_secret(db, secret)
   (had_run, has_run) =
     (db.has_live_run((user.id, id, part_id)), other.has_live_run((user.id, id, part_id)))
   prove had_run == has_run
-
-  // These steps show that each of the start's tests has the same result both times.
   prove db.runs.count_in(:under((user.id, id))) == other.runs.count_in(:under((user.id, id)))
   prove identical(db.parts.row((user.id, id, part_id)), other.parts.row((user.id, id, part_id)))
   Choice { part, steps } = seen.value
   chain = parts.chain_to_run(db, disputes.weigh_all(db), part, steps)
   other_chain = parts.chain_to_run(other, disputes.weigh_all(other), part, steps)
   prove identical(chain, other_chain)
-  (before, first) = dry_run(
-    copy db,
-    copy tx,
-    (edit d, edit t) => runs.start(user, edit d, edit t, id, part_id, seen),
-  )
-  (after, second) = dry_run(
-    copy other,
-    copy tx,
-    (edit d, edit t) => runs.start(user, edit d, edit t, id, part_id, seen),
-  )
-  prove (before is :replied(_)) == (after is :replied(_))
-  prove if before is :replied(_) { identical(before, after) }
-  prove identical(before, after)
-  proof_only(identical(before, after) and differ_only_in(first, second, secret))
+
+  both =
+    try_both(db, other, tx, (edit d, edit t) => runs.start(user, edit d, edit t, id, part_id, seen))
+
+  // The proof is only found if the replies are compared a piece at a time.
+  prove (both.reply is :replied(_)) == (both.other_reply is :replied(_))
+  prove if both.reply is :replied(_) { identical(both.reply, both.other_reply) }
+  prove identical(both.reply, both.other_reply)
+  both.are_alike(secret)
 }
 
 pub fn finishing_a_run_hides_others(
@@ -505,7 +534,12 @@ pub fn finishing_a_run_hides_others(
   claim result
 
   if secret.owner == user.id { return proof_only(true) }
-  keeps(db, tx, secret, (edit d, edit t) => runs.finish(user, edit d, edit t, id, run_id, note))
+  has_same_effect(
+    db,
+    tx,
+    secret,
+    (edit d, edit t) => runs.finish(user, edit d, edit t, id, run_id, note),
+  )
 }
 
 pub fn abandoning_a_run_hides_others(
@@ -520,5 +554,10 @@ pub fn abandoning_a_run_hides_others(
   claim result
 
   if secret.owner == user.id { return proof_only(true) }
-  keeps(db, tx, secret, (edit d, edit t) => runs.abandon(user, edit d, edit t, id, run_id, reason))
+  has_same_effect(
+    db,
+    tx,
+    secret,
+    (edit d, edit t) => runs.abandon(user, edit d, edit t, id, run_id, reason),
+  )
 }
