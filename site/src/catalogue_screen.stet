@@ -8,7 +8,7 @@ import ../../src/account
 import ../../src/catalogue { ListedTerm }
 import ../../src/term { Category }
 import ./layout { Shell }
-import ./parts { OutageNote }
+import ./outage_note { OutageNote }
 import ./term_form { EditTermDialog, NewTermDialog, OutageDialog, labels }
 
 view CatalogueScreen(edit category: Category = :kind) at "/catalogue" in Shell {

@@ -7,10 +7,11 @@ import widgets/dialog
 import ../../src/catalogue
 import ../../src/collections { FullCollection }
 import ../../src/required_text { Title }
-import ./layout { Field, Shell }
+import ./forms { Field }
+import ./layout { Shell }
+import ./outage_note { OutageNote }
 import ./part_card { AbandonedCard, PartCard, stage_label }
 import ./part_form { EditPartDialog, NewPartDialog }
-import ./parts { OutageNote }
 import ./printing { PrintButton }
 
 const deletion_warning =

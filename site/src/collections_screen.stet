@@ -4,7 +4,8 @@ import locale
 import router
 import widgets/dialog
 import ../../src/collections
-import ./layout { Field, Shell }
+import ./forms { Field }
+import ./layout { Shell }
 
 view CollectionsScreen() at "/collections" in Shell {
   live listed = await Server.collections.list()

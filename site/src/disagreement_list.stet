@@ -1,6 +1,6 @@
 // Tests that disagree, with a link to each.
 import ../../src/disagreements { Disagreement }
-import ./parts { EntryRow }
+import ./entry_row { EntryRow }
 
 pub view DisagreementList(disagreements: List<Disagreement>) {
   for disagreement in disagreements {

@@ -4,8 +4,8 @@ import locale
 import extra/data_table { DataTable, FilterOption, Query }
 import ../../src/account
 import ../../src/entries { Standing }
+import ./entry_row { StandingBadge, standing_label }
 import ./layout { Shell }
-import ./parts { StandingBadge, standing_label }
 
 view EntriesScreen(
   edit search: Text = "",

@@ -5,7 +5,7 @@ import ../../src/catalogue { Catalogue, ListedTerm }
 import ../../src/entry { Outcome }
 import ../../src/entry_form { EntryForm, FormFinding }
 import ./choices
-import ./layout { Field }
+import ./forms { Field }
 
 pub view EntryFields(terms: Catalogue, edit draft: Draft<EntryForm>) {
   <div class="card stack">

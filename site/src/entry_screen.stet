@@ -2,9 +2,9 @@
 import icons { Icon }
 import ../../src/entries { FeatureResult, FullEntry, Rival }
 import ../../src/entry { Outcome }
+import ./entry_row { EntryRow, StandingBadge }
 import ./history { History }
 import ./layout { Shell }
-import ./parts { EntryRow, StandingBadge }
 import ./verdict { Verdict }
 
 view EntryScreen(id: Text) at "/entries/{id}" in Shell {

@@ -61,6 +61,13 @@ view FinderScreen(
   }
 }
 
+// Where this screen asks that question.
+pub fn finder_address(question: Question) -> Href {
+  var address: Href = "/?from={question.from_id}&to={question.to_id}"
+  for id in question.must_keep { address = "{address}&keep={id}" }
+  address
+}
+
 fn question_of(from_id: Str, to_id: Str, keep: [Text]) -> Question {
   Question { from_id, to_id, must_keep: Set.of(keep).keys() }
 }

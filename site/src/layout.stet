@@ -98,7 +98,3 @@ view AccountMenu(me: Me) {
     </menus.Menu>
   </div>
 }
-
-// An input and its label. If what's typed is refused, Stet puts the reason after the label, inside
-// the div.
-pub view Field(label: Str, ...input) {<div><label>{label} <input .../></label></div>}

@@ -3,7 +3,7 @@
 import icons { Icon }
 import ../../src/leads { DeadEnd, Lead }
 import ./disagreement_list { DisagreementList }
-import ./parts { EntryRow, StandingBadge }
+import ./entry_row { EntryRow, StandingBadge }
 
 pub view Starts(starts: List<Lead>, on.choose: Text) {
   if starts.is_empty() {

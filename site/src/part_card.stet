@@ -9,7 +9,7 @@ import ../../src/entry { Version }
 import ../../src/parts { Prospect, Stage }
 import ../../src/runs { Choice, ShownRun }
 import ./chain { Alternatives, Chain, about_others, position_in, versions_in }
-import ./plans_screen { finder_address }
+import ./finder_screen { finder_address }
 import ./run_record { RunButtons, RunRecord }
 
 pub view PartCard(collection_id: Text, shown: ShownPart, on.edit) {

@@ -7,7 +7,7 @@ import ../../src/catalogue { Catalogue, ListedTerm }
 import ../../src/collection { Part }
 import ../../src/parts
 import ../../src/term { Wording }
-import ./layout { Field }
+import ./forms { Field }
 import ./question_fields { FeaturePicker, KindPicker, naming }
 
 pub view NewPartDialog(collection_id: Text, terms: Catalogue, on.close) {

@@ -2,9 +2,9 @@
 import locale
 import router
 import widgets/dialog
-import ../../src/advice { Question }
 import ../../src/plans { Health, ListedPlan }
 import ./chain { Chain }
+import ./finder_screen { finder_address }
 import ./layout { Shell }
 import ./printing { PrintButton }
 
@@ -86,10 +86,4 @@ view HealthBadge(health: Health) {
 fn aim(plan: ListedPlan) -> Text {
   keeping = if plan.must_keep.is_empty() { "" } else { ", keeping {plan.must_keep.join(", ")}" }
   "{plan.from} → {plan.to}{keeping}"
-}
-
-pub fn finder_address(question: Question) -> Href {
-  var address: Href = "/?from={question.from_id}&to={question.to_id}"
-  for id in question.must_keep { address = "{address}&keep={id}" }
-  address
 }

@@ -2,8 +2,8 @@
 import widgets/relative_time { RelativeTime }
 import ../../src/queue { Pile }
 import ./disagreement_list { DisagreementList }
+import ./entry_row { EntryRow }
 import ./layout { Shell }
-import ./parts { EntryRow }
 
 table heading(pile: Pile) -> Str {
   :to_confirm      => "Waiting for you to repeat"

@@ -5,7 +5,7 @@ import widgets/toasts
 import ../../src/advice { Question }
 import ../../src/entry { Version }
 import ../../src/plans
-import ./layout { Field }
+import ./forms { Field }
 
 pub view SavePlan(question: Question, shown: List<Version>) {
   // These are noted at the first press, so a chain that changes behind the dialog isn't saved

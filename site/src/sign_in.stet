@@ -4,7 +4,7 @@ import icons { Icon }
 import ../../share/joining { anyone_may_join }
 import ../../src/account
 import ../../src/required_text { UserName }
-import ./layout { Field }
+import ./forms { Field }
 
 pub view SignInForm() {
   var is_joining = false

@@ -4,8 +4,8 @@ import editing { Draft }
 import widgets/dialog
 import ../../src/catalogue { ListedTerm }
 import ../../src/term { Category, Wording }
-import ./layout { Field }
-import ./parts { OutageNote }
+import ./forms { Field }
+import ./outage_note { OutageNote }
 
 // What each category and its `detail` are called.
 pub data Labels { plural: Text, detail: Text, name_example: Text, detail_example: Text }

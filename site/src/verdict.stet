@@ -8,7 +8,7 @@ import ../../src/entries { FullEntry }
 import ../../src/entry { Comment, Version }
 import ../../src/required_text { Reason }
 import ../../src/reviews
-import ./parts { standing_tone }
+import ./entry_row { standing_tone }
 
 // The decisions that come with a few words.
 table Decision | title: Str             | field: Str               | button: Str {

@@ -1,4 +1,4 @@
-// Small pieces that several screens draw.
+// An entry as a list shows it, and the badge that says where it stands.
 import ../../src/entries { Standing, Summary }
 
 pub table standing_label(standing: Standing) -> Str {
@@ -17,10 +17,6 @@ pub table standing_tone(standing: Standing) -> Literal {
 
 pub view StandingBadge(standing: Standing) {
   <span class="badge {standing_tone(standing)}">{standing_label(standing)}</span>
-}
-
-pub view OutageNote(reason: Str) {
-  <span class="outage"><span class="badge danger">"Out of use"</span> " {reason}"</span>
 }
 
 // One row of a list of entries. Its children go at the row's end.
