@@ -7,7 +7,7 @@ import widgets/dialog
 import ../../src/catalogue
 import ../../src/collections { FullCollection }
 import ../../src/required_text { Title }
-import ./forms { Field }
+import ./forms { Field, FormDialog }
 import ./layout { Shell }
 import ./outage_note { OutageNote }
 import ./part_card { AbandonedCard, PartCard, stage_label }
@@ -102,21 +102,17 @@ view Overview(shown: FullCollection) {
 view RenameDialog(id: Text, title: Title, on.close) {
   var draft = Draft.of(title)
 
-  <dialog.Dialog aria-label="Rename this collection" on.close={on.close()}>
-    <form
-      edits={edit @draft}
-      key={id}
-      on.submit={
-        await Server.collections.rename(id, form)
-        await on.close()
-      }
-    >
-      <h2>"Rename this collection"</h2>
-      <Field label="Title" value={edit @draft} required autofocus/>
-      <footer>
-        <button type="button" on.click={on.close()}>"Cancel"</button>
-        <button class="primary">"Save"</button>
-      </footer>
-    </form>
-  </dialog.Dialog>
+  <FormDialog
+    title="Rename this collection"
+    submit="Save"
+    edits={edit @draft}
+    key={id}
+    on.submit={
+      await Server.collections.rename(id, form)
+      await on.close()
+    }
+    on.close={on.close()}
+  >
+    <Field label="Title" value={edit @draft} required autofocus/>
+  </FormDialog>
 }

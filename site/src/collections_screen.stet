@@ -2,9 +2,8 @@
 import icons { Icon }
 import locale
 import router
-import widgets/dialog
 import ../../src/collections
-import ./forms { Field }
+import ./forms { Field, FormDialog }
 import ./layout { Shell }
 
 view CollectionsScreen() at "/collections" in Shell {
@@ -39,19 +38,15 @@ view CollectionsScreen() at "/collections" in Shell {
 }
 
 view NewCollectionDialog(on.close) {
-  <dialog.Dialog aria-label="Name your collection" on.close={on.close()}>
-    <form
-      on.submit={
-        id = await Server.collections.add(form)
-        router.push("/collections/{id}")
-      }
-    >
-      <h2>"Name your collection"</h2>
-      <Field label="Title" name="title" placeholder="Such as a donor's name" required autofocus/>
-      <footer>
-        <button type="button" on.click={on.close()}>"Cancel"</button>
-        <button class="primary">"Create"</button>
-      </footer>
-    </form>
-  </dialog.Dialog>
+  <FormDialog
+    title="Name your collection"
+    submit="Create"
+    on.submit={
+      id = await Server.collections.add(form)
+      router.push("/collections/{id}")
+    }
+    on.close={on.close()}
+  >
+    <Field label="Title" name="title" placeholder="Such as a donor's name" required autofocus/>
+  </FormDialog>
 }

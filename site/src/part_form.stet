@@ -1,56 +1,57 @@
-// The dialogs that add a part to a collection, and edit one.
+// The dialogs that add a part to a collection, and edit one. A press on their buttons leaves the
+// focus in its field. Otherwise a typed name would be taken halfway through the click, and its row
+// would push the button from under the pointer.
 import editing { Draft }
 import icons { Icon }
 import extra/sortable { Sortable }
-import widgets/dialog
 import ../../src/catalogue { Catalogue, ListedTerm }
 import ../../src/collection { Part }
 import ../../src/parts
 import ../../src/term { Wording }
-import ./forms { Field }
+import ./forms { Field, FormDialog }
 import ./question_fields { FeaturePicker, KindPicker, naming }
 
 pub view NewPartDialog(collection_id: Text, terms: Catalogue, on.close) {
   var draft = Draft<Part>.blank()
   live names = part_names(terms, @draft, on.choose: add_choice(edit @draft, value))
 
-  <dialog.Dialog aria-label="A new part" on.close={on.close()}>
-    <form
-      edits={edit @draft}
-      key={collection_id}
-      on.submit={
-        if not @names.settle() { return }
-        _ = await Server.parts.add(collection_id, form)
-        form.reset()
-        await on.close()
-      }
-    >
-      <h2>"A new part"</h2>
-      <PartFields names={@names} part={edit @draft}/>
-      <Buttons submit="Add" on.cancel={on.close()}/>
-    </form>
-  </dialog.Dialog>
+  <FormDialog
+    title="A new part"
+    submit="Add"
+    keeps_focus={true}
+    edits={edit @draft}
+    key={collection_id}
+    on.submit={
+      if not @names.settle() { return }
+      _ = await Server.parts.add(collection_id, form)
+      form.reset()
+      await on.close()
+    }
+    on.close={on.close()}
+  >
+    <PartFields names={@names} part={edit @draft}/>
+  </FormDialog>
 }
 
 pub view EditPartDialog(collection_id: Text, id: Text, part: Part, terms: Catalogue, on.close) {
   var draft = Draft.of(part)
   live names = part_names(terms, @draft, on.choose: add_choice(edit @draft, value))
 
-  <dialog.Dialog aria-label="Edit this part" on.close={on.close()}>
-    <form
-      edits={edit @draft}
-      key={id}
-      on.submit={
-        if not @names.settle() { return }
-        await Server.parts.update(collection_id, id, form)
-        await on.close()
-      }
-    >
-      <h2>"Edit this part"</h2>
-      <PartFields names={@names} part={edit @draft}/>
-      <Buttons submit="Save" on.cancel={on.close()}/>
-    </form>
-  </dialog.Dialog>
+  <FormDialog
+    title="Edit this part"
+    submit="Save"
+    keeps_focus={true}
+    edits={edit @draft}
+    key={id}
+    on.submit={
+      if not @names.settle() { return }
+      await Server.parts.update(collection_id, id, form)
+      await on.close()
+    }
+    on.close={on.close()}
+  >
+    <PartFields names={@names} part={edit @draft}/>
+  </FormDialog>
 }
 
 type Choice = start(Text) | target(Text) | feature(Text)
@@ -90,15 +91,6 @@ helper part_names(terms: Catalogue, part: Draft<Part>, on.choose: Choice) {
   pub fn settle() -> Bool {
     not [@feature.settle(), @target.settle(), @start.settle()].has(false)
   }
-}
-
-// A press leaves the focus in its field. Otherwise a typed name would be taken halfway through the
-// click, and its row would push the button from under the pointer.
-view Buttons(submit: Str, on.cancel) {
-  <footer on.mousedown.prevent={}>
-    <button type="button" on.click={on.cancel()}>"Cancel"</button>
-    <button class="primary">{submit}</button>
-  </footer>
 }
 
 view PartFields(names: part_names, edit part: Draft<Part>) {

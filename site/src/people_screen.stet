@@ -2,12 +2,11 @@
 import editing { Draft }
 import icons { Icon }
 import extra/data_table { DataTable }
-import widgets/dialog
 import widgets/menus
 import widgets/toasts
 import ../../src/people { Person }
 import ../../src/roles { Role }
-import ./forms { Field }
+import ./forms { Field, FormDialog }
 import ./layout { Shell }
 
 view PeopleScreen() at "/people" in Shell {
@@ -85,23 +84,20 @@ view AccessItems(person: Person) {
 view RenameDialog(person: Person, on.close) {
   var draft = Draft.of(person.name)
 
-  <dialog.Dialog aria-label="Renaming" on.close={on.close()}>
-    <form
-      edits={edit @draft}
-      key={person.id}
-      on.submit={
-        await Server.people.rename(person.id, form)
-        await on.close()
-      }
-    >
-      <h2>"Rename {person.email}"</h2>
-      <Field label="Name on entries" value={edit @draft} required autofocus/>
-      <footer>
-        <button type="button" on.click={on.close()}>"Cancel"</button>
-        <button class="primary">"Save"</button>
-      </footer>
-    </form>
-  </dialog.Dialog>
+  <FormDialog
+    title="Rename {person.email}"
+    label="Renaming"
+    submit="Save"
+    edits={edit @draft}
+    key={person.id}
+    on.submit={
+      await Server.people.rename(person.id, form)
+      await on.close()
+    }
+    on.close={on.close()}
+  >
+    <Field label="Name on entries" value={edit @draft} required autofocus/>
+  </FormDialog>
 }
 
 table duties(role: Role) -> Str {
@@ -111,27 +107,24 @@ table duties(role: Role) -> Str {
 }
 
 view InviteDialog(on.close) {
-  <dialog.Dialog aria-label="Invitation" on.close={on.close()}>
-    <form
-      on.submit={
-        await Server.people.invite(form)
-        toasts.show("A link to choose a password is on its way.", kind: :success)
-        await on.close()
-      }
-    >
-      <h2>"Invite a colleague"</h2>
-      <Field label="Their name" name="name" required autocomplete="off" autofocus/>
-      <Field label="Their email" name="email" type="email" required autocomplete="off"/>
-      <label>
-        "Their role"
-        <select name="role">
-          for role in Role.all { <option value={role}>{duties(role)}</option> }
-        </select>
-      </label>
-      <footer>
-        <button type="button" on.click={on.close()}>"Cancel"</button>
-        <button class="primary">"Invite"</button>
-      </footer>
-    </form>
-  </dialog.Dialog>
+  <FormDialog
+    title="Invite a colleague"
+    label="Invitation"
+    submit="Invite"
+    on.submit={
+      await Server.people.invite(form)
+      toasts.show("A link to choose a password is on its way.", kind: :success)
+      await on.close()
+    }
+    on.close={on.close()}
+  >
+    <Field label="Their name" name="name" required autocomplete="off" autofocus/>
+    <Field label="Their email" name="email" type="email" required autocomplete="off"/>
+    <label>
+      "Their role"
+      <select name="role">
+        for role in Role.all { <option value={role}>{duties(role)}</option> }
+      </select>
+    </label>
+  </FormDialog>
 }

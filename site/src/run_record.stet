@@ -1,12 +1,12 @@
 // A run: what was recorded when it started, what's known today, and what she did with it.
 import icons { Icon }
 import locale
-import widgets/dialog
 import ../../src/doubts { Cause }
 import ../../src/entries { Standing }
 import ../../src/runs { ShownRun }
 import ../../src/survival { Evidence }
 import ./chain { Chain }
+import ./forms { FormDialog }
 
 pub view RunRecord(run: ShownRun, is_folded: Bool = false) {
   if not run.today.doubts.is_empty() {
@@ -83,43 +83,33 @@ pub view RunButtons(collection_id: Text, run: ShownRun) {
   }
   <button class="ghost" on.click={@is_abandoning = true}>"Abandon"</button>
   if @is_finishing {
-    <dialog.Dialog aria-label="Finish this run" on.close={@is_finishing = false}>
-      <form
-        key={run.id}
-        on.submit={
-          await Server.runs.finish(collection_id, run.id, form)
-          @is_finishing = false
-        }
-      >
-        <h2>"Finish this run"</h2>
-        <p>"The date and your note are kept with it, and can't be changed."</p>
-        <div><label>"Note (optional)" <textarea name="note"></textarea></label></div>
-        <footer>
-          <button type="button" on.click={@is_finishing = false}>"Cancel"</button>
-          <button class="primary">"Finish it"</button>
-        </footer>
-      </form>
-    </dialog.Dialog>
+    <FormDialog
+      title="Finish this run"
+      submit="Finish it"
+      key={run.id}
+      on.submit={
+        await Server.runs.finish(collection_id, run.id, form)
+        @is_finishing = false
+      }
+      on.close={@is_finishing = false}
+    >
+      <p>"The date and your note are kept with it, and can't be changed."</p>
+      <div><label>"Note (optional)" <textarea name="note"></textarea></label></div>
+    </FormDialog>
   }
   if @is_abandoning {
-    <dialog.Dialog aria-label="Abandon this run" on.close={@is_abandoning = false}>
-      <form
-        key={run.id}
-        on.submit={
-          await Server.runs.abandon(collection_id, run.id, form)
-          @is_abandoning = false
-        }
-      >
-        <h2>"Abandon this run"</h2>
-        <p>
-          "It stays in the collection as a record, and its part can be edited or started again."
-        </p>
-        <div><label>"Reason" <textarea name="reason" required></textarea></label></div>
-        <footer>
-          <button type="button" on.click={@is_abandoning = false}>"Cancel"</button>
-          <button class="primary">"Abandon it"</button>
-        </footer>
-      </form>
-    </dialog.Dialog>
+    <FormDialog
+      title="Abandon this run"
+      submit="Abandon it"
+      key={run.id}
+      on.submit={
+        await Server.runs.abandon(collection_id, run.id, form)
+        @is_abandoning = false
+      }
+      on.close={@is_abandoning = false}
+    >
+      <p>"It stays in the collection as a record, and its part can be edited or started again."</p>
+      <div><label>"Reason" <textarea name="reason" required></textarea></label></div>
+    </FormDialog>
   }
 }

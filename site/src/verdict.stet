@@ -1,7 +1,6 @@
 // Says where an entry stands, and offers what this person may do about it.
 import calls { Seen }
 import icons { Icon }
-import widgets/dialog
 import widgets/toasts
 import ../../share/messages { message_of }
 import ../../src/entries { FullEntry }
@@ -9,6 +8,7 @@ import ../../src/entry { Comment, Version }
 import ../../src/required_text { Reason }
 import ../../src/reviews
 import ./entry_row { standing_tone }
+import ./forms { FormDialog }
 
 // The decisions that come with a few words.
 table Decision | title: Str             | field: Str               | button: Str {
@@ -66,27 +66,26 @@ pub view Verdict(shown: FullEntry) {
     </div>
   </div>
   if @open is some(decision) {
-    <dialog.Dialog aria-label={decision.title} on.close={@open = none}>
-      <form key={decision} on.submit={send(decision, form)}>
-        <h2>{decision.title}</h2>
-        <p>{decision.advice()}</p>
-        <div>
-          <label>
-            {decision.field}
-            <textarea
-              name="words"
-              value={@unsent.get(decision) else ""}
-              maxlength="1000"
-              required={decision != :confirm}
-            ></textarea>
-          </label>
-        </div>
-        <footer>
-          <button type="button" on.click={@open = none}>"Cancel"</button>
-          <button class="primary">{decision.button}</button>
-        </footer>
-      </form>
-    </dialog.Dialog>
+    <FormDialog
+      title={decision.title}
+      submit={decision.button}
+      key={decision}
+      on.submit={send(decision, form)}
+      on.close={@open = none}
+    >
+      <p>{decision.advice()}</p>
+      <div>
+        <label>
+          {decision.field}
+          <textarea
+            name="words"
+            value={@unsent.get(decision) else ""}
+            maxlength="1000"
+            required={decision != :confirm}
+          ></textarea>
+        </label>
+      </div>
+    </FormDialog>
   }
 }
 
