@@ -70,7 +70,7 @@ view CollectionScreen(id: Text) at "/collections/{id}" in Shell {
     />
   }
   if @is_renaming {
-    <RenameDialog id={id} title={@shown.title} on.close={@is_renaming = false}/>
+    <RenameCollectionDialog id={id} title={@shown.title} on.close={@is_renaming = false}/>
   }
 }
 
@@ -99,7 +99,7 @@ view Overview(shown: FullCollection) {
   }
 }
 
-view RenameDialog(id: Text, title: Title, on.close) {
+view RenameCollectionDialog(id: Text, title: Title, on.close) {
   var draft = Draft.of(title)
 
   <FormDialog

@@ -42,7 +42,7 @@ view PeopleScreen() at "/people" in Shell {
     }
   </DataTable>
   if @everyone.first_where(it => it.id == @renamed_id) is some(person) {
-    <RenameDialog person={person} on.close={@renamed_id = none}/>
+    <RenamePersonDialog person={person} on.close={@renamed_id = none}/>
   }
   if @is_inviting { <InviteDialog on.close={@is_inviting = false}/> }
 }
@@ -81,7 +81,8 @@ view AccessItems(person: Person) {
   }
 }
 
-view RenameDialog(person: Person, on.close) {
+// This can't be shared with a collection's, since a draft has to have a known type.
+view RenamePersonDialog(person: Person, on.close) {
   var draft = Draft.of(person.name)
 
   <FormDialog
