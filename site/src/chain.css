@@ -1,6 +1,3 @@
-header { margin-top: 2rem }
-.headline { font: 600 1.4rem / 1.25 var(--font-heading) }
-
 .route { display: flex; flex-wrap: wrap; align-items: center; gap: 0.6rem 0.4rem; print-color-adjust: exact }
 
 .stop {
@@ -35,25 +32,9 @@ header { margin-top: 2rem }
 .leg::before { inset: auto 2px 1.55em 0; border-top-width: 2px }
 .leg::after { inset: auto 2px calc(1.55em - 3px) auto; width: 8px; height: 8px; border-width: 2px 2px 0 0; rotate: 45deg }
 
-.other-losses { flex-wrap: wrap; overflow-wrap: anywhere }
-
-.steps { display: grid; gap: 0.75rem; margin: 0; padding: 0; list-style: none }
-.step { display: grid; grid-template-columns: 3fr 2fr; gap: 1.5rem; margin: 0; break-inside: avoid }
-.step h4 { font-size: 1.1rem }
-.costs { display: grid; gap: 0.75rem; align-content: start; padding-inline-start: 1.5rem; border-inline-start: 1px solid var(--border) }
-.costs :is(p, h5) { margin: 0 }
-.costs h5 { font: 600 0.85rem var(--font-sans) }
-.costs ul { margin: 0.2rem 0 0; padding-inline-start: 1.1rem; list-style: disc }
-.untested-here ul { display: flex; flex-wrap: wrap; column-gap: 1.75rem }
-.lost-here h5, .lost-by-others h5, .losses { color: var(--lost) }
-.disputed-here h5 { color: var(--disputed) }
-.untested-here h5 { color: var(--unknown) }
-
 @media screen and (width < 44rem) {
   .route { flex-flow: column; align-items: stretch }
   .leg { margin-inline-start: 1.35rem; padding: 0.6rem 0.9rem; text-align: start }
   .leg::before { inset: 0 auto 1px 0; border-width: 0 0 0 2px }
   .leg::after { inset: auto auto 1px -3px; rotate: 135deg }
-  .step { grid-template-columns: 1fr; gap: 1rem }
-  .costs { padding: 1rem 0 0; border-inline-start: 0; border-top: 1px solid var(--border) }
 }

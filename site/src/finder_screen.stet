@@ -4,7 +4,7 @@ import ../../src/account
 import ../../src/advice { Question }
 import ../../src/catalogue
 import ../../src/finder
-import ./chain { Chains }
+import ./found_chains { FoundChains }
 import ./getting_started { GettingStarted }
 import ./layout { Shell }
 import ./no_chain { Destinations, NoChain, Starts }
@@ -37,7 +37,7 @@ view FinderScreen(
     <FeaturePicker feature={@feature} ids={@keep} on.change={@keep = value}/>
   </div>
   match @answer {
-    :found(question, best, equally_short, runnable) => <Chains
+    :found(question, best, equally_short, runnable) => <FoundChains
       key={question}
       question={question}
       is_current={question == question_of(@from, @to, @keep)}

@@ -8,7 +8,8 @@ import ../../src/collections { ShownPart }
 import ../../src/entry { Version }
 import ../../src/parts { Prospect, Stage }
 import ../../src/runs { Choice, ShownRun }
-import ./chain { Alternatives, Chain, about_others, position_in, versions_in }
+import ./alternatives { Alternatives, about_others, position_in, versions_in }
+import ./chain { Chain }
 import ./finder_screen { finder_address }
 import ./run_record { RunButtons, RunRecord }
 

@@ -1,0 +1,2 @@
+.other-losses { flex-wrap: wrap; overflow-wrap: anywhere }
+.losses { color: var(--lost) }
