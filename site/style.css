@@ -26,7 +26,6 @@ nav .badge { padding-inline: 0.45em; border-radius: 1em; background: var(--prima
 .sign-in-again[open] { display: grid; gap: 1rem }
 .sign-in-again > .row { order: -1 }
 .sign-in-again::backdrop { background: var(--background) }
-fieldset[name=code] { display: contents }
 .roomy { --gap: 2rem }
 .roomy > * { --gap: 0.75rem }
 .method { white-space: pre-wrap; overflow-wrap: anywhere; max-width: 70ch }

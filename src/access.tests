@@ -2,7 +2,7 @@ import calls { Edit, Seen }
 import server/access_test { Customer }
 import server/scenarios { anonymous }
 import server/two_worlds
-import ./account { joined, signed_in }
+import ./account { signed_in }
 import ./advice { Question }
 import ./bequest { new_bequest, part_of }
 import ./collections
@@ -125,8 +125,8 @@ const not_for_curators = """
 // This is called for each of two users, on one server. If the test can't make an export work, it
 // prints a line to add here, and a release waits for that.
 fn set_up_users(name: Str) -> Customer {
-  ((tester, _), curator) = (invited(name, :tester), joined("curator-{name}"))
-  (signed_out, admin) = (joined("old-{name}"), signed_in("admin"))
+  ((tester, _), curator) = (invited(name, :tester), invited("curator-{name}").0)
+  (signed_out, admin) = (invited("old-{name}").0, signed_in("admin"))
   expect signed_out.post("/_calls/sign_out", "").status() == 204
   (leaver, leaver_id) = invited("left-{name}", :tester)
   use_every_route(Unit { ann: copy tester, bo: copy leaver, cy: copy tester }, name)

@@ -1,16 +1,11 @@
-// Joining, signing in, and a user's own account.
+// Signing in, and a user's own account.
 import calls
-import error
 import server/backend { Password, Session, User }
-import ../share/joining { anyone_may_join }
-import ./account_mail
-import ./required_text { UserName, refuse_blank }
+import ./required_text { UserName }
 import ./roles { Role }
 import ./state { database, State }
 
 pub fn name_of(db: State, user_id: Str) -> Text { db.names.get(user_id) else "" }
-
-pub const name_is_taken = "That is or has been someone else's name. Choose another."
 
 pub data Me { name: Text, role: Role, is_tester: Bool, is_admin: Bool }
 
@@ -23,10 +18,7 @@ export query me(user: User, db: State) -> Me {
   }
 }
 
-// The page calls this twice: the first call mails a code, and the second brings it. Without that, a
-// stranger could take someone's address, and be given their records by staff who go by it. The
-// function that's passed last runs in the transaction that adds the user. It can refuse them or
-// save rows.
+// Accounts are by invitation. This only tells that to anyone who calls it, which the page doesn't.
 export mutation join(
   edit session: Session,
   name: UserName,
@@ -36,13 +28,8 @@ export mutation join(
 ) by anyone {
   safe to repeat
 
-  if not anyone_may_join { fail calls.forbidden("You need an invitation to join.") }
-  refuse_blank(:user_name, name)
-  account_mail.check_can_send()
-  backend.sign_up_with_code(edit session, email, password, code, database, (draft, user) => {
-    if draft.state.is_anothers_name(user.id, name) { fail error.conflict(name_is_taken) }
-    draft.state.names.insert(user.id, name)
-  })
+  _ = (session, name, email, password, code)  // A caller sends these by name, so they have to stay.
+  fail calls.forbidden("You need an invitation to join.")
 }
 
 export mutation sign_in(edit session: Session, email: Text, password: Password) by anyone {

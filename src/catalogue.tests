@@ -1,6 +1,5 @@
 import test_tabs { css }
 import server/scenarios
-import ./account { joined }
 import ./main { play }
 import ./people { invited }
 import ./unit { new_unit }
@@ -33,7 +32,7 @@ test "a tester adds, edits and removes a kind" {
 
 test "a curator sees each category in order, and can change nothing" {
   play(() => {
-    ((ann, _), cy) = (invited("ann", :tester), joined("cy"))
+    ((ann, _), cy) = (invited("ann", :tester), invited("cy").0)
     for name in ["Word 97", "Word 6.0", "ami Pro"] {
       _ = ann.send(Server.catalogue.add(:kind, Wording { name }))
     }
@@ -175,7 +174,7 @@ test "a name that's pasted with a no-break space or a soft hyphen isn't a new on
 
 test "a tester starts a new server off with common names, which are added once" {
   play(() => {
-    ((ann, _), cy) = (invited("ann", :tester), joined("cy"))
+    ((ann, _), cy) = (invited("ann", :tester), invited("cy").0)
     expect not cy.open_tab("/").is_visible("Add common names")
     expect cy.send(Server.catalogue.add_common()) fails e and e.kind is :forbidden
 

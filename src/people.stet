@@ -9,10 +9,8 @@ import server/backend { After, Staff, Tx }
 import server/members
 import server/password_reset
 import ../share/words { has_words }
-import ./account { name_is_taken }
 import ./account_mail
 import ./required_text { UserName, refuse_blank }
-import ./roles
 import ./roles { Role }
 import ./state { database, State }
 
@@ -109,6 +107,8 @@ export mutation rename(_: Staff, edit db: State, id: Text, change: Edit<UserName
   set_name(edit db, id, name)
   name
 }
+
+const name_is_taken = "That is or has been someone else's name. Choose another."
 
 fn set_name(edit db: State, id: Str, name: UserName) {
   claim succeeds

@@ -1,4 +1,7 @@
 // A small preservation unit for scenes to start from. Ann and Bo are testers, and Cy is a curator.
+//
+// `Server.FILE.NAME(…)` makes the call that the page would. A client's `send` sends it and returns
+// the result, or fails as it would on the page. `post_call` returns the whole reply.
 import calls { Edit, Seen }
 import test_tabs { BrowserTab, css }
 import server/scenarios { TestClient }
