@@ -1,199 +1,125 @@
 # Ways to Open Old Work
 
-A preservation unit's reference of tested file conversions. Testers write down which old program
-turns one kind of document into another, and which features survive. A second tester confirms each
-entry. A curator says what she has, what she wants and what must be kept, and gets the shortest
-confirmed chain, with what else is lost at each step. She can print it, or save it as a plan that
-tells her when it stops holding. For a donor's disks she keeps a collection, which finds a chain for
-each kind of file, records each run, and tells her when a later test casts doubt on one.
-When a machine dies, a tester marks its programs out of use. Chains that need them then carry a
-warning, and come after equally short ones that don't. [NOTES.md](NOTES.md) has the rules.
+This is a preservation unit's reference of tested file conversions. A tester writes an entry that says
+which old program turned one kind of document into another, and which features survived. A second
+tester repeats the test and confirms the entry. A curator then says what she has, what she wants and
+what must be kept. She gets the shortest chain of confirmed conversions, with what else is lost at
+each step. The app works entirely from the testers' notes, and never converts a file itself.
 
-The spreadsheet of entries isn't a full copy. It leaves out their history, what a program runs on and
-the catalogue's descriptions, so it's no substitute for a backup.
+She can print a chain, or save it as a plan that tells her when it stops holding. For a donor's disks
+she can keep a collection, which finds a chain for each kind of file, records each run, and tells her
+when a later test casts doubt on one. [NOTES.md](NOTES.md) has the rules.
 
-Three limits are worth knowing:
+## Finding your first chain
+You need Stet, and Node 22.15 or later. Start an empty server, with an account for yourself:
+
+    ADMIN_EMAIL=you@example.com ADMIN_PASSWORD=a-long-password stet run
+
+1. Open http://127.0.0.1:8080, and sign in with that address and password. Press **Add common names**,
+   which fills the catalogue with well-known kinds of document, programs and features.
+2. Nobody can confirm her own entry, so you need a second tester. Go to **People**, and press
+   **Invite someone**. Enter `Bo` and `bo@example.com`, choose the role **Tester**, and press **Invite**.
+   The server prints Bo's invitation in the terminal, since it has no mail settings yet.
+3. Go to **Entries**, press **Write an entry**, fill in the first column of this table, and press
+   **Save entry**. Then do the same with the second. These results are made up.
+
+   | | First entry | Second entry |
+   |-|-|-|
+   | Starting kind | WordPerfect 5.1 document | Rich Text Format |
+   | Program | Word 97 | LibreOffice 7.6 |
+   | Resulting kind | Rich Text Format | OpenDocument text |
+   | How you did it | Open it, and save it as RTF. | Open it, and save it as ODT. |
+   | Footnotes | Kept | Kept |
+   | Tables | Kept | Lost |
+
+4. Open the invitation's link in a private window, so that you stay signed in. Type a password, and
+   press **Set password** and then **Sign in with it**. Sign in as `bo@example.com`.
+5. As Bo, go to **To confirm**, and open one of the entries. Press **Confirm**, and then
+   **I got the same results**. Do the same for the other.
+6. In either window, go to **Find**. Choose WordPerfect 5.1 document under **I have**, OpenDocument
+   text under **I want**, and Footnotes under **It must keep**.
+
+The answer is "A chain of 2 steps that keeps Footnotes", first with Word 97 and then with LibreOffice
+7.6. Each step says how to do it and who vouches for it, and "What survives" shows what the chain loses:
+
+| Feature | 1. Word 97 | 2. LibreOffice 7.6 | At the end |
+|-|-|-|-|
+| Footnotes | Kept | Kept | Preserved |
+| Tables | Kept | Lost here | Lost |
+
+The other features are listed as unknown, since nobody tested them. If you add Tables to
+**It must keep**, the app says "No confirmed chain does that", and offers to do without them.
+
+This example is saved in the folder `data`. Entries are never deleted, so remove that folder before you
+start on real work.
+
+## Limits
 - A rewritten method raises no lasting doubt about the runs that used the old one. So a tester who finds
   a method faulty should withdraw its entry, and write another.
 - Any of an entry's authors, or an admin, can end its losses alone by withdrawing it.
-- Everyone should reload after an upgrade, since a tab that's still open may leave out new warnings.
+- The app knows accounts and not people, so someone with two accounts could confirm her own entry.
+  Accounts are by invitation, and an admin is trusted not to give herself a second one.
+- The spreadsheet of entries leaves out their history, what a program runs on and the catalogue's
+  descriptions, so it's no substitute for a backup.
 
-## Starting it
+## What's proved
+The claims in these files are proved for every input, from the saved rows to the server's reply.
+- **Chains** (src/promises.stet). Every step of a chain is confirmed by someone who isn't its author,
+  and keeps what was asked for. No such chain is shorter. If she asks about two different kinds, and
+  names only what's in the catalogue, a chain is found whenever there is one. A feature that's lost,
+  untested or disputed at any step is never called preserved. A chain names every feature whose loss
+  counts at any step, and every program of its that's out of use.
+- **Plans** (src/plans.stet). A plan holds exactly when the versions that were saved are still a
+  shortest chain, and only then is its chain sent.
+- **Collections** (src/collection_promises.stet). A ready part's chains are shortest ones to its nearest
+  target. A live run is in doubt over just those steps that no longer stand, or that no longer keep a
+  required feature beyond dispute.
+- **Entries and programs** (src/writing.stet, src/reviews.stet and src/catalogue.stet). A confirmation
+  is accepted only from a tester or admin who isn't an author, and only for the current version. An edit
+  or an objection ends no other entry's dispute. Marking a program out of use upsets no plan or run.
+- **Every change to the data** (the rules in src/rules/ that say `keeps_rule`). An entry that has just
+  been edited isn't confirmed, no entry is deleted, history isn't rewritten, and what a run recorded
+  never changes. The server also checks these each time.
+- **Privacy** (src/privacy.stet). In the calls that are listed there, another person's plans and
+  collections make no difference to what someone is told, or to what's saved for her.
 
-    ADMIN_EMAIL=you@example.com ADMIN_PASSWORD=a-long-password stet run --watch
+The proofs take the libraries' word for who is signed in, for keeping rows and for sending replies. They
+don't rule out a panic or a timeout, which saves nothing. They say nothing of timing, of the server's
+memory or of how ids are made, and the rules for every change don't cover rows that were already there.
 
-Sign in at http://127.0.0.1:8081, and press "Add common names". Then invite a tester under People,
-since you can't confirm your own entries. The invitation's link is printed in the terminal. The
-server also starts with no settings, but then nobody can sign in. Running it this way, and the
-tests, need Node 22.15 or later. The tests of printing need Chromium, and the scripts in test/ need Python 3.
+## What's only checked or tested
+Five rules in src/rules/ say `guard_rule`, and are only checked on each change. One is that a new
+term's name is unique. That a part has one live run at most, and that a question names each feature
+once, are also only checked as the server runs.
+
+All the rest is only tested, mostly in the .tests file beside its code:
+- The page and its printouts are tested. The one thing that's proved of the page is that it waits to be
+  redrawn before it asks the browser to print.
+- The count and most of the order of equally short chains, the hints at a dead end, and the queue's
+  disputes are compared with a plain model in src/model.tests.
+- Accounts, that a visitor can read nothing, and the privacy of the list of collections and the screen of
+  one are tested in src/access.tests. src/roster.tests compares invitations with a plain model.
+- Other tests cover the screens of entries, the spreadsheet, a collection's totals and limits, which
+  names count as the same, and which text counts as blank.
+- Calls that race each other, restarts, power cuts and data from older builds are tested too.
+
+## Working on it
+The server is in src/, and the page is in site/src/. [AGENTS.md](AGENTS.md) says where to start. The
+tests of printing need Chromium, and the scripts in test/ need Python 3.
 
     stet prove --thorough             # proves the claims
     stet test --thorough --scripts    # runs the tests, and tries the built server
     stet build && slow/many_runs.sh   # times 100 collections with 3,000 runs
     stet accept                       # records the saved types, after they change
 
-## What's proved
-Four words have a narrow meaning here:
-- A loss *counts*, for the starting kind, program and target that were confirmed, until its entry is
-  withdrawn or is confirmed again without it. Older entries that aren't confirmed have none that count.
-- A step's feature is *disputed* if its entry keeps it, and another entry's loss of it counts there.
-- A run's step *stands* while its entry is confirmed, with the same starting kind, program and target.
-  It stands even if the entry's method has since been rewritten and confirmed.
-- A chain is *runnable* if none of its programs is out of use. A shortest chain needn't be.
-
-Of each chain that the finder or a plan sends, from the saved rows to the reply (src/promises.stet):
-- It leads from her kind to her target. Every step is the current version of an entry that's
-  confirmed by someone who isn't its author. It keeps each feature that she asked for, and none of
-  those is disputed.
-- No such chain is shorter. If her two kinds differ and all that she names is in the catalogue, the
-  finder sends a chain whenever there is one, and otherwise a dead end.
-- Every feature in the catalogue is listed once. It's called preserved if every step keeps it beyond
-  dispute, lost if some step's own entry loses it, and otherwise unknown.
-- A feature's loss is shown at the first step that loses it. Until then, each step says whether the
-  feature is kept, untested or disputed there.
-- Each step has its entry's kinds, program, machine, method, remarks and confirmer.
-- A step's warning names every feature that's disputed there. It also lists just those features that
-  its entry leaves untested and whose loss in another entry counts, with those entries.
-- So every feature in the catalogue whose loss counts at any step is called lost, or is warned of there.
-- A step says that its program is out of use, and why, exactly when it is.
-- If any shortest chain is runnable, the finder's first one is, however many others there are.
-
-Of plans (src/plans.stet):
-- A plan holds exactly when the very versions that were saved are still a shortest chain. Only then
-  is a chain sent, and it has those versions. Her list has all her plans, and nobody else's.
-- A plan is saved exactly when it would hold, its title isn't blank and she has fewer than 200. Saving
-  or deleting one changes nothing else in the tables.
-
-Of collections (src/collection_promises.stet):
-- A part with no live run is judged to be outdated, to need nothing, to be ready or to be blocked, just
-  as NOTES.md says. That decides whether it's offered chains. The label beside its heading, which also
-  decides whether she can press "Start a run", is only tested.
-- A ready part's chains are shortest ones to its nearest target, with her order breaking ties. All
-  that's said above of a chain's steps and features holds for them. The first is runnable if any
-  shortest chain to that target is.
-- A run starts exactly when its part is as she saw it, has no live run and is ready, its collection
-  has fewer than 100 runs, and the very versions that she saw are a shortest chain to that target. Its
-  record has the time, the part, and that chain as above. No run is sent with a program's mark.
-- A run is sent with its recorded start, part, steps and features, and its confirmers' names of today.
-- A run's feature is preserved today if it was recorded as preserved, and every step still stands and
-  keeps it beyond dispute. It's lost if it was recorded as lost or a standing step loses it, and is
-  otherwise unknown. One that's listed as added since is lost exactly when a standing step loses it.
-- A live run is in doubt over just those steps that don't stand, or that no longer keep a required
-  feature beyond dispute. An abandoned run never is. The navigation counts just her runs in doubt.
-- A run's step is flagged exactly when its entry has changed since, even by being confirmed again.
-
-Of privacy (src/privacy.stet):
-- Another person's plans and collections make no difference to what she's told, or to what's saved for
-  her. That covers the reference, the queue, the spreadsheet, her plans, the screen of a run, her count
-  in doubt and any change to her collections. For her list of collections and the screen of one, it's
-  only tested.
-
-Of marking a program out of use, and putting it back (src/catalogue.stet):
-- It's accepted exactly when a tester or admin names a program, its mark is as she saw it, and any
-  reason isn't blank.
-- It sets that program's mark, and changes nothing else in the tables. The same plans hold as before,
-  and the same runs are in doubt.
-
-Of writing and deciding (src/writing.stet, src/reviews.stet):
-- A confirmation is accepted exactly when it comes from a tester or admin who isn't an author, and
-  names the current version of an entry that's waiting or objected to. That entry is then confirmed
-  in her name, with the same notes, and no other entry changes.
-- Objecting, withdrawing and restoring also need the current version, are open to just the people that
-  NOTES.md names, and leave the entry's notes and every other entry as they were.
-- A tester's entry is accepted if it names a program and two different kinds from the catalogue,
-  gives no feature two results, and has no new method that's blank. An edit also needs an entry that
-  isn't withdrawn, and a form that isn't out of date. The entry then says what was entered, apart from
-  any feature that's no longer in the catalogue. An edit that changes nothing leaves it as it was.
-- Editing an entry or objecting to it ends no dispute of any other entry.
-
-Of every call that changes the data, including any that's added later (src/state.stet). The server
-also checks these each time:
-- Whoever writes or edits an entry is one of its authors for good, and nobody else is. An entry is
-  only confirmed by the account that's named as confirming it, which is never one of its authors.
-- An entry that has just been written or edited isn't confirmed. One that's withdrawn can only be
-  restored, and then awaits confirmation.
-- Only confirming or withdrawing an entry changes which of its losses count. A new or restored one
-  has none that do.
-- Only testers and admins change entries and the catalogue, and only an author or an admin
-  withdraws or restores an entry.
-- An entry only names kinds, programs and features that are in the catalogue. While it or one of its
-  counted losses names one, that isn't renamed or removed, a program keeps what it runs on, and a
-  feature keeps its description. An unused one that's changed in those ways counts as new, so an older
-  draft or link doesn't follow it.
-- No entry is deleted. Each change to one has a line of history, in the name of whoever made it, that
-  says when, and which kind of change it was. No other line is added, changed or removed.
-- Only its owner saves, changes or deletes a plan, and only an admin changes a person's name or sets
-  someone else's.
-- Only its owner changes a collection, a part or a run. What a run recorded never changes, and is only
-  removed with its collection. A run is finished once at most, and doesn't change once it's abandoned.
-  A part with a live run isn't edited, and is only removed with its collection.
-- Nobody is given a name that another account has, or that's on record as its earlier name. A name
-  that's replaced goes on that record, and stays for as long as the account has a name. Which
-  spellings count as one name is only tested.
-
-Of the page (site/src/app.stet), just that it waits to be redrawn before it asks the browser to print.
-
-### Where the proofs stop
-- They take the libraries' word for who is signed in, for sending a reply, and for keeping rows and
-  saving an accepted change. They end at the reply, so they say nothing of what the page shows.
-- They're about calls that return, and don't rule out a panic or a timeout, which saves nothing.
-- The rules for every call are about this build's changes, and not about rows that were already there.
-- The proof that plans and collections are private covers just the exports that src/privacy.stet
-  lists, which leaves out those for signing in and managing people. It says nothing of timing, of the
-  server's memory, or of how new ids are made. For all code, the compiler checks that only
-  `access.own` looks inside a plan, a collection, a part, or a run's record, note or reason.
-
-## What's only checked as it runs
-That a new name is unique in its category, that a new term doesn't take an id that an entry uses, and
-that a question names each feature once. Also that a person's name is only removed along with her
-account, and that the recorded sender of each unaccepted invitation is an active admin. Also that a
-part has one live run at most, and that a deleted collection leaves no part or run behind.
-
-## What's only tested
-- Everything on the page, including that it sends the version that the tester was shown, that a part is
-  saved with just what its form shows, and that a chain's warnings and losses are drawn.
-- That a printout has each chain in full, and fits A4 with up to 20 steps to a chain. test/printing.py
-  presses the Print button in Chromium.
-- Which characters count as invisible, and that text with nothing else is refused wherever a blank is.
-- The number of equally short chains and the rest of their order, including that every runnable one
-  is ahead of the others. Also the finder's hints, and the disagreements at a dead end and in the
-  queue. src/model.tests compares those with a plain model.
-- A step's authors and date, and the names in a plan's heading.
-- The limits on collections and parts, that a collection shows all its parts and abandoned runs, its
-  totals, its programs and their marks, and the order and counts in the list.
-- The names in a part's heading, a run's authors, note, reason and their dates, the reason that a doubt
-  gives, and which features were added since. src/model.tests compares parts, runs and which steps
-  are in doubt with a plain model.
-- That a step's warning of a dispute is only given with good reason, and also if it lost what another test kept.
-- The queue, the list and the screen of entries, how the history words an edit, and the spreadsheet.
-- That a fair change to the catalogue is accepted, and which names count as the same.
-- That the catalogue shows a program's mark, that the mark outlasts an edit or a rename, and that a
-  run reads just the same after its program is marked.
-- Accounts, that a visitor can read nothing, that only an admin manages people or sees an email
-  address, and that the routes for accounts give away no plan.
-- That an invitation's sender is recorded, that its link ends with her access, and that a free name is
-  accepted. src/roster.tests compares those with a plain model.
-- Calls that race each other, restarts and power cuts.
-
-The app knows accounts and not people, so someone with two accounts could confirm her own entry.
-Only an admin can add one, and she's trusted not to add one for herself. Admins can demote or disable
-each other. An invitation from before senders were recorded doesn't end with its sender's access, so
-after upgrading, withdraw or resend any that People lists as Invited.
-
-## The code
-src/ is the server. Start at entry.stet and state.stet for what's saved, access.stet for who may do
-what, disputes.stet and advice.stet for how chains are chosen, and promises.stet for what a curator
-can count on. Collections start at collection.stet, and doubts.stet compares a run with today's
-entries. site/src/ is the page, which starts in app.stet. proofs/ keeps the proofs that took a long
-search.
+`stet run --watch` keeps the page up to date as you edit it, at http://127.0.0.1:8081. A mailed link
+still says 8080, where the page is then blank, so change that to 8081.
 
 The page uses Stet's look, data table, diff view, sortable list, comboboxes, dialogs, tabs, menus,
-toasts and tooltips. It leaves out these parts:
-- The data table, for the "What survives" drawing. Its lines run across cells and its rows have a
-  fixed order, so sorting them or turning them into cards would break it.
-- The data table, for the list of collections too. Its order is fixed, with those in doubt first.
-- The tree view, for where a kind can lead. Kinds can be reached in several ways, so they aren't a tree.
-- Zoomable, panes and shortcuts. A chain wraps to fit, no screen is split, and there are few commands.
+toasts and tooltips. "What survives" and the list of collections aren't data tables, since their order
+is fixed, and the first has lines that run across its cells. Where a kind can lead isn't a tree view,
+since a kind can be reached in several ways. Zoomable, panes and shortcuts aren't used, as a chain wraps
+to fit, no screen is split, and there are few commands.
 
 ## Putting it online
 Stet's pages are experimental, and `stet doc KNOWN.pages` lists their known bugs.
@@ -204,3 +130,11 @@ For a hosting service, run `stet release --verify --target x86_64-linux-gnu` and
 - DATA is the folder that it saves in, which has to be on a disk that lasts. After the first start, set DATA_THERE=1, so that it won't start empty if that disk is missing. Back it up with `out/backup --from FOLDER --to NEW_FOLDER`, and never with cp.
 - ADMIN_EMAIL and ADMIN_PASSWORD add an admin. Use an address that's yours, since its mail can reset the password. If no admin can sign in, a new address adds another.
 - SMTP is the mail relay's HOST:PORT, and SMTP_LOGIN is user:password@HOST if it needs a login. MAIL_FROM is the sender's address, and SITE_URL is where a mail's links lead.
+
+### Upgrading
+Take a backup first. An older build may refuse data that a newer one has upgraded, and the backup is
+then your only way back.
+
+Ask everyone to reload afterwards, since a tab that's still open may leave out new warnings. An
+invitation from before senders were recorded doesn't end with its sender's access, so if you upgrade
+from such a build, withdraw or resend any that People lists as Invited.
