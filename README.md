@@ -63,12 +63,13 @@ start on real work.
   descriptions, so it's no substitute for a backup.
 
 ## What's proved
-The claims in these files are proved for every input, from the saved rows to the server's reply.
-- **Chains** (src/promises.stet). Every step of a chain is confirmed by someone who isn't its author,
-  and keeps what was asked for. No such chain is shorter. If she asks about two different kinds, and
-  names only what's in the catalogue, a chain is found whenever there is one. A feature that's lost,
-  untested or disputed at any step is never called preserved. A chain names every feature whose loss
-  counts at any step, and every program of its that's out of use.
+These files have the claims in full. They're proved for every call that returns, from the saved rows to
+the server's reply. NOTES.md says when a loss *counts*, a feature is *disputed* and a step *stands*.
+- **Chains** (src/promises.stet). In a chain that's offered, every step is confirmed by someone who
+  isn't its author, and keeps what was asked for. No such chain is shorter. A feature that's lost,
+  untested or disputed at any step is never called preserved. The chain names every feature whose loss
+  counts at any step, and every program of its that's out of use. If a question has two different kinds,
+  and names only what's in the catalogue, the finder gives a chain whenever there is one.
 - **Plans** (src/plans.stet). A plan holds exactly when the versions that were saved are still a
   shortest chain, and only then is its chain sent.
 - **Collections** (src/collection_promises.stet). A ready part's chains are shortest ones to its nearest
@@ -97,8 +98,9 @@ All the rest is only tested, mostly in the .tests file beside its code:
   redrawn before it asks the browser to print.
 - The count and most of the order of equally short chains, the hints at a dead end, and the queue's
   disputes are compared with a plain model in src/model.tests.
-- Accounts, that a visitor can read nothing, and the privacy of the list of collections and the screen of
-  one are tested in src/access.tests. src/roster.tests compares invitations with a plain model.
+- Signing in and managing people are tested, and src/roster.tests compares them with a plain model.
+- src/access.tests checks that a visitor can read nothing, and that nobody learns of another's
+  collections from her own list of them, or from the screen of one.
 - Other tests cover the screens of entries, the spreadsheet, a collection's totals and limits, which
   names count as the same, and which text counts as blank.
 - Calls that race each other, restarts, power cuts and data from older builds are tested too.

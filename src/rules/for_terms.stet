@@ -1,5 +1,4 @@
-// How the table `terms`, which is the catalogue, may change. `State.rules` also keeps it to
-// testers.
+// How the catalogue's table, `terms`, may change. `State.rules` also keeps it to testers.
 import server/saved_state { Tx }
 import ../state { State }
 
